@@ -1,5 +1,9 @@
 // Who may do what. Anyone who is signed in may read the shop's records.
+import error
 import json { Json }
+import server/saved_state { Tx }
+import ./state { State }
+import ./values { Stamp }
 
 // The admin has none of these roles, and only manages accounts.
 pub type Role = planner | setter | inspector | machine
@@ -7,3 +11,20 @@ pub Role is Json
 
 // A name never changes and is never reused, so records can refer to an account by it.
 pub data Account { name: Text, role: Role }
+
+pub type Action = plan | keep_tools
+
+table may(role: Role, action: Action) -> Bool {
+  :planner | :plan       => true
+  :setter  | :keep_tools => true
+  _        | _           => false
+}
+
+// Fails with 403 unless the change's user may do this. Returns the stamp for what they do.
+pub fn permit(state: State, tx: Tx, action: Action) -> Stamp {
+  if state.accounts.get(tx.user_id) is some(account) and may(account.role, action) {
+    return Stamp { by: account.name, at: tx.now }
+  }
+
+  fail error.forbidden("your role may not do this", code: "wrong_role")
+}

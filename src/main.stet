@@ -10,12 +10,14 @@ import server/http
 import server/members
 import server/saved_state
 import ./api/account_routes
+import ./api/tool_routes
 import ./state { database }
 
 const admin_role = 1
 
 fn add_routes(edit router: http.Router<Text>) {
   account_routes.add_routes(edit router)
+  tool_routes.add_routes(edit router)
   router.health("/healthz", () => true)
 }
 

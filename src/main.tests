@@ -1,25 +1,42 @@
 // Tests that find every route by themselves.
+import json
 import server/access_test { Customer }
 import server/request_search
 import server/scenarios
 import ./scene { hire, signed_in, with_server }
 
-// Hires one of each role.
+// Hires one of each role, and sends a working request to each route that needs other records first.
 fn set_up_shop(name: Str) -> Customer {
   planner = hire("{name}-planner", "planner")
   setter = hire("{name}-setter", "setter")
   inspector = hire("{name}-inspector", "inspector")
   machine = hire("{name}-machine", "machine")
   (admin, leaver) = (signed_in("admin"), hire("{name}-leaver", "planner"))
+  passwords = json.object().put("old_password", "{name}-leaver pass phrase")
+  _ = leaver.post("/password", passwords.put("new_password", "{name}-leaver pass phrase").finish())
+  gone = signed_in("{name}-leaver")
   _ = admin.post("/accounts/{name}-leaver/disable", "")
+
+  (drill, tool) = ("{name}-drill", "{name}-D1")
+  _ = planner.put("/tool-types/{drill}", `{"allowed_minutes":3}`)
+  _ = setter.post("/tools", json.object().put("id", tool).put("tool_type", drill).finish())
 
   Customer {
     people: [planner, setter, inspector, machine],
     staff: [admin],
     staff_only: ["POST /accounts/*"],
-    refused: [(leaver, "/* except /login /healthz")],
+    refused: [
+      (gone, "/* except /login /healthz"),
+      (admin, writes_except("/accounts/*")),
+      (planner, writes_except("/tool-types/*")),
+      (setter, writes_except("/tools")),
+      (inspector, writes_except("")),
+      (machine, writes_except("")),
+    ],
   }
 }
+
+fn writes_except(paths: Str) -> Text { "POST PUT /* except /login /logout /password {paths}" }
 
 // There's one shop, whose people share all of its records.
 test "each route refuses strangers and the wrong roles" with scenarios {

@@ -1,0 +1,81 @@
+// Planners say how long each type of tool may cut, and setters register the tools.
+import error
+import json { Json }
+import server/http { Request, Response, SignedIn }
+import server/verbs { Verbs }
+import ./pages { Page, Wanted }
+import /src/access
+import /src/state { database, State }
+import /src/tools { Tool, ToolType }
+import /src/values { Code, Minutes, Span, Wear }
+
+pub fn add_routes(edit router: http.Router<Text>) {
+  router.write("PUT /tool-types/:id", set_type)
+  router.read("GET /tool-types", list_types)
+  router.write("POST /tools", register)
+  router.read("GET /tools", list)
+  router.read("GET /tools/:id", show)
+}
+
+data Life is Json { allowed_minutes: Span }
+data TypeView is Json { id: Text, allowed_minutes: Minutes }
+
+fn set_type(caller: SignedIn<Text>, request: Request, id: Code, life: Life) -> Response {
+  database.write(request, caller, (state, tx) => {
+    _ = access.permit(state, tx, :plan)
+    state.tool_types.put(id, ToolType { allowed_minutes: life.allowed_minutes })
+    http.json_of(200, TypeView { id, allowed_minutes: life.allowed_minutes })
+  })
+}
+
+fn list_types(_: SignedIn<Text>, request: Request, wanted: Wanted) -> Page<TypeView> {
+  database.read(request, state => {
+    pages.of(state.tool_types.all().page(wanted.from, wanted.limit, (id, tool_type) => {
+      TypeView { id, allowed_minutes: tool_type.allowed_minutes }
+    }))
+  })
+}
+
+data ToolView {
+  id: Text,
+  tool_type: Text,
+  allowed_minutes: Minutes,
+  used_minutes: Minutes,
+  free_minutes: Minutes,
+}
+
+ToolView is Json { writes_null = true }
+
+fn view(state: State, id: Str, tool: Tool) -> ToolView {
+  ToolView {
+    id,
+    tool_type: tool.tool_type,
+    allowed_minutes: tools.allowed_minutes(state, tool),
+    used_minutes: tool.used_minutes,
+    free_minutes: tools.free_minutes(state, tool),
+  }
+}
+
+data NewTool is Json { id: Code, tool_type: Code, used_minutes: Wear = 0 }
+
+fn register(caller: SignedIn<Text>, request: Request, new: NewTool) -> Response {
+  database.write(request, caller, (state, tx) => {
+    _ = access.permit(state, tx, :keep_tools)
+    tools.register(edit state, new.id, new.tool_type, new.used_minutes)
+    http.json_of(201, find_view(state, new.id))
+  })
+}
+
+fn list(_: SignedIn<Text>, request: Request, wanted: Wanted) -> Page<ToolView> {
+  database.read(request, state => {
+    pages.of(state.tools.all().page(wanted.from, wanted.limit, (id, tool) => view(state, id, tool)))
+  })
+}
+
+fn show(_: SignedIn<Text>, request: Request, id: Code) -> ToolView {
+  database.read(request, state => find_view(state, id))
+}
+
+fn find_view(state: State, id: Str) -> ToolView {
+  view(state, id, error.found(state.tools.get(id)))
+}
