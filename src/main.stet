@@ -9,7 +9,10 @@ import server/config
 import server/http
 import server/members
 import server/saved_state
+import server/saved_state_disk
 import ./api/account_routes
+import ./api/order_routes
+import ./api/part_routes
 import ./api/tool_routes
 import ./state { database }
 
@@ -18,6 +21,8 @@ const admin_role = 1
 fn add_routes(edit router: http.Router<Text>) {
   account_routes.add_routes(edit router)
   tool_routes.add_routes(edit router)
+  order_routes.add_routes(edit router)
+  part_routes.add_routes(edit router)
   router.health("/healthz", () => true)
 }
 
@@ -33,7 +38,7 @@ pub fn main() {
 
   // Check the settings first, since opening the data may upgrade it, and that can't be undone.
   http_config.validate(host)
-  with saved_state.Store = database.open() {
+  with saved_state.Store = saved_state_disk.open(database) {
     members.add_admin_from_env("ADMIN_NAME", "ADMIN_PASSWORD", database, admin_role)
     cores.each(config.core_count(port), _ => {
       http.serve(

@@ -3,7 +3,7 @@ import json
 import server/access_test { Customer }
 import server/request_search
 import server/scenarios
-import ./scene { hire, signed_in, with_server }
+import ./scene { hire, operation, order_json, signed_in, with_server }
 
 // Hires one of each role, and sends a working request to each route that needs other records first.
 fn set_up_shop(name: Str) -> Customer {
@@ -21,6 +21,8 @@ fn set_up_shop(name: Str) -> Customer {
   _ = planner.put("/tool-types/{drill}", `{"allowed_minutes":3}`)
   _ = setter.post("/tools", json.object().put("id", tool).put("tool_type", drill).finish())
 
+  _ = planner.post("/orders", order_json(name, 5, [operation("holes", [(drill, 1)])]))
+
   Customer {
     people: [planner, setter, inspector, machine],
     staff: [admin],
@@ -28,7 +30,7 @@ fn set_up_shop(name: Str) -> Customer {
     refused: [
       (gone, "/* except /login /healthz"),
       (admin, writes_except("/accounts/*")),
-      (planner, writes_except("/tool-types/*")),
+      (planner, writes_except("/tool-types/* /orders/*")),
       (setter, writes_except("/tools")),
       (inspector, writes_except("")),
       (machine, writes_except("")),

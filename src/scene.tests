@@ -58,3 +58,30 @@ pub fn Shop.get(self, path: Str) -> Reply { @planner.get(path) }
 
 // A refusal's status and code, as in "409 taken".
 pub fn refusal(reply: Reply) -> Text { "{reply.status()} {reply.text_at("error")}" }
+
+// An operation, with the minutes that it takes from each type of tool.
+pub fn operation(name: Str, needs: [(Str, Int)]) -> Text {
+  tools = needs.map(((tool_type, minutes)) => {
+    json.object().put("tool_type", tool_type).put("minutes", minutes).finish()
+  })
+
+  `{"name":` + json.quote(name) + `,"tools":[` + tools.join(",") + "]}"
+}
+
+// A new drill can do this to three parts.
+pub fn drilling() -> Text { operation("holes", [("drill", 3)]) }
+
+pub fn order_json(id: Str, quantity: Int, operations: [Text], due: Str = "2027-04-01") -> Text {
+  fields = json.object().put("id", id).put("product", "Tibia plate").put("due", due)
+  list = json.try_decode<json.RawJson>("[{operations.join(",")}]") else panic("not JSON")
+  fields.put("quantity", quantity).put("operations", list).finish()
+}
+
+pub fn Shop.enter(self, id: Str, quantity: Int, operations: [Text], due: Str = "2027-04-01") {
+  expect @planner.post("/orders", order_json(id, quantity, operations, due)).status() == 201
+}
+
+// One field of each item of a list in a reply, with spaces between them.
+pub fn column(reply: Reply, field: Str, list: Str = "items") -> Text {
+  List.filled_by(reply.int_at("{list}.size"), i => reply.text_at("{list}.{i}.{field}")).join(" ")
+}

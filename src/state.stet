@@ -1,14 +1,20 @@
-// The stored data, and the rules that every change to it has to follow. Each rule is proved for
-// every route, and is also checked before a change is saved.
+// The stored data, and the rules that every change to it has to follow. Each rule is checked before
+// a change is saved, and those with a `proved require` are also proved for every route.
 import server/saved_state { Tx }
 import server/store
 import ./access { Account }
+import ./orders { Order }
+import ./parts { Entry, Part, PartIndexes }
 import ./tools { Tool, ToolType }
 
 pub type State {
   pub accounts: store.Table<Text, Account> = store.Table(),  // by member id
   pub tool_types: store.Table<Text, ToolType> = store.Table(),
   pub tools: store.Table<Text, Tool> = store.Table(),
+  pub orders: store.Table<Text, Order> = store.Table(),
+  pub parts: store.Table<Text, Part, store.InMemory, PartIndexes> = store.Table(),  // by serial
+  // by serial, in order
+  pub history: store.Table<(Text, Int), Entry, store.OnDisk> = store.Table(),
 }
 
 pub State is store.Tables
@@ -25,6 +31,13 @@ pub State is saved_state.Stored {
 
     kept_wear = tx.keeps_rule("a tool's wear is never forgotten", keeps_wear(before, after))
     proved require kept_wear
+
+    kept_serials = tx.keeps_rule("no serial number is lost", keeps_serials(before, after))
+    proved require kept_serials
+
+    kept_history = tx.keeps_rule("a part's history only grows", keeps_history(before, after))
+    proved require kept_history
+    tx.guard_rule("each change to a part is in its history", explains_changes(before, after))
   }
 }
 
@@ -37,5 +50,24 @@ fn keeps_wear(before: State, after: State) -> Bool {
     was = old_tool else return true
     now = new_tool else return false
     now.tool_type == was.tool_type and now.used_minutes >= was.used_minutes
+  })
+}
+
+// A serial number is the key of its part, which names one order, so it can't be in two.
+fn keeps_serials(before: State, after: State) -> Bool {
+  after.parts.all_changes(before.parts, (_, _, new_part) => new_part is not none)
+    and after.parts.all_new_values(before.parts, part => part.order, id => after.orders.has(id))
+    and after.orders.all_old_rows(before.orders, _ => false)
+}
+
+fn keeps_history(before: State, after: State) -> Bool {
+  after.history.all_old_rows(before.history, _ => false)
+}
+
+fn explains_changes(before: State, after: State) -> Bool {
+  after.parts.all_changes(before.parts, (serial, old_part, new_part) => {
+    now = new_part else return true
+    now.event_count > (old_part?.event_count else 0)
+      and after.history.has((serial, now.event_count - 1))
   })
 }

@@ -1,5 +1,10 @@
 // These tests break each rule in `State.rules` on purpose. The routes never do, so nothing else
 // would notice if a rule were weakened or removed.
+import time
+import ./orders { Need, Operation }
+import ./values { Stamp }
+
+fn stamp() -> Stamp { Stamp { by: "cell", at: Moment.epoch() } }
 
 // Returns the name of the rule that this edit breaks, or "" if it breaks none.
 fn broken_rule(before: State, make_edit: fn(edit State), user_id: Str = "") -> Text {
@@ -9,13 +14,24 @@ fn broken_rule(before: State, make_edit: fn(edit State), user_id: Str = "") -> T
   tx.broken_rule?.text() else ""
 }
 
-// Has the inspector Ida, and the drill D1, which has cut 4 of its 10 minutes.
+// Has the inspector Ida, and the drill D1, which has cut 4 of its 10 minutes. Each of the three
+// parts of order A takes 3 minutes.
 fn shop() -> State {
   var state = State {}
   state.accounts.put("ida", Account { name: "ida", role: :inspector })
   state.tool_types.put("drill", ToolType { allowed_minutes: 10 })
   tools.register(edit state, "D1", "drill", 4)
+  holes = Operation { name: "holes", tools: [Need { tool_type: "drill", minutes: 3 }] }
+  order = Order { product: "plate", due: time.date(Moment.epoch()), operations: [holes] }
+  orders.enter(edit state, stamp(), "A", order, 3)
   state
+}
+
+// Edits a part, and gives it the entry in its history that any change needs.
+fn edit_part(edit state: State, serial: Str, make_edit: fn(edit Part)) {
+  var part = parts.stored(state, serial)
+  make_edit(edit part)
+  parts.save(edit state, serial, part, stamp(), :entered(parts.OfOrder { order: "A" }))
 }
 
 test "an account keeps its name and role" {
@@ -27,4 +43,23 @@ test "a tool's wear is never forgotten" {
   rule = "a tool's wear is never forgotten"
   expect broken_rule(shop(), state => state.tools.remove("D1")) == rule
   expect broken_rule(shop(), state => state.tools.put("D1", Tool { tool_type: "drill" })) == rule
+}
+
+test "no serial number is lost" {
+  rule = "no serial number is lost"
+  expect broken_rule(shop(), state => state.parts.remove("A-00001")) == rule
+  expect broken_rule(shop(), state => state.orders.remove("A")) == rule
+  expect broken_rule(shop(), state => edit_part(edit state, "A-00001", part => part.order = "B"))
+    == rule
+}
+
+test "a part's history only grows" {
+  rule = "a part's history only grows"
+  expect broken_rule(shop(), state => state.history.remove(("A-00001", 0))) == rule
+}
+
+test "each change to a part is in its history" {
+  rule = "each change to a part is in its history"
+  unexplained = Part { ..parts.stored(shop(), "A-00001"), stage: :finished }
+  expect broken_rule(shop(), state => state.parts.put("A-00001", unexplained)) == rule
 }

@@ -1,0 +1,69 @@
+// Planners enter orders.
+import error
+import json { Json }
+import time
+import server/http { Request, Response, SignedIn }
+import server/verbs { Verbs }
+import ./pages { Page, Wanted }
+import /src/access
+import /src/orders { Label, Operation, Operations, Order, Quantity }
+import /src/state { database, State }
+import /src/values { Code }
+
+pub fn add_routes(edit router: http.Router<Text>) {
+  router.write("POST /orders", enter)
+  router.read("GET /orders", list)
+  router.read("GET /orders/:id", show)
+}
+
+data OrderView {
+  id: Text,
+  product: Text,
+  due: time.Date,
+  quantity: Int,
+  operations: List<Operation>,
+}
+
+OrderView is Json { writes_null = true }
+
+fn view(state: State, id: Str, order: Order) -> OrderView {
+  OrderView {
+    id,
+    product: order.product,
+    due: order.due,
+    quantity: state.parts.count_by(it => it.order, id),
+    operations: order.operations,
+  }
+}
+
+fn find_view(state: State, id: Str) -> OrderView {
+  view(state, id, error.found(state.orders.get(id)))
+}
+
+data NewOrder is Json {
+  id: Code,
+  product: Label,
+  due: time.Date,
+  quantity: Quantity,
+  operations: Operations,
+}
+
+fn enter(caller: SignedIn<Text>, request: Request, new: NewOrder) -> Response {
+  database.write(request, caller, (state, tx) => {
+    stamp = access.permit(state, tx, :plan)
+    order = Order { product: new.product, due: new.due, operations: new.operations }
+    orders.enter(edit state, stamp, new.id, order, new.quantity)
+    http.json_of(201, find_view(state, new.id))
+  })
+}
+
+fn list(_: SignedIn<Text>, request: Request, wanted: Wanted) -> Page<OrderView> {
+  database.read(request, state => {
+    rows = state.orders.all()
+    pages.of(rows.page(wanted.from, wanted.limit, (id, order) => view(state, id, order)))
+  })
+}
+
+fn show(_: SignedIn<Text>, request: Request, id: Code) -> OrderView {
+  database.read(request, state => find_view(state, id))
+}

@@ -1,0 +1,64 @@
+// Orders, and the minutes that their operations take from each type of tool.
+import error
+import json { Json }
+import time
+import ./parts { OfOrder, Part }
+import ./state { State }
+import ./values { Code, Span, Stamp }
+
+// An order's parts are all saved in one change, which this keeps short.
+pub type Quantity = Int where 1 <= it <= 10_000
+
+pub type Label = Text where not it.is_blank() and it.size <= 200, "must have 1 to 200 bytes"
+
+// The minutes that one part takes from a tool of this type.
+pub data Need { tool_type: Code, minutes: Span }
+
+pub type Needs = List<Need>
+  where 1 <= it.size <= 50 and Set.of(it.map(need => need.tool_type)).size == it.size,
+    "must list 1 to 50 different tool types"
+
+pub data Operation is Json { name: Label, tools: Needs }
+
+pub type Operations = List<Operation> where 1 <= it.size <= 50, "must list 1 to 50 operations"
+
+// An order has no quantity of its own to keep in step. Its parts are those that name it.
+pub data Order { product: Label, due: time.Date, operations: Operations }
+
+pub fn enter(edit state: State, stamp: Stamp, id: Str, take order: Order, quantity: Quantity) {
+  claim if succeeds { state.parts.size() == (old state.parts).size() + quantity }
+
+  check_needs(state, order.operations)
+  add(edit state, id, order)
+  for number in 0..quantity {
+    serial = "{id}-{(number + 1).zero_pad(5)}"
+    if state.parts.has(serial) {
+      panic("only this order's id can come before the last hyphen")
+    }
+
+    parts.save(edit state, serial, Part { order: id }, stamp, :entered(OfOrder { order: id }))
+  }
+}
+
+fn add(edit state: State, id: Str, take order: Order) {
+  if state.orders.has(id) {
+    fail error.conflict("an order already has that id", code: "taken")
+  }
+
+  state.orders.insert(id, order)
+}
+
+// Refuses work that no tool could ever do.
+fn check_needs(state: State, operations: [Operation]) {
+  for i, operation in operations {
+    for j, need in operation.tools {
+      field = "operations[{i}].tools[{j}]"
+      known = state.tool_types.get(need.tool_type)
+      tool_type = error.check_field("{field}.tool_type", known, "isn't a known tool type")
+      if need.minutes > tool_type.allowed_minutes {
+        too_long = error.bad_request("one part would take more than a new tool's allowed minutes")
+        fail error.with_field(too_long, "{field}.minutes")
+      }
+    }
+  }
+}

@@ -1,0 +1,39 @@
+// Where each serial number is, and all that has happened to it.
+import json { Json }
+import server/store
+import ./state { State }
+import ./values { Stamp }
+
+pub data Part {
+  order: Text,
+  operation: Size = 0,  // the position of the first operation that it hasn't finished
+  stage: Stage = :waiting,
+  event_count: Size = 0,
+}
+
+pub type Stage = waiting | finished
+
+pub data PartIndexes { order: store.Index<Text> }
+
+pub PartIndexes is store.Indexes<Text, Part> {
+  fn add_keys(edit self, _serial: Text, part: Part) { @order.add(part.order) }
+}
+
+pub data Entry { stamp: Stamp, event: Event }
+
+pub type Event = entered(OfOrder)
+pub Event is Json { tag = :member("type") }
+
+pub data OfOrder { order: Text }
+
+// Looks up a serial number that came from another row.
+pub fn stored(state: State, serial: Str) -> Part {
+  state.parts.get(serial) else panic("a part is never removed")
+}
+
+// Saves a new or changed part, along with the event that explains the change.
+pub fn save(edit state: State, serial: Str, take part: Part, stamp: Stamp, take event: Event) {
+  state.history.insert((serial, part.event_count), Entry { stamp, event })
+  part.event_count += 1
+  state.parts.put(serial, part)
+}
