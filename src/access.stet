@@ -12,11 +12,12 @@ pub Role is Json
 // A name never changes and is never reused, so records can refer to an account by it.
 pub data Account { name: Text, role: Role }
 
-pub type Action = plan | keep_tools
+pub type Action = plan | keep_tools | claim_job
 
 table may(role: Role, action: Action) -> Bool {
   :planner | :plan       => true
   :setter  | :keep_tools => true
+  :machine | :claim_job  => true
   _        | _           => false
 }
 

@@ -11,6 +11,7 @@ import server/members
 import server/saved_state
 import server/saved_state_disk
 import ./api/account_routes
+import ./api/job_routes
 import ./api/order_routes
 import ./api/part_routes
 import ./api/tool_routes
@@ -23,6 +24,7 @@ fn add_routes(edit router: http.Router<Text>) {
   tool_routes.add_routes(edit router)
   order_routes.add_routes(edit router)
   part_routes.add_routes(edit router)
+  job_routes.add_routes(edit router)
   router.health("/healthz", () => true)
 }
 

@@ -3,7 +3,7 @@ import json
 import server/access_test { Customer }
 import server/request_search
 import server/scenarios
-import ./scene { hire, operation, order_json, signed_in, with_server }
+import ./scene { claim_with, hire, operation, order_json, signed_in, with_server }
 
 // Hires one of each role, and sends a working request to each route that needs other records first.
 fn set_up_shop(name: Str) -> Customer {
@@ -23,6 +23,8 @@ fn set_up_shop(name: Str) -> Customer {
 
   _ = planner.post("/orders", order_json(name, 5, [operation("holes", [(drill, 1)])]))
 
+  _ = claim_with(machine, [tool])
+
   Customer {
     people: [planner, setter, inspector, machine],
     staff: [admin],
@@ -33,7 +35,7 @@ fn set_up_shop(name: Str) -> Customer {
       (planner, writes_except("/tool-types/* /orders/*")),
       (setter, writes_except("/tools")),
       (inspector, writes_except("")),
-      (machine, writes_except("")),
+      (machine, writes_except("/claims")),
     ],
   }
 }

@@ -25,6 +25,15 @@ pub type Operations = List<Operation> where 1 <= it.size <= 50, "must list 1 to 
 // An order has no quantity of its own to keep in step. Its parts are those that name it.
 pub data Order { product: Label, due: time.Date, operations: Operations }
 
+// These two look up an id that came from a part, without copying the whole order.
+pub fn due(state: State, id: Str) -> time.Date {
+  state.orders.read(id, order => order.due) else panic("an order is never removed")
+}
+
+pub fn operation(state: State, id: Str, position: Size) -> Operation {
+  state.orders.read(id, order => order.operations[position]) else panic("an order is never removed")
+}
+
 pub fn enter(edit state: State, stamp: Stamp, id: Str, take order: Order, quantity: Quantity) {
   claim if succeeds { state.parts.size() == (old state.parts).size() + quantity }
 

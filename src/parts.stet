@@ -11,20 +11,36 @@ pub data Part {
   event_count: Size = 0,
 }
 
-pub type Stage = waiting | finished
+pub type Stage = waiting | machining(Work) | finished
 
-pub data PartIndexes { order: store.Index<Text> }
+// `tools_left` has the tools that the job has planned for the part, and that haven't yet cut it.
+pub data Work { job: Text, tools_left: List<Text> }
+
+pub fn Part.is_ready(self) -> Bool { @stage is :waiting }
+
+pub fn Part.work_in(self, job: Str) -> Work? {
+  if @stage is :machining(work) and work.job == job { work } else { none }
+}
+
+pub data PartIndexes {
+  order: store.Index<Text>,
+  ready_for: store.Index<(Text, Int)>,  // by order and operation
+}
 
 pub PartIndexes is store.Indexes<Text, Part> {
-  fn add_keys(edit self, _serial: Text, part: Part) { @order.add(part.order) }
+  fn add_keys(edit self, _serial: Text, part: Part) {
+    @order.add(part.order)
+    if part.is_ready() { @ready_for.add((part.order, part.operation)) }
+  }
 }
 
 pub data Entry { stamp: Stamp, event: Event }
 
-pub type Event = entered(OfOrder)
+pub type Event = entered(OfOrder) | assigned(Assignment)
 pub Event is Json { tag = :member("type") }
 
 pub data OfOrder { order: Text }
+pub data Assignment { job: Text, machine: Text, operation: Text }
 
 // Looks up a serial number that came from another row.
 pub fn stored(state: State, serial: Str) -> Part {

@@ -85,3 +85,20 @@ pub fn Shop.enter(self, id: Str, quantity: Int, operations: [Text], due: Str = "
 pub fn column(reply: Reply, field: Str, list: Str = "items") -> Text {
   List.filled_by(reply.int_at("{list}.size"), i => reply.text_at("{list}.{i}.{field}")).join(" ")
 }
+
+pub fn claim_with(machine: TestClient, tools: [Str], max_parts: Int = 500) -> Reply {
+  ids: List<Text> = tools.map(id => "{id}")
+  machine.post("/claims", json.object().put("tools", ids).put("max_parts", max_parts).finish())
+}
+
+// How many parts each tool of a claimed job is to cut, as in "D1:3 D2:1".
+pub fn plan_of(claimed: Reply) -> Text {
+  if claimed.json_at("job") == "null" { return "no job" }
+  runs = List.filled_by(claimed.int_at("job.tools.size"), i => {
+    "{claimed.text_at("job.tools.{i}.tool")}:{claimed.int_at("job.tools.{i}.parts")}"
+  })
+
+  runs.join(" ")
+}
+
+pub fn serials_of(claimed: Reply) -> Text { column(claimed, "serial", "job.parts") }

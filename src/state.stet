@@ -3,18 +3,20 @@
 import server/saved_state { Tx }
 import server/store
 import ./access { Account }
+import ./jobs { Job, JobIndexes }
 import ./orders { Order }
 import ./parts { Entry, Part, PartIndexes }
-import ./tools { Tool, ToolType }
+import ./tools { Tool, ToolIndexes, ToolType }
 
 pub type State {
   pub accounts: store.Table<Text, Account> = store.Table(),  // by member id
   pub tool_types: store.Table<Text, ToolType> = store.Table(),
-  pub tools: store.Table<Text, Tool> = store.Table(),
+  pub tools: store.Table<Text, Tool, store.InMemory, ToolIndexes> = store.Table(),
   pub orders: store.Table<Text, Order> = store.Table(),
   pub parts: store.Table<Text, Part, store.InMemory, PartIndexes> = store.Table(),  // by serial
   // by serial, in order
   pub history: store.Table<(Text, Int), Entry, store.OnDisk> = store.Table(),
+  pub jobs: store.Table<Text, Job, store.InMemory, JobIndexes> = store.Table(),
 }
 
 pub State is store.Tables

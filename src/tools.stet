@@ -1,11 +1,30 @@
 // Types of cutting tool, and the physical tools that are copies of them.
 import error
+import server/store
 import ./state { State }
-import ./values { Minutes, Span, Wear }
+import ./values { Span, Wear }
 
 pub data ToolType { allowed_minutes: Span }
 
-pub data Tool { tool_type: Text, used_minutes: Wear = 0 }
+pub data Tool {
+  tool_type: Text,
+  used_minutes: Wear = 0,
+  reserved_minutes: Wear = 0,  // what a running job has yet to take from it
+  machine: Text? = none,
+}
+
+pub data ToolIndexes { loaded: store.Index<(Text, Text)> }  // by machine and type
+
+pub ToolIndexes is store.Indexes<Text, Tool> {
+  fn add_keys(edit self, _id: Text, tool: Tool) {
+    if tool.machine is some(machine) { @loaded.add((machine, tool.tool_type)) }
+  }
+}
+
+// Looks up an id that came from another row.
+pub fn stored(state: State, id: Str) -> Tool {
+  state.tools.get(id) else panic("a tool is never removed")
+}
 
 pub fn register(edit state: State, id: Str, tool_type: Str, used_minutes: Wear) {
   _ = error.check_field("tool_type", state.tool_types.get(tool_type), "isn't a known tool type")
@@ -23,5 +42,35 @@ pub fn allowed_minutes(state: State, tool: Tool) -> Span {
 // The minutes that a new job may take from a tool. A tool can be past its limit, if it came that
 // worn or the limit was lowered.
 pub fn free_minutes(state: State, tool: Tool) -> Wear {
-  max(allowed_minutes(state, tool) - tool.used_minutes, 0)
+  max(allowed_minutes(state, tool) - tool.used_minutes - tool.reserved_minutes, 0)
+}
+
+// Records that a machine has these tools and no others.
+pub fn set_loaded(edit state: State, machine: Str, ids: [Text]) {
+  for id in state.tools.all_by(it => it.loaded).under(machine).keys() {
+    if not ids.has(id) { move_to(edit state, id, none) }
+  }
+
+  for at, id in ids {
+    move_to(edit state, id, machine) catch e { fail error.with_field(e, "tools[{at}]") }
+  }
+}
+
+// Puts a tool in a machine, or back in the tool room.
+pub fn move_to(edit state: State, id: Str, take machine: Text?) {
+  var tool = state.tools.get(id) else fail error.bad_request("that tool isn't registered")
+  if tool.machine == machine { return }
+  if tool.reserved_minutes > 0 {
+    fail error.conflict("a running job still needs the tool", code: "tool_in_use")
+  }
+
+  tool.machine = machine
+  state.tools.put(id, tool)
+}
+
+pub fn reserve(edit state: State, id: Str, minutes: Wear) {
+  var tool = stored(state, id)
+  if tool.reserved_minutes > 0 { panic("a tool has one run of one job at a time") }
+  tool.reserved_minutes = minutes
+  state.tools.put(id, tool)
 }

@@ -41,7 +41,9 @@ data ToolView {
   tool_type: Text,
   allowed_minutes: Minutes,
   used_minutes: Minutes,
+  reserved_minutes: Minutes,
   free_minutes: Minutes,
+  machine: Text?,
 }
 
 ToolView is Json { writes_null = true }
@@ -52,7 +54,9 @@ fn view(state: State, id: Str, tool: Tool) -> ToolView {
     tool_type: tool.tool_type,
     allowed_minutes: tools.allowed_minutes(state, tool),
     used_minutes: tool.used_minutes,
+    reserved_minutes: tool.reserved_minutes,
     free_minutes: tools.free_minutes(state, tool),
+    machine: tool.machine,
   }
 }
 

@@ -1,0 +1,83 @@
+// Machines claim jobs, and report on them.
+import error
+import json { Json }
+import server/http { Request, Response, SignedIn }
+import server/verbs { Verbs }
+import ./pages { Page, Wanted }
+import /src/access
+import /src/dispatch
+import /src/jobs { Job, Status }
+import /src/parts
+import /src/state { database, State }
+import /src/values { Minutes }
+
+pub fn add_routes(edit router: http.Router<Text>) {
+  router.write("POST /claims", claim_job)
+  router.read("GET /jobs", list_running)
+  router.read("GET /jobs/:id", show)
+}
+
+data JobView is Json {
+  id: Text,
+  machine: Text,
+  order: Text,
+  operation: Text,
+  status: Status,
+  tools: List<RunView>,
+  parts: List<JobPart>,
+}
+
+data RunView { tool: Text, parts: Int, minutes: Minutes }
+data JobPart { serial: Text, tools_left: List<Text> }
+
+fn view(state: State, id: Str, job: Job) -> JobView {
+  JobView {
+    id,
+    machine: job.machine,
+    order: job.order,
+    operation: job.operation,
+    status: job.status,
+    tools: job.runs.map(run => {
+      RunView { tool: run.tool, parts: run.count, minutes: run.minutes_per_part * run.count }
+    }),
+    parts: job.serials.map(serial => {
+      part = parts.stored(state, serial)
+      JobPart { serial, tools_left: part.work_in(id)?.tools_left else [] }
+    }),
+  }
+}
+
+fn find_view(state: State, id: Str) -> JobView { view(state, id, error.found(state.jobs.get(id))) }
+
+const largest_job = 500
+
+type JobSize = Int where 1 <= it <= largest_job
+
+type Magazine = List<Text>
+  where it.size <= 500 and Set.of(it).size == it.size, "must list up to 500 different tools"
+
+data Claim is Json { tools: Magazine, max_parts: JobSize = largest_job }
+data Claimed { job: JobView? }
+Claimed is Json { writes_null = true }
+
+fn claim_job(caller: SignedIn<Text>, request: Request, sent: Claim) -> Response {
+  database.write(request, caller, (state, tx) => {
+    stamp = access.permit(state, tx, :claim_job)
+    started = dispatch.claim_job(edit state, edit tx, stamp, sent.tools, sent.max_parts)
+    http.json_of(200, Claimed { job: started.map(id => find_view(state, id)) })
+  })
+}
+
+data JobSummary is Json { id: Text, machine: Text, order: Text, operation: Text }
+
+fn list_running(_: SignedIn<Text>, request: Request, wanted: Wanted) -> Page<JobSummary> {
+  database.read(request, state => {
+    pages.of(state.jobs.all_by(it => it.running_on).page(wanted.from, wanted.limit, (id, job) => {
+      JobSummary { id, machine: job.machine, order: job.order, operation: job.operation }
+    }))
+  })
+}
+
+fn show(_: SignedIn<Text>, request: Request, id: Str) -> JobView {
+  database.read(request, state => find_view(state, id))
+}

@@ -1,0 +1,102 @@
+// Chooses a machine's next job.
+import error
+import server/saved_state { Tx }
+import ./jobs { Job, Run }
+import ./orders { Need }
+import ./sizing { LoadedTool, Supply }
+import ./state { State }
+import ./tools
+import ./values { Stamp }
+
+// Records which tools are in the machine that `stamp` names, and starts the most urgent job that
+// they can do. Returns its id, or none if there's no such job.
+pub fn claim_job(
+  edit state: State,
+  edit tx: Tx,
+  stamp: Stamp,
+  loaded: [Text],
+  max_parts: Size,
+) -> Text? {
+  machine = stamp.by
+  if state.jobs.count_by(it => it.running_on, machine) > 0 {
+    fail error.conflict("finish or stop this machine's job first", code: "job_running")
+  }
+
+  tools.set_loaded(edit state, machine, loaded)
+  for queue in queues_by_urgency(state) {
+    operation = orders.operation(state, queue.order, queue.operation)
+    if not is_set_up_for(state, machine, operation.tools) { continue }
+
+    supplies = operation.tools.map(need => supply_for(state, machine, need))
+    wanted = min(queue.size(state), max_parts)
+    size = sizing.job_size(supplies, wanted)
+    if size == 0 { continue }
+
+    job = Job {
+      machine,
+      order: queue.order,
+      operation: operation.name,
+      serials: queue.first_serials(state, size),
+      runs: plan_runs(supplies, size),
+    }
+
+    id = tx.new_id()
+    jobs.start(edit state, stamp, id, job)
+    return id
+  }
+
+  none
+}
+
+// The parts of an order that are ready for one of its operations.
+data Queue { order: Text, operation: Size }
+
+fn Queue.size(self, state: State) -> Size {
+  state.parts.count_by(it => it.ready_for, (@order, @operation))
+}
+
+fn Queue.first_serials(self, state: State, count: Size) -> List<Text> {
+  state.parts.all_with_key(it => it.ready_for, (@order, @operation)).limit(count).keys()
+}
+
+// The earliest due date comes first. Within an order, the parts nearest to being finished do.
+fn queues_by_urgency(state: State) -> List<Queue> {
+  var queues = List<Queue>(), last: (Text, Int) = ("", -1)
+
+  // This jumps from each queue to the next, so its cost doesn't grow with their sizes.
+  while state.parts.all_by(it => it.ready_for).after(last).limit(1).values() is [part] {
+    queues.push(Queue { order: part.order, operation: part.operation })
+    last = (part.order, part.operation)
+  }
+
+  queues.sorted_by(queue => (orders.due(state, queue.order), queue.order[..], -queue.operation))
+}
+
+fn is_set_up_for(state: State, machine: Str, needs: [Need]) -> Bool {
+  needs.all(need => state.tools.count_by(it => it.loaded, (machine, need.tool_type)) > 0)
+}
+
+// The most worn copy comes first, so that fresh spares stay fresh.
+fn supply_for(state: State, machine: Str, need: Need) -> Supply {
+  ids = state.tools.all_with_key(it => it.loaded, (machine, need.tool_type)).keys()
+  copies = ids.map(id => LoadedTool {
+    id,
+    free_minutes: tools.free_minutes(state, tools.stored(state, id)),
+  })
+
+  Supply { minutes: need.minutes, copies: copies.sorted_by(tool => tool.free_minutes) }
+}
+
+fn plan_runs(supplies: [Supply], size: Size) -> List<Run> {
+  var runs = List<Run>()
+  for supply in supplies {
+    var first = 0
+    for at, count in supply.share(size) {
+      if count == 0 { continue }
+      runs.push(Run { tool: supply.copies[at].id, minutes_per_part: supply.minutes, first, count })
+      first += count
+    }
+  }
+
+  runs
+}

@@ -1,0 +1,56 @@
+import tasks
+import server/scenarios
+import ./scene {
+  claim_with, column, drilling, hire, operation, plan_of, refusal, serials_of, with_shop,
+}
+
+with scenarios
+
+test "a job is as large as its scarcest tools allow, and uses the most worn copy first" {
+  with_shop(shop => {
+    shop.add_tool("D9", "drill", used_minutes: 4)
+    shop.enter("A", 20, [operation("plate", [("mill", 5), ("drill", 3)])])
+
+    claimed = claim_with(shop.cell, ["M1", "M2", "D1", "D9"])
+    expect plan_of(claimed) == "M1:5 D9:2 D1:3"
+    expect column(claimed, "tools_left.1", "job.parts") == "D9 D9 D1 D1 D1"
+    expect shop.get("/tools/D9").json_at("reserved_minutes") == "6.00"
+    expect shop.get("/tools/M2").json_at("reserved_minutes") == "0.00"
+  })
+}
+
+test "a machine gets the earliest order that its tools can do" {
+  with_shop(shop => {
+    shop.add_tool("D9", "drill", used_minutes: 4)
+    shop.enter("A", 1, [drilling()], due: "9999-12-31")
+    shop.enter("B", 1, [drilling()], due: "2027-03-09")
+    shop.enter("C", 1, [operation("deep", [("drill", 7)])], due: "2027-03-02")
+    shop.enter("D", 1, [operation("face", [("mill", 1)])], due: "2027-03-01")
+    expect plan_of(claim_with(shop.cell, [])) == "no job"
+    expect serials_of(claim_with(shop.cell, ["D9"])) == "B-00001"
+  })
+}
+
+test "a machine has one job at a time, and its tools can't be claimed elsewhere" {
+  with_shop(shop => {
+    other = hire("cell-2", "machine")
+    shop.enter("A", 9, [drilling()])
+    expect plan_of(claim_with(shop.cell, ["D1", "D2"], max_parts: 2)) == "D1:2"
+    expect refusal(claim_with(shop.cell, ["D3"])) == "409 job_running"
+    expect refusal(claim_with(other, ["D1"])) == "409 tool_in_use"
+    expect claim_with(other, ["D2", "D2"]).status() == 400
+    expect claim_with(other, ["D2", "X"]).text_at("field") == "tools[1]"
+    expect serials_of(claim_with(other, ["D2"])) == "A-00003 A-00004 A-00005"
+  })
+}
+
+test "machines that claim at once share no part and no tool" {
+  with_shop(shop => {
+    cells = [shop.cell, hire("cell-2", "machine"), hire("cell-3", "machine")]
+    drills = ["D1", "D1", "D2"]
+    shop.enter("A", 5, [drilling()])
+    replies = simulate(only: [], () => tasks.map_index(3, i => claim_with(cells[i], [drills[i]])))
+    given = replies.filter(reply => reply.status() == 200).map(serials_of)
+    expect given.sorted() == ["A-00001 A-00002 A-00003", "A-00004 A-00005"]
+  })
+}

@@ -1,0 +1,46 @@
+// A job is one operation on some of an order's parts, on one machine.
+import server/store
+import ./parts { Assignment, Work }
+import ./state { State }
+import ./tools
+import ./values { Span, Stamp }
+
+pub data Job {
+  machine: Text,
+  order: Text,
+  operation: Text,
+  serials: List<Text>,
+  runs: List<Run>,
+  status: Status = :running,
+}
+
+pub type Status = running | finished | stopped
+
+// One tool's share of a job: `count` of its serials, beginning at the position `first`.
+pub data Run { tool: Text, minutes_per_part: Span, first: Size, count: Size }
+
+pub data JobIndexes { running_on: store.Index<Text> }
+
+pub JobIndexes is store.Indexes<Text, Job> {
+  fn add_keys(edit self, _id: Text, job: Job) {
+    if job.status is :running { @running_on.add_unique(job.machine) }
+  }
+}
+
+// Reserves the job's minutes on its tools, and takes its parts out of their queue.
+pub fn start(edit state: State, stamp: Stamp, id: Str, take job: Job) {
+  for run in job.runs {
+    tools.reserve(edit state, run.tool, run.minutes_per_part * run.count)
+  }
+
+  for at, serial in job.serials {
+    var part = parts.stored(state, serial)
+    if not part.is_ready() { panic("a job's parts come from a queue, once each") }
+    runs = job.runs.filter(run => run.first <= at < run.first + run.count)
+    part.stage = :machining(Work { job: id, tools_left: runs.map(run => run.tool) })
+    assignment = Assignment { job: id, machine: job.machine, operation: job.operation }
+    parts.save(edit state, serial, part, stamp, :assigned(assignment))
+  }
+
+  state.jobs.insert(id, job)
+}
