@@ -2,6 +2,7 @@
 import error
 import json { Json }
 import server/saved_state { Tx }
+import ./jobs { Job }
 import ./state { State }
 import ./values { Stamp }
 
@@ -12,13 +13,14 @@ pub Role is Json
 // A name never changes and is never reused, so records can refer to an account by it.
 pub data Account { name: Text, role: Role }
 
-pub type Action = plan | keep_tools | claim_job
+pub type Action = plan | keep_tools | claim_job | report_any_job
 
 table may(role: Role, action: Action) -> Bool {
-  :planner | :plan       => true
-  :setter  | :keep_tools => true
-  :machine | :claim_job  => true
-  _        | _           => false
+  :planner | :plan           => true
+  :setter  | :keep_tools     => true
+  :setter  | :report_any_job => true
+  :machine | :claim_job      => true
+  _        | _               => false
 }
 
 // Fails with 403 unless the change's user may do this. Returns the stamp for what they do.
@@ -28,4 +30,10 @@ pub fn permit(state: State, tx: Tx, action: Action) -> Stamp {
   }
 
   fail error.forbidden("your role may not do this", code: "wrong_role")
+}
+
+// A machine reports on the jobs that it claimed. A setter can stand in for one that's down.
+pub fn permit_report(state: State, tx: Tx, job: Job) -> Stamp {
+  is_own = state.accounts.get(tx.user_id)?.name == job.machine
+  permit(state, tx, if is_own { :claim_job } else { :report_any_job })
 }

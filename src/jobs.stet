@@ -1,6 +1,7 @@
 // A job is one operation on some of an order's parts, on one machine.
+import error
 import server/store
-import ./parts { Assignment, Work }
+import ./parts { Assignment, OfJob, Part, Work }
 import ./state { State }
 import ./tools
 import ./values { Span, Stamp }
@@ -19,6 +20,14 @@ pub type Status = running | finished | stopped
 // One tool's share of a job: `count` of its serials, beginning at the position `first`.
 pub data Run { tool: Text, minutes_per_part: Span, first: Size, count: Size }
 
+fn Run.covers(self, position: Size) -> Bool { @first <= position < @first + @count }
+
+// Returns none unless the job plans for this tool to cut this part.
+pub fn Job.run_for(self, serial: Str, tool: Str) -> Run? {
+  position = try @serials.find(serial)
+  @runs.first_where(run => run.tool == tool and run.covers(position))
+}
+
 pub data JobIndexes { running_on: store.Index<Text> }
 
 pub JobIndexes is store.Indexes<Text, Job> {
@@ -36,11 +45,28 @@ pub fn start(edit state: State, stamp: Stamp, id: Str, take job: Job) {
   for at, serial in job.serials {
     var part = parts.stored(state, serial)
     if not part.is_ready() { panic("a job's parts come from a queue, once each") }
-    runs = job.runs.filter(run => run.first <= at < run.first + run.count)
+    runs = job.runs.filter(run => run.covers(at))
     part.stage = :machining(Work { job: id, tools_left: runs.map(run => run.tool) })
     assignment = Assignment { job: id, machine: job.machine, operation: job.operation }
     parts.save(edit state, serial, part, stamp, :assigned(assignment))
   }
 
   state.jobs.insert(id, job)
+}
+
+// Puts the unfinished parts back in their queue, to have the whole operation done by a later job.
+pub fn stop(edit state: State, stamp: Stamp, id: Str, job: Job) {
+  if job.status is not :running { fail error.conflict("the job has ended", code: "job_ended") }
+
+  for serial in state.parts.all_with_key(it => it.job, id).keys() {
+    part = Part { ..parts.stored(state, serial), stage: :waiting }
+    parts.save(edit state, serial, part, stamp, :returned(OfJob { job: id }))
+  }
+
+  tools.cancel_reservations(edit state, job.machine)
+  end(edit state, id, :stopped)
+}
+
+pub fn end(edit state: State, id: Str, status: Status) {
+  if not state.jobs.update(id, job => { job.status = status }) { panic("a job is never removed") }
 }

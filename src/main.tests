@@ -3,7 +3,7 @@ import json
 import server/access_test { Customer }
 import server/request_search
 import server/scenarios
-import ./scene { claim_with, hire, operation, order_json, signed_in, with_server }
+import ./scene { claim_with, cut, hire, operation, order_json, signed_in, stop_job, with_server }
 
 // Hires one of each role, and sends a working request to each route that needs other records first.
 fn set_up_shop(name: Str) -> Customer {
@@ -23,7 +23,9 @@ fn set_up_shop(name: Str) -> Customer {
 
   _ = planner.post("/orders", order_json(name, 5, [operation("holes", [(drill, 1)])]))
 
-  _ = claim_with(machine, [tool])
+  job = claim_with(machine, [tool])
+  _ = cut(machine, job, tool, ["{name}-00001", "{name}-00002"])
+  _ = stop_job(machine, job)
 
   Customer {
     people: [planner, setter, inspector, machine],
@@ -33,9 +35,9 @@ fn set_up_shop(name: Str) -> Customer {
       (gone, "/* except /login /healthz"),
       (admin, writes_except("/accounts/*")),
       (planner, writes_except("/tool-types/* /orders/*")),
-      (setter, writes_except("/tools")),
+      (setter, writes_except("/tools /jobs/*")),
       (inspector, writes_except("")),
-      (machine, writes_except("/claims")),
+      (machine, writes_except("/claims /jobs/*")),
     ],
   }
 }

@@ -25,9 +25,13 @@ pub type Operations = List<Operation> where 1 <= it.size <= 50, "must list 1 to 
 // An order has no quantity of its own to keep in step. Its parts are those that name it.
 pub data Order { product: Label, due: time.Date, operations: Operations }
 
-// These two look up an id that came from a part, without copying the whole order.
+// These three look up an id that came from a part, without copying the whole order.
 pub fn due(state: State, id: Str) -> time.Date {
   state.orders.read(id, order => order.due) else panic("an order is never removed")
+}
+
+pub fn operation_count(state: State, id: Str) -> Size {
+  state.orders.read(id, order => order.operations.size) else panic("an order is never removed")
 }
 
 pub fn operation(state: State, id: Str, position: Size) -> Operation {

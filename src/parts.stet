@@ -2,7 +2,7 @@
 import json { Json }
 import server/store
 import ./state { State }
-import ./values { Stamp }
+import ./values { Span, Stamp }
 
 pub data Part {
   order: Text,
@@ -22,25 +22,54 @@ pub fn Part.work_in(self, job: Str) -> Work? {
   if @stage is :machining(work) and work.job == job { work } else { none }
 }
 
+// The last of an operation's cuts moves the part on, without waiting for the rest of its job.
+pub fn Part.mark_cut(edit self, tool: Str, operation_count: Size) {
+  :machining(work) = @stage else panic("only a part in a job is cut")
+  tools_left = work.tools_left.filter(other => other != tool)
+  if tools_left.is_empty() {
+    @operation += 1
+    @stage = if @operation == operation_count { :finished } else { :waiting }
+  } else {
+    @stage = :machining(Work { job: work.job, tools_left })
+  }
+}
+
+// What people are told about a part.
+pub type Status = waiting | machining | finished
+
+pub fn Part.status(self) -> Status {
+  match @stage {
+    :waiting => :waiting
+    :machining(_) => :machining
+    :finished => :finished
+  }
+}
+
 pub data PartIndexes {
   order: store.Index<Text>,
   ready_for: store.Index<(Text, Int)>,  // by order and operation
+  status: store.Index<(Text, Text)>,    // by status and order
+  job: store.Index<Text>,
 }
 
 pub PartIndexes is store.Indexes<Text, Part> {
   fn add_keys(edit self, _serial: Text, part: Part) {
     @order.add(part.order)
     if part.is_ready() { @ready_for.add((part.order, part.operation)) }
+    @status.add((part.status().name, part.order))
+    if part.stage is :machining(work) { @job.add(work.job) }
   }
 }
 
 pub data Entry { stamp: Stamp, event: Event }
 
-pub type Event = entered(OfOrder) | assigned(Assignment)
+pub type Event = entered(OfOrder) | assigned(Assignment) | cut(CutMade) | returned(OfJob)
 pub Event is Json { tag = :member("type") }
 
 pub data OfOrder { order: Text }
 pub data Assignment { job: Text, machine: Text, operation: Text }
+pub data CutMade { tool: Text, job: Text, minutes: Span }
+pub data OfJob { job: Text }
 
 // Looks up a serial number that came from another row.
 pub fn stored(state: State, serial: Str) -> Part {

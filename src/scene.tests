@@ -102,3 +102,17 @@ pub fn plan_of(claimed: Reply) -> Text {
 }
 
 pub fn serials_of(claimed: Reply) -> Text { column(claimed, "serial", "job.parts") }
+
+pub fn job_path(claimed: Reply) -> Text { "/jobs/{claimed.text_at("job.id")}" }
+
+data SentCut is json.Json { serial: Text, tool: Text }
+
+// Reports that one tool has cut these parts of a claimed job.
+pub fn cut(machine: TestClient, claimed: Reply, tool: Str, serials: [Str]) -> Reply {
+  cuts = serials.map(serial => SentCut { serial, tool })
+  machine.post("{job_path(claimed)}/cuts", json.object().put("cuts", cuts).finish())
+}
+
+pub fn stop_job(machine: TestClient, claimed: Reply) -> Reply {
+  machine.post("{job_path(claimed)}/stop", "")
+}

@@ -11,6 +11,7 @@ pub data Tool {
   used_minutes: Wear = 0,
   reserved_minutes: Wear = 0,  // what a running job has yet to take from it
   machine: Text? = none,
+  cut_count: Size = 0,
 }
 
 pub data ToolIndexes { loaded: store.Index<(Text, Text)> }  // by machine and type
@@ -45,9 +46,13 @@ pub fn free_minutes(state: State, tool: Tool) -> Wear {
   max(allowed_minutes(state, tool) - tool.used_minutes - tool.reserved_minutes, 0)
 }
 
+fn loaded_in(state: State, machine: Str) -> List<Text> {
+  state.tools.all_by(it => it.loaded).under(machine).keys()
+}
+
 // Records that a machine has these tools and no others.
 pub fn set_loaded(edit state: State, machine: Str, ids: [Text]) {
-  for id in state.tools.all_by(it => it.loaded).under(machine).keys() {
+  for id in loaded_in(state, machine) {
     if not ids.has(id) { move_to(edit state, id, none) }
   }
 
@@ -73,4 +78,11 @@ pub fn reserve(edit state: State, id: Str, minutes: Wear) {
   if tool.reserved_minutes > 0 { panic("a tool has one run of one job at a time") }
   tool.reserved_minutes = minutes
   state.tools.put(id, tool)
+}
+
+// A tool can't leave its machine while it has minutes reserved, so these are all of its job's.
+pub fn cancel_reservations(edit state: State, machine: Str) {
+  for id in loaded_in(state, machine) {
+    state.tools.put(id, Tool { ..stored(state, id), reserved_minutes: 0 })
+  }
 }

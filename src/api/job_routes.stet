@@ -5,6 +5,7 @@ import server/http { Request, Response, SignedIn }
 import server/verbs { Verbs }
 import ./pages { Page, Wanted }
 import /src/access
+import /src/cuts
 import /src/dispatch
 import /src/jobs { Job, Status }
 import /src/parts
@@ -15,6 +16,8 @@ pub fn add_routes(edit router: http.Router<Text>) {
   router.write("POST /claims", claim_job)
   router.read("GET /jobs", list_running)
   router.read("GET /jobs/:id", show)
+  router.write("POST /jobs/:id/cuts", report_cuts)
+  router.write("POST /jobs/:id/stop", stop)
 }
 
 data JobView is Json {
@@ -80,4 +83,30 @@ fn list_running(_: SignedIn<Text>, request: Request, wanted: Wanted) -> Page<Job
 
 fn show(_: SignedIn<Text>, request: Request, id: Str) -> JobView {
   database.read(request, state => find_view(state, id))
+}
+
+data SentCut { serial: Text, tool: Text }
+type SentCuts = List<SentCut> where it.size <= 1_000, "must list up to 1,000 cuts"
+data CutReport is Json { cuts: SentCuts }
+
+fn report_cuts(caller: SignedIn<Text>, request: Request, id: Str, sent: CutReport) -> Response {
+  database.write(request, caller, (state, tx) => {
+    job = error.found(state.jobs.get(id))
+    stamp = access.permit_report(state, tx, job)
+    for at, cut in sent.cuts {
+      cuts.report(edit state, stamp, id, job, cut.serial, cut.tool) catch e {
+        fail error.with_field(e, "cuts[{at}]")
+      }
+    }
+
+    http.json_of(200, find_view(state, id))
+  })
+}
+
+fn stop(caller: SignedIn<Text>, request: Request, id: Str) -> Response {
+  database.write(request, caller, (state, tx) => {
+    job = error.found(state.jobs.get(id))
+    jobs.stop(edit state, access.permit_report(state, tx, job), id, job)
+    http.json_of(200, find_view(state, id))
+  })
 }

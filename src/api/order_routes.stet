@@ -7,6 +7,7 @@ import server/verbs { Verbs }
 import ./pages { Page, Wanted }
 import /src/access
 import /src/orders { Label, Operation, Operations, Order, Quantity }
+import /src/parts { Status }
 import /src/state { database, State }
 import /src/values { Code }
 
@@ -21,6 +22,7 @@ data OrderView {
   product: Text,
   due: time.Date,
   quantity: Int,
+  parts: Map<Text, Int>,  // how many have each status
   operations: List<Operation>,
 }
 
@@ -32,6 +34,9 @@ fn view(state: State, id: Str, order: Order) -> OrderView {
     product: order.product,
     due: order.due,
     quantity: state.parts.count_by(it => it.order, id),
+    parts: Map.of(Status.all, status => {
+      (copy status.name, state.parts.count_by(it => it.status, (status.name, id)))
+    }),
     operations: order.operations,
   }
 }

@@ -4,7 +4,7 @@ import json { Json }
 import server/http { Request, SignedIn }
 import server/verbs { Verbs }
 import ./pages { Page, Wanted }
-import /src/parts { Event, Part }
+import /src/parts { Event, Part, Status }
 import /src/state { database, State }
 import /src/values { Code, Serial }
 
@@ -14,11 +14,11 @@ pub fn add_routes(edit router: http.Router<Text>) {
   router.read("GET /parts/:id/history", history)
 }
 
-pub data PartView { serial: Text, order: Text, operations_done: Int }
+pub data PartView { serial: Text, order: Text, status: Status, operations_done: Int }
 pub PartView is Json { writes_null = true }
 
 pub fn view(serial: Str, part: Part) -> PartView {
-  PartView { serial, order: part.order, operations_done: part.operation }
+  PartView { serial, order: part.order, status: part.status(), operations_done: part.operation }
 }
 
 pub fn find_view(state: State, serial: Str) -> PartView {

@@ -15,6 +15,7 @@ pub fn add_routes(edit router: http.Router<Text>) {
   router.write("POST /tools", register)
   router.read("GET /tools", list)
   router.read("GET /tools/:id", show)
+  router.read("GET /tools/:id/cuts", list_cuts)
 }
 
 data Life is Json { allowed_minutes: Span }
@@ -44,6 +45,7 @@ data ToolView {
   reserved_minutes: Minutes,
   free_minutes: Minutes,
   machine: Text?,
+  cuts: Int,
 }
 
 ToolView is Json { writes_null = true }
@@ -57,6 +59,7 @@ fn view(state: State, id: Str, tool: Tool) -> ToolView {
     reserved_minutes: tool.reserved_minutes,
     free_minutes: tools.free_minutes(state, tool),
     machine: tool.machine,
+    cuts: tool.cut_count,
   }
 }
 
@@ -82,4 +85,15 @@ fn show(_: SignedIn<Text>, request: Request, id: Code) -> ToolView {
 
 fn find_view(state: State, id: Str) -> ToolView {
   view(state, id, error.found(state.tools.get(id)))
+}
+
+data CutView is Json { number: Int, serial: Text, job: Text, at: Moment }
+
+fn list_cuts(_: SignedIn<Text>, request: Request, id: Code, wanted: Wanted) -> Page<CutView> {
+  database.read(request, state => {
+    if not state.tools.has(id) { fail error.not_found() }
+    pages.of(state.cuts.all().under(id).page(wanted.from, wanted.limit, ((_, position), cut) => {
+      CutView { number: position + 1, serial: cut.serial, job: cut.job, at: cut.at }
+    }))
+  })
 }

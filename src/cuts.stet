@@ -1,0 +1,41 @@
+// The record of which tool touched which part.
+import error
+import ./jobs { Job, Run }
+import ./orders
+import ./parts { CutMade }
+import ./state { State }
+import ./tools
+import ./values { Stamp }
+
+// `entry` is the position of this cut in the part's history.
+pub data Cut { serial: Text, entry: Size, job: Text, at: Moment }
+
+// A report that's repeated changes nothing, so a machine can always send it again.
+pub fn report(edit state: State, stamp: Stamp, job_id: Str, job: Job, serial: Str, tool: Str) {
+  if job.status is :stopped {
+    fail error.conflict("the job was stopped", code: "job_ended")
+  }
+
+  run = job.run_for(serial, tool)
+    else fail error.conflict("the job doesn't plan that tool for that part", code: "not_planned")
+
+  work = parts.stored(state, serial).work_in(job_id) else return
+  if not work.tools_left.has(tool) { return }
+  record(edit state, stamp, job_id, serial, run)
+  if state.parts.count_by(it => it.job, job_id) == 0 { jobs.end(edit state, job_id, :finished) }
+}
+
+fn record(edit state: State, stamp: Stamp, job: Str, serial: Str, run: Run) {
+  var tool = tools.stored(state, run.tool), part = parts.stored(state, serial)
+  cut = Cut { serial, entry: part.event_count, job, at: stamp.at }
+  state.cuts.insert((run.tool, tool.cut_count), cut)
+
+  tool.cut_count += 1
+  tool.reserved_minutes -= run.minutes_per_part
+  tool.used_minutes += run.minutes_per_part
+  state.tools.put(run.tool, tool)
+
+  part.mark_cut(run.tool, orders.operation_count(state, part.order))
+  made = CutMade { tool: run.tool, job, minutes: run.minutes_per_part }
+  parts.save(edit state, serial, part, stamp, :cut(made))
+}

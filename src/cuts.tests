@@ -1,0 +1,77 @@
+import server/scenarios
+import ./scene {
+  claim_with, column, cut, drilling, hire, operation, plan_of, refusal, serials_of, stop_job,
+  with_shop,
+}
+
+with scenarios
+
+test "a part goes through its operations in order, and its history names each tool" {
+  with_shop(shop => {
+    shop.enter("A", 1, [operation("face", [("mill", 5), ("drill", 1)]), drilling()])
+    expect plan_of(claim_with(shop.cell, ["D1"])) == "no job"
+
+    first = claim_with(shop.cell, ["M1", "D1"])
+    expect cut(shop.cell, first, "M1", ["A-00001"]).text_at("status") == "running"
+    expect cut(shop.cell, first, "D1", ["A-00001"]).text_at("status") == "finished"
+    expect shop.get("/parts/A-00001").text_at("status") == "waiting"
+
+    _ = cut(shop.cell, claim_with(shop.cell, ["D2"]), "D2", ["A-00001"])
+    expect shop.get("/parts/A-00001").text_at("status") == "finished"
+    expect shop.get("/orders/A").int_at("parts.finished") == 1
+
+    history = shop.get("/parts/A-00001/history")
+    expect column(history, "event.type") == "entered assigned cut cut assigned cut"
+    expect [2, 3, 5].map(i => history.text_at("items.{i}.event.tool")) == ["M1", "D1", "D2"]
+  })
+}
+
+test "a cut that's reported twice wears the tool once" {
+  with_shop(shop => {
+    shop.enter("A", 2, [drilling()])
+    job = claim_with(shop.cell, ["D1"])
+    for _ in 0..2 {
+      expect cut(shop.cell, job, "D1", ["A-00002", "A-00002", "A-00001"]).status() == 200
+    }
+
+    expect shop.get("/tools/D1").json_at("used_minutes") == "6.00"
+    expect column(shop.get("/tools/D1/cuts"), "serial") == "A-00002 A-00001"
+  })
+}
+
+test "a report with a cut that wasn't planned is refused whole" {
+  with_shop(shop => {
+    shop.enter("A", 4, [drilling()])
+    job = claim_with(shop.cell, ["D1", "D2"])
+    expect refusal(cut(shop.cell, job, "D1", ["A-00001", "A-00004"])) == "409 not_planned"
+    expect shop.get("/tools/D1").int_at("cuts") == 0
+  })
+}
+
+test "a stopped job gives back its unfinished parts and unused minutes" {
+  with_shop(shop => {
+    shop.enter("A", 3, [operation("face", [("mill", 5), ("drill", 1)])])
+    job = claim_with(shop.cell, ["M1", "D1"])
+    _ = cut(shop.cell, job, "M1", ["A-00001", "A-00002"])
+    _ = cut(shop.cell, job, "D1", ["A-00001"])
+
+    expect stop_job(shop.cell, job).text_at("status") == "stopped"
+    expect shop.get("/tools/M1").json_at("free_minutes") == "50.00"
+    expect serials_of(claim_with(shop.cell, ["M1", "D1"])) == "A-00002 A-00003"
+
+    // The old job can't touch the new one's parts or minutes.
+    expect refusal(cut(shop.cell, job, "M1", ["A-00003"])) == "409 job_ended"
+    expect refusal(stop_job(shop.cell, job)) == "409 job_ended"
+  })
+}
+
+test "a setter may report for any machine, and a machine only for itself" {
+  with_shop(shop => {
+    shop.enter("A", 2, [drilling()])
+    (job, other) = (claim_with(shop.cell, ["D1"]), hire("cell-2", "machine"))
+    expect cut(other, job, "D1", ["A-00001"]).status() == 403
+    expect stop_job(other, job).status() == 403
+    expect cut(shop.setter, job, "D1", ["A-00001"]).status() == 200
+    expect stop_job(shop.setter, job).status() == 200
+  })
+}
