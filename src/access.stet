@@ -13,14 +13,15 @@ pub Role is Json
 // A name never changes and is never reused, so records can refer to an account by it.
 pub data Account { name: Text, role: Role }
 
-pub type Action = plan | keep_tools | claim_job | report_any_job
+pub type Action = plan | keep_tools | run_machine | report_any_job | check_any_tool
 
 table may(role: Role, action: Action) -> Bool {
-  :planner | :plan           => true
-  :setter  | :keep_tools     => true
-  :setter  | :report_any_job => true
-  :machine | :claim_job      => true
-  _        | _               => false
+  :planner              | :plan           => true
+  :setter               | :keep_tools     => true
+  :setter               | :report_any_job => true
+  :setter or :inspector | :check_any_tool => true
+  :machine              | :run_machine    => true
+  _                     | _               => false
 }
 
 // Fails with 403 unless the change's user may do this. Returns the stamp for what they do.
@@ -34,6 +35,15 @@ pub fn permit(state: State, tx: Tx, action: Action) -> Stamp {
 
 // A machine reports on the jobs that it claimed. A setter can stand in for one that's down.
 pub fn permit_report(state: State, tx: Tx, job: Job) -> Stamp {
-  is_own = state.accounts.get(tx.user_id)?.name == job.machine
-  permit(state, tx, if is_own { :claim_job } else { :report_any_job })
+  permit_at(state, tx, job.machine, :report_any_job)
+}
+
+// The same goes for saying that a tool is sound or broken, which a machine may for those in it.
+pub fn permit_check(state: State, tx: Tx, tool: Str) -> Stamp {
+  permit_at(state, tx, state.tools.get(tool)?.machine, :check_any_tool)
+}
+
+fn permit_at(state: State, tx: Tx, machine: Str?, for_others: Action) -> Stamp {
+  is_own = machine is some(name) and state.accounts.get(tx.user_id)?.name == name
+  permit(state, tx, if is_own { :run_machine } else { for_others })
 }

@@ -38,4 +38,7 @@ fn record(edit state: State, stamp: Stamp, job: Str, serial: Str, run: Run) {
   part.mark_cut(run.tool, orders.operation_count(state, part.order))
   made = CutMade { tool: run.tool, job, minutes: run.minutes_per_part }
   parts.save(edit state, serial, part, stamp, :cut(made))
+
+  // The report of a breakage can overtake the reports of the cuts that led up to it.
+  if tool.is_broken() { parts.hold(edit state, stamp, serial, run.tool) }
 }

@@ -14,6 +14,7 @@ import ./api/account_routes
 import ./api/job_routes
 import ./api/order_routes
 import ./api/part_routes
+import ./api/quality_routes
 import ./api/tool_routes
 import ./state { database }
 
@@ -25,6 +26,7 @@ fn add_routes(edit router: http.Router<Text>) {
   order_routes.add_routes(edit router)
   part_routes.add_routes(edit router)
   job_routes.add_routes(edit router)
+  quality_routes.add_routes(edit router)
   router.health("/healthz", () => true)
 }
 

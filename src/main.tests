@@ -23,8 +23,10 @@ fn set_up_shop(name: Str) -> Customer {
 
   _ = planner.post("/orders", order_json(name, 5, [operation("holes", [(drill, 1)])]))
 
+  _ = setter.post("/tools/{tool}/checks", `{}`)
   job = claim_with(machine, [tool])
   _ = cut(machine, job, tool, ["{name}-00001", "{name}-00002"])
+  _ = machine.post("/tools/{tool}/breakage", "")
   _ = stop_job(machine, job)
 
   Customer {
@@ -35,9 +37,9 @@ fn set_up_shop(name: Str) -> Customer {
       (gone, "/* except /login /healthz"),
       (admin, writes_except("/accounts/*")),
       (planner, writes_except("/tool-types/* /orders/*")),
-      (setter, writes_except("/tools /jobs/*")),
-      (inspector, writes_except("")),
-      (machine, writes_except("/claims /jobs/*")),
+      (setter, writes_except("/tools/* /jobs/*")),
+      (inspector, writes_except("/tools/:id/*")),
+      (machine, writes_except("/claims /jobs/* /tools/:id/*")),
     ],
   }
 }

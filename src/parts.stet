@@ -8,6 +8,7 @@ pub data Part {
   order: Text,
   operation: Size = 0,  // the position of the first operation that it hasn't finished
   stage: Stage = :waiting,
+  held_for: List<Text> = [],  // the broken tools that make it suspect
   event_count: Size = 0,
 }
 
@@ -16,7 +17,7 @@ pub type Stage = waiting | machining(Work) | finished
 // `tools_left` has the tools that the job has planned for the part, and that haven't yet cut it.
 pub data Work { job: Text, tools_left: List<Text> }
 
-pub fn Part.is_ready(self) -> Bool { @stage is :waiting }
+pub fn Part.is_ready(self) -> Bool { @stage is :waiting and @held_for.is_empty() }
 
 pub fn Part.work_in(self, job: Str) -> Work? {
   if @stage is :machining(work) and work.job == job { work } else { none }
@@ -35,10 +36,11 @@ pub fn Part.mark_cut(edit self, tool: Str, operation_count: Size) {
 }
 
 // What people are told about a part.
-pub type Status = waiting | machining | finished
+pub type Status = waiting | machining | held | finished
 
 pub fn Part.status(self) -> Status {
   match @stage {
+    _ if not @held_for.is_empty() => :held
     :waiting => :waiting
     :machining(_) => :machining
     :finished => :finished
@@ -63,13 +65,20 @@ pub PartIndexes is store.Indexes<Text, Part> {
 
 pub data Entry { stamp: Stamp, event: Event }
 
-pub type Event = entered(OfOrder) | assigned(Assignment) | cut(CutMade) | returned(OfJob)
+pub type Event =
+  | entered(OfOrder)
+  | assigned(Assignment)
+  | cut(CutMade)
+  | returned(OfJob)
+  | held(OfTool)
+
 pub Event is Json { tag = :member("type") }
 
 pub data OfOrder { order: Text }
 pub data Assignment { job: Text, machine: Text, operation: Text }
 pub data CutMade { tool: Text, job: Text, minutes: Span }
 pub data OfJob { job: Text }
+pub data OfTool { tool: Text }
 
 // Looks up a serial number that came from another row.
 pub fn stored(state: State, serial: Str) -> Part {
@@ -81,4 +90,12 @@ pub fn save(edit state: State, serial: Str, take part: Part, stamp: Stamp, take 
   state.history.insert((serial, part.event_count), Entry { stamp, event })
   part.event_count += 1
   state.parts.put(serial, part)
+}
+
+// A part has one hold for each broken tool, however often that tool cut it.
+pub fn hold(edit state: State, stamp: Stamp, serial: Str, tool: Str) {
+  var part = stored(state, serial)
+  if part.held_for.has(tool) { return }
+  part.held_for.push(tool)
+  save(edit state, serial, part, stamp, :held(OfTool { tool }))
 }

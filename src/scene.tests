@@ -116,3 +116,9 @@ pub fn cut(machine: TestClient, claimed: Reply, tool: Str, serials: [Str]) -> Re
 pub fn stop_job(machine: TestClient, claimed: Reply) -> Reply {
   machine.post("{job_path(claimed)}/stop", "")
 }
+
+pub fn Shop.break_tool(self, id: Str) {
+  expect @setter.post("/tools/{id}/breakage", "").status() == 200
+}
+
+pub fn Shop.held_serials(self) -> Text { column(@get("/holds"), "serial") }

@@ -3,6 +3,7 @@
 import server/saved_state { Tx }
 import server/store
 import ./access { Account }
+import ./breakages { Check }
 import ./cuts { Cut }
 import ./jobs { Job, JobIndexes }
 import ./orders { Order }
@@ -18,7 +19,8 @@ pub type State {
   // by serial, in order
   pub history: store.Table<(Text, Int), Entry, store.OnDisk> = store.Table(),
   pub jobs: store.Table<Text, Job, store.InMemory, JobIndexes> = store.Table(),
-  pub cuts: store.Table<(Text, Int), Cut, store.OnDisk> = store.Table(),  // by tool, in order
+  pub cuts: store.Table<(Text, Int), Cut, store.OnDisk> = store.Table(),      // by tool, in order
+  pub checks: store.Table<(Text, Int), Check, store.OnDisk> = store.Table(),  // by tool, in order
 }
 
 pub State is store.Tables
@@ -67,6 +69,7 @@ fn keeps_serials(before: State, after: State) -> Bool {
 fn keeps_history(before: State, after: State) -> Bool {
   after.history.all_old_rows(before.history, _ => false)
     and after.cuts.all_old_rows(before.cuts, _ => false)
+    and after.checks.all_old_rows(before.checks, _ => false)
 }
 
 fn explains_changes(before: State, after: State) -> Bool {

@@ -2,7 +2,7 @@
 import error
 import server/store
 import ./state { State }
-import ./values { Span, Wear }
+import ./values { Span, Stamp, Wear }
 
 pub data ToolType { allowed_minutes: Span }
 
@@ -12,7 +12,11 @@ pub data Tool {
   reserved_minutes: Wear = 0,  // what a running job has yet to take from it
   machine: Text? = none,
   cut_count: Size = 0,
+  checked_cuts: Size = 0,  // how many it had made at its last good check
+  broken: Stamp? = none,
 }
+
+pub fn Tool.is_broken(self) -> Bool { @broken is not none }
 
 pub data ToolIndexes { loaded: store.Index<(Text, Text)> }  // by machine and type
 
@@ -43,6 +47,7 @@ pub fn allowed_minutes(state: State, tool: Tool) -> Span {
 // The minutes that a new job may take from a tool. A tool can be past its limit, if it came that
 // worn or the limit was lowered.
 pub fn free_minutes(state: State, tool: Tool) -> Wear {
+  if tool.is_broken() { return 0 }
   max(allowed_minutes(state, tool) - tool.used_minutes - tool.reserved_minutes, 0)
 }
 

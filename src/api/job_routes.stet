@@ -10,6 +10,7 @@ import /src/dispatch
 import /src/jobs { Job, Status }
 import /src/parts
 import /src/state { database, State }
+import /src/tools
 import /src/values { Minutes }
 
 pub fn add_routes(edit router: http.Router<Text>) {
@@ -30,8 +31,8 @@ data JobView is Json {
   parts: List<JobPart>,
 }
 
-data RunView { tool: Text, parts: Int, minutes: Minutes }
-data JobPart { serial: Text, tools_left: List<Text> }
+data RunView { tool: Text, parts: Int, minutes: Minutes, is_broken: Bool }
+data JobPart { serial: Text, tools_left: List<Text>, is_held: Bool }
 
 fn view(state: State, id: Str, job: Job) -> JobView {
   JobView {
@@ -41,11 +42,20 @@ fn view(state: State, id: Str, job: Job) -> JobView {
     operation: job.operation,
     status: job.status,
     tools: job.runs.map(run => {
-      RunView { tool: run.tool, parts: run.count, minutes: run.minutes_per_part * run.count }
+      RunView {
+        tool: run.tool,
+        parts: run.count,
+        minutes: run.minutes_per_part * run.count,
+        is_broken: tools.stored(state, run.tool).is_broken(),
+      }
     }),
     parts: job.serials.map(serial => {
       part = parts.stored(state, serial)
-      JobPart { serial, tools_left: part.work_in(id)?.tools_left else [] }
+      JobPart {
+        serial,
+        tools_left: part.work_in(id)?.tools_left else [],
+        is_held: part.status() is :held,
+      }
     }),
   }
 }
@@ -65,7 +75,7 @@ Claimed is Json { writes_null = true }
 
 fn claim_job(caller: SignedIn<Text>, request: Request, sent: Claim) -> Response {
   database.write(request, caller, (state, tx) => {
-    stamp = access.permit(state, tx, :claim_job)
+    stamp = access.permit(state, tx, :run_machine)
     started = dispatch.claim_job(edit state, edit tx, stamp, sent.tools, sent.max_parts)
     http.json_of(200, Claimed { job: started.map(id => find_view(state, id)) })
   })

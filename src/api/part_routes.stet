@@ -14,11 +14,24 @@ pub fn add_routes(edit router: http.Router<Text>) {
   router.read("GET /parts/:id/history", history)
 }
 
-pub data PartView { serial: Text, order: Text, status: Status, operations_done: Int }
+pub data PartView {
+  serial: Text,
+  order: Text,
+  status: Status,
+  operations_done: Int,
+  held_for: List<Text>,
+}
+
 pub PartView is Json { writes_null = true }
 
 pub fn view(serial: Str, part: Part) -> PartView {
-  PartView { serial, order: part.order, status: part.status(), operations_done: part.operation }
+  PartView {
+    serial,
+    order: part.order,
+    status: part.status(),
+    operations_done: part.operation,
+    held_for: part.held_for,
+  }
 }
 
 pub fn find_view(state: State, serial: Str) -> PartView {

@@ -7,7 +7,7 @@ import ./pages { Page, Wanted }
 import /src/access
 import /src/state { database, State }
 import /src/tools { Tool, ToolType }
-import /src/values { Code, Minutes, Span, Wear }
+import /src/values { Code, Minutes, Span, Stamp, Wear }
 
 pub fn add_routes(edit router: http.Router<Text>) {
   router.write("PUT /tool-types/:id", set_type)
@@ -37,7 +37,7 @@ fn list_types(_: SignedIn<Text>, request: Request, wanted: Wanted) -> Page<TypeV
   })
 }
 
-data ToolView {
+pub data ToolView {
   id: Text,
   tool_type: Text,
   allowed_minutes: Minutes,
@@ -46,9 +46,11 @@ data ToolView {
   free_minutes: Minutes,
   machine: Text?,
   cuts: Int,
+  checked_cuts: Int,
+  broken: Stamp?,
 }
 
-ToolView is Json { writes_null = true }
+pub ToolView is Json { writes_null = true }
 
 fn view(state: State, id: Str, tool: Tool) -> ToolView {
   ToolView {
@@ -60,6 +62,8 @@ fn view(state: State, id: Str, tool: Tool) -> ToolView {
     free_minutes: tools.free_minutes(state, tool),
     machine: tool.machine,
     cuts: tool.cut_count,
+    checked_cuts: tool.checked_cuts,
+    broken: tool.broken,
   }
 }
 
@@ -83,7 +87,7 @@ fn show(_: SignedIn<Text>, request: Request, id: Code) -> ToolView {
   database.read(request, state => find_view(state, id))
 }
 
-fn find_view(state: State, id: Str) -> ToolView {
+pub fn find_view(state: State, id: Str) -> ToolView {
   view(state, id, error.found(state.tools.get(id)))
 }
 

@@ -1,0 +1,56 @@
+// Checks of tools, breakages, and the parts that they send to inspectors.
+import error
+import json { Json }
+import server/http { Request, Response, SignedIn }
+import server/verbs { Verbs }
+import ./pages { Page, Wanted }
+import ./part_routes { PartView }
+import ./tool_routes
+import /src/access
+import /src/breakages
+import /src/parts { Status }
+import /src/state { database }
+import /src/values { Code }
+
+pub fn add_routes(edit router: http.Router<Text>) {
+  router.write("POST /tools/:id/checks", record_check)
+  router.read("GET /tools/:id/checks", list_checks)
+  router.write("POST /tools/:id/breakage", record_breakage)
+  router.read("GET /holds", list_holds)
+}
+
+data NewCheck is Json { cuts: Size? }
+
+fn record_check(caller: SignedIn<Text>, request: Request, id: Code, new: NewCheck) -> Response {
+  database.write(request, caller, (state, tx) => {
+    breakages.record_good_check(edit state, access.permit_check(state, tx, id), id, new.cuts)
+    http.json_of(200, tool_routes.find_view(state, id))
+  })
+}
+
+data CheckView is Json { at: Moment, by: Text, cuts: Int }
+
+fn list_checks(_: SignedIn<Text>, request: Request, id: Code, wanted: Wanted) -> Page<CheckView> {
+  database.read(request, state => {
+    if not state.tools.has(id) { fail error.not_found() }
+    pages.of(state.checks.all().under(id).page(wanted.from, wanted.limit, (_, row) => {
+      CheckView { at: row.stamp.at, by: row.stamp.by, cuts: row.cuts }
+    }))
+  })
+}
+
+fn record_breakage(caller: SignedIn<Text>, request: Request, id: Code) -> Response {
+  database.write(request, caller, (state, tx) => {
+    stamp = access.permit_check(state, tx, id)
+    tx.allow_when_full()
+    breakages.record_breakage(edit state, stamp, id)
+    http.json_of(200, tool_routes.find_view(state, id))
+  })
+}
+
+fn list_holds(_: SignedIn<Text>, request: Request, wanted: Wanted) -> Page<PartView> {
+  database.read(request, state => {
+    rows = state.parts.all_by(it => it.status).under(Status.held.name)
+    pages.of(rows.page(wanted.from, wanted.limit, (serial, part) => part_routes.view(serial, part)))
+  })
+}

@@ -1,0 +1,96 @@
+import tasks
+import server/scenarios
+import ./scene {
+  claim_with, column, cut, drilling, hire, operation, refusal, serials_of, stop_job, with_shop,
+}
+
+with scenarios
+
+test "a breakage holds what the tool cut since its last good check, in any job or order" {
+  with_shop(shop => {
+    shop.enter("A", 2, [operation("holes", [("drill", 2)])])
+    first = claim_with(shop.cell, ["D1"])
+    _ = cut(shop.cell, first, "D1", ["A-00001"])
+    expect shop.cell.post("/tools/D1/checks", `{}`).status() == 200
+    _ = cut(shop.cell, first, "D1", ["A-00002"])
+
+    // D1 is planned for B-00002 but never cuts it, and its spare cuts B-00003.
+    shop.enter("B", 3, [drilling()])
+    second = claim_with(shop.cell, ["D1", "D2"])
+    _ = cut(shop.cell, second, "D1", ["B-00001"])
+    _ = cut(shop.cell, second, "D2", ["B-00003"])
+
+    shop.break_tool("D1")
+    expect shop.held_serials() == "A-00002 B-00001"
+    expect column(shop.get("/parts/A-00002/history"), "event.type") == "entered assigned cut held"
+  })
+}
+
+test "a check that's entered late vouches only for the cuts that it saw" {
+  with_shop(shop => {
+    shop.enter("A", 3, [drilling()])
+    _ = cut(shop.cell, claim_with(shop.cell, ["D1"]), "D1", ["A-00001", "A-00002", "A-00003"])
+    expect shop.setter.post("/tools/D1/checks", `{"cuts":4}`).status() == 400
+    expect shop.setter.post("/tools/D1/checks", `{"cuts":2}`).status() == 200
+    expect shop.inspector.post("/tools/D1/checks", `{"cuts":1}`).status() == 200
+    expect column(shop.get("/tools/D1/checks"), "by") == "sam ida"
+
+    shop.break_tool("D1")
+    expect shop.held_serials() == "A-00003"
+  })
+}
+
+test "a part is held whether its cut is reported before the breakage or after it" {
+  with_shop(shop => {
+    shop.enter("A", 2, [drilling()])
+    job = claim_with(shop.cell, ["D1"])
+    _ = simulate(only: [], () => tasks.map_index(2, i => {
+      if i == 0 {
+        shop.setter.post("/tools/D1/breakage", "")
+      } else {
+        cut(shop.cell, job, "D1", ["A-00001"])
+      }
+    }))
+
+    expect shop.held_serials() == "A-00001"
+    _ = cut(shop.cell, job, "D1", ["A-00002"])
+    expect shop.held_serials() == "A-00001 A-00002"
+  })
+}
+
+test "neither a broken tool nor a held part gets another job" {
+  with_shop(shop => {
+    shop.enter("A", 3, [drilling(), drilling()])
+    job = claim_with(shop.cell, ["D1"])
+    _ = cut(shop.cell, job, "D1", ["A-00001"])
+    shop.break_tool("D1")
+    _ = stop_job(shop.cell, job)
+
+    next = claim_with(shop.cell, ["D1", "D2"])
+    expect serials_of(next) == "A-00002 A-00003" and column(next, "tool", "job.tools") == "D2"
+  })
+}
+
+test "a machine is shown that a part in its job has been held" {
+  with_shop(shop => {
+    shop.enter("A", 1, [drilling(), drilling()])
+    _ = cut(shop.cell, claim_with(shop.cell, ["D1"]), "D1", ["A-00001"])
+    job = claim_with(shop.cell, ["D2"])
+    shop.break_tool("D1")
+    expect cut(shop.cell, job, "D2", []).json_at("parts.0.is_held") == "true"
+
+    // If it's cut anyway, that's recorded, and it stays held.
+    expect cut(shop.cell, job, "D2", ["A-00001"]).text_at("status") == "finished"
+    expect shop.get("/parts/A-00001").text_at("status") == "held"
+  })
+}
+
+test "a tool breaks once, and a machine speaks only for the tools in it" {
+  with_shop(shop => {
+    _ = claim_with(shop.cell, ["D1"])
+    expect hire("cell-2", "machine").post("/tools/D1/checks", `{}`).status() == 403
+    expect shop.cell.post("/tools/D1/breakage", "").text_at("broken.by") == "cell-1"
+    expect refusal(shop.cell.post("/tools/D1/breakage", "")) == "409 tool_broken"
+    expect refusal(shop.setter.post("/tools/D1/checks", `{}`)) == "409 tool_broken"
+  })
+}
