@@ -13,13 +13,14 @@ pub Role is Json
 // A name never changes and is never reused, so records can refer to an account by it.
 pub data Account { name: Text, role: Role }
 
-pub type Action = plan | keep_tools | run_machine | report_any_job | check_any_tool
+pub type Action = plan | keep_tools | run_machine | report_any_job | check_any_tool | inspect
 
 table may(role: Role, action: Action) -> Bool {
   :planner              | :plan           => true
   :setter               | :keep_tools     => true
   :setter               | :report_any_job => true
   :setter or :inspector | :check_any_tool => true
+  :inspector            | :inspect        => true
   :machine              | :run_machine    => true
   _                     | _               => false
 }

@@ -29,6 +29,9 @@ fn set_up_shop(name: Str) -> Customer {
   _ = machine.post("/tools/{tool}/breakage", "")
   _ = stop_job(machine, job)
 
+  _ = inspector.post("/parts/{name}-00001/release", json.object().put("tool", tool).finish())
+  _ = inspector.post("/parts/{name}-00005/scrap", `{}`)
+
   Customer {
     people: [planner, setter, inspector, machine],
     staff: [admin],
@@ -38,7 +41,7 @@ fn set_up_shop(name: Str) -> Customer {
       (admin, writes_except("/accounts/*")),
       (planner, writes_except("/tool-types/* /orders/*")),
       (setter, writes_except("/tools/* /jobs/*")),
-      (inspector, writes_except("/tools/:id/*")),
+      (inspector, writes_except("/tools/:id/* /parts/*")),
       (machine, writes_except("/claims /jobs/* /tools/:id/*")),
     ],
   }

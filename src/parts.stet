@@ -12,7 +12,7 @@ pub data Part {
   event_count: Size = 0,
 }
 
-pub type Stage = waiting | machining(Work) | finished
+pub type Stage = waiting | machining(Work) | finished | scrapped
 
 // `tools_left` has the tools that the job has planned for the part, and that haven't yet cut it.
 pub data Work { job: Text, tools_left: List<Text> }
@@ -36,10 +36,11 @@ pub fn Part.mark_cut(edit self, tool: Str, operation_count: Size) {
 }
 
 // What people are told about a part.
-pub type Status = waiting | machining | held | finished
+pub type Status = waiting | machining | held | finished | scrapped
 
 pub fn Part.status(self) -> Status {
   match @stage {
+    :scrapped => :scrapped
     _ if not @held_for.is_empty() => :held
     :waiting => :waiting
     :machining(_) => :machining
@@ -71,6 +72,8 @@ pub type Event =
   | cut(CutMade)
   | returned(OfJob)
   | held(OfTool)
+  | released(Release)
+  | scrapped(Scrap)
 
 pub Event is Json { tag = :member("type") }
 
@@ -79,6 +82,10 @@ pub data Assignment { job: Text, machine: Text, operation: Text }
 pub data CutMade { tool: Text, job: Text, minutes: Span }
 pub data OfJob { job: Text }
 pub data OfTool { tool: Text }
+pub data Release is Json { tool: Text, note: Note = "" }
+pub data Scrap is Json { note: Note = "" }
+
+pub type Note = Text where it.size <= 2_000, "must have at most 2,000 bytes"
 
 // Looks up a serial number that came from another row.
 pub fn stored(state: State, serial: Str) -> Part {

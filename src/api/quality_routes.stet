@@ -8,15 +8,18 @@ import ./part_routes { PartView }
 import ./tool_routes
 import /src/access
 import /src/breakages
-import /src/parts { Status }
+import /src/inspection
+import /src/parts { Release, Scrap, Status }
 import /src/state { database }
-import /src/values { Code }
+import /src/values { Code, Serial }
 
 pub fn add_routes(edit router: http.Router<Text>) {
   router.write("POST /tools/:id/checks", record_check)
   router.read("GET /tools/:id/checks", list_checks)
   router.write("POST /tools/:id/breakage", record_breakage)
   router.read("GET /holds", list_holds)
+  router.write("POST /parts/:id/release", release)
+  router.write("POST /parts/:id/scrap", scrap)
 }
 
 data NewCheck is Json { cuts: Size? }
@@ -52,5 +55,19 @@ fn list_holds(_: SignedIn<Text>, request: Request, wanted: Wanted) -> Page<PartV
   database.read(request, state => {
     rows = state.parts.all_by(it => it.status).under(Status.held.name)
     pages.of(rows.page(wanted.from, wanted.limit, (serial, part) => part_routes.view(serial, part)))
+  })
+}
+
+fn release(caller: SignedIn<Text>, request: Request, id: Serial, verdict: Release) -> Response {
+  database.write(request, caller, (state, tx) => {
+    inspection.release(edit state, access.permit(state, tx, :inspect), id, verdict)
+    http.json_of(200, part_routes.find_view(state, id))
+  })
+}
+
+fn scrap(caller: SignedIn<Text>, request: Request, id: Serial, verdict: Scrap) -> Response {
+  database.write(request, caller, (state, tx) => {
+    inspection.scrap(edit state, access.permit(state, tx, :inspect), id, verdict)
+    http.json_of(200, part_routes.find_view(state, id))
   })
 }

@@ -1,0 +1,32 @@
+// An inspector's verdicts.
+import error
+import ./parts { Release, Scrap }
+import ./state { State }
+import ./values { Stamp }
+
+// A release names the tool whose work was inspected, so it can't lift a hold that the inspector
+// hasn't seen.
+pub fn release(edit state: State, stamp: Stamp, serial: Str, take verdict: Release) {
+  var part = error.found(state.parts.get(serial))
+  if part.stage is :scrapped { fail already_scrapped() }
+  if not part.held_for.has(verdict.tool) {
+    fail error.conflict("the part isn't held for that tool", code: "not_held")
+  }
+
+  part.held_for.retain(tool => tool != verdict.tool)
+  parts.save(edit state, serial, part, stamp, :released(verdict))
+}
+
+// A scrapped part keeps its serial number and its history.
+pub fn scrap(edit state: State, stamp: Stamp, serial: Str, take verdict: Scrap) {
+  var part = error.found(state.parts.get(serial))
+  match part.stage {
+    :scrapped => fail already_scrapped()
+    :machining(_) => fail error.conflict("stop the part's job first", code: "job_running")
+    :waiting | :finished => part.stage = :scrapped
+  }
+
+  parts.save(edit state, serial, part, stamp, :scrapped(verdict))
+}
+
+fn already_scrapped() -> error.Error { error.conflict("the part was scrapped", code: "scrapped") }
