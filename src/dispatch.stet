@@ -5,6 +5,7 @@ import ./jobs { Job, Run }
 import ./orders { Need }
 import ./sizing { LoadedTool, Supply }
 import ./state { State }
+import ./tool_changes
 import ./tools
 import ./values { Stamp }
 
@@ -23,26 +24,35 @@ pub fn claim_job(
   }
 
   tools.set_loaded(edit state, machine, loaded)
+  var to_change = Set.of(loaded.filter(id => tools.stored(state, id).is_broken()))
+  planned = plan_job(state, machine, max_parts, edit to_change)
+  for tool in to_change { tool_changes.request(edit state, edit tx, tool) }
+
+  job = try planned
+  id = tx.new_id()
+  jobs.start(edit state, stamp, id, job)
+  id
+}
+
+// Also adds to `spent` the tools that keep parts waiting, in this job's queue or a more urgent one.
+fn plan_job(state: State, machine: Str, max_parts: Size, edit spent: Set<Text>) -> Job? {
   for queue in queues_by_urgency(state) {
     operation = orders.operation(state, queue.order, queue.operation)
     if not is_set_up_for(state, machine, operation.tools) { continue }
 
     supplies = operation.tools.map(need => supply_for(state, machine, need))
-    wanted = min(queue.size(state), max_parts)
-    size = sizing.job_size(supplies, wanted)
+    waiting = queue.size(state)
+    size = sizing.job_size(supplies, min(waiting, max_parts))
+    if size < waiting { add_spent_tools(supplies, size, edit spent) }
     if size == 0 { continue }
 
-    job = Job {
+    return Job {
       machine,
       order: queue.order,
       operation: operation.name,
       serials: queue.first_serials(state, size),
       runs: plan_runs(supplies, size),
     }
-
-    id = tx.new_id()
-    jobs.start(edit state, stamp, id, job)
-    return id
   }
 
   none
@@ -72,8 +82,12 @@ fn queues_by_urgency(state: State) -> List<Queue> {
   queues.sorted_by(queue => (orders.due(state, queue.order), queue.order[..], -queue.operation))
 }
 
+// Whether the machine could do the operation if all its tools were new.
 fn is_set_up_for(state: State, machine: Str, needs: [Need]) -> Bool {
-  needs.all(need => state.tools.count_by(it => it.loaded, (machine, need.tool_type)) > 0)
+  needs.all(need => {
+    state.tools.count_by(it => it.loaded, (machine, need.tool_type)) > 0
+      and need.minutes <= tools.allowed_minutes(state, need.tool_type)
+  })
 }
 
 // The most worn copy comes first, so that fresh spares stay fresh.
@@ -99,4 +113,10 @@ fn plan_runs(supplies: [Supply], size: Size) -> List<Run> {
   }
 
   runs
+}
+
+fn add_spent_tools(supplies: [Supply], size: Size, edit spent: Set<Text>) {
+  for supply in supplies {
+    if supply.capacity() == size { spent.extend(supply.copies.map(tool => tool.id)) }
+  }
 }

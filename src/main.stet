@@ -15,6 +15,7 @@ import ./api/job_routes
 import ./api/order_routes
 import ./api/part_routes
 import ./api/quality_routes
+import ./api/tool_change_routes
 import ./api/tool_routes
 import ./state { database }
 
@@ -27,6 +28,7 @@ fn add_routes(edit router: http.Router<Text>) {
   part_routes.add_routes(edit router)
   job_routes.add_routes(edit router)
   quality_routes.add_routes(edit router)
+  tool_change_routes.add_routes(edit router)
   router.health("/healthz", () => true)
 }
 

@@ -32,6 +32,8 @@ fn set_up_shop(name: Str) -> Customer {
   _ = inspector.post("/parts/{name}-00001/release", json.object().put("tool", tool).finish())
   _ = inspector.post("/parts/{name}-00005/scrap", `{}`)
 
+  _ = setter.post("/tool-changes/{setter.get("/tool-changes").text_at("items.0.id")}/close", `{}`)
+
   Customer {
     people: [planner, setter, inspector, machine],
     staff: [admin],
@@ -40,7 +42,7 @@ fn set_up_shop(name: Str) -> Customer {
       (gone, "/* except /login /healthz"),
       (admin, writes_except("/accounts/*")),
       (planner, writes_except("/tool-types/* /orders/*")),
-      (setter, writes_except("/tools/* /jobs/*")),
+      (setter, writes_except("/tools/* /tool-changes/* /jobs/*")),
       (inspector, writes_except("/tools/:id/* /parts/*")),
       (machine, writes_except("/claims /jobs/* /tools/:id/*")),
     ],

@@ -8,6 +8,7 @@ import ./cuts { Cut }
 import ./jobs { Job, JobIndexes }
 import ./orders { Order }
 import ./parts { Entry, Part, PartIndexes }
+import ./tool_changes { ToolChange, ToolChangeIndexes }
 import ./tools { Tool, ToolIndexes, ToolType }
 
 pub type State {
@@ -21,6 +22,8 @@ pub type State {
   pub jobs: store.Table<Text, Job, store.InMemory, JobIndexes> = store.Table(),
   pub cuts: store.Table<(Text, Int), Cut, store.OnDisk> = store.Table(),      // by tool, in order
   pub checks: store.Table<(Text, Int), Check, store.OnDisk> = store.Table(),  // by tool, in order
+  pub tool_changes: store.Table<Text, ToolChange, store.InMemory, ToolChangeIndexes> =
+    store.Table(),
 }
 
 pub State is store.Tables

@@ -40,15 +40,15 @@ pub fn register(edit state: State, id: Str, tool_type: Str, used_minutes: Wear) 
   state.tools.insert(id, Tool { tool_type, used_minutes })
 }
 
-pub fn allowed_minutes(state: State, tool: Tool) -> Span {
-  state.tool_types.get(tool.tool_type)?.allowed_minutes else panic("a tool's type is never removed")
+pub fn allowed_minutes(state: State, tool_type: Str) -> Span {
+  state.tool_types.get(tool_type)?.allowed_minutes else panic("a tool's type is never removed")
 }
 
 // The minutes that a new job may take from a tool. A tool can be past its limit, if it came that
 // worn or the limit was lowered.
 pub fn free_minutes(state: State, tool: Tool) -> Wear {
   if tool.is_broken() { return 0 }
-  max(allowed_minutes(state, tool) - tool.used_minutes - tool.reserved_minutes, 0)
+  max(allowed_minutes(state, tool.tool_type) - tool.used_minutes - tool.reserved_minutes, 0)
 }
 
 fn loaded_in(state: State, machine: Str) -> List<Text> {

@@ -11,6 +11,7 @@ import /src/breakages
 import /src/inspection
 import /src/parts { Release, Scrap, Status }
 import /src/state { database }
+import /src/tool_changes
 import /src/values { Code, Serial }
 
 pub fn add_routes(edit router: http.Router<Text>) {
@@ -47,6 +48,7 @@ fn record_breakage(caller: SignedIn<Text>, request: Request, id: Code) -> Respon
     stamp = access.permit_check(state, tx, id)
     tx.allow_when_full()
     breakages.record_breakage(edit state, stamp, id)
+    tool_changes.request(edit state, edit tx, id)
     http.json_of(200, tool_routes.find_view(state, id))
   })
 }

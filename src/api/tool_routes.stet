@@ -56,7 +56,7 @@ fn view(state: State, id: Str, tool: Tool) -> ToolView {
   ToolView {
     id,
     tool_type: tool.tool_type,
-    allowed_minutes: tools.allowed_minutes(state, tool),
+    allowed_minutes: tools.allowed_minutes(state, tool.tool_type),
     used_minutes: tool.used_minutes,
     reserved_minutes: tool.reserved_minutes,
     free_minutes: tools.free_minutes(state, tool),
