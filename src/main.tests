@@ -3,7 +3,9 @@ import json
 import server/access_test { Customer }
 import server/request_search
 import server/scenarios
-import ./scene { claim_with, cut, hire, operation, order_json, signed_in, stop_job, with_server }
+import ./scene {
+  claim_with, cut, hire, operation, order_json, signed_in, split_order, stop_job, with_server,
+}
 
 // Hires one of each role, and sends a working request to each route that needs other records first.
 fn set_up_shop(name: Str) -> Customer {
@@ -33,6 +35,8 @@ fn set_up_shop(name: Str) -> Customer {
   _ = inspector.post("/parts/{name}-00005/scrap", `{}`)
 
   _ = setter.post("/tool-changes/{setter.get("/tool-changes").text_at("items.0.id")}/close", `{}`)
+
+  _ = split_order(planner, name, "{name}-rush", 1)
 
   Customer {
     people: [planner, setter, inspector, machine],

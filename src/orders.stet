@@ -2,7 +2,7 @@
 import error
 import json { Json }
 import time
-import ./parts { OfOrder, Part }
+import ./parts { OfOrder, Part, Status }
 import ./state { State }
 import ./values { Code, Span, Stamp }
 
@@ -23,7 +23,7 @@ pub data Operation is Json { name: Label, tools: Needs }
 pub type Operations = List<Operation> where 1 <= it.size <= 50, "must list 1 to 50 operations"
 
 // An order has no quantity of its own to keep in step. Its parts are those that name it.
-pub data Order { product: Label, due: time.Date, operations: Operations }
+pub data Order { product: Label, due: time.Date, operations: Operations, split_from: Text? = none }
 
 // These three look up an id that came from a part, without copying the whole order.
 pub fn due(state: State, id: Str) -> time.Date {
@@ -50,6 +50,33 @@ pub fn enter(edit state: State, stamp: Stamp, id: Str, take order: Order, quanti
     }
 
     parts.save(edit state, serial, Part { order: id }, stamp, :entered(OfOrder { order: id }))
+  }
+}
+
+// Moves the last `quantity` of an order's waiting parts to a new order, with its own due date. They
+// keep their serial numbers and their progress.
+pub fn split(
+  edit state: State,
+  stamp: Stamp,
+  id: Str,
+  new_id: Str,
+  new_due: time.Date,
+  quantity: Quantity,
+) {
+  order = error.found(state.orders.get(id))
+  waiting = state.parts.all_with_key(it => it.status, (Status.waiting.name, id)).keys()
+  if quantity > waiting.size {
+    fail error.conflict("only {waiting.size} of its parts are waiting", code: "too_few_parts")
+  }
+
+  if quantity == state.parts.count_by(it => it.order, id) {
+    fail error.conflict("a split has to leave a part in the order", code: "too_few_parts")
+  }
+
+  add(edit state, new_id, Order { ..order, due: new_due, split_from: id })
+  for serial in waiting.last_items(quantity) {
+    part = Part { ..parts.stored(state, serial), order: new_id }
+    parts.save(edit state, serial, part, stamp, :moved(OfOrder { order: new_id }))
   }
 }
 

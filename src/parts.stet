@@ -68,6 +68,7 @@ pub data Entry { stamp: Stamp, event: Event }
 
 pub type Event =
   | entered(OfOrder)
+  | moved(OfOrder)
   | assigned(Assignment)
   | cut(CutMade)
   | returned(OfJob)

@@ -1,4 +1,4 @@
-// Planners enter orders.
+// Planners enter orders and split them.
 import error
 import json { Json }
 import time
@@ -15,12 +15,14 @@ pub fn add_routes(edit router: http.Router<Text>) {
   router.write("POST /orders", enter)
   router.read("GET /orders", list)
   router.read("GET /orders/:id", show)
+  router.write("POST /orders/:id/split", split)
 }
 
 data OrderView {
   id: Text,
   product: Text,
   due: time.Date,
+  split_from: Text?,
   quantity: Int,
   parts: Map<Text, Int>,  // how many have each status
   operations: List<Operation>,
@@ -33,6 +35,7 @@ fn view(state: State, id: Str, order: Order) -> OrderView {
     id,
     product: order.product,
     due: order.due,
+    split_from: order.split_from,
     quantity: state.parts.count_by(it => it.order, id),
     parts: Map.of(Status.all, status => {
       (copy status.name, state.parts.count_by(it => it.status, (status.name, id)))
@@ -71,4 +74,13 @@ fn list(_: SignedIn<Text>, request: Request, wanted: Wanted) -> Page<OrderView> 
 
 fn show(_: SignedIn<Text>, request: Request, id: Code) -> OrderView {
   database.read(request, state => find_view(state, id))
+}
+
+data Split is Json { id: Code, due: time.Date, quantity: Quantity }
+
+fn split(caller: SignedIn<Text>, request: Request, id: Code, new: Split) -> Response {
+  database.write(request, caller, (state, tx) => {
+    orders.split(edit state, access.permit(state, tx, :plan), id, new.id, new.due, new.quantity)
+    http.json_of(201, find_view(state, new.id))
+  })
 }

@@ -1,5 +1,9 @@
+import tasks
 import server/scenarios
-import /src/scene { column, drilling, operation, order_json, refusal, with_shop }
+import /src/scene {
+  claim_with, column, cut, drilling, operation, order_json, refusal, serials_of, split_order,
+  with_shop,
+}
 
 with scenarios
 
@@ -43,5 +47,37 @@ test "an order that could never be cut is refused" {
     expect shop.planner.post("/orders", order_json("A", 1, [])).status() == 400
     expect shop.planner.post("/orders", order_json("A", 0, [drilling()])).status() == 400
     expect shop.get("/orders/A").status() == 404
+  })
+}
+
+test "a split moves waiting parts, which keep their serial numbers and their progress" {
+  with_shop(shop => {
+    shop.enter("A", 4, [drilling(), operation("face", [("mill", 1)])])
+    job = claim_with(shop.cell, ["D1"])
+    _ = cut(shop.cell, job, "D1", ["A-00001"])
+    expect refusal(split_order(shop.planner, "A", "B", 3)) == "409 too_few_parts"
+    expect refusal(split_order(shop.planner, "A", "A", 2)) == "409 taken"
+    expect split_order(shop.planner, "A", "B", 2).text_at("split_from") == "A"
+    expect refusal(split_order(shop.planner, "B", "C", 2)) == "409 too_few_parts"
+
+    expect column(shop.get("/orders/A/parts"), "serial") == "A-00002 A-00003"
+    expect column(shop.get("/orders/B/parts"), "serial") == "A-00001 A-00004"
+    expect shop.get("/parts/A-00001").int_at("operations_done") == 1
+
+    shop.break_tool("D1")
+    expect column(shop.get("/parts/A-00001/history"), "event.type")
+      == "entered assigned cut moved held"
+  })
+}
+
+test "a split and a claim at once can't both take a part" {
+  with_shop(shop => {
+    shop.enter("A", 4, [drilling()])
+    replies = simulate(only: [], () => tasks.map_index(2, i => {
+      if i == 0 { split_order(shop.planner, "A", "B", 2) } else { claim_with(shop.cell, ["D1"]) }
+    }))
+
+    expect (replies[0].status(), serials_of(replies[1])) is (201, "A-00003 A-00004")
+      | (409, "A-00001 A-00002 A-00003")
   })
 }
