@@ -8,6 +8,13 @@ import ./values { Stamp }
 // Someone saw that the tool was sound, when it had made this many cuts.
 pub data Check { stamp: Stamp, cuts: Size }
 
+// A breakage holds all its parts in one change, which must never be too large to save.
+const most_unchecked_cuts = 10_000
+
+pub fn is_check_due(tool: Tool) -> Bool {
+  not tool.is_broken() and tool.cut_count - tool.checked_cuts >= most_unchecked_cuts
+}
+
 // `cuts_seen` is for a check that's entered late, which mustn't vouch for what was cut meanwhile.
 pub fn record_good_check(edit state: State, stamp: Stamp, id: Str, cuts_seen: Size?) {
   var tool = unbroken_tool(state, id)

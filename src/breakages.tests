@@ -94,3 +94,10 @@ test "a tool breaks once, and a machine speaks only for the tools in it" {
     expect refusal(shop.setter.post("/tools/D1/checks", `{}`)) == "409 tool_broken"
   })
 }
+
+test "a check is due after 10,000 cuts without one, unless the tool has broken" {
+  tool = Tool { tool_type: "drill", cut_count: 10_005, checked_cuts: 5 }
+  expect is_check_due(tool)
+  expect not is_check_due(Tool { ..tool, checked_cuts: 6 })
+  expect not is_check_due(Tool { ..tool, broken: Stamp { by: "sam", at: Moment.epoch() } })
+}

@@ -1,6 +1,7 @@
 // Chooses a machine's next job.
 import error
 import server/saved_state { Tx }
+import ./breakages
 import ./jobs { Job, Run }
 import ./orders { Need }
 import ./sizing { LoadedTool, Supply }
@@ -24,6 +25,11 @@ pub fn claim_job(
   }
 
   tools.set_loaded(edit state, machine, loaded)
+  if loaded.find_where(id => breakages.is_check_due(tools.stored(state, id))) is some(at) {
+    overdue = error.conflict("check this tool before it cuts any more", code: "check_due")
+    fail error.with_field(overdue, "tools[{at}]")
+  }
+
   var to_change = Set.of(loaded.filter(id => tools.stored(state, id).is_broken()))
   planned = plan_job(state, machine, max_parts, edit to_change)
   for tool in to_change { tool_changes.request(edit state, edit tx, tool) }

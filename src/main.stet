@@ -23,12 +23,17 @@ const admin_role = 1
 
 fn add_routes(edit router: http.Router<Text>) {
   account_routes.add_routes(edit router)
-  tool_routes.add_routes(edit router)
-  order_routes.add_routes(edit router)
-  part_routes.add_routes(edit router)
-  job_routes.add_routes(edit router)
-  quality_routes.add_routes(edit router)
-  tool_change_routes.add_routes(edit router)
+
+  // An order, a split or a breakage may save 10,000 parts, which takes over the usual 250 ms.
+  router.with(http.Options { cpu: 5s, max_body: 512 << 10 }, group => {
+    tool_routes.add_routes(edit group)
+    order_routes.add_routes(edit group)
+    part_routes.add_routes(edit group)
+    job_routes.add_routes(edit group)
+    quality_routes.add_routes(edit group)
+    tool_change_routes.add_routes(edit group)
+  })
+
   router.health("/healthz", () => true)
 }
 
@@ -40,7 +45,7 @@ pub fn main() {
   system.private_file_modes()
   host = settings.host("HOST") else "127.0.0.1"
   port = settings.port("PORT") else 8080
-  http_config = http.Config { max_body: 512 << 10, staff_role: admin_role, logged_params: ["id"] }
+  http_config = http.Config { max_body: 64 << 10, staff_role: admin_role, logged_params: ["id"] }
 
   // Check the settings first, since opening the data may upgrade it, and that can't be undone.
   http_config.validate(host)
