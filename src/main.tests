@@ -1,10 +1,12 @@
-// Tests that find every route by themselves.
+// Tests of the whole server: who may call each route, what breaks a rule, and what survives a
+// crash.
 import json
 import server/access_test { Customer }
 import server/request_search
-import server/scenarios
+import server/scenarios { Reply }
 import ./scene {
-  claim_with, cut, hire, operation, order_json, signed_in, split_order, stop_job, with_server,
+  Shop, claim_with, column, cut, drilling, hire, operation, order_json, signed_in, split_order,
+  stop_job, with_server, with_shop,
 }
 
 // Hires one of each role, and sends a working request to each route that needs other records first.
@@ -62,5 +64,31 @@ test "each route refuses strangers and the wrong roles" with scenarios {
 }
 
 test "no sequence of requests breaks a rule" (seed: request_search.Seed) with scenarios {
+  set_time_limit(5m)
   request_search.run(with_server, seed, set_up_shop)
+}
+
+// Claims a job, cuts two parts and breaks the drill. It gives up at a request that doesn't succeed.
+fn work_until_breakage(shop: Shop) -> Reply {
+  job = claim_with(shop.cell.with_header("idempotency-key", "claim"), ["D1"])
+  if job.end is not :status(200) { return job }
+  report = cut(shop.cell, job, "D1", ["A-00001", "A-00002"])
+  if report.end is not :status(200) { return report }
+  shop.cell.with_header("idempotency-key", "breakage").post("/tools/D1/breakage", "")
+}
+
+test "whatever fails, holds that were acknowledged are kept, and a retry repeats nothing"
+    with scenarios {
+  set_time_limit(5m)
+  with_shop(shop => {
+    shop.enter("A", 5, [drilling()])
+    last = simulate(() => work_until_breakage(shop))
+    if last.end is :status(200) { expect shop.held_serials() == "A-00001 A-00002" }
+
+    expect work_until_breakage(shop).status() == 200
+    expect shop.held_serials() == "A-00001 A-00002"
+    expect shop.get("/tools/D1").json_at("used_minutes") == "6.00"
+    expect column(shop.get("/orders/A/parts"), "status") == "held held machining waiting waiting"
+    expect column(shop.get("/tool-changes"), "reason") == "broken"
+  })
 }
