@@ -1,6 +1,6 @@
 // A good check vouches for the cuts before it, and a breakage holds the parts of those after it.
 import error
-import ./parts
+import ./parts { is_held_for }
 import ./state { State }
 import ./tools { Tool }
 import ./values { Stamp }
@@ -17,6 +17,10 @@ pub fn is_check_due(tool: Tool) -> Bool {
 
 // `cuts_seen` is for a check that's entered late, which mustn't vouch for what was cut meanwhile.
 pub fn record_good_check(edit state: State, stamp: Stamp, id: Str, cuts_seen: Size?) {
+  claim if succeeds and (old state).tools.row(id) is some(was) {
+    state.tools.row(id)?.checked_cuts == max(was.checked_cuts, cuts_seen else was.cut_count)
+  }
+
   var tool = unbroken_tool(state, id)
   cuts = cuts_seen else tool.cut_count
   if cuts > tool.cut_count {
@@ -29,13 +33,34 @@ pub fn record_good_check(edit state: State, stamp: Stamp, id: Str, cuts_seen: Si
 }
 
 pub fn record_breakage(edit state: State, stamp: Stamp, id: Str) {
+  claim succeeds == ((old state).tools.row(id) is some(was) and was.broken is none)
+  claim if succeeds and (old state).tools.row(id) is some(was) {
+    state.tools.row(id)?.broken == stamp
+      and holds_exactly(old state, state, id, was.checked_cuts, was.cut_count)
+  }
+
   tool = unbroken_tool(state, id)
   for position in tool.checked_cuts..tool.cut_count {
+    invariant holds_exactly(old state, state, id, tool.checked_cuts, position)
+
     cut = state.cuts.get((id, position)) else panic("a tool's cuts are numbered without gaps")
     parts.hold(edit state, stamp, cut.serial, id)
   }
 
   state.tools.put(id, Tool { ..tool, broken: stamp })
+}
+
+// The parts in this range of the tool's cuts are now held for it, and no other hold has changed.
+spec fn holds_exactly(before: State, after: State, tool: Text, from: Int, to: Int) -> Bool {
+  every serial: Text, cause: Text {
+    is_held_for(after, serial, cause)
+      == (is_held_for(before, serial, cause)
+        or (cause == tool and was_cut(before, serial, tool, from, to)))
+  }
+}
+
+spec fn was_cut(state: State, serial: Text, tool: Text, from: Int, to: Int) -> Bool {
+  any position in from..to { state.cuts.row((tool, position))?.serial == serial }
 }
 
 fn unbroken_tool(state: State, id: Str) -> Tool {

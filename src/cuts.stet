@@ -26,6 +26,17 @@ pub fn report(edit state: State, stamp: Stamp, job_id: Str, job: Job, serial: St
 }
 
 fn record(edit state: State, stamp: Stamp, job: Str, serial: Str, run: Run) {
+  // The cut becomes the tool's latest, and the part's history names the tool.
+  claim (old state).tools.row(run.tool) is some(was)
+    and state.tools.row(run.tool)?.cut_count == was.cut_count + 1
+    and state.cuts.row((run.tool, was.cut_count)) is some(latest)
+    and latest.serial == serial
+    and state.history.row((serial, latest.entry))?.event is some(:cut(event))
+    and event.tool == run.tool
+  claim if state.tools.row(run.tool)?.broken is not none {
+    parts.is_held_for(state, serial, run.tool)
+  }
+
   var tool = tools.stored(state, run.tool), part = parts.stored(state, serial)
   cut = Cut { serial, entry: part.event_count, job, at: stamp.at }
   state.cuts.insert((run.tool, tool.cut_count), cut)

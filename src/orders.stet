@@ -63,6 +63,18 @@ pub fn split(
   new_due: time.Date,
   quantity: Quantity,
 ) {
+  claim if succeeds {
+    every serial: Text {
+      match ((old state).parts.row(serial), state.parts.row(serial)) {
+        (none, none) => true
+        (some(was), some(now)) => now == was
+          or (was.order == id
+            and now == Part { ..was, order: new_id, event_count: now.event_count })
+        else => false
+      }
+    }
+  }
+
   order = error.found(state.orders.get(id))
   waiting = state.parts.all_with_key(it => it.status, (Status.waiting.name, id)).keys()
   if quantity > waiting.size {

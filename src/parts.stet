@@ -100,8 +100,18 @@ pub fn save(edit state: State, serial: Str, take part: Part, stamp: Stamp, take 
   state.parts.put(serial, part)
 }
 
+pub spec fn is_held_for(state: State, serial: Text, tool: Text) -> Bool {
+  state.parts.row(serial) is some(part) and part.held_for.has(tool)
+}
+
 // A part has one hold for each broken tool, however often that tool cut it.
 pub fn hold(edit state: State, stamp: Stamp, serial: Str, tool: Str) {
+  claim identical(state, State { ..old state, parts: state.parts, history: state.history })
+  claim every other: Text, cause: Text {
+    is_held_for(state, other, cause)
+      == (is_held_for(old state, other, cause) or (other == serial and cause == tool))
+  }
+
   var part = stored(state, serial)
   if part.held_for.has(tool) { return }
   part.held_for.push(tool)
