@@ -42,6 +42,10 @@ pub fn claim_job(
 
 // Also adds to `spent` the tools that keep parts waiting, in this job's queue or a more urgent one.
 fn plan_job(state: State, machine: Str, max_parts: Size, edit spent: Set<Text>) -> Job? {
+  claim if result is some(job) {
+    every run in job.runs { state.has_life_for(run) }
+  }
+
   for queue in queues_by_urgency(state) {
     operation = orders.operation(state, queue.order, queue.operation)
     if not is_set_up_for(state, machine, operation.tools) { continue }
@@ -98,6 +102,8 @@ fn is_set_up_for(state: State, machine: Str, needs: [Need]) -> Bool {
 
 // The most worn copy comes first, so that fresh spares stay fresh.
 fn supply_for(state: State, machine: Str, need: Need) -> Supply {
+  claim is_real(state, result)
+
   ids = state.tools.all_with_key(it => it.loaded, (machine, need.tool_type)).keys()
   copies = ids.map(id => LoadedTool {
     id,
@@ -107,7 +113,28 @@ fn supply_for(state: State, machine: Str, need: Need) -> Supply {
   Supply { minutes: need.minutes, copies: copies.sorted_by(tool => tool.free_minutes) }
 }
 
+spec fn is_real(state: State, supply: Supply) -> Bool {
+  every loaded in supply.copies { has_free(state, loaded.id, loaded.free_minutes.units) }
+}
+
+spec fn has_free(state: State, id: Text, units: Int) -> Bool {
+  units == 0
+    or (state.tools.row(id) is some(tool)
+      and state.tool_types.row(tool.tool_type) is some(limit)
+      and tool.broken is none
+      and units + tool.used_minutes.units + tool.reserved_minutes.units
+        <= limit.allowed_minutes.units)
+}
+
 fn plan_runs(supplies: [Supply], size: Size) -> List<Run> {
+  claim every run in result {
+    run.count > 0 and any supply in supplies {
+      any tool in supply.copies {
+        tool.id == run.tool and run.count * run.minutes_per_part.units <= tool.free_minutes.units
+      }
+    }
+  }
+
   var runs = List<Run>()
   for supply in supplies {
     var first = 0

@@ -3,7 +3,7 @@ import error
 import server/store
 import ./parts { Assignment, OfJob, Part, Work }
 import ./state { State }
-import ./tools
+import ./tools { Tool }
 import ./values { Span, Stamp }
 
 pub data Job {
@@ -38,10 +38,9 @@ pub JobIndexes is store.Indexes<Text, Job> {
 
 // Reserves the job's minutes on its tools, and takes its parts out of their queue.
 pub fn start(edit state: State, stamp: Stamp, id: Str, take job: Job) {
-  for run in job.runs {
-    tools.reserve(edit state, run.tool, run.minutes_per_part * run.count)
-  }
+  proved require every run in job.runs { state.has_life_for(run) }
 
+  reserve_runs(edit state, job.runs)
   for at, serial in job.serials {
     var part = parts.stored(state, serial)
     if not part.is_ready() { panic("a job's parts come from a queue, once each") }
@@ -52,6 +51,26 @@ pub fn start(edit state: State, stamp: Stamp, id: Str, take job: Job) {
   }
 
   state.jobs.insert(id, job)
+}
+
+fn reserve_runs(edit state: State, runs: [Run]) {
+  proved require every run in runs { state.has_life_for(run) }
+  claim identical(state, State { ..old state, tools: state.tools })
+  claim every id: Text { is_reserved_within_life(old state, state, id) }
+
+  for run in runs {
+    invariant every id: Text { is_reserved_within_life(old state, state, id) }
+
+    tools.reserve(edit state, run.tool, run.minutes_per_part * run.count)
+  }
+}
+
+spec fn is_reserved_within_life(before: State, after: State, id: Text) -> Bool {
+  if after.tools.row(id) == before.tools.row(id) { return true }
+  (some(was), some(now)) = (before.tools.row(id), after.tools.row(id)) else return false
+  tool_type = before.tool_types.row(was.tool_type) else return false
+  now == Tool { ..was, reserved_minutes: now.reserved_minutes }
+    and now.used_minutes + now.reserved_minutes <= tool_type.allowed_minutes
 }
 
 // Puts the unfinished parts back in their queue, to have the whole operation done by a later job.

@@ -5,7 +5,7 @@ import server/store
 import ./access { Account }
 import ./breakages { Check }
 import ./cuts { Cut }
-import ./jobs { Job, JobIndexes }
+import ./jobs { Job, JobIndexes, Run }
 import ./orders { Order }
 import ./parts { Entry, Part, PartIndexes }
 import ./tool_changes { ToolChange, ToolChangeIndexes }
@@ -47,6 +47,14 @@ pub State is saved_state.Stored {
     kept_history = tx.keeps_rule("a part's history only grows", keeps_history(before, after))
     proved require kept_history
     tx.guard_rule("each change to a part is in its history", explains_changes(before, after))
+
+    kept_life =
+      tx.keeps_rule("no job is planned beyond a tool's life", respects_tool_life(before, after))
+    proved require kept_life
+
+    kept_limit =
+      tx.keeps_rule("no tool is taken past its allowed minutes", stays_within_limits(before, after))
+    proved require kept_limit
   }
 }
 
@@ -80,5 +88,35 @@ fn explains_changes(before: State, after: State) -> Bool {
     now = new_part else return true
     now.event_count > (old_part?.event_count else 0)
       and after.history.has((serial, now.event_count - 1))
+  })
+}
+
+fn respects_tool_life(before: State, after: State) -> Bool {
+  after.jobs.all_changes(before.jobs, (_, old_job, new_job) => {
+    job = new_job else return false
+    if old_job is some(was) {
+      job.runs == was.runs
+    } else {
+      job.runs.all(run => before.has_life_for(run))
+    }
+  })
+}
+
+pub fn State.has_life_for(self, run: Run) -> Bool {
+  tool = @tools.get(run.tool) else return false
+  tool_type = @tool_types.get(tool.tool_type) else return false
+  planned = i128(run.minutes_per_part.units) * run.count
+  tool.broken is none
+    and planned + tool.used_minutes.units + tool.reserved_minutes.units
+      <= tool_type.allowed_minutes.units
+}
+
+// Whatever the jobs say, a tool's used and reserved minutes together never rise past its limit.
+fn stays_within_limits(before: State, after: State) -> Bool {
+  after.tools.all_changes(before.tools, (_, old_tool, new_tool) => {
+    (some(was), some(now)) = (old_tool, new_tool) else return true
+    total = now.used_minutes + now.reserved_minutes
+    total <= was.used_minutes + was.reserved_minutes
+      or (after.tool_types.get(now.tool_type) is some(limit) and total <= limit.allowed_minutes)
   })
 }

@@ -63,3 +63,25 @@ test "each change to a part is in its history" {
   unexplained = Part { ..parts.stored(shop(), "A-00001"), stage: :finished }
   expect broken_rule(shop(), state => state.parts.put("A-00001", unexplained)) == rule
 }
+
+// Saves a job without reserving anything for it.
+fn add_job(edit state: State, count: Size) {
+  runs: List<Run> = [Run { tool: "D1", minutes_per_part: 3, first: 0, count }]
+  state.jobs.put("job", Job { machine: "cell", order: "A", operation: "holes", serials: [], runs })
+}
+
+test "no job is planned beyond a tool's life" {
+  rule = "no job is planned beyond a tool's life"
+  expect broken_rule(shop(), state => add_job(edit state, 2)) == ""
+  expect broken_rule(shop(), state => add_job(edit state, 3)) == rule
+
+  var broken = shop()
+  breakages.record_breakage(edit broken, stamp(), "D1")
+  expect broken_rule(broken, state => add_job(edit state, 1)) == rule
+}
+
+test "no tool is taken past its allowed minutes" {
+  rule = "no tool is taken past its allowed minutes"
+  expect broken_rule(shop(), state => tools.reserve(edit state, "D1", 6)) == ""
+  expect broken_rule(shop(), state => tools.reserve(edit state, "D1", 6.01)) == rule
+}

@@ -57,12 +57,25 @@ fn loaded_in(state: State, machine: Str) -> List<Text> {
 
 // Records that a machine has these tools and no others.
 pub fn set_loaded(edit state: State, machine: Str, ids: [Text]) {
+  claim identical(state, State { ..old state, tools: state.tools })
+  claim every id: Text {
+    is_only_moved((old state).tools.row(id), state.tools.row(id))
+  }
+
   for id in loaded_in(state, machine) {
     if not ids.has(id) { move_to(edit state, id, none) }
   }
 
   for at, id in ids {
     move_to(edit state, id, machine) catch e { fail error.with_field(e, "tools[{at}]") }
+  }
+}
+
+pub spec fn is_only_moved(before: Tool?, after: Tool?) -> Bool {
+  if before is some(was) {
+    after is some(now) and now == Tool { ..was, machine: now.machine }
+  } else {
+    after is none
   }
 }
 
