@@ -42,6 +42,10 @@ pub fn start(edit state: State, stamp: Stamp, id: Str, take job: Job) {
 
   reserve_runs(edit state, job.runs)
   for at, serial in job.serials {
+    invariant every other: Text {
+      is_kept_or_assigned((old state).parts.row(other), state.parts.row(other))
+    }
+
     var part = parts.stored(state, serial)
     if not part.is_ready() { panic("a job's parts come from a queue, once each") }
     runs = job.runs.filter(run => run.covers(at))
@@ -51,6 +55,11 @@ pub fn start(edit state: State, stamp: Stamp, id: Str, take job: Job) {
   }
 
   state.jobs.insert(id, job)
+}
+
+spec fn is_kept_or_assigned(before: Part?, after: Part?) -> Bool {
+  (some(was), some(now)) = (before, after) else return before == after
+  now == was or (was.is_ready() and now.stage is :machining(_))
 }
 
 fn reserve_runs(edit state: State, runs: [Run]) {

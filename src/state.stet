@@ -55,6 +55,19 @@ pub State is saved_state.Stored {
     kept_limit =
       tx.keeps_rule("no tool is taken past its allowed minutes", stays_within_limits(before, after))
     proved require kept_limit
+
+    kept_queue = tx.keeps_rule(
+      "only a waiting part with no hold joins a job",
+      assigns_ready_parts(before, after),
+    )
+    proved require kept_queue
+
+    kept_holds =
+      tx.keeps_rule("only an inspector lifts a hold", keeps_holds(before, after, tx.user_id))
+    proved require kept_holds
+
+    kept_final = tx.keeps_rule("scrapping and breaking are final", keeps_endings(before, after))
+    proved require kept_final
   }
 }
 
@@ -119,4 +132,36 @@ fn stays_within_limits(before: State, after: State) -> Bool {
     total <= was.used_minutes + was.reserved_minutes
       or (after.tool_types.get(now.tool_type) is some(limit) and total <= limit.allowed_minutes)
   })
+}
+
+fn assigns_ready_parts(before: State, after: State) -> Bool {
+  after.parts.all_changes(before.parts, (_, old_part, new_part) => {
+    some(:machining(work)) = new_part?.stage else return true
+    was = old_part else return false
+    match was.stage {
+      :waiting => was.held_for.is_empty()
+      :machining(earlier) => earlier.job == work.job
+      :finished | :scrapped => false
+    }
+  })
+}
+
+fn keeps_holds(before: State, after: State, user_id: Str) -> Bool {
+  before.accounts.get(user_id)?.role == :inspector
+    or after.parts.all_changes(before.parts, (_, old_part, new_part) => {
+      (some(was), some(now)) = (old_part, new_part) else return true
+      was.held_for.all(tool => now.held_for.has(tool))
+    })
+}
+
+fn keeps_endings(before: State, after: State) -> Bool {
+  stays_scrapped = after.parts.all_changes(before.parts, (_, old_part, new_part) => {
+    old_part?.stage != :scrapped or new_part?.stage == :scrapped
+  })
+
+  stays_broken = after.tools.all_changes(before.tools, (_, old_tool, new_tool) => {
+    old_tool?.broken is none or new_tool?.broken == old_tool?.broken
+  })
+
+  stays_scrapped and stays_broken
 }

@@ -14,11 +14,12 @@ fn broken_rule(before: State, make_edit: fn(edit State), user_id: Str = "") -> T
   tx.broken_rule?.text() else ""
 }
 
-// Has the inspector Ida, and the drill D1, which has cut 4 of its 10 minutes. Each of the three
-// parts of order A takes 3 minutes.
+// Has an inspector, a setter, and the drill D1, which has cut 4 of its 10 minutes. Each of the
+// three parts of order A takes 3 minutes.
 fn shop() -> State {
   var state = State {}
   state.accounts.put("ida", Account { name: "ida", role: :inspector })
+  state.accounts.put("sam", Account { name: "sam", role: :setter })
   state.tool_types.put("drill", ToolType { allowed_minutes: 10 })
   tools.register(edit state, "D1", "drill", 4)
   holes = Operation { name: "holes", tools: [Need { tool_type: "drill", minutes: 3 }] }
@@ -84,4 +85,46 @@ test "no tool is taken past its allowed minutes" {
   rule = "no tool is taken past its allowed minutes"
   expect broken_rule(shop(), state => tools.reserve(edit state, "D1", 6)) == ""
   expect broken_rule(shop(), state => tools.reserve(edit state, "D1", 6.01)) == rule
+}
+
+fn with_hold() -> State {
+  var state = shop()
+  parts.hold(edit state, stamp(), "A-00001", "D1")
+  state
+}
+
+fn assign(edit state: State, job: Str) {
+  edit_part(edit state, "A-00001", part => part.stage =
+    :machining(parts.Work { job, tools_left: ["D1"] }))
+}
+
+test "only a waiting part with no hold joins a job" {
+  rule = "only a waiting part with no hold joins a job"
+  expect broken_rule(shop(), state => assign(edit state, "first")) == ""
+  expect broken_rule(with_hold(), state => assign(edit state, "first")) == rule
+
+  var in_job = shop()
+  assign(edit in_job, "first")
+  expect broken_rule(in_job, state => assign(edit state, "second")) == rule
+}
+
+fn lift_hold(edit state: State) {
+  edit_part(edit state, "A-00001", part => part.held_for.clear())
+}
+
+test "only an inspector lifts a hold" {
+  expect broken_rule(with_hold(), lift_hold, user_id: "ida") == ""
+  expect broken_rule(with_hold(), lift_hold, user_id: "sam") == "only an inspector lifts a hold"
+}
+
+test "scrapping and breaking are final" {
+  rule = "scrapping and breaking are final"
+  var ended = shop()
+  edit_part(edit ended, "A-00001", part => part.stage = :scrapped)
+  breakages.record_breakage(edit ended, stamp(), "D1")
+  expect broken_rule(
+    ended,
+    state => edit_part(edit state, "A-00001", part => part.stage = :waiting),
+  ) == rule
+  expect broken_rule(ended, state => state.tools.put("D1", tools.stored(shop(), "D1"))) == rule
 }
