@@ -14,3 +14,19 @@
 3. Splitting an order never loses or repeats a serial number.
 4. A held part gets no new job until an inspector releases it, and a scrapped part never does.
 5. A serial number's history names every tool that cut it, and is never rewritten.
+
+## Other rules
+
+- One part's cut is never shared between two copies of a tool. The most worn copy is used first.
+- A machine gets the order with the earliest due date that it can do, then the lowest order id, then the latest operation, with the lowest serial numbers first.
+- A machine that has no copy of a needed type isn't offered that operation, and gets no tool change for it.
+- A tool change opens when a loaded tool is broken, or when a type's copies can't finish the waiting parts. It stays open until a setter closes it, which they can't while the job still needs the tool.
+- A tool that's taken out keeps its wear, and may be loaded again. A reground tool needs a new id.
+- Lowering a type's allowed minutes applies to later jobs, and not to running ones.
+- A part whose job stops partway has the whole operation planned again. Its history keeps the earlier cuts.
+- A breakage doesn't stop the job. A cut that's reported for the tool afterward holds its part at once.
+- A tool that was never checked has all its parts held, including finished ones. A scrapped part gets the hold in its history, but isn't sent to inspectors.
+- A part can't be scrapped while it's in a job, and isn't replaced when it is scrapped.
+- A split takes the highest serial numbers that are waiting, and has to leave a part in the order.
+- An order can't be edited or canceled. Ids are case-sensitive.
+- An account has one role for good, and disabling it is final.

@@ -1,3 +1,95 @@
 # Machining Within Tool Life
 
 An HTTP service that gives machining cells only as many parts as their cutting tools can finish, and traces suspect parts when a tool breaks.
+
+## Running it
+
+    stet build
+    ADMIN_NAME=admin ADMIN_PASSWORD='a long password' tmp/main
+
+It listens on `HOST` and `PORT` (127.0.0.1:8080), and keeps its data in the folder `DATA` (data/). Then, in another shell:
+
+```sh
+call() { curl -s -X "$2" "127.0.0.1:8080$3" -H "Authorization: Bearer $1" ${4:+--json "$4"}; echo; }
+login() {
+  curl -s 127.0.0.1:8080/login -d "name=$1&password=a long password" |
+    sed 's/.*"token":"\([^"]*\)".*/\1/'
+}
+hire() {
+  call "$(login admin)" POST /accounts \
+    '{"name":"'$1'","role":"'$2'","password":"a long password"}' >&2
+  login "$1"
+}
+pat=$(hire pat planner); sam=$(hire sam setter); ida=$(hire ida inspector); cell=$(hire cell-1 machine)
+
+call "$pat" PUT /tool-types/drill '{"allowed_minutes":10}'
+call "$sam" POST /tools '{"id":"D1","tool_type":"drill","used_minutes":4}'
+call "$sam" POST /tools '{"id":"D2","tool_type":"drill"}'
+call "$pat" POST /orders '{"id":"A","product":"Tibia plate","due":"2027-04-01","quantity":20,
+  "operations":[{"name":"holes","tools":[{"tool_type":"drill","minutes":2.5}]}]}'
+
+# The job has 6 of the 20 parts: 2 for D1, and 4 for its spare.
+job=$(call "$cell" POST /claims '{"tools":["D1","D2"]}' | cut -d '"' -f 6)
+call "$cell" POST "/jobs/$job/cuts" '{"cuts":[{"serial":"A-00001","tool":"D1"}]}'
+call "$cell" POST /tools/D1/checks '{}'
+call "$cell" POST "/jobs/$job/cuts" '{"cuts":[{"serial":"A-00002","tool":"D1"}]}'
+call "$cell" POST /tools/D1/breakage
+
+call "$ida" GET /holds          # only A-00002
+call "$sam" GET /tool-changes   # D1 is broken, and this job will wear out D2
+call "$ida" POST /parts/A-00002/release '{"tool":"D1","note":"Holes are in tolerance."}'
+call "$ida" GET /parts/A-00002/history
+```
+
+## The API
+
+| Who | Request | Body |
+|-|-|-|
+| anyone | `POST /login` | `name`, `password`. The `token` lasts 30 days |
+| any account | `POST /logout`, `POST /password` | the second takes `old_password`, `new_password` |
+| admin | `POST /accounts` | `name`, `password`, `role`: planner, setter, inspector or machine |
+| admin | `POST /accounts/:name/disable` | |
+| planner | `PUT /tool-types/:id` | `allowed_minutes` |
+| planner | `POST /orders` | as above. The minutes are for one part |
+| planner | `POST /orders/:id/split` | the new order's `id`, `due`, `quantity` |
+| setter | `POST /tools` | `id`, `tool_type`, optional `used_minutes` |
+| setter | `POST /tool-changes/:id/close` | optional `replacement` |
+| machine | `POST /claims` | all its loaded `tools`, optional `max_parts`. The reply's `job` may be null |
+| the job's machine, setter | `POST /jobs/:id/cuts` | `cuts`, each a `serial` and a `tool` |
+| the job's machine, setter | `POST /jobs/:id/stop` | |
+| the tool's machine, setter, inspector | `POST /tools/:id/checks` | a good check. If it's entered late, send the number of `cuts` that the tool had made |
+| the tool's machine, setter, inspector | `POST /tools/:id/breakage` | |
+| inspector | `POST /parts/:serial/release` | `tool`, optional `note` |
+| inspector | `POST /parts/:serial/scrap` | optional `note` |
+
+Any account may `GET` these:
+
+- `/orders`, `/orders/:id`, `/orders/:id/parts`, `/parts/:serial`, `/parts/:serial/history` and `/holds`
+- `/tool-types`, `/tools`, `/tools/:id`, `/tools/:id/cuts` and `/tools/:id/checks`
+- `/jobs` (those running), `/jobs/:id`, `/tool-changes` (those open), `/tool-changes/:id` and `/accounts`
+
+A list has `items` and `next`, and takes `?from=NEXT&limit=100`. A refusal has an `error` code and a `message`. To retry a write safely, send an `Idempotency-Key` header. The admin knows each first password, so its owner should change it.
+
+**A machine** cuts each part of its job with the tools in that part's `tools_left`, and reports every cut that it began, including one in which a tool broke. The job finishes with its last cut. Each report's reply marks held parts (`is_held`) and broken tools (`is_broken`): the machine should skip those, stop the job and claim again.
+
+**Limits.** Minutes have two decimal places. An order has up to 10,000 parts and 50 operations of 50 tool types each. A claim lists up to 500 tools and gets up to 500 parts, and a report has up to 1,000 cuts. A claim gets 409 `check_due` while one of its tools has 10,000 unchecked cuts.
+
+## What's proved, and what isn't
+
+Proved for every route, and also checked before each change is saved:
+
+- No job is planned with a broken tool, or beyond the minutes that a tool is allowed at that time. A tool's wear is never reduced.
+- No serial number is ever removed, and each is in exactly one order.
+- Only a waiting part with no hold joins a job. Only an inspector lifts a hold, and scrapping is final.
+- No history entry, cut or check is ever edited or removed.
+
+Proved for the function that does the work:
+
+- A breakage holds every part in the tool's recorded cuts since its last good check, and changes no other hold.
+- A recorded cut goes into both the tool's list and the part's history, and holds the part if the tool has broken.
+- A split adds and loses no serial number, and keeps each part's progress and holds.
+- A job's size is the largest that the given tools can finish, up to the number wanted, and the copies' shares add up to it.
+
+These proofs trust the store's library. They also rest on a few checks that are made on every call: that a new serial number is unused, that a part is ready as it joins a job, and that a tool isn't reserved twice. That each change to a part has a history entry is only checked at run time.
+
+Only tested: which order and tools a claim picks, that each part gets one tool of each type, that a reported cut is recorded exactly once, which parts a split moves, tool changes, the other roles' rights, the replies, and surviving crashes and simultaneous requests. src/model.tests compares random shifts with a plain model, and test/run.stet runs the built server at the limits above. Nothing can check that a machine's reports are true.
