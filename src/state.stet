@@ -17,13 +17,14 @@ pub type State {
   pub tools: store.Table<Text, Tool, store.InMemory, ToolIndexes> = store.Table(),
   pub orders: store.Table<Text, Order> = store.Table(),
   pub parts: store.Table<Text, Part, store.InMemory, PartIndexes> = store.Table(),  // by serial
-  // by serial, in order
-  pub history: store.Table<(Text, Int), Entry, store.OnDisk> = store.Table(),
   pub jobs: store.Table<Text, Job, store.InMemory, JobIndexes> = store.Table(),
-  pub cuts: store.Table<(Text, Int), Cut, store.OnDisk> = store.Table(),      // by tool, in order
-  pub checks: store.Table<(Text, Int), Check, store.OnDisk> = store.Table(),  // by tool, in order
   pub tool_changes: store.Table<Text, ToolChange, store.InMemory, ToolChangeIndexes> =
     store.Table(),
+
+  // These grow fastest, so they're on disk. A key is a serial number or a tool, and a position.
+  pub history: store.Table<(Text, Int), Entry, store.OnDisk> = store.Table(),
+  pub cuts: store.Table<(Text, Int), Cut, store.OnDisk> = store.Table(),
+  pub checks: store.Table<(Text, Int), Check, store.OnDisk> = store.Table(),
 }
 
 pub State is store.Tables
