@@ -68,8 +68,6 @@ fn reserve_runs(edit state: State, runs: [Run]) {
   claim every id: Text { is_reserved_within_life(old state, state, id) }
 
   for run in runs {
-    invariant every id: Text { is_reserved_within_life(old state, state, id) }
-
     tools.reserve(edit state, run.tool, run.minutes_per_part * run.count)
   }
 }
