@@ -92,4 +92,4 @@ Proved for the function that does the work:
 
 These proofs trust the store's library. They also rest on a few checks that are made on every call: that a new serial number is unused, that a part is ready as it joins a job, and that a tool isn't reserved twice. That each change to a part has a history entry is only checked at run time.
 
-Only tested: which order and tools a claim picks, that each part gets one tool of each type, that a reported cut is recorded exactly once, which parts a split moves, tool changes, the other roles' rights, the replies, and surviving crashes and simultaneous requests. src/model.tests compares random shifts with a plain model, and test/run.stet runs the built server at the limits above. Nothing can check that a machine's reports are true.
+Only tested: which order and tools a claim picks, that each part gets one tool of each type, that a reported cut is recorded exactly once, that nothing but a check counts as one, which parts a split moves, tool changes, the other roles' rights, the replies, and surviving crashes and simultaneous requests. src/model.tests compares random shifts with a plain model, and test/run.stet runs the built server at the limits above. Nothing can check that a machine's reports are true.
