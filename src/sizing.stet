@@ -55,17 +55,4 @@ pub proof fn capacity_is_the_most(supply: Supply, shares: [Size]) {
   }
 
   claim if supply.capacity() returns most { shares.sum() <= most }
-
-  shares_fit(supply.copies, supply.minutes, shares)
-}
-
-proof fn shares_fit(copies: [LoadedTool], minutes: Span, shares: [Size]) {
-  require shares.size == copies.size
-  require every i, share in shares { share * minutes.units <= copies[i].free_minutes.units }
-  claim shares.sum() <= copies.sum(tool => parts_within(tool.free_minutes, minutes))
-
-  if shares.size > 0 {
-    shares_fit(copies[1..], minutes, shares[1..])
-    prove shares[0] <= parts_within(copies[0].free_minutes, minutes)
-  }
 }
