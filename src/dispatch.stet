@@ -8,7 +8,11 @@ import ./sizing { LoadedTool, Supply }
 import ./state { State }
 import ./tool_changes
 import ./tools
-import ./values { Stamp }
+import ./values { Stamp, Wear }
+
+pub const largest_job = 500
+
+pub type JobSize = Int where 1 <= it <= largest_job
 
 // Records which tools are in the machine that `stamp` names, and starts the most urgent job that
 // they can do. Returns its id, or none if there's no such job.
@@ -17,7 +21,7 @@ pub fn claim_job(
   edit tx: Tx,
   stamp: Stamp,
   loaded: [Text],
-  max_parts: Size,
+  max_parts: JobSize,
 ) -> Text? {
   machine = stamp.by
   if state.jobs.count_by(it => it.running_on, machine) > 0 {
@@ -30,9 +34,14 @@ pub fn claim_job(
     fail error.with_field(overdue, "tools[{at}]")
   }
 
-  var to_change = Set.of(loaded.filter(id => tools.stored(state, id).is_broken()))
-  planned = plan_job(state, machine, max_parts, edit to_change)
-  for tool in to_change { tool_changes.request(edit state, edit tx, tool) }
+  var spent_types = Set<Text>()
+  planned = plan_job(state, machine, max_parts, edit spent_types)
+  for tool_id in loaded {
+    tool = tools.stored(state, tool_id)
+    if tool.is_broken() or spent_types.has(tool.tool_type) {
+      tool_changes.request(edit state, edit tx, tool_id)
+    }
+  }
 
   job = try planned
   id = tx.new_id()
@@ -40,21 +49,29 @@ pub fn claim_job(
   id
 }
 
-// Also adds to `spent` the tools that keep parts waiting, in this job's queue or a more urgent one.
-fn plan_job(state: State, machine: Str, max_parts: Size, edit spent: Set<Text>) -> Job? {
+// Also adds to `spent` the types of tool that keep parts waiting, in this job's queue or a more
+// urgent one.
+fn plan_job(state: State, machine: Str, max_parts: JobSize, edit spent: Set<Text>) -> Job? {
   claim if result is some(job) {
     every run in job.runs { state.has_life_for(run) }
   }
 
+  longest = longest_cuts(state, machine)
   for queue in queues_by_urgency(state) {
     operation = orders.operation(state, queue.order, queue.operation)
-    if not is_set_up_for(state, machine, operation.tools) { continue }
+    if not is_set_up_for(state, longest, operation.tools) { continue }
+
+    // One spent tool can block thousands of queues, so rule those out before sizing anything.
+    unmet = operation.tools.filter(need => need.minutes > longest[need.tool_type])
+    for need in unmet { spent.add(need.tool_type) }
+    if not unmet.is_empty() { continue }
 
     supplies = operation.tools.map(need => supply_for(state, machine, need))
     waiting = queue.size(state)
     size = sizing.job_size(supplies, min(waiting, max_parts))
-    if size < waiting { add_spent_tools(supplies, size, edit spent) }
-    if size == 0 { continue }
+    for at, need in operation.tools {
+      if size < waiting and supplies[at].capacity() == size { spent.add(need.tool_type) }
+    }
 
     return Job {
       machine,
@@ -92,11 +109,22 @@ fn queues_by_urgency(state: State) -> List<Queue> {
   queues.sorted_by(queue => (orders.due(state, queue.order), queue.order[..], -queue.operation))
 }
 
+// For each type of tool in the machine, the most minutes that any one copy has free.
+fn longest_cuts(state: State, machine: Str) -> Map<Text, Wear> {
+  var longest = Map<Text, Wear>()
+  for id in tools.loaded_in(state, machine) {
+    tool = tools.stored(state, id)
+    longest[tool.tool_type] =
+      max(longest.get(tool.tool_type) else 0, tools.free_minutes(state, tool))
+  }
+
+  longest
+}
+
 // Whether the machine could do the operation if all its tools were new.
-fn is_set_up_for(state: State, machine: Str, needs: [Need]) -> Bool {
+fn is_set_up_for(state: State, longest: Map<Text, Wear>, needs: [Need]) -> Bool {
   needs.all(need => {
-    state.tools.count_by(it => it.loaded, (machine, need.tool_type)) > 0
-      and need.minutes <= tools.allowed_minutes(state, need.tool_type)
+    longest.has(need.tool_type) and need.minutes <= tools.allowed_minutes(state, need.tool_type)
   })
 }
 
@@ -146,10 +174,4 @@ fn plan_runs(supplies: [Supply], size: Size) -> List<Run> {
   }
 
   runs
-}
-
-fn add_spent_tools(supplies: [Supply], size: Size, edit spent: Set<Text>) {
-  for supply in supplies {
-    if supply.capacity() == size { spent.extend(supply.copies.map(tool => tool.id)) }
-  }
 }

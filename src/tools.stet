@@ -51,7 +51,7 @@ pub fn free_minutes(state: State, tool: Tool) -> Wear {
   max(allowed_minutes(state, tool.tool_type) - tool.used_minutes - tool.reserved_minutes, 0)
 }
 
-fn loaded_in(state: State, machine: Str) -> List<Text> {
+pub fn loaded_in(state: State, machine: Str) -> List<Text> {
   state.tools.all_by(it => it.loaded).under(machine).keys()
 }
 

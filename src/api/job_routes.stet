@@ -6,7 +6,7 @@ import server/verbs { Verbs }
 import ./pages { Page, Wanted }
 import /src/access
 import /src/cuts
-import /src/dispatch
+import /src/dispatch { JobSize, largest_job }
 import /src/jobs { Job, Status }
 import /src/parts
 import /src/state { database, State }
@@ -61,10 +61,6 @@ fn view(state: State, id: Str, job: Job) -> JobView {
 }
 
 fn find_view(state: State, id: Str) -> JobView { view(state, id, error.found(state.jobs.get(id))) }
-
-const largest_job = 500
-
-type JobSize = Int where 1 <= it <= largest_job
 
 type Magazine = List<Text>
   where it.size <= 500 and Set.of(it).size == it.size, "must list up to 500 different tools"
