@@ -57,6 +57,27 @@ test "no serial number is lost" {
 test "a part's history only grows" {
   rule = "a part's history only grows"
   expect broken_rule(shop(), state => state.history.remove(("A-00001", 0))) == rule
+
+  rewritten = Entry { stamp: stamp(), event: :entered(parts.OfOrder { order: "B" }) }
+  expect broken_rule(shop(), state => state.history.put(("A-00001", 0), rewritten)) == rule
+}
+
+test "a tool's cuts and checks are never edited or removed" {
+  rule = "a part's history only grows"
+  cut = Cut { serial: "A-00001", entry: 1, job: "job", at: Moment.epoch() }
+  check = Check { stamp: stamp(), cuts: 0 }
+  var used = shop()
+  used.cuts.put(("D1", 0), cut)
+  used.checks.put(("D1", 0), check)
+
+  expect broken_rule(used, state => state.cuts.put(("D1", 1), cut)) == ""
+  expect broken_rule(used, state => state.cuts.remove(("D1", 0))) == rule
+  expect broken_rule(used, state => state.cuts.put(("D1", 0), Cut { ..cut, serial: "A-00002" }))
+    == rule
+
+  expect broken_rule(used, state => state.checks.put(("D1", 1), check)) == ""
+  expect broken_rule(used, state => state.checks.remove(("D1", 0))) == rule
+  expect broken_rule(used, state => state.checks.put(("D1", 0), Check { ..check, cuts: 1 })) == rule
 }
 
 test "each change to a part is in its history" {
