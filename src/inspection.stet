@@ -1,12 +1,22 @@
 // An inspector's verdicts.
 import error
-import ./parts { Release, Scrap }
+import ./parts { Release, Scrap, is_held_for }
 import ./state { State }
 import ./values { Stamp }
 
 // A release names the tool whose work was inspected, so it can't lift a hold that the inspector
 // hasn't seen.
 pub fn release(edit state: State, stamp: Stamp, serial: Str, take verdict: Release) {
+  claim succeeds
+    == (is_held_for(old state, serial, old verdict.tool)
+      and (old state).parts.row(serial)?.stage != :scrapped)
+  claim if succeeds {
+    every other: Text, cause: Text {
+      is_held_for(state, other, cause)
+        == (is_held_for(old state, other, cause) and not (other == serial and cause == old verdict.tool))
+    }
+  }
+
   var part = error.found(state.parts.get(serial))
   if part.stage is :scrapped { fail already_scrapped() }
   if not part.held_for.has(verdict.tool) {

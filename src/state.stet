@@ -148,11 +148,30 @@ fn assigns_ready_parts(before: State, after: State) -> Bool {
 }
 
 fn keeps_holds(before: State, after: State, user_id: Str) -> Bool {
-  before.accounts.get(user_id)?.role == :inspector
-    or after.parts.all_changes(before.parts, (_, old_part, new_part) => {
-      (some(was), some(now)) = (old_part, new_part) else return true
-      was.held_for.all(tool => now.held_for.has(tool))
+  lifts_none = after.parts.all_changes(before.parts, (_, old_part, new_part) => {
+    (some(was), some(now)) = (old_part, new_part) else return true
+    was.held_for.all(tool => now.held_for.has(tool))
+  })
+
+  lifts_none
+    or (before.accounts.get(user_id) is some(user)
+      and user.role is :inspector
+      and signs_releases(before, after, user.name))
+}
+
+// Each hold that's lifted has its own new entry in that part's history, which names the tool.
+fn signs_releases(before: State, after: State, inspector: Str) -> Bool {
+  after.parts.all_changes(before.parts, (serial, old_part, new_part) => {
+    (some(was), some(now)) = (old_part, new_part) else return true
+    was.held_for.all(tool => {
+      now.held_for.has(tool) or any position in was.event_count..now.event_count {
+        after.history.get((serial, position)) is some(entry)
+          and entry.stamp.by == inspector
+          and entry.event is :released(release)
+          and release.tool == tool
+      }
     })
+  })
 }
 
 fn keeps_endings(before: State, after: State) -> Bool {

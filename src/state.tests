@@ -1,13 +1,19 @@
 // These tests break each rule in `State.rules` on purpose. The routes never do, so nothing else
 // would notice if a rule were weakened or removed.
+import error
 import time
+import ./inspection
 import ./orders { Need, Operation }
 import ./values { Stamp }
 
 fn stamp() -> Stamp { Stamp { by: "cell", at: Moment.epoch() } }
 
 // Returns the name of the rule that this edit breaks, or "" if it breaks none.
-fn broken_rule(before: State, make_edit: fn(edit State), user_id: Str = "") -> Text {
+fn broken_rule(
+  before: State,
+  make_edit: fn(edit State) fails error.Error,
+  user_id: Str = "",
+) -> Text {
   var after = copy before, tx = saved_state.fake_tx(user_id, Moment.epoch())
   make_edit(edit after)
   saved_state.run_rules(before, after, edit tx)
@@ -129,13 +135,33 @@ test "only a waiting part with no hold joins a job" {
   expect broken_rule(in_job, state => assign(edit state, "second")) == rule
 }
 
-fn lift_hold(edit state: State) {
-  edit_part(edit state, "A-00001", part => part.held_for.clear())
+fn release(edit state: State, by: Str, tool: Str = "D1") {
+  inspection.release(edit state, Stamp { ..stamp(), by }, "A-00001", parts.Release { tool })
 }
 
 test "only an inspector lifts a hold" {
-  expect broken_rule(with_hold(), lift_hold, user_id: "ida") == ""
-  expect broken_rule(with_hold(), lift_hold, user_id: "sam") == "only an inspector lifts a hold"
+  rule = "only an inspector lifts a hold"
+  expect broken_rule(with_hold(), state => release(edit state, "ida"), user_id: "ida") == ""
+  expect broken_rule(with_hold(), state => release(edit state, "sam"), user_id: "sam") == rule
+  expect broken_rule(with_hold(), state => release(edit state, "ida"), user_id: "sam") == rule
+  expect broken_rule(with_hold(), state => release(edit state, "sam"), user_id: "ida") == rule
+}
+
+test "an inspector lifts a hold only by a new release that names its part and its tool" {
+  rule = "only an inspector lifts a hold"
+  var held = with_hold()
+  release(edit held, "ida")
+  for tool in ["D1", "D2"] {
+    for serial in ["A-00001", "A-00002"] { parts.hold(edit held, stamp(), serial, tool) }
+  }
+
+  (released, lifted) = each((none, "A-00001"), ("D2", "A-00001"), ("D1", "A-00002"))
+  broken = broken_rule(held, user_id: "ida", make_edit: state => {
+    if released is some(tool) { release(edit state, "ida", tool) }
+    edit_part(edit state, lifted, part => part.held_for.retain(tool => tool != "D1"))
+  })
+
+  expect broken == rule
 }
 
 test "scrapping and breaking are final" {
