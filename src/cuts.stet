@@ -10,8 +10,22 @@ import ./values { Stamp }
 // `entry` is the position of this cut in the part's history.
 pub data Cut { serial: Text, entry: Size, job: Text, at: Moment }
 
+pub data SentCut { serial: Text, tool: Text }
+
 // A report that's repeated changes nothing, so a machine can always send it again.
-pub fn report(edit state: State, stamp: Stamp, job_id: Str, job: Job, serial: Str, tool: Str) {
+pub fn report(edit state: State, stamp: Stamp, job_id: Str, job: Job, sent: [SentCut]) {
+  for at, cut in sent {
+    invariant every serial: Text {
+      state.parts.row(serial)?.order == (old state).parts.row(serial)?.order
+    }
+
+    report_one(edit state, stamp, job_id, job, cut.serial, cut.tool) catch e {
+      fail error.with_field(e, "cuts[{at}]")
+    }
+  }
+}
+
+fn report_one(edit state: State, stamp: Stamp, job_id: Str, job: Job, serial: Str, tool: Str) {
   if job.status is :stopped {
     fail error.conflict("the job was stopped", code: "job_ended")
   }

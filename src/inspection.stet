@@ -13,7 +13,8 @@ pub fn release(edit state: State, stamp: Stamp, serial: Str, take verdict: Relea
   claim if succeeds {
     every other: Text, cause: Text {
       is_held_for(state, other, cause)
-        == (is_held_for(old state, other, cause) and not (other == serial and cause == old verdict.tool))
+        == (is_held_for(old state, other, cause)
+          and not (other == serial and cause == old verdict.tool))
     }
   }
 

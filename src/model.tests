@@ -132,7 +132,7 @@ fn Shift.cut(edit self) {
   edit part = @model.parts[serial]
   (job_id, tool_id) = (part.job else "", sim.one_of(part.cuts_left.keys()))
   job = @state.jobs.get(job_id) else panic("the job is lost")
-  cuts.report(edit @state, stamp(), job_id, job, serial, tool_id)
+  cuts.report(edit @state, stamp(), job_id, job, [cuts.SentCut { serial, tool: tool_id }])
 
   edit tool = @model.tools[tool_id]
   tool.used += part.cuts_left.swap_remove(tool_id) else 0

@@ -68,15 +68,42 @@ pub fn split(
       match ((old state).parts.row(serial), state.parts.row(serial)) {
         (none, none) => true
         (some(was), some(now)) => now == was
-          or (was.order == id
+          or (is_waiting_in(was, id)
             and now == Part { ..was, order: new_id, event_count: now.event_count })
         else => false
       }
     }
   }
 
+  // It moves as many parts as were asked for: the waiting ones with the highest serial numbers.
+  claim if succeeds {
+    part_count(state, new_id) == part_count(old state, new_id) + quantity
+  }
+
+  claim if succeeds {
+    every moved: Text, left: Text {
+      if state.parts.row(moved) != (old state).parts.row(moved)
+          and state.parts.row(left) is some(part)
+          and is_waiting_in(part, id) {
+        left < moved
+      }
+    }
+  }
+
+  claim if succeeds and (old state).orders.row(id) is some(was) {
+    state.orders.row(new_id) == Order { ..was, due: new_due, split_from: id }
+  }
+
+  // A split that the order has the parts for is never refused.
+  claim if (old state).orders.row(id) is not none
+      and (old state).orders.row(new_id) is none
+      and quantity <= (old state).parts.rows_with(it => it.status, (Status.waiting.name, id)).size()
+      and quantity < (old state).parts.rows_with(it => it.order, id).size() {
+    succeeds
+  }
+
   order = error.found(state.orders.get(id))
-  waiting = state.parts.all_with_key(it => it.status, (Status.waiting.name, id)).keys()
+  waiting = waiting_serials(state, id)
   if quantity > waiting.size {
     fail error.conflict("only {waiting.size} of its parts are waiting", code: "too_few_parts")
   }
@@ -86,10 +113,60 @@ pub fn split(
   }
 
   add(edit state, new_id, Order { ..order, due: new_due, split_from: id })
-  for serial in waiting.last_items(quantity) {
-    part = Part { ..parts.stored(state, serial), order: new_id }
-    parts.save(edit state, serial, part, stamp, :moved(OfOrder { order: new_id }))
+  move_parts(edit state, stamp, waiting.last_items(quantity), new_id)
+}
+
+fn waiting_serials(state: State, order: Str) -> List<Text> {
+  claim result.size == state.parts.rows_with(it => it.status, (Status.waiting.name, order)).size()
+  claim every serial: Text {
+    result.has(serial) == (state.parts.row(serial) is some(part) and is_waiting_in(part, order))
   }
+
+  claim is_rising(result)
+
+  state.parts.all_with_key(it => it.status, (Status.waiting.name, order)).keys()
+}
+
+spec fn is_rising(serials: [Text]) -> Bool {
+  every j in 0..serials.size {
+    every i in 0..j { serials[i] < serials[j] }
+  }
+}
+
+fn move_parts(edit state: State, stamp: Stamp, serials: [Text], order: Str) {
+  claim every other: Text {
+    serials.has(other) or state.parts.row(other) == (old state).parts.row(other)
+  }
+
+  claim every serial in serials { state.parts.row(serial)?.order == order }
+  claim if is_rising(serials)
+      and every serial in serials { (old state).parts.row(serial)?.order != order } {
+    part_count(state, order) == part_count(old state, order) + serials.size
+  }
+
+  for at, serial in serials {
+    invariant every other: Text {
+      serials[..at].has(other) or state.parts.row(other) == (old state).parts.row(other)
+    }
+
+    invariant every other in serials[..at] { state.parts.row(other)?.order == order }
+    invariant if is_rising(serials)
+        and every other in serials { (old state).parts.row(other)?.order != order } {
+      part_count(state, order) == part_count(old state, order) + at
+    }
+
+    prove if is_rising(serials) { not serials[..at].has(serial) }
+    part = Part { ..parts.stored(state, serial), order }
+    parts.save(edit state, serial, part, stamp, :moved(OfOrder { order }))
+  }
+}
+
+spec fn is_waiting_in(part: Part, order: Text) -> Bool {
+  part.order == order and part.stage is :waiting and part.held_for.is_empty()
+}
+
+spec fn part_count(state: State, order: Text) -> Int {
+  state.parts.sum(part => if part.order == order { 1 } else { 0 })
 }
 
 fn add(edit state: State, id: Str, take order: Order) {

@@ -45,6 +45,12 @@ pub State is saved_state.Stored {
     kept_serials = tx.keeps_rule("no serial number is lost", keeps_serials(before, after))
     proved require kept_serials
 
+    kept_orders = tx.keeps_rule(
+      "only a waiting part with no hold changes order",
+      moves_ready_parts(before, after),
+    )
+    proved require kept_orders
+
     kept_history = tx.keeps_rule("a part's history only grows", keeps_history(before, after))
     proved require kept_history
     tx.guard_rule("each change to a part is in its history", explains_changes(before, after))
@@ -89,6 +95,14 @@ fn keeps_serials(before: State, after: State) -> Bool {
   after.parts.all_changes(before.parts, (_, _, new_part) => new_part is not none)
     and after.parts.all_new_values(before.parts, part => part.order, id => after.orders.has(id))
     and after.orders.all_old_rows(before.orders, _ => false)
+}
+
+fn moves_ready_parts(before: State, after: State) -> Bool {
+  after.parts.all_changes(before.parts, (_, old_part, new_part) => {
+    (some(was), some(now)) = (old_part, new_part) else return true
+    now.order == was.order
+      or (was.stage is :waiting and was.held_for.is_empty() and now.operation == was.operation)
+  })
 }
 
 fn keeps_history(before: State, after: State) -> Bool {

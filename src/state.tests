@@ -135,6 +135,26 @@ test "only a waiting part with no hold joins a job" {
   expect broken_rule(in_job, state => assign(edit state, "second")) == rule
 }
 
+fn move_to_new_order(edit state: State, operations_done: Size = 0) {
+  state.orders.put("B", state.orders.get("A") else panic("the shop has order A"))
+  edit_part(edit state, "A-00001", part => part = Part {
+    ..part,
+    order: "B",
+    operation: operations_done,
+  })
+}
+
+test "only a waiting part with no hold changes order, and it keeps its progress" {
+  rule = "only a waiting part with no hold changes order"
+  expect broken_rule(shop(), state => move_to_new_order(edit state)) == ""
+  expect broken_rule(shop(), state => move_to_new_order(edit state, operations_done: 1)) == rule
+  expect broken_rule(with_hold(), state => move_to_new_order(edit state)) == rule
+
+  var in_job = shop()
+  assign(edit in_job, "first")
+  expect broken_rule(in_job, state => move_to_new_order(edit state)) == rule
+}
+
 fn release(edit state: State, by: Str, tool: Str = "D1") {
   inspection.release(edit state, Stamp { ..stamp(), by }, "A-00001", parts.Release { tool })
 }

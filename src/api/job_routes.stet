@@ -5,7 +5,7 @@ import server/http { Request, Response, SignedIn }
 import server/verbs { Verbs }
 import ./pages { Page, Wanted }
 import /src/access
-import /src/cuts
+import /src/cuts { SentCut }
 import /src/dispatch { JobSize, largest_job }
 import /src/jobs { Job, Status }
 import /src/parts
@@ -91,7 +91,6 @@ fn show(_: SignedIn<Text>, request: Request, id: Str) -> JobView {
   database.read(request, state => find_view(state, id))
 }
 
-data SentCut { serial: Text, tool: Text }
 type SentCuts = List<SentCut> where it.size <= 1_000, "must list up to 1,000 cuts"
 data CutReport is Json { cuts: SentCuts }
 
@@ -99,12 +98,7 @@ fn report_cuts(caller: SignedIn<Text>, request: Request, id: Str, sent: CutRepor
   database.write(request, caller, (state, tx) => {
     job = error.found(state.jobs.get(id))
     stamp = access.permit_report(state, tx, job)
-    for at, cut in sent.cuts {
-      cuts.report(edit state, stamp, id, job, cut.serial, cut.tool) catch e {
-        fail error.with_field(e, "cuts[{at}]")
-      }
-    }
-
+    cuts.report(edit state, stamp, id, job, sent.cuts)
     http.json_of(200, find_view(state, id))
   })
 }
