@@ -5,6 +5,7 @@ import ./orders
 import ./parts { CutMade }
 import ./state { State }
 import ./tools
+import ./valid/records
 import ./values { Stamp }
 
 // `entry` is the position of this cut in the part's history.
@@ -14,7 +15,10 @@ pub data SentCut { serial: Text, tool: Text }
 
 // A report that's repeated changes nothing, so a machine can always send it again.
 pub fn report(edit state: State, stamp: Stamp, job_id: Str, job: Job, sent: [SentCut]) {
+  claim if succeeds and (old state).is_valid() { state.is_valid() }
+
   for at, cut in sent {
+    invariant if (old state).is_valid() { state.is_valid() }
     invariant every serial: Text {
       state.parts.row(serial)?.order == (old state).parts.row(serial)?.order
     }
@@ -50,6 +54,8 @@ fn record(edit state: State, stamp: Stamp, job: Str, serial: Str, run: Run) {
   claim if state.tools.row(run.tool)?.broken is not none {
     parts.is_held_for(state, serial, run.tool)
   }
+
+  claim if records.are_valid(old state) { records.are_valid(state) }
 
   var tool = tools.stored(state, run.tool), part = parts.stored(state, serial)
   cut = Cut { serial, entry: part.event_count, job, at: stamp.at }

@@ -10,6 +10,7 @@ import ./orders { Order }
 import ./parts { Entry, Part, PartIndexes }
 import ./tool_changes { ToolChange, ToolChangeIndexes }
 import ./tools { Tool, ToolIndexes, ToolType }
+import ./valid/records
 
 pub type State {
   pub accounts: store.Table<Text, Account> = store.Table(),  // by member id
@@ -75,8 +76,19 @@ pub State is saved_state.Stored {
 
     kept_final = tx.keeps_rule("scrapping and breaking are final", keeps_endings(before, after))
     proved require kept_final
+
+    // These are about every row, so they're only proved, and never run. Tests that break a rule on
+    // purpose skip the proof, and package.stet keeps any route from doing so.
+    if not tx.skips_proof {
+      proved require if before.is_valid() { after.is_valid() }
+    }
   }
 }
+
+// What's true of a new server's data, and after every change.
+pub spec fn State.is_valid(self) -> Bool { records.are_valid(self) }
+
+pub proof fn new_state_is_valid() { claim State {}.is_valid() }
 
 fn keeps_accounts(before: State, after: State) -> Bool {
   after.accounts.all_old_rows(before.accounts, _ => false)
