@@ -3,6 +3,7 @@ import error
 import ./parts { is_held_for }
 import ./state { State }
 import ./tools { Tool }
+import ./valid/records
 import ./values { Stamp }
 
 // Someone saw that the tool was sound, when it had made this many cuts.
@@ -39,9 +40,13 @@ pub fn record_breakage(edit state: State, stamp: Stamp, id: Str) {
       and holds_exactly(old state, state, id, was.checked_cuts, was.cut_count)
   }
 
+  claim if succeeds and (old state).is_valid() { state.is_valid() }
+
   tool = unbroken_tool(state, id)
   for position in tool.checked_cuts..tool.cut_count {
     invariant holds_exactly(old state, state, id, tool.checked_cuts, position)
+    invariant only_holds_parts(old state, state)
+    invariant if records.are_valid(old state) { records.are_valid(state) }
 
     cut = state.cuts.get((id, position)) else panic("a tool's cuts are numbered without gaps")
     parts.hold(edit state, stamp, cut.serial, id)
@@ -57,6 +62,15 @@ spec fn holds_exactly(before: State, after: State, tool: Text, from: Int, to: In
       == (is_held_for(before, serial, cause)
         or (cause == tool and was_cut(before, serial, tool, from, to)))
   }
+}
+
+spec fn only_holds_parts(before: State, after: State) -> Bool {
+  identical(after, State { ..before, parts: after.parts, history: after.history })
+    and every serial: Text, entry: Int {
+      after.history.row((serial, entry)) == before.history.row((serial, entry))
+        or (before.history.row((serial, entry)) is none
+          and after.history.row((serial, entry))?.event is some(:held(_)))
+    }
 }
 
 spec fn was_cut(state: State, serial: Text, tool: Text, from: Int, to: Int) -> Bool {

@@ -5,6 +5,7 @@ import ./orders
 import ./parts { CutMade }
 import ./state { State }
 import ./tools
+import ./valid/holds
 import ./valid/records
 import ./values { Stamp }
 
@@ -56,6 +57,7 @@ fn record(edit state: State, stamp: Stamp, job: Str, serial: Str, run: Run) {
   }
 
   claim if records.are_valid(old state) { records.are_valid(state) }
+  claim if records.are_valid(old state) and holds.are_valid(old state) { holds.are_valid(state) }
 
   var tool = tools.stored(state, run.tool), part = parts.stored(state, serial)
   cut = Cut { serial, entry: part.event_count, job, at: stamp.at }

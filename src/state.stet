@@ -10,6 +10,7 @@ import ./orders { Order }
 import ./parts { Entry, Part, PartIndexes }
 import ./tool_changes { ToolChange, ToolChangeIndexes }
 import ./tools { Tool, ToolIndexes, ToolType }
+import ./valid/holds
 import ./valid/records
 
 pub type State {
@@ -86,7 +87,7 @@ pub State is saved_state.Stored {
 }
 
 // What's true of a new server's data, and after every change.
-pub spec fn State.is_valid(self) -> Bool { records.are_valid(self) }
+pub spec fn State.is_valid(self) -> Bool { records.are_valid(self) and holds.are_valid(self) }
 
 pub proof fn new_state_is_valid() { claim State {}.is_valid() }
 

@@ -1,0 +1,69 @@
+// The holds are exactly those that the recorded cuts, checks, breakages and releases call for.
+import /src/parts { is_held_for }
+import /src/state { State }
+
+// Rule 2, read from the records alone, with none of the counters that the code goes by.
+pub proof fn holds_are_exact(state: State, serial: Text, tool: Text) {
+  require state.is_valid()
+  claim is_held_for(state, serial, tool)
+    == (is_broken(state, tool) and any position: Int {
+      state.cuts.row((tool, position)) is some(cut)
+        and cut.serial == serial
+        and not is_vouched_for(state, tool, position)
+        and not is_released_since(state, serial, cut.entry, tool)
+    })
+}
+
+spec fn is_vouched_for(state: State, tool: Text, position: Int) -> Bool {
+  any number: Int {
+    state.checks.row((tool, number)) is some(check) and position < check.cuts
+  }
+}
+
+pub spec fn are_valid(state: State) -> Bool {
+  holds_every_suspect(state) and holds_only_suspects(state) and releases_follow_breakages(state)
+}
+
+spec fn holds_every_suspect(state: State) -> Bool {
+  every tool: Text, position: Int {
+    if state.cuts.row((tool, position)) is some(cut) and is_suspect(state, tool, position) {
+      is_held_for(state, cut.serial, tool) or is_released_since(state, cut.serial, cut.entry, tool)
+    }
+  }
+}
+
+spec fn holds_only_suspects(state: State) -> Bool {
+  every serial: Text, tool: Text {
+    if is_held_for(state, serial, tool) {
+      any position: Int {
+        state.cuts.row((tool, position)) is some(cut)
+          and cut.serial == serial
+          and is_suspect(state, tool, position)
+          and not is_released_since(state, serial, cut.entry, tool)
+      }
+    }
+  }
+}
+
+// No release can excuse a part ahead of the breakage.
+spec fn releases_follow_breakages(state: State) -> Bool {
+  every serial: Text, entry: Int {
+    if state.history.row((serial, entry))?.event is some(:released(release)) {
+      is_broken(state, release.tool)
+    }
+  }
+}
+
+spec fn is_suspect(state: State, id: Text, position: Int) -> Bool {
+  state.tools.row(id) is some(tool) and tool.broken is not none and position >= tool.checked_cuts
+}
+
+spec fn is_broken(state: State, tool: Text) -> Bool { state.tools.row(tool)?.broken is not none }
+
+spec fn is_released_since(state: State, serial: Text, entry: Int, tool: Text) -> Bool {
+  any later: Int {
+    later > entry
+      and state.history.row((serial, later))?.event is some(:released(release))
+      and release.tool == tool
+  }
+}
