@@ -1,6 +1,6 @@
 // A good check vouches for the cuts before it, and a breakage holds the parts of those after it.
 import error
-import ./parts { is_held_for }
+import ./parts { Part, is_held_for }
 import ./state { State }
 import ./tools { Tool }
 import ./valid/records
@@ -45,7 +45,7 @@ pub fn record_breakage(edit state: State, stamp: Stamp, id: Str) {
   tool = unbroken_tool(state, id)
   for position in tool.checked_cuts..tool.cut_count {
     invariant holds_exactly(old state, state, id, tool.checked_cuts, position)
-    invariant only_holds_parts(old state, state)
+    invariant changes_only_holds(old state, state)
     invariant if records.are_valid(old state) { records.are_valid(state) }
 
     cut = state.cuts.get((id, position)) else panic("a tool's cuts are numbered without gaps")
@@ -64,12 +64,16 @@ spec fn holds_exactly(before: State, after: State, tool: Text, from: Int, to: In
   }
 }
 
-spec fn only_holds_parts(before: State, after: State) -> Bool {
+spec fn changes_only_holds(before: State, after: State) -> Bool {
   identical(after, State { ..before, parts: after.parts, history: after.history })
-    and every serial: Text, entry: Int {
-      after.history.row((serial, entry)) == before.history.row((serial, entry))
-        or (before.history.row((serial, entry)) is none
-          and after.history.row((serial, entry))?.event is some(:held(_)))
+    and records.adds_no_cut_or_release(before, after)
+    and every serial: Text {
+      match (before.parts.row(serial), after.parts.row(serial)) {
+        (none, none) => true
+        (some(was), some(now)) => now
+          == Part { ..was, held_for: now.held_for, event_count: now.event_count }
+        else => false
+      }
     }
 }
 

@@ -7,6 +7,7 @@ import ./state { State }
 import ./tools
 import ./valid/holds
 import ./valid/records
+import ./valid/reports
 import ./values { Stamp }
 
 // `entry` is the position of this cut in the part's history.
@@ -15,13 +16,17 @@ pub data Cut { serial: Text, entry: Size, job: Text, at: Moment }
 pub data SentCut { serial: Text, tool: Text }
 
 // A report that's repeated changes nothing, so a machine can always send it again.
-pub fn report(edit state: State, stamp: Stamp, job_id: Str, job: Job, sent: [SentCut]) {
-  claim if succeeds and (old state).is_valid() { state.is_valid() }
+pub fn report(edit state: State, stamp: Stamp, job_id: Str, sent: [SentCut]) {
+  claim if succeeds and (old state).is_valid() {
+    state.is_valid() and are_recorded(state, job_id, sent)
+  }
 
+  job = jobs.stored(state, job_id)
   for at, cut in sent {
-    invariant if (old state).is_valid() { state.is_valid() }
-    invariant every serial: Text {
-      state.parts.row(serial)?.order == (old state).parts.row(serial)?.order
+    invariant is_same_job(state, job_id, job)
+    invariant keeps_orders(old state, state)
+    invariant if (old state).is_valid() {
+      state.is_valid() and are_recorded(state, job_id, sent[..at])
     }
 
     report_one(edit state, stamp, job_id, job, cut.serial, cut.tool) catch e {
@@ -30,7 +35,29 @@ pub fn report(edit state: State, stamp: Stamp, job_id: Str, job: Job, sent: [Sen
   }
 }
 
+spec fn are_recorded(state: State, job: Text, sent: [SentCut]) -> Bool {
+  every cut in sent { reports.is_recorded(state, cut.serial, job, cut.tool) }
+}
+
+// A report reads its job once, and one of its cuts may then finish the job.
+spec fn is_same_job(state: State, id: Text, job: Job) -> Bool {
+  state.jobs.row(id) == job or state.jobs.row(id) == Job { ..job, status: :finished }
+}
+
+spec fn keeps_orders(before: State, after: State) -> Bool {
+  every serial: Text {
+    after.parts.row(serial)?.order == before.parts.row(serial)?.order
+  }
+}
+
 fn report_one(edit state: State, stamp: Stamp, job_id: Str, job: Job, serial: Str, tool: Str) {
+  proved require is_same_job(state, job_id, job)
+  claim is_same_job(state, job_id, job) and keeps_orders(old state, state)
+  claim records.only_adds_history(old state, state)
+  claim if succeeds and (old state).is_valid() {
+    state.is_valid() and reports.is_recorded(state, serial, job_id, tool)
+  }
+
   if job.status is :stopped {
     fail error.conflict("the job was stopped", code: "job_ended")
   }
@@ -41,7 +68,7 @@ fn report_one(edit state: State, stamp: Stamp, job_id: Str, job: Job, serial: St
   work = parts.stored(state, serial).work_in(job_id) else return
   if not work.tools_left.has(tool) { return }
   record(edit state, stamp, job_id, serial, run)
-  if state.parts.count_by(it => it.job, job_id) == 0 { jobs.end(edit state, job_id, :finished) }
+  jobs.finish_if_done(edit state, job_id)
 }
 
 fn record(edit state: State, stamp: Stamp, job: Str, serial: Str, run: Run) {
@@ -52,12 +79,18 @@ fn record(edit state: State, stamp: Stamp, job: Str, serial: Str, run: Run) {
     and latest.serial == serial
     and state.history.row((serial, latest.entry))?.event is some(:cut(event))
     and event.tool == run.tool
+  claim reports.is_recorded(state, serial, job, run.tool)
   claim if state.tools.row(run.tool)?.broken is not none {
     parts.is_held_for(state, serial, run.tool)
   }
 
   claim if records.are_valid(old state) { records.are_valid(state) }
   claim if records.are_valid(old state) and holds.are_valid(old state) { holds.are_valid(state) }
+  claim if reports.are_valid(old state) and reports.awaits(old state, serial, job, run.tool) {
+    reports.are_valid(state)
+  }
+
+  claim keeps_orders(old state, state) and records.only_adds_history(old state, state)
 
   var tool = tools.stored(state, run.tool), part = parts.stored(state, serial)
   cut = Cut { serial, entry: part.event_count, job, at: stamp.at }

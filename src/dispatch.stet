@@ -23,6 +23,8 @@ pub fn claim_job(
   loaded: [Text],
   max_parts: JobSize,
 ) -> Text? {
+  claim if succeeds and (old state).is_valid() { state.is_valid() }
+
   machine = stamp.by
   if state.jobs.count_by(it => it.running_on, machine) > 0 {
     fail error.conflict("finish or stop this machine's job first", code: "job_running")
@@ -36,12 +38,7 @@ pub fn claim_job(
 
   var spent_types = Set<Text>()
   planned = plan_job(state, machine, max_parts, edit spent_types)
-  for tool_id in loaded {
-    tool = tools.stored(state, tool_id)
-    if tool.is_broken() or spent_types.has(tool.tool_type) {
-      tool_changes.request(edit state, edit tx, tool_id)
-    }
-  }
+  request_tool_changes(edit state, edit tx, loaded, spent_types)
 
   job = try planned
   id = tx.new_id()
@@ -49,11 +46,23 @@ pub fn claim_job(
   id
 }
 
+fn request_tool_changes(edit state: State, edit tx: Tx, loaded: [Text], spent_types: Set<Text>) {
+  claim identical(state, State { ..old state, tool_changes: state.tool_changes })
+  claim if (old state).is_valid() { state.is_valid() }
+
+  for id in loaded {
+    tool = tools.stored(state, id)
+    if tool.is_broken() or spent_types.has(tool.tool_type) {
+      tool_changes.request(edit state, edit tx, id)
+    }
+  }
+}
+
 // Also adds to `spent` the types of tool that keep parts waiting, in this job's queue or a more
 // urgent one.
 fn plan_job(state: State, machine: Str, max_parts: JobSize, edit spent: Set<Text>) -> Job? {
   claim if result is some(job) {
-    every run in job.runs { state.has_life_for(run) }
+    job.status is :running and every run in job.runs { state.has_life_for(run) }
   }
 
   longest = longest_cuts(state, machine)

@@ -131,8 +131,7 @@ fn Shift.cut(edit self) {
   serial = sim.one_of(in_jobs)
   edit part = @model.parts[serial]
   (job_id, tool_id) = (part.job else "", sim.one_of(part.cuts_left.keys()))
-  job = @state.jobs.get(job_id) else panic("the job is lost")
-  cuts.report(edit @state, stamp(), job_id, job, [cuts.SentCut { serial, tool: tool_id }])
+  cuts.report(edit @state, stamp(), job_id, [cuts.SentCut { serial, tool: tool_id }])
 
   edit tool = @model.tools[tool_id]
   tool.used += part.cuts_left.swap_remove(tool_id) else 0
@@ -146,7 +145,7 @@ fn Shift.cut(edit self) {
 
 fn Shift.stop_job_of(edit self, serial: Str) {
   id = @model.parts[serial].job else return
-  jobs.stop(edit @state, stamp(), id, @state.jobs.get(id) else panic("the job is lost"))
+  jobs.stop(edit @state, stamp(), id)
   for each_serial in @model.parts.keys() {
     edit part = @model.parts[each_serial]
     if part.job == id { part = ModelPart { ..part, job: none, cuts_left: Map() } }

@@ -12,6 +12,7 @@ import ./tool_changes { ToolChange, ToolChangeIndexes }
 import ./tools { Tool, ToolIndexes, ToolType }
 import ./valid/holds
 import ./valid/records
+import ./valid/reports
 
 pub type State {
   pub accounts: store.Table<Text, Account> = store.Table(),  // by member id
@@ -87,7 +88,10 @@ pub State is saved_state.Stored {
 }
 
 // What's true of a new server's data, and after every change.
-pub spec fn State.is_valid(self) -> Bool { records.are_valid(self) and holds.are_valid(self) }
+pub spec fn State.is_valid(self) -> Bool {
+  opaque
+  records.are_valid(self) and holds.are_valid(self) and reports.are_valid(self)
+}
 
 pub proof fn new_state_is_valid() { claim State {}.is_valid() }
 

@@ -52,6 +52,8 @@ pub fn free_minutes(state: State, tool: Tool) -> Wear {
 }
 
 pub fn loaded_in(state: State, machine: Str) -> List<Text> {
+  claim every id: Text { result.has(id) == (state.tools.row(id)?.machine == machine) }
+
   state.tools.all_by(it => it.loaded).under(machine).keys()
 }
 
@@ -61,6 +63,8 @@ pub fn set_loaded(edit state: State, machine: Str, ids: [Text]) {
   claim every id: Text {
     is_only_moved((old state).tools.row(id), state.tools.row(id))
   }
+
+  claim if succeeds and (old state).is_valid() { state.is_valid() }
 
   for id in loaded_in(state, machine) {
     if not ids.has(id) { move_to(edit state, id, none) }
@@ -100,7 +104,27 @@ pub fn reserve(edit state: State, id: Str, minutes: Wear) {
 
 // A tool can't leave its machine while it has minutes reserved, so these are all of its job's.
 pub fn cancel_reservations(edit state: State, machine: Str) {
-  for id in loaded_in(state, machine) {
+  claim identical(state, State { ..old state, tools: state.tools })
+  claim every id: Text {
+    state.tools.row(id)
+      == if (old state).tools.row(id) is some(was) and was.machine == machine {
+        some(Tool { ..was, reserved_minutes: 0 })
+      } else {
+        (old state).tools.row(id)
+      }
+  }
+
+  ids = loaded_in(state, machine)
+  for at, id in ids {
+    invariant every other: Text {
+      state.tools.row(other)
+        == if (old state).tools.row(other) is some(was) and ids[..at].has(other) {
+          some(Tool { ..was, reserved_minutes: 0 })
+        } else {
+          (old state).tools.row(other)
+        }
+    }
+
     state.tools.put(id, Tool { ..stored(state, id), reserved_minutes: 0 })
   }
 }

@@ -98,7 +98,7 @@ fn report_cuts(caller: SignedIn<Text>, request: Request, id: Str, sent: CutRepor
   database.write(request, caller, (state, tx) => {
     job = error.found(state.jobs.get(id))
     stamp = access.permit_report(state, tx, job)
-    cuts.report(edit state, stamp, id, job, sent.cuts)
+    cuts.report(edit state, stamp, id, sent.cuts)
     http.json_of(200, find_view(state, id))
   })
 }
@@ -106,7 +106,7 @@ fn report_cuts(caller: SignedIn<Text>, request: Request, id: Str, sent: CutRepor
 fn stop(caller: SignedIn<Text>, request: Request, id: Str) -> Response {
   database.write(request, caller, (state, tx) => {
     job = error.found(state.jobs.get(id))
-    jobs.stop(edit state, access.permit_report(state, tx, job), id, job)
+    jobs.stop(edit state, access.permit_report(state, tx, job), id)
     http.json_of(200, find_view(state, id))
   })
 }

@@ -66,3 +66,19 @@ spec fn has_checks_for_tools(state: State) -> Bool {
     }
   }
 }
+
+pub spec fn only_adds_history(before: State, after: State) -> Bool {
+  every serial: Text, entry: Int {
+    before.history.row((serial, entry)) is none
+      or after.history.row((serial, entry)) == before.history.row((serial, entry))
+  }
+}
+
+// The history has only grown, and by no cut or release.
+pub spec fn adds_no_cut_or_release(before: State, after: State) -> Bool {
+  every serial: Text, entry: Int {
+    after.history.row((serial, entry)) == before.history.row((serial, entry))
+      or (before.history.row((serial, entry)) is none
+        and after.history.row((serial, entry))?.event is not some(:cut(_) | :released(_)))
+  }
+}

@@ -1,0 +1,59 @@
+// Each cut that a job plans is either still awaited, or in the part's history exactly once.
+import /src/state { State }
+
+pub spec fn are_valid(state: State) -> Bool {
+  has_parts_in_running_jobs(state)
+    and accounts_for_planned_cuts(state)
+    and awaits_no_recorded_cut(state)
+    and records_no_cut_twice(state)
+}
+
+// Whether the part is in this job, and the tool has yet to cut it.
+pub spec fn awaits(state: State, serial: Text, job: Text, tool: Text) -> Bool {
+  state.parts.row(serial)?.stage is some(:machining(work))
+    and work.job == job
+    and work.tools_left.has(tool)
+}
+
+// Whether the part's history says that the tool cut it in this job.
+pub spec fn is_recorded(state: State, serial: Text, job: Text, tool: Text) -> Bool {
+  any entry: Int {
+    state.history.row((serial, entry))?.event is some(:cut(made))
+      and made.job == job
+      and made.tool == tool
+  }
+}
+
+spec fn has_parts_in_running_jobs(state: State) -> Bool {
+  every serial: Text {
+    if state.parts.row(serial)?.stage is some(:machining(work)) {
+      state.jobs.row(work.job)?.status == :running
+    }
+  }
+}
+
+spec fn accounts_for_planned_cuts(state: State) -> Bool {
+  every id: Text, serial: Text, tool: Text {
+    if state.jobs.row(id) is some(job) and job.status != :stopped and job.plans(serial, tool) {
+      awaits(state, serial, id, tool) or is_recorded(state, serial, id, tool)
+    }
+  }
+}
+
+spec fn awaits_no_recorded_cut(state: State) -> Bool {
+  every serial: Text, entry: Int {
+    if state.history.row((serial, entry))?.event is some(:cut(made)) {
+      state.jobs.row(made.job) is not none and not awaits(state, serial, made.job, made.tool)
+    }
+  }
+}
+
+spec fn records_no_cut_twice(state: State) -> Bool {
+  every serial: Text, entry: Int, later: Int {
+    if entry < later
+        and state.history.row((serial, entry))?.event is some(:cut(first))
+        and state.history.row((serial, later))?.event is some(:cut(second)) {
+      first.job != second.job or first.tool != second.tool
+    }
+  }
+}
