@@ -1,8 +1,10 @@
 // A good check vouches for the cuts before it, and a breakage holds the parts of those after it.
 import error
 import ./parts { Part, is_held_for }
+import ./proofs/frames
 import ./state { State }
 import ./tools { Tool }
+import ./valid/holds
 import ./valid/records
 import ./values { Stamp }
 
@@ -20,6 +22,12 @@ pub fn is_check_due(tool: Tool) -> Bool {
 pub fn record_good_check(edit state: State, stamp: Stamp, id: Str, cuts_seen: Size?) {
   claim if succeeds and (old state).tools.row(id) is some(was) {
     state.tools.row(id)?.checked_cuts == max(was.checked_cuts, cuts_seen else was.cut_count)
+  }
+
+  claim if succeeds and (old state).is_valid() { state.is_valid() } by {
+    prove records.are_valid(state)
+    prove holds.are_valid(state)
+    frames.keeps_work(old state, state)
   }
 
   var tool = unbroken_tool(state, id)
@@ -40,7 +48,11 @@ pub fn record_breakage(edit state: State, stamp: Stamp, id: Str) {
       and holds_exactly(old state, state, id, was.checked_cuts, was.cut_count)
   }
 
-  claim if succeeds and (old state).is_valid() { state.is_valid() }
+  claim if succeeds and (old state).is_valid() { state.is_valid() } by {
+    prove records.are_valid(state)
+    prove holds.are_valid(state)
+    frames.keeps_work(old state, state)
+  }
 
   tool = unbroken_tool(state, id)
   for position in tool.checked_cuts..tool.cut_count {
@@ -66,7 +78,7 @@ spec fn holds_exactly(before: State, after: State, tool: Text, from: Int, to: In
 
 spec fn changes_only_holds(before: State, after: State) -> Bool {
   identical(after, State { ..before, parts: after.parts, history: after.history })
-    and records.adds_no_cut_or_release(before, after)
+    and frames.adds_no_cut_or_release(before, after)
     and every serial: Text {
       match (before.parts.row(serial), after.parts.row(serial)) {
         (none, none) => true

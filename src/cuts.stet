@@ -1,13 +1,17 @@
 // The record of which tool touched which part.
+part proofs/cuts
+
 import error
 import ./jobs { Job, Run }
 import ./orders
 import ./parts { CutMade }
+import ./proofs/frames
 import ./state { State }
-import ./tools
+import ./tools { Tool }
 import ./valid/holds
-import ./valid/records
-import ./valid/reports
+import ./valid/operations
+import ./valid/records { event_count }
+import ./valid/reports { awaits, is_recorded }
 import ./values { Stamp }
 
 // `entry` is the position of this cut in the part's history.
@@ -18,57 +22,51 @@ pub data SentCut { serial: Text, tool: Text }
 // A report that's repeated changes nothing, so a machine can always send it again.
 pub fn report(edit state: State, stamp: Stamp, job_id: Str, sent: [SentCut]) {
   claim if succeeds and (old state).is_valid() {
-    state.is_valid() and are_recorded(state, job_id, sent)
+    state.is_valid()
+      and operations.advance_by_cuts(old state, state)
+      and are_recorded(state, job_id, sent)
   }
 
   job = jobs.stored(state, job_id)
   for at, cut in sent {
-    invariant is_same_job(state, job_id, job)
-    invariant keeps_orders(old state, state)
+    invariant identical(state.jobs, (old state).jobs) and has_only_cut(old state, state)
     invariant if (old state).is_valid() {
-      state.is_valid() and are_recorded(state, job_id, sent[..at])
+      state.is_valid()
+        and operations.advance_by_cuts(old state, state)
+        and are_recorded(state, job_id, sent[..at])
     }
 
-    report_one(edit state, stamp, job_id, job, cut.serial, cut.tool) catch e {
-      fail error.with_field(e, "cuts[{at}]")
+    run = planned_run(job, cut) catch e { fail error.with_field(e, "cuts[{at}]") }
+    if not is_awaited(state, job_id, cut) { continue }
+
+    spec before = state
+    record(edit state, stamp, job_id, cut.serial, run)
+    proof if (old state).is_valid() {
+      cut_keeps_valid(before, state, job_id, cut.serial, run)
+      cut_advances(old state, before, state, job_id, cut.serial, run)
     }
   }
+
+  if job.status is :running { jobs.finish_if_done(edit state, job_id) }
 }
 
 spec fn are_recorded(state: State, job: Text, sent: [SentCut]) -> Bool {
-  every cut in sent { reports.is_recorded(state, cut.serial, job, cut.tool) }
+  every cut in sent { is_recorded(state, cut.serial, job, cut.tool) }
 }
 
-// A report reads its job once, and one of its cuts may then finish the job.
-spec fn is_same_job(state: State, id: Text, job: Job) -> Bool {
-  state.jobs.row(id) == job or state.jobs.row(id) == Job { ..job, status: :finished }
-}
-
-spec fn keeps_orders(before: State, after: State) -> Bool {
-  every serial: Text {
-    after.parts.row(serial)?.order == before.parts.row(serial)?.order
-  }
-}
-
-fn report_one(edit state: State, stamp: Stamp, job_id: Str, job: Job, serial: Str, tool: Str) {
-  proved require is_same_job(state, job_id, job)
-  claim is_same_job(state, job_id, job) and keeps_orders(old state, state)
-  claim records.only_adds_history(old state, state)
-  claim if succeeds and (old state).is_valid() {
-    state.is_valid() and reports.is_recorded(state, serial, job_id, tool)
-  }
-
+fn planned_run(job: Job, cut: SentCut) -> Run {
   if job.status is :stopped {
     fail error.conflict("the job was stopped", code: "job_ended")
   }
 
-  run = job.run_for(serial, tool)
+  job.run_for(cut.serial, cut.tool)
     else fail error.conflict("the job doesn't plan that tool for that part", code: "not_planned")
+}
 
-  work = parts.stored(state, serial).work_in(job_id) else return
-  if not work.tools_left.has(tool) { return }
-  record(edit state, stamp, job_id, serial, run)
-  jobs.finish_if_done(edit state, job_id)
+fn is_awaited(state: State, job: Str, cut: SentCut) -> Bool {
+  claim result == awaits(state, cut.serial, job, cut.tool)
+
+  parts.stored(state, cut.serial).work_in(job) is some(work) and work.tools_left.has(cut.tool)
 }
 
 fn record(edit state: State, stamp: Stamp, job: Str, serial: Str, run: Run) {
@@ -79,18 +77,11 @@ fn record(edit state: State, stamp: Stamp, job: Str, serial: Str, run: Run) {
     and latest.serial == serial
     and state.history.row((serial, latest.entry))?.event is some(:cut(event))
     and event.tool == run.tool
-  claim reports.is_recorded(state, serial, job, run.tool)
   claim if state.tools.row(run.tool)?.broken is not none {
     parts.is_held_for(state, serial, run.tool)
   }
 
-  claim if records.are_valid(old state) { records.are_valid(state) }
-  claim if records.are_valid(old state) and holds.are_valid(old state) { holds.are_valid(state) }
-  claim if reports.are_valid(old state) and reports.awaits(old state, serial, job, run.tool) {
-    reports.are_valid(state)
-  }
-
-  claim keeps_orders(old state, state) and records.only_adds_history(old state, state)
+  claim has_cut(old state, state, job, serial, run)
 
   var tool = tools.stored(state, run.tool), part = parts.stored(state, serial)
   cut = Cut { serial, entry: part.event_count, job, at: stamp.at }

@@ -3,7 +3,7 @@ import error
 import server/saved_state { Tx }
 import ./breakages
 import ./jobs { Job, Run }
-import ./orders { Need }
+import ./orders { Need, Operation }
 import ./sizing { LoadedTool, Supply }
 import ./state { State }
 import ./tool_changes
@@ -62,7 +62,9 @@ fn request_tool_changes(edit state: State, edit tx: Tx, loaded: [Text], spent_ty
 // urgent one.
 fn plan_job(state: State, machine: Str, max_parts: JobSize, edit spent: Set<Text>) -> Job? {
   claim if result is some(job) {
-    job.status is :running and every run in job.runs { state.has_life_for(run) }
+    job.status is :running
+      and job.follows_order(state)
+      and every run in job.runs { state.has_life_for(run) }
   }
 
   longest = longest_cuts(state, machine)
@@ -82,16 +84,48 @@ fn plan_job(state: State, machine: Str, max_parts: JobSize, edit spent: Set<Text
       if size < waiting and supplies[at].capacity() == size { spent.add(need.tool_type) }
     }
 
-    return Job {
-      machine,
-      order: queue.order,
-      operation: operation.name,
-      serials: queue.first_serials(state, size),
-      runs: plan_runs(supplies, size),
-    }
+    return job_for(state, machine, queue, operation, supplies, size)
   }
 
   none
+}
+
+fn job_for(
+  state: State,
+  machine: Str,
+  queue: Queue,
+  operation: Operation,
+  supplies: [Supply],
+  size: Size,
+) -> Job {
+  proved require state.orders.row(queue.order)?.operations.get(queue.operation) == operation
+  proved require supplies.size == operation.tools.size
+  proved require every at, supply in supplies {
+    is_real(state, supply) and is_supply_for(state, machine, operation.tools[at], supply)
+  }
+
+  claim result.status is :running and every run in result.runs { state.has_life_for(run) }
+  claim result.follows_order(state)
+
+  job = Job {
+    machine,
+    order: queue.order,
+    operation: operation.name,
+    serials: queue.first_serials(state, size),
+    runs: plan_runs(supplies, size),
+  }
+
+  prove job.meets(state, operation.tools) by {
+    prove every at, need in operation.tools {
+      every position in 0..size {
+        any run in job.runs {
+          run.includes(position) and is_share_of(supplies[at], run, size)
+        }
+      }
+    }
+  }
+
+  job
 }
 
 // The parts of an order that are ready for one of its operations.
@@ -102,6 +136,11 @@ fn Queue.size(self, state: State) -> Size {
 }
 
 fn Queue.first_serials(self, state: State, count: Size) -> List<Text> {
+  claim result.size == min(count, @size(state))
+  claim every serial in result {
+    state.parts.row(serial) is some(part) and part.order == @order and part.operation == @operation
+  }
+
   state.parts.all_with_key(it => it.ready_for, (@order, @operation)).limit(count).keys()
 }
 
@@ -139,7 +178,7 @@ fn is_set_up_for(state: State, longest: Map<Text, Wear>, needs: [Need]) -> Bool 
 
 // The most worn copy comes first, so that fresh spares stay fresh.
 fn supply_for(state: State, machine: Str, need: Need) -> Supply {
-  claim is_real(state, result)
+  claim is_real(state, result) and is_supply_for(state, machine, need, result)
 
   ids = state.tools.all_with_key(it => it.loaded, (machine, need.tool_type)).keys()
   copies = ids.map(id => LoadedTool {
@@ -148,6 +187,14 @@ fn supply_for(state: State, machine: Str, need: Need) -> Supply {
   })
 
   Supply { minutes: need.minutes, copies: copies.sorted_by(tool => tool.free_minutes) }
+}
+
+spec fn is_supply_for(state: State, machine: Text, need: Need, supply: Supply) -> Bool {
+  supply.minutes == need.minutes and every loaded in supply.copies {
+    state.tools.row(loaded.id) is some(tool)
+      and tool.tool_type == need.tool_type
+      and tool.machine == machine
+  }
 }
 
 spec fn is_real(state: State, supply: Supply) -> Bool {
@@ -165,22 +212,46 @@ spec fn has_free(state: State, id: Text, units: Int) -> Bool {
 
 fn plan_runs(supplies: [Supply], size: Size) -> List<Run> {
   claim every run in result {
-    run.count > 0 and any supply in supplies {
-      any tool in supply.copies {
-        tool.id == run.tool and run.count * run.minutes_per_part.units <= tool.free_minutes.units
-      }
+    any supply in supplies { is_share_of(supply, run, size) }
+  }
+
+  claim every supply in supplies {
+    every position in 0..size {
+      any run in result { run.includes(position) and is_share_of(supply, run, size) }
     }
   }
 
-  var runs = List<Run>()
-  for supply in supplies {
-    var first = 0
-    for at, count in supply.share(size) {
-      if count == 0 { continue }
-      runs.push(Run { tool: supply.copies[at].id, minutes_per_part: supply.minutes, first, count })
-      first += count
+  supplies.flat_map(supply => share_out(supply, size))
+}
+
+fn share_out(supply: Supply, size: Size) -> List<Run> {
+  claim every run in result { is_share_of(supply, run, size) }
+  claim every position in 0..size {
+    any run in result { run.includes(position) }
+  }
+
+  shares = supply.share(size)
+  var runs = List<Run>(), first = 0
+  for at, count in shares {
+    invariant first == shares[..at].sum()
+    invariant every run in runs { is_share_of(supply, run, size) }
+    invariant every position in 0..first {
+      any run in runs { run.includes(position) }
     }
+
+    if count == 0 { continue }
+    runs.push(Run { tool: supply.copies[at].id, minutes_per_part: supply.minutes, first, count })
+    first += count
   }
 
   runs
+}
+
+spec fn is_share_of(supply: Supply, run: Run, size: Int) -> Bool {
+  run.count > 0
+    and run.first + run.count <= size
+    and run.minutes_per_part == supply.minutes
+    and any tool in supply.copies {
+      tool.id == run.tool and run.count * run.minutes_per_part.units <= tool.free_minutes.units
+    }
 }

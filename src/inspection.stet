@@ -1,7 +1,10 @@
 // An inspector's verdicts.
 import error
 import ./parts { Release, Scrap, is_held_for }
+import ./proofs/frames
 import ./state { State }
+import ./valid/holds
+import ./valid/records
 import ./values { Stamp }
 
 // A release names the tool whose work was inspected, so it can't lift a hold that the inspector
@@ -18,6 +21,12 @@ pub fn release(edit state: State, stamp: Stamp, serial: Str, take verdict: Relea
     }
   }
 
+  claim if succeeds and (old state).is_valid() { state.is_valid() } by {
+    prove records.are_valid(state)
+    holds.kept_by_release(old state, state, serial, old verdict.tool)
+    frames.keeps_work(old state, state)
+  }
+
   var part = error.found(state.parts.get(serial))
   if part.stage is :scrapped { fail already_scrapped() }
   if not part.held_for.has(verdict.tool) {
@@ -30,6 +39,8 @@ pub fn release(edit state: State, stamp: Stamp, serial: Str, take verdict: Relea
 
 // A scrapped part keeps its serial number and its history.
 pub fn scrap(edit state: State, stamp: Stamp, serial: Str, take verdict: Scrap) {
+  claim if succeeds { frames.is_quiet(old state, state) }
+
   var part = error.found(state.parts.get(serial))
   match part.stage {
     :scrapped => fail already_scrapped()

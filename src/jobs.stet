@@ -1,10 +1,15 @@
 // A job is one operation on some of an order's parts, on one machine.
+part proofs/jobs
+
 import error
 import server/store
+import ./orders { Need }
 import ./parts { Assignment, OfJob, Part, Work }
+import ./proofs/frames
 import ./state { State }
 import ./tools { Tool }
-import ./valid/records
+import ./valid/operations { has_type, needs_of }
+import ./valid/reports
 import ./values { Span, Stamp }
 
 pub data Job {
@@ -23,6 +28,8 @@ pub data Run { tool: Text, minutes_per_part: Span, first: Size, count: Size }
 
 fn Run.covers(self, position: Size) -> Bool { @first <= position < @first + @count }
 
+pub spec fn Run.includes(self, position: Int) -> Bool { @first <= position < @first + @count }
+
 // Returns none unless the job plans for this tool to cut this part.
 pub fn Job.run_for(self, serial: Str, tool: Str) -> Run? {
   claim if result is some(run) { @runs.has(run) and run.tool == tool and @plans(serial, tool) }
@@ -36,8 +43,25 @@ pub spec fn Job.plans(self, serial: Text, tool: Text) -> Bool {
 }
 
 spec fn Job.plans_at(self, position: Int, tool: Text) -> Bool {
-  any run in @runs {
-    run.tool == tool and run.first <= position < run.first + run.count
+  any run in @runs { run.tool == tool and run.includes(position) }
+}
+
+// The job's runs are what each of its parts needs next.
+pub spec fn Job.follows_order(self, state: State) -> Bool {
+  every serial in @serials {
+    state.parts.row(serial) is some(part)
+      and part.order == @order
+      and @meets(state, needs_of(state, part))
+  }
+}
+
+pub spec fn Job.meets(self, state: State, needs: [Need]) -> Bool {
+  every need in needs {
+    every position in 0..@serials.size {
+      any run in @runs {
+        run.includes(position) and has_type(state, run.tool, need.tool_type)
+      }
+    }
   }
 }
 
@@ -57,7 +81,11 @@ pub fn stored(state: State, id: Str) -> Job {
 // Reserves the job's minutes on its tools, and takes its parts out of their queue.
 pub fn start(edit state: State, stamp: Stamp, id: Str, take job: Job) {
   proved require every run in job.runs { state.has_life_for(run) }
-  claim if (old state).is_valid() and old job.status is :running { state.is_valid() }
+  proved require job.status is :running and job.follows_order(state)
+  claim has_started(old state, state, id, old job)
+  claim if (old state).is_valid() { state.is_valid() } by {
+    start_keeps_valid(old state, state, id, old job)
+  }
 
   reserve_runs(edit state, job.runs)
   assign_parts(edit state, stamp, id, job)
@@ -65,12 +93,13 @@ pub fn start(edit state: State, stamp: Stamp, id: Str, take job: Job) {
 }
 
 fn assign_parts(edit state: State, stamp: Stamp, id: Str, job: Job) {
+  claim identical(state, State { ..old state, parts: state.parts, history: state.history })
+  claim changes_only_stages(old state, state)
   claim has_assigned(old state, state, id, job, job.serials.size)
-  claim if records.are_valid(old state) { records.are_valid(state) }
 
   for at, serial in job.serials {
+    invariant changes_only_stages(old state, state)
     invariant has_assigned(old state, state, id, job, at)
-    invariant if records.are_valid(old state) { records.are_valid(state) }
 
     var part = parts.stored(state, serial)
     if not part.is_ready() { panic("a job's parts come from a queue, once each") }
@@ -84,35 +113,6 @@ fn Job.tools_at(self, position: Size) -> List<Text> {
   claim every tool: Text { result.has(tool) == @plans_at(position, tool) }
 
   @runs.filter(run => run.covers(position)).map(run => run.tool)
-}
-
-// The job's first `count` parts were ready, and now await the tools that it plans for them.
-spec fn has_assigned(before: State, after: State, id: Text, job: Job, count: Int) -> Bool {
-  0 <= count <= job.serials.size
-    and changes_only_stages(before, after)
-    and every serial: Text {
-      job.serials[..count].has(serial) or after.parts.row(serial) == before.parts.row(serial)
-    }
-    and every position in 0..count {
-      before.parts.row(job.serials[position]) is some(was)
-        and was.is_ready()
-        and after.parts.row(job.serials[position])?.stage is some(:machining(work))
-        and work.job == id
-        and every tool: Text { work.tools_left.has(tool) == job.plans_at(position, tool) }
-    }
-}
-
-spec fn changes_only_stages(before: State, after: State) -> Bool {
-  identical(after, State { ..before, parts: after.parts, history: after.history })
-    and records.adds_no_cut_or_release(before, after)
-    and every serial: Text {
-      match (before.parts.row(serial), after.parts.row(serial)) {
-        (none, none) => true
-        (some(was), some(now)) => now
-          == Part { ..was, stage: now.stage, event_count: now.event_count }
-        else => false
-      }
-    }
 }
 
 fn reserve_runs(edit state: State, runs: [Run]) {
@@ -135,7 +135,10 @@ spec fn is_reserved_within_life(before: State, after: State, id: Text) -> Bool {
 
 // Puts the unfinished parts back in their queue, to have the whole operation done by a later job.
 pub fn stop(edit state: State, stamp: Stamp, id: Str) {
-  claim if succeeds and (old state).is_valid() { state.is_valid() }
+  claim if succeeds { has_stopped(old state, state, id) }
+  claim if succeeds and (old state).is_valid() { state.is_valid() } by {
+    stop_keeps_valid(old state, state, id)
+  }
 
   job = stored(state, id)
   if job.status is not :running { fail error.conflict("the job has ended", code: "job_ended") }
@@ -146,21 +149,13 @@ pub fn stop(edit state: State, stamp: Stamp, id: Str) {
 }
 
 fn return_parts(edit state: State, stamp: Stamp, id: Str) {
-  claim changes_only_stages(old state, state)
-  claim if records.are_valid(old state) { records.are_valid(state) }
-  claim every serial: Text {
-    if is_in_job(old state, serial, id) {
-      state.parts.row(serial)?.stage == :waiting
-    } else {
-      state.parts.row(serial) == (old state).parts.row(serial)
-    }
-  }
+  claim identical(state, State { ..old state, parts: state.parts, history: state.history })
+  claim changes_only_stages(old state, state) and has_returned(old state, state, id)
 
   serials = state.parts.all_with_key(it => it.job, id).keys()
   prove every serial: Text { serials.has(serial) == is_in_job(state, serial, id) }
   for at, serial in serials {
     invariant changes_only_stages(old state, state)
-    invariant if records.are_valid(old state) { records.are_valid(state) }
     invariant every other: Text {
       if serials[..at].has(other) {
         state.parts.row(other)?.stage == :waiting
@@ -174,13 +169,11 @@ fn return_parts(edit state: State, stamp: Stamp, id: Str) {
   }
 }
 
-spec fn is_in_job(state: State, serial: Text, job: Text) -> Bool {
-  state.parts.row(serial)?.stage is some(:machining(work)) and work.job == job
-}
-
 pub fn finish_if_done(edit state: State, id: Str) {
   claim if (old state).is_valid() and (old state).jobs.row(id)?.status == :running {
     state.is_valid()
+  } by {
+    if state.jobs.row(id)?.status == :finished { finish_keeps_valid(old state, state, id) }
   }
 
   if state.parts.count_by(it => it.job, id) > 0 { return }

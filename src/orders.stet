@@ -3,6 +3,7 @@ import error
 import json { Json }
 import time
 import ./parts { OfOrder, Part, Status }
+import ./proofs/frames
 import ./state { State }
 import ./values { Code, Span, Stamp }
 
@@ -35,15 +36,20 @@ pub fn operation_count(state: State, id: Str) -> Size {
 }
 
 pub fn operation(state: State, id: Str, position: Size) -> Operation {
+  claim state.orders.row(id)?.operations.get(position) == result
+
   state.orders.read(id, order => order.operations[position]) else panic("an order is never removed")
 }
 
 pub fn enter(edit state: State, stamp: Stamp, id: Str, take order: Order, quantity: Quantity) {
   claim if succeeds { state.parts.size() == (old state.parts).size() + quantity }
+  claim if succeeds { frames.is_quiet(old state, state) }
 
   check_needs(state, order.operations)
   add(edit state, id, order)
   for number in 0..quantity {
+    invariant frames.is_quiet(old state, state)
+
     serial = "{id}-{(number + 1).zero_pad(5)}"
     if state.parts.has(serial) {
       panic("only this order's id can come before the last hyphen")
@@ -102,6 +108,8 @@ pub fn split(
     succeeds
   }
 
+  claim if succeeds { frames.is_quiet(old state, state) }
+
   order = error.found(state.orders.get(id))
   waiting = waiting_serials(state, id)
   if quantity > waiting.size {
@@ -139,6 +147,7 @@ fn move_parts(edit state: State, stamp: Stamp, serials: [Text], order: Str) {
   }
 
   claim every serial in serials { state.parts.row(serial)?.order == order }
+  claim frames.adds_no_cut_or_release(old state, state)
   claim if is_rising(serials)
       and every serial in serials { (old state).parts.row(serial)?.order != order } {
     part_count(state, order) == part_count(old state, order) + serials.size
@@ -149,6 +158,7 @@ fn move_parts(edit state: State, stamp: Stamp, serials: [Text], order: Str) {
       serials[..at].has(other) or state.parts.row(other) == (old state).parts.row(other)
     }
 
+    invariant frames.adds_no_cut_or_release(old state, state)
     invariant every other in serials[..at] { state.parts.row(other)?.order == order }
     invariant if is_rising(serials)
         and every other in serials { (old state).parts.row(other)?.order != order } {

@@ -25,6 +25,9 @@ pub fn Part.work_in(self, job: Str) -> Work? {
 
 // The last of an operation's cuts moves the part on, without waiting for the rest of its job.
 pub fn Part.mark_cut(edit self, tool: Str, operation_count: Size) {
+  claim @is_after_cut(old self, tool, operation_count)
+  claim @held_for == old @held_for and @event_count == old @event_count
+
   :machining(work) = @stage else panic("only a part in a job is cut")
   tools_left = work.tools_left.filter(other => other != tool)
   if tools_left.is_empty() {
@@ -33,6 +36,20 @@ pub fn Part.mark_cut(edit self, tool: Str, operation_count: Size) {
   } else {
     @stage = :machining(Work { job: work.job, tools_left })
   }
+}
+
+pub spec fn Part.is_after_cut(self, was: Part, tool: Text, operation_count: Int) -> Bool {
+  :machining(earlier) = was.stage else return false
+  @order == was.order
+    and if @stage is :machining(work) {
+      @operation == was.operation and work.job == earlier.job and every other: Text {
+        work.tools_left.has(other) == (other != tool and earlier.tools_left.has(other))
+      }
+    } else {
+      @operation == was.operation + 1
+        and @stage == (if @operation == operation_count { Stage.finished } else { Stage.waiting })
+        and every other in earlier.tools_left { other == tool }
+    }
 }
 
 // What people are told about a part.

@@ -8,9 +8,11 @@ import ./cuts { Cut }
 import ./jobs { Job, JobIndexes, Run }
 import ./orders { Order }
 import ./parts { Entry, Part, PartIndexes }
+import ./proofs/frames
 import ./tool_changes { ToolChange, ToolChangeIndexes }
 import ./tools { Tool, ToolIndexes, ToolType }
 import ./valid/holds
+import ./valid/operations
 import ./valid/records
 import ./valid/reports
 
@@ -82,7 +84,9 @@ pub State is saved_state.Stored {
     // These are about every row, so they're only proved, and never run. Tests that break a rule on
     // purpose skip the proof, and package.stet keeps any route from doing so.
     if not tx.skips_proof {
+      proof frames.quiet_change_keeps_valid(before, after)
       proved require if before.is_valid() { after.is_valid() }
+      proved require if before.is_valid() { operations.advance_by_cuts(before, after) }
     }
   }
 }
@@ -90,7 +94,10 @@ pub State is saved_state.Stored {
 // What's true of a new server's data, and after every change.
 pub spec fn State.is_valid(self) -> Bool {
   opaque
-  records.are_valid(self) and holds.are_valid(self) and reports.are_valid(self)
+  records.are_valid(self)
+    and holds.are_valid(self)
+    and reports.are_valid(self)
+    and operations.are_valid(self)
 }
 
 pub proof fn new_state_is_valid() { claim State {}.is_valid() }
@@ -166,13 +173,14 @@ fn stays_within_limits(before: State, after: State) -> Bool {
   })
 }
 
+// A part joins a job only as it starts, and for one operation, so a job's cuts can't count for two.
 fn assigns_ready_parts(before: State, after: State) -> Bool {
   after.parts.all_changes(before.parts, (_, old_part, new_part) => {
     some(:machining(work)) = new_part?.stage else return true
     was = old_part else return false
     match was.stage {
-      :waiting => was.held_for.is_empty()
-      :machining(earlier) => earlier.job == work.job
+      :waiting => was.held_for.is_empty() and not before.jobs.has(work.job)
+      :machining(earlier) => earlier.job == work.job and new_part?.operation == was.operation
       :finished | :scrapped => false
     }
   })

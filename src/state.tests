@@ -135,6 +135,17 @@ test "only a waiting part with no hold joins a job" {
   expect broken_rule(in_job, state => assign(edit state, "second")) == rule
 }
 
+test "a part is in a job once, for one operation" {
+  rule = "only a waiting part with no hold joins a job"
+  var started = shop()
+  add_job(edit started, 1)
+  expect broken_rule(started, state => assign(edit state, "job")) == rule
+
+  assign(edit started, "job")
+  expect broken_rule(started, state => edit_part(edit state, "A-00001", part => part.operation = 1))
+    == rule
+}
+
 fn move_to_new_order(edit state: State, operations_done: Size = 0) {
   state.orders.put("B", state.orders.get("A") else panic("the shop has order A"))
   edit_part(edit state, "A-00001", part => part = Part {

@@ -2,6 +2,7 @@
 import error
 import server/saved_state { Tx }
 import server/store
+import ./proofs/frames
 import ./state { State }
 import ./tools
 import ./values { Stamp }
@@ -27,6 +28,11 @@ pub ToolChangeIndexes is store.Indexes<Text, ToolChange> {
 
 // Asks for a tool to be replaced, if it's in a machine. Asking again only updates the reason.
 pub fn request(edit state: State, edit tx: Tx, tool_id: Str) {
+  claim identical(state, State { ..old state, tool_changes: state.tool_changes })
+  claim if (old state).is_valid() { state.is_valid() } by {
+    frames.quiet_change_keeps_valid(old state, state)
+  }
+
   tool = tools.stored(state, tool_id)
   machine = tool.machine else return
   reason: Reason = if tool.is_broken() { :broken } else { :worn }

@@ -1,6 +1,7 @@
 // Types of cutting tool, and the physical tools that are copies of them.
 import error
 import server/store
+import ./proofs/frames
 import ./state { State }
 import ./values { Span, Stamp, Wear }
 
@@ -64,7 +65,9 @@ pub fn set_loaded(edit state: State, machine: Str, ids: [Text]) {
     is_only_moved((old state).tools.row(id), state.tools.row(id))
   }
 
-  claim if succeeds and (old state).is_valid() { state.is_valid() }
+  claim if succeeds and (old state).is_valid() { state.is_valid() } by {
+    frames.quiet_change_keeps_valid(old state, state)
+  }
 
   for id in loaded_in(state, machine) {
     if not ids.has(id) { move_to(edit state, id, none) }

@@ -1,4 +1,5 @@
 // The holds are exactly those that the recorded cuts, checks, breakages and releases call for.
+import ./records
 import /src/parts { is_held_for }
 import /src/state { State }
 
@@ -65,5 +66,29 @@ spec fn is_released_since(state: State, serial: Text, entry: Int, tool: Text) ->
     later > entry
       and state.history.row((serial, later))?.event is some(:released(release))
       and release.tool == tool
+  }
+}
+
+pub proof fn kept_by_release(before: State, after: State, serial: Text, tool: Text) {
+  require records.are_valid(before) and are_valid(before) and is_held_for(before, serial, tool)
+  require identical(after, State { ..before, parts: after.parts, history: after.history })
+  require after.history.differs_only_at(
+    before.history,
+    (serial, records.event_count(before, serial)),
+  )
+  require after.history.row((serial, records.event_count(before, serial)))?.event
+      is some(:released(release))
+    and release.tool == tool
+  require every other: Text, cause: Text {
+    is_held_for(after, other, cause)
+      == (is_held_for(before, other, cause) and not (other == serial and cause == tool))
+  }
+
+  claim are_valid(after)
+
+  prove every other: Text, entry: Int, cause: Text {
+    is_released_since(after, other, entry, cause)
+      == (is_released_since(before, other, entry, cause)
+        or (other == serial and cause == tool and entry < records.event_count(before, serial)))
   }
 }

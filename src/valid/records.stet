@@ -13,7 +13,7 @@ pub spec fn are_valid(state: State) -> Bool {
 spec fn numbers_history(state: State) -> Bool {
   every serial: Text, position: Int {
     (state.history.row((serial, position)) is not none)
-      == (0 <= position < (state.parts.row(serial)?.event_count else 0))
+      == (0 <= position < event_count(state, serial))
   }
 }
 
@@ -67,18 +67,6 @@ spec fn has_checks_for_tools(state: State) -> Bool {
   }
 }
 
-pub spec fn only_adds_history(before: State, after: State) -> Bool {
-  every serial: Text, entry: Int {
-    before.history.row((serial, entry)) is none
-      or after.history.row((serial, entry)) == before.history.row((serial, entry))
-  }
-}
-
-// The history has only grown, and by no cut or release.
-pub spec fn adds_no_cut_or_release(before: State, after: State) -> Bool {
-  every serial: Text, entry: Int {
-    after.history.row((serial, entry)) == before.history.row((serial, entry))
-      or (before.history.row((serial, entry)) is none
-        and after.history.row((serial, entry))?.event is not some(:cut(_) | :released(_)))
-  }
+pub spec fn event_count(state: State, serial: Text) -> Int {
+  state.parts.row(serial)?.event_count else 0
 }

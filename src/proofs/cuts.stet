@@ -1,0 +1,166 @@
+// What a cut does to the rows, and why that keeps the state valid.
+part of cuts
+
+spec fn has_cut(before: State, after: State, job: Text, serial: Text, run: Run) -> Bool {
+  identical(after, State {
+    ..before,
+    parts: after.parts,
+    history: after.history,
+    tools: after.tools,
+    cuts: after.cuts,
+  })
+    and wears_tool(before, after, job, serial, run)
+    and logs_cut(before, after, job, serial, run)
+    and marks_part(before, after, serial, run.tool)
+}
+
+spec fn wears_tool(before: State, after: State, job: Text, serial: Text, run: Run) -> Bool {
+  before.tools.row(run.tool) is some(was)
+    and after.tools.row(run.tool) is some(now)
+    and now == Tool {
+      ..was,
+      cut_count: now.cut_count,
+      used_minutes: now.used_minutes,
+      reserved_minutes: now.reserved_minutes,
+    }
+    and now.cut_count == was.cut_count + 1
+    and now.used_minutes.units == was.used_minutes.units + run.minutes_per_part.units
+    and now.reserved_minutes.units == was.reserved_minutes.units - run.minutes_per_part.units
+    and after.tools.differs_only_at(before.tools, run.tool)
+    and after.cuts.row((run.tool, was.cut_count)) is some(cut)
+    and cut.serial == serial
+    and cut.job == job
+    and cut.entry == event_count(before, serial)
+    and after.cuts.differs_only_at(before.cuts, (run.tool, was.cut_count))
+}
+
+spec fn logs_cut(before: State, after: State, job: Text, serial: Text, run: Run) -> Bool {
+  frames.grows_history(before, after)
+    and frames.adds_no_release(before, after)
+    and event_count(before, serial) < event_count(after, serial)
+    and every other: Text, entry: Int {
+      if other == serial and entry == event_count(before, serial) {
+        after.history.row((other, entry))?.event is some(:cut(made))
+          and made.tool == run.tool
+          and made.job == job
+          and made.minutes == run.minutes_per_part
+      } else if after.history.row((other, entry))?.event is some(:cut(_)) {
+        before.history.row((other, entry)) is not none
+      } else {
+        true
+      }
+    }
+}
+
+spec fn marks_part(before: State, after: State, serial: Text, tool: Text) -> Bool {
+  before.parts.row(serial) is some(was)
+    and after.parts.row(serial) is some(now)
+    and before.orders.row(was.order) is some(order)
+    and now.is_after_cut(was, tool, order.operations.size)
+    and every other: Text {
+      other == serial or after.parts.row(other) == before.parts.row(other)
+    }
+    and every cause: Text {
+      now.held_for.has(cause)
+        == (was.held_for.has(cause)
+          or (cause == tool and before.tools.row(tool)?.broken is not none))
+    }
+}
+
+proof fn cut_keeps_valid(before: State, after: State, job: Text, serial: Text, run: Run) {
+  require before.is_valid() and has_cut(before, after, job, serial, run)
+  require awaits(before, serial, job, run.tool)
+  claim after.is_valid()
+
+  cut_keeps_records(before, after, job, serial, run)
+  cut_keeps_holds(before, after, job, serial, run)
+  cut_keeps_reports(before, after, job, serial, run)
+  cut_keeps_operations(before, after, job, serial, run)
+}
+
+// The cut goes from being awaited to being recorded, and no other does.
+proof fn cut_is_recorded(before: State, after: State, job: Text, serial: Text, run: Run) {
+  require has_cut(before, after, job, serial, run)
+  claim is_recorded(after, serial, job, run.tool)
+  claim every part: Text, id: Text, tool: Text {
+    if is_recorded(before, part, id, tool) { is_recorded(after, part, id, tool) }
+  }
+
+  claim every part: Text, id: Text, tool: Text {
+    awaits(after, part, id, tool)
+      == (awaits(before, part, id, tool) and not (part == serial and tool == run.tool))
+  }
+
+  prove records.is_cut_at(after, serial, event_count(before, serial), run.tool)
+}
+
+proof fn cut_keeps_records(before: State, after: State, job: Text, serial: Text, run: Run) {
+  require records.are_valid(before) and has_cut(before, after, job, serial, run)
+  claim records.are_valid(after)
+}
+
+proof fn cut_keeps_holds(before: State, after: State, job: Text, serial: Text, run: Run) {
+  require records.are_valid(before) and holds.are_valid(before)
+  require has_cut(before, after, job, serial, run)
+  claim holds.are_valid(after)
+}
+
+proof fn cut_keeps_reports(before: State, after: State, job: Text, serial: Text, run: Run) {
+  require reports.are_valid(before) and has_cut(before, after, job, serial, run)
+  require awaits(before, serial, job, run.tool)
+  claim reports.are_valid(after)
+
+  cut_is_recorded(before, after, job, serial, run)
+}
+
+proof fn cut_keeps_operations(before: State, after: State, job: Text, serial: Text, run: Run) {
+  require operations.are_valid(before) and has_cut(before, after, job, serial, run)
+  require awaits(before, serial, job, run.tool)
+  claim operations.are_valid(after)
+
+  cut_is_recorded(before, after, job, serial, run)
+}
+
+// What any number of cuts do. A part stays in its job until it moves on, and then isn't cut again.
+spec fn has_only_cut(before: State, after: State) -> Bool {
+  identical(after.orders, before.orders)
+    and frames.grows_history(before, after)
+    and every id: Text {
+      after.tools.row(id)?.tool_type == before.tools.row(id)?.tool_type
+    }
+    and every serial: Text {
+      match (before.parts.row(serial), after.parts.row(serial)) {
+        (none, none) => true
+        (some(was), some(now)) => now.order == was.order and match now.stage {
+          :machining(work) => now.operation == was.operation
+            and was.stage is :machining(earlier)
+            and earlier.job == work.job
+          else => true
+        }
+        else => false
+      }
+    }
+}
+
+proof fn cut_advances(
+  start: State,
+  before: State,
+  after: State,
+  job: Text,
+  serial: Text,
+  run: Run,
+) {
+  require operations.are_valid(before) and has_cut(before, after, job, serial, run)
+  require awaits(before, serial, job, run.tool)
+  require has_only_cut(start, before) and operations.advance_by_cuts(start, before)
+  claim operations.advance_by_cuts(start, after)
+
+  cut_is_recorded(before, after, job, serial, run)
+  prove every tool: Text, tool_type: Text {
+    operations.has_type(after, tool, tool_type) == operations.has_type(before, tool, tool_type)
+  }
+
+  if before.parts.row(serial) is some(was) and after.parts.row(serial)?.operation != was.operation {
+    prove operations.is_cut_by_each_type(after, serial, job, operations.needs_of(before, was))
+  }
+}

@@ -1,0 +1,127 @@
+// Kinds of change that can't affect some parts of `State.is_valid`, with the lemmas that say so.
+import /src/parts { is_held_for }
+import /src/state { State }
+import /src/valid/holds
+import /src/valid/operations
+import /src/valid/records { event_count }
+import /src/valid/reports
+
+// The history has grown just as the parts' counts have.
+pub spec fn grows_history(before: State, after: State) -> Bool {
+  every serial: Text { event_count(before, serial) <= event_count(after, serial) }
+    and every serial: Text, entry: Int {
+      if event_count(before, serial) <= entry < event_count(after, serial) {
+        before.history.row((serial, entry)) is none
+          and after.history.row((serial, entry)) is not none
+      } else {
+        after.history.row((serial, entry)) == before.history.row((serial, entry))
+      }
+    }
+}
+
+pub spec fn adds_no_cut(before: State, after: State) -> Bool {
+  every serial: Text, entry: Int {
+    if after.history.row((serial, entry))?.event is some(:cut(_)) {
+      before.history.row((serial, entry)) is not none
+    }
+  }
+}
+
+pub spec fn adds_no_release(before: State, after: State) -> Bool {
+  every serial: Text, entry: Int {
+    if after.history.row((serial, entry))?.event is some(:released(_)) {
+      before.history.row((serial, entry)) is not none
+    }
+  }
+}
+
+pub spec fn adds_no_cut_or_release(before: State, after: State) -> Bool {
+  grows_history(before, after) and adds_no_cut(before, after) and adds_no_release(before, after)
+}
+
+// No cut, check, breakage, hold or release.
+pub spec fn leaves_holds_alone(before: State, after: State) -> Bool {
+  identical(after.cuts, before.cuts)
+    and identical(after.checks, before.checks)
+    and adds_no_cut_or_release(before, after)
+    and every serial: Text, tool: Text {
+      is_held_for(after, serial, tool) == is_held_for(before, serial, tool)
+    }
+    and every id: Text {
+      match (before.tools.row(id), after.tools.row(id)) {
+        (was, none) => was is none
+        (none, some(now)) => now.cut_count == 0 and now.checked_cuts == 0
+        (some(was), some(now)) => now.cut_count == was.cut_count
+          and now.checked_cuts == was.checked_cuts
+          and now.broken == was.broken
+      }
+    }
+}
+
+// No job starts, cuts or ends.
+pub spec fn leaves_work_alone(before: State, after: State) -> Bool {
+  identical(after.jobs, before.jobs)
+    and grows_history(before, after)
+    and adds_no_cut(before, after)
+    and every id: Text {
+      before.orders.row(id) is none or after.orders.row(id) == before.orders.row(id)
+    }
+    and every serial: Text { keeps_progress(before, after, serial) }
+    and every id: Text {
+      if before.tools.row(id) is some(was) { after.tools.row(id)?.tool_type == was.tool_type }
+    }
+}
+
+pub spec fn keeps_progress(before: State, after: State, serial: Text) -> Bool {
+  match (before.parts.row(serial), after.parts.row(serial)) {
+    (was, none) => was is none
+    (none, some(now)) =>
+      now.operation == 0 and now.stage is :waiting and after.orders.row(now.order) is not none
+    (some(was), some(now)) => now.operation == was.operation
+      and (now.stage == was.stage or (now.stage is :scrapped and was.stage is not :machining(_)))
+      and (now.order == was.order
+        or (was.stage is :waiting
+          and after.orders.row(now.order)?.operations == before.orders.row(was.order)?.operations))
+  }
+}
+
+pub spec fn is_quiet(before: State, after: State) -> Bool {
+  leaves_holds_alone(before, after) and leaves_work_alone(before, after)
+}
+
+pub proof fn quiet_change_keeps_valid(before: State, after: State) {
+  claim if before.is_valid() and is_quiet(before, after) { after.is_valid() }
+
+  if before.is_valid() and is_quiet(before, after) {
+    keeps_records(before, after)
+    keeps_work(before, after)
+  }
+}
+
+pub proof fn keeps_records(before: State, after: State) {
+  require records.are_valid(before)
+    and holds.are_valid(before)
+    and leaves_holds_alone(before, after)
+  claim records.are_valid(after)
+  claim holds.are_valid(after)
+}
+
+// A change that's only about holds has just their own rules left to prove.
+pub proof fn keeps_work(before: State, after: State) {
+  require before.is_valid() and leaves_work_alone(before, after)
+  require records.are_valid(after) and holds.are_valid(after)
+  claim after.is_valid()
+
+  keeps_reports(before, after)
+  keeps_operations(before, after)
+}
+
+proof fn keeps_reports(before: State, after: State) {
+  require reports.are_valid(before) and leaves_work_alone(before, after)
+  claim reports.are_valid(after)
+}
+
+proof fn keeps_operations(before: State, after: State) {
+  require operations.are_valid(before) and leaves_work_alone(before, after)
+  claim operations.are_valid(after)
+}

@@ -1,0 +1,132 @@
+// What starting and stopping a job do to the rows, and why that keeps the state valid.
+part of jobs
+
+spec fn has_started(before: State, after: State, id: Text, job: Job) -> Bool {
+  changes_only_work(before, after)
+    and before.jobs.row(id) is none
+    and after.jobs.row(id) == job
+    and after.jobs.differs_only_at(before.jobs, id)
+    and job.status is :running
+    and job.follows_order(before)
+    and has_assigned(before, after, id, job, job.serials.size)
+}
+
+// The job's first `count` parts were ready, and now await the tools that it plans for them.
+spec fn has_assigned(before: State, after: State, id: Text, job: Job, count: Int) -> Bool {
+  0 <= count <= job.serials.size
+    and every serial: Text {
+      job.serials[..count].has(serial) or after.parts.row(serial) == before.parts.row(serial)
+    }
+    and every position in 0..count {
+      before.parts.row(job.serials[position]) is some(was)
+        and was.is_ready()
+        and after.parts.row(job.serials[position])?.stage is some(:machining(work))
+        and work.job == id
+        and every tool: Text { work.tools_left.has(tool) == job.plans_at(position, tool) }
+    }
+}
+
+spec fn has_stopped(before: State, after: State, id: Text) -> Bool {
+  changes_only_work(before, after)
+    and before.jobs.row(id) is some(job)
+    and job.status is :running
+    and after.jobs.row(id) == Job { ..job, status: :stopped }
+    and after.jobs.differs_only_at(before.jobs, id)
+    and has_returned(before, after, id)
+}
+
+spec fn has_returned(before: State, after: State, id: Text) -> Bool {
+  every serial: Text {
+    if is_in_job(before, serial, id) {
+      after.parts.row(serial)?.stage == :waiting
+    } else {
+      after.parts.row(serial) == before.parts.row(serial)
+    }
+  }
+}
+
+spec fn is_in_job(state: State, serial: Text, job: Text) -> Bool {
+  state.parts.row(serial)?.stage is some(:machining(work)) and work.job == job
+}
+
+// Only jobs, the parts' stages and the tools' reserved minutes differ.
+spec fn changes_only_work(before: State, after: State) -> Bool {
+  identical(after, State {
+    ..before,
+    parts: after.parts,
+    history: after.history,
+    tools: after.tools,
+    jobs: after.jobs,
+  })
+    and changes_only_stages(before, after)
+    and every id: Text {
+      match (before.tools.row(id), after.tools.row(id)) {
+        (none, none) => true
+        (some(was), some(now)) => now == Tool { ..was, reserved_minutes: now.reserved_minutes }
+        else => false
+      }
+    }
+}
+
+spec fn changes_only_stages(before: State, after: State) -> Bool {
+  frames.adds_no_cut_or_release(before, after) and every serial: Text {
+    match (before.parts.row(serial), after.parts.row(serial)) {
+      (none, none) => true
+      (some(was), some(now)) => now
+        == Part { ..was, stage: now.stage, event_count: now.event_count }
+      else => false
+    }
+  }
+}
+
+proof fn start_keeps_valid(before: State, after: State, id: Text, job: Job) {
+  require before.is_valid() and has_started(before, after, id, job)
+  claim after.is_valid()
+
+  frames.keeps_records(before, after)
+  start_keeps_reports(before, after, id, job)
+  start_keeps_operations(before, after, id, job)
+}
+
+proof fn stop_keeps_valid(before: State, after: State, id: Text) {
+  require before.is_valid() and has_stopped(before, after, id)
+  claim after.is_valid()
+
+  frames.keeps_records(before, after)
+  stop_keeps_reports(before, after, id)
+  stop_keeps_operations(before, after, id)
+}
+
+proof fn start_keeps_reports(before: State, after: State, id: Text, job: Job) {
+  require reports.are_valid(before) and has_started(before, after, id, job)
+  claim reports.are_valid(after)
+}
+
+proof fn stop_keeps_reports(before: State, after: State, id: Text) {
+  require reports.are_valid(before) and has_stopped(before, after, id)
+  claim reports.are_valid(after)
+}
+
+proof fn start_keeps_operations(before: State, after: State, id: Text, job: Job) {
+  require operations.are_valid(before) and has_started(before, after, id, job)
+  claim operations.are_valid(after)
+}
+
+proof fn stop_keeps_operations(before: State, after: State, id: Text) {
+  require operations.are_valid(before) and has_stopped(before, after, id)
+  claim operations.are_valid(after)
+}
+
+proof fn finish_keeps_valid(before: State, after: State, id: Text) {
+  require before.is_valid() and identical(after, State { ..before, jobs: after.jobs })
+  require before.jobs.row(id) is some(job)
+    and job.status is :running
+    and after.jobs.row(id) == Job { ..job, status: :finished }
+  require after.jobs.differs_only_at(before.jobs, id)
+  require every serial: Text { not is_in_job(before, serial, id) }
+  claim after.is_valid()
+
+  frames.keeps_records(before, after)
+  prove reports.are_valid(after)
+  prove operations.are_valid(after)
+}
