@@ -9,6 +9,7 @@ import ./proofs/frames
 import ./state { State }
 import ./tools { Tool }
 import ./valid/holds
+import ./valid/minutes
 import ./valid/operations
 import ./valid/records { event_count }
 import ./valid/reports { awaits, is_recorded }

@@ -30,6 +30,7 @@ pub fn claim_job(
     fail error.conflict("finish or stop this machine's job first", code: "job_running")
   }
 
+  prove jobs.is_idle(state, machine)
   tools.set_loaded(edit state, machine, loaded)
   if loaded.find_where(id => breakages.is_check_due(tools.stored(state, id))) is some(at) {
     overdue = error.conflict("check this tool before it cuts any more", code: "check_due")
@@ -61,8 +62,9 @@ fn request_tool_changes(edit state: State, edit tx: Tx, loaded: [Text], spent_ty
 // Also adds to `spent` the types of tool that keep parts waiting, in this job's queue or a more
 // urgent one.
 fn plan_job(state: State, machine: Str, max_parts: JobSize, edit spent: Set<Text>) -> Job? {
+  proved require jobs.is_idle(state, machine)
   claim if result is some(job) {
-    job.status is :running
+    job.can_start(state)
       and job.follows_order(state)
       and every run in job.runs { state.has_life_for(run) }
   }
@@ -104,7 +106,8 @@ fn job_for(
     is_real(state, supply) and is_supply_for(state, machine, operation.tools[at], supply)
   }
 
-  claim result.status is :running and every run in result.runs { state.has_life_for(run) }
+  proved require jobs.is_idle(state, machine) and size <= queue.size(state)
+  claim result.can_start(state) and every run in result.runs { state.has_life_for(run) }
   claim result.follows_order(state)
 
   job = Job {

@@ -8,6 +8,7 @@ import ./parts { Assignment, OfJob, Part, Work }
 import ./proofs/frames
 import ./state { State }
 import ./tools { Tool }
+import ./valid/minutes
 import ./valid/operations { has_type, needs_of }
 import ./valid/reports
 import ./values { Span, Stamp }
@@ -46,6 +47,21 @@ spec fn Job.plans_at(self, position: Int, tool: Text) -> Bool {
   any run in @runs { run.tool == tool and run.includes(position) }
 }
 
+// The job's machine is idle and has its tools, and each run is for some of its parts.
+pub spec fn Job.can_start(self, state: State) -> Bool {
+  @status is :running and is_idle(state, @machine) and every run in @runs {
+    run.count > 0
+      and run.first + run.count <= @serials.size
+      and state.tools.row(run.tool)?.machine == @machine
+  }
+}
+
+pub spec fn is_idle(state: State, machine: Text) -> Bool {
+  every id: Text {
+    if state.jobs.row(id) is some(job) { job.status is not :running or job.machine != machine }
+  }
+}
+
 // The job's runs are what each of its parts needs next.
 pub spec fn Job.follows_order(self, state: State) -> Bool {
   every serial in @serials {
@@ -56,13 +72,16 @@ pub spec fn Job.follows_order(self, state: State) -> Bool {
 }
 
 pub spec fn Job.meets(self, state: State, needs: [Need]) -> Bool {
-  every need in needs {
-    every position in 0..@serials.size {
-      any run in @runs {
-        run.includes(position) and has_type(state, run.tool, need.tool_type)
+  every run in @runs {
+    minutes.is_needed(state, run.tool, run.minutes_per_part.units, needs)
+  }
+    and every need in needs {
+      every position in 0..@serials.size {
+        any run in @runs {
+          run.includes(position) and has_type(state, run.tool, need.tool_type)
+        }
       }
     }
-  }
 }
 
 pub data JobIndexes { running_on: store.Index<Text> }
@@ -81,7 +100,7 @@ pub fn stored(state: State, id: Str) -> Job {
 // Reserves the job's minutes on its tools, and takes its parts out of their queue.
 pub fn start(edit state: State, stamp: Stamp, id: Str, take job: Job) {
   proved require every run in job.runs { state.has_life_for(run) }
-  proved require job.status is :running and job.follows_order(state)
+  proved require job.can_start(state) and job.follows_order(state)
   claim has_started(old state, state, id, old job)
   claim if (old state).is_valid() { state.is_valid() } by {
     start_keeps_valid(old state, state, id, old job)
@@ -120,7 +139,13 @@ fn reserve_runs(edit state: State, runs: [Run]) {
   claim identical(state, State { ..old state, tools: state.tools })
   claim every id: Text { is_reserved_within_life(old state, state, id) }
 
-  for run in runs {
+  claim if every run in runs { run.count > 0 } { has_reserved(old state, state, runs) }
+
+  for at, run in runs {
+    invariant if every other in runs { other.count > 0 } {
+      has_reserved(old state, state, runs[..at])
+    }
+
     tools.reserve(edit state, run.tool, run.minutes_per_part * run.count)
   }
 }

@@ -12,6 +12,7 @@ import ./proofs/frames
 import ./tool_changes { ToolChange, ToolChangeIndexes }
 import ./tools { Tool, ToolIndexes, ToolType }
 import ./valid/holds
+import ./valid/minutes
 import ./valid/operations
 import ./valid/records
 import ./valid/reports
@@ -98,6 +99,7 @@ pub spec fn State.is_valid(self) -> Bool {
     and holds.are_valid(self)
     and reports.are_valid(self)
     and operations.are_valid(self)
+    and minutes.are_valid(self)
 }
 
 pub proof fn new_state_is_valid() { claim State {}.is_valid() }

@@ -69,6 +69,8 @@ pub fn set_loaded(edit state: State, machine: Str, ids: [Text]) {
     frames.quiet_change_keeps_valid(old state, state)
   }
 
+  claim every id: Text { frames.keeps_minutes(old state, state, id) }
+
   for id in loaded_in(state, machine) {
     if not ids.has(id) { move_to(edit state, id, none) }
   }

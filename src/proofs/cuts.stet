@@ -70,12 +70,14 @@ spec fn marks_part(before: State, after: State, serial: Text, tool: Text) -> Boo
 proof fn cut_keeps_valid(before: State, after: State, job: Text, serial: Text, run: Run) {
   require before.is_valid() and has_cut(before, after, job, serial, run)
   require awaits(before, serial, job, run.tool)
+  require before.jobs.row(job) is some(planned) and planned.runs.has(run)
   claim after.is_valid()
 
   cut_keeps_records(before, after, job, serial, run)
   cut_keeps_holds(before, after, job, serial, run)
   cut_keeps_reports(before, after, job, serial, run)
   cut_keeps_operations(before, after, job, serial, run)
+  cut_keeps_minutes(before, after, job, serial, run)
 }
 
 // The cut goes from being awaited to being recorded, and no other does.
@@ -119,6 +121,63 @@ proof fn cut_keeps_operations(before: State, after: State, job: Text, serial: Te
   claim operations.are_valid(after)
 
   cut_is_recorded(before, after, job, serial, run)
+}
+
+proof fn cut_keeps_minutes(before: State, after: State, job: Text, serial: Text, run: Run) {
+  require minutes.are_valid(before) and has_cut(before, after, job, serial, run)
+  require awaits(before, serial, job, run.tool)
+  require before.jobs.row(job) is some(planned) and planned.runs.has(run)
+  claim minutes.are_valid(after)
+
+  cut_is_recorded(before, after, job, serial, run)
+  minutes.counts_follow_parts(before, after)
+  prove every other: Text, id: Text {
+    if awaits(before, other, id, run.tool) { id == job }
+  }
+
+  if before.jobs.row(job) is some(running) {
+    one_less_is_left(before, after, running.serials, job, serial, run.tool)
+    prove minutes.reserved(after, run.tool)
+      == run.minutes_per_part.units * minutes.cuts_left(after, running.serials, job, run.tool)
+    prove minutes.reserved(after, run.tool) == 0 or minutes.is_awaited(after, run.tool)
+    prove every id: Text {
+      if id != job and before.jobs.row(id) is some(other) {
+        minutes.cuts_left(after, other.serials, id, run.tool) == 0
+      }
+    }
+
+    prove every tool: Text {
+      tool == run.tool or minutes.reserved(after, tool) == minutes.reserved(before, tool)
+    }
+  }
+
+  prove minutes.repeats_nothing_in_jobs(after)
+  prove minutes.runs_one_job_per_machine(after)
+  prove minutes.awaits_loaded_tools(after)
+  prove minutes.plans_the_orders_minutes(after)
+  prove minutes.reserves_what_is_left(after)
+  prove minutes.reserves_nothing_else(after)
+}
+
+proof fn one_less_is_left(
+  before: State,
+  after: State,
+  serials: [Text],
+  job: Text,
+  serial: Text,
+  tool: Text,
+) {
+  require minutes.are_distinct(serials) and awaits(before, serial, job, tool)
+  require every other in serials {
+    awaits(after, other, job, tool) == (other != serial and awaits(before, other, job, tool))
+  }
+
+  claim minutes.cuts_left(after, serials, job, tool)
+    == minutes.cuts_left(before, serials, job, tool) - (if serials.has(serial) { 1 } else { 0 })
+
+  if serials.size > 0 {
+    one_less_is_left(before, after, serials[..serials.size - 1], job, serial, tool)
+  }
 }
 
 // What any number of cuts do. A part stays in its job until it moves on, and then isn't cut again.

@@ -2,6 +2,7 @@
 import /src/parts { is_held_for }
 import /src/state { State }
 import /src/valid/holds
+import /src/valid/minutes
 import /src/valid/operations
 import /src/valid/records { event_count }
 import /src/valid/reports
@@ -67,9 +68,17 @@ pub spec fn leaves_work_alone(before: State, after: State) -> Bool {
       before.orders.row(id) is none or after.orders.row(id) == before.orders.row(id)
     }
     and every serial: Text { keeps_progress(before, after, serial) }
-    and every id: Text {
-      if before.tools.row(id) is some(was) { after.tools.row(id)?.tool_type == was.tool_type }
-    }
+    and every id: Text { keeps_minutes(before, after, id) }
+}
+
+pub spec fn keeps_minutes(before: State, after: State, id: Text) -> Bool {
+  match (before.tools.row(id), after.tools.row(id)) {
+    (was, none) => was is none
+    (none, some(now)) => now.reserved_minutes == 0
+    (some(was), some(now)) => now.tool_type == was.tool_type
+      and now.reserved_minutes == was.reserved_minutes
+      and (now.machine == was.machine or was.reserved_minutes == 0)
+  }
 }
 
 pub spec fn keeps_progress(before: State, after: State, serial: Text) -> Bool {
@@ -114,6 +123,7 @@ pub proof fn keeps_work(before: State, after: State) {
 
   keeps_reports(before, after)
   keeps_operations(before, after)
+  keeps_reservations(before, after)
 }
 
 proof fn keeps_reports(before: State, after: State) {
@@ -124,4 +134,22 @@ proof fn keeps_reports(before: State, after: State) {
 proof fn keeps_operations(before: State, after: State) {
   require operations.are_valid(before) and leaves_work_alone(before, after)
   claim operations.are_valid(after)
+}
+
+proof fn keeps_reservations(before: State, after: State) {
+  require minutes.are_valid(before) and leaves_work_alone(before, after)
+  claim minutes.are_valid(after)
+
+  prove every serial: Text, id: Text, tool: Text {
+    reports.awaits(after, serial, id, tool) == reports.awaits(before, serial, id, tool)
+  }
+
+  minutes.awaited_tools_are_reserved(before)
+  minutes.counts_follow_parts(before, after)
+  prove minutes.repeats_nothing_in_jobs(after)
+  prove minutes.runs_one_job_per_machine(after)
+  prove minutes.awaits_loaded_tools(after)
+  prove minutes.plans_the_orders_minutes(after)
+  prove minutes.reserves_what_is_left(after)
+  prove minutes.reserves_nothing_else(after)
 }

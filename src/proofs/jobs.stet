@@ -6,14 +6,31 @@ spec fn has_started(before: State, after: State, id: Text, job: Job) -> Bool {
     and before.jobs.row(id) is none
     and after.jobs.row(id) == job
     and after.jobs.differs_only_at(before.jobs, id)
-    and job.status is :running
+    and job.can_start(before)
     and job.follows_order(before)
+    and has_reserved(before, after, job.runs)
     and has_assigned(before, after, id, job, job.serials.size)
+}
+
+// Each run has its own tool, which had nothing reserved.
+spec fn has_reserved(before: State, after: State, runs: [Run]) -> Bool {
+  every run in runs {
+    minutes.reserved(before, run.tool) == 0
+      and minutes.reserved(after, run.tool) == run.minutes_per_part.units * run.count
+  }
+    and every j in 0..runs.size {
+      every i in 0..j { runs[i].tool != runs[j].tool }
+    }
+    and every tool: Text {
+      minutes.reserved(after, tool) == minutes.reserved(before, tool)
+        or any run in runs { run.tool == tool }
+    }
 }
 
 // The job's first `count` parts were ready, and now await the tools that it plans for them.
 spec fn has_assigned(before: State, after: State, id: Text, job: Job, count: Int) -> Bool {
   0 <= count <= job.serials.size
+    and minutes.are_distinct(job.serials[..count])
     and every serial: Text {
       job.serials[..count].has(serial) or after.parts.row(serial) == before.parts.row(serial)
     }
@@ -33,6 +50,14 @@ spec fn has_stopped(before: State, after: State, id: Text) -> Bool {
     and after.jobs.row(id) == Job { ..job, status: :stopped }
     and after.jobs.differs_only_at(before.jobs, id)
     and has_returned(before, after, id)
+    and every tool: Text {
+      minutes.reserved(after, tool)
+        == if before.tools.row(tool)?.machine == job.machine {
+          0
+        } else {
+          minutes.reserved(before, tool)
+        }
+    }
 }
 
 spec fn has_returned(before: State, after: State, id: Text) -> Bool {
@@ -86,6 +111,7 @@ proof fn start_keeps_valid(before: State, after: State, id: Text, job: Job) {
   frames.keeps_records(before, after)
   start_keeps_reports(before, after, id, job)
   start_keeps_operations(before, after, id, job)
+  start_keeps_minutes(before, after, id, job)
 }
 
 proof fn stop_keeps_valid(before: State, after: State, id: Text) {
@@ -95,6 +121,7 @@ proof fn stop_keeps_valid(before: State, after: State, id: Text) {
   frames.keeps_records(before, after)
   stop_keeps_reports(before, after, id)
   stop_keeps_operations(before, after, id)
+  stop_keeps_minutes(before, after, id)
 }
 
 proof fn start_keeps_reports(before: State, after: State, id: Text, job: Job) {
@@ -117,6 +144,62 @@ proof fn stop_keeps_operations(before: State, after: State, id: Text) {
   claim operations.are_valid(after)
 }
 
+proof fn start_keeps_minutes(before: State, after: State, id: Text, job: Job) {
+  require minutes.are_valid(before) and has_started(before, after, id, job)
+  claim minutes.are_valid(after)
+
+  prove every serial: Text, other: Text, tool: Text {
+    other == id
+      or reports.awaits(after, serial, other, tool) == reports.awaits(before, serial, other, tool)
+  }
+
+  prove every serial: Text, tool: Text { not reports.awaits(before, serial, id, tool) }
+
+  minutes.awaited_tools_are_reserved(before)
+  minutes.counts_follow_parts(before, after)
+  prove every run in job.runs {
+    minutes.cuts_left(after, job.serials, id, run.tool) == run.count
+  } by {
+    run_is_left(after, job.serials, id, run)
+  }
+
+  prove minutes.repeats_nothing_in_jobs(after)
+  prove minutes.runs_one_job_per_machine(after)
+  prove minutes.awaits_loaded_tools(after)
+  prove minutes.plans_the_orders_minutes(after)
+  prove minutes.reserves_what_is_left(after)
+  prove minutes.reserves_nothing_else(after)
+}
+
+proof fn run_is_left(state: State, serials: [Text], id: Text, run: Run) {
+  require every at, serial in serials {
+    reports.awaits(state, serial, id, run.tool) == run.includes(at)
+  }
+
+  claim minutes.cuts_left(state, serials, id, run.tool)
+    == min(max(serials.size - run.first, 0), run.count)
+
+  if serials.size > 0 { run_is_left(state, serials[..serials.size - 1], id, run) }
+}
+
+proof fn stop_keeps_minutes(before: State, after: State, id: Text) {
+  require minutes.are_valid(before) and has_stopped(before, after, id)
+  claim minutes.are_valid(after)
+
+  prove every serial: Text, other: Text, tool: Text {
+    reports.awaits(after, serial, other, tool)
+      == (other != id and reports.awaits(before, serial, other, tool))
+  }
+
+  minutes.counts_follow_parts(before, after)
+  prove minutes.repeats_nothing_in_jobs(after)
+  prove minutes.runs_one_job_per_machine(after)
+  prove minutes.awaits_loaded_tools(after)
+  prove minutes.plans_the_orders_minutes(after)
+  prove minutes.reserves_what_is_left(after)
+  prove minutes.reserves_nothing_else(after)
+}
+
 proof fn finish_keeps_valid(before: State, after: State, id: Text) {
   require before.is_valid() and identical(after, State { ..before, jobs: after.jobs })
   require before.jobs.row(id) is some(job)
@@ -129,4 +212,6 @@ proof fn finish_keeps_valid(before: State, after: State, id: Text) {
   frames.keeps_records(before, after)
   prove reports.are_valid(after)
   prove operations.are_valid(after)
+  minutes.counts_follow_parts(before, after)
+  prove minutes.are_valid(after)
 }

@@ -1,0 +1,145 @@
+// A tool's minutes are those that the orders give for its cuts.
+import ./operations { has_type, needs_of }
+import ./reports { awaits }
+import /src/orders { Need }
+import /src/state { State }
+
+// A tool has the order's minutes reserved for each part that awaits it, and nothing more.
+pub proof fn reservations_are_exact(state: State, tool: Text, serial: Text, id: Text) {
+  require state.is_valid()
+  claim if awaits(state, serial, id, tool) {
+    state.parts.row(serial) is some(part)
+      and state.jobs.row(id) is some(job)
+      and job.serials.has(serial)
+      and any need in needs_of(state, part) {
+        has_type(state, tool, need.tool_type)
+          and reserved(state, tool) == need.minutes.units * cuts_left(state, job.serials, id, tool)
+      }
+  }
+
+  claim if awaits(state, serial, id, tool) {
+    every other: Text, other_id: Text {
+      if awaits(state, other, other_id, tool) { other_id == id }
+    }
+  }
+
+  claim reserved(state, tool) == 0 or is_awaited(state, tool)
+}
+
+pub spec fn are_valid(state: State) -> Bool {
+  repeats_nothing_in_jobs(state)
+    and runs_one_job_per_machine(state)
+    and awaits_loaded_tools(state)
+    and plans_the_orders_minutes(state)
+    and reserves_what_is_left(state)
+    and reserves_nothing_else(state)
+}
+
+pub spec fn repeats_nothing_in_jobs(state: State) -> Bool {
+  every id: Text {
+    if state.jobs.row(id) is some(job) {
+      are_distinct(job.serials) and every run in job.runs {
+        every other in job.runs { other.tool != run.tool or other == run }
+      }
+    }
+  }
+}
+
+pub spec fn are_distinct(serials: [Text]) -> Bool {
+  every j in 0..serials.size {
+    every i in 0..j { serials[i] != serials[j] }
+  }
+}
+
+pub spec fn runs_one_job_per_machine(state: State) -> Bool {
+  every id: Text, other_id: Text {
+    if state.jobs.row(id) is some(job)
+        and state.jobs.row(other_id) is some(other)
+        and job.status is :running
+        and other.status is :running
+        and job.machine == other.machine {
+      id == other_id
+    }
+  }
+}
+
+pub spec fn awaits_loaded_tools(state: State) -> Bool {
+  every serial: Text, id: Text, tool: Text {
+    if awaits(state, serial, id, tool) {
+      state.jobs.row(id) is some(job)
+        and job.status is :running
+        and job.serials.has(serial)
+        and state.tools.row(tool)?.machine == job.machine
+        and any run in job.runs { run.tool == tool }
+    }
+  }
+}
+
+pub spec fn plans_the_orders_minutes(state: State) -> Bool {
+  every serial: Text {
+    if state.parts.row(serial) is some(part) and part.stage is :machining(work) {
+      state.jobs.row(work.job) is some(job) and every run in job.runs {
+        is_needed(state, run.tool, run.minutes_per_part.units, needs_of(state, part))
+      }
+    }
+  }
+}
+
+// Whether the operation takes this many hundredths of a minute from this tool's type.
+pub spec fn is_needed(state: State, tool: Text, units: Int, needs: [Need]) -> Bool {
+  any need in needs {
+    has_type(state, tool, need.tool_type) and need.minutes.units == units
+  }
+}
+
+// A tool that has done its share of one job may already be reserved for another.
+pub spec fn reserves_what_is_left(state: State) -> Bool {
+  every id: Text {
+    if state.jobs.row(id) is some(job) {
+      every run in job.runs {
+        cuts_left(state, job.serials, id, run.tool) == 0
+          or reserved(state, run.tool)
+            == run.minutes_per_part.units * cuts_left(state, job.serials, id, run.tool)
+      }
+    }
+  }
+}
+
+pub spec fn reserves_nothing_else(state: State) -> Bool {
+  every tool: Text { reserved(state, tool) == 0 or is_awaited(state, tool) }
+}
+
+pub spec fn is_awaited(state: State, tool: Text) -> Bool {
+  any serial: Text, job: Text { awaits(state, serial, job, tool) }
+}
+
+pub spec fn reserved(state: State, tool: Text) -> Int {
+  state.tools.row(tool)?.reserved_minutes.units else 0
+}
+
+pub spec fn cuts_left(state: State, serials: [Text], job: Text, tool: Text) -> Int {
+  opaque
+
+  claim result >= 0
+  claim (result == 0) == every serial in serials { not awaits(state, serial, job, tool) }
+
+  serials.count(serial => awaits(state, serial, job, tool))
+}
+
+pub proof fn awaited_tools_are_reserved(state: State) {
+  require are_valid(state)
+  claim every serial: Text, id: Text, tool: Text {
+    if awaits(state, serial, id, tool) { reserved(state, tool) > 0 }
+  }
+}
+
+// A job's count only depends on which of its parts await the tool.
+pub proof fn counts_follow_parts(before: State, after: State) {
+  claim every id: Text, tool: Text {
+    if before.jobs.row(id) is some(job) and every serial in job.serials {
+      awaits(after, serial, id, tool) == awaits(before, serial, id, tool)
+    } {
+      cuts_left(after, job.serials, id, tool) == cuts_left(before, job.serials, id, tool)
+    }
+  }
+}
