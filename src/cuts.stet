@@ -23,9 +23,7 @@ pub data SentCut { serial: Text, tool: Text }
 // A report that's repeated changes nothing, so a machine can always send it again.
 pub fn report(edit state: State, stamp: Stamp, job_id: Str, sent: [SentCut]) {
   claim if succeeds and (old state).is_valid() {
-    state.is_valid()
-      and operations.advance_by_cuts(old state, state)
-      and are_recorded(state, job_id, sent)
+    state.is_valid() and follows_cuts(old state, state) and are_recorded(state, job_id, sent)
   }
 
   job = jobs.stored(state, job_id)
@@ -33,7 +31,7 @@ pub fn report(edit state: State, stamp: Stamp, job_id: Str, sent: [SentCut]) {
     invariant identical(state.jobs, (old state).jobs) and has_only_cut(old state, state)
     invariant if (old state).is_valid() {
       state.is_valid()
-        and operations.advance_by_cuts(old state, state)
+        and follows_cuts(old state, state)
         and are_recorded(state, job_id, sent[..at])
     }
 
@@ -44,11 +42,17 @@ pub fn report(edit state: State, stamp: Stamp, job_id: Str, sent: [SentCut]) {
     record(edit state, stamp, job_id, cut.serial, run)
     proof if (old state).is_valid() {
       cut_keeps_valid(before, state, job_id, cut.serial, run)
-      cut_advances(old state, before, state, job_id, cut.serial, run)
+      cut_extends_report(old state, before, state, job_id, cut.serial, run)
     }
   }
 
   if job.status is :running { jobs.finish_if_done(edit state, job_id) }
+}
+
+spec fn follows_cuts(before: State, after: State) -> Bool {
+  operations.advance_by_cuts(before, after)
+    and minutes.cuts_follow_orders(before, after)
+    and minutes.wear_follows_cuts(before, after)
 }
 
 spec fn are_recorded(state: State, job: Text, sent: [SentCut]) -> Bool {

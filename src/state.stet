@@ -88,6 +88,8 @@ pub State is saved_state.Stored {
       proof frames.quiet_change_keeps_valid(before, after)
       proved require if before.is_valid() { after.is_valid() }
       proved require if before.is_valid() { operations.advance_by_cuts(before, after) }
+      proved require if before.is_valid() { minutes.cuts_follow_orders(before, after) }
+      proved require if before.is_valid() { minutes.wear_follows_cuts(before, after) }
     }
   }
 }

@@ -194,11 +194,86 @@ spec fn has_only_cut(before: State, after: State) -> Bool {
           :machining(work) => now.operation == was.operation
             and was.stage is :machining(earlier)
             and earlier.job == work.job
+            and every tool in work.tools_left { earlier.tools_left.has(tool) }
           else => true
         }
         else => false
       }
     }
+}
+
+proof fn cut_extends_report(
+  start: State,
+  before: State,
+  after: State,
+  job: Text,
+  serial: Text,
+  run: Run,
+) {
+  require before.is_valid() and has_cut(before, after, job, serial, run)
+  require awaits(before, serial, job, run.tool)
+  require before.jobs.row(job) is some(planned) and planned.runs.has(run)
+  require has_only_cut(start, before) and follows_cuts(start, before)
+  claim follows_cuts(start, after)
+
+  cut_advances(start, before, after, job, serial, run)
+  cut_follows_order(start, before, after, job, serial, run)
+  cut_adds_wear(start, before, after, job, serial, run)
+}
+
+proof fn cut_follows_order(
+  start: State,
+  before: State,
+  after: State,
+  job: Text,
+  serial: Text,
+  run: Run,
+) {
+  require minutes.plans_the_orders_minutes(before) and has_cut(before, after, job, serial, run)
+  require awaits(before, serial, job, run.tool)
+  require before.jobs.row(job) is some(planned) and planned.runs.has(run)
+  require has_only_cut(start, before) and minutes.cuts_follow_orders(start, before)
+  claim minutes.cuts_follow_orders(start, after)
+}
+
+proof fn cut_adds_wear(
+  start: State,
+  before: State,
+  after: State,
+  job: Text,
+  serial: Text,
+  run: Run,
+) {
+  require records.are_valid(before) and has_cut(before, after, job, serial, run)
+  require minutes.wear_follows_cuts(start, before)
+  claim minutes.wear_follows_cuts(start, after)
+
+  prove every id: Text {
+    if start.tools.row(id) is some(first) and before.tools.row(id) is some(was) {
+      minutes.cut_minutes(after, id, first.cut_count, was.cut_count)
+        == minutes.cut_minutes(before, id, first.cut_count, was.cut_count)
+    }
+  } by {
+    minutes_stay(
+      before,
+      after,
+      id,
+      start.tools.row(id)?.cut_count else 0,
+      before.tools.row(id)?.cut_count else 0,
+    )
+  }
+
+  if before.tools.row(run.tool) is some(was) {
+    prove minutes.minutes_of_cut(after, run.tool, was.cut_count) == run.minutes_per_part.units
+  }
+}
+
+proof fn minutes_stay(before: State, after: State, tool: Text, from: Int, to: Int) {
+  require every position in from..to {
+    minutes.minutes_of_cut(after, tool, position) == minutes.minutes_of_cut(before, tool, position)
+  }
+
+  claim minutes.cut_minutes(after, tool, from, to) == minutes.cut_minutes(before, tool, from, to)
 }
 
 proof fn cut_advances(

@@ -26,6 +26,45 @@ pub proof fn reservations_are_exact(state: State, tool: Text, serial: Text, id: 
   claim reserved(state, tool) == 0 or is_awaited(state, tool)
 }
 
+// A tool's wear rises by the minutes of its new cuts, and by nothing else.
+pub spec fn wear_follows_cuts(before: State, after: State) -> Bool {
+  every id: Text {
+    if before.tools.row(id) is some(was) and after.tools.row(id) is some(now) {
+      was.cut_count <= now.cut_count
+        and now.used_minutes.units
+          == was.used_minutes.units + cut_minutes(after, id, was.cut_count, now.cut_count)
+    }
+  }
+}
+
+// Each new cut was awaited, and has the minutes that its part's order gives for that operation.
+pub spec fn cuts_follow_orders(before: State, after: State) -> Bool {
+  every serial: Text, entry: Int {
+    if before.history.row((serial, entry)) is none
+        and after.history.row((serial, entry))?.event is some(:cut(made)) {
+      awaits(before, serial, made.job, made.tool)
+        and before.parts.row(serial) is some(part)
+        and is_needed(before, made.tool, made.minutes.units, needs_of(before, part))
+    }
+  }
+}
+
+// The total that the parts' histories give for this range of a tool's cuts.
+pub spec fn cut_minutes(state: State, tool: Text, from: Int, to: Int) -> Int {
+  range_list(from, to).sum(position => minutes_of_cut(state, tool, position))
+}
+
+pub spec fn minutes_of_cut(state: State, tool: Text, position: Int) -> Int {
+  // A proof's texts and numbers can be larger than any key.
+  if tool.size > Size.max_items() or position < 0 or position > Int.max_value() { return 0 }
+  cut = state.cuts.row((tool, position)) else return 0
+  if state.history.row((cut.serial, cut.entry))?.event is some(:cut(made)) {
+    made.minutes.units
+  } else {
+    0
+  }
+}
+
 pub spec fn are_valid(state: State) -> Bool {
   repeats_nothing_in_jobs(state)
     and runs_one_job_per_machine(state)
