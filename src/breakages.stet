@@ -20,6 +20,10 @@ pub fn is_check_due(tool: Tool) -> Bool {
 
 // `cuts_seen` is for a check that's entered late, which mustn't vouch for what was cut meanwhile.
 pub fn record_good_check(edit state: State, stamp: Stamp, id: Str, cuts_seen: Size?) {
+  claim succeeds
+    == ((old state).tools.row(id) is some(was)
+      and was.broken is none
+      and (cuts_seen else 0) <= was.cut_count)
   claim if succeeds and (old state).tools.row(id) is some(was) {
     state.tools.row(id)?.checked_cuts == max(was.checked_cuts, cuts_seen else was.cut_count)
   }

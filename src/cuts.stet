@@ -26,6 +26,13 @@ pub fn report(edit state: State, stamp: Stamp, job_id: Str, sent: [SentCut]) {
     state.is_valid() and follows_cuts(old state, state) and are_recorded(state, job_id, sent)
   }
 
+  // It's refused only for a cut that wasn't planned, or that comes after the job was stopped.
+  claim if (old state).is_valid() and (old state).jobs.row(job_id) is some(planned) {
+    succeeds == every cut in sent {
+      planned.status is not :stopped and planned.plans(cut.serial, cut.tool)
+    }
+  }
+
   job = jobs.stored(state, job_id)
   for at, cut in sent {
     invariant identical(state.jobs, (old state).jobs) and has_only_cut(old state, state)

@@ -34,6 +34,7 @@ pub spec fn Run.includes(self, position: Int) -> Bool { @first <= position < @fi
 // Returns none unless the job plans for this tool to cut this part.
 pub fn Job.run_for(self, serial: Str, tool: Str) -> Run? {
   claim if result is some(run) { @runs.has(run) and run.tool == tool and @plans(serial, tool) }
+  claim if minutes.are_distinct(@serials) and @plans(serial, tool) { result is not none }
 
   position = try @serials.find(serial)
   @runs.first_where(run => run.tool == tool and run.covers(position))

@@ -1,5 +1,5 @@
-// The stored data, and the rules that every change to it has to follow. Each rule is checked before
-// a change is saved, and those with a `proved require` are also proved for every route.
+// The stored data, and the rules that every change to it has to follow. Each rule is proved for
+// every route, and those that have a `keeps_rule` are also checked before a change is saved.
 import server/saved_state { Tx }
 import server/store
 import ./access { Account }
@@ -59,7 +59,10 @@ pub State is saved_state.Stored {
 
     kept_history = tx.keeps_rule("a part's history only grows", keeps_history(before, after))
     proved require kept_history
-    tx.guard_rule("each change to a part is in its history", explains_changes(before, after))
+
+    kept_explained =
+      tx.keeps_rule("each change to a part is in its history", explains_changes(before, after))
+    proved require kept_explained
 
     kept_life =
       tx.keeps_rule("no job is planned beyond a tool's life", respects_tool_life(before, after))

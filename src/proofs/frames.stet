@@ -7,9 +7,12 @@ import /src/valid/operations
 import /src/valid/records { event_count }
 import /src/valid/reports
 
-// The history has grown just as the parts' counts have.
+// Each part that changed has counted more entries, and its history has grown by just those.
 pub spec fn grows_history(before: State, after: State) -> Bool {
-  every serial: Text { event_count(before, serial) <= event_count(after, serial) }
+  every serial: Text {
+    after.parts.row(serial) == before.parts.row(serial)
+      or event_count(before, serial) < event_count(after, serial)
+  }
     and every serial: Text, entry: Int {
       if event_count(before, serial) <= entry < event_count(after, serial) {
         before.history.row((serial, entry)) is none
