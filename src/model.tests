@@ -1,30 +1,40 @@
-// Runs random shifts, and compares the shop with a plain model that's written from SPEC.md.
+// Runs random shifts, and compares the shop with a plain model that's written from SPEC.md and
+// NOTES.md. The model's minutes are in hundredths.
+import error
 import sim
 import time
 import server/saved_state { Tx }
+import ./access { Account }
 import ./breakages
-import ./cuts
+import ./cuts { SentCut }
 import ./dispatch
 import ./inspection
 import ./jobs
 import ./orders { Need, Operation, Order }
-import ./parts { Release, Scrap }
+import ./parts { Event, Release, Scrap }
 import ./state { State }
+import ./tool_changes { Reason }
 import ./tools { ToolType }
-import ./values { Stamp }
+import ./values { Minutes, Stamp }
 
-const life = 10
 const machines: List<Text> = ["cell-1", "cell-2"]
+const tool_types: List<Text> = ["drill", "mill", "tap"]
 
-// For each operation, the minutes that it takes from each type of tool.
-const routing: List<List<(Text, Int)>> = [[("drill", 3), ("mill", 2)], [("drill", 1)]]
+// These often use a tool up exactly, or miss by a hundredth.
+const lives: List<Int> = [1000, 1000, 999, 1500, 300]
+const spans: List<Int> = [1, 100, 250, 333, 334]
 
 data ModelTool {
   tool_type: Text,
-  used: Int = 0,
+  used: Int,
+  machine: Text? = none,
   is_broken: Bool = false,
-  cut_since_check: List<Text> = [],
+  serials_cut: List<Text> = [],
+  checks: List<Int> = [],  // how many cuts each one saw
 }
+
+// For each operation, `routing` has the minutes that it takes from each type of tool.
+data ModelOrder { due_day: Int, routing: List<List<(Text, Int)>> }
 
 data ModelPart {
   order: Text,
@@ -33,160 +43,345 @@ data ModelPart {
   cuts_left: Map<Text, Int> = Map(),  // minutes, by tool
   held_for: Set<Text> = Set(),
   is_scrapped: Bool = false,
+  history: List<Text>,
 }
 
-fn ModelPart.is_waiting(self) -> Bool {
-  @job is none and @held_for.is_empty() and not @is_scrapped and @operations_done < routing.size
+data ModelJob { machine: Text, planned: List<SentCut>, is_stopped: Bool = false }
+
+data Model {
+  lives: Map<Text, Int> = Map(),
+  tools: Map<Text, ModelTool> = Map(),
+  orders: Map<Text, ModelOrder> = Map(),
+  parts: Map<Text, ModelPart> = Map(),
+  jobs: Map<Text, ModelJob> = Map(),
+  tool_changes: Map<(Text, Text), Reason> = Map(),  // those open, by machine and tool
 }
 
-data Model { tools: Map<Text, ModelTool> = Map(), parts: Map<Text, ModelPart> = Map() }
-
-// A job has one order and one operation. This tries the waiting parts that share those with `like`,
-// one at a time, until some type has no copy that could cut the next.
-fn Model.parts_possible(self, loaded: [Text], like: ModelPart) -> Int {
-  operation = like.operations_done
-  var trial = copy @tools, count = 0
-  for _, part in @parts {
-    if not part.is_waiting() or part.order != like.order or part.operations_done != operation {
-      continue
-    }
-
-    for (tool_type, minutes) in routing[operation] {
-      able = loaded.first_where(id => {
-        trial[id].tool_type == tool_type
-          and not trial[id].is_broken
-          and trial[id].used + minutes <= life
-      })
-
-      trial[able else return count].used += minutes
-    }
-
-    count += 1
-  }
-
-  count
+fn Model.status(self, part: ModelPart) -> Str {
+  if part.is_scrapped { return "scrapped" }
+  if not part.held_for.is_empty() { return "held" }
+  if part.job is not none { return "machining" }
+  if part.operations_done < @orders[part.order].routing.size { "waiting" } else { "finished" }
 }
 
-// The real state and the model, which take each step together.
-type Shift { state: State = State {}, model: Model = Model {}, tx: Tx }
+fn Model.serials_where(self, is_wanted: fn(ModelPart) -> Bool) -> List<Text> {
+  @parts.keys().filter(serial => is_wanted(@parts[serial])).sorted()
+}
 
-fn stamp(by: Str = "someone") -> Stamp { Stamp { by, at: Moment.epoch() } }
+fn Model.is_running(self, job: Str) -> Bool { @parts.any((_, part) => part.job == job) }
 
-fn Shift.set_up(edit self) {
-  for tool_type in ["drill", "mill"] {
-    @state.tool_types.put(tool_type, ToolType { allowed_minutes: life })
-    for i in 0..5 {
-      tools.register(edit @state, "{tool_type}{i}", tool_type, 0)
-      @model.tools["{tool_type}{i}"] = ModelTool { tool_type }
-    }
-  }
+fn Model.reserved(self, tool: Str) -> Int {
+  @parts.values().sum(part => part.cuts_left.get(tool) else 0)
+}
 
-  operations = routing.map(needs => Operation {
-    name: "cut",
-    tools: needs.map(((tool_type, minutes)) => Need {
-      tool_type,
-      minutes: values.Minutes.units(minutes * 100),
-    }),
+fn Model.can_move(self, tool: Str, machine: Str?) -> Bool {
+  @tools[tool].machine == machine or @reserved(tool) == 0
+}
+
+fn Model.hold(edit self, serial: Str, tool: Str) {
+  edit part = @parts[serial]
+  if part.held_for.has(tool) { return }
+  part.held_for.add(tool)
+  part.history.push("held {tool}")
+}
+
+fn Model.ask_for_change(edit self, id: Str) {
+  machine = copy @tools[id].machine else return
+  @tool_changes[(machine, id)] = if @tools[id].is_broken { :broken } else { :worn }
+}
+
+data Plan { parts: Map<Text, Map<Text, Int>> = Map(), spent_types: Set<Text> = Set() }
+
+// Gives the waiting parts their tools one at a time, until some type has no copy that could cut
+// the next.
+fn Model.plan(self, loaded: [Text], most: Int) -> Plan {
+  var plan = Plan {}
+  waiting = @serials_where(part => @status(part) == "waiting").sorted_by(serial => {
+    part = @parts[serial]
+    (@orders[part.order].due_day, copy part.order, -part.operations_done)
   })
 
-  order = Order { product: "plate", due: time.date(Moment.epoch()), operations }
-  orders.enter(edit @state, stamp(), "A", order, 9)
-  for i in 1..=9 { @model.parts["A-0000{i}"] = ModelPart { order: "A" } }
-}
+  for queue in waiting.chunks_by(
+    serial => (copy @parts[serial].order, @parts[serial].operations_done)
+  ) {
+    needs = @orders[@parts[queue[0]].order].routing[@parts[queue[0]].operations_done]
+    is_set_up = needs.all(((tool_type, minutes)) => {
+      minutes <= @lives[tool_type] and loaded.any(id => @tools[id].tool_type == tool_type)
+    })
 
-fn Shift.claim_job(edit self) {
-  machine = sim.one_of(machines)
-  if @state.jobs.count_by(it => it.running_on, machine) > 0 { return }
-  idle = @model.tools.keys().filter(id => not @model.parts.any((_, part) => part.cuts_left.has(id)))
-  (loaded, most) = (idle.filter(_ => Sim.below(2) == 0), 1 + Sim.below(6))
+    if not is_set_up { continue }
+    var trial = copy @tools
+    for serial in queue {
+      var chosen = Map<Text, Int>()
+      for (tool_type, minutes) in needs {
+        able = loaded.filter(id => {
+          trial[id].tool_type == tool_type
+            and not trial[id].is_broken
+            and trial[id].used + minutes <= @lives[tool_type]
+        })
 
-  claimed = dispatch.claim_job(edit @state, edit @tx, stamp(machine), loaded, most)
-  possible = Map.of(
-    @model.parts.entry_list(),
-    entry => (copy entry.key, @model.parts_possible(loaded, entry.value)),
-  )
-  expect (claimed is none) == (possible.values().sum() == 0)
+        match able.min_by(id => (-trial[id].used, copy id)) {
+          some(id) => chosen[id] = minutes
+          none => plan.spent_types.add(tool_type)
+        }
+      }
 
-  id = claimed else return
-  serials = @state.jobs.get(id)?.serials else panic("the job wasn't saved")
-  for serial in serials {
-    edit part = @model.parts[serial]
-    expect part.is_waiting() and serials.size == min(most, possible[serial])
-
-    planned = parts.stored(@state, serial).work_in(id)?.tools_left else []
-    expect planned.size == routing[part.operations_done].size
-    for at, (tool_type, minutes) in routing[part.operations_done] {
-      tool = @model.tools[planned[at]]
-      expect loaded.has(planned[at]) and tool.tool_type == tool_type and not tool.is_broken
-      part.cuts_left[planned[at]] = minutes
+      if chosen.size < needs.size or plan.parts.size == most { break }
+      for id, minutes in chosen { trial[id].used += minutes }
+      plan.parts[serial] = chosen
     }
 
-    part.job = id
+    if not plan.parts.is_empty() { break }
+  }
+
+  plan
+}
+
+// The real state and the model, which take each step together. Steps are tried whether or not
+// they're allowed, and the two have to refuse the same ones.
+type Shift { state: State = State {}, model: Model = Model {}, tx: Tx }
+
+// An inspector does all but claim jobs, since `State.rules` looks at no other role.
+fn stamp(by: Str = "ida") -> Stamp { Stamp { by, at: Moment.epoch() } }
+
+fn date_of(day: Int) -> time.Date { time.date(Moment.epoch() + 24h * day) }
+
+// Makes a change as the store would. Returns false if it's refused.
+fn Shift.change(edit self, make_edit: fn(edit State, edit Tx) fails error.Error) -> Bool {
+  var after = copy @state, rules_tx = saved_state.fake_tx("ida", Moment.epoch())
+  make_edit(edit after, edit @tx) catch _ { return false }
+  saved_state.run_rules(@state, after, edit rules_tx)
+  expect (rules_tx.broken_rule?.text() else "") == ""
+  @state = after
+  true
+}
+
+fn Shift.allow(edit self, tool_type: Str, life: Int) {
+  @state.tool_types.put(tool_type, ToolType { allowed_minutes: Minutes.units(life) })
+  @model.lives[tool_type] = life
+}
+
+fn Shift.add_tool(edit self, tool_type: Str) {
+  (id, used) = ("{tool_type}{@model.tools.size}", sim.one_of([0, 0, 0, 1, 500, 1100]))
+  expect @change((state, _) => tools.register(edit state, id, tool_type, Minutes.units(used)))
+  @model.tools[id] = ModelTool { tool_type, used }
+}
+
+fn random_needs() -> List<(Text, Int)> {
+  first = Sim.below(3)
+  List.filled_by(1 + Sim.below(3), i => (copy tool_types[(first + i) % 3], sim.one_of(spans)))
+}
+
+// A new order may sort before or after the others, and is often due on the same day as one.
+fn Shift.new_order_id(self) -> Text { "{sim.one_of(["A", "B", "C"])}{@model.orders.size}" }
+
+fn Shift.enter_order(edit self) {
+  (id, quantity) = (@new_order_id(), 1 + Sim.below(9))
+  expected = ModelOrder {
+    due_day: Sim.below(3),
+    routing: List.filled_by(1 + Sim.below(3), _ => random_needs()),
+  }
+
+  operations = expected.routing.map(needs => Operation {
+    name: "cut",
+    tools: needs.map(((tool_type, minutes)) => Need { tool_type, minutes: Minutes.units(minutes) }),
+  })
+
+  order = Order { product: "plate", due: date_of(expected.due_day), operations }
+  is_possible = expected.routing.all(needs => {
+    needs.all(((tool_type, minutes)) => minutes <= @model.lives[tool_type])
+  })
+
+  expect @change((state, _) => orders.enter(edit state, stamp(), id, order, quantity))
+    == is_possible
+  if not is_possible { return }
+  @model.orders[id] = expected
+  for i in 1..=quantity {
+    @model.parts["{id}-0000{i}"] = ModelPart { order: id, history: ["entered {id}"] }
   }
 }
 
-fn Shift.cut(edit self) {
-  in_jobs = @model.parts.keys().filter(serial => @model.parts[serial].job is not none)
-  if in_jobs.is_empty() { return }
-  serial = sim.one_of(in_jobs)
-  edit part = @model.parts[serial]
-  (job_id, tool_id) = (part.job else "", sim.one_of(part.cuts_left.keys()))
-  cuts.report(edit @state, stamp(), job_id, [cuts.SentCut { serial, tool: tool_id }])
+fn Shift.split_order(edit self, id: Str) {
+  (new_id, due_day, quantity) = (@new_order_id(), Sim.below(3), 1 + Sim.below(4))
+  waiting = @model.serials_where(part => part.order == id and @model.status(part) == "waiting")
+  is_allowed =
+    quantity <= waiting.size and quantity < @model.parts.count((_, part) => part.order == id)
+  expect is_allowed == @change(
+    (state, _) => orders.split(edit state, stamp(), id, new_id, date_of(due_day), quantity)
+  )
+  if not is_allowed { return }
 
-  edit tool = @model.tools[tool_id]
-  tool.used += part.cuts_left.swap_remove(tool_id) else 0
-  tool.cut_since_check.push(serial)
-  if tool.is_broken { part.held_for.add(tool_id) }
+  @model.orders[new_id] = ModelOrder { ..@model.orders[id], due_day }
+  for serial in waiting[waiting.size - quantity..] {
+    @model.parts[serial].order = new_id
+    @model.parts[serial].history.push("moved {new_id}")
+  }
+}
+
+fn Shift.claim_job(edit self, machine: Str) {
+  most = 1 + Sim.below(6)
+  loaded = @model.tools.keys().filter(id => {
+    if @model.reserved(id) == 0 { Sim.below(3) > 0 } else { Sim.below(12) == 0 }
+  })
+
+  is_allowed = loaded.all(id => @model.can_move(id, machine))
+    and not @model.jobs.any((id, job) => job.machine == machine and @model.is_running(id))
+  var claimed: Text? = none
+  expect is_allowed == @change((state, tx) => {
+    claimed = dispatch.claim_job(edit state, edit tx, stamp(machine), loaded, most)
+  })
+
+  if not is_allowed { return }
+  plan = @model.plan(loaded, most)
+  for id in @model.tools.keys() {
+    edit tool = @model.tools[id]
+    if tool.machine == machine { tool.machine = none }
+    if not loaded.has(id) { continue }
+    tool.machine = machine
+    if tool.is_broken or plan.spent_types.has(tool.tool_type) { @model.ask_for_change(id) }
+  }
+
+  expect (claimed is none) == plan.parts.is_empty()
+  job = claimed else return
+  var planned = List<SentCut>()
+  for serial, chosen in plan.parts {
+    edit part = @model.parts[serial]
+    (part.job, part.cuts_left) = (job, chosen)
+    part.history.push("assigned {job} {machine}")
+    for tool, _ in chosen { planned.push(SentCut { serial, tool }) }
+  }
+
+  @model.jobs[job] = ModelJob { machine, planned }
+}
+
+// A report may repeat cuts, from itself or from earlier ones, and may have one that wasn't planned.
+fn Shift.report(edit self, job: Str) {
+  planned = copy @model.jobs[job].planned
+  var sent = List.filled_by(1 + Sim.below(6), _ => sim.one_of(planned))
+  if Sim.below(8) == 0 {
+    sent.push(SentCut { serial: sim.one_of(planned).serial, tool: sim.one_of(@model.tools.keys()) })
+  }
+
+  is_allowed = not @model.jobs[job].is_stopped and sent.all(cut => planned.has(cut))
+  expect @change((state, _) => cuts.report(edit state, stamp(), job, sent)) == is_allowed
+  if is_allowed {
+    for cut in sent { @model.cut(job, cut) }
+  }
+}
+
+fn Model.cut(edit self, job: Str, cut: SentCut) {
+  edit part = @parts[cut.serial]
+  if part.job != job { return }
+  minutes = part.cuts_left.swap_remove(cut.tool) else return
+  part.history.push("cut {cut.tool} {job} {minutes}")
   if part.cuts_left.is_empty() {
     part.job = none
     part.operations_done += 1
   }
+
+  edit tool = @tools[cut.tool]
+  tool.used += minutes
+  tool.serials_cut.push(cut.serial)
+  if tool.is_broken { @hold(cut.serial, cut.tool) }
 }
 
-fn Shift.stop_job_of(edit self, serial: Str) {
-  id = @model.parts[serial].job else return
-  jobs.stop(edit @state, stamp(), id)
-  for each_serial in @model.parts.keys() {
-    edit part = @model.parts[each_serial]
-    if part.job == id { part = ModelPart { ..part, job: none, cuts_left: Map() } }
+fn Shift.stop_job(edit self, job: Str) {
+  is_allowed = @model.is_running(job)
+  expect @change((state, _) => jobs.stop(edit state, stamp(), job)) == is_allowed
+  if not is_allowed { return }
+
+  @model.jobs[job].is_stopped = true
+  for serial in @model.serials_where(part => part.job == job) {
+    edit part = @model.parts[serial]
+    (part.job, part.cuts_left) = (none, Map())
+    part.history.push("returned {job}")
   }
 }
 
+// A late check may have seen fewer cuts than an earlier one, or claim one that wasn't made.
 fn Shift.check_tool(edit self, id: Str) {
-  if @model.tools[id].is_broken { return }
-  breakages.record_good_check(edit @state, stamp(), id, none)
-  @model.tools[id].cut_since_check.clear()
+  made = @model.tools[id].serials_cut.size
+  seen: Size? = if Sim.below(2) == 0 { none } else { Sim.below(made + 2) }
+  is_allowed = not @model.tools[id].is_broken and (seen else made) <= made
+  expect is_allowed
+    == @change((state, _) => breakages.record_good_check(edit state, stamp(), id, seen))
+  if is_allowed { @model.tools[id].checks.push(seen else made) }
 }
 
 fn Shift.break_tool(edit self, id: Str) {
-  if @model.tools[id].is_broken { return }
-  breakages.record_breakage(edit @state, stamp(), id)
-  @model.tools[id].is_broken = true
-  for serial in @model.tools[id].cut_since_check { @model.parts[serial].held_for.add(id) }
-}
+  tool = copy @model.tools[id]
+  expect tool.is_broken != @change((state, tx) => {
+    breakages.record_breakage(edit state, stamp(), id)
+    tool_changes.request(edit state, edit tx, id)
+  })
 
-fn Shift.inspect(edit self, serial: Str) {
-  edit part = @model.parts[serial]
-  if part.held_for.is_empty() or part.is_scrapped { return }
-  if part.job is none and Sim.below(4) == 0 {
-    inspection.scrap(edit @state, stamp(), serial, Scrap {})
-    part.is_scrapped = true
-  } else {
-    tool = sim.one_of(part.held_for.keys())
-    inspection.release(edit @state, stamp(), serial, Release { tool })
-    part.held_for.swap_remove(tool)
+  if tool.is_broken { return }
+  @model.tools[id].is_broken = true
+  @model.ask_for_change(id)
+  for position, serial in tool.serials_cut {
+    if not tool.checks.any(seen => seen > position) { @model.hold(serial, id) }
   }
 }
 
-fn Shift.split_order_of(edit self, serial: Str) {
-  (order, new_id) = (copy @model.parts[serial].order, @tx.new_id())
-  waiting = @model.parts.keys().filter(other => {
-    @model.parts[other].order == order and @model.parts[other].is_waiting()
-  })
+fn Shift.release(edit self, serial: Str, tool: Str) {
+  is_allowed = @model.parts[serial].held_for.has(tool) and not @model.parts[serial].is_scrapped
+  expect is_allowed
+    == @change((state, _) => inspection.release(edit state, stamp(), serial, Release { tool }))
+  if not is_allowed { return }
+  @model.parts[serial].held_for.swap_remove(tool)
+  @model.parts[serial].history.push("released {tool}")
+}
 
-  if waiting.size < 2 { return }
-  orders.split(edit @state, stamp(), order, new_id, time.date(Moment.epoch()), waiting.size / 2)
-  for moved in waiting.last_items(waiting.size / 2) { @model.parts[moved].order = new_id }
+fn Shift.scrap(edit self, serial: Str) {
+  is_allowed = @model.parts[serial].job is none and not @model.parts[serial].is_scrapped
+  expect is_allowed
+    == @change((state, _) => inspection.scrap(edit state, stamp(), serial, Scrap {}))
+  if not is_allowed { return }
+  @model.parts[serial].is_scrapped = true
+  @model.parts[serial].history.push("scrapped")
+}
+
+fn Shift.close_tool_change(edit self, machine: Str, old_id: Str) {
+  (id, _) = @state.tool_changes.find(it => it.open, (machine, old_id)) else panic("it isn't open")
+  old_tool = copy @model.tools[old_id]
+  copies = @model.tools.keys().filter(other => @model.tools[other].tool_type == old_tool.tool_type)
+  replacement: Text? = match Sim.below(4) {
+    0 => none
+    1 => sim.one_of(@model.tools.keys())
+    else => sim.one_of(copies)
+  }
+
+  var is_allowed = old_tool.machine != machine or @model.reserved(old_id) == 0
+  if replacement is some(new_id) {
+    new = @model.tools[new_id]
+    has_life =
+      not new.is_broken and new.used + @model.reserved(new_id) < @model.lives[new.tool_type]
+    is_allowed = is_allowed
+      and new_id != old_id
+      and copies.has(new_id)
+      and has_life
+      and @model.can_move(new_id, machine)
+  }
+
+  expect is_allowed
+    == @change((state, _) => tool_changes.close(edit state, stamp(), id, replacement))
+  if not is_allowed { return }
+  @model.tool_changes.swap_remove((machine, old_id))
+  if old_tool.machine == machine { @model.tools[old_id].machine = none }
+  if replacement is some(new_id) { @model.tools[new_id].machine = machine }
+}
+
+fn describe(event: Event) -> Text {
+  match event {
+    :entered(it) => "entered {it.order}"
+    :moved(it) => "moved {it.order}"
+    :assigned(it) => "assigned {it.job} {it.machine}"
+    :cut(it) => "cut {it.tool} {it.job} {it.minutes.units}"
+    :returned(it) => "returned {it.job}"
+    :held(it) => "held {it.tool}"
+    :released(it) => "released {it.tool}"
+    :scrapped(_) => "scrapped"
+  }
 }
 
 fn Shift.compare(self) {
@@ -195,33 +390,87 @@ fn Shift.compare(self) {
     part = parts.stored(@state, serial)
     expect part.held_for.sorted() == expected.held_for.keys().sorted()
     expect part.order == expected.order and part.operation == expected.operations_done
-    expect (part.status() is :waiting) == expected.is_waiting()
+    expect part.status().name == @model.status(expected)
+    expect (part.work_in(expected.job else "")?.tools_left else []).sorted()
+      == expected.cuts_left.keys().sorted()
   }
 
   for id, expected in @model.tools {
     tool = tools.stored(@state, id)
-    planned = @model.parts.values().sum(part => part.cuts_left.get(id) else 0)
-    expect expected.used + planned <= life
-    expect tool.used_minutes.units == expected.used * 100
-    expect tool.reserved_minutes.units == planned * 100
+    expect tool.used_minutes.units == expected.used
+    expect tool.reserved_minutes.units == @model.reserved(id)
+    expect tool.machine == expected.machine
+  }
+
+  for id, expected in @model.jobs {
+    ending = if expected.is_stopped { "stopped" } else { "finished" }
+    expect jobs.stored(@state, id).status.name
+      == if @model.is_running(id) { "running" } else { ending }
+  }
+
+  open = @state.tool_changes.all_by(it => it.open).values()
+  expect Map.of(open, change => ((copy change.machine, copy change.tool), change.reason))
+    == @model.tool_changes
+}
+
+// These are never rewritten, so one look at the end of a shift sees every mistake.
+fn Shift.compare_records(self) {
+  for serial, expected in @model.parts {
+    expect @state.history.all().under(serial).values().map(entry => describe(entry.event))
+      == expected.history
+  }
+
+  for id, expected in @model.tools {
+    expect @state.cuts.all().under(id).values().map(cut => copy cut.serial) == expected.serials_cut
+    expect @state.checks.all().under(id).values().map(check => Int(check.cuts)) == expected.checks
+  }
+}
+
+// Usually picks one of `likely`, since most of the others would only be refused or do nothing.
+fn pick(likely: [Text], all: [Text]) -> Text? {
+  if all.is_empty() { return none }
+  sim.one_of(if likely.is_empty() or Sim.below(5) == 0 { all } else { likely })
+}
+
+fn Shift.take_step(edit self) {
+  (all_tools, all_jobs) = (@model.tools.keys(), @model.jobs.keys())
+  tool =
+    pick(all_tools.filter(id => not @model.tools[id].serials_cut.is_empty()), all_tools) else return
+  job = pick(all_jobs.filter(id => @model.is_running(id)), all_jobs)
+  serial = pick(@model.serials_where(part => not part.held_for.is_empty()), @model.parts.keys())
+    else return
+  match Sim.below(40) {
+    0 => @allow(sim.one_of(tool_types), sim.one_of(lives))
+    1 => @enter_order()
+    2 => @scrap(serial)
+    3..=4 => @split_order(sim.one_of(@model.orders.keys()))
+    5..=6 => @add_tool(sim.one_of(tool_types))
+    7..=8 => @break_tool(tool)
+    9 => if job is some(id) { @stop_job(id) }
+    10..=13 => @check_tool(tool)
+    14..=17 => @release(serial, pick(@model.parts[serial].held_for.keys(), all_tools) else tool)
+    18..=19 => if not @model.tool_changes.is_empty() {
+      (machine, id) = sim.one_of(@model.tool_changes.keys())
+      @close_tool_change(machine, id)
+    }
+    20..=26 => @claim_job(sim.one_of(machines))
+    else => if job is some(id) { @report(id) }
   }
 }
 
 test "a random shift agrees with the model" (extra_steps: u8) {
   var shift = Shift { tx: saved_state.fake_tx("", Moment.epoch()) }
-  shift.set_up()
-  for _ in 0..50 + Int(extra_steps) {
-    (serial, tool) = (sim.one_of(shift.model.parts.keys()), sim.one_of(shift.model.tools.keys()))
-    match Sim.below(24) {
-      0 => shift.break_tool(tool)
-      1 => shift.stop_job_of(serial)
-      2 => shift.split_order_of(serial)
-      3..=5 => shift.check_tool(tool)
-      6..=9 => shift.inspect(serial)
-      10..=13 => shift.claim_job()
-      else => shift.cut()
-    }
+  shift.state.accounts.put("ida", Account { name: "ida", role: :inspector })
+  for tool_type in tool_types {
+    shift.allow(tool_type, 1000)
+    for _ in 0..3 { shift.add_tool(tool_type) }
+  }
 
+  for _ in 0..2 { shift.enter_order() }
+  for _ in 0..50 + Int(extra_steps) {
+    shift.take_step()
     shift.compare()
   }
+
+  shift.compare_records()
 }
