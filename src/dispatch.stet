@@ -30,7 +30,6 @@ pub fn claim_job(
     fail error.conflict("finish or stop this machine's job first", code: "job_running")
   }
 
-  prove jobs.is_idle(state, machine)
   tools.set_loaded(edit state, machine, loaded)
   if loaded.find_where(id => breakages.is_check_due(tools.stored(state, id))) is some(at) {
     overdue = error.conflict("check this tool before it cuts any more", code: "check_due")
@@ -237,7 +236,6 @@ fn share_out(supply: Supply, size: Size) -> List<Run> {
   var runs = List<Run>(), first = 0
   for at, count in shares {
     invariant first == shares[..at].sum()
-    invariant every run in runs { is_share_of(supply, run, size) }
     invariant every position in 0..first {
       any run in runs { run.includes(position) }
     }

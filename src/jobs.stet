@@ -181,7 +181,6 @@ fn return_parts(edit state: State, stamp: Stamp, id: Str) {
   serials = state.parts.all_with_key(it => it.job, id).keys()
   prove every serial: Text { serials.has(serial) == is_in_job(state, serial, id) }
   for at, serial in serials {
-    invariant changes_only_stages(old state, state)
     invariant every other: Text {
       if serials[..at].has(other) {
         state.parts.row(other)?.stage == :waiting

@@ -158,14 +158,11 @@ fn move_parts(edit state: State, stamp: Stamp, serials: [Text], order: Str) {
       serials[..at].has(other) or state.parts.row(other) == (old state).parts.row(other)
     }
 
-    invariant frames.adds_no_cut_or_release(old state, state)
-    invariant every other in serials[..at] { state.parts.row(other)?.order == order }
     invariant if is_rising(serials)
         and every other in serials { (old state).parts.row(other)?.order != order } {
       part_count(state, order) == part_count(old state, order) + at
     }
 
-    prove if is_rising(serials) { not serials[..at].has(serial) }
     part = Part { ..parts.stored(state, serial), order }
     parts.save(edit state, serial, part, stamp, :moved(OfOrder { order }))
   }

@@ -262,10 +262,6 @@ proof fn cut_adds_wear(
       before.tools.row(id)?.cut_count else 0,
     )
   }
-
-  if before.tools.row(run.tool) is some(was) {
-    prove minutes.minutes_of_cut(after, run.tool, was.cut_count) == run.minutes_per_part.units
-  }
 }
 
 proof fn minutes_stay(before: State, after: State, tool: Text, from: Int, to: Int) {

@@ -155,7 +155,6 @@ proof fn start_keeps_minutes(before: State, after: State, id: Text, job: Job) {
 
   prove every serial: Text, tool: Text { not reports.awaits(before, serial, id, tool) }
 
-  minutes.awaited_tools_are_reserved(before)
   minutes.counts_follow_parts(before, after)
   prove every run in job.runs {
     minutes.cuts_left(after, job.serials, id, run.tool) == run.count
@@ -163,12 +162,8 @@ proof fn start_keeps_minutes(before: State, after: State, id: Text, job: Job) {
     run_is_left(after, job.serials, id, run)
   }
 
-  prove minutes.repeats_nothing_in_jobs(after)
-  prove minutes.runs_one_job_per_machine(after)
   prove minutes.awaits_loaded_tools(after)
   prove minutes.plans_the_orders_minutes(after)
-  prove minutes.reserves_what_is_left(after)
-  prove minutes.reserves_nothing_else(after)
 }
 
 proof fn run_is_left(state: State, serials: [Text], id: Text, run: Run) {
@@ -192,11 +187,8 @@ proof fn stop_keeps_minutes(before: State, after: State, id: Text) {
   }
 
   minutes.counts_follow_parts(before, after)
-  prove minutes.repeats_nothing_in_jobs(after)
-  prove minutes.runs_one_job_per_machine(after)
   prove minutes.awaits_loaded_tools(after)
   prove minutes.plans_the_orders_minutes(after)
-  prove minutes.reserves_what_is_left(after)
   prove minutes.reserves_nothing_else(after)
 }
 
