@@ -1,3 +1,4 @@
+import tasks
 import server/scenarios
 import ./scene {
   claim_with, column, cut, drilling, hire, operation, plan_of, refusal, serials_of, stop_job,
@@ -36,6 +37,34 @@ test "a cut that's reported twice wears the tool once" {
 
     expect shop.get("/tools/D1").json_at("used_minutes") == "6.00"
     expect column(shop.get("/tools/D1/cuts"), "serial") == "A-00002 A-00001"
+  })
+}
+
+test "two reports of a cut and a stop at once record it once if either was accepted" {
+  with_shop(shop => {
+    shop.enter("A", 2, [drilling()])
+    job = claim_with(shop.cell, ["D1"])
+    replies = simulate(only: [], () => tasks.map_index(3, i => match i {
+      0 => cut(shop.cell, job, "D1", ["A-00001"])
+      1 => cut(shop.setter, job, "D1", ["A-00001"])
+      else => stop_job(shop.setter, job)
+    }))
+
+    expect replies[2].status() == 200
+    for reply in replies[..2] {
+      expect reply.status() == 200 or refusal(reply) == "409 job_ended"
+    }
+
+    (last_event, used) = if replies[..2].any(reply => reply.status() == 200) {
+      ("cut", "3.00")
+    } else {
+      ("returned", "0.00")
+    }
+
+    expect column(shop.get("/parts/A-00001/history"), "event.type")
+      == "entered assigned {last_event}"
+    tool = shop.get("/tools/D1")
+    expect tool.json_at("used_minutes") == used and tool.json_at("reserved_minutes") == "0.00"
   })
 }
 
