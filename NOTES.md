@@ -9,18 +9,18 @@
 
 ## Rules that must always hold
 
-1. No job is planned to take a tool beyond its allowed minutes, or to use a broken tool.
+1. No job is planned to take a tool beyond its allowed minutes, or to use a broken tool. A part's minutes are those that its order gives.
 2. A breakage holds exactly the parts that the tool cut since its last good check.
 3. Splitting an order never loses or repeats a serial number.
 4. A held part gets no new job until an inspector releases it, and a scrapped part never does.
-5. A serial number's history names every tool that cut it, and is never rewritten.
+5. A serial number's history names every tool that cut it, and is never rewritten. A part finishes an operation only once a tool of each type has cut it.
 
 ## Other rules
 
 - One part's cut is never shared between two copies of a tool. The most worn copy is used first.
 - A machine gets the order with the earliest due date that it can do, then the lowest order id, then the latest operation, with the lowest serial numbers first.
 - A machine that has no copy of a needed type isn't offered that operation, and gets no tool change for it.
-- A tool change opens when a loaded tool is broken, or when a type's copies can't finish the waiting parts. It stays open until a setter closes it, which they can't while the job still needs the tool.
+- A tool change opens when a loaded tool is broken, or for each loaded copy of a type that couldn't cut one more of the waiting parts, after the claimed job or for a more urgent one. It stays open until a setter closes it, which they can't while the job still needs the tool.
 - A tool that's taken out keeps its wear, and may be loaded again. A reground tool needs a new id.
 - Lowering a type's allowed minutes applies to later jobs, and not to running ones.
 - A part whose job stops partway has the whole operation planned again. Its history keeps the earlier cuts.

@@ -79,17 +79,28 @@ A list has `items` and `next`, and takes `?from=NEXT&limit=100`. A refusal has a
 Proved for every route, and also checked before each change is saved:
 
 - No job is planned with a broken tool, or beyond the minutes that a tool is allowed at that time. A tool's wear is never reduced.
-- No serial number is ever removed, and each is in exactly one order.
-- Only a waiting part with no hold joins a job. Only an inspector lifts a hold, and scrapping is final.
-- No history entry, cut or check is ever edited or removed.
+- No serial number is ever removed, and each is in exactly one order. Only a waiting part with no hold moves to another.
+- Only a waiting part with no hold joins a job, and scrapping is final.
+- A hold is lifted only by an inspector, with a release in that part's history that names the tool and the inspector.
+- Each change to a part adds to its history. No history entry, cut or check is ever edited or removed.
+
+Proved for every route, starting from an empty store. These are in src/valid/. Nothing checks them as the server runs, so they don't cover data that was changed by other means:
+
+- A part is held for a tool exactly when the tool has broken, made a cut in it that no recorded check saw, and no release for that tool has followed that cut.
+- A tool's list of cuts and the parts' histories have the same cuts, and the tool's `cuts` and `checked_cuts` agree with the records.
+- A tool's reserved minutes are the order's minutes for each part that it has yet to cut in its job, and nothing more.
+- A recorded cut has the minutes that the part's order gives for that operation and type of tool. A registered tool's wear rises by those minutes, and by nothing else.
+- A part finishes an operation only once its history has a cut by each type of tool in that job, and is finished only after its last operation. A split doesn't change its operations.
+- No job records the same tool's cut of a part twice.
 
 Proved for the function that does the work:
 
-- A breakage holds every part in the tool's recorded cuts since its last good check, and changes no other hold.
-- A recorded cut goes into both the tool's list and the part's history, and holds the part if the tool has broken.
-- A split adds and loses no serial number, and keeps each part's progress and holds.
+- A report is accepted exactly when the job plans all its cuts and wasn't stopped, and each is then in its part's history. An empty report is always accepted.
+- A breakage of an unbroken tool is accepted, and so is a check of cuts that it has made. A breakage holds the parts of the unchecked cuts, and changes no other hold.
+- A release of a hold on a part that isn't scrapped is accepted, and lifts just that hold.
+- A split moves as many parts as were asked for, which are the waiting ones with the highest serial numbers, and keeps their progress and holds. It's accepted if the new id is free and the order can spare them.
 - A job's size is the largest that the given tools can finish, up to the number wanted, and the copies' shares add up to it.
 
-These proofs trust the store's library. They also rest on a few checks that are made on every call: that a new serial number is unused, that a part is ready as it joins a job, and that a tool isn't reserved twice. That each change to a part has a history entry is only checked at run time.
+The proofs trust the store's library, and are about calls that don't panic or run out of time or memory. They also rest on a few checks that are made on every call: that a new serial number, job id or place in a history is unused, that a part is ready as it joins a job, that a tool isn't reserved twice, and that minutes stay in range.
 
-Only tested: which order and tools a claim picks, that each part gets one tool of each type, that a reported cut is recorded exactly once, that nothing but a check counts as one, which parts a split moves, tool changes, the other roles' rights, the replies, and surviving crashes and simultaneous requests. src/model.tests compares random shifts with a plain model, and test/run.stet runs the built server at the limits above. Nothing can check that a machine's reports are true.
+Only tested: that the routes pass on what was sent and reply with what's stored, which order and tools a claim picks, that a claim gets a job when it could, that a part gets no more than one tool of each type, that a job finishes with its last cut, tool changes, the other roles' rights, and surviving crashes and simultaneous requests. src/model.tests compares the jobs, holds, histories, tool changes and refusals of random shifts with a plain model, and test/run.stet runs the built server at the limits above. Nothing can check that a machine's reports are true.

@@ -56,6 +56,7 @@ pub fn report(edit state: State, stamp: Stamp, job_id: Str, sent: [SentCut]) {
   if job.status is :running { jobs.finish_if_done(edit state, job_id) }
 }
 
+// What `State.rules` asks of a change, beyond leaving the state valid.
 spec fn follows_cuts(before: State, after: State) -> Bool {
   operations.advance_by_cuts(before, after)
     and minutes.cuts_follow_orders(before, after)

@@ -38,6 +38,7 @@ pub fn Part.mark_cut(edit self, tool: Str, operation_count: Size) {
   }
 }
 
+// The part no longer awaits the tool, and has moved on if it awaited no other.
 pub spec fn Part.is_after_cut(self, was: Part, tool: Text, operation_count: Int) -> Bool {
   :machining(earlier) = was.stage else return false
   @order == was.order

@@ -152,10 +152,12 @@ pub spec fn is_awaited(state: State, tool: Text) -> Bool {
   any serial: Text, job: Text { awaits(state, serial, job, tool) }
 }
 
+// In hundredths of a minute.
 pub spec fn reserved(state: State, tool: Text) -> Int {
   state.tools.row(tool)?.reserved_minutes.units else 0
 }
 
+// How many of these parts the tool has yet to cut in this job.
 pub spec fn cuts_left(state: State, serials: [Text], job: Text, tool: Text) -> Int {
   opaque
 
