@@ -94,6 +94,36 @@ test "a stopped job gives back its unfinished parts and unused minutes" {
   })
 }
 
+test "a cut that's reported after its job was stopped is traced, and held if its tool breaks" {
+  with_shop(shop => {
+    shop.enter("A", 3, [drilling()])
+    job = claim_with(shop.cell, ["D1"])
+    _ = stop_job(shop.setter, job)
+    expect cut(shop.cell, job, "D1", ["A-00001"]).status() == 200
+    expect shop.get("/parts/A-00001/history").text_at("items.3.event.tool") == "D1"
+
+    shop.break_tool("D1")
+    expect shop.held_serials() == "A-00001"
+    expect cut(shop.cell, job, "D1", ["A-00002"]).text_at("status") == "stopped"
+    expect shop.held_serials() == "A-00001 A-00002"
+  })
+}
+
+test "a report that's sent again after a stop wears the tool once for each cut" {
+  with_shop(shop => {
+    shop.enter("A", 3, [drilling()])
+    job = claim_with(shop.cell, ["D1"])
+    _ = cut(shop.cell, job, "D1", ["A-00001"])
+    _ = stop_job(shop.setter, job)
+    for _ in 0..2 {
+      expect cut(shop.cell, job, "D1", ["A-00001", "A-00002", "A-00002"]).status() == 200
+    }
+
+    expect shop.get("/tools/D1").json_at("used_minutes") == "6.00"
+    expect plan_of(claim_with(shop.cell, ["D1"])) == "D1:1"
+  })
+}
+
 test "a setter may report for any machine, and a machine only for itself" {
   with_shop(shop => {
     shop.enter("A", 2, [drilling()])
