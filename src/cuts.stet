@@ -26,11 +26,9 @@ pub fn report(edit state: State, stamp: Stamp, job_id: Str, sent: [SentCut]) {
     state.is_valid() and follows_cuts(old state, state) and are_recorded(state, job_id, sent)
   }
 
-  // It's refused only for a cut that wasn't planned, or that comes after the job was stopped.
+  // A cut that was planned is never refused, whatever has become of its job, part or tool.
   claim if (old state).is_valid() and (old state).jobs.row(job_id) is some(planned) {
-    succeeds == every cut in sent {
-      planned.status is not :stopped and planned.plans(cut.serial, cut.tool)
-    }
+    succeeds == every cut in sent { planned.plans(cut.serial, cut.tool) }
   }
 
   job = jobs.stored(state, job_id)

@@ -40,7 +40,7 @@ test "a cut that's reported twice wears the tool once" {
   })
 }
 
-test "two reports of a cut and a stop at once record it once if either was accepted" {
+test "two reports of a cut and a stop at once record it once" {
   with_shop(shop => {
     shop.enter("A", 2, [drilling()])
     job = claim_with(shop.cell, ["D1"])
@@ -50,21 +50,12 @@ test "two reports of a cut and a stop at once record it once if either was accep
       else => stop_job(shop.setter, job)
     }))
 
-    expect replies[2].status() == 200
-    for reply in replies[..2] {
-      expect reply.status() == 200 or refusal(reply) == "409 job_ended"
-    }
-
-    (last_event, used) = if replies[..2].any(reply => reply.status() == 200) {
-      ("cut", "3.00")
-    } else {
-      ("returned", "0.00")
-    }
-
+    expect replies.all(reply => reply.status() == 200)
+    was_in_time = shop.get("/parts/A-00001").text_at("status") == "finished"
     expect column(shop.get("/parts/A-00001/history"), "event.type")
-      == "entered assigned {last_event}"
+      == if was_in_time { "entered assigned cut" } else { "entered assigned returned cut" }
     tool = shop.get("/tools/D1")
-    expect tool.json_at("used_minutes") == used and tool.json_at("reserved_minutes") == "0.00"
+    expect tool.json_at("used_minutes") == "3.00" and tool.json_at("reserved_minutes") == "0.00"
   })
 }
 

@@ -46,7 +46,12 @@ data ModelPart {
   history: List<Text>,
 }
 
-data ModelJob { machine: Text, planned: List<SentCut>, is_stopped: Bool = false }
+data ModelJob {
+  machine: Text,
+  planned: List<SentCut>,
+  unreported: Map<(Text, Text), Int>,  // minutes, by serial number and tool
+  is_stopped: Bool = false,
+}
 
 data Model {
   lives: Map<Text, Int> = Map(),
@@ -243,15 +248,18 @@ fn Shift.claim_job(edit self, machine: Str) {
 
   expect (claimed is none) == plan.parts.is_empty()
   job = claimed else return
-  var planned = List<SentCut>()
+  var planned = List<SentCut>(), unreported = Map<(Text, Text), Int>()
   for serial, chosen in plan.parts {
     edit part = @model.parts[serial]
     (part.job, part.cuts_left) = (job, chosen)
     part.history.push("assigned {job} {machine}")
-    for tool, _ in chosen { planned.push(SentCut { serial, tool }) }
+    for tool, minutes in chosen {
+      planned.push(SentCut { serial, tool })
+      unreported[(serial, tool)] = minutes
+    }
   }
 
-  @model.jobs[job] = ModelJob { machine, planned }
+  @model.jobs[job] = ModelJob { machine, planned, unreported }
 }
 
 // A report may repeat cuts, from itself or from earlier ones, and may have one that wasn't planned.
@@ -262,7 +270,7 @@ fn Shift.report(edit self, job: Str) {
     sent.push(SentCut { serial: sim.one_of(planned).serial, tool: sim.one_of(@model.tools.keys()) })
   }
 
-  is_allowed = not @model.jobs[job].is_stopped and sent.all(cut => planned.has(cut))
+  is_allowed = sent.all(cut => planned.has(cut))
   expect @change((state, _) => cuts.report(edit state, stamp(), job, sent)) == is_allowed
   if is_allowed {
     for cut in sent { @model.cut(job, cut) }
@@ -270,32 +278,43 @@ fn Shift.report(edit self, job: Str) {
 }
 
 fn Model.cut(edit self, job: Str, cut: SentCut) {
+  minutes = @jobs[job].unreported.swap_remove((cut.serial, cut.tool)) else return
   edit part = @parts[cut.serial]
-  if part.job != job { return }
-  minutes = part.cuts_left.swap_remove(cut.tool) else return
   part.history.push("cut {cut.tool} {job} {minutes}")
-  if part.cuts_left.is_empty() {
-    part.job = none
-    part.operations_done += 1
+  if part.job == job {
+    part.cuts_left.swap_remove(cut.tool)
+    if part.cuts_left.is_empty() {
+      part.job = none
+      part.operations_done += 1
+    }
   }
 
   edit tool = @tools[cut.tool]
   tool.used += minutes
   tool.serials_cut.push(cut.serial)
   if tool.is_broken { @hold(cut.serial, cut.tool) }
+
+  // Another job may have been sized without this cut.
+  waiting_for_tool = @parts.values().filter(other => other.cuts_left.has(cut.tool))
+  life_left = @lives[@tools[cut.tool].tool_type] - @tools[cut.tool].used
+  if waiting_for_tool.first()?.job is some(other) and other != job {
+    if @reserved(cut.tool) > life_left { @stop(other) }
+  }
+}
+
+fn Model.stop(edit self, job: Str) {
+  @jobs[job].is_stopped = true
+  for serial in @serials_where(part => part.job == job) {
+    edit part = @parts[serial]
+    (part.job, part.cuts_left) = (none, Map())
+    part.history.push("returned {job}")
+  }
 }
 
 fn Shift.stop_job(edit self, job: Str) {
   is_allowed = @model.is_running(job)
   expect @change((state, _) => jobs.stop(edit state, stamp(), job)) == is_allowed
-  if not is_allowed { return }
-
-  @model.jobs[job].is_stopped = true
-  for serial in @model.serials_where(part => part.job == job) {
-    edit part = @model.parts[serial]
-    (part.job, part.cuts_left) = (none, Map())
-    part.history.push("returned {job}")
-  }
+  if is_allowed { @model.stop(job) }
 }
 
 // A late check may have seen fewer cuts than an earlier one, or claim one that wasn't made.
@@ -439,22 +458,25 @@ fn Shift.take_step(edit self) {
   job = pick(all_jobs.filter(id => @model.is_running(id)), all_jobs)
   serial = pick(@model.serials_where(part => not part.held_for.is_empty()), @model.parts.keys())
     else return
-  match Sim.below(40) {
+  match Sim.below(43) {
     0 => @allow(sim.one_of(tool_types), sim.one_of(lives))
     1 => @enter_order()
     2 => @scrap(serial)
     3..=4 => @split_order(sim.one_of(@model.orders.keys()))
     5..=6 => @add_tool(sim.one_of(tool_types))
     7..=8 => @break_tool(tool)
-    9 => if job is some(id) { @stop_job(id) }
-    10..=13 => @check_tool(tool)
-    14..=17 => @release(serial, pick(@model.parts[serial].held_for.keys(), all_tools) else tool)
-    18..=19 => if not @model.tool_changes.is_empty() {
+    9..=10 => if job is some(id) { @stop_job(id) }
+    11..=14 => @check_tool(tool)
+    15..=18 => @release(serial, pick(@model.parts[serial].held_for.keys(), all_tools) else tool)
+    19..=20 => if not @model.tool_changes.is_empty() {
       (machine, id) = sim.one_of(@model.tool_changes.keys())
       @close_tool_change(machine, id)
     }
-    20..=26 => @claim_job(sim.one_of(machines))
-    else => if job is some(id) { @report(id) }
+    21..=27 => @claim_job(sim.one_of(machines))
+    28..=40 => if job is some(id) { @report(id) }
+    else => if pick(all_jobs.filter(id => @model.jobs[id].is_stopped), all_jobs) is some(id) {
+      @report(id)
+    }
   }
 }
 
