@@ -4,7 +4,7 @@
 
 - **What is "splitting an order"?** It could be dividing an order among jobs, or a planner moving some of it to a new order. Both are built, and rule 3 covers both.
 - **What if a cut is reported after a check that it came before?** The service goes by the order of the reports, so that part counts as unchecked and a breakage holds it. A machine should report its cuts before a check.
-- **What if a machine cuts with a tool that wasn't planned, or reports a cut after its job was stopped?** The report is refused, so that cut is in no history. A machine must not switch to a spare by itself, and a setter who stops a dead machine's job must first report what it cut.
+- **What if a machine cuts with a tool that wasn't planned?** The report is refused, so that cut is in no history. A machine must not switch to a spare by itself.
 - **Can a suspect part be reworked?** Not here: an inspector releases it or scraps it.
 
 ## Rules that must always hold
@@ -13,7 +13,7 @@
 2. A breakage holds exactly the parts that the tool cut since its last good check.
 3. Splitting an order never loses or repeats a serial number.
 4. A held part gets no new job until an inspector releases it, and a scrapped part never does.
-5. A serial number's history names every tool that cut it, and is never rewritten. A part finishes an operation only once a tool of each type has cut it.
+5. A serial number's history names every tool that cut it, and is never rewritten. A cut that was planned is never refused, however late it's reported. A part finishes an operation only once a tool of each type has cut it.
 
 ## Other rules
 
@@ -24,6 +24,7 @@
 - A tool that's taken out keeps its wear, and may be loaded again. A reground tool needs a new id.
 - Lowering a type's allowed minutes applies to later jobs, and not to running ones.
 - A part whose job stops partway has the whole operation planned again. Its history keeps the earlier cuts.
+- A cut that's reported after its job was stopped is traced and wears its tool, but doesn't move its part on. If the tool then has too few minutes for a job that was claimed meanwhile, that job is stopped.
 - A breakage doesn't stop the job. A cut that's reported for the tool afterward holds its part at once.
 - A tool that was never checked has all its parts held, including finished ones. A scrapped part gets the hold in its history, but isn't sent to inspectors.
 - A part can't be scrapped while it's in a job, and isn't replaced when it is scrapped.

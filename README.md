@@ -70,7 +70,7 @@ Any account may `GET` these:
 
 A list has `items` and `next`, and takes `?from=NEXT&limit=100`. A refusal has an `error` code and a `message`. To retry a write safely, send an `Idempotency-Key` header. The admin knows each first password, so its owner should change it.
 
-**A machine** cuts each part of its job with the tools in that part's `tools_left`, and reports every cut that it began, including one in which a tool broke. The job finishes with its last cut. Each report's reply marks held parts (`is_held`) and broken tools (`is_broken`): the machine should skip those, stop the job and claim again.
+**A machine** cuts each part of its job with the tools in that part's `tools_left`, and reports every cut that it began, including one in which a tool broke. The job finishes with its last cut. Each report's reply marks held parts (`is_held`) and broken tools (`is_broken`): the machine should skip those, stop the job and claim again. If the reply's `status` is `stopped`, it should report what it has already cut, and claim again.
 
 **Limits.** Minutes have two decimal places. An order has up to 10,000 parts and 50 operations of 50 tool types each. A claim lists up to 500 tools and gets up to 500 parts, and a report has up to 1,000 cuts. A claim gets 409 `check_due` while one of its tools has 10,000 unchecked cuts.
 
@@ -78,7 +78,7 @@ A list has `items` and `next`, and takes `?from=NEXT&limit=100`. A refusal has a
 
 Proved for every route, and also checked before each change is saved:
 
-- No job is planned with a broken tool, or beyond the minutes that a tool is allowed at that time. A tool's wear is never reduced.
+- No job is planned with a broken tool, or beyond the minutes that a tool is allowed at that time. A tool's wear is never reduced. If a late report takes a tool's used and reserved minutes past its limit, none stay reserved.
 - No serial number is ever removed, and each is in exactly one order. Only a waiting part with no hold moves to another.
 - Only a waiting part with no hold joins a job, and scrapping is final.
 - A hold is lifted only by an inspector, with a release in that part's history that names the tool and the inspector.
@@ -89,18 +89,18 @@ Proved for every route, starting from an empty store. These are in src/valid/. N
 - A part is held for a tool exactly when the tool has broken, made a cut in it that no recorded check saw, and no release for that tool has followed that cut.
 - A tool's list of cuts and the parts' histories have the same cuts, and the tool's `cuts` and `checked_cuts` agree with the records.
 - A tool's reserved minutes are the order's minutes for each part that it has yet to cut in its job, and nothing more.
-- A recorded cut has the minutes that the part's order gives for that operation and type of tool. A registered tool's wear rises by those minutes, and by nothing else.
+- A recorded cut has the minutes that the part's order gives for that operation and type of tool, or if its job had stopped, those that the job planned. A registered tool's wear rises by those minutes, and by nothing else.
 - A part finishes an operation only once its history has a cut by each type of tool in that job, and is finished only after its last operation. A split doesn't change its operations.
 - No job records the same tool's cut of a part twice.
 
 Proved for the function that does the work:
 
-- A report is accepted exactly when the job plans all its cuts and wasn't stopped, and each is then in its part's history. An empty report is always accepted.
+- A report is accepted exactly when the job plans all its cuts, even if it was stopped, and each is then in its part's history. An empty report is always accepted. A stopped job's report moves no part on.
 - A breakage of an unbroken tool is accepted, and so is a check of cuts that it has made. A breakage holds the parts of the unchecked cuts, and changes no other hold.
 - A release of a hold on a part that isn't scrapped is accepted, and lifts just that hold.
 - A split moves as many parts as were asked for, which are the waiting ones with the highest serial numbers, and keeps their progress and holds. It's accepted if the new id is free and the order can spare them.
 - A job's size is the largest that the given tools can finish, up to the number wanted, and the copies' shares add up to it.
 
-The proofs trust the store's library, and are about calls that don't panic or run out of time or memory. They also rest on a few checks that are made on every call: that a new serial number, job id or place in a history is unused, that a part is ready as it joins a job, that a tool isn't reserved twice, and that minutes stay in range.
+The proofs trust the store's library, and are about calls that don't panic or run out of time or memory. They also rest on a few checks that are made on every call: that a new serial number, job id or place in a history is unused, that a part is ready as it joins a job, that a tool isn't reserved twice, that reserved minutes belong to a running job, and that minutes stay in range.
 
-Only tested: that the routes pass on what was sent and reply with what's stored, which order and tools a claim picks, that a claim gets a job when it could, that a part gets no more than one tool of each type, that a job finishes with its last cut, tool changes, the other roles' rights, and surviving crashes and simultaneous requests. src/model.tests compares the jobs, holds, histories, tool changes and refusals of random shifts with a plain model, and test/run.stet runs the built server at the limits above. Nothing can check that a machine's reports are true.
+Only tested: that the routes pass on what was sent and reply with what's stored, which order and tools a claim picks, that a claim gets a job when it could, that a part gets no more than one tool of each type, that a job finishes with its last cut, that a late cut stops no job that its tool could finish, tool changes, the other roles' rights, and surviving crashes and simultaneous requests. src/model.tests compares the jobs, holds, histories, tool changes and refusals of random shifts with a plain model, and test/run.stet runs the built server at the limits above. Nothing can check that a machine's reports are true.

@@ -83,6 +83,7 @@ spec fn holds_exactly(before: State, after: State, tool: Text, from: Int, to: In
 spec fn changes_only_holds(before: State, after: State) -> Bool {
   identical(after, State { ..before, parts: after.parts, history: after.history })
     and frames.adds_no_cut_or_release(before, after)
+    and frames.adds_no_assignment(before, after)
     and every serial: Text {
       match (before.parts.row(serial), after.parts.row(serial)) {
         (none, none) => true

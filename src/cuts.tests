@@ -1,8 +1,8 @@
 import tasks
 import server/scenarios
 import ./scene {
-  claim_with, column, cut, drilling, hire, operation, plan_of, refusal, serials_of, stop_job,
-  with_shop,
+  claim_with, column, cut, drilling, hire, job_path, operation, plan_of, refusal, serials_of,
+  stop_job, with_shop,
 }
 
 with scenarios
@@ -77,10 +77,13 @@ test "a stopped job gives back its unfinished parts and unused minutes" {
 
     expect stop_job(shop.cell, job).text_at("status") == "stopped"
     expect shop.get("/tools/M1").json_at("free_minutes") == "50.00"
-    expect serials_of(claim_with(shop.cell, ["M1", "D1"])) == "A-00002 A-00003"
+    next = claim_with(shop.cell, ["M1", "D1"])
+    expect serials_of(next) == "A-00002 A-00003"
 
     // The old job can't touch the new one's parts or minutes.
-    expect refusal(cut(shop.cell, job, "M1", ["A-00003"])) == "409 job_ended"
+    expect cut(shop.cell, job, "M1", ["A-00003"]).status() == 200
+    expect column(shop.get(job_path(next)), "tools_left.size", "parts") == "2 2"
+    expect shop.get("/tools/M1").json_at("reserved_minutes") == "10.00"
     expect refusal(stop_job(shop.cell, job)) == "409 job_ended"
   })
 }
@@ -112,6 +115,34 @@ test "a report that's sent again after a stop wears the tool once for each cut" 
 
     expect shop.get("/tools/D1").json_at("used_minutes") == "6.00"
     expect plan_of(claim_with(shop.cell, ["D1"])) == "D1:1"
+  })
+}
+
+test "a late cut stops a job that was sized without it, once its tool can't finish that job" {
+  with_shop(shop => {
+    shop.enter("A", 3, [operation("holes", [("drill", 2)])])
+    (first, other) = (claim_with(shop.cell, ["D1"]), hire("cell-2", "machine"))
+    _ = stop_job(shop.setter, first)
+    second = claim_with(other, ["D1"])
+
+    // The second job has 6 of the drill's 10 minutes reserved.
+    _ = cut(shop.cell, first, "D1", ["A-00001", "A-00002"])
+    expect shop.get(job_path(second)).text_at("status") == "running"
+    _ = cut(shop.cell, first, "D1", ["A-00003"])
+    expect shop.get(job_path(second)).text_at("status") == "stopped"
+    expect plan_of(claim_with(other, ["D1"])) == "D1:2"
+  })
+}
+
+test "a late cut is recorded even if it takes its tool past the highest limit" {
+  with_shop(shop => {
+    shop.allow("drill", 1_000_000)
+    shop.enter("A", 1, [operation("holes", [("drill", 1_000_000)])])
+    first = claim_with(shop.cell, ["D1"])
+    _ = stop_job(shop.setter, first)
+    _ = cut(shop.cell, claim_with(shop.cell, ["D1"]), "D1", ["A-00001"])
+    expect cut(shop.cell, first, "D1", ["A-00001"]).status() == 200
+    expect shop.get("/tools/D1").json_at("used_minutes") == "2000000.00"
   })
 }
 

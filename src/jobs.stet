@@ -116,10 +116,12 @@ fn assign_parts(edit state: State, stamp: Stamp, id: Str, job: Job) {
   claim identical(state, State { ..old state, parts: state.parts, history: state.history })
   claim changes_only_stages(old state, state)
   claim has_assigned(old state, state, id, job, job.serials.size)
+  claim assigns_only_to(old state, state, id)
 
   for at, serial in job.serials {
     invariant changes_only_stages(old state, state)
     invariant has_assigned(old state, state, id, job, at)
+    invariant assigns_only_to(old state, state, id)
 
     var part = parts.stored(state, serial)
     if not part.is_ready() { panic("a job's parts come from a queue, once each") }
@@ -172,6 +174,29 @@ pub fn stop(edit state: State, stamp: Stamp, id: Str) {
   return_parts(edit state, stamp, id)
   tools.cancel_reservations(edit state, job.machine)
   end(edit state, id, :stopped)
+}
+
+// A job was sized on the cuts that had been reported, so a late one can leave its tool short.
+pub fn stop_if_beyond_life(edit state: State, stamp: Stamp, tool_id: Str) {
+  claim succeeds and changes_only_work(old state, state) and only_stops_jobs(old state, state)
+  claim if (old state).is_valid() { state.is_valid() }
+  claim can_finish_its_job(state, tool_id)
+  claim if can_finish_its_job(old state, tool_id) { identical(state, old state) }
+
+  tool = tools.stored(state, tool_id)
+  allowed = tools.allowed_minutes(state, tool.tool_type)
+  if tool.reserved_minutes == 0 or tool.used_minutes + tool.reserved_minutes <= allowed { return }
+
+  machine = tool.machine else panic("a tool with minutes reserved is in a machine")
+  (id, _) = state.jobs.find(it => it.running_on, machine) else panic("only a running job reserves")
+  stop(edit state, stamp, id)
+}
+
+pub spec fn can_finish_its_job(state: State, id: Text) -> Bool {
+  state.tools.row(id) is some(tool)
+    and (tool.reserved_minutes == 0
+      or (state.tool_types.row(tool.tool_type) is some(limit)
+        and tool.used_minutes + tool.reserved_minutes <= limit.allowed_minutes))
 }
 
 fn return_parts(edit state: State, stamp: Stamp, id: Str) {

@@ -148,6 +148,7 @@ fn move_parts(edit state: State, stamp: Stamp, serials: [Text], order: Str) {
 
   claim every serial in serials { state.parts.row(serial)?.order == order }
   claim frames.adds_no_cut_or_release(old state, state)
+  claim frames.adds_no_assignment(old state, state)
   claim if is_rising(serials)
       and every serial in serials { (old state).parts.row(serial)?.order != order } {
     part_count(state, order) == part_count(old state, order) + serials.size

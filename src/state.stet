@@ -171,11 +171,13 @@ pub fn State.has_life_for(self, run: Run) -> Bool {
 }
 
 // Whatever the jobs say, a tool's used and reserved minutes together never rise past its limit.
+// Only a cut that was reported late can take it there, and then no job may still count on it.
 fn stays_within_limits(before: State, after: State) -> Bool {
   after.tools.all_changes(before.tools, (_, old_tool, new_tool) => {
     (some(was), some(now)) = (old_tool, new_tool) else return true
     total = now.used_minutes + now.reserved_minutes
     total <= was.used_minutes + was.reserved_minutes
+      or (now.cut_count > was.cut_count and now.reserved_minutes == 0)
       or (after.tool_types.get(now.tool_type) is some(limit) and total <= limit.allowed_minutes)
   })
 }

@@ -112,6 +112,13 @@ test "no tool is taken past its allowed minutes" {
   rule = "no tool is taken past its allowed minutes"
   expect broken_rule(shop(), state => tools.reserve(edit state, "D1", 6)) == ""
   expect broken_rule(shop(), state => tools.reserve(edit state, "D1", 6.01)) == rule
+
+  // Only a cut may wear it past them, and only if no minutes stay reserved.
+  worn = Tool { tool_type: "drill", used_minutes: 10.01, cut_count: 1 }
+  expect broken_rule(shop(), state => state.tools.put("D1", worn)) == ""
+  for wrong in [Tool { ..worn, cut_count: 0 }, Tool { ..worn, reserved_minutes: 0.01 }] {
+    expect broken_rule(shop(), state => state.tools.put("D1", wrong)) == rule
+  }
 }
 
 fn with_hold() -> State {

@@ -3,13 +3,13 @@ import error
 import server/store
 import ./proofs/frames
 import ./state { State }
-import ./values { Span, Stamp, Wear }
+import ./values { Span, Stamp, TotalWear, Wear }
 
 pub data ToolType { allowed_minutes: Span }
 
 pub data Tool {
   tool_type: Text,
-  used_minutes: Wear = 0,
+  used_minutes: TotalWear = 0,
   reserved_minutes: Wear = 0,  // what a running job has yet to take from it
   machine: Text? = none,
   cut_count: Size = 0,
@@ -46,7 +46,7 @@ pub fn allowed_minutes(state: State, tool_type: Str) -> Span {
 }
 
 // The minutes that a new job may take from a tool. A tool can be past its limit, if it came that
-// worn or the limit was lowered.
+// worn, the limit was lowered or a cut was reported late.
 pub fn free_minutes(state: State, tool: Tool) -> Wear {
   if tool.is_broken() { return 0 }
   max(allowed_minutes(state, tool.tool_type) - tool.used_minutes - tool.reserved_minutes, 0)

@@ -16,8 +16,11 @@ pub type Minutes = Decimal(2)
 // A tool's allowed minutes, or the minutes that one part takes from it.
 pub type Span = Minutes where 0 < it <= 1_000_000
 
-// The minutes that a tool has cut, or is planned to.
+// The minutes that a tool came with, has free or is planned to cut.
 pub type Wear = Minutes where 0 <= it <= 1_000_000
+
+// All that a tool has cut. Cuts that are reported late can take this past any limit.
+pub type TotalWear = Minutes where 0 <= it
 
 // Who did something, and when.
 pub data Stamp is Json { by: Text, at: Moment }

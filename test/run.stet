@@ -11,6 +11,7 @@ data JobPart { serial: Text, tools_left: List<Text> }
 data Job { id: Text, parts: List<JobPart> }
 data Claimed is Json { job: Job? }
 data Cut is Json { serial: Text, tool: Text }
+data Tool is Json { cuts: Int }
 data Order is Json { parts: Map<Text, Int> }
 
 const password = "a long password"
@@ -106,6 +107,12 @@ fn run_widest_job(shop: Shop) {
   if job.parts.size != 500 { panic("the job has the wrong size") }
   shop.finish_job(job)
   if shop.claim_job(tools) is not none { panic("spent tools got a job") }
+
+  // The stopped job's cuts are reported only now, and then once more.
+  for _ in 0..2 { shop.finish_job(stopped) }
+  if shop.planner.get_json<Tool>("/tools/{tools[0]}").cuts != 100 {
+    panic("late cuts weren't each recorded once")
+  }
 }
 
 // A tool cuts as many parts as it may without a check, and then breaks.

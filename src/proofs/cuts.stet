@@ -2,6 +2,25 @@
 part of cuts
 
 spec fn has_cut(before: State, after: State, job: Text, serial: Text, run: Run) -> Bool {
+  adds_cut(before, after, job, serial, run)
+    and minutes.reserved(after, run.tool)
+      == minutes.reserved(before, run.tool) - run.minutes_per_part.units
+    and before.parts.row(serial) is some(was)
+    and after.parts.row(serial) is some(now)
+    and before.orders.row(was.order) is some(order)
+    and now.is_after_cut(was, run.tool, order.operations.size)
+}
+
+spec fn has_cut_late(before: State, after: State, job: Text, serial: Text, run: Run) -> Bool {
+  adds_cut(before, after, job, serial, run)
+    and minutes.reserved(after, run.tool) == minutes.reserved(before, run.tool)
+    and before.parts.row(serial) is some(was)
+    and after.parts.row(serial) is some(now)
+    and now == Part { ..was, held_for: now.held_for, event_count: now.event_count }
+}
+
+// What any cut does, on time or late.
+spec fn adds_cut(before: State, after: State, job: Text, serial: Text, run: Run) -> Bool {
   identical(after, State {
     ..before,
     parts: after.parts,
@@ -11,7 +30,7 @@ spec fn has_cut(before: State, after: State, job: Text, serial: Text, run: Run) 
   })
     and wears_tool(before, after, job, serial, run)
     and logs_cut(before, after, job, serial, run)
-    and marks_part(before, after, serial, run.tool)
+    and holds_if_broken(before, after, serial, run.tool)
 }
 
 spec fn wears_tool(before: State, after: State, job: Text, serial: Text, run: Run) -> Bool {
@@ -25,7 +44,6 @@ spec fn wears_tool(before: State, after: State, job: Text, serial: Text, run: Ru
     }
     and now.cut_count == was.cut_count + 1
     and now.used_minutes.units == was.used_minutes.units + run.minutes_per_part.units
-    and now.reserved_minutes.units == was.reserved_minutes.units - run.minutes_per_part.units
     and after.tools.differs_only_at(before.tools, run.tool)
     and after.cuts.row((run.tool, was.cut_count)) is some(cut)
     and cut.serial == serial
@@ -37,6 +55,7 @@ spec fn wears_tool(before: State, after: State, job: Text, serial: Text, run: Ru
 spec fn logs_cut(before: State, after: State, job: Text, serial: Text, run: Run) -> Bool {
   frames.grows_history(before, after)
     and frames.adds_no_release(before, after)
+    and frames.adds_no_assignment(before, after)
     and event_count(before, serial) < event_count(after, serial)
     and every other: Text, entry: Int {
       if other == serial and entry == event_count(before, serial) {
@@ -52,11 +71,9 @@ spec fn logs_cut(before: State, after: State, job: Text, serial: Text, run: Run)
     }
 }
 
-spec fn marks_part(before: State, after: State, serial: Text, tool: Text) -> Bool {
+spec fn holds_if_broken(before: State, after: State, serial: Text, tool: Text) -> Bool {
   before.parts.row(serial) is some(was)
     and after.parts.row(serial) is some(now)
-    and before.orders.row(was.order) is some(order)
-    and now.is_after_cut(was, tool, order.operations.size)
     and every other: Text {
       other == serial or after.parts.row(other) == before.parts.row(other)
     }
@@ -97,18 +114,19 @@ proof fn cut_is_recorded(before: State, after: State, job: Text, serial: Text, r
 }
 
 proof fn cut_keeps_records(before: State, after: State, job: Text, serial: Text, run: Run) {
-  require records.are_valid(before) and has_cut(before, after, job, serial, run)
+  require records.are_valid(before) and adds_cut(before, after, job, serial, run)
   claim records.are_valid(after)
 }
 
 proof fn cut_keeps_holds(before: State, after: State, job: Text, serial: Text, run: Run) {
   require records.are_valid(before) and holds.are_valid(before)
-  require has_cut(before, after, job, serial, run)
+  require adds_cut(before, after, job, serial, run)
   claim holds.are_valid(after)
 }
 
 proof fn cut_keeps_reports(before: State, after: State, job: Text, serial: Text, run: Run) {
-  require reports.are_valid(before) and has_cut(before, after, job, serial, run)
+  require records.are_valid(before) and reports.are_valid(before)
+  require has_cut(before, after, job, serial, run)
   require awaits(before, serial, job, run.tool)
   claim reports.are_valid(after)
 
@@ -244,11 +262,21 @@ proof fn cut_adds_wear(
   serial: Text,
   run: Run,
 ) {
-  require records.are_valid(before) and has_cut(before, after, job, serial, run)
+  require records.are_valid(before) and adds_cut(before, after, job, serial, run)
   require minutes.wear_follows_cuts(start, before)
   claim minutes.wear_follows_cuts(start, after)
 
-  prove every id: Text {
+  earlier_minutes_stay(start, before, after)
+}
+
+proof fn earlier_minutes_stay(start: State, before: State, after: State) {
+  require records.are_valid(before) and frames.grows_history(before, after)
+  require every id: Text, position: Int {
+    before.cuts.row((id, position)) is none
+      or after.cuts.row((id, position)) == before.cuts.row((id, position))
+  }
+
+  claim every id: Text {
     if start.tools.row(id) is some(first) and before.tools.row(id) is some(was) {
       minutes.cut_minutes(after, id, first.cut_count, was.cut_count)
         == minutes.cut_minutes(before, id, first.cut_count, was.cut_count)

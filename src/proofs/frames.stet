@@ -31,6 +31,14 @@ pub spec fn adds_no_cut(before: State, after: State) -> Bool {
   }
 }
 
+pub spec fn adds_no_assignment(before: State, after: State) -> Bool {
+  every serial: Text, entry: Int {
+    if after.history.row((serial, entry))?.event is some(:assigned(_)) {
+      before.history.row((serial, entry)) is not none
+    }
+  }
+}
+
 pub spec fn adds_no_release(before: State, after: State) -> Bool {
   every serial: Text, entry: Int {
     if after.history.row((serial, entry))?.event is some(:released(_)) {
@@ -64,9 +72,15 @@ pub spec fn leaves_holds_alone(before: State, after: State) -> Bool {
 
 // No job starts, cuts or ends.
 pub spec fn leaves_work_alone(before: State, after: State) -> Bool {
-  identical(after.jobs, before.jobs)
-    and grows_history(before, after)
+  grows_history(before, after)
     and adds_no_cut(before, after)
+    and adds_no_assignment(before, after)
+    and leaves_plans_alone(before, after)
+}
+
+// Each job and part awaits the same cuts, with the same minutes reserved for them.
+pub spec fn leaves_plans_alone(before: State, after: State) -> Bool {
+  identical(after.jobs, before.jobs)
     and every id: Text {
       before.orders.row(id) is none or after.orders.row(id) == before.orders.row(id)
     }
@@ -139,8 +153,8 @@ proof fn keeps_operations(before: State, after: State) {
   claim operations.are_valid(after)
 }
 
-proof fn keeps_reservations(before: State, after: State) {
-  require minutes.are_valid(before) and leaves_work_alone(before, after)
+pub proof fn keeps_reservations(before: State, after: State) {
+  require minutes.are_valid(before) and leaves_plans_alone(before, after)
   claim minutes.are_valid(after)
 
   prove every serial: Text, id: Text, tool: Text {

@@ -10,6 +10,15 @@ spec fn has_started(before: State, after: State, id: Text, job: Job) -> Bool {
     and job.follows_order(before)
     and has_reserved(before, after, job.runs)
     and has_assigned(before, after, id, job, job.serials.size)
+    and assigns_only_to(before, after, id)
+}
+
+spec fn assigns_only_to(before: State, after: State, id: Text) -> Bool {
+  every serial: Text, entry: Int {
+    if after.history.row((serial, entry))?.event is some(:assigned(assignment)) {
+      before.history.row((serial, entry)) is not none or assignment.job == id
+    }
+  }
 }
 
 // Each run has its own tool, which had nothing reserved.
@@ -61,7 +70,7 @@ spec fn has_stopped(before: State, after: State, id: Text) -> Bool {
 }
 
 spec fn has_returned(before: State, after: State, id: Text) -> Bool {
-  every serial: Text {
+  frames.adds_no_assignment(before, after) and every serial: Text {
     if is_in_job(before, serial, id) {
       after.parts.row(serial)?.stage == :waiting
     } else {
@@ -70,12 +79,30 @@ spec fn has_returned(before: State, after: State, id: Text) -> Bool {
   }
 }
 
+// Jobs, the parts' stages and the tools' reserved minutes differ only as stops would leave them.
+pub spec fn only_stops_jobs(before: State, after: State) -> Bool {
+  every id: Text {
+    after.jobs.row(id) == before.jobs.row(id)
+      or (before.jobs.row(id) is some(job)
+        and after.jobs.row(id) == Job { ..job, status: :stopped })
+  }
+    and every serial: Text {
+      after.parts.row(serial)?.stage == before.parts.row(serial)?.stage
+        or (before.parts.row(serial)?.stage is some(:machining(_))
+          and after.parts.row(serial)?.stage == :waiting)
+    }
+    and every tool: Text {
+      minutes.reserved(after, tool) == minutes.reserved(before, tool)
+        or minutes.reserved(after, tool) == 0
+    }
+}
+
 spec fn is_in_job(state: State, serial: Text, job: Text) -> Bool {
   state.parts.row(serial)?.stage is some(:machining(work)) and work.job == job
 }
 
 // Only jobs, the parts' stages and the tools' reserved minutes differ.
-spec fn changes_only_work(before: State, after: State) -> Bool {
+pub spec fn changes_only_work(before: State, after: State) -> Bool {
   identical(after, State {
     ..before,
     parts: after.parts,

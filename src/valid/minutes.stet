@@ -2,6 +2,7 @@
 import ./operations { has_type, needs_of }
 import ./reports { awaits }
 import /src/orders { Need }
+import /src/parts { CutMade }
 import /src/state { State }
 
 // A tool has the order's minutes reserved for each part that awaits it, and nothing more.
@@ -37,16 +38,27 @@ pub spec fn wear_follows_cuts(before: State, after: State) -> Bool {
   }
 }
 
-// Each new cut was awaited, and has the minutes that its part's order gives for that operation.
+// Each new cut was awaited, and has the minutes that its part's order gives for that operation. Or
+// it's late, and has the minutes that its job planned, which were the order's.
 pub spec fn cuts_follow_orders(before: State, after: State) -> Bool {
   every serial: Text, entry: Int {
     if before.history.row((serial, entry)) is none
         and after.history.row((serial, entry))?.event is some(:cut(made)) {
-      awaits(before, serial, made.job, made.tool)
-        and before.parts.row(serial) is some(part)
-        and is_needed(before, made.tool, made.minutes.units, needs_of(before, part))
+      is_late(before, serial, made)
+        or (awaits(before, serial, made.job, made.tool)
+          and before.parts.row(serial) is some(part)
+          and is_needed(before, made.tool, made.minutes.units, needs_of(before, part)))
     }
   }
+}
+
+pub spec fn is_late(state: State, serial: Text, made: CutMade) -> Bool {
+  state.jobs.row(made.job) is some(job)
+    and job.status is :stopped
+    and job.plans(serial, made.tool)
+    and any run in job.runs {
+      run.tool == made.tool and run.minutes_per_part == made.minutes
+    }
 }
 
 // The total that the parts' histories give for this range of a tool's cuts.

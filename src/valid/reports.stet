@@ -1,4 +1,5 @@
-// Each cut that a job plans is either still awaited, or in the part's history exactly once.
+// Each cut that a job plans is still awaited or in the part's history, unless the job was stopped.
+// None is there twice.
 import /src/state { State }
 
 pub spec fn are_valid(state: State) -> Bool {
@@ -6,6 +7,7 @@ pub spec fn are_valid(state: State) -> Bool {
     and accounts_for_planned_cuts(state)
     and awaits_no_recorded_cut(state)
     and records_no_cut_twice(state)
+    and records_cuts_after_assignments(state)
 }
 
 // Whether the part is in this job, and the tool has yet to cut it.
@@ -44,6 +46,16 @@ spec fn awaits_no_recorded_cut(state: State) -> Bool {
   every serial: Text, entry: Int {
     if state.history.row((serial, entry))?.event is some(:cut(made)) {
       state.jobs.row(made.job) is not none and not awaits(state, serial, made.job, made.tool)
+    }
+  }
+}
+
+spec fn records_cuts_after_assignments(state: State) -> Bool {
+  every serial: Text, entry: Int, later: Int {
+    if entry < later
+        and state.history.row((serial, entry))?.event is some(:cut(made))
+        and state.history.row((serial, later))?.event is some(:assigned(assignment)) {
+      assignment.job != made.job
     }
   }
 }
