@@ -87,7 +87,7 @@ Proved for every route, and also checked before each change is saved:
 Proved for every route, starting from an empty store. These are in src/valid/. Nothing checks them as the server runs, so they don't cover data that was changed by other means:
 
 - A part is held for a tool exactly when the tool has broken, made a cut in it that no recorded check saw, and no release for that tool has followed that cut.
-- A tool's list of cuts and the parts' histories have the same cuts, and the tool's `cuts` and `checked_cuts` agree with the records.
+- A tool's list of cuts and the parts' histories have the same cuts, once each and in the same jobs, and the tool's `cuts` and `checked_cuts` agree with the records.
 - A tool's reserved minutes are the order's minutes for each part that it has yet to cut in its job, and nothing more.
 - A recorded cut has the minutes that the part's order gives for that operation and type of tool, or if its job had stopped, those that the job planned. A registered tool's wear rises by those minutes, and by nothing else.
 - A part finishes an operation only once its history has a cut by each type of tool in that job, and is finished only after its last operation. A split doesn't change its operations.

@@ -6,6 +6,7 @@ pub spec fn are_valid(state: State) -> Bool {
     and numbers_cuts(state)
     and has_cuts_in_history(state)
     and has_history_in_cuts(state)
+    and lists_no_cut_twice(state)
     and has_no_check_ahead(state)
     and has_checks_for_tools(state)
 }
@@ -33,6 +34,8 @@ spec fn has_cuts_in_history(state: State) -> Bool {
   every tool: Text, position: Int {
     if state.cuts.row((tool, position)) is some(cut) {
       is_cut_at(state, cut.serial, cut.entry, tool)
+        and state.history.row((cut.serial, cut.entry))?.event is some(:cut(made))
+        and made.job == cut.job
     }
   }
 }
@@ -45,6 +48,17 @@ spec fn has_history_in_cuts(state: State) -> Bool {
           and cut.serial == serial
           and cut.entry == entry
       }
+    }
+  }
+}
+
+// A tool's wear is added up from its list, so a cut that was there twice would count twice.
+spec fn lists_no_cut_twice(state: State) -> Bool {
+  every tool: Text, position: Int, later: Int {
+    if position < later
+        and state.cuts.row((tool, position)) is some(first)
+        and state.cuts.row((tool, later)) is some(second) {
+      first.serial != second.serial or first.entry != second.entry
     }
   }
 }
