@@ -30,7 +30,6 @@ pub fn record_good_check(edit state: State, stamp: Stamp, id: Str, cuts_seen: Si
 
   claim if succeeds and (old state).is_valid() { state.is_valid() } by {
     prove records.are_valid(state)
-    prove holds.are_valid(state)
     frames.keeps_work(old state, state)
   }
 

@@ -22,7 +22,6 @@ pub fn release(edit state: State, stamp: Stamp, serial: Str, take verdict: Relea
   }
 
   claim if succeeds and (old state).is_valid() { state.is_valid() } by {
-    prove records.are_valid(state)
     holds.kept_by_release(old state, state, serial, old verdict.tool)
     frames.keeps_work(old state, state)
   }

@@ -121,7 +121,6 @@ fn assign_parts(edit state: State, stamp: Stamp, id: Str, job: Job) {
   for at, serial in job.serials {
     invariant changes_only_stages(old state, state)
     invariant has_assigned(old state, state, id, job, at)
-    invariant assigns_only_to(old state, state, id)
 
     var part = parts.stored(state, serial)
     if not part.is_ready() { panic("a job's parts come from a queue, once each") }

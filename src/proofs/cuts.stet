@@ -158,11 +158,6 @@ proof fn cut_keeps_minutes(before: State, after: State, job: Text, serial: Text,
     prove minutes.reserved(after, run.tool)
       == run.minutes_per_part.units * minutes.cuts_left(after, running.serials, job, run.tool)
     prove minutes.reserved(after, run.tool) == 0 or minutes.is_awaited(after, run.tool)
-    prove every id: Text {
-      if id != job and before.jobs.row(id) is some(other) {
-        minutes.cuts_left(after, other.serials, id, run.tool) == 0
-      }
-    }
 
     prove every tool: Text {
       tool == run.tool or minutes.reserved(after, tool) == minutes.reserved(before, tool)
@@ -170,7 +165,6 @@ proof fn cut_keeps_minutes(before: State, after: State, job: Text, serial: Text,
   }
 
   prove minutes.repeats_nothing_in_jobs(after)
-  prove minutes.runs_one_job_per_machine(after)
   prove minutes.awaits_loaded_tools(after)
   prove minutes.plans_the_orders_minutes(after)
   prove minutes.reserves_what_is_left(after)

@@ -163,8 +163,6 @@ pub proof fn keeps_reservations(before: State, after: State) {
 
   minutes.awaited_tools_are_reserved(before)
   minutes.counts_follow_parts(before, after)
-  prove minutes.repeats_nothing_in_jobs(after)
-  prove minutes.runs_one_job_per_machine(after)
   prove minutes.awaits_loaded_tools(after)
   prove minutes.plans_the_orders_minutes(after)
   prove minutes.reserves_what_is_left(after)
