@@ -3,8 +3,11 @@
 ## Open questions
 
 - **What is "splitting an order"?** It could be dividing an order among jobs, or a planner moving some of it to a new order. Both are built, and rule 3 covers both.
-- **What if a cut is reported after a check that it came before?** The service goes by the order of the reports, so that part counts as unchecked and a breakage holds it. A machine should report its cuts before a check.
-- **What if a machine cuts with a tool that wasn't planned?** The report is refused, so that cut is in no history. A machine must not switch to a spare by itself.
+- **What if cuts and checks aren't reported in the order that they happened?** The service goes by the order of the reports. A cut that's reported after a later check counts as unchecked, so a breakage holds a part too many. A breakage can also miss a part: a check that's entered late without `cuts` vouches for what was cut meanwhile, and one with `cuts` vouches for the wrong parts if those were reported out of order. Every check could be made to give `cuts`, or to name the last part that it saw.
+- **Should lowering a type's allowed minutes stop the running jobs that would pass the new limit?** It only applies to later jobs, so a running one can finish up to 500 parts beyond it unless a setter stops it. Stopping them would have their half-cut parts cut again.
+- **What if a machine cuts with a tool that wasn't planned?** The whole report is refused, and there's no way to record that cut, so a breakage wouldn't hold its part. A machine must not switch to a spare by itself. If yours do, reports should accept any loaded copy of the planned type.
+- **Should a stopped job's late reports finish a part's operation?** They don't, so the part is planned again even if all its cuts turn up.
+- **Should a worn tool be changed while its spare can still do the work?** It isn't, so setters hear only once the last copy is about to run out.
 - **Can a suspect part be reworked?** Not here: an inspector releases it or scraps it.
 
 ## Rules that must always hold
@@ -22,12 +25,11 @@
 - A machine that has no copy of a needed type isn't offered that operation, and gets no tool change for it.
 - A tool change opens when a loaded tool is broken, or for each loaded copy of a type that couldn't cut one more of the waiting parts, after the claimed job or for a more urgent one. It stays open until a setter closes it, which they can't while the job still needs the tool.
 - A tool that's taken out keeps its wear, and may be loaded again. A reground tool needs a new id.
-- Lowering a type's allowed minutes applies to later jobs, and not to running ones.
 - A part whose job stops partway has the whole operation planned again. Its history keeps the earlier cuts.
 - A cut that's reported after its job was stopped is traced and wears its tool, but doesn't move its part on. If the tool then has too few minutes for a job that was claimed meanwhile, that job is stopped.
 - A breakage doesn't stop the job. A cut that's reported for the tool afterward holds its part at once.
 - A tool that was never checked has all its parts held, including finished ones. A scrapped part gets the hold in its history, but isn't sent to inspectors.
 - A part can't be scrapped while it's in a job, and isn't replaced when it is scrapped.
 - A split takes the highest serial numbers that are waiting, and has to leave a part in the order.
-- An order can't be edited or canceled. Ids are case-sensitive.
+- An order can't be edited or canceled. Ids are case-sensitive, but two accounts' names can't differ only in case.
 - An account has one role for good, and disabling it is final.

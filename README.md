@@ -57,7 +57,7 @@ call "$ida" GET /parts/A-00002/history
 | machine | `POST /claims` | all its loaded `tools`, optional `max_parts`. The reply's `job` may be null |
 | the job's machine, setter | `POST /jobs/:id/cuts` | `cuts`, each a `serial` and a `tool` |
 | the job's machine, setter | `POST /jobs/:id/stop` | |
-| the tool's machine, setter, inspector | `POST /tools/:id/checks` | a good check. If it's entered late, send the number of `cuts` that the tool had made |
+| the tool's machine, setter, inspector | `POST /tools/:id/checks` | a good check. If it's entered late, send the number of `cuts` that the tool had made, or it vouches for all of them |
 | the tool's machine, setter, inspector | `POST /tools/:id/breakage` | |
 | inspector | `POST /parts/:serial/release` | `tool`, optional `note` |
 | inspector | `POST /parts/:serial/scrap` | optional `note` |
@@ -70,9 +70,11 @@ Any account may `GET` these:
 
 A list has `items` and `next`, and takes `?from=NEXT&limit=100`. A refusal has an `error` code and a `message`. To retry a write safely, send an `Idempotency-Key` header. The admin knows each first password, so its owner should change it.
 
-**A machine** cuts each part of its job with the tools in that part's `tools_left`, and reports every cut that it began, including one in which a tool broke. The job finishes with its last cut. Each report's reply marks held parts (`is_held`) and broken tools (`is_broken`): the machine should skip those, stop the job and claim again. If the reply's `status` is `stopped`, it should report what it has already cut, and claim again.
+**A machine** cuts each part of its job with the tools in that part's `tools_left`, and reports every cut that it began, in the order that it made them, including one in which a tool broke. The job finishes with its last cut. Each report's reply marks held parts (`is_held`) and broken tools (`is_broken`): the machine should skip those, stop the job and claim again. If the reply's `status` is `stopped`, it should report what it has already cut, and claim again.
 
 **Limits.** Minutes have two decimal places. An order has up to 10,000 parts and 50 operations of 50 tool types each. A claim lists up to 500 tools and gets up to 500 parts, and a report has up to 1,000 cuts. A claim gets 409 `check_due` while one of its tools has 10,000 unchecked cuts.
+
+A breakage is saved whole or not at all. It gets 413, and the tool stays in use, if the parts that it would hold take over 64 MiB, as 10,000 do when each already has about 100 holds by tools with the longest ids. A full report on a job that was stopped thousands of history entries ago can get 422, and then has to be sent in smaller pieces. Parts and jobs stay in memory for good, at about 10 million parts to a GB, and most writes get 507 once it's full. Give the server 1 GB or more (`STET_MEMORY`), so that the largest breakage still fits then.
 
 ## What's proved, and what isn't
 
@@ -101,6 +103,6 @@ Proved for the function that does the work:
 - A split moves as many parts as were asked for, which are the waiting ones with the highest serial numbers, and keeps their progress and holds. It's accepted if the new id is free and the order can spare them.
 - A job's size is the largest that the given tools can finish, up to the number wanted, and the copies' shares add up to it.
 
-The proofs trust the store's library, and are about calls that don't panic or run out of time or memory. They also rest on a few checks that are made on every call: that a new serial number, job id or place in a history is unused, that a part is ready as it joins a job, that a tool isn't reserved twice, that reserved minutes belong to a running job, and that minutes stay in range.
+The proofs trust the store's library, and are about calls that don't panic or run out of time, memory or room in a change. They also rest on a few checks that are made on every call: that a new serial number, job id or place in a history is unused, that a part is ready as it joins a job, that a tool isn't reserved twice, that reserved minutes belong to a running job, and that minutes stay in range.
 
 Only tested: that the routes pass on what was sent and reply with what's stored, which order and tools a claim picks, that a claim gets a job when it could, that a part gets no more than one tool of each type, that a job finishes with its last cut, that a late cut stops no job that its tool could finish, tool changes, the other roles' rights, and surviving crashes and simultaneous requests. src/model.tests compares the jobs, holds, histories, tool changes and refusals of random shifts with a plain model, and test/run.stet runs the built server at the limits above. Nothing can check that a machine's reports are true.

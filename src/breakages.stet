@@ -11,7 +11,7 @@ import ./values { Stamp }
 // Someone saw that the tool was sound, when it had made this many cuts.
 pub data Check { stamp: Stamp, cuts: Size }
 
-// A breakage holds all its parts in one change, which must never be too large to save.
+// A breakage holds all its parts in one change, which this keeps short. README.md has its limits.
 const most_unchecked_cuts = 10_000
 
 pub fn is_check_due(tool: Tool) -> Bool {
