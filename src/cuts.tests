@@ -1,8 +1,8 @@
 import tasks
 import server/scenarios
 import ./scene {
-  claim_with, column, cut, drilling, hire, job_path, operation, plan_of, refusal, serials_of,
-  stop_job, with_shop,
+  claim_with, column, cut, drilling, hire, job_path, operation, plan_of, refusal, report_cuts,
+  serials_of, stop_job, with_shop,
 }
 
 with scenarios
@@ -143,6 +143,81 @@ test "a late cut is recorded even if it takes its tool past the highest limit" {
     _ = cut(shop.cell, claim_with(shop.cell, ["D1"]), "D1", ["A-00001"])
     expect cut(shop.cell, first, "D1", ["A-00001"]).status() == 200
     expect shop.get("/tools/D1").json_at("used_minutes") == "2000000.00"
+  })
+}
+
+test "a spare's cut stands in for the planned tool's, and is held if the spare breaks" {
+  with_shop(shop => {
+    shop.enter_ten_parts()
+    job = claim_with(shop.cell, ["D1", "D2"], max_parts: 3)
+    for _ in 0..2 {
+      reply = report_cuts(shop.cell, job, [("A-00001", "D1"), ("A-00002", "D2")])
+      expect reply.status() == 200 and reply.text_at("status") == "running"
+      expect shop.statuses("A") == "ffmwwwwwww"
+      expect shop.minutes_of("D1") == "2.00 used, 2.00 reserved"
+      expect shop.minutes_of("D2") == "2.00 used, 0.00 reserved"
+    }
+
+    shop.break_tool("D2")
+    expect shop.held_serials() == "A-00002"
+  })
+}
+
+test "each copy that cut a part counts once, even after the job has finished" {
+  with_shop(shop => {
+    shop.enter_ten_parts()
+    job = claim_with(shop.cell, ["D1", "D2"], max_parts: 3)
+    for tool in ["D2", "D1"] {
+      expect cut(shop.cell, job, tool, ["A-00002"]).status() == 200
+    }
+
+    history = shop.get("/parts/A-00002/history")
+    expect column(history, "event.type") == "entered assigned cut cut"
+    expect [2, 3].map(i => history.text_at("items.{i}.event.tool")) == ["D2", "D1"]
+    expect shop.get("/parts/A-00002").int_at("operations_done") == 1
+    expect shop.minutes_of("D1") == "2.00 used, 4.00 reserved"
+
+    expect cut(shop.cell, job, "D2", ["A-00001", "A-00003"]).text_at("status") == "finished"
+    expect shop.minutes_of("D2") == "6.00 used, 0.00 reserved"
+    expect shop.minutes_of("D1") == "2.00 used, 0.00 reserved"
+
+    expect cut(shop.cell, job, "D1", ["A-00003"]).text_at("status") == "finished"
+    expect shop.minutes_of("D1") == "4.00 used, 0.00 reserved"
+  })
+}
+
+test "a job is stopped only if a tool is short of minutes once the whole report is in" {
+  with_shop(shop => {
+    shop.enter_ten_parts()
+    job = claim_with(shop.cell, ["D1", "D2"])
+    expect plan_of(job) == "D1:5 D2:5"
+    swapped = report_cuts(shop.cell, job, [("A-00001", "D2"), ("A-00006", "D1")])
+    expect swapped.status() == 200 and swapped.text_at("status") == "running"
+    for id in ["D1", "D2"] { expect shop.minutes_of(id) == "2.00 used, 8.00 reserved" }
+
+    expect cut(shop.cell, job, "D2", ["A-00002"]).text_at("status") == "stopped"
+    expect shop.statuses("A") == "ffwwwfwwww"
+    expect shop.minutes_of("D1") == "2.00 used, 0.00 reserved"
+    expect shop.minutes_of("D2") == "4.00 used, 0.00 reserved"
+  })
+}
+
+test "a copy from the tool room may cut past its limit, but no other type, tool or part counts" {
+  with_shop(shop => {
+    shop.enter_ten_parts()
+    shop.add_tool("D9", "drill", used_minutes: 9)
+    job = claim_with(shop.cell, ["D1", "D2"], max_parts: 3)
+    reply = cut(shop.cell, job, "D9", ["A-00001"])
+    expect reply.status() == 200 and reply.text_at("status") == "running"
+    expect shop.minutes_of("D9") == "11.00 used, 0.00 reserved"
+    worn = shop.get("/tools/D9")
+    expect worn.json_at("free_minutes") == "0.00" and worn.json_at("machine") == "null"
+
+    for wrong in [("A-00003", "M1"), ("A-00003", "X1"), ("A-00004", "D2")] {
+      expect refusal(report_cuts(shop.cell, job, [("A-00002", "D1"), wrong])) == "409 not_planned"
+      expect shop.minutes_of("D1") == "0.00 used, 4.00 reserved"
+      expect shop.statuses("A") == "fmmwwwwwww"
+    }
   })
 }
 

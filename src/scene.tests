@@ -81,6 +81,20 @@ pub fn Shop.enter(self, id: Str, quantity: Int, operations: [Text], due: Str = "
   expect @planner.post("/orders", order_json(id, quantity, operations, due)).status() == 201
 }
 
+// Order A has 10 parts, and a new drill can finish five of them.
+pub fn Shop.enter_ten_parts(self) { @enter("A", 10, [operation("holes", [("drill", 2)])]) }
+
+// A tool's minutes, as in "2.00 used, 4.00 reserved".
+pub fn Shop.minutes_of(self, id: Str) -> Text {
+  tool = @get("/tools/{id}")
+  "{tool.json_at("used_minutes")} used, {tool.json_at("reserved_minutes")} reserved"
+}
+
+// The first letter of each part's status, as in "ffmw".
+pub fn Shop.statuses(self, order: Str) -> Text {
+  column(@get("/orders/{order}/parts"), "status").words().map(status => status[..1]).join("")
+}
+
 // One field of each item of a list in a reply, with spaces between them.
 pub fn column(reply: Reply, field: Str, list: Str = "items") -> Text {
   List.filled_by(reply.int_at("{list}.size"), i => reply.text_at("{list}.{i}.{field}")).join(" ")
@@ -107,10 +121,15 @@ pub fn job_path(claimed: Reply) -> Text { "/jobs/{claimed.text_at("job.id")}" }
 
 data SentCut is json.Json { serial: Text, tool: Text }
 
+// Reports cuts of a claimed job, each as a serial number and a tool.
+pub fn report_cuts(machine: TestClient, claimed: Reply, made: [(Str, Str)]) -> Reply {
+  cuts = made.map(((serial, tool)) => SentCut { serial, tool })
+  machine.post("{job_path(claimed)}/cuts", json.object().put("cuts", cuts).finish())
+}
+
 // Reports that one tool has cut these parts of a claimed job.
 pub fn cut(machine: TestClient, claimed: Reply, tool: Str, serials: [Str]) -> Reply {
-  cuts = serials.map(serial => SentCut { serial, tool })
-  machine.post("{job_path(claimed)}/cuts", json.object().put("cuts", cuts).finish())
+  report_cuts(machine, claimed, serials.map(serial => (serial, tool)))
 }
 
 pub fn stop_job(machine: TestClient, claimed: Reply) -> Reply {
