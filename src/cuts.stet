@@ -26,9 +26,10 @@ pub fn report(edit state: State, stamp: Stamp, job_id: Str, sent: [SentCut]) {
     state.is_valid() and follows_cuts(old state, state) and are_recorded(state, job_id, sent)
   }
 
-  // A cut that was planned is never refused, whatever has become of its job, part or tool.
+  // No cut by a type of tool that the job needs is refused, whichever copy made it, and whatever
+  // has become of its job, part or tool.
   claim if (old state).is_valid() and (old state).jobs.row(job_id) is some(planned) {
-    succeeds == every cut in sent { planned.plans(cut.serial, cut.tool) }
+    succeeds == every cut in sent { planned.plans_type(old state, cut.serial, cut.tool) }
   }
 
   // A cut uses minutes that were reserved for it, or else leaves no job short of them.

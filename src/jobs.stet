@@ -9,7 +9,7 @@ import ./proofs/frames
 import ./state { State }
 import ./tools { Tool }
 import ./valid/minutes
-import ./valid/operations { has_type, needs_of }
+import ./valid/operations { are_copies, has_type, needs_of }
 import ./valid/reports
 import ./values { Span, Stamp }
 
@@ -42,6 +42,13 @@ pub fn Job.run_for(self, serial: Str, tool: Str) -> Run? {
 
 pub spec fn Job.plans(self, serial: Text, tool: Text) -> Bool {
   any position in 0..@serials.size { @serials[position] == serial and @plans_at(position, tool) }
+}
+
+// Whether the job plans for some tool of this one's type to cut this part.
+pub spec fn Job.plans_type(self, state: State, serial: Text, tool: Text) -> Bool {
+  any run in @runs {
+    @plans(serial, run.tool) and are_copies(state, run.tool, tool)
+  }
 }
 
 spec fn Job.plans_at(self, position: Int, tool: Text) -> Bool {

@@ -49,7 +49,8 @@ data ModelPart {
 data ModelJob {
   machine: Text,
   planned: List<SentCut>,
-  unreported: Map<(Text, Text), Int>,  // minutes, by serial number and tool
+  needs: Map<Text, Int>,  // the order's minutes, by type of tool
+  reported: List<SentCut> = [],
   is_stopped: Bool = false,
 }
 
@@ -248,41 +249,56 @@ fn Shift.claim_job(edit self, machine: Str) {
 
   expect (claimed is none) == plan.parts.is_empty()
   job = claimed else return
-  var planned = List<SentCut>(), unreported = Map<(Text, Text), Int>()
+  var planned = List<SentCut>()
   for serial, chosen in plan.parts {
     edit part = @model.parts[serial]
     (part.job, part.cuts_left) = (job, chosen)
     part.history.push("assigned {job} {machine}")
-    for tool, minutes in chosen {
-      planned.push(SentCut { serial, tool })
-      unreported[(serial, tool)] = minutes
-    }
+    for tool, _ in chosen { planned.push(SentCut { serial, tool }) }
   }
 
-  @model.jobs[job] = ModelJob { machine, planned, unreported }
+  first = @model.parts[planned[0].serial]
+  needs = Map.of_pairs(@model.orders[first.order].routing[first.operations_done])
+  @model.jobs[job] = ModelJob { machine, planned, needs }
 }
 
-// A report may repeat cuts, from itself or from earlier ones, and may have one that wasn't planned.
-fn Shift.report(edit self, job: Str) {
-  planned = copy @model.jobs[job].planned
-  var sent = List.filled_by(1 + Sim.below(6), _ => sim.one_of(planned))
-  if Sim.below(8) == 0 {
-    sent.push(SentCut { serial: sim.one_of(planned).serial, tool: sim.one_of(@model.tools.keys()) })
+// Usually a planned cut, but often one by another copy, and sometimes of any part by any tool.
+fn Model.random_cut(self, job: Str) -> SentCut {
+  cut = sim.one_of(@jobs[job].planned)
+  copies = @tools.keys().filter(id => @tools[id].tool_type == @tools[cut.tool].tool_type)
+  match Sim.below(40) {
+    0 => SentCut { ..cut, serial: sim.one_of(@parts.keys()) }
+    1 => SentCut { ..cut, tool: sim.one_of(@tools.keys() + ["unregistered"]) }
+    2..=9 => SentCut { ..cut, tool: sim.one_of(copies) }
+    else => cut
   }
+}
 
-  is_allowed = sent.all(cut => planned.has(cut))
+// A report may repeat cuts, from itself or from earlier ones.
+fn Shift.report(edit self, job: Str) {
+  sent = List.filled_by(1 + Sim.below(6), _ => @model.random_cut(job))
+  is_allowed = sent.all(cut => {
+    @model.jobs[job].planned.any(planned => planned.serial == cut.serial)
+      and @model.tools.get(cut.tool) is some(tool)
+      and @model.jobs[job].needs.has(tool.tool_type)
+  })
+
   expect @change((state, _) => cuts.report(edit state, stamp(), job, sent)) == is_allowed
-  if is_allowed {
-    for cut in sent { @model.cut(job, cut) }
-  }
+  if not is_allowed { return }
+  for cut in sent { @model.cut(job, cut) }
+  @model.stop_jobs_short_of(sent.map(cut => copy cut.tool))
 }
 
 fn Model.cut(edit self, job: Str, cut: SentCut) {
-  minutes = @jobs[job].unreported.swap_remove((cut.serial, cut.tool)) else return
+  if @jobs[job].reported.has(cut) { return }
+  @jobs[job].reported.push(cut)
+  tool_type = copy @tools[cut.tool].tool_type
+  minutes = @jobs[job].needs[tool_type]
+
   edit part = @parts[cut.serial]
   part.history.push("cut {cut.tool} {job} {minutes}")
   if part.job == job {
-    part.cuts_left.swap_remove(cut.tool)
+    part.cuts_left.retain((id, _) => @tools[id].tool_type != tool_type)
     if part.cuts_left.is_empty() {
       part.job = none
       part.operations_done += 1
@@ -293,12 +309,14 @@ fn Model.cut(edit self, job: Str, cut: SentCut) {
   tool.used += minutes
   tool.serials_cut.push(cut.serial)
   if tool.is_broken { @hold(cut.serial, cut.tool) }
+}
 
-  // Another job may have been sized without this cut.
-  waiting_for_tool = @parts.values().filter(other => other.cuts_left.has(cut.tool))
-  life_left = @lives[@tools[cut.tool].tool_type] - @tools[cut.tool].used
-  if waiting_for_tool.first()?.job is some(other) and other != job {
-    if @reserved(cut.tool) > life_left { @stop(other) }
+fn Model.stop_jobs_short_of(edit self, ids: [Text]) {
+  short = ids.filter(id => @tools[id].used + @reserved(id) > @lives[@tools[id].tool_type])
+  for job in @jobs.keys() {
+    if @parts.any((_, part) => part.job == job and short.any(id => part.cuts_left.has(id))) {
+      @stop(job)
+    }
   }
 }
 
@@ -458,7 +476,7 @@ fn Shift.take_step(edit self) {
   job = pick(all_jobs.filter(id => @model.is_running(id)), all_jobs)
   serial = pick(@model.serials_where(part => not part.held_for.is_empty()), @model.parts.keys())
     else return
-  match Sim.below(43) {
+  match Sim.below(44) {
     0 => @allow(sim.one_of(tool_types), sim.one_of(lives))
     1 => @enter_order()
     2 => @scrap(serial)
@@ -474,7 +492,10 @@ fn Shift.take_step(edit self) {
     }
     21..=27 => @claim_job(sim.one_of(machines))
     28..=40 => if job is some(id) { @report(id) }
-    else => if pick(all_jobs.filter(id => @model.jobs[id].is_stopped), all_jobs) is some(id) {
+    41..=42 => if pick(all_jobs.filter(id => @model.jobs[id].is_stopped), all_jobs) is some(id) {
+      @report(id)
+    }
+    else => if pick(all_jobs.filter(id => not @model.is_running(id)), all_jobs) is some(id) {
       @report(id)
     }
   }

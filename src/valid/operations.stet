@@ -68,6 +68,11 @@ pub spec fn needs_of(state: State, part: Part) -> [Need] {
   if part.operation < all.size { all[part.operation].tools } else { [] }
 }
 
+// Whether they're the same tool, or two registered tools of one type.
+pub spec fn are_copies(state: State, tool: Text, other: Text) -> Bool {
+  tool == other or (state.tools.row(tool) is some(row) and has_type(state, other, row.tool_type))
+}
+
 pub spec fn has_type(state: State, tool: Text, tool_type: Text) -> Bool {
   state.tools.row(tool)?.tool_type == tool_type
 }
