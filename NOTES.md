@@ -5,8 +5,6 @@
 - **What is "splitting an order"?** It could be dividing an order among jobs, or a planner moving some of it to a new order. Both are built, and rule 3 covers both.
 - **What if cuts and checks aren't reported in the order that they happened?** The service goes by the order of the reports. A cut that's reported after a later check counts as unchecked, so a breakage holds a part too many. A breakage can also miss a part: a check that's entered late without `cuts` vouches for what was cut meanwhile, and one with `cuts` vouches for the wrong parts if those were reported out of order. Every check could be made to give `cuts`, or to name the last part that it saw.
 - **Should lowering a type's allowed minutes stop the running jobs that would pass the new limit?** It only applies to later jobs, so a running one can finish up to 500 parts beyond it unless a setter stops it. Stopping them would have their half-cut parts cut again.
-- **What if a machine cuts with a tool that wasn't planned?** The whole report is refused, and there's no way to record that cut, so a breakage wouldn't hold its part. A machine must not switch to a spare by itself. If yours do, reports should accept any loaded copy of the planned type.
-- **Should a stopped job's late reports finish a part's operation?** They don't, so the part is planned again even if all its cuts turn up.
 - **Should a worn tool be changed while its spare can still do the work?** It isn't, so setters hear only once the last copy is about to run out.
 - **Can a suspect part be reworked?** Not here: an inspector releases it or scraps it.
 
@@ -16,17 +14,19 @@
 2. A breakage holds exactly the parts that the tool cut since its last good check.
 3. Splitting an order never loses or repeats a serial number.
 4. A held part gets no new job until an inspector releases it, and a scrapped part never does.
-5. A serial number's history names every tool that cut it, and is never rewritten. A cut that was planned is never refused, however late it's reported. A part finishes an operation only once a tool of each type has cut it.
+5. A serial number's history names every tool that cut it, once for each job, and is never rewritten. A cut of a job's part by any registered tool of a type that the job needs is never refused, however late it's reported. A part finishes an operation only once a tool of each type has cut it.
+6. After a report, no running job counts on more minutes than a reported tool has left.
 
 ## Other rules
 
-- One part's cut is never shared between two copies of a tool. The most worn copy is used first.
+- One part's cut is never planned across two copies of a tool. The most worn copy is used first.
 - A machine gets the order with the earliest due date that it can do, then the lowest order id, then the latest operation, with the lowest serial numbers first.
 - A machine that has no copy of a needed type isn't offered that operation, and gets no tool change for it.
 - A tool change opens when a loaded tool is broken, or for each loaded copy of a type that couldn't cut one more of the waiting parts, after the claimed job or for a more urgent one. It stays open until a setter closes it, which they can't while the job still needs the tool.
 - A tool that's taken out keeps its wear, and may be loaded again. A reground tool needs a new id.
 - A part whose job stops partway has the whole operation planned again. Its history keeps the earlier cuts.
-- A cut that's reported after its job was stopped is traced and wears its tool, but doesn't move its part on. If the tool then has too few minutes for a job that was claimed meanwhile, that job is stopped.
+- A cut that's reported after its job was stopped is traced and wears its tool, but doesn't move its part on, even if all the part's cuts turn up.
+- A job that a report leaves short of minutes is stopped in the name of whoever sent the report.
 - A breakage doesn't stop the job. A cut that's reported for the tool afterward holds its part at once.
 - A tool that was never checked has all its parts held, including finished ones. A scrapped part gets the hold in its history, but isn't sent to inspectors.
 - A part can't be scrapped while it's in a job, and isn't replaced when it is scrapped.

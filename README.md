@@ -72,6 +72,8 @@ A list has `items` and `next`, and takes `?from=NEXT&limit=100`. A refusal has a
 
 **A machine** cuts each part of its job with the tools in that part's `tools_left`, and reports every cut that it began, in the order that it made them, including one in which a tool broke. The job finishes with its last cut. Each report's reply marks held parts (`is_held`) and broken tools (`is_broken`): the machine should skip those, stop the job and claim again. If the reply's `status` is `stopped`, it should report what it has already cut, and claim again.
 
+**A spare** may cut in place of the planned tool, so report the tool that really cut. Any registered tool of a type that the operation needs is accepted for any of the job's parts, wherever it's loaded and even if the job has ended. Any other tool or part gets the whole report refused with 409 `not_planned`. Each copy counts once for a part in a job, and is worn by the order's minutes, even past its limit. The first cut of each type takes the planned tool out of `tools_left`, and gives it back its reserved minutes. Once the whole report is in, any running job for which a reported tool has too few minutes is stopped.
+
 **Limits.** Minutes have two decimal places. An order has up to 10,000 parts and 50 operations of 50 tool types each. A claim lists up to 500 tools and gets up to 500 parts, and a report has up to 1,000 cuts. A claim gets 409 `check_due` while one of its tools has 10,000 unchecked cuts.
 
 A breakage is saved whole or not at all. It gets 413, and the tool stays in use, if the parts that it would hold take over 64 MiB, as 10,000 do when each already has about 100 holds by tools with the longest ids. A full report on a job that was stopped thousands of history entries ago can get 422, and then has to be sent in smaller pieces. Parts and jobs stay in memory for good, at about 10 million parts to a GB, and most writes get 507 once it's full. Give the server 1 GB or more (`STET_MEMORY`), so that the largest breakage still fits then.
@@ -80,7 +82,7 @@ A breakage is saved whole or not at all. It gets 413, and the tool stays in use,
 
 Proved for every route, and also checked before each change is saved:
 
-- No job is planned with a broken tool, or beyond the minutes that a tool is allowed at that time. A tool's wear is never reduced. If a late report takes a tool's used and reserved minutes past its limit, none stay reserved.
+- No job is planned with a broken tool, or beyond the minutes that a tool is allowed at that time. A tool's wear is never reduced. If a report takes a tool's used and reserved minutes past its limit, none stay reserved.
 - No serial number is ever removed, and each is in exactly one order. Only a waiting part with no hold moves to another.
 - Only a waiting part with no hold joins a job, and scrapping is final.
 - A hold is lifted only by an inspector, with a release in that part's history that names the tool and the inspector.
@@ -91,13 +93,13 @@ Proved for every route, starting from an empty store. These are in src/valid/. N
 - A part is held for a tool exactly when the tool has broken, made a cut in it that no recorded check saw, and no release for that tool has followed that cut.
 - A tool's list of cuts and the parts' histories have the same cuts, once each and in the same jobs, and the tool's `cuts` and `checked_cuts` agree with the records.
 - A tool's reserved minutes are the order's minutes for each part that it has yet to cut in its job, and nothing more.
-- A recorded cut has the minutes that the part's order gives for that operation and type of tool, or if its job had stopped, those that the job planned. A registered tool's wear rises by those minutes, and by nothing else.
+- A recorded cut has the minutes that the part's order gives for that operation and type of tool, or if the part has left the job, those that the job planned for that type. A registered tool's wear rises by those minutes, and by nothing else.
 - A part finishes an operation only once its history has a cut by each type of tool in that job, and is finished only after its last operation. A split doesn't change its operations.
 - No job records the same tool's cut of a part twice.
 
 Proved for the function that does the work:
 
-- A report is accepted exactly when the job plans all its cuts, even if it was stopped, and each is then in its part's history. An empty report is always accepted. A stopped job's report moves no part on.
+- A report is accepted exactly when, for each of its cuts, the job planned a tool of that type for that part, even if the job has ended. Each cut is then in its part's history, and no reported tool has more minutes reserved than it has left. An empty report is always accepted. A report moves on no part but those still in its job.
 - A breakage of an unbroken tool is accepted, and so is a check of cuts that it has made. A breakage holds the parts of the unchecked cuts, and changes no other hold.
 - A release of a hold on a part that isn't scrapped is accepted, and lifts just that hold.
 - A split moves as many parts as were asked for, which are the waiting ones with the highest serial numbers, and keeps their progress and holds. It's accepted if the new id is free and the order can spare them.
@@ -105,4 +107,4 @@ Proved for the function that does the work:
 
 The proofs trust the store's library, and are about calls that don't panic or run out of time, memory or room in a change. They also rest on a few checks that are made on every call: that a new serial number, job id or place in a history is unused, that a part is ready as it joins a job, that a tool isn't reserved twice, that reserved minutes belong to a running job, and that minutes stay in range.
 
-Only tested: that the routes pass on what was sent and reply with what's stored, which order and tools a claim picks, that a claim gets a job when it could, that a part gets no more than one tool of each type, that a job finishes with its last cut, that a late cut stops no job that its tool could finish, tool changes, the other roles' rights, and surviving crashes and simultaneous requests. src/model.tests compares the jobs, holds, histories, tool changes and refusals of random shifts with a plain model, and test/run.stet runs the built server at the limits above. Nothing can check that a machine's reports are true.
+Only tested: that the routes pass on what was sent and reply with what's stored, which order and tools a claim picks, that a claim gets a job when it could, that a part gets no more than one tool of each type, that a job finishes with its last cut, that a spare's cut takes the planned tool's place, that a report stops no job that its tools could finish, tool changes, the other roles' rights, and surviving crashes and simultaneous requests. src/model.tests compares the jobs, holds, histories, tool changes and refusals of random shifts with a plain model, and test/run.stet runs the built server at the limits above. Nothing can check that a machine's reports are true.

@@ -1,5 +1,5 @@
 // The record of which tool touched which part.
-part proofs/cuts, proofs/late_cuts
+part proofs/cuts, proofs/extra_cuts
 
 import error
 import ./jobs { Job, Run }
@@ -10,7 +10,7 @@ import ./state { State }
 import ./tools { Tool }
 import ./valid/holds
 import ./valid/minutes
-import ./valid/operations
+import ./valid/operations { are_copies }
 import ./valid/records { event_count }
 import ./valid/reports { awaits, is_recorded }
 import ./values { Stamp }
@@ -32,74 +32,66 @@ pub fn report(edit state: State, stamp: Stamp, job_id: Str, sent: [SentCut]) {
     succeeds == every cut in sent { planned.plans_type(old state, cut.serial, cut.tool) }
   }
 
+  // No job is left counting on minutes that a reported tool doesn't have.
+  claim if succeeds {
+    every cut in sent { jobs.can_finish_its_job(state, cut.tool) }
+  }
+
   // A cut uses minutes that were reserved for it, or else leaves no job short of them.
-  claim every id: Text {
-    if (old state).tools.row(id) is some(was) and state.tools.row(id) is some(now) {
-      now.used_minutes.units + now.reserved_minutes.units
-          <= was.used_minutes.units + was.reserved_minutes.units
-        or (now.cut_count > was.cut_count and jobs.can_finish_its_job(state, id))
+  claim if succeeds {
+    every id: Text {
+      if (old state).tools.row(id) is some(was) and state.tools.row(id) is some(now) {
+        now.used_minutes.units + now.reserved_minutes.units
+            <= was.used_minutes.units + was.reserved_minutes.units
+          or (now.cut_count > was.cut_count and jobs.can_finish_its_job(state, id))
+      }
     }
   }
+
+  // Only the job's own parts move on, so none does once it has ended.
+  claim if succeeds { moves_only_parts_of(old state, state, job_id) }
 
   job = jobs.stored(state, job_id)
-  if job.status is :stopped { return report_late(edit state, stamp, job_id, job, sent) }
+  record_all(edit state, stamp, job_id, job, sent)
 
-  for at, cut in sent {
-    invariant identical(state.jobs, (old state).jobs) and has_only_cut(old state, state)
-    invariant if (old state).is_valid() {
-      state.is_valid()
-        and follows_cuts(old state, state)
-        and are_recorded(state, job_id, sent[..at])
-    }
-
-    run = planned_run(job, cut, at)
-    if not is_awaited(state, job_id, cut) { continue }
-
-    spec before = state
-    record(edit state, stamp, job_id, cut.serial, run)
-    proof if (old state).is_valid() {
-      cut_keeps_valid(before, state, job_id, cut.serial, run)
-      cut_extends_report(old state, before, state, job_id, cut.serial, run)
-    }
-  }
-
+  // A later cut in the report may give back the minutes that an earlier one left a tool short of.
+  spec recorded = state
   if job.status is :running { jobs.finish_if_done(edit state, job_id) }
+  jobs.stop_those_beyond_life(edit state, stamp, sent.map(cut => copy cut.tool))
+  proof if (old state).is_valid() { stop_extends_report(old state, recorded, state) }
 }
 
-// A machine may go on cutting until it hears that its job was stopped. Those cuts are traced and
-// wear their tools like any other, but move no part on, since its operation is to be done again.
-fn report_late(edit state: State, stamp: Stamp, job_id: Str, job: Job, sent: [SentCut]) {
-  proved require state.jobs.row(job_id) == job and job.status is :stopped
-  claim has_only_cut_late(old state, state) and leaves_no_tool_short(old state, state)
+fn record_all(edit state: State, stamp: Stamp, job_id: Str, job: Job, sent: [SentCut]) {
+  proved require state.jobs.row(job_id) == job
+  claim has_only_cut(old state, state) and moves_only_parts_of(old state, state, job_id)
+  claim wears_only(old state, state, sent)
   claim if succeeds and (old state).is_valid() {
     state.is_valid() and follows_cuts(old state, state) and are_recorded(state, job_id, sent)
   }
 
   claim if (old state).is_valid() {
-    succeeds == every cut in sent { job.plans(cut.serial, cut.tool) }
+    succeeds == every cut in sent { job.plans_type(old state, cut.serial, cut.tool) }
   }
 
   for at, cut in sent {
-    invariant has_only_cut_late(old state, state) and leaves_no_tool_short(old state, state)
+    invariant has_only_cut(old state, state) and moves_only_parts_of(old state, state, job_id)
+    invariant wears_only(old state, state, sent)
     invariant if (old state).is_valid() {
       state.is_valid()
         and follows_cuts(old state, state)
         and are_recorded(state, job_id, sent[..at])
+        and every earlier in sent[..at] { job.plans_type(old state, earlier.serial, earlier.tool) }
     }
 
-    run = planned_run(job, cut, at)
-    if is_in_history(state, job_id, cut) { continue }
+    run = job.run_for_type(state, cut.serial, cut.tool) else fail not_planned(at)
+    if is_repeat(state, job_id, cut) { continue }
 
     spec before = state
-    record_late(edit state, stamp, job_id, cut.serial, run)
+    made = CutMade { tool: cut.tool, job: job_id, minutes: run.minutes_per_part }
+    record(edit state, stamp, cut.serial, made, run.tool)
     proof if (old state).is_valid() {
-      late_cut_keeps_valid(before, state, job_id, cut.serial, run)
-      late_cut_extends_report(old state, before, state, job_id, cut.serial, run)
+      cut_extends_report(old state, before, state, cut.serial, made, run)
     }
-
-    spec recorded = state
-    jobs.stop_if_beyond_life(edit state, stamp, run.tool)
-    proof if (old state).is_valid() { stop_extends_report(old state, recorded, state) }
   }
 }
 
@@ -114,16 +106,16 @@ spec fn are_recorded(state: State, job: Text, sent: [SentCut]) -> Bool {
   every cut in sent { is_recorded(state, cut.serial, job, cut.tool) }
 }
 
-fn planned_run(job: Job, cut: SentCut, at: Size) -> Run {
-  if job.run_for(cut.serial, cut.tool) is some(run) { return run }
-  unplanned = error.conflict("the job doesn't plan that tool for that part", code: "not_planned")
-  fail error.with_field(unplanned, "cuts[{at}]")
+fn not_planned(at: Size) -> error.Error {
+  refusal =
+    error.conflict("the job doesn't plan that type of tool for that part", code: "not_planned")
+  error.with_field(refusal, "cuts[{at}]")
 }
 
-fn is_awaited(state: State, job: Str, cut: SentCut) -> Bool {
-  claim result == awaits(state, cut.serial, job, cut.tool)
+fn is_repeat(state: State, job: Str, cut: SentCut) -> Bool {
+  claim if state.is_valid() { result == is_recorded(state, cut.serial, job, cut.tool) }
 
-  parts.stored(state, cut.serial).work_in(job) is some(work) and work.tools_left.has(cut.tool)
+  not parts.stored(state, cut.serial).awaits(job, cut.tool) and is_in_history(state, job, cut)
 }
 
 // This only reads back to where the part joined the job, however long its history is.
@@ -148,53 +140,41 @@ fn is_in_history(state: State, job: Str, cut: SentCut) -> Bool {
   false
 }
 
-fn record(edit state: State, stamp: Stamp, job: Str, serial: Str, run: Run) {
+// `planned` is the copy that the job planned for this cut. If the part no longer awaits it, because
+// another copy came first or the job was stopped, the cut is traced but doesn't move the part on.
+fn record(edit state: State, stamp: Stamp, serial: Str, made: CutMade, planned: Str) {
   // The cut becomes the tool's latest, and the part's history names the tool.
-  claim (old state).tools.row(run.tool) is some(was)
-    and state.tools.row(run.tool)?.cut_count == was.cut_count + 1
-    and state.cuts.row((run.tool, was.cut_count)) is some(latest)
+  claim (old state).tools.row(made.tool) is some(was)
+    and state.tools.row(made.tool)?.cut_count == was.cut_count + 1
+    and state.cuts.row((made.tool, was.cut_count)) is some(latest)
     and latest.serial == serial
     and state.history.row((serial, latest.entry))?.event is some(:cut(event))
-    and event.tool == run.tool
-  claim if state.tools.row(run.tool)?.broken is not none {
-    parts.is_held_for(state, serial, run.tool)
+    and event.tool == made.tool
+  claim if state.tools.row(made.tool)?.broken is not none {
+    parts.is_held_for(state, serial, made.tool)
   }
 
-  claim has_cut(old state, state, job, serial, run)
+  claim if awaits(old state, serial, made.job, planned) {
+    has_cut(old state, state, serial, made, planned)
+  } else {
+    has_cut_extra(old state, state, serial, made)
+  }
 
-  var tool = tools.stored(state, run.tool), part = parts.stored(state, serial)
-  tool.reserved_minutes -= run.minutes_per_part
-  part.mark_cut(run.tool, orders.operation_count(state, part.order))
-  save_cut(edit state, stamp, job, serial, run, tool, part)
-}
+  var part = parts.stored(state, serial)
+  if part.awaits(made.job, planned) {
+    part.mark_cut(planned, orders.operation_count(state, part.order))
+    tools.give_back(edit state, planned, made.minutes)
+  }
 
-// The stop has already given back the minutes that were reserved for this cut.
-fn record_late(edit state: State, stamp: Stamp, job: Str, serial: Str, run: Run) {
-  claim has_cut_late(old state, state, job, serial, run)
-
-  (tool, part) = (tools.stored(state, run.tool), parts.stored(state, serial))
-  save_cut(edit state, stamp, job, serial, run, tool, part)
-}
-
-fn save_cut(
-  edit state: State,
-  stamp: Stamp,
-  job: Str,
-  serial: Str,
-  run: Run,
-  take tool: Tool,
-  take part: Part,
-) {
-  cut = Cut { serial, entry: part.event_count, job, at: stamp.at }
-  state.cuts.insert((run.tool, tool.cut_count), cut)
+  var tool = tools.stored(state, made.tool)
+  cut = Cut { serial, entry: part.event_count, job: made.job, at: stamp.at }
+  state.cuts.insert((made.tool, tool.cut_count), cut)
 
   tool.cut_count += 1
-  tool.used_minutes += run.minutes_per_part
-  state.tools.put(run.tool, tool)
-
-  made = CutMade { tool: run.tool, job, minutes: run.minutes_per_part }
+  tool.used_minutes += made.minutes
+  state.tools.put(made.tool, tool)
   parts.save(edit state, serial, part, stamp, :cut(made))
 
   // The report of a breakage can overtake the reports of the cuts that led up to it.
-  if tool.is_broken() { parts.hold(edit state, stamp, serial, run.tool) }
+  if tool.is_broken() { parts.hold(edit state, stamp, serial, made.tool) }
 }

@@ -59,10 +59,10 @@ test "two reports of a cut and a stop at once record it once" {
   })
 }
 
-test "a report with a cut that wasn't planned is refused whole" {
+test "a report with a part that isn't in the job is refused whole" {
   with_shop(shop => {
     shop.enter("A", 4, [drilling()])
-    job = claim_with(shop.cell, ["D1", "D2"])
+    job = claim_with(shop.cell, ["D1", "D2"], max_parts: 3)
     expect refusal(cut(shop.cell, job, "D1", ["A-00001", "A-00004"])) == "409 not_planned"
     expect shop.get("/tools/D1").int_at("cuts") == 0
   })

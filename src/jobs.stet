@@ -31,13 +31,20 @@ fn Run.covers(self, position: Size) -> Bool { @first <= position < @first + @cou
 
 pub spec fn Run.includes(self, position: Int) -> Bool { @first <= position < @first + @count }
 
-// Returns none unless the job plans for this tool to cut this part.
-pub fn Job.run_for(self, serial: Str, tool: Str) -> Run? {
-  claim if result is some(run) { @runs.has(run) and run.tool == tool and @plans(serial, tool) }
-  claim if minutes.are_distinct(@serials) and @plans(serial, tool) { result is not none }
+// The run that gives this part to this tool, or else to another copy of its type. A job has a run
+// for each of its parts and each type that its operation needs, with the order's minutes.
+pub fn Job.run_for_type(self, state: State, serial: Str, tool: Str) -> Run? {
+  claim if result is some(run) { @is_run_for(state, run, serial, tool) }
+  claim if minutes.are_distinct(@serials) {
+    (result is not none) == @plans_type(state, serial, tool)
+      and if @plans(serial, tool) { result?.tool == tool }
+  }
 
   position = try @serials.find(serial)
-  @runs.first_where(run => run.tool == tool and run.covers(position))
+  if @runs.first_where(run => run.tool == tool and run.covers(position)) is some(own) { return own }
+
+  tool_type = try state.tools.get(tool)?.tool_type
+  @runs.first_where(run => run.covers(position) and tools.is_of_type(state, run.tool, tool_type))
 }
 
 pub spec fn Job.plans(self, serial: Text, tool: Text) -> Bool {
@@ -46,9 +53,13 @@ pub spec fn Job.plans(self, serial: Text, tool: Text) -> Bool {
 
 // Whether the job plans for some tool of this one's type to cut this part.
 pub spec fn Job.plans_type(self, state: State, serial: Text, tool: Text) -> Bool {
-  any run in @runs {
-    @plans(serial, run.tool) and are_copies(state, run.tool, tool)
-  }
+  any run in @runs { @is_run_for(state, run, serial, tool) }
+}
+
+pub spec fn Job.is_run_for(self, state: State, run: Run, serial: Text, tool: Text) -> Bool {
+  @runs.has(run)
+    and are_copies(state, run.tool, tool)
+    and any position in 0..@serials.size { @serials[position] == serial and run.includes(position) }
 }
 
 spec fn Job.plans_at(self, position: Int, tool: Text) -> Bool {
@@ -182,12 +193,45 @@ pub fn stop(edit state: State, stamp: Stamp, id: Str) {
   end(edit state, id, :stopped)
 }
 
-// A job was sized on the cuts that had been reported, so a late one can leave its tool short.
-pub fn stop_if_beyond_life(edit state: State, stamp: Stamp, tool_id: Str) {
+// Stops each job that has more minutes reserved on one of these tools than the tool has left.
+pub fn stop_those_beyond_life(edit state: State, stamp: Stamp, tool_ids: [Text]) {
+  claim succeeds and changes_only_work(old state, state) and only_stops_jobs(old state, state)
+  claim if (old state).is_valid() { state.is_valid() }
+  claim every id in tool_ids { can_finish_its_job(state, id) }
+  claim stops_only_for(old state, state, tool_ids)
+
+  for at, id in tool_ids {
+    invariant changes_only_work(old state, state) and only_stops_jobs(old state, state)
+    invariant if (old state).is_valid() { state.is_valid() }
+    invariant every earlier in tool_ids[..at] { can_finish_its_job(state, earlier) }
+    invariant stops_only_for(old state, state, tool_ids)
+
+    stop_if_beyond_life(edit state, stamp, id)
+  }
+}
+
+// Each job that changed had one of these tools in its machine, with too few minutes left.
+pub spec fn stops_only_for(before: State, after: State, tool_ids: [Text]) -> Bool {
+  every id: Text {
+    after.jobs.row(id) == before.jobs.row(id)
+      or any tool in tool_ids { is_short_in(before, id, tool) }
+  }
+}
+
+pub spec fn is_short_in(state: State, id: Text, tool: Text) -> Bool {
+  state.jobs.row(id) is some(job)
+    and state.tools.row(tool)?.machine == job.machine
+    and not can_finish_its_job(state, tool)
+}
+
+fn stop_if_beyond_life(edit state: State, stamp: Stamp, tool_id: Str) {
   claim succeeds and changes_only_work(old state, state) and only_stops_jobs(old state, state)
   claim if (old state).is_valid() { state.is_valid() }
   claim can_finish_its_job(state, tool_id)
   claim if can_finish_its_job(old state, tool_id) { identical(state, old state) }
+  claim every id: Text {
+    state.jobs.row(id) == (old state).jobs.row(id) or is_short_in(old state, id, tool_id)
+  }
 
   tool = tools.stored(state, tool_id)
   allowed = tools.allowed_minutes(state, tool.tool_type)

@@ -14,13 +14,18 @@ pub data Part {
 
 pub type Stage = waiting | machining(Work) | finished | scrapped
 
-// `tools_left` has the tools that the job has planned for the part, and that haven't yet cut it.
+// `tools_left` has the tools that the job has planned for the part, until each or a copy has cut
+// it.
 pub data Work { job: Text, tools_left: List<Text> }
 
 pub fn Part.is_ready(self) -> Bool { @stage is :waiting and @held_for.is_empty() }
 
 pub fn Part.work_in(self, job: Str) -> Work? {
   if @stage is :machining(work) and work.job == job { work } else { none }
+}
+
+pub fn Part.awaits(self, job: Str, tool: Str) -> Bool {
+  @stage is :machining(work) and work.job == job and work.tools_left.has(tool)
 }
 
 // The last of an operation's cuts moves the part on, without waiting for the rest of its job.

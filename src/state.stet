@@ -171,7 +171,7 @@ pub fn State.has_life_for(self, run: Run) -> Bool {
 }
 
 // Whatever the jobs say, a tool's used and reserved minutes together never rise past its limit.
-// Only a cut that was reported late can take it there, and then no job may still count on it.
+// Only a late or unplanned cut can take it there, and then no job may still count on it.
 fn stays_within_limits(before: State, after: State) -> Bool {
   after.tools.all_changes(before.tools, (_, old_tool, new_tool) => {
     (some(was), some(now)) = (old_tool, new_tool) else return true

@@ -32,6 +32,10 @@ pub fn stored(state: State, id: Str) -> Tool {
   state.tools.get(id) else panic("a tool is never removed")
 }
 
+pub fn is_of_type(state: State, id: Str, tool_type: Str) -> Bool {
+  state.tools.read(id, tool => tool.tool_type == tool_type) == true
+}
+
 pub fn register(edit state: State, id: Str, tool_type: Str, used_minutes: Wear) {
   _ = error.check_field("tool_type", state.tool_types.get(tool_type), "isn't a known tool type")
   if state.tools.has(id) {
@@ -46,7 +50,7 @@ pub fn allowed_minutes(state: State, tool_type: Str) -> Span {
 }
 
 // The minutes that a new job may take from a tool. A tool can be past its limit, if it came that
-// worn, the limit was lowered or a cut was reported late.
+// worn, the limit was lowered or it made a cut that had no minutes reserved.
 pub fn free_minutes(state: State, tool: Tool) -> Wear {
   if tool.is_broken() { return 0 }
   max(allowed_minutes(state, tool.tool_type) - tool.used_minutes - tool.reserved_minutes, 0)
@@ -104,6 +108,13 @@ pub fn reserve(edit state: State, id: Str, minutes: Wear) {
   var tool = stored(state, id)
   if tool.reserved_minutes > 0 { panic("a tool has one run of one job at a time") }
   tool.reserved_minutes = minutes
+  state.tools.put(id, tool)
+}
+
+// Frees the minutes that were reserved for a cut, once this tool or another copy has made it.
+pub fn give_back(edit state: State, id: Str, minutes: Span) {
+  var tool = stored(state, id)
+  tool.reserved_minutes -= minutes
   state.tools.put(id, tool)
 }
 

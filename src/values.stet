@@ -19,7 +19,7 @@ pub type Span = Minutes where 0 < it <= 1_000_000
 // The minutes that a tool came with, has free or is planned to cut.
 pub type Wear = Minutes where 0 <= it <= 1_000_000
 
-// All that a tool has cut. Cuts that are reported late can take this past any limit.
+// All that a tool has cut. Cuts that are late or unplanned can take this past any limit.
 pub type TotalWear = Minutes where 0 <= it
 
 // Who did something, and when.

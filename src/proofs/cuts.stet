@@ -1,26 +1,31 @@
 // What a cut does to the rows, and why that keeps the state valid.
 part of cuts
 
-spec fn has_cut(before: State, after: State, job: Text, serial: Text, run: Run) -> Bool {
-  adds_cut(before, after, job, serial, run)
-    and minutes.reserved(after, run.tool)
-      == minutes.reserved(before, run.tool) - run.minutes_per_part.units
+// The cut stands for the one that the part awaited from `planned`, which may be the same tool.
+spec fn has_cut(before: State, after: State, serial: Text, made: CutMade, planned: Text) -> Bool {
+  adds_cut(before, after, serial, made)
+    and every tool: Text {
+      minutes.reserved(after, tool)
+        == minutes.reserved(before, tool) - (if tool == planned { made.minutes.units } else { 0 })
+    }
     and before.parts.row(serial) is some(was)
     and after.parts.row(serial) is some(now)
     and before.orders.row(was.order) is some(order)
-    and now.is_after_cut(was, run.tool, order.operations.size)
+    and now.is_after_cut(was, planned, order.operations.size)
 }
 
-spec fn has_cut_late(before: State, after: State, job: Text, serial: Text, run: Run) -> Bool {
-  adds_cut(before, after, job, serial, run)
-    and minutes.reserved(after, run.tool) == minutes.reserved(before, run.tool)
+spec fn has_cut_extra(before: State, after: State, serial: Text, made: CutMade) -> Bool {
+  adds_cut(before, after, serial, made)
+    and every tool: Text {
+      minutes.reserved(after, tool) == minutes.reserved(before, tool)
+    }
     and before.parts.row(serial) is some(was)
     and after.parts.row(serial) is some(now)
     and now == Part { ..was, held_for: now.held_for, event_count: now.event_count }
 }
 
-// What any cut does, on time or late.
-spec fn adds_cut(before: State, after: State, job: Text, serial: Text, run: Run) -> Bool {
+// What any cut does, awaited or not.
+spec fn adds_cut(before: State, after: State, serial: Text, made: CutMade) -> Bool {
   identical(after, State {
     ..before,
     parts: after.parts,
@@ -28,14 +33,14 @@ spec fn adds_cut(before: State, after: State, job: Text, serial: Text, run: Run)
     tools: after.tools,
     cuts: after.cuts,
   })
-    and wears_tool(before, after, job, serial, run)
-    and logs_cut(before, after, job, serial, run)
-    and holds_if_broken(before, after, serial, run.tool)
+    and wears_tool(before, after, serial, made)
+    and logs_cut(before, after, serial, made)
+    and holds_if_broken(before, after, serial, made.tool)
 }
 
-spec fn wears_tool(before: State, after: State, job: Text, serial: Text, run: Run) -> Bool {
-  before.tools.row(run.tool) is some(was)
-    and after.tools.row(run.tool) is some(now)
+spec fn wears_tool(before: State, after: State, serial: Text, made: CutMade) -> Bool {
+  before.tools.row(made.tool) is some(was)
+    and after.tools.row(made.tool) is some(now)
     and now == Tool {
       ..was,
       cut_count: now.cut_count,
@@ -43,26 +48,25 @@ spec fn wears_tool(before: State, after: State, job: Text, serial: Text, run: Ru
       reserved_minutes: now.reserved_minutes,
     }
     and now.cut_count == was.cut_count + 1
-    and now.used_minutes.units == was.used_minutes.units + run.minutes_per_part.units
-    and after.tools.differs_only_at(before.tools, run.tool)
-    and after.cuts.row((run.tool, was.cut_count)) is some(cut)
+    and now.used_minutes.units == was.used_minutes.units + made.minutes.units
+    and every id: Text {
+      id == made.tool or jobs.differs_only_in_reserved(before.tools.row(id), after.tools.row(id))
+    }
+    and after.cuts.row((made.tool, was.cut_count)) is some(cut)
     and cut.serial == serial
-    and cut.job == job
+    and cut.job == made.job
     and cut.entry == event_count(before, serial)
-    and after.cuts.differs_only_at(before.cuts, (run.tool, was.cut_count))
+    and after.cuts.differs_only_at(before.cuts, (made.tool, was.cut_count))
 }
 
-spec fn logs_cut(before: State, after: State, job: Text, serial: Text, run: Run) -> Bool {
+spec fn logs_cut(before: State, after: State, serial: Text, made: CutMade) -> Bool {
   frames.grows_history(before, after)
     and frames.adds_no_release(before, after)
     and frames.adds_no_assignment(before, after)
     and event_count(before, serial) < event_count(after, serial)
     and every other: Text, entry: Int {
       if other == serial and entry == event_count(before, serial) {
-        after.history.row((other, entry))?.event is some(:cut(made))
-          and made.tool == run.tool
-          and made.job == job
-          and made.minutes == run.minutes_per_part
+        after.history.row((other, entry))?.event is some(:cut(logged)) and logged == made
       } else if after.history.row((other, entry))?.event is some(:cut(_)) {
         before.history.row((other, entry)) is not none
       } else {
@@ -84,84 +88,118 @@ spec fn holds_if_broken(before: State, after: State, serial: Text, tool: Text) -
     }
 }
 
-proof fn cut_keeps_valid(before: State, after: State, job: Text, serial: Text, run: Run) {
-  require before.is_valid() and has_cut(before, after, job, serial, run)
-  require awaits(before, serial, job, run.tool)
-  require before.jobs.row(job) is some(planned) and planned.runs.has(run)
+proof fn cut_keeps_valid(before: State, after: State, serial: Text, made: CutMade, run: Run) {
+  require before.is_valid() and has_cut(before, after, serial, made, run.tool)
+  require awaits(before, serial, made.job, run.tool) and is_new_cut(before, serial, made, run)
   claim after.is_valid()
 
-  cut_keeps_records(before, after, job, serial, run)
-  cut_keeps_holds(before, after, job, serial, run)
-  cut_keeps_reports(before, after, job, serial, run)
-  cut_keeps_operations(before, after, job, serial, run)
-  cut_keeps_minutes(before, after, job, serial, run)
+  cut_keeps_records(before, after, serial, made)
+  cut_keeps_holds(before, after, serial, made)
+  cut_keeps_reports(before, after, serial, made, run.tool)
+  cut_keeps_operations(before, after, serial, made, run.tool)
+  cut_keeps_minutes(before, after, serial, made, run)
 }
 
-// The cut goes from being awaited to being recorded, and no other does.
-proof fn cut_is_recorded(before: State, after: State, job: Text, serial: Text, run: Run) {
-  require has_cut(before, after, job, serial, run)
-  claim is_recorded(after, serial, job, run.tool)
+// The cut isn't a repeat, and `run` is its tool's own for this part, or failing that a copy's.
+spec fn is_new_cut(state: State, serial: Text, made: CutMade, run: Run) -> Bool {
+  not is_recorded(state, serial, made.job, made.tool)
+    and state.jobs.row(made.job) is some(job)
+    and job.is_run_for(state, run, serial, made.tool)
+    and run.minutes_per_part == made.minutes
+    and (run.tool == made.tool or not job.plans(serial, made.tool))
+}
+
+// The cut is recorded, and no other is.
+proof fn cut_is_recorded(before: State, after: State, serial: Text, made: CutMade) {
+  require adds_cut(before, after, serial, made)
+  claim is_recorded(after, serial, made.job, made.tool)
   claim every part: Text, id: Text, tool: Text {
     if is_recorded(before, part, id, tool) { is_recorded(after, part, id, tool) }
   }
 
-  claim every part: Text, id: Text, tool: Text {
-    awaits(after, part, id, tool)
-      == (awaits(before, part, id, tool) and not (part == serial and tool == run.tool))
+  claim every tool: Text {
+    after.tools.row(tool)?.tool_type == before.tools.row(tool)?.tool_type
   }
 
-  prove records.is_cut_at(after, serial, event_count(before, serial), run.tool)
+  prove records.is_cut_at(after, serial, event_count(before, serial), made.tool)
 }
 
-proof fn cut_keeps_records(before: State, after: State, job: Text, serial: Text, run: Run) {
-  require records.are_valid(before) and adds_cut(before, after, job, serial, run)
+proof fn cut_ends_one_wait(
+  before: State,
+  after: State,
+  serial: Text,
+  made: CutMade,
+  planned: Text,
+) {
+  require has_cut(before, after, serial, made, planned)
+  claim every part: Text, id: Text, tool: Text {
+    awaits(after, part, id, tool)
+      == (awaits(before, part, id, tool) and not (part == serial and tool == planned))
+  }
+}
+
+proof fn cut_keeps_records(before: State, after: State, serial: Text, made: CutMade) {
+  require records.are_valid(before) and adds_cut(before, after, serial, made)
   claim records.are_valid(after)
 }
 
-proof fn cut_keeps_holds(before: State, after: State, job: Text, serial: Text, run: Run) {
+proof fn cut_keeps_holds(before: State, after: State, serial: Text, made: CutMade) {
   require records.are_valid(before) and holds.are_valid(before)
-  require adds_cut(before, after, job, serial, run)
+  require adds_cut(before, after, serial, made)
   claim holds.are_valid(after)
 }
 
-proof fn cut_keeps_reports(before: State, after: State, job: Text, serial: Text, run: Run) {
+proof fn cut_keeps_reports(
+  before: State,
+  after: State,
+  serial: Text,
+  made: CutMade,
+  planned: Text,
+) {
   require records.are_valid(before) and reports.are_valid(before)
-  require has_cut(before, after, job, serial, run)
-  require awaits(before, serial, job, run.tool)
+  require has_cut(before, after, serial, made, planned)
+  require awaits(before, serial, made.job, planned) and are_copies(before, planned, made.tool)
+  require planned == made.tool or not awaits(before, serial, made.job, made.tool)
+  require not is_recorded(before, serial, made.job, made.tool)
   claim reports.are_valid(after)
 
-  cut_is_recorded(before, after, job, serial, run)
+  cut_is_recorded(before, after, serial, made)
+  cut_ends_one_wait(before, after, serial, made, planned)
 }
 
-proof fn cut_keeps_operations(before: State, after: State, job: Text, serial: Text, run: Run) {
-  require operations.are_valid(before) and has_cut(before, after, job, serial, run)
-  require awaits(before, serial, job, run.tool)
+proof fn cut_keeps_operations(
+  before: State,
+  after: State,
+  serial: Text,
+  made: CutMade,
+  planned: Text,
+) {
+  require operations.are_valid(before) and has_cut(before, after, serial, made, planned)
+  require awaits(before, serial, made.job, planned) and are_copies(before, planned, made.tool)
   claim operations.are_valid(after)
 
-  cut_is_recorded(before, after, job, serial, run)
+  cut_is_recorded(before, after, serial, made)
+  cut_ends_one_wait(before, after, serial, made, planned)
 }
 
-proof fn cut_keeps_minutes(before: State, after: State, job: Text, serial: Text, run: Run) {
-  require minutes.are_valid(before) and has_cut(before, after, job, serial, run)
-  require awaits(before, serial, job, run.tool)
-  require before.jobs.row(job) is some(planned) and planned.runs.has(run)
+proof fn cut_keeps_minutes(before: State, after: State, serial: Text, made: CutMade, run: Run) {
+  require minutes.are_valid(before) and has_cut(before, after, serial, made, run.tool)
+  require awaits(before, serial, made.job, run.tool) and run.minutes_per_part == made.minutes
+  require before.jobs.row(made.job) is some(planned) and planned.runs.has(run)
   claim minutes.are_valid(after)
 
-  cut_is_recorded(before, after, job, serial, run)
+  cut_is_recorded(before, after, serial, made)
+  cut_ends_one_wait(before, after, serial, made, run.tool)
   minutes.counts_follow_parts(before, after)
   prove every other: Text, id: Text {
-    if awaits(before, other, id, run.tool) { id == job }
+    if awaits(before, other, id, run.tool) { id == made.job }
   }
 
-  if before.jobs.row(job) is some(running) {
-    one_less_is_left(before, after, running.serials, job, serial, run.tool)
+  if before.jobs.row(made.job) is some(running) {
+    one_less_is_left(before, after, running.serials, made.job, serial, run.tool)
     prove minutes.reserved(after, run.tool)
-      == run.minutes_per_part.units * minutes.cuts_left(after, running.serials, job, run.tool)
+      == run.minutes_per_part.units * minutes.cuts_left(after, running.serials, made.job, run.tool)
     prove minutes.reserved(after, run.tool) == 0 or minutes.is_awaited(after, run.tool)
-
-    prove every tool: Text {
-      tool == run.tool or minutes.reserved(after, tool) == minutes.reserved(before, tool)
-    }
   }
 
   prove minutes.repeats_nothing_in_jobs(after)
@@ -192,9 +230,11 @@ proof fn one_less_is_left(
   }
 }
 
-// What any number of cuts do. A part stays in its job until it moves on, and then isn't cut again.
+// What any number of cuts do. A part stays in its job until it moves on, and then only gets holds.
 spec fn has_only_cut(before: State, after: State) -> Bool {
   identical(after.orders, before.orders)
+    and identical(after.jobs, before.jobs)
+    and identical(after.tool_types, before.tool_types)
     and frames.grows_history(before, after)
     and every id: Text {
       after.tools.row(id)?.tool_type == before.tools.row(id)?.tool_type
@@ -214,49 +254,73 @@ spec fn has_only_cut(before: State, after: State) -> Bool {
     }
 }
 
+spec fn moves_only_parts_of(before: State, after: State, job: Text) -> Bool {
+  every serial: Text {
+    after.parts.row(serial)?.operation == before.parts.row(serial)?.operation
+      or jobs.is_in_job(before, serial, job)
+  }
+}
+
+// No tool has more reserved than it had, and only those in the report have cut more.
+spec fn wears_only(before: State, after: State, sent: [SentCut]) -> Bool {
+  every id: Text {
+    if before.tools.row(id) is some(was) and after.tools.row(id) is some(now) {
+      now.reserved_minutes <= was.reserved_minutes
+        and ((now.cut_count == was.cut_count and now.used_minutes == was.used_minutes)
+          or (now.cut_count > was.cut_count and any cut in sent { cut.tool == id }))
+    }
+  }
+}
+
 proof fn cut_extends_report(
   start: State,
   before: State,
   after: State,
-  job: Text,
   serial: Text,
+  made: CutMade,
   run: Run,
 ) {
-  require before.is_valid() and has_cut(before, after, job, serial, run)
-  require awaits(before, serial, job, run.tool)
-  require before.jobs.row(job) is some(planned) and planned.runs.has(run)
-  require has_only_cut(start, before) and follows_cuts(start, before)
-  claim follows_cuts(start, after)
+  require start.is_valid() and before.is_valid() and is_new_cut(before, serial, made, run)
+  require if awaits(before, serial, made.job, run.tool) {
+    has_cut(before, after, serial, made, run.tool)
+  } else {
+    has_cut_extra(before, after, serial, made)
+  }
 
-  cut_advances(start, before, after, job, serial, run)
-  cut_follows_order(start, before, after, job, serial, run)
-  cut_adds_wear(start, before, after, job, serial, run)
+  require has_only_cut(start, before) and follows_cuts(start, before)
+  claim after.is_valid() and follows_cuts(start, after)
+
+  if awaits(before, serial, made.job, run.tool) {
+    cut_keeps_valid(before, after, serial, made, run)
+    cut_advances(start, before, after, serial, made, run.tool)
+  } else {
+    extra_cut_keeps_valid(before, after, serial, made)
+    extra_cut_advances_nothing(start, before, after, serial, made)
+  }
+
+  cut_follows_order(start, before, after, serial, made, run)
+  cut_adds_wear(start, before, after, serial, made)
 }
 
 proof fn cut_follows_order(
   start: State,
   before: State,
   after: State,
-  job: Text,
   serial: Text,
+  made: CutMade,
   run: Run,
 ) {
-  require minutes.plans_the_orders_minutes(before) and has_cut(before, after, job, serial, run)
-  require awaits(before, serial, job, run.tool)
-  require before.jobs.row(job) is some(planned) and planned.runs.has(run)
+  require minutes.plans_the_orders_minutes(start) and adds_cut(before, after, serial, made)
+  require is_new_cut(before, serial, made, run)
   require has_only_cut(start, before) and minutes.cuts_follow_orders(start, before)
   claim minutes.cuts_follow_orders(start, after)
+
+  prove minutes.follows_plan(start, serial, made)
+  prove minutes.follows_order(start, serial, made)
 }
 
-proof fn cut_adds_wear(
-  start: State,
-  before: State,
-  after: State,
-  job: Text,
-  serial: Text,
-  run: Run,
-) {
-  require records.are_valid(before) and adds_cut(before, after, job, serial, run)
+proof fn cut_adds_wear(start: State, before: State, after: State, serial: Text, made: CutMade) {
+  require records.are_valid(before) and adds_cut(before, after, serial, made)
   require minutes.wear_follows_cuts(start, before)
   claim minutes.wear_follows_cuts(start, after)
 
@@ -298,21 +362,34 @@ proof fn cut_advances(
   start: State,
   before: State,
   after: State,
-  job: Text,
   serial: Text,
-  run: Run,
+  made: CutMade,
+  planned: Text,
 ) {
-  require operations.are_valid(before) and has_cut(before, after, job, serial, run)
-  require awaits(before, serial, job, run.tool)
+  require operations.are_valid(before) and has_cut(before, after, serial, made, planned)
+  require awaits(before, serial, made.job, planned) and are_copies(before, planned, made.tool)
   require has_only_cut(start, before) and operations.advance_by_cuts(start, before)
   claim operations.advance_by_cuts(start, after)
 
-  cut_is_recorded(before, after, job, serial, run)
+  cut_is_recorded(before, after, serial, made)
+  cut_ends_one_wait(before, after, serial, made, planned)
   prove every tool: Text, tool_type: Text {
     operations.has_type(after, tool, tool_type) == operations.has_type(before, tool, tool_type)
   }
 
   if before.parts.row(serial) is some(was) and after.parts.row(serial)?.operation != was.operation {
-    prove operations.is_cut_by_each_type(after, serial, job, operations.needs_of(before, was))
+    prove operations.is_cut_by_each_type(after, serial, made.job, operations.needs_of(before, was))
   }
+}
+
+// Ending jobs after the report's cuts adds no cut, and moves no part on.
+proof fn stop_extends_report(start: State, before: State, after: State) {
+  require before.is_valid() and jobs.changes_only_work(before, after)
+  require has_only_cut(start, before) and follows_cuts(start, before)
+  claim follows_cuts(start, after)
+  claim every part: Text, id: Text, tool: Text {
+    if is_recorded(before, part, id, tool) { is_recorded(after, part, id, tool) }
+  }
+
+  earlier_minutes_stay(start, before, after)
 }

@@ -97,7 +97,7 @@ pub spec fn only_stops_jobs(before: State, after: State) -> Bool {
     }
 }
 
-spec fn is_in_job(state: State, serial: Text, job: Text) -> Bool {
+pub spec fn is_in_job(state: State, serial: Text, job: Text) -> Bool {
   state.parts.row(serial)?.stage is some(:machining(work)) and work.job == job
 }
 
@@ -112,12 +112,16 @@ pub spec fn changes_only_work(before: State, after: State) -> Bool {
   })
     and changes_only_stages(before, after)
     and every id: Text {
-      match (before.tools.row(id), after.tools.row(id)) {
-        (none, none) => true
-        (some(was), some(now)) => now == Tool { ..was, reserved_minutes: now.reserved_minutes }
-        else => false
-      }
+      differs_only_in_reserved(before.tools.row(id), after.tools.row(id))
     }
+}
+
+pub spec fn differs_only_in_reserved(before: Tool?, after: Tool?) -> Bool {
+  match (before, after) {
+    (none, none) => true
+    (some(was), some(now)) => now == Tool { ..was, reserved_minutes: now.reserved_minutes }
+    else => false
+  }
 }
 
 spec fn changes_only_stages(before: State, after: State) -> Bool {
@@ -164,6 +168,18 @@ proof fn stop_keeps_reports(before: State, after: State, id: Text) {
 proof fn start_keeps_operations(before: State, after: State, id: Text, job: Job) {
   require operations.are_valid(before) and has_started(before, after, id, job)
   claim operations.are_valid(after)
+
+  prove every tool: Text, tool_type: Text {
+    has_type(after, tool, tool_type) == has_type(before, tool, tool_type)
+  }
+
+  prove every serial in job.serials {
+    before.parts.row(serial) is some(part) and every need in needs_of(before, part) {
+      any tool: Text {
+        has_type(before, tool, need.tool_type) and reports.awaits(after, serial, id, tool)
+      }
+    }
+  }
 }
 
 proof fn stop_keeps_operations(before: State, after: State, id: Text) {

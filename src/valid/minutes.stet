@@ -38,27 +38,29 @@ pub spec fn wear_follows_cuts(before: State, after: State) -> Bool {
   }
 }
 
-// Each new cut was awaited, and has the minutes that its part's order gives for that operation. Or
-// it's late, and has the minutes that its job planned, which were the order's.
+// Each new cut is by a type of tool that its job planned for the part, with the planned minutes.
+// While the part is in that job, those are what its order gives for its next operation.
 pub spec fn cuts_follow_orders(before: State, after: State) -> Bool {
   every serial: Text, entry: Int {
     if before.history.row((serial, entry)) is none
         and after.history.row((serial, entry))?.event is some(:cut(made)) {
-      is_late(before, serial, made)
-        or (awaits(before, serial, made.job, made.tool)
-          and before.parts.row(serial) is some(part)
-          and is_needed(before, made.tool, made.minutes.units, needs_of(before, part)))
+      follows_plan(before, serial, made) and follows_order(before, serial, made)
     }
   }
 }
 
-pub spec fn is_late(state: State, serial: Text, made: CutMade) -> Bool {
-  state.jobs.row(made.job) is some(job)
-    and job.status is :stopped
-    and job.plans(serial, made.tool)
-    and any run in job.runs {
-      run.tool == made.tool and run.minutes_per_part == made.minutes
-    }
+pub spec fn follows_plan(state: State, serial: Text, made: CutMade) -> Bool {
+  state.jobs.row(made.job) is some(job) and any run in job.runs {
+    job.is_run_for(state, run, serial, made.tool) and run.minutes_per_part == made.minutes
+  }
+}
+
+pub spec fn follows_order(state: State, serial: Text, made: CutMade) -> Bool {
+  if state.parts.row(serial) is some(part)
+      and part.stage is :machining(work)
+      and work.job == made.job {
+    is_needed(state, made.tool, made.minutes.units, needs_of(state, part))
+  }
 }
 
 // The total that the parts' histories give for this range of a tool's cuts.

@@ -1,16 +1,18 @@
-// Each cut that a job plans is still awaited or in the part's history, unless the job was stopped.
-// None is there twice.
+// Each cut that a job plans is still awaited, or is in the part's history by some copy of the tool,
+// unless the job was stopped. None is there twice.
+import ./operations { are_copies }
 import /src/state { State }
 
 pub spec fn are_valid(state: State) -> Bool {
   has_parts_in_running_jobs(state)
     and accounts_for_planned_cuts(state)
+    and awaits_only_planned_cuts(state)
     and awaits_no_recorded_cut(state)
     and records_no_cut_twice(state)
     and records_cuts_after_assignments(state)
 }
 
-// Whether the part is in this job, and the tool has yet to cut it.
+// Whether the part is in this job, and has yet to be cut by this planned tool or a copy.
 pub spec fn awaits(state: State, serial: Text, job: Text, tool: Text) -> Bool {
   state.parts.row(serial)?.stage is some(:machining(work))
     and work.job == job
@@ -37,7 +39,17 @@ spec fn has_parts_in_running_jobs(state: State) -> Bool {
 spec fn accounts_for_planned_cuts(state: State) -> Bool {
   every id: Text, serial: Text, tool: Text {
     if state.jobs.row(id) is some(job) and job.status != :stopped and job.plans(serial, tool) {
-      awaits(state, serial, id, tool) or is_recorded(state, serial, id, tool)
+      awaits(state, serial, id, tool) or any other: Text {
+        are_copies(state, tool, other) and is_recorded(state, serial, id, other)
+      }
+    }
+  }
+}
+
+spec fn awaits_only_planned_cuts(state: State) -> Bool {
+  every serial: Text, id: Text, tool: Text {
+    if awaits(state, serial, id, tool) {
+      state.jobs.row(id) is some(job) and job.plans(serial, tool)
     }
   }
 }
