@@ -1,5 +1,5 @@
 import server/scenarios
-import /src/scene { refusal, with_shop }
+import /src/scene { claim_with, column, cut, hire, job_path, refusal, with_shop }
 
 with scenarios
 
@@ -10,6 +10,30 @@ test "a tool's free minutes follow its wear and its type's limit" {
 
     shop.allow("drill", 5)
     expect shop.get("/tools/D9").json_at("free_minutes") == "0.00"
+  })
+}
+
+test "lowering a limit stops just the jobs that would pass it, in the planner's name" {
+  with_shop(shop => {
+    shop.enter_ten_parts()
+    first = claim_with(shop.cell, ["D1"])
+    _ = cut(shop.cell, first, "D1", ["A-00001"])
+    second = claim_with(hire("cell-2", "machine"), ["D2"], max_parts: 2)
+
+    reply = shop.planner.put("/tool-types/drill", `{"allowed_minutes":4}`)
+    expect reply.body == `{"id":"drill","allowed_minutes":4.00}`
+    expect shop.get(job_path(first)).text_at("status") == "stopped"
+    expect shop.get(job_path(second)).text_at("status") == "running"
+    expect shop.statuses("A") == "fwwwwmmwww"
+    expect shop.minutes_of("D1") == "2.00 used, 0.00 reserved"
+    for number in 2..=5 {
+      history = shop.get("/parts/A-0000{number}/history")
+      expect column(history, "event.type") == "entered assigned returned"
+      expect history.text_at("items.2.by") == "pat"
+    }
+
+    expect shop.planner.put("/tool-types/drill", `{"allowed_minutes":3.99}`).status() == 200
+    expect shop.get(job_path(second)).text_at("status") == "stopped"
   })
 }
 
