@@ -221,7 +221,7 @@ pub spec fn stops_only_for(before: State, after: State, tool_ids: [Text]) -> Boo
 pub spec fn is_short_in(state: State, id: Text, tool: Text) -> Bool {
   state.jobs.row(id) is some(job)
     and state.tools.row(tool)?.machine == job.machine
-    and not can_finish_its_job(state, tool)
+    and is_short(state, tool)
 }
 
 fn stop_if_beyond_life(edit state: State, stamp: Stamp, tool_id: Str) {
@@ -240,6 +240,10 @@ fn stop_if_beyond_life(edit state: State, stamp: Stamp, tool_id: Str) {
   machine = tool.machine else panic("a tool with minutes reserved is in a machine")
   (id, _) = state.jobs.find(it => it.running_on, machine) else panic("only a running job reserves")
   stop(edit state, stamp, id)
+}
+
+pub spec fn is_short(state: State, id: Text) -> Bool {
+  state.tools.row(id) is not none and not can_finish_its_job(state, id)
 }
 
 pub spec fn can_finish_its_job(state: State, id: Text) -> Bool {

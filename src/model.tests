@@ -165,6 +165,22 @@ fn Shift.change(edit self, make_edit: fn(edit State, edit Tx) fails error.Error)
 fn Shift.allow(edit self, tool_type: Str, life: Int) {
   @state.tool_types.put(tool_type, ToolType { allowed_minutes: Minutes.units(life) })
   @model.lives[tool_type] = life
+  @model.stop_jobs_short_of(
+    @model.tools.keys().filter(id => @model.tools[id].tool_type == tool_type)
+  )
+}
+
+// Sets a limit to just what a busy tool needs, or a hundredth less. It's then put back, so that the
+// shop doesn't run out of work.
+fn Shift.try_tight_limit(edit self) {
+  busy = @model.tools.keys().filter(id => @model.reserved(id) > 0)
+  if busy.is_empty() { return }
+  id = sim.one_of(busy)
+  tool = copy @model.tools[id]
+  life = @model.lives[tool.tool_type]
+  @allow(tool.tool_type, max(tool.used + @model.reserved(id) - Sim.below(2), 1))
+  @compare()
+  @allow(tool.tool_type, life)
 }
 
 fn Shift.add_tool(edit self, tool_type: Str) {
@@ -437,6 +453,8 @@ fn Shift.compare(self) {
     expect tool.used_minutes.units == expected.used
     expect tool.reserved_minutes.units == @model.reserved(id)
     expect tool.machine == expected.machine
+    expect tool.reserved_minutes == 0
+      or expected.used + tool.reserved_minutes.units <= @model.lives[expected.tool_type]
   }
 
   for id, expected in @model.jobs {
@@ -476,7 +494,7 @@ fn Shift.take_step(edit self) {
   job = pick(all_jobs.filter(id => @model.is_running(id)), all_jobs)
   serial = pick(@model.serials_where(part => not part.held_for.is_empty()), @model.parts.keys())
     else return
-  match Sim.below(44) {
+  match Sim.below(45) {
     0 => @allow(sim.one_of(tool_types), sim.one_of(lives))
     1 => @enter_order()
     2 => @scrap(serial)
@@ -495,6 +513,7 @@ fn Shift.take_step(edit self) {
     41..=42 => if pick(all_jobs.filter(id => @model.jobs[id].is_stopped), all_jobs) is some(id) {
       @report(id)
     }
+    43 => @try_tight_limit()
     else => if pick(all_jobs.filter(id => not @model.is_running(id)), all_jobs) is some(id) {
       @report(id)
     }

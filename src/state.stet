@@ -93,6 +93,7 @@ pub State is saved_state.Stored {
       proved require if before.is_valid() { operations.advance_by_cuts(before, after) }
       proved require if before.is_valid() { minutes.cuts_follow_orders(before, after) }
       proved require if before.is_valid() { minutes.wear_follows_cuts(before, after) }
+      proved require leaves_no_job_short(before, after)
     }
   }
 }
@@ -180,6 +181,14 @@ fn stays_within_limits(before: State, after: State) -> Bool {
       or (now.cut_count > was.cut_count and now.reserved_minutes == 0)
       or (after.tool_types.get(now.tool_type) is some(limit) and total <= limit.allowed_minutes)
   })
+}
+
+// Whether it edits a tool, a job or a limit, no change makes a job count on minutes that a tool
+// doesn't have. An earlier release may have left one that already does.
+spec fn leaves_no_job_short(before: State, after: State) -> Bool {
+  every id: Text {
+    if jobs.is_short(after, id) { jobs.is_short(before, id) }
+  }
 }
 
 // A part joins a job only as it starts, and for one operation, so a job's cuts can't count for two.
