@@ -4,7 +4,6 @@
 
 - **What is "splitting an order"?** It could be dividing an order among jobs, or a planner moving some of it to a new order. Both are built, and rule 3 covers both.
 - **What if cuts and checks aren't reported in the order that they happened?** The service goes by the order of the reports. A cut that's reported after a later check counts as unchecked, so a breakage holds a part too many. A breakage can also miss a part: a check that's entered late without `cuts` vouches for what was cut meanwhile, and one with `cuts` vouches for the wrong parts if those were reported out of order. Every check could be made to give `cuts`, or to name the last part that it saw.
-- **Should lowering a type's allowed minutes stop the running jobs that would pass the new limit?** It only applies to later jobs, so a running one can finish up to 500 parts beyond it unless a setter stops it. Stopping them would have their half-cut parts cut again.
 - **Should a worn tool be changed while its spare can still do the work?** It isn't, so setters hear only once the last copy is about to run out.
 - **Can a suspect part be reworked?** Not here: an inspector releases it or scraps it.
 
@@ -15,7 +14,7 @@
 3. Splitting an order never loses or repeats a serial number.
 4. A held part gets no new job until an inspector releases it, and a scrapped part never does.
 5. A serial number's history names every tool that cut it, once for each job, and is never rewritten. A cut of a job's part by any registered tool of a type that the job needs is never refused, however late it's reported. A part finishes an operation only once a tool of each type has cut it.
-6. After a report, no running job counts on more minutes than a reported tool has left.
+6. After any report or change of limit, no running job counts on more minutes than the tools concerned have left.
 
 ## Other rules
 
@@ -27,6 +26,7 @@
 - A part whose job stops partway has the whole operation planned again. Its history keeps the earlier cuts.
 - A cut that's reported after its job was stopped is traced and wears its tool, but doesn't move its part on, even if all the part's cuts turn up.
 - A job that a report leaves short of minutes is stopped in the name of whoever sent the report.
+- A job that an earlier release left running past a lowered limit is stopped when that limit is set again, or when a report names the tool, even as a repeat.
 - A breakage doesn't stop the job. A cut that's reported for the tool afterward holds its part at once.
 - A tool that was never checked has all its parts held, including finished ones. A scrapped part gets the hold in its history, but isn't sent to inspectors.
 - A part can't be scrapped while it's in a job, and isn't replaced when it is scrapped.

@@ -49,7 +49,7 @@ call "$ida" GET /parts/A-00002/history
 | any account | `POST /logout`, `POST /password` | the second takes `old_password`, `new_password` |
 | admin | `POST /accounts` | `name`, `password`, `role`: planner, setter, inspector or machine |
 | admin | `POST /accounts/:name/disable` | |
-| planner | `PUT /tool-types/:id` | `allowed_minutes` |
+| planner | `PUT /tool-types/:id` | `allowed_minutes`. This stops, in the planner's name, each job with minutes reserved on a tool of the type whose used and reserved minutes exceed the limit |
 | planner | `POST /orders` | as above. The minutes are for one part |
 | planner | `POST /orders/:id/split` | the new order's `id`, `due`, `quantity` |
 | setter | `POST /tools` | `id`, `tool_type`, optional `used_minutes` |
@@ -95,11 +95,13 @@ Proved for every route, starting from an empty store. These are in src/valid/. N
 - A tool's reserved minutes are the order's minutes for each part that it has yet to cut in its job, and nothing more.
 - A recorded cut has the minutes that the part's order gives for that operation and type of tool, or if the part has left the job, those that the job planned for that type. A registered tool's wear rises by those minutes, and by nothing else.
 - A part finishes an operation only once its history has a cut by each type of tool in that job, and is finished only after its last operation. A split doesn't change its operations.
+- No running job has more minutes reserved on a tool than the tool has left.
 - No job records the same tool's cut of a part twice.
 
 Proved for the function that does the work:
 
 - A report is accepted exactly when, for each of its cuts, the job planned a tool of that type for that part, even if the job has ended. Each cut is then in its part's history, and no reported tool has more minutes reserved than it has left. An empty report is always accepted. A report moves on no part but those still in its job.
+- Setting a type's minutes is always accepted, and leaves no tool of that type with more reserved than it has left. It stops a job only if that job's machine has such a tool that was past the new limit.
 - A breakage of an unbroken tool is accepted, and so is a check of cuts that it has made. A breakage holds the parts of the unchecked cuts, and changes no other hold.
 - A release of a hold on a part that isn't scrapped is accepted, and lifts just that hold.
 - A split moves as many parts as were asked for, which are the waiting ones with the highest serial numbers, and keeps their progress and holds. It's accepted if the new id is free and the order can spare them.

@@ -14,7 +14,7 @@ import ./orders { Need, Operation, Order }
 import ./parts { Event, Release, Scrap }
 import ./state { State }
 import ./tool_changes { Reason }
-import ./tools { ToolType }
+import ./tools
 import ./values { Minutes, Stamp }
 
 const machines: List<Text> = ["cell-1", "cell-2"]
@@ -163,7 +163,9 @@ fn Shift.change(edit self, make_edit: fn(edit State, edit Tx) fails error.Error)
 }
 
 fn Shift.allow(edit self, tool_type: Str, life: Int) {
-  @state.tool_types.put(tool_type, ToolType { allowed_minutes: Minutes.units(life) })
+  expect @change(
+    (state, _) => tools.set_allowed_minutes(edit state, stamp(), tool_type, Minutes.units(life))
+  )
   @model.lives[tool_type] = life
   @model.stop_jobs_short_of(
     @model.tools.keys().filter(id => @model.tools[id].tool_type == tool_type)

@@ -1,6 +1,7 @@
 // Types of cutting tool, and the physical tools that are copies of them.
 import error
 import server/store
+import ./jobs
 import ./proofs/frames
 import ./state { State }
 import ./values { Span, Stamp, TotalWear, Wear }
@@ -19,11 +20,15 @@ pub data Tool {
 
 pub fn Tool.is_broken(self) -> Bool { @broken is not none }
 
-pub data ToolIndexes { loaded: store.Index<(Text, Text)> }  // by machine and type
+pub data ToolIndexes {
+  loaded: store.Index<(Text, Text)>,  // by machine and type
+  reserved: store.Index<Text>,        // by type
+}
 
 pub ToolIndexes is store.Indexes<Text, Tool> {
   fn add_keys(edit self, _id: Text, tool: Tool) {
     if tool.machine is some(machine) { @loaded.add((machine, tool.tool_type)) }
+    if tool.reserved_minutes > 0 { @reserved.add(tool.tool_type) }
   }
 }
 
@@ -43,6 +48,32 @@ pub fn register(edit state: State, id: Str, tool_type: Str, used_minutes: Wear) 
   }
 
   state.tools.insert(id, Tool { tool_type, used_minutes })
+}
+
+// Adds a type of tool or changes its limit, and stops the jobs that would take a tool past that.
+pub fn set_allowed_minutes(edit state: State, stamp: Stamp, tool_type: Str, minutes: Span) {
+  claim succeeds and state.tool_types.row(tool_type)?.allowed_minutes == minutes
+  claim every id: Text {
+    if state.tools.row(id)?.tool_type == tool_type { jobs.can_finish_its_job(state, id) }
+  }
+
+  // No other job is stopped.
+  claim every id: Text {
+    state.jobs.row(id) == (old state).jobs.row(id) or any tool_id: Text {
+      (old state).tools.row(tool_id) is some(tool)
+        and tool.tool_type == tool_type
+        and tool.machine == (old state).jobs.row(id)?.machine
+        and tool.reserved_minutes > 0
+        and tool.used_minutes + tool.reserved_minutes > minutes
+    }
+  }
+
+  claim if (old state).is_valid() { state.is_valid() }
+
+  state.tool_types.put(tool_type, ToolType { allowed_minutes: minutes })
+  proof frames.quiet_change_keeps_valid(old state, state)
+  busy = state.tools.all_with_key(it => it.reserved, tool_type).keys()
+  jobs.stop_those_beyond_life(edit state, stamp, busy)
 }
 
 pub fn allowed_minutes(state: State, tool_type: Str) -> Span {

@@ -6,7 +6,7 @@ import server/verbs { Verbs }
 import ./pages { Page, Wanted }
 import /src/access
 import /src/state { database, State }
-import /src/tools { Tool, ToolType }
+import /src/tools { Tool }
 import /src/values { Code, Minutes, Span, Stamp, Wear }
 
 pub fn add_routes(edit router: http.Router<Text>) {
@@ -23,8 +23,7 @@ data TypeView is Json { id: Text, allowed_minutes: Minutes }
 
 fn set_type(caller: SignedIn<Text>, request: Request, id: Code, life: Life) -> Response {
   database.write(request, caller, (state, tx) => {
-    _ = access.permit(state, tx, :plan)
-    state.tool_types.put(id, ToolType { allowed_minutes: life.allowed_minutes })
+    tools.set_allowed_minutes(edit state, access.permit(state, tx, :plan), id, life.allowed_minutes)
     http.json_of(200, TypeView { id, allowed_minutes: life.allowed_minutes })
   })
 }
