@@ -40,6 +40,26 @@ test "a check that's entered late vouches only for the cuts that it saw" {
   })
 }
 
+test "only the tool's machine may leave out how many cuts a check saw" {
+  is_checked_by_machine = each(false, true)
+  with_shop(shop => {
+    shop.enter_ten_parts()
+    job = claim_with(shop.cell, ["D1"])
+    _ = cut(shop.cell, job, "D1", ["A-00001", "A-00002", "A-00003", "A-00004"])
+    path = "/tools/D1/checks"
+    for reply in [shop.inspector.post(path, `{}`), shop.setter.post(path, `{"cuts":null}`)] {
+      expect reply.status() == 400 and reply.text_at("field") == "cuts"
+    }
+
+    expect shop.get(path).int_at("items.size") == 0
+    expect shop.inspector.post(path, `{"cuts":1}`).status() == 200
+    if is_checked_by_machine { expect shop.cell.post(path, `{}`).status() == 200 }
+
+    shop.break_tool("D1")
+    expect shop.held_serials() == if is_checked_by_machine { "" } else { "A-00002 A-00003 A-00004" }
+  })
+}
+
 test "a part is held whether its cut is reported before the breakage or after it" {
   with_shop(shop => {
     shop.enter("A", 2, [drilling()])
