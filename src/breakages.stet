@@ -23,9 +23,14 @@ pub fn record_good_check(edit state: State, stamp: Stamp, id: Str, cuts_seen: Si
   claim succeeds
     == ((old state).tools.row(id) is some(was)
       and was.broken is none
-      and (cuts_seen else 0) <= was.cut_count)
+      and if cuts_seen is some(seen) { seen <= was.cut_count } else { was.machine == stamp.by })
   claim if succeeds and (old state).tools.row(id) is some(was) {
     state.tools.row(id)?.checked_cuts == max(was.checked_cuts, cuts_seen else was.cut_count)
+  }
+
+  // Nobody but the tool's own machine vouches for a cut that they didn't say they saw.
+  claim if (old state).tools.row(id) is some(was) and was.machine != stamp.by {
+    state.tools.row(id) is some(now) and now.checked_cuts <= max(was.checked_cuts, cuts_seen else 0)
   }
 
   claim if succeeds and (old state).is_valid() { state.is_valid() } by {

@@ -147,7 +147,7 @@ fn Model.plan(self, loaded: [Text], most: Int) -> Plan {
 // they're allowed, and the two have to refuse the same ones.
 type Shift { state: State = State {}, model: Model = Model {}, tx: Tx }
 
-// An inspector does all but claim jobs, since `State.rules` looks at no other role.
+// An inspector does all but claim jobs and check tools, since `State.rules` looks at no other role.
 fn stamp(by: Str = "ida") -> Stamp { Stamp { by, at: Moment.epoch() } }
 
 fn date_of(day: Int) -> time.Date { time.date(Moment.epoch() + 24h * day) }
@@ -357,9 +357,12 @@ fn Shift.stop_job(edit self, job: Str) {
 fn Shift.check_tool(edit self, id: Str) {
   made = @model.tools[id].serials_cut.size
   seen: Size? = if Sim.below(2) == 0 { none } else { Sim.below(made + 2) }
-  is_allowed = not @model.tools[id].is_broken and (seen else made) <= made
+  by = if Sim.below(3) == 0 { "ida" } else { copy @model.tools[id].machine else "sam" }
+  is_allowed = not @model.tools[id].is_broken
+    and (seen else made) <= made
+    and (seen is not none or machines.has(by))
   expect is_allowed
-    == @change((state, _) => breakages.record_good_check(edit state, stamp(), id, seen))
+    == @change((state, _) => breakages.record_good_check(edit state, stamp(by), id, seen))
   if is_allowed { @model.tools[id].checks.push(seen else made) }
 }
 
