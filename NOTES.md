@@ -3,7 +3,6 @@
 ## Open questions
 
 - **What is "splitting an order"?** It could be dividing an order among jobs, or a planner moving some of it to a new order. Both are built, and rule 3 covers both.
-- **What if cuts and checks aren't reported in the order that they happened?** The service goes by the order of the reports. A cut that's reported after a later check counts as unchecked, so a breakage holds a part too many. A breakage can also miss a part: a check that's entered late without `cuts` vouches for what was cut meanwhile, and one with `cuts` vouches for the wrong parts if those were reported out of order. Every check could be made to give `cuts`, or to name the last part that it saw.
 - **Should a worn tool be changed while its spare can still do the work?** It isn't, so setters hear only once the last copy is about to run out.
 - **Can a suspect part be reworked?** Not here: an inspector releases it or scraps it.
 
@@ -28,6 +27,7 @@
 - A job that a report leaves short of minutes is stopped in the name of whoever sent the report.
 - A job that an earlier release left running past a lowered limit is stopped when that limit is set again, or when a report names the tool, even as a repeat.
 - A breakage doesn't stop the job. A cut that's reported for the tool afterward holds its part at once.
+- A check of a broken tool gets 409 `tool_broken`, whether or not it gives `cuts`.
 - A tool that was never checked has all its parts held, including finished ones. A scrapped part gets the hold in its history, but isn't sent to inspectors.
 - A part can't be scrapped while it's in a job, and isn't replaced when it is scrapped.
 - A split takes the highest serial numbers that are waiting, and has to leave a part in the order.

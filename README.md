@@ -57,7 +57,7 @@ call "$ida" GET /parts/A-00002/history
 | machine | `POST /claims` | all its loaded `tools`, optional `max_parts`. The reply's `job` may be null |
 | the job's machine, setter | `POST /jobs/:id/cuts` | `cuts`, each a `serial` and a `tool` |
 | the job's machine, setter | `POST /jobs/:id/stop` | |
-| the tool's machine, setter, inspector | `POST /tools/:id/checks` | a good check. If it's entered late, send the number of `cuts` that the tool had made, or it vouches for all of them |
+| the tool's machine, setter, inspector | `POST /tools/:id/checks` | a good check, with the number of `cuts` that the tool had made by then. Only the tool's machine may leave that out, to vouch for all that have been reported |
 | the tool's machine, setter, inspector | `POST /tools/:id/breakage` | |
 | inspector | `POST /parts/:serial/release` | `tool`, optional `note` |
 | inspector | `POST /parts/:serial/scrap` | optional `note` |
@@ -75,6 +75,8 @@ A list has `items` and `next`, and takes `?from=NEXT&limit=100`. A refusal has a
 **A spare** may cut in place of the planned tool, so report the tool that really cut. Any registered tool of a type that the operation needs is accepted for any of the job's parts, wherever it's loaded and even if the job has ended. Any other tool or part gets the whole report refused with 409 `not_planned`. Each copy counts once for a part in a job, and is worn by the order's minutes, even past its limit. The first cut of each type takes the planned tool out of `tools_left`, and gives it back its reserved minutes. Once the whole report is in, any running job for which a reported tool has too few minutes is stopped.
 
 **Limits.** Minutes have two decimal places. An order has up to 10,000 parts and 50 operations of 50 tool types each. A claim lists up to 500 tools and gets up to 500 parts, and a report has up to 1,000 cuts. A claim gets 409 `check_due` while one of its tools has 10,000 unchecked cuts.
+
+The order of reports stands for the order of cuts, so a check of 3 `cuts` vouches for the first three that were reported for the tool. If they were reported out of order, a breakage can miss a part that was cut after the check, and hold one that was cut before it.
 
 A breakage is saved whole or not at all. It gets 413, and the tool stays in use, if the parts that it would hold take over 64 MiB, as 10,000 do when each already has about 100 holds by tools with the longest ids. A full report on a job that was stopped thousands of history entries ago can get 422, and then has to be sent in smaller pieces. Parts and jobs stay in memory for good, at about 10 million parts to a GB, and most writes get 507 once it's full. Give the server 1 GB or more (`STET_MEMORY`), so that the largest breakage still fits then.
 
@@ -102,7 +104,7 @@ Proved for the function that does the work:
 
 - A report is accepted exactly when, for each of its cuts, the job planned a tool of that type for that part, even if the job has ended. Each cut is then in its part's history, and no reported tool has more minutes reserved than it has left. An empty report is always accepted. A report moves on no part but those still in its job.
 - Setting a type's minutes is always accepted, and leaves no tool of that type with more reserved than it has left. It stops a job only if that job's machine has such a tool that was past the new limit.
-- A breakage of an unbroken tool is accepted, and so is a check of cuts that it has made. A breakage holds the parts of the unchecked cuts, and changes no other hold.
+- A breakage of an unbroken tool is accepted, and so is a check of cuts that it has made. Only the tool's machine can vouch for cuts without giving their number. A breakage holds the parts of the unchecked cuts, and changes no other hold.
 - A release of a hold on a part that isn't scrapped is accepted, and lifts just that hold.
 - A split moves as many parts as were asked for, which are the waiting ones with the highest serial numbers, and keeps their progress and holds. It's accepted if the new id is free and the order can spare them.
 - A job's size is the largest that the given tools can finish, up to the number wanted, and the copies' shares add up to it.

@@ -18,7 +18,8 @@ pub fn is_check_due(tool: Tool) -> Bool {
   not tool.is_broken() and tool.cut_count - tool.checked_cuts >= most_unchecked_cuts
 }
 
-// `cuts_seen` is for a check that's entered late, which mustn't vouch for what was cut meanwhile.
+// A person may enter a check late, and it mustn't vouch for what was cut meanwhile. So only the
+// tool's own machine may leave out `cuts_seen`.
 pub fn record_good_check(edit state: State, stamp: Stamp, id: Str, cuts_seen: Size?) {
   claim succeeds
     == ((old state).tools.row(id) is some(was)
@@ -39,6 +40,10 @@ pub fn record_good_check(edit state: State, stamp: Stamp, id: Str, cuts_seen: Si
   }
 
   var tool = unbroken_tool(state, id)
+  if cuts_seen is none and tool.machine != stamp.by {
+    fail error.with_field(error.bad_request("say how many cuts the check saw"), "cuts")
+  }
+
   cuts = cuts_seen else tool.cut_count
   if cuts > tool.cut_count {
     fail error.with_field(error.bad_request("the tool has made {tool.cut_count} cuts"), "cuts")

@@ -27,7 +27,7 @@ fn set_up_shop(name: Str) -> Customer {
 
   _ = planner.post("/orders", order_json(name, 5, [operation("holes", [(drill, 1)])]))
 
-  _ = setter.post("/tools/{tool}/checks", `{}`)
+  _ = setter.post("/tools/{tool}/checks", `{"cuts":0}`)
   job = claim_with(machine, [tool])
   _ = cut(machine, job, tool, ["{name}-00001", "{name}-00002"])
   _ = machine.post("/tools/{tool}/breakage", "")
