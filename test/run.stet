@@ -4,8 +4,10 @@ import json { Json }
 import settings
 import web
 
+type Minutes = Decimal(2)
+
 data Session is Json { token: Text }
-data Need is Json { tool_type: Text, minutes: Int }
+data Need is Json { tool_type: Text, minutes: Minutes }
 data Operation is Json { name: Text, tools: List<Need> }
 data JobPart { serial: Text, tools_left: List<Text> }
 data Job { id: Text, parts: List<JobPart> }
@@ -67,11 +69,11 @@ fn Shop.add_tools(self, tool_type: Str, allowed_minutes: Int, copies: Size) -> L
   ids
 }
 
-fn Shop.enter_largest_order(self, id: Str, operations: List<Operation>) {
+fn Shop.enter(self, id: Str, quantity: Int, operations: List<Operation>) {
   order = json.object().put("id", id).put("product", "plate").put("due", "2027-04-01")
   _ = @planner.post(
     "/orders",
-    :json(order.put("quantity", 10_000).put("operations", operations).finish()),
+    :json(order.put("quantity", quantity).put("operations", operations).finish()),
   )
 }
 
@@ -86,6 +88,15 @@ fn Shop.finish_job(self, job: Job) {
   }
 }
 
+// Registers one tool with ample life for each of `count` new types. Returns the tools, and an
+// operation that takes a hundredth of a minute from each.
+fn Shop.set_up_operation(self, name: Str, count: Size) -> (List<Text>, Operation) {
+  types = List.filled_by(count, i => "{name}{i}")
+  tools = types.flat_map(tool_type => @add_tools(tool_type, allowed_minutes: 1_000, copies: 1))
+  needs = types.map(tool_type => Need { tool_type: longest_id(tool_type), minutes: 0.01 })
+  (tools, Operation { name, tools: needs })
+}
+
 // An order of 50 operations with 50 types of tool each, on a machine with 500 tools.
 fn run_widest_job(shop: Shop) {
   var tools = List<Text>(), needs = List<Need>()
@@ -95,7 +106,7 @@ fn run_widest_job(shop: Shop) {
   }
 
   id = longest_id("wide")
-  shop.enter_largest_order(id, List.filled(50, Operation { name: "n".repeat(200), tools: needs }))
+  shop.enter(id, 10_000, List.filled(50, Operation { name: "n".repeat(200), tools: needs }))
   _ = shop.planner.post(
     "/orders/{id}/split",
     :json(`{"id":"rush","due":"2027-03-01","quantity":9999}`),
@@ -115,11 +126,30 @@ fn run_widest_job(shop: Shop) {
   }
 }
 
+// A stopped job's 1,000 cuts are reported after its parts have had all their 50 operations.
+fn run_latest_report(shop: Shop) {
+  (tools, operation) = shop.set_up_operation("reamer", 50)
+  shop.enter("late", 20, List.filled(50, operation))
+  stopped = shop.claim_job(tools) else panic("there's no job")
+  _ = shop.cell.post("/jobs/{stopped.id}/stop", :json(`{}`))
+  while shop.claim_job(tools) is some(job) { shop.finish_job(job) }
+
+  for _ in 0..2 {
+    began = Clock.monotonic()
+    shop.finish_job(stopped)
+    took = Clock.monotonic() - began
+    if took >= 1s { panic("the late report took {took}") }
+    if shop.planner.get_json<Tool>("/tools/{tools[0]}").cuts != 51 * 20 {
+      panic("late cuts weren't each recorded once")
+    }
+  }
+}
+
 // A tool cuts as many parts as it may without a check, and then breaks.
 fn run_longest_breakage(shop: Shop, order: Str) {
   tools = shop.add_tools("engraver", allowed_minutes: 1_000_000, copies: 1)
   need = Need { tool_type: longest_id("engraver"), minutes: 1 }
-  shop.enter_largest_order(order, [Operation { name: "mark", tools: [need] }])
+  shop.enter(order, 10_000, [Operation { name: "mark", tools: [need] }])
   for _ in 0..20 {
     shop.finish_job(shop.claim_job(tools) else panic("there's no job"))
   }
@@ -140,6 +170,7 @@ fn main() {
 
   order = longest_id("long")
   run_widest_job(shop)
+  run_latest_report(shop)
   run_longest_breakage(shop, order)
 
   _ = exec.stop(server, :kill, 0s)
