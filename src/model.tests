@@ -4,6 +4,7 @@ import error
 import sim
 import time
 import server/saved_state { Tx }
+import server/store
 import ./access { Account }
 import ./breakages
 import ./cuts { SentCut }
@@ -301,8 +302,15 @@ fn Shift.report(edit self, job: Str) {
       and @model.jobs[job].needs.has(tool.tool_type)
   })
 
+  var without_history = copy @state
+  without_history.history = store.Table()
   expect @change((state, _) => cuts.report(edit state, stamp(), job, sent)) == is_allowed
   if not is_allowed { return }
+
+  // A history can be of any length, so a report has to find its repeats without reading one.
+  cuts.report(edit without_history, stamp(), job, sent)
+  expect without_history.cuts.size() == @state.cuts.size()
+
   for cut in sent { @model.cut(job, cut) }
   @model.stop_jobs_short_of(sent.map(cut => copy cut.tool))
 }
