@@ -78,7 +78,7 @@ A list has `items` and `next`, and takes `?from=NEXT&limit=100`. A refusal has a
 
 The order of reports stands for the order of cuts, so a check of 3 `cuts` vouches for the first three that were reported for the tool. If they were reported out of order, a breakage can miss a part that was cut after the check, and hold one that was cut before it.
 
-A breakage is saved whole or not at all. It gets 413, and the tool stays in use, if the parts that it would hold take over 64 MiB, as 10,000 do when each already has about 100 holds by tools with the longest ids. A full report on a job that was stopped thousands of history entries ago can get 422, and then has to be sent in smaller pieces. Parts and jobs stay in memory for good, at about 10 million parts to a GB, and most writes get 507 once it's full. Give the server 1 GB or more (`STET_MEMORY`), so that the largest breakage still fits then.
+A breakage is saved whole or not at all. It gets 413, and the tool stays in use, if the parts that it would hold take over 64 MiB, as 10,000 do when each already has about 100 holds by tools with the longest ids. If a job is from an earlier release, and its parts have had thousands of history entries since, a full report on it can get 422, and then has to be sent in smaller pieces. Parts and jobs stay in memory for good, at about 10 million parts to a GB, and most writes get 507 once it's full. Give the server 1 GB or more (`STET_MEMORY`), so that the largest breakage still fits then.
 
 ## What's proved, and what isn't
 

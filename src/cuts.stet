@@ -84,7 +84,7 @@ fn record_all(edit state: State, stamp: Stamp, job_id: Str, job: Job, sent: [Sen
     }
 
     run = job.run_for_type(state, cut.serial, cut.tool) else fail not_planned(at)
-    if is_repeat(state, job_id, cut) { continue }
+    if is_repeat(state, job_id, job, cut) { continue }
 
     spec before = state
     made = CutMade { tool: cut.tool, job: job_id, minutes: run.minutes_per_part }
@@ -112,13 +112,16 @@ fn not_planned(at: Size) -> error.Error {
   error.with_field(refusal, "cuts[{at}]")
 }
 
-fn is_repeat(state: State, job: Str, cut: SentCut) -> Bool {
-  claim if state.is_valid() { result == is_recorded(state, cut.serial, job, cut.tool) }
+fn is_repeat(state: State, job_id: Str, job: Job, cut: SentCut) -> Bool {
+  proved require state.jobs.row(job_id) == job
+  claim if state.is_valid() { result == is_recorded(state, cut.serial, job_id, cut.tool) }
 
-  not parts.stored(state, cut.serial).awaits(job, cut.tool) and is_in_history(state, job, cut)
+  if parts.stored(state, cut.serial).awaits(job_id, cut.tool) { return false }
+  if job.has_cut_keys { return state.cut_keys.has((job_id, cut.serial, cut.tool)) }
+  is_in_history(state, job_id, cut)
 }
 
-// This only reads back to where the part joined the job, however long its history is.
+// This reads back to where the part joined the job, which is slow if much has happened since.
 fn is_in_history(state: State, job: Str, cut: SentCut) -> Bool {
   claim if state.is_valid() { result == is_recorded(state, cut.serial, job, cut.tool) }
 
@@ -169,6 +172,7 @@ fn record(edit state: State, stamp: Stamp, serial: Str, made: CutMade, planned: 
   var tool = tools.stored(state, made.tool)
   cut = Cut { serial, entry: part.event_count, job: made.job, at: stamp.at }
   state.cuts.insert((made.tool, tool.cut_count), cut)
+  state.cut_keys.put((made.job, serial, made.tool), ())
 
   tool.cut_count += 1
   tool.used_minutes += made.minutes

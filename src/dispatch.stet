@@ -115,6 +115,7 @@ fn job_for(
     operation: operation.name,
     serials: queue.first_serials(state, size),
     runs: plan_runs(supplies, size),
+    has_cut_keys: true,
   }
 
   prove job.meets(state, operation.tools) by {

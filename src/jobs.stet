@@ -20,6 +20,7 @@ pub data Job {
   serials: List<Text>,
   runs: List<Run>,
   status: Status = :running,
+  has_cut_keys: Bool = false,  // Jobs from before `State.cut_keys` may have cuts that it lacks.
 }
 
 pub type Status = running | finished | stopped

@@ -53,6 +53,7 @@ data ModelJob {
   needs: Map<Text, Int>,  // the order's minutes, by type of tool
   reported: List<SentCut> = [],
   is_stopped: Bool = false,
+  is_from_earlier_release: Bool = false,
 }
 
 data Model {
@@ -308,8 +309,10 @@ fn Shift.report(edit self, job: Str) {
   if not is_allowed { return }
 
   // A history can be of any length, so a report has to find its repeats without reading one.
-  cuts.report(edit without_history, stamp(), job, sent)
-  expect without_history.cuts.size() == @state.cuts.size()
+  if not @model.jobs[job].is_from_earlier_release {
+    cuts.report(edit without_history, stamp(), job, sent)
+    expect without_history.cuts.size() == @state.cuts.size()
+  }
 
   for cut in sent { @model.cut(job, cut) }
   @model.stop_jobs_short_of(sent.map(cut => copy cut.tool))
@@ -353,6 +356,13 @@ fn Model.stop(edit self, job: Str) {
     (part.job, part.cuts_left) = (none, Map())
     part.history.push("returned {job}")
   }
+}
+
+// Leaves a job as an earlier release would have saved it.
+fn Shift.drop_cut_keys(edit self, id: Str) {
+  expect @state.jobs.update(id, job => { job.has_cut_keys = false })
+  for key in @state.cut_keys.all().under(id).keys() { @state.cut_keys.remove(key) }
+  @model.jobs[id].is_from_earlier_release = true
 }
 
 fn Shift.stop_job(edit self, job: Str) {
@@ -507,7 +517,7 @@ fn Shift.take_step(edit self) {
   job = pick(all_jobs.filter(id => @model.is_running(id)), all_jobs)
   serial = pick(@model.serials_where(part => not part.held_for.is_empty()), @model.parts.keys())
     else return
-  match Sim.below(45) {
+  match Sim.below(46) {
     0 => @allow(sim.one_of(tool_types), sim.one_of(lives))
     1 => @enter_order()
     2 => @scrap(serial)
@@ -527,6 +537,7 @@ fn Shift.take_step(edit self) {
       @report(id)
     }
     43 => @try_tight_limit()
+    44 => if job is some(id) { @drop_cut_keys(id) }
     else => if pick(all_jobs.filter(id => not @model.is_running(id)), all_jobs) is some(id) {
       @report(id)
     }

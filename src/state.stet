@@ -31,6 +31,9 @@ pub type State {
   pub history: store.Table<(Text, Int), Entry, store.OnDisk> = store.Table(),
   pub cuts: store.Table<(Text, Int), Cut, store.OnDisk> = store.Table(),
   pub checks: store.Table<(Text, Int), Check, store.OnDisk> = store.Table(),
+
+  // The job, serial number and tool of each cut, for telling whether a report repeats one.
+  pub cut_keys: store.Table<(Text, Text, Text), (), store.OnDisk> = store.Table(),
 }
 
 pub State is store.Tables

@@ -32,7 +32,10 @@ spec fn adds_cut(before: State, after: State, serial: Text, made: CutMade) -> Bo
     history: after.history,
     tools: after.tools,
     cuts: after.cuts,
+    cut_keys: after.cut_keys,
   })
+    and after.cut_keys.row((made.job, serial, made.tool)) is not none
+    and after.cut_keys.differs_only_at(before.cut_keys, (made.job, serial, made.tool))
     and wears_tool(before, after, serial, made)
     and logs_cut(before, after, serial, made)
     and holds_if_broken(before, after, serial, made.tool)

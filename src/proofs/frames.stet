@@ -75,6 +75,7 @@ pub spec fn leaves_work_alone(before: State, after: State) -> Bool {
   grows_history(before, after)
     and adds_no_cut(before, after)
     and adds_no_assignment(before, after)
+    and identical(after.cut_keys, before.cut_keys)
     and leaves_plans_alone(before, after)
 }
 

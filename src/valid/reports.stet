@@ -10,6 +10,8 @@ pub spec fn are_valid(state: State) -> Bool {
     and awaits_no_recorded_cut(state)
     and records_no_cut_twice(state)
     and records_cuts_after_assignments(state)
+    and has_keys_for_cuts(state)
+    and has_cuts_for_keys(state)
 }
 
 // Whether the part is in this job, and has yet to be cut by this planned tool or a copy.
@@ -69,6 +71,21 @@ spec fn records_cuts_after_assignments(state: State) -> Bool {
         and state.history.row((serial, later))?.event is some(:assigned(assignment)) {
       assignment.job != made.job
     }
+  }
+}
+
+spec fn has_keys_for_cuts(state: State) -> Bool {
+  every serial: Text, entry: Int {
+    if state.history.row((serial, entry))?.event is some(:cut(made))
+        and state.jobs.row(made.job)?.has_cut_keys == true {
+      state.cut_keys.row((made.job, serial, made.tool)) is not none
+    }
+  }
+}
+
+spec fn has_cuts_for_keys(state: State) -> Bool {
+  every job: Text, serial: Text, tool: Text {
+    if state.cut_keys.row((job, serial, tool)) is not none { is_recorded(state, serial, job, tool) }
   }
 }
 
