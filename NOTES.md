@@ -2,6 +2,7 @@
 
 ## Open questions
 
+- **Should a spare that no claim lists be made to have a check?** The quota of 10,000 unchecked cuts refuses claims, and a cut is never refused, so such a tool has no quota. Between 50,000 and 100,000 unchecked cuts, its breakage becomes too large to save, and gets 413.
 - **What is "splitting an order"?** It could be dividing an order among jobs, or a planner moving some of it to a new order. Both are built, and rule 3 covers both.
 - **Should a worn tool be changed while its spare can still do the work?** It isn't, so setters hear only once the last copy is about to run out.
 - **Can a suspect part be reworked?** Not here: an inspector releases it or scraps it.

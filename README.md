@@ -7,7 +7,7 @@ An HTTP service that gives machining cells only as many parts as their cutting t
     stet build
     ADMIN_NAME=admin ADMIN_PASSWORD='a long password' tmp/main
 
-It listens on `HOST` and `PORT` (127.0.0.1:8080), and keeps its data in the folder `DATA` (data/). Then, in another shell:
+It listens on `HOST` and `PORT` (127.0.0.1:8080), and keeps its data in the folder `DATA` (data/). On data from a release that kept holds in their parts' rows, its first start moves them to a table, at about 5 seconds a million, and that release then refuses the data. In another shell:
 
 ```sh
 call() { curl -s -X "$2" "127.0.0.1:8080$3" -H "Authorization: Bearer $1" ${4:+--json "$4"}; echo; }
@@ -78,7 +78,7 @@ A list has `items` and `next`, and takes `?from=NEXT&limit=100`. A refusal has a
 
 The order of reports stands for the order of cuts, so a check of 3 `cuts` vouches for the first three that were reported for the tool. If they were reported out of order, a breakage can miss a part that was cut after the check, and hold one that was cut before it.
 
-A breakage is saved whole or not at all. It gets 413, and the tool stays in use, if the parts that it would hold take over 64 MiB, as 10,000 do when each already has about 100 holds by tools with the longest ids. If a job is from an earlier release, and its parts have had thousands of history entries since, a full report on it can get 422, and then has to be sent in smaller pieces. Parts and jobs stay in memory for good, at about 10 million parts to a GB, and most writes get 507 once it's full. Give the server 1 GB or more (`STET_MEMORY`), so that the largest breakage still fits then.
+A breakage is saved whole or not at all. Its size depends on how many parts it holds, and not on the holds that they already have. Only a claim asks for a check, so a spare that no claim lists can pass 10,000 unchecked cuts. With the longest ids, its breakage is saved at 50,000 of them, but gets 413 at 100,000. A change of limit is saved whole too, and took 2.5 seconds to stop 200 jobs of 500 parts. If a job is from an earlier release, and its parts have had thousands of history entries since, a full report on it can get 422, and then has to be sent in smaller pieces. Parts and jobs stay in memory for good, at about 10 million parts to a GB, and most writes get 507 once it's full. Give the server 1 GB or more (`STET_MEMORY`), so that the largest breakage still fits then.
 
 ## What's proved, and what isn't
 
@@ -87,8 +87,8 @@ Proved for every route, and also checked before each change is saved:
 - No job is planned with a broken tool, or beyond the minutes that a tool is allowed at that time. A tool's wear is never reduced. If a report takes a tool's used and reserved minutes past its limit, none stay reserved.
 - No serial number is ever removed, and each is in exactly one order. Only a waiting part with no hold moves to another.
 - Only a waiting part with no hold joins a job, and scrapping is final.
-- A hold is lifted only by an inspector, with a release in that part's history that names the tool and the inspector.
-- Each change to a part adds to its history. No history entry, cut or check is ever edited or removed.
+- A hold is lifted only by an inspector, with a release in that part's history that names the tool and the inspector. A part that gets a hold is marked as held until it has none.
+- Each change to a part or its holds adds to its history, except for moving an earlier release's holds, which loses none. No history entry, cut or check is ever edited or removed.
 
 Proved for every route, starting from an empty store. These are in src/valid/. Nothing checks them as the server runs, so they don't cover data that was changed by other means:
 

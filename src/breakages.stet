@@ -61,8 +61,10 @@ pub fn record_breakage(edit state: State, stamp: Stamp, id: Str) {
       and holds_exactly(old state, state, id, was.checked_cuts, was.cut_count)
   }
 
+  claim frames.only_adds_holds(old state, state)
   claim if succeeds and (old state).is_valid() { state.is_valid() } by {
     prove records.are_valid(state)
+    prove holds.marks_held_parts(state)
     prove holds.are_valid(state)
     frames.keeps_work(old state, state)
   }
@@ -70,8 +72,9 @@ pub fn record_breakage(edit state: State, stamp: Stamp, id: Str) {
   tool = unbroken_tool(state, id)
   for position in tool.checked_cuts..tool.cut_count {
     invariant holds_exactly(old state, state, id, tool.checked_cuts, position)
-    invariant changes_only_holds(old state, state)
+    invariant changes_only_holds(old state, state) and frames.only_adds_holds(old state, state)
     invariant if records.are_valid(old state) { records.are_valid(state) }
+    invariant if holds.marks_held_parts(old state) { holds.marks_held_parts(state) }
 
     cut = state.cuts.get((id, position)) else panic("a tool's cuts are numbered without gaps")
     parts.hold(edit state, stamp, cut.serial, id)
@@ -90,14 +93,19 @@ spec fn holds_exactly(before: State, after: State, tool: Text, from: Int, to: In
 }
 
 spec fn changes_only_holds(before: State, after: State) -> Bool {
-  identical(after, State { ..before, parts: after.parts, history: after.history })
+  identical(after, State {
+    ..before,
+    parts: after.parts,
+    history: after.history,
+    holds: after.holds,
+  })
     and frames.adds_no_cut_or_release(before, after)
     and frames.adds_no_assignment(before, after)
     and every serial: Text {
       match (before.parts.row(serial), after.parts.row(serial)) {
         (none, none) => true
         (some(was), some(now)) => now
-          == Part { ..was, held_for: now.held_for, event_count: now.event_count }
+          == Part { ..was, is_held: now.is_held, event_count: now.event_count }
         else => false
       }
     }

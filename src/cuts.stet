@@ -4,7 +4,7 @@ part proofs/cuts, proofs/extra_cuts
 import error
 import ./jobs { Job, Run }
 import ./orders
-import ./parts { CutMade, Part }
+import ./parts { CutMade, Part, is_held_for }
 import ./proofs/frames
 import ./state { State }
 import ./tools { Tool }
@@ -50,6 +50,7 @@ pub fn report(edit state: State, stamp: Stamp, job_id: Str, sent: [SentCut]) {
 
   // Only the job's own parts move on, so none does once it has ended.
   claim if succeeds { moves_only_parts_of(old state, state, job_id) }
+  claim frames.only_adds_holds(old state, state)
 
   job = jobs.stored(state, job_id)
   record_all(edit state, stamp, job_id, job, sent)
@@ -64,7 +65,7 @@ pub fn report(edit state: State, stamp: Stamp, job_id: Str, sent: [SentCut]) {
 fn record_all(edit state: State, stamp: Stamp, job_id: Str, job: Job, sent: [SentCut]) {
   proved require state.jobs.row(job_id) == job
   claim has_only_cut(old state, state) and moves_only_parts_of(old state, state, job_id)
-  claim wears_only(old state, state, sent)
+  claim wears_only(old state, state, sent) and frames.only_adds_holds(old state, state)
   claim if succeeds and (old state).is_valid() {
     state.is_valid() and follows_cuts(old state, state) and are_recorded(state, job_id, sent)
   }
@@ -75,7 +76,7 @@ fn record_all(edit state: State, stamp: Stamp, job_id: Str, job: Job, sent: [Sen
 
   for at, cut in sent {
     invariant has_only_cut(old state, state) and moves_only_parts_of(old state, state, job_id)
-    invariant wears_only(old state, state, sent)
+    invariant wears_only(old state, state, sent) and frames.only_adds_holds(old state, state)
     invariant if (old state).is_valid() {
       state.is_valid()
         and follows_cuts(old state, state)
@@ -153,10 +154,9 @@ fn record(edit state: State, stamp: Stamp, serial: Str, made: CutMade, planned: 
     and latest.serial == serial
     and state.history.row((serial, latest.entry))?.event is some(:cut(event))
     and event.tool == made.tool
-  claim if state.tools.row(made.tool)?.broken is not none {
-    parts.is_held_for(state, serial, made.tool)
-  }
+  claim if state.tools.row(made.tool)?.broken is not none { is_held_for(state, serial, made.tool) }
 
+  claim frames.only_adds_holds(old state, state)
   claim if awaits(old state, serial, made.job, planned) {
     has_cut(old state, state, serial, made, planned)
   } else {

@@ -12,7 +12,8 @@ import ./values { Stamp }
 pub fn release(edit state: State, stamp: Stamp, serial: Str, take verdict: Release) {
   claim succeeds
     == (is_held_for(old state, serial, old verdict.tool)
-      and (old state).parts.row(serial)?.stage != :scrapped)
+      and (old state).parts.row(serial) is some(was)
+      and was.stage != :scrapped)
   claim if succeeds {
     every other: Text, cause: Text {
       is_held_for(state, other, cause)
@@ -28,11 +29,12 @@ pub fn release(edit state: State, stamp: Stamp, serial: Str, take verdict: Relea
 
   var part = error.found(state.parts.get(serial))
   if part.stage is :scrapped { fail already_scrapped() }
-  if not part.held_for.has(verdict.tool) {
+  if not state.holds.has((serial, verdict.tool)) {
     fail error.conflict("the part isn't held for that tool", code: "not_held")
   }
 
-  part.held_for.retain(tool => tool != verdict.tool)
+  state.holds.remove((serial, verdict.tool))
+  part.is_held = parts.has_holds(state, serial)
   parts.save(edit state, serial, part, stamp, :released(verdict))
 }
 

@@ -42,7 +42,7 @@ data ModelPart {
   operations_done: Int = 0,
   job: Text? = none,
   cuts_left: Map<Text, Int> = Map(),  // minutes, by tool
-  held_for: Set<Text> = Set(),
+  held_for: List<Text> = [],
   is_scrapped: Bool = false,
   history: List<Text>,
 }
@@ -89,7 +89,7 @@ fn Model.can_move(self, tool: Str, machine: Str?) -> Bool {
 fn Model.hold(edit self, serial: Str, tool: Str) {
   edit part = @parts[serial]
   if part.held_for.has(tool) { return }
-  part.held_for.add(tool)
+  part.held_for.push(tool)
   part.history.push("held {tool}")
 }
 
@@ -404,7 +404,7 @@ fn Shift.release(edit self, serial: Str, tool: Str) {
   expect is_allowed
     == @change((state, _) => inspection.release(edit state, stamp(), serial, Release { tool }))
   if not is_allowed { return }
-  @model.parts[serial].held_for.swap_remove(tool)
+  @model.parts[serial].held_for.retain(other => other != tool)
   @model.parts[serial].history.push("released {tool}")
 }
 
@@ -464,7 +464,7 @@ fn Shift.compare(self) {
   expect @state.parts.size() == @model.parts.size
   for serial, expected in @model.parts {
     part = parts.stored(@state, serial)
-    expect part.held_for.sorted() == expected.held_for.keys().sorted()
+    expect parts.held_for(@state, serial) == expected.held_for
     expect part.order == expected.order and part.operation == expected.operations_done
     expect part.status().name == @model.status(expected)
     expect (part.work_in(expected.job else "")?.tools_left else []).sorted()
@@ -526,7 +526,7 @@ fn Shift.take_step(edit self) {
     7..=8 => @break_tool(tool)
     9..=10 => if job is some(id) { @stop_job(id) }
     11..=14 => @check_tool(tool)
-    15..=18 => @release(serial, pick(@model.parts[serial].held_for.keys(), all_tools) else tool)
+    15..=18 => @release(serial, pick(@model.parts[serial].held_for, all_tools) else tool)
     19..=20 => if not @model.tool_changes.is_empty() {
       (machine, id) = sim.one_of(@model.tool_changes.keys())
       @close_tool_change(machine, id)

@@ -170,7 +170,7 @@ fn move_parts(edit state: State, stamp: Stamp, serials: [Text], order: Str) {
 }
 
 spec fn is_waiting_in(part: Part, order: Text) -> Bool {
-  part.order == order and part.stage is :waiting and part.held_for.is_empty()
+  part.order == order and part.stage is :waiting and not part.is_held
 }
 
 spec fn part_count(state: State, order: Text) -> Int {

@@ -8,9 +8,15 @@ pub data Part {
   order: Text,
   operation: Size = 0,  // the position of the first operation that it hasn't finished
   stage: Stage = :waiting,
-  held_for: List<Text> = [],  // the broken tools that make it suspect
+  is_held: Bool = false,  // whether it has a row in `State.holds`
   event_count: Size = 0,
+  old_holds: List<Text> = [],  // from an earlier release, until src/old_holds.stet moves them
 }
+
+pub Part is store.Row { old_holds as "held_for" }
+
+// A broken tool makes a part suspect. A part's later holds have higher positions.
+pub data Hold { position: Size }
 
 pub type Stage = waiting | machining(Work) | finished | scrapped
 
@@ -18,7 +24,7 @@ pub type Stage = waiting | machining(Work) | finished | scrapped
 // it.
 pub data Work { job: Text, tools_left: List<Text> }
 
-pub fn Part.is_ready(self) -> Bool { @stage is :waiting and @held_for.is_empty() }
+pub fn Part.is_ready(self) -> Bool { @stage is :waiting and not @is_held }
 
 pub fn Part.work_in(self, job: Str) -> Work? {
   if @stage is :machining(work) and work.job == job { work } else { none }
@@ -31,7 +37,8 @@ pub fn Part.awaits(self, job: Str, tool: Str) -> Bool {
 // The last of an operation's cuts moves the part on, without waiting for the rest of its job.
 pub fn Part.mark_cut(edit self, tool: Str, operation_count: Size) {
   claim @is_after_cut(old self, tool, operation_count)
-  claim @held_for == old @held_for and @event_count == old @event_count
+  claim @is_held == old @is_held and @old_holds == old @old_holds
+  claim @event_count == old @event_count
 
   :machining(work) = @stage else panic("only a part in a job is cut")
   tools_left = work.tools_left.filter(other => other != tool)
@@ -64,7 +71,7 @@ pub type Status = waiting | machining | held | finished | scrapped
 pub fn Part.status(self) -> Status {
   match @stage {
     :scrapped => :scrapped
-    _ if not @held_for.is_empty() => :held
+    _ if @is_held => :held
     :waiting => :waiting
     :machining(_) => :machining
     :finished => :finished
@@ -124,19 +131,38 @@ pub fn save(edit state: State, serial: Str, take part: Part, stamp: Stamp, take 
 }
 
 pub spec fn is_held_for(state: State, serial: Text, tool: Text) -> Bool {
-  state.parts.row(serial) is some(part) and part.held_for.has(tool)
+  state.holds.row((serial, tool)) is not none
+}
+
+pub fn has_holds(state: State, serial: Str) -> Bool {
+  claim result == any tool: Text { is_held_for(state, serial, tool) }
+
+  state.holds.count_under(serial) > 0
+}
+
+// The tools that a part is held for, in the order that they held it.
+pub fn held_for(state: State, serial: Str) -> List<Text> {
+  holds = state.holds.all().under(serial).to_list()
+  holds.sorted_by(((_, hold)) => hold.position).map((((_, tool), _)) => copy tool)
 }
 
 // A part has one hold for each broken tool, however often that tool cut it.
 pub fn hold(edit state: State, stamp: Stamp, serial: Str, tool: Str) {
-  claim identical(state, State { ..old state, parts: state.parts, history: state.history })
+  claim identical(state, State {
+    ..old state,
+    parts: state.parts,
+    history: state.history,
+    holds: state.holds,
+  })
+
   claim every other: Text, cause: Text {
     is_held_for(state, other, cause)
       == (is_held_for(old state, other, cause) or (other == serial and cause == tool))
   }
 
   var part = stored(state, serial)
-  if part.held_for.has(tool) { return }
-  part.held_for.push(tool)
+  if state.holds.has((serial, tool)) { return }
+  state.holds.insert((serial, tool), Hold { position: part.event_count })
+  part.is_held = true
   save(edit state, serial, part, stamp, :held(OfTool { tool }))
 }

@@ -44,6 +44,6 @@ test "a cut or a breakage takes no more room, however many holds its part has"
       }
     }
 
-    expect stored(database.state(), "A-00001").status() is :held
+    expect store.read_state(database.state(), state => held_for(state, "A-00001")).size == 200
   }
 }

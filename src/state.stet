@@ -7,7 +7,7 @@ import ./breakages { Check }
 import ./cuts { Cut }
 import ./jobs { Job, JobIndexes, Run }
 import ./orders { Order }
-import ./parts { Entry, Part, PartIndexes }
+import ./parts { Entry, Hold, Part, PartIndexes }
 import ./proofs/frames
 import ./tool_changes { ToolChange, ToolChangeIndexes }
 import ./tools { Tool, ToolIndexes, ToolType }
@@ -31,6 +31,9 @@ pub type State {
   pub history: store.Table<(Text, Int), Entry, store.OnDisk> = store.Table(),
   pub cuts: store.Table<(Text, Int), Cut, store.OnDisk> = store.Table(),
   pub checks: store.Table<(Text, Int), Check, store.OnDisk> = store.Table(),
+
+  // By serial number and tool. A breakage rewrites its parts' rows, so those mustn't list them.
+  pub holds: store.Table<(Text, Text), Hold, store.OnDisk> = store.Table(),
 
   // The job, serial number and tool of each cut, for telling whether a report repeats one.
   pub cut_keys: store.Table<(Text, Text, Text), (), store.OnDisk> = store.Table(),
@@ -85,6 +88,9 @@ pub State is saved_state.Stored {
       tx.keeps_rule("only an inspector lifts a hold", keeps_holds(before, after, tx.user_id))
     proved require kept_holds
 
+    kept_marks = tx.keeps_rule("a part with a hold is marked as held", marks_holds(before, after))
+    proved require kept_marks
+
     kept_final = tx.keeps_rule("scrapping and breaking are final", keeps_endings(before, after))
     proved require kept_final
 
@@ -136,7 +142,7 @@ fn moves_ready_parts(before: State, after: State) -> Bool {
   after.parts.all_changes(before.parts, (_, old_part, new_part) => {
     (some(was), some(now)) = (old_part, new_part) else return true
     now.order == was.order
-      or (was.stage is :waiting and was.held_for.is_empty() and now.operation == was.operation)
+      or (was.stage is :waiting and not was.is_held and now.operation == was.operation)
   })
 }
 
@@ -146,11 +152,21 @@ fn keeps_history(before: State, after: State) -> Bool {
     and after.checks.all_old_rows(before.checks, _ => false)
 }
 
+// A hold that's only moved out of its part's row is in the history already.
 fn explains_changes(before: State, after: State) -> Bool {
-  after.parts.all_changes(before.parts, (serial, old_part, new_part) => {
+  explains_parts = after.parts.all_changes(before.parts, (serial, old_part, new_part) => {
     now = new_part else return true
-    now.event_count > (old_part?.event_count else 0)
-      and after.history.has((serial, now.event_count - 1))
+    (now.event_count > (old_part?.event_count else 0)
+        and after.history.has((serial, now.event_count - 1)))
+      or (old_part is some(was)
+        and not was.old_holds.is_empty()
+        and now == Part { ..was, is_held: true, old_holds: [] })
+  })
+
+  explains_parts and after.holds.all_changes(before.holds, ((serial, tool), _, _) => {
+    was = before.parts.get(serial) else return false
+    was.old_holds.has(tool)
+      or (after.parts.get(serial) is some(now) and now.event_count > was.event_count)
   })
 }
 
@@ -200,7 +216,7 @@ fn assigns_ready_parts(before: State, after: State) -> Bool {
     some(:machining(work)) = new_part?.stage else return true
     was = old_part else return false
     match was.stage {
-      :waiting => was.held_for.is_empty() and not before.jobs.has(work.job)
+      :waiting => not was.is_held and not before.jobs.has(work.job)
       :machining(earlier) => earlier.job == work.job and new_part?.operation == was.operation
       :finished | :scrapped => false
     }
@@ -208,29 +224,38 @@ fn assigns_ready_parts(before: State, after: State) -> Bool {
 }
 
 fn keeps_holds(before: State, after: State, user_id: Str) -> Bool {
-  lifts_none = after.parts.all_changes(before.parts, (_, old_part, new_part) => {
+  keeps_old_holds = after.parts.all_changes(before.parts, (serial, old_part, new_part) => {
     (some(was), some(now)) = (old_part, new_part) else return true
-    was.held_for.all(tool => now.held_for.has(tool))
+    now.old_holds == was.old_holds or was.old_holds.all(tool => after.holds.has((serial, tool)))
   })
 
-  lifts_none
-    or (before.accounts.get(user_id) is some(user)
-      and user.role is :inspector
-      and signs_releases(before, after, user.name))
+  keeps_old_holds and after.holds.all_changes(before.holds, ((serial, tool), _, new_hold) => {
+    new_hold is not none
+      or (before.accounts.get(user_id) is some(user)
+        and user.role is :inspector
+        and signs_release(before, after, serial, tool, user.name))
+  })
 }
 
 // Each hold that's lifted has its own new entry in that part's history, which names the tool.
-fn signs_releases(before: State, after: State, inspector: Str) -> Bool {
-  after.parts.all_changes(before.parts, (serial, old_part, new_part) => {
+fn signs_release(before: State, after: State, serial: Str, tool: Str, inspector: Str) -> Bool {
+  (some(was), some(now)) = (before.parts.get(serial), after.parts.get(serial)) else return false
+  any position in was.event_count..now.event_count {
+    after.history.get((serial, position)) is some(entry)
+      and entry.stamp.by == inspector
+      and entry.event is :released(release)
+      and release.tool == tool
+  }
+}
+
+fn marks_holds(before: State, after: State) -> Bool {
+  marks_new = after.holds.all_changes(before.holds, ((serial, _), _, new_hold) => {
+    new_hold is none or after.parts.get(serial)?.is_held == true
+  })
+
+  marks_new and after.parts.all_changes(before.parts, (serial, old_part, new_part) => {
     (some(was), some(now)) = (old_part, new_part) else return true
-    was.held_for.all(tool => {
-      now.held_for.has(tool) or any position in was.event_count..now.event_count {
-        after.history.get((serial, position)) is some(entry)
-          and entry.stamp.by == inspector
-          and entry.event is :released(release)
-          and release.tool == tool
-      }
-    })
+    now.is_held or not was.is_held or not parts.has_holds(after, serial)
   })
 }
 

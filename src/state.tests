@@ -90,6 +90,7 @@ test "each change to a part is in its history" {
   rule = "each change to a part is in its history"
   unexplained = Part { ..parts.stored(shop(), "A-00001"), stage: :finished }
   expect broken_rule(shop(), state => state.parts.put("A-00001", unexplained)) == rule
+  expect broken_rule(with_hold(), state => add_hold_row(edit state)) == rule
 }
 
 // Saves a job without reserving anything for it.
@@ -126,6 +127,8 @@ fn with_hold() -> State {
   parts.hold(edit state, stamp(), "A-00001", "D1")
   state
 }
+
+fn add_hold_row(edit state: State) { state.holds.put(("A-00001", "D2"), Hold { position: 9 }) }
 
 fn assign(edit state: State, job: Str) {
   edit_part(edit state, "A-00001", part => part.stage =
@@ -196,10 +199,40 @@ test "an inspector lifts a hold only by a new release that names its part and it
   (released, lifted) = each((none, "A-00001"), ("D2", "A-00001"), ("D1", "A-00002"))
   broken = broken_rule(held, user_id: "ida", make_edit: state => {
     if released is some(tool) { release(edit state, "ida", tool) }
-    edit_part(edit state, lifted, part => part.held_for.retain(tool => tool != "D1"))
+    state.holds.remove((lifted, "D1"))
+    edit_part(edit state, lifted, _ => {})
   })
 
   expect broken == rule
+}
+
+test "a hold from an earlier release leaves its part's row only for the table" {
+  var before = shop()
+  edit_part(edit before, "A-00001", part => part.old_holds = ["D2"])
+  moved = Part { ..parts.stored(before, "A-00001"), is_held: true, old_holds: [] }
+  expect broken_rule(before, state => state.parts.put("A-00001", moved))
+    == "only an inspector lifts a hold"
+
+  (part, rule) = each(
+    (moved, ""),
+    (Part { ..moved, stage: :finished }, "each change to a part is in its history"),
+  )
+  expect rule == broken_rule(before, state => {
+    add_hold_row(edit state)
+    state.parts.put("A-00001", part)
+  })
+}
+
+test "a part with a hold is marked as held" {
+  rule = "a part with a hold is marked as held"
+  expect rule == broken_rule(
+    with_hold(),
+    state => edit_part(edit state, "A-00001", part => part.is_held = false),
+  )
+  expect rule == broken_rule(shop(), state => {
+    add_hold_row(edit state)
+    edit_part(edit state, "A-00001", _ => {})
+  })
 }
 
 test "scrapping and breaking are final" {

@@ -24,25 +24,25 @@ pub data PartView {
 
 pub PartView is Json { writes_null = true }
 
-pub fn view(serial: Str, part: Part) -> PartView {
+pub fn view(state: State, serial: Str, part: Part) -> PartView {
   PartView {
     serial,
     order: part.order,
     status: part.status(),
     operations_done: part.operation,
-    held_for: part.held_for,
+    held_for: if part.is_held { parts.held_for(state, serial) } else { [] },
   }
 }
 
 pub fn find_view(state: State, serial: Str) -> PartView {
-  view(serial, error.found(state.parts.get(serial)))
+  view(state, serial, error.found(state.parts.get(serial)))
 }
 
 fn list_of_order(_: SignedIn<Text>, request: Request, id: Code, wanted: Wanted) -> Page<PartView> {
   database.read(request, state => {
     if not state.orders.has(id) { fail error.not_found() }
     rows = state.parts.all_with_key(it => it.order, id)
-    pages.of(rows.page(wanted.from, wanted.limit, (serial, part) => view(serial, part)))
+    pages.of(rows.page(wanted.from, wanted.limit, (serial, part) => view(state, serial, part)))
   })
 }
 

@@ -56,7 +56,9 @@ fn record_breakage(caller: SignedIn<Text>, request: Request, id: Code) -> Respon
 fn list_holds(_: SignedIn<Text>, request: Request, wanted: Wanted) -> Page<PartView> {
   database.read(request, state => {
     rows = state.parts.all_by(it => it.status).under(Status.held.name)
-    pages.of(rows.page(wanted.from, wanted.limit, (serial, part) => part_routes.view(serial, part)))
+    pages.of(
+      rows.page(wanted.from, wanted.limit, (serial, part) => part_routes.view(state, serial, part))
+    )
   })
 }
 

@@ -21,7 +21,7 @@ spec fn has_cut_extra(before: State, after: State, serial: Text, made: CutMade) 
     }
     and before.parts.row(serial) is some(was)
     and after.parts.row(serial) is some(now)
-    and now == Part { ..was, held_for: now.held_for, event_count: now.event_count }
+    and now == Part { ..was, is_held: now.is_held, event_count: now.event_count }
 }
 
 // What any cut does, awaited or not.
@@ -33,6 +33,7 @@ spec fn adds_cut(before: State, after: State, serial: Text, made: CutMade) -> Bo
     tools: after.tools,
     cuts: after.cuts,
     cut_keys: after.cut_keys,
+    holds: after.holds,
   })
     and after.cut_keys.row((made.job, serial, made.tool)) is not none
     and after.cut_keys.differs_only_at(before.cut_keys, (made.job, serial, made.tool))
@@ -84,10 +85,14 @@ spec fn holds_if_broken(before: State, after: State, serial: Text, tool: Text) -
     and every other: Text {
       other == serial or after.parts.row(other) == before.parts.row(other)
     }
-    and every cause: Text {
-      now.held_for.has(cause)
-        == (was.held_for.has(cause)
-          or (cause == tool and before.tools.row(tool)?.broken is not none))
+    and now.old_holds == was.old_holds
+    and now.is_held
+      == (was.is_held
+        or (is_held_for(after, serial, tool) and not is_held_for(before, serial, tool)))
+    and every other: Text, cause: Text {
+      is_held_for(after, other, cause)
+        == (is_held_for(before, other, cause)
+          or (other == serial and cause == tool and before.tools.row(tool)?.broken is not none))
     }
 }
 

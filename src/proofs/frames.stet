@@ -1,5 +1,4 @@
 // Kinds of change that can't affect some parts of `State.is_valid`, with the lemmas that say so.
-import /src/parts { is_held_for }
 import /src/state { State }
 import /src/valid/holds
 import /src/valid/minutes
@@ -51,13 +50,32 @@ pub spec fn adds_no_cut_or_release(before: State, after: State) -> Bool {
   grows_history(before, after) and adds_no_cut(before, after) and adds_no_release(before, after)
 }
 
+// No hold is lifted, and each new one's part is marked and has a longer history.
+pub spec fn only_adds_holds(before: State, after: State) -> Bool {
+  every serial: Text, tool: Text {
+    after.holds.row((serial, tool)) == before.holds.row((serial, tool))
+      or (before.holds.row((serial, tool)) is none
+        and before.parts.row(serial) is not none
+        and holds.is_marked(after, serial)
+        and event_count(before, serial) < event_count(after, serial))
+  }
+    and every serial: Text {
+      (after.parts.row(serial) is none) == (before.parts.row(serial) is none)
+        and holds.old_holds(after, serial) == holds.old_holds(before, serial)
+        and (holds.is_marked(after, serial) or not holds.is_marked(before, serial))
+        and event_count(before, serial) <= event_count(after, serial)
+    }
+}
+
 // No cut, check, breakage, hold or release.
 pub spec fn leaves_holds_alone(before: State, after: State) -> Bool {
   identical(after.cuts, before.cuts)
     and identical(after.checks, before.checks)
+    and identical(after.holds, before.holds)
     and adds_no_cut_or_release(before, after)
-    and every serial: Text, tool: Text {
-      is_held_for(after, serial, tool) == is_held_for(before, serial, tool)
+    and every serial: Text {
+      holds.is_marked(after, serial) == holds.is_marked(before, serial)
+        and holds.old_holds(after, serial) == holds.old_holds(before, serial)
     }
     and every id: Text {
       match (before.tools.row(id), after.tools.row(id)) {

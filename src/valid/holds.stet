@@ -22,7 +22,33 @@ spec fn is_vouched_for(state: State, tool: Text, position: Int) -> Bool {
 }
 
 pub spec fn are_valid(state: State) -> Bool {
-  holds_every_suspect(state) and holds_only_suspects(state) and releases_follow_breakages(state)
+  holds_every_suspect(state)
+    and holds_only_suspects(state)
+    and releases_follow_breakages(state)
+    and marks_held_parts(state)
+    and every serial: Text { old_holds(state, serial).is_empty() }
+}
+
+// The queues and the inspectors' list go by the mark.
+pub spec fn marks_held_parts(state: State) -> Bool {
+  every serial: Text, tool: Text {
+    if is_held_for(state, serial, tool) { is_marked(state, serial) }
+  }
+    and every serial: Text {
+      if is_marked(state, serial) {
+        any tool: Text { is_held_for(state, serial, tool) }
+      }
+    }
+}
+
+pub spec fn is_marked(state: State, serial: Text) -> Bool {
+  state.parts.row(serial) is some(part) and part.is_held
+}
+
+// Only an earlier release's data has these, and only until the server has started.
+pub spec fn old_holds(state: State, serial: Text) -> [Text] {
+  part = state.parts.row(serial) else return []
+  part.old_holds
 }
 
 spec fn holds_every_suspect(state: State) -> Bool {
@@ -71,7 +97,15 @@ spec fn is_released_since(state: State, serial: Text, entry: Int, tool: Text) ->
 
 pub proof fn kept_by_release(before: State, after: State, serial: Text, tool: Text) {
   require records.are_valid(before) and are_valid(before) and is_held_for(before, serial, tool)
-  require identical(after, State { ..before, parts: after.parts, history: after.history })
+  require identical(after, State {
+    ..before,
+    parts: after.parts,
+    history: after.history,
+    holds: after.holds,
+  })
+
+  require after.parts.differs_only_at(before.parts, serial) and old_holds(after, serial).is_empty()
+  require is_marked(after, serial) == any cause: Text { is_held_for(after, serial, cause) }
   require after.history.differs_only_at(
     before.history,
     (serial, records.event_count(before, serial)),
