@@ -12,7 +12,7 @@ pub data Operation is Json { name: Text, tools: List<Need> }
 pub data JobPart { serial: Text, tools_left: List<Text> }
 pub data Job { id: Text, parts: List<JobPart> }
 data Claimed is Json { job: Job? }
-data Cut is Json { serial: Text, tool: Text }
+pub data Cut is Json { serial: Text, tool: Text }
 pub data Tool is Json { cuts: Int }
 pub data Order is Json { parts: Map<Text, Int> }
 
@@ -37,7 +37,7 @@ pub fn start() -> exec.Child {
   server
 }
 
-fn log_in(name: Str) -> web.Client {
+pub fn log_in(name: Str) -> web.Client {
   url = settings.url("URL") else panic("URL isn't set")
   var client = web.Client { site: web.site(url) }
   login = json.object().put("name", name).put("password", password).finish()

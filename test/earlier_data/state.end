@@ -1,0 +1,2 @@
+
+3601933171 16858 33 2 9600

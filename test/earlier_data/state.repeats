@@ -1,0 +1,1 @@
+O_ïw–<ª§a¯	jÂÔK?á¤º—I>¨Ú¶±¶n—ÉYi|›
