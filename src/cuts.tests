@@ -221,6 +221,23 @@ test "a copy from the tool room may cut past its limit, but no other type, tool 
   })
 }
 
+test "a spare's cut, the planned tool's and a lower limit at once leave no job short" {
+  with_shop(shop => {
+    shop.enter_ten_parts()
+    job = claim_with(shop.cell, ["D1"], max_parts: 3)
+    replies = simulate(only: [], () => tasks.map_index(3, i => match i {
+      0 => cut(shop.cell, job, "D2", ["A-00001"])
+      1 => cut(shop.setter, job, "D1", ["A-00001"])
+      else => shop.planner.put("/tool-types/drill", `{"allowed_minutes":5}`)
+    }))
+
+    // In any order, D1 would need 6 minutes.
+    expect replies.all(reply => reply.status() == 200)
+    expect shop.get(job_path(job)).text_at("status") == "stopped"
+    for id in ["D1", "D2"] { expect shop.minutes_of(id) == "2.00 used, 0.00 reserved" }
+  })
+}
+
 test "a setter may report for any machine, and a machine only for itself" {
   with_shop(shop => {
     shop.enter("A", 2, [drilling()])
