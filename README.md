@@ -111,4 +111,4 @@ Proved for the function that does the work:
 
 The proofs trust the store's library, and are about calls that don't panic or run out of time, memory or room in a change. They also rest on a few checks that are made on every call: that a new serial number, job id or place in a history is unused, that a part is ready as it joins a job, that a tool isn't reserved twice, that reserved minutes belong to a running job, and that minutes stay in range.
 
-Only tested: that the routes pass on what was sent and reply with what's stored, which order and tools a claim picks, that a claim gets a job when it could, that a part gets no more than one tool of each type, that a job finishes with its last cut, that a spare's cut takes the planned tool's place, that a report stops no job that its tools could finish, tool changes, the other roles' rights, and surviving crashes and simultaneous requests. src/model.tests compares the jobs, holds, histories, tool changes and refusals of random shifts with a plain model, and test/run.stet runs the built server at the limits above. Nothing can check that a machine's reports are true.
+Only tested: that the routes pass on what was sent and reply with what's stored, which order and tools a claim picks, that a claim gets a job when it could, that a part gets no more than one tool of each type, that a job finishes with its last cut, that a spare's cut takes the planned tool's place, that a report stops no job that its tools could finish, how long a report takes and how much a breakage writes, that a start finds all of an earlier release's holds, tool changes, the other roles' rights, and surviving crashes and simultaneous requests. src/model.tests compares the jobs, holds, histories, tool changes and refusals of random shifts with a plain model, test/run.stet runs the built server at the largest orders, jobs and reports, test/upgrade.stet starts it on an earlier release's data, and slow/holds.stet gives 9,500 parts 110 holds each. Nothing can check that a machine's reports are true.
