@@ -41,7 +41,6 @@ fn move(edit state: State, serials: [Text]) {
   claim if (old state).is_valid() { identical(state, old state) }
 
   for at, serial in serials {
-    invariant only_moves_holds(old state, state)
     invariant every done in serials[..at] { holds.old_holds(state, done).is_empty() }
     invariant if (old state).is_valid() { identical(state, old state) }
 
@@ -57,11 +56,7 @@ fn add_holds(edit state: State, serial: Str, tools: [Text]) {
   claim identical(state, State { ..old state, holds: state.holds })
   claim has_added(old state, state, serial, tools)
 
-  for position, tool in tools {
-    invariant has_added(old state, state, serial, tools[..position])
-
-    state.holds.put((serial, tool), Hold { position })
-  }
+  for position, tool in tools { state.holds.put((serial, tool), Hold { position }) }
 }
 
 spec fn has_added(before: State, after: State, serial: Text, tools: [Text]) -> Bool {

@@ -322,9 +322,6 @@ proof fn cut_follows_order(
   require is_new_cut(before, serial, made, run)
   require has_only_cut(start, before) and minutes.cuts_follow_orders(start, before)
   claim minutes.cuts_follow_orders(start, after)
-
-  prove minutes.follows_plan(start, serial, made)
-  prove minutes.follows_order(start, serial, made)
 }
 
 proof fn cut_adds_wear(start: State, before: State, after: State, serial: Text, made: CutMade) {
@@ -380,7 +377,6 @@ proof fn cut_advances(
   claim operations.advance_by_cuts(start, after)
 
   cut_is_recorded(before, after, serial, made)
-  cut_ends_one_wait(before, after, serial, made, planned)
   prove every tool: Text, tool_type: Text {
     operations.has_type(after, tool, tool_type) == operations.has_type(before, tool, tool_type)
   }

@@ -37,7 +37,6 @@ proof fn extra_cut_keeps_operations(before: State, after: State, serial: Text, m
   claim operations.are_valid(after)
 
   cut_is_recorded(before, after, serial, made)
-  extra_cut_ends_no_wait(before, after, serial, made)
 }
 
 proof fn extra_cut_advances_nothing(
@@ -49,6 +48,4 @@ proof fn extra_cut_advances_nothing(
 ) {
   require has_cut_extra(before, after, serial, made) and operations.advance_by_cuts(start, before)
   claim operations.advance_by_cuts(start, after)
-
-  cut_is_recorded(before, after, serial, made)
 }
