@@ -27,6 +27,23 @@ test "a part goes through its operations in order, and its history names each to
   })
 }
 
+test "a part shows the types that its operation still needs, in that operation's order" {
+  with_shop(shop => {
+    shop.enter("A", 4, [operation("face", [("mill", 5), ("drill", 1)]), drilling()])
+    expect shop.inspector.post("/parts/A-00004/scrap", `{}`).json_at("types_left") == "[]"
+    job = claim_with(shop.cell, ["D1", "M1"], max_parts: 2)
+    _ = cut(shop.cell, job, "D2", ["A-00001"])
+    expect shop.types_left("A") == "mill mill+drill mill+drill -"
+
+    _ = cut(shop.cell, job, "M1", ["A-00001"])
+    expect shop.types_left("A") == "drill mill+drill mill+drill -"
+
+    _ = stop_job(shop.cell, job)
+    _ = cut(shop.cell, claim_with(shop.cell, ["D1"]), "D1", ["A-00001"])
+    expect shop.types_left("A") == "- mill+drill mill+drill -"
+  })
+}
+
 test "a cut that's reported twice wears the tool once" {
   with_shop(shop => {
     shop.enter("A", 2, [drilling()])

@@ -1,7 +1,9 @@
 // Where each serial number is, and all that has happened to it.
 import json { Json }
 import server/store
+import ./orders
 import ./state { State }
+import ./tools
 import ./values { Span, Stamp }
 
 pub data Part {
@@ -21,7 +23,7 @@ pub data Hold { position: Size }
 pub type Stage = waiting | machining(Work) | finished | scrapped
 
 // `tools_left` has the tools that the job has planned for the part, until each or a copy has cut
-// it.
+// it. They're in the order that the operation lists their types.
 pub data Work { job: Text, tools_left: List<Text> }
 
 pub fn Part.is_ready(self) -> Bool { @stage is :waiting and not @is_held }
@@ -121,6 +123,16 @@ pub type Note = Text where it.size <= 2_000, "must have at most 2,000 bytes"
 // Looks up a serial number that came from another row.
 pub fn stored(state: State, serial: Str) -> Part {
   state.parts.get(serial) else panic("a part is never removed")
+}
+
+// The types of tool that the part's operation still needs, in the order that it lists them.
+pub fn types_left(state: State, part: Part) -> List<Text> {
+  match part.stage {
+    :waiting =>
+      orders.operation(state, part.order, part.operation).tools.map(need => copy need.tool_type)
+    :machining(work) => work.tools_left.map(id => tools.type_of(state, id))
+    :finished | :scrapped => []
+  }
 }
 
 // Saves a new or changed part, along with the event that explains the change.

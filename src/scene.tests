@@ -95,6 +95,16 @@ pub fn Shop.statuses(self, order: Str) -> Text {
   column(@get("/orders/{order}/parts"), "status").words().map(status => status[..1]).join("")
 }
 
+// The types that each part still needs, as in "mill+drill drill -".
+pub fn Shop.types_left(self, order: Str) -> Text {
+  page = @get("/orders/{order}/parts")
+  lists = List.filled_by(page.int_at("items.size"), i => {
+    json.try_decode<List<Text>>(page.json_at("items.{i}.types_left")) else panic("not a list")
+  })
+
+  lists.map(types => if types.is_empty() { "-" } else { types.join("+") }).join(" ")
+}
+
 // One field of each item of a list in a reply, with spaces between them.
 pub fn column(reply: Reply, field: Str, list: Str = "items") -> Text {
   List.filled_by(reply.int_at("{list}.size"), i => reply.text_at("{list}.{i}.{field}")).join(" ")

@@ -37,6 +37,10 @@ pub fn stored(state: State, id: Str) -> Tool {
   state.tools.get(id) else panic("a tool is never removed")
 }
 
+pub fn type_of(state: State, id: Str) -> Text {
+  state.tools.read(id, tool => copy tool.tool_type) else panic("a tool is never removed")
+}
+
 pub fn is_of_type(state: State, id: Str, tool_type: Str) -> Bool {
   state.tools.read(id, tool => tool.tool_type == tool_type) == true
 }

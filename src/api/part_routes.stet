@@ -19,6 +19,7 @@ pub data PartView {
   order: Text,
   status: Status,
   operations_done: Int,
+  types_left: List<Text>,
   held_for: List<Text>,
 }
 
@@ -30,6 +31,7 @@ pub fn view(state: State, serial: Str, part: Part) -> PartView {
     order: part.order,
     status: part.status(),
     operations_done: part.operation,
+    types_left: parts.types_left(state, part),
     held_for: if part.is_held { parts.held_for(state, serial) } else { [] },
   }
 }
