@@ -84,14 +84,17 @@ fn record_all(edit state: State, stamp: Stamp, job_id: Str, job: Job, sent: [Sen
         and every earlier in sent[..at] { job.plans_type(old state, earlier.serial, earlier.tool) }
     }
 
-    run = job.run_for_type(state, cut.serial, cut.tool) else fail not_planned(at)
+    run = job.run_for_type(state, cut.serial, cut.tool)
+    span = run?.minutes_per_part
+      else job.minutes_for(state, cut.serial, cut.tool)
+      else fail not_planned(at)
     if is_repeat(state, job_id, job, cut) { continue }
 
     spec before = state
-    made = CutMade { tool: cut.tool, job: job_id, minutes: run.minutes_per_part }
-    record(edit state, stamp, cut.serial, made, run.tool)
-    proof if (old state).is_valid() {
-      cut_extends_report(old state, before, state, cut.serial, made, run)
+    made = CutMade { tool: cut.tool, job: job_id, minutes: span }
+    record(edit state, stamp, cut.serial, made, run?.tool)
+    proof if (old state).is_valid() and run is some(planned) {
+      cut_extends_report(old state, before, state, cut.serial, made, planned)
     }
   }
 }
@@ -144,9 +147,9 @@ fn is_in_history(state: State, job: Str, cut: SentCut) -> Bool {
   false
 }
 
-// `planned` is the copy that the job planned for this cut. If the part no longer awaits it, because
-// another copy came first or the job was stopped, the cut is traced but doesn't move the part on.
-fn record(edit state: State, stamp: Stamp, serial: Str, made: CutMade, planned: Str) {
+// `planned` is the copy that the job planned for this cut, if any. Unless the part still awaits it,
+// the cut is traced but doesn't move the part on.
+fn record(edit state: State, stamp: Stamp, serial: Str, made: CutMade, planned: Str?) {
   // The cut becomes the tool's latest, and the part's history names the tool.
   claim (old state).tools.row(made.tool) is some(was)
     and state.tools.row(made.tool)?.cut_count == was.cut_count + 1
@@ -157,16 +160,17 @@ fn record(edit state: State, stamp: Stamp, serial: Str, made: CutMade, planned: 
   claim if state.tools.row(made.tool)?.broken is not none { is_held_for(state, serial, made.tool) }
 
   claim frames.only_adds_holds(old state, state)
-  claim if awaits(old state, serial, made.job, planned) {
-    has_cut(old state, state, serial, made, planned)
+  claim if planned is some(awaited) and awaits(old state, serial, made.job, awaited) {
+    has_cut(old state, state, serial, made, awaited)
   } else {
     has_cut_extra(old state, state, serial, made)
   }
 
   var part = parts.stored(state, serial)
-  if part.awaits(made.job, planned) {
-    part.mark_cut(planned, orders.operation_count(state, part.order))
-    tools.give_back(edit state, planned, made.minutes)
+  if planned is some(awaited) and part.awaits(made.job, awaited) {
+    part.progress = orders.progress_after_cut(state, part, tools.type_of(state, made.tool))
+    part.mark_cut(awaited, orders.operation_count(state, part.order))
+    tools.give_back(edit state, awaited, made.minutes)
   }
 
   var tool = tools.stored(state, made.tool)

@@ -95,12 +95,12 @@ test "a stopped job gives back its unfinished parts and unused minutes" {
     expect stop_job(shop.cell, job).text_at("status") == "stopped"
     expect shop.get("/tools/M1").json_at("free_minutes") == "50.00"
     next = claim_with(shop.cell, ["M1", "D1"])
-    expect serials_of(next) == "A-00002 A-00003"
+    expect serials_of(next) == "A-00002" and plan_of(next) == "D1:1"
 
     // The old job can't touch the new one's parts or minutes.
-    expect cut(shop.cell, job, "M1", ["A-00003"]).status() == 200
-    expect column(shop.get(job_path(next)), "tools_left.size", "parts") == "2 2"
-    expect shop.get("/tools/M1").json_at("reserved_minutes") == "10.00"
+    expect cut(shop.cell, job, "D1", ["A-00002"]).status() == 200
+    expect column(shop.get(job_path(next)), "tools_left.size", "parts") == "1"
+    expect shop.get("/tools/D1").json_at("reserved_minutes") == "1.00"
     expect refusal(stop_job(shop.cell, job)) == "409 job_ended"
   })
 }

@@ -3,7 +3,8 @@ import error
 import server/saved_state { Tx }
 import ./breakages
 import ./jobs { Job, Run }
-import ./orders { Need, Operation }
+import ./orders { Need }
+import ./progress { Progress }
 import ./sizing { LoadedTool, Supply }
 import ./state { State }
 import ./tool_changes
@@ -70,22 +71,22 @@ fn plan_job(state: State, machine: Str, max_parts: JobSize, edit spent: Set<Text
 
   longest = longest_cuts(state, machine)
   for queue in queues_by_urgency(state) {
-    operation = orders.operation(state, queue.order, queue.operation)
-    if not is_set_up_for(state, longest, operation.tools) { continue }
+    needs = orders.needs_left(state, queue.order, queue.operation, queue.progress)
+    if not is_set_up_for(state, longest, needs) { continue }
 
     // One spent tool can block thousands of queues, so rule those out before sizing anything.
-    unmet = operation.tools.filter(need => need.minutes > longest[need.tool_type])
+    unmet = needs.filter(need => need.minutes > longest[need.tool_type])
     for need in unmet { spent.add(need.tool_type) }
     if not unmet.is_empty() { continue }
 
-    supplies = operation.tools.map(need => supply_for(state, machine, need))
+    supplies = needs.map(need => supply_for(state, machine, need))
     waiting = queue.size(state)
     size = sizing.job_size(supplies, min(waiting, max_parts))
-    for at, need in operation.tools {
+    for at, need in needs {
       if size < waiting and supplies[at].capacity() == size { spent.add(need.tool_type) }
     }
 
-    return job_for(state, machine, queue, operation, supplies, size)
+    return job_for(state, machine, queue, needs, supplies, size)
   }
 
   none
@@ -95,14 +96,14 @@ fn job_for(
   state: State,
   machine: Str,
   queue: Queue,
-  operation: Operation,
+  needs: [Need],
   supplies: [Supply],
   size: Size,
 ) -> Job {
-  proved require state.orders.row(queue.order)?.operations.get(queue.operation) == operation
-  proved require supplies.size == operation.tools.size
+  proved require needs == orders.needs_left(state, queue.order, queue.operation, queue.progress)
+  proved require supplies.size == needs.size
   proved require every at, supply in supplies {
-    is_real(state, supply) and is_supply_for(state, machine, operation.tools[at], supply)
+    is_real(state, supply) and is_supply_for(state, machine, needs[at], supply)
   }
 
   proved require jobs.is_idle(state, machine) and size <= queue.size(state)
@@ -112,14 +113,15 @@ fn job_for(
   job = Job {
     machine,
     order: queue.order,
-    operation: operation.name,
+    operation: orders.operation(state, queue.order, queue.operation).name,
+    operation_position: queue.operation,
     serials: queue.first_serials(state, size),
     runs: plan_runs(supplies, size),
     has_cut_keys: true,
   }
 
-  prove job.meets(state, operation.tools) by {
-    prove every at, need in operation.tools {
+  prove job.meets(state, needs) by {
+    prove every at, need in needs {
       every position in 0..size {
         any run in job.runs {
           run.includes(position) and is_share_of(supplies[at], run, size)
@@ -131,11 +133,11 @@ fn job_for(
   job
 }
 
-// The parts of an order that are ready for one of its operations.
-data Queue { order: Text, operation: Size }
+// The parts of an order that are ready for one of its operations, and need the same cuts in it.
+data Queue { order: Text, operation: Size, progress: Progress, first_serial: Text }
 
 fn Queue.size(self, state: State) -> Size {
-  state.parts.count_by(it => it.ready_for, (@order, @operation))
+  state.parts.count_by(it => it.ready_for, (@order, @operation, @progress.bits))
 }
 
 fn Queue.first_serials(self, state: State, count: Size) -> List<Text> {
@@ -144,20 +146,37 @@ fn Queue.first_serials(self, state: State, count: Size) -> List<Text> {
     state.parts.row(serial) is some(part) and part.order == @order and part.operation == @operation
   }
 
-  state.parts.all_with_key(it => it.ready_for, (@order, @operation)).limit(count).keys()
+  state.parts
+    .all_with_key(it => it.ready_for, (@order, @operation, @progress.bits))
+    .limit(count)
+    .keys()
 }
 
 // The earliest due date comes first. Within an order, the parts nearest to being finished do.
 fn queues_by_urgency(state: State) -> List<Queue> {
-  var queues = List<Queue>(), last: (Text, Int) = ("", -1)
+  var queues = List<Queue>(), last: (Text, Int, u64) = ("", -1, 0)
 
   // This jumps from each queue to the next, so its cost doesn't grow with their sizes.
-  while state.parts.all_by(it => it.ready_for).after(last).limit(1).values() is [part] {
-    queues.push(Queue { order: part.order, operation: part.operation })
-    last = (part.order, part.operation)
+  while state.parts.all_by(it => it.ready_for).after(last).limit(1).to_list() is [(serial, part)] {
+    queues.push(Queue {
+      order: part.order,
+      operation: part.operation,
+      progress: part.progress,
+      first_serial: serial,
+    })
+
+    last = (part.order, part.operation, part.progress.bits)
   }
 
-  queues.sorted_by(queue => (orders.due(state, queue.order), queue.order[..], -queue.operation))
+  queues.sorted_by(
+    queue => (
+      orders.due(state, queue.order),
+      queue.order[..],
+      -queue.operation,
+      -queue.progress.types_done(),
+      queue.first_serial[..],
+    )
+  )
 }
 
 // For each type of tool in the machine, the most minutes that any one copy has free.

@@ -1,7 +1,8 @@
 import tasks
 import server/scenarios
 import ./scene {
-  claim_with, column, drilling, hire, operation, plan_of, refusal, serials_of, with_shop,
+  claim_with, column, cut, drilling, hire, operation, plan_of, refusal, serials_of, stop_job,
+  with_shop,
 }
 
 with scenarios
@@ -28,6 +29,25 @@ test "a machine gets the earliest order that its tools can do" {
     shop.enter("D", 1, [operation("face", [("mill", 1)])], due: "2027-03-01")
     expect plan_of(claim_with(shop.cell, [])) == "no job"
     expect serials_of(claim_with(shop.cell, ["D9"])) == "B-00001"
+  })
+}
+
+test "within an operation, the fewest types left come first, and then the lowest serial number" {
+  with_shop(shop => {
+    shop.enter("A", 5, [operation("face", [("mill", 1), ("drill", 1)])])
+    (one, other) = each(("M1", "D1"), ("D1", "M1"))
+    job = claim_with(shop.cell, ["M1", "D1"])
+    _ = cut(shop.cell, job, one, ["A-00002", "A-00005"])
+    _ = cut(shop.cell, job, other, ["A-00003", "A-00004"])
+    _ = stop_job(shop.cell, job)
+
+    for (tool, serials) in [(other, "A-00002 A-00005"), (one, "A-00003 A-00004")] {
+      next = claim_with(shop.cell, ["M1", "D1"])
+      expect serials_of(next) == serials and plan_of(next) == "{tool}:2"
+      _ = cut(shop.cell, next, tool, serials.words().list())
+    }
+
+    expect plan_of(claim_with(shop.cell, ["M1", "D1"])) == "M1:1 D1:1"
   })
 }
 

@@ -17,6 +17,7 @@ pub data Job {
   machine: Text,
   order: Text,
   operation: Text,
+  operation_position: Size? = none,  // Jobs from before `Part.progress` have none.
   serials: List<Text>,
   runs: List<Run>,
   status: Status = :running,
@@ -33,7 +34,7 @@ fn Run.covers(self, position: Size) -> Bool { @first <= position < @first + @cou
 pub spec fn Run.includes(self, position: Int) -> Bool { @first <= position < @first + @count }
 
 // The run that gives this part to this tool, or else to another copy of its type. A job has a run
-// for each of its parts and each type that its operation needs, with the order's minutes.
+// for each of its parts and each type that they still needed, with the order's minutes.
 pub fn Job.run_for_type(self, state: State, serial: Str, tool: Str) -> Run? {
   claim if result is some(run) { @is_run_for(state, run, serial, tool) }
   claim if minutes.are_distinct(@serials) {
@@ -46,6 +47,13 @@ pub fn Job.run_for_type(self, state: State, serial: Str, tool: Str) -> Run? {
 
   tool_type = try state.tools.get(tool)?.tool_type
   @runs.first_where(run => run.covers(position) and tools.is_of_type(state, run.tool, tool_type))
+}
+
+// The order's minutes for a cut by any type in the job's operation, even one that has no run.
+pub fn Job.minutes_for(self, state: State, serial: Str, tool: Str) -> Span? {
+  if not @serials.has(serial) { return none }
+  tool_type = try state.tools.get(tool)?.tool_type
+  orders.minutes_for(state, @order, try @operation_position, tool_type)
 }
 
 pub spec fn Job.plans(self, serial: Text, tool: Text) -> Bool {
@@ -117,6 +125,11 @@ pub fn stored(state: State, id: Str) -> Job {
   state.jobs.get(id) else panic("a job is never removed")
 }
 
+pub fn keeps_progress(state: State, id: Str) -> Bool {
+  state.jobs.read(id, job => job.operation_position is not none)
+    else panic("a job is never removed")
+}
+
 // Reserves the job's minutes on its tools, and takes its parts out of their queue.
 pub fn start(edit state: State, stamp: Stamp, id: Str, take job: Job) {
   proved require every run in job.runs { state.has_life_for(run) }
@@ -179,7 +192,7 @@ spec fn is_reserved_within_life(before: State, after: State, id: Text) -> Bool {
     and now.used_minutes + now.reserved_minutes <= tool_type.allowed_minutes
 }
 
-// Puts the unfinished parts back in their queue, to have the whole operation done by a later job.
+// Puts the unfinished parts back to wait for a later job, which makes only the cuts that they lack.
 pub fn stop(edit state: State, stamp: Stamp, id: Str) {
   claim if succeeds { has_stopped(old state, state, id) }
   claim if succeeds and (old state).is_valid() { state.is_valid() } by {
@@ -269,7 +282,9 @@ fn return_parts(edit state: State, stamp: Stamp, id: Str) {
       }
     }
 
-    part = Part { ..parts.stored(state, serial), stage: :waiting }
+    var part = parts.stored(state, serial)
+    part.progress = parts.true_progress(state, part)
+    part.stage = :waiting
     parts.save(edit state, serial, part, stamp, :returned(OfJob { job: id }))
   }
 }

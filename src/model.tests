@@ -40,6 +40,7 @@ data ModelOrder { due_day: Int, routing: List<List<(Text, Int)>> }
 data ModelPart {
   order: Text,
   operations_done: Int = 0,
+  types_done: List<Text> = [],  // in the next operation
   job: Text? = none,
   cuts_left: Map<Text, Int> = Map(),  // minutes, by tool
   held_for: List<Text> = [],
@@ -70,6 +71,12 @@ fn Model.status(self, part: ModelPart) -> Str {
   if not part.held_for.is_empty() { return "held" }
   if part.job is not none { return "machining" }
   if part.operations_done < @orders[part.order].routing.size { "waiting" } else { "finished" }
+}
+
+fn Model.needs_left(self, part: ModelPart) -> List<(Text, Int)> {
+  if part.is_scrapped { return [] }
+  needs = @orders[part.order].routing.get(part.operations_done) else return []
+  needs.filter(((tool_type, _)) => not part.types_done.has(tool_type))
 }
 
 fn Model.serials_where(self, is_wanted: fn(ModelPart) -> Bool) -> List<Text> {
@@ -106,13 +113,15 @@ fn Model.plan(self, loaded: [Text], most: Int) -> Plan {
   var plan = Plan {}
   waiting = @serials_where(part => @status(part) == "waiting").sorted_by(serial => {
     part = @parts[serial]
-    (@orders[part.order].due_day, copy part.order, -part.operations_done)
+    (@orders[part.order].due_day, copy part.order, -part.operations_done, @needs_left(part).size)
   })
 
-  for queue in waiting.chunks_by(
-    serial => (copy @parts[serial].order, @parts[serial].operations_done)
-  ) {
-    needs = @orders[@parts[queue[0]].order].routing[@parts[queue[0]].operations_done]
+  groups = waiting.group_by(serial => {
+    part = @parts[serial]
+    (copy part.order, part.operations_done, @needs_left(part))
+  })
+
+  for (_, _, needs), queue in groups {
     is_set_up = needs.all(((tool_type, minutes)) => {
       minutes <= @lives[tool_type] and loaded.any(id => @tools[id].tool_type == tool_type)
     })
@@ -282,7 +291,7 @@ fn Shift.claim_job(edit self, machine: Str) {
   @model.jobs[job] = ModelJob { machine, planned, needs }
 }
 
-// Usually a planned cut, but often one by another copy, and sometimes of any part by any tool.
+// Usually a planned cut, but often one by another copy or type, and sometimes of any part or tool.
 fn Model.random_cut(self, job: Str) -> SentCut {
   cut = sim.one_of(@jobs[job].planned)
   copies = @tools.keys().filter(id => @tools[id].tool_type == @tools[cut.tool].tool_type)
@@ -290,6 +299,10 @@ fn Model.random_cut(self, job: Str) -> SentCut {
     0 => SentCut { ..cut, serial: sim.one_of(@parts.keys()) }
     1 => SentCut { ..cut, tool: sim.one_of(@tools.keys() + ["unregistered"]) }
     2..=9 => SentCut { ..cut, tool: sim.one_of(copies) }
+    10..=13 => SentCut {
+      ..cut,
+      tool: sim.one_of(@tools.keys().filter(id => @jobs[job].needs.has(@tools[id].tool_type))),
+    }
     else => cut
   }
 }
@@ -328,8 +341,9 @@ fn Model.cut(edit self, job: Str, cut: SentCut) {
   part.history.push("cut {cut.tool} {job} {minutes}")
   if part.job == job {
     part.cuts_left.retain((id, _) => @tools[id].tool_type != tool_type)
-    if part.cuts_left.is_empty() {
-      part.job = none
+    part.types_done.push_unique(tool_type)
+    if part.types_done.size == @jobs[job].needs.size {
+      (part.job, part.types_done) = (none, [])
       part.operations_done += 1
     }
   }
@@ -467,6 +481,8 @@ fn Shift.compare(self) {
     expect parts.held_for(@state, serial) == expected.held_for
     expect part.order == expected.order and part.operation == expected.operations_done
     expect part.status().name == @model.status(expected)
+    expect parts.types_left(@state, part)
+      == @model.needs_left(expected).map(((tool_type, _)) => copy tool_type)
     expect (part.work_in(expected.job else "")?.tools_left else []).sorted()
       == expected.cuts_left.keys().sorted()
   }

@@ -3,6 +3,7 @@ import error
 import json { Json }
 import time
 import ./parts { OfOrder, Part, Status }
+import ./progress { Progress }
 import ./proofs/frames
 import ./state { State }
 import ./values { Code, Span, Stamp }
@@ -26,7 +27,7 @@ pub type Operations = List<Operation> where 1 <= it.size <= 50, "must list 1 to 
 // An order has no quantity of its own to keep in step. Its parts are those that name it.
 pub data Order { product: Label, due: time.Date, operations: Operations, split_from: Text? = none }
 
-// These three look up an id that came from a part, without copying the whole order.
+// These look up an id that came from a part or a job, without copying the whole order.
 pub fn due(state: State, id: Str) -> time.Date {
   state.orders.read(id, order => order.due) else panic("an order is never removed")
 }
@@ -39,6 +40,23 @@ pub fn operation(state: State, id: Str, position: Size) -> Operation {
   claim state.orders.row(id)?.operations.get(position) == result
 
   state.orders.read(id, order => order.operations[position]) else panic("an order is never removed")
+}
+
+pub fn needs_left(state: State, id: Str, position: Size, progress: Progress) -> List<Need> {
+  state.orders.read(id, order => progress.needs_left(order.operations[position].tools))
+    else panic("an order is never removed")
+}
+
+pub fn progress_after_cut(state: State, part: Part, tool_type: Str) -> Progress {
+  state.orders.read(part.order, order => {
+    part.progress.after_cut(order.operations[part.operation].tools, tool_type)
+  }) else panic("an order is never removed")
+}
+
+pub fn minutes_for(state: State, id: Str, position: Size, tool_type: Str) -> Span? {
+  state.orders.read(id, order => {
+    order.operations[position].tools.first_where(need => need.tool_type == tool_type)?.minutes
+  }) else panic("an order is never removed")
 }
 
 pub fn enter(edit state: State, stamp: Stamp, id: Str, take order: Order, quantity: Quantity) {

@@ -1,14 +1,17 @@
 // Where each serial number is, and all that has happened to it.
 import json { Json }
 import server/store
+import ./jobs
 import ./orders
+import ./progress { Progress }
 import ./state { State }
 import ./tools
 import ./values { Span, Stamp }
 
 pub data Part {
   order: Text,
-  operation: Size = 0,  // the position of the first operation that it hasn't finished
+  operation: Size = 0,               // the position of the first operation that it hasn't finished
+  progress: Progress = Progress {},  // in that operation
   stage: Stage = :waiting,
   is_held: Bool = false,  // whether it has a row in `State.holds`
   event_count: Size = 0,
@@ -23,7 +26,7 @@ pub data Hold { position: Size }
 pub type Stage = waiting | machining(Work) | finished | scrapped
 
 // `tools_left` has the tools that the job has planned for the part, until each or a copy has cut
-// it. They're in the order that the operation lists their types.
+// it.
 pub data Work { job: Text, tools_left: List<Text> }
 
 pub fn Part.is_ready(self) -> Bool { @stage is :waiting and not @is_held }
@@ -46,6 +49,7 @@ pub fn Part.mark_cut(edit self, tool: Str, operation_count: Size) {
   tools_left = work.tools_left.filter(other => other != tool)
   if tools_left.is_empty() {
     @operation += 1
+    @progress = Progress {}
     @stage = if @operation == operation_count { :finished } else { :waiting }
   } else {
     @stage = :machining(Work { job: work.job, tools_left })
@@ -82,15 +86,18 @@ pub fn Part.status(self) -> Status {
 
 pub data PartIndexes {
   order: store.Index<Text>,
-  ready_for: store.Index<(Text, Int)>,  // by order and operation
-  status: store.Index<(Text, Text)>,    // by status and order
+  ready_for: store.Index<(Text, Int, u64)>,  // by order, operation and progress
+  status: store.Index<(Text, Text)>,         // by status and order
   job: store.Index<Text>,
 }
 
 pub PartIndexes is store.Indexes<Text, Part> {
   fn add_keys(edit self, _serial: Text, part: Part) {
     @order.add(part.order)
-    if part.is_ready() { @ready_for.add((part.order, part.operation)) }
+    if part.is_ready() {
+      @ready_for.add((part.order, part.operation, part.progress.bits))
+    }
+
     @status.add((part.status().name, part.order))
     if part.stage is :machining(work) { @job.add(work.job) }
   }
@@ -127,12 +134,17 @@ pub fn stored(state: State, serial: Str) -> Part {
 
 // The types of tool that the part's operation still needs, in the order that it lists them.
 pub fn types_left(state: State, part: Part) -> List<Text> {
-  match part.stage {
-    :waiting =>
-      orders.operation(state, part.order, part.operation).tools.map(need => copy need.tool_type)
-    :machining(work) => work.tools_left.map(id => tools.type_of(state, id))
-    :finished | :scrapped => []
-  }
+  if part.stage is :finished | :scrapped { return [] }
+  needs = orders.needs_left(state, part.order, part.operation, true_progress(state, part))
+  needs.map(need => copy need.tool_type)
+}
+
+// An earlier release kept no progress, so in its jobs only `tools_left` says what has been cut.
+pub fn true_progress(state: State, part: Part) -> Progress {
+  :machining(work) = part.stage else return part.progress
+  if jobs.keeps_progress(state, work.job) { return part.progress }
+  needs = orders.operation(state, part.order, part.operation).tools
+  Progress.leaving(needs, work.tools_left.map(id => tools.type_of(state, id)))
 }
 
 // Saves a new or changed part, along with the event that explains the change.

@@ -44,6 +44,18 @@ pub fn with_shop(scene: fn(Shop)) {
   })
 }
 
+// The same shop, where a mill may cut for 90 minutes, a drill for 60, and the new tap T1 for 40.
+pub fn with_plate_shop(scene: fn(Shop)) {
+  with_shop(shop => {
+    for (tool_type, minutes) in [("mill", 90), ("drill", 60), ("tap", 40)] {
+      shop.allow(tool_type, minutes)
+    }
+
+    shop.add_tool("T1", "tap")
+    scene(shop)
+  })
+}
+
 pub fn Shop.allow(self, tool_type: Str, minutes: Int) {
   body = json.object().put("allowed_minutes", minutes).finish()
   expect @planner.put("/tool-types/{tool_type}", body).status() == 200
@@ -155,4 +167,25 @@ pub fn Shop.held_serials(self) -> Text { column(@get("/holds"), "serial") }
 pub fn split_order(planner: TestClient, id: Str, new_id: Str, quantity: Int) -> Reply {
   body = json.object().put("id", new_id).put("due", "2027-03-02").put("quantity", quantity)
   planner.post("/orders/{id}/split", body.finish())
+}
+
+pub fn serial_range(order: Str, first: Int, last: Int) -> Text {
+  List.filled_by(last - first + 1, i => "{order}-{(first + i).zero_pad(5)}").join(" ")
+}
+
+// Order A has 12 parts to mill, drill and tap. Returns a job for all of them, which M1 has done.
+pub fn Shop.mill_all_of_a(self) -> Reply {
+  @enter("A", 12, [operation("plate", [("mill", 6), ("drill", 2), ("tap", 1)])])
+  job = claim_with(@cell, ["M1", "D1", "T1"])
+  serials = serial_range("A", 1, 12)
+  expect cut(@cell, job, "M1", serials.words().list()).status() == 200
+  job
+}
+
+// In that job, D1 breaks after three parts, and the machine stops.
+pub fn Shop.break_drill_in_a(self) {
+  job = @mill_all_of_a()
+  expect cut(@cell, job, "D1", ["A-00001", "A-00002", "A-00003"]).status() == 200
+  @break_tool("D1")
+  expect stop_job(@cell, job).status() == 200
 }

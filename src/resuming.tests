@@ -1,0 +1,62 @@
+// A part keeps the cuts that it had when its job was stopped.
+import server/scenarios { kill, start }
+import ./scene {
+  claim_with, column, cut, plan_of, refusal, serial_range, serials_of, with_plate_shop,
+}
+
+with scenarios
+
+test "after a breakage, the next job plans only the cuts that its parts still need" {
+  with_plate_shop(shop => {
+    shop.break_drill_in_a()
+    expect shop.statuses("A") == "hhhwwwwwwwww"
+    expect shop.types_left("A") == "tap tap tap" + " drill+tap".repeat(9)
+    expect shop.get("/holds").json_at("items.0.types_left") == `["tap"]`
+
+    next = claim_with(shop.cell, ["M1", "D2", "T1"])
+    expect serials_of(next) == serial_range("A", 4, 12)
+    for i in 0..9 {
+      expect next.json_at("job.parts.{i}.tools_left") == `["D2","T1"]`
+    }
+
+    expect shop.minutes_of("D2") == "0.00 used, 18.00 reserved"
+    expect shop.minutes_of("T1") == "0.00 used, 9.00 reserved"
+    expect shop.minutes_of("M1") == "72.00 used, 0.00 reserved"
+    expect column(shop.get("/tool-changes"), "tool") == "D1"
+  })
+}
+
+test "a cut that the part no longer needs is traced and wears its tool, but moves nothing on" {
+  with_plate_shop(shop => {
+    shop.break_drill_in_a()
+    next = claim_with(shop.cell, ["M1", "D2", "T1"])
+    for _ in 0..2 {
+      expect cut(shop.cell, next, "M1", ["A-00004"]).status() == 200
+    }
+
+    expect refusal(cut(shop.cell, next, "M1", ["A-00003"])) == "409 not_planned"
+    expect shop.minutes_of("M1") == "78.00 used, 0.00 reserved"
+    expect shop.get("/parts/A-00004").json_at("types_left") == `["drill","tap"]`
+
+    shop.break_tool("M1")
+    holds = shop.get("/holds")
+    for i in 0..12 {
+      expect holds.json_at("items.{i}.held_for") == if i < 3 { `["D1","M1"]` } else { `["M1"]` }
+    }
+  })
+}
+
+test "cuts outlast a lowered limit and a restart, and a tool that isn't needed isn't changed" {
+  with_plate_shop(shop => {
+    _ = shop.mill_all_of_a()
+    shop.allow("drill", 10)
+    kill()
+    start([])
+    expect shop.types_left("A") == "drill+tap" + " drill+tap".repeat(11)
+
+    next = claim_with(shop.cell, ["M1", "D1", "T1"])
+    expect serials_of(next) == serial_range("A", 1, 5) and plan_of(next) == "D1:5 T1:5"
+    changes = shop.get("/tool-changes")
+    expect column(changes, "tool") == "D1" and column(changes, "reason") == "worn"
+  })
+}
