@@ -147,8 +147,8 @@ fn is_in_history(state: State, job: Str, cut: SentCut) -> Bool {
   false
 }
 
-// `planned` is the copy that the job planned for this cut, if any. Unless the part still awaits it,
-// the cut is traced but doesn't move the part on.
+// `planned` is the copy that the job planned for this cut, if any. Every cut is traced, but one
+// counts only if the part awaits that copy, or is still waiting where the job's stop left it.
 fn record(edit state: State, stamp: Stamp, serial: Str, made: CutMade, planned: Str?) {
   // The cut becomes the tool's latest, and the part's history names the tool.
   claim (old state).tools.row(made.tool) is some(was)
@@ -171,6 +171,8 @@ fn record(edit state: State, stamp: Stamp, serial: Str, made: CutMade, planned: 
     part.progress = orders.progress_after_cut(state, part, tools.type_of(state, made.tool))
     part.mark_cut(awaited, orders.operation_count(state, part.order))
     tools.give_back(edit state, awaited, made.minutes)
+  } else if part.is_returned_by(made.job) {
+    part.mark_late_cut(state, tools.type_of(state, made.tool))
   }
 
   var tool = tools.stored(state, made.tool)

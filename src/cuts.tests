@@ -68,7 +68,8 @@ test "two reports of a cut and a stop at once record it once" {
     }))
 
     expect replies.all(reply => reply.status() == 200)
-    was_in_time = shop.get("/parts/A-00001").text_at("status") == "finished"
+    expect shop.statuses("A") == "fw"
+    was_in_time = replies.any(reply => reply.text_at("status") == "running")
     expect column(shop.get("/parts/A-00001/history"), "event.type")
       == if was_in_time { "entered assigned cut" } else { "entered assigned returned cut" }
     tool = shop.get("/tools/D1")

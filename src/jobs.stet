@@ -285,6 +285,7 @@ fn return_parts(edit state: State, stamp: Stamp, id: Str) {
     var part = parts.stored(state, serial)
     part.progress = parts.true_progress(state, part)
     part.stage = :waiting
+    part.returned_by = id
     parts.save(edit state, serial, part, stamp, :returned(OfJob { job: id }))
   }
 }

@@ -13,6 +13,7 @@ import ./inspection
 import ./jobs
 import ./orders { Need, Operation, Order }
 import ./parts { Event, Release, Scrap }
+import ./progress { Progress }
 import ./state { State }
 import ./tool_changes { Reason }
 import ./tools
@@ -50,6 +51,7 @@ data ModelPart {
 
 data ModelJob {
   machine: Text,
+  operation: Int,
   planned: List<SentCut>,
   needs: Map<Text, Int>,  // the order's minutes, by type of tool
   reported: List<SentCut> = [],
@@ -288,7 +290,7 @@ fn Shift.claim_job(edit self, machine: Str) {
 
   first = @model.parts[planned[0].serial]
   needs = Map.of_pairs(@model.orders[first.order].routing[first.operations_done])
-  @model.jobs[job] = ModelJob { machine, planned, needs }
+  @model.jobs[job] = ModelJob { machine, operation: first.operations_done, planned, needs }
 }
 
 // Usually a planned cut, but often one by another copy or type, and sometimes of any part or tool.
@@ -331,15 +333,22 @@ fn Shift.report(edit self, job: Str) {
   @model.stop_jobs_short_of(sent.map(cut => copy cut.tool))
 }
 
+fn Model.counts_late(self, job: Str, part: ModelPart) -> Bool {
+  stop = part.history.find("returned {job}") else return false
+  part.operations_done == @jobs[job].operation
+    and not part.history[stop..].any(entry => entry.cut(' ').0 is "assigned" | "scrapped")
+}
+
 fn Model.cut(edit self, job: Str, cut: SentCut) {
   if @jobs[job].reported.has(cut) { return }
   @jobs[job].reported.push(cut)
   tool_type = copy @tools[cut.tool].tool_type
   minutes = @jobs[job].needs[tool_type]
+  counts = @parts[cut.serial].job == job or @counts_late(job, @parts[cut.serial])
 
   edit part = @parts[cut.serial]
   part.history.push("cut {cut.tool} {job} {minutes}")
-  if part.job == job {
+  if counts {
     part.cuts_left.retain((id, _) => @tools[id].tool_type != tool_type)
     part.types_done.push_unique(tool_type)
     if part.types_done.size == @jobs[job].needs.size {
@@ -377,6 +386,18 @@ fn Shift.drop_cut_keys(edit self, id: Str) {
   expect @state.jobs.update(id, job => { job.has_cut_keys = false })
   for key in @state.cut_keys.all().under(id).keys() { @state.cut_keys.remove(key) }
   @model.jobs[id].is_from_earlier_release = true
+}
+
+// Leaves a running job as a release that kept no progress would have, which planned every type.
+fn Shift.drop_progress(edit self, id: Str) {
+  (planned, needs) = (@model.jobs[id].planned, @model.jobs[id].needs)
+  is_whole = planned.count(cut => cut.serial == planned[0].serial) == needs.size
+  if not (is_whole and @model.is_running(id)) { return }
+
+  expect @state.jobs.update(id, job => { job.operation_position = none })
+  for serial in @model.serials_where(part => part.job == id) {
+    expect @state.parts.update(serial, part => { part.progress = Progress {} })
+  }
 }
 
 fn Shift.stop_job(edit self, job: Str) {
@@ -533,7 +554,7 @@ fn Shift.take_step(edit self) {
   job = pick(all_jobs.filter(id => @model.is_running(id)), all_jobs)
   serial = pick(@model.serials_where(part => not part.held_for.is_empty()), @model.parts.keys())
     else return
-  match Sim.below(46) {
+  match Sim.below(47) {
     0 => @allow(sim.one_of(tool_types), sim.one_of(lives))
     1 => @enter_order()
     2 => @scrap(serial)
@@ -554,6 +575,7 @@ fn Shift.take_step(edit self) {
     }
     43 => @try_tight_limit()
     44 => if job is some(id) { @drop_cut_keys(id) }
+    45 => if job is some(id) { @drop_progress(id) }
     else => if pick(all_jobs.filter(id => not @model.is_running(id)), all_jobs) is some(id) {
       @report(id)
     }

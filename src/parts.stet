@@ -13,6 +13,8 @@ pub data Part {
   operation: Size = 0,               // the position of the first operation that it hasn't finished
   progress: Progress = Progress {},  // in that operation
   stage: Stage = :waiting,
+  // the job whose stop last returned it, in this attempt at the operation
+  returned_by: Text? = none,
   is_held: Bool = false,  // whether it has a row in `State.holds`
   event_count: Size = 0,
   old_holds: List<Text> = [],  // from an earlier release, until src/old_holds.stet moves them
@@ -39,6 +41,9 @@ pub fn Part.awaits(self, job: Str, tool: Str) -> Bool {
   @stage is :machining(work) and work.job == job and work.tools_left.has(tool)
 }
 
+// Whether this stopped job's late cuts still count for the part.
+pub fn Part.is_returned_by(self, job: Str) -> Bool { @stage is :waiting and @returned_by == job }
+
 // The last of an operation's cuts moves the part on, without waiting for the rest of its job.
 pub fn Part.mark_cut(edit self, tool: Str, operation_count: Size) {
   claim @is_after_cut(old self, tool, operation_count)
@@ -48,12 +53,24 @@ pub fn Part.mark_cut(edit self, tool: Str, operation_count: Size) {
   :machining(work) = @stage else panic("only a part in a job is cut")
   tools_left = work.tools_left.filter(other => other != tool)
   if tools_left.is_empty() {
-    @operation += 1
-    @progress = Progress {}
-    @stage = if @operation == operation_count { :finished } else { :waiting }
+    @finish_operation(operation_count)
   } else {
     @stage = :machining(Work { job: work.job, tools_left })
   }
+}
+
+pub fn Part.mark_late_cut(edit self, state: State, tool_type: Str) {
+  @progress = orders.progress_after_cut(state, self, tool_type)
+  if orders.needs_left(state, @order, @operation, @progress).is_empty() {
+    @finish_operation(orders.operation_count(state, @order))
+  }
+}
+
+fn Part.finish_operation(edit self, operation_count: Size) {
+  @operation += 1
+  @progress = Progress {}
+  @returned_by = none
+  @stage = if @operation == operation_count { :finished } else { :waiting }
 }
 
 // The part no longer awaits the tool, and has moved on if it awaited no other.

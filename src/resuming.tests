@@ -1,7 +1,9 @@
 // A part keeps the cuts that it had when its job was stopped.
+import tasks
 import server/scenarios { kill, start }
 import ./scene {
-  claim_with, column, cut, plan_of, refusal, serial_range, serials_of, with_plate_shop,
+  claim_with, column, cut, plan_of, refusal, report_cuts, serial_range, serials_of, stop_job,
+  with_plate_shop,
 }
 
 with scenarios
@@ -58,5 +60,64 @@ test "cuts outlast a lowered limit and a restart, and a tool that isn't needed i
     expect serials_of(next) == serial_range("A", 1, 5) and plan_of(next) == "D1:5 T1:5"
     changes = shop.get("/tool-changes")
     expect column(changes, "tool") == "D1" and column(changes, "reason") == "worn"
+  })
+}
+
+test "a late cut counts toward its own job's operation, even after a split" {
+  with_plate_shop(shop => {
+    shop.enter_b()
+    job = claim_with(shop.cell, ["D1", "T1"])
+    _ = stop_job(shop.setter, job)
+    split = `{"id":"C","due":"2027-05-01","quantity":1}`
+    expect shop.planner.post("/orders/B/split", split).status() == 201
+
+    late = report_cuts(shop.cell, job, [
+      ("B-00001", "D1"),
+      ("B-00001", "T1"),
+      ("B-00004", "D1"),
+      ("B-00004", "T1"),
+      ("B-00002", "D1"),
+    ])
+
+    expect late.status() == 200 and late.text_at("status") == "stopped"
+    expect column(shop.get("/orders/B/parts"), "operations_done") == "1 0 0"
+    expect shop.get("/parts/B-00004").int_at("operations_done") == 1
+    expect shop.types_left("B") == "drill tap drill+tap" and shop.types_left("C") == "drill"
+
+    _ = cut(shop.cell, job, "D2", ["B-00001"])
+    expect shop.minutes_of("D2") == "2.00 used, 0.00 reserved"
+    expect shop.types_left("B") == "drill tap drill+tap"
+
+    next = claim_with(shop.cell, ["D1", "T1"])
+    expect serials_of(next) == "B-00001" and plan_of(next) == "D1:1"
+    expect shop.minutes_of("D1") == "6.00 used, 3.00 reserved"
+  })
+}
+
+test "a late cut by a broken tool counts, and holds its part" {
+  with_plate_shop(shop => {
+    job = shop.mill_all_of_a()
+    shop.break_tool("D1")
+    _ = stop_job(shop.cell, job)
+    _ = report_cuts(shop.cell, job, [("A-00001", "D1"), ("A-00001", "T1")])
+    expect shop.held_serials() == "A-00001"
+    released = shop.inspector.post("/parts/A-00001/release", `{"tool":"D1"}`)
+    expect released.text_at("status") == "finished"
+  })
+}
+
+test "a job that's claimed during a late report plans just what its part then needs" {
+  with_plate_shop(shop => {
+    shop.enter_b()
+    job = claim_with(shop.cell, ["D1", "T1"])
+    _ = stop_job(shop.cell, job)
+    replies = simulate(only: [], () => tasks.map_index(2, i => match i {
+      0 => claim_with(shop.cell, ["D1", "T1"], max_parts: 1)
+      else => cut(shop.setter, job, "T1", ["B-00001"])
+    }))
+
+    expect replies.all(reply => reply.status() == 200) and serials_of(replies[0]) == "B-00001"
+    left = shop.get("/parts/B-00001").json_at("types_left")
+    expect "{plan_of(replies[0])} {left}" is `D1:1 ["drill"]` | `D1:1 T1:1 ["drill","tap"]`
   })
 }

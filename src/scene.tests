@@ -189,3 +189,8 @@ pub fn Shop.break_drill_in_a(self) {
   @break_tool("D1")
   expect stop_job(@cell, job).status() == 200
 }
+
+// Order B has 4 parts to drill and tap, and then to drill again.
+pub fn Shop.enter_b(self) {
+  @enter("B", 4, [operation("holes", [("drill", 2), ("tap", 1)]), drilling()])
+}
