@@ -1,6 +1,8 @@
 // An inspector's verdicts.
 import error
-import ./parts { Release, Scrap, is_held_for }
+import ./orders { Need }
+import ./parts { Release, Rework, Scrap, is_held_for }
+import ./progress { Progress }
 import ./proofs/frames
 import ./state { State }
 import ./valid/holds
@@ -45,11 +47,48 @@ pub fn scrap(edit state: State, stamp: Stamp, serial: Str, take verdict: Scrap) 
   var part = error.found(state.parts.get(serial))
   match part.stage {
     :scrapped => fail already_scrapped()
-    :machining(_) => fail error.conflict("stop the part's job first", code: "job_running")
+    :machining(_) => fail still_in_job()
     :waiting | :finished => part.stage = :scrapped
   }
 
   parts.save(edit state, serial, part, stamp, :scrapped(verdict))
+}
+
+// Has the part's cuts by these types made again, in a job that has yet to be claimed.
+pub fn send_back(edit state: State, stamp: Stamp, serial: Str, rework: Rework) {
+  var part = error.found(state.parts.get(serial))
+  if not 1 <= rework.operation <= orders.operation_count(state, part.order) {
+    fail error.with_field(error.bad_request("the order has no such operation"), "operation")
+  }
+
+  position = rework.operation - 1
+  needs = orders.operation(state, part.order, position).tools
+  check_types(rework.tool_types, needs)
+  if part.stage is :scrapped { fail already_scrapped() }
+  if part.stage is :machining(_) { fail still_in_job() }
+  if position > part.operation {
+    fail error.conflict("the part hasn't reached that operation", code: "not_reached")
+  }
+
+  var types_left = rework.tool_types
+  if position == part.operation { types_left += parts.types_left(state, part) }
+  part.operation = position
+  part.progress = Progress.leaving(needs, types_left)
+  part.stage = :waiting
+  part.returned_by = none
+  parts.save(edit state, serial, part, stamp, :sent_back(rework))
+}
+
+fn check_types(tool_types: [Text], needs: [Need]) {
+  are_known = tool_types.all(tool_type => needs.any(need => need.tool_type == tool_type))
+  if tool_types.is_empty() or not are_known or Set.of(tool_types).size < tool_types.size {
+    wrong = error.bad_request("must list one or more of the operation's tool types, once each")
+    fail error.with_field(wrong, "tool_types")
+  }
+}
+
+fn still_in_job() -> error.Error {
+  error.conflict("stop the part's job first", code: "job_running")
 }
 
 fn already_scrapped() -> error.Error { error.conflict("the part was scrapped", code: "scrapped") }

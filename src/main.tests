@@ -33,6 +33,8 @@ fn set_up_shop(name: Str) -> Customer {
   _ = machine.post("/tools/{tool}/breakage", "")
   _ = stop_job(machine, job)
 
+  rework = `{"operation":1,"tool_types":[` + json.quote(drill) + "]}"
+  _ = inspector.post("/parts/{name}-00001/rework", rework)
   _ = inspector.post("/parts/{name}-00001/release", json.object().put("tool", tool).finish())
   _ = inspector.post("/parts/{name}-00005/scrap", `{}`)
 

@@ -12,7 +12,7 @@ import ./dispatch
 import ./inspection
 import ./jobs
 import ./orders { Need, Operation, Order }
-import ./parts { Event, Release, Scrap }
+import ./parts { Event, Release, Rework, Scrap }
 import ./progress { Progress }
 import ./state { State }
 import ./tool_changes { Reason }
@@ -336,7 +336,9 @@ fn Shift.report(edit self, job: Str) {
 fn Model.counts_late(self, job: Str, part: ModelPart) -> Bool {
   stop = part.history.find("returned {job}") else return false
   part.operations_done == @jobs[job].operation
-    and not part.history[stop..].any(entry => entry.cut(' ').0 is "assigned" | "scrapped")
+    and not part.history[stop..].any(
+      entry => entry.cut(' ').0 is "assigned" | "sent_back" | "scrapped"
+    )
 }
 
 fn Model.cut(edit self, job: Str, cut: SentCut) {
@@ -452,6 +454,42 @@ fn Shift.scrap(edit self, serial: Str) {
   @model.parts[serial].history.push("scrapped")
 }
 
+// Usually names an operation that the part has reached, and some of its types.
+fn Model.random_rework(self, part: ModelPart) -> Rework {
+  routing = @orders[part.order].routing
+  if Sim.below(5) == 0 {
+    named = List.filled_by(Sim.below(3), _ => copy sim.one_of(tool_types))
+    return Rework { operation: Sim.below(routing.size + 2), tool_types: named }
+  }
+
+  position = Sim.below(min(part.operations_done + 1, routing.size))
+  named = List.filled_by(1 + Sim.below(3), _ => copy sim.one_of(routing[position]).0)
+  Rework { operation: position + 1, tool_types: Set.of(named).keys() }
+}
+
+fn Shift.send_back(edit self, serial: Str) {
+  was = copy @model.parts[serial]
+  rework = @model.random_rework(was)
+  needs = copy @model.orders[was.order].routing.get(rework.operation - 1) else []
+  types = needs.map(((tool_type, _)) => copy tool_type)
+  is_allowed = not rework.tool_types.is_empty()
+    and types.count(tool_type => rework.tool_types.has(tool_type)) == rework.tool_types.size
+    and not was.is_scrapped
+    and was.job is none
+    and rework.operation <= was.operations_done + 1
+  expect is_allowed
+    == @change((state, _) => inspection.send_back(edit state, stamp(), serial, rework))
+  if not is_allowed { return }
+
+  edit part = @model.parts[serial]
+  if rework.operation <= was.operations_done {
+    (part.operations_done, part.types_done) = (rework.operation - 1, types)
+  }
+
+  part.types_done.retain(tool_type => not rework.tool_types.has(tool_type))
+  part.history.push("sent_back {rework.operation} {rework.tool_types}")
+}
+
 fn Shift.close_tool_change(edit self, machine: Str, old_id: Str) {
   (id, _) = @state.tool_changes.find(it => it.open, (machine, old_id)) else panic("it isn't open")
   old_tool = copy @model.tools[old_id]
@@ -492,6 +530,7 @@ fn describe(event: Event) -> Text {
     :held(it) => "held {it.tool}"
     :released(it) => "released {it.tool}"
     :scrapped(_) => "scrapped"
+    :sent_back(it) => "sent_back {it.operation} {it.tool_types}"
   }
 }
 
@@ -554,7 +593,7 @@ fn Shift.take_step(edit self) {
   job = pick(all_jobs.filter(id => @model.is_running(id)), all_jobs)
   serial = pick(@model.serials_where(part => not part.held_for.is_empty()), @model.parts.keys())
     else return
-  match Sim.below(47) {
+  match Sim.below(50) {
     0 => @allow(sim.one_of(tool_types), sim.one_of(lives))
     1 => @enter_order()
     2 => @scrap(serial)
@@ -576,6 +615,11 @@ fn Shift.take_step(edit self) {
     43 => @try_tight_limit()
     44 => if job is some(id) { @drop_cut_keys(id) }
     45 => if job is some(id) { @drop_progress(id) }
+    46 => @send_back(serial)
+    47..=48 => {
+      begun = @model.serials_where(part => part.job is none and part.history.size > 2)
+      @send_back(pick(begun, @model.parts.keys()) else serial)
+    }
     else => if pick(all_jobs.filter(id => not @model.is_running(id)), all_jobs) is some(id) {
       @report(id)
     }

@@ -131,6 +131,7 @@ pub type Event =
   | held(OfTool)
   | released(Release)
   | scrapped(Scrap)
+  | sent_back(Rework)
 
 pub Event is Json { tag = :member("type") }
 
@@ -141,6 +142,9 @@ pub data OfJob { job: Text }
 pub data OfTool { tool: Text }
 pub data Release is Json { tool: Text, note: Note = "" }
 pub data Scrap is Json { note: Note = "" }
+
+// `operation` is counted from 1.
+pub data Rework is Json { operation: Int, tool_types: List<Text>, note: Note = "" }
 
 pub type Note = Text where it.size <= 2_000, "must have at most 2,000 bytes"
 

@@ -88,6 +88,10 @@ pub State is saved_state.Stored {
       tx.keeps_rule("only an inspector lifts a hold", keeps_holds(before, after, tx.user_id))
     proved require kept_holds
 
+    kept_operations =
+      tx.keeps_rule("only an inspector sends a part back", signs_reworks(before, after, tx.user_id))
+    proved require kept_operations
+
     kept_marks = tx.keeps_rule("a part with a hold is marked as held", marks_holds(before, after))
     proved require kept_marks
 
@@ -246,6 +250,19 @@ fn signs_release(before: State, after: State, serial: Str, tool: Str, inspector:
       and entry.event is :released(release)
       and release.tool == tool
   }
+}
+
+fn signs_reworks(before: State, after: State, user_id: Str) -> Bool {
+  after.parts.all_changes(before.parts, (serial, old_part, new_part) => {
+    (some(was), some(now)) = (old_part, new_part) else return true
+    now.operation >= was.operation
+      or (before.accounts.get(user_id) is some(user)
+        and user.role is :inspector
+        and after.history.get((serial, was.event_count)) is some(entry)
+        and entry.stamp.by == user.name
+        and entry.event is :sent_back(rework)
+        and rework.operation == now.operation + 1)
+  })
 }
 
 fn marks_holds(before: State, after: State) -> Bool {

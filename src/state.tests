@@ -223,6 +223,23 @@ test "a hold from an earlier release leaves its part's row only for the table" {
   })
 }
 
+test "only an inspector sends a part back, and says so in its history" {
+  rule = "only an inspector sends a part back"
+  var done = shop()
+  edit_part(edit done, "A-00001", part => part = Part { ..part, operation: 1, stage: :finished })
+  expect rule == broken_rule(done, user_id: "ida", make_edit: state => {
+    edit_part(edit state, "A-00001", part => part.operation = 0)
+  })
+
+  (by, user_id) = (each("ida", "sam"), each("ida", "sam"))
+  rework = parts.Rework { operation: 1, tool_types: ["drill"] }
+  broken = broken_rule(done, user_id: user_id, make_edit: state => {
+    inspection.send_back(edit state, Stamp { ..stamp(), by }, "A-00001", rework)
+  })
+
+  expect broken == if by == "ida" and user_id == "ida" { "" } else { rule }
+}
+
 test "a part with a hold is marked as held" {
   rule = "a part with a hold is marked as held"
   expect rule == broken_rule(

@@ -9,7 +9,7 @@ import ./tool_routes
 import /src/access
 import /src/breakages
 import /src/inspection
-import /src/parts { Release, Scrap, Status }
+import /src/parts { Release, Rework, Scrap, Status }
 import /src/state { database }
 import /src/tool_changes
 import /src/values { Code, Serial }
@@ -21,6 +21,7 @@ pub fn add_routes(edit router: http.Router<Text>) {
   router.read("GET /holds", list_holds)
   router.write("POST /parts/:id/release", release)
   router.write("POST /parts/:id/scrap", scrap)
+  router.write("POST /parts/:id/rework", send_back)
 }
 
 data NewCheck is Json { cuts: Size? }
@@ -72,6 +73,13 @@ fn release(caller: SignedIn<Text>, request: Request, id: Serial, verdict: Releas
 fn scrap(caller: SignedIn<Text>, request: Request, id: Serial, verdict: Scrap) -> Response {
   database.write(request, caller, (state, tx) => {
     inspection.scrap(edit state, access.permit(state, tx, :inspect), id, verdict)
+    http.json_of(200, part_routes.find_view(state, id))
+  })
+}
+
+fn send_back(caller: SignedIn<Text>, request: Request, id: Serial, rework: Rework) -> Response {
+  database.write(request, caller, (state, tx) => {
+    inspection.send_back(edit state, access.permit(state, tx, :inspect), id, rework)
     http.json_of(200, part_routes.find_view(state, id))
   })
 }
