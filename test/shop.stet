@@ -1,5 +1,6 @@
 // Helpers for the scripts that run the built server.
 import exec
+import io
 import json { Json }
 import settings
 import web
@@ -20,6 +21,17 @@ const password = "a long password"
 
 pub data Shop { planner: web.Client, setter: web.Client, cell: web.Client }
 
+// Puts the files that an earlier release wrote in the data folder.
+pub fn restore(files: [(Str, [u8])]) {
+  io.make_folders("data/store")
+  for (name, contents) in files {
+    match name.cut('/') {
+      (folder, some(file)) => io.save("data/{folder}/{file}", contents)
+      (file, none) => io.save("data/{file}", contents)
+    }
+  }
+}
+
 pub fn start() -> exec.Child {
   program = settings.program("PROGRAM") else panic("PROGRAM isn't set")
   options = exec.Start {
@@ -37,7 +49,7 @@ pub fn start() -> exec.Child {
   server
 }
 
-pub fn log_in(name: Str) -> web.Client {
+fn log_in(name: Str) -> web.Client {
   url = settings.url("URL") else panic("URL isn't set")
   var client = web.Client { site: web.site(url) }
   login = json.object().put("name", name).put("password", password).finish()
@@ -57,6 +69,10 @@ pub fn hire_staff() -> Shop {
     setter: hire("sam", "setter"),
     cell: hire("cell", "machine"),
   }
+}
+
+pub fn log_in_staff() -> Shop {
+  Shop { planner: log_in("pat"), setter: log_in("sam"), cell: log_in("cell") }
 }
 
 pub fn longest_id(start_of_id: Str) -> Text { start_of_id.pad_end(64, 'x') }
@@ -91,8 +107,12 @@ pub fn Shop.claim_job(self, tools: List<Text>) -> Job? {
 
 pub fn Shop.finish_job(self, job: Job) {
   cuts = job.parts.flat_map(part => part.tools_left.map(tool => Cut { serial: part.serial, tool }))
+  @report(job.id, cuts)
+}
+
+pub fn Shop.report(self, job: Str, cuts: [Cut]) {
   for batch in cuts.chunks(1_000) {
-    _ = @cell.post("/jobs/{job.id}/cuts", :json(json.object().put("cuts", copy batch).finish()))
+    _ = @cell.post("/jobs/{job}/cuts", :json(json.object().put("cuts", copy batch).finish()))
   }
 }
 

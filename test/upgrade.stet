@@ -3,9 +3,8 @@
 // There, a stopped job reported that D1 and M1 cut A-00001, and then M1 and D1 broke. A second job
 // is running with 4 minutes reserved on D2, although the drill's limit was then lowered to 3.
 import exec
-import io
 import json { Json }
-import ./shop { Cut, Shop, Tool, log_in, start }
+import ./shop { Cut, Shop, Tool, log_in_staff, restore, start }
 
 const earlier_data = embed "earlier_data/"
 const stopped_job = "06648a892c6360c45fcdea545acf14d7"
@@ -26,16 +25,9 @@ fn report(shop: Shop, job: Str, serial: Str, tool: Str) -> Text {
 }
 
 fn main() {
-  io.make_folders("data/store")
-  for (name, contents) in earlier_data {
-    match name.cut('/') {
-      (folder, some(file)) => io.save("data/{folder}/{file}", contents)
-      (file, none) => io.save("data/{file}", contents)
-    }
-  }
-
+  restore(earlier_data)
   var server = start()
-  shop = Shop { planner: log_in("pat"), setter: log_in("sam"), cell: log_in("cell") }
+  shop = log_in_staff()
   expect_holds(shop, "M1 D1")
 
   // The first of these is a repeat of the earlier release's cut.

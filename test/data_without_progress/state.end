@@ -1,0 +1,2 @@
+
+208327538 18822 35 2 10260

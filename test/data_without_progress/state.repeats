@@ -1,0 +1,2 @@
+x%•ЫЦ–шц·‹]ZЫEЕ
+%.с’?І-±Z_sЭV_Э'j
