@@ -101,6 +101,7 @@ spec fn changes_only_holds(before: State, after: State) -> Bool {
   })
     and frames.adds_no_cut_or_release(before, after)
     and frames.adds_no_assignment(before, after)
+    and frames.adds_no_rework(before, after)
     and every serial: Text {
       match (before.parts.row(serial), after.parts.row(serial)) {
         (none, none) => true

@@ -8,6 +8,7 @@ import ./parts { CutMade, Part, is_held_for }
 import ./proofs/frames
 import ./state { State }
 import ./tools { Tool }
+import ./valid/counted_cuts
 import ./valid/holds
 import ./valid/minutes
 import ./valid/operations { are_copies }
@@ -26,10 +27,10 @@ pub fn report(edit state: State, stamp: Stamp, job_id: Str, sent: [SentCut]) {
     state.is_valid() and follows_cuts(old state, state) and are_recorded(state, job_id, sent)
   }
 
-  // No cut by a type of tool that the job needs is refused, whichever copy made it, and whatever
+  // No cut by a type in the job's operation is refused, whichever copy made it, and whatever
   // has become of its job, part or tool.
   claim if (old state).is_valid() and (old state).jobs.row(job_id) is some(planned) {
-    succeeds == every cut in sent { planned.plans_type(old state, cut.serial, cut.tool) }
+    succeeds == every cut in sent { planned.accepts(old state, cut.serial, cut.tool) }
   }
 
   // No job is left counting on minutes that a reported tool doesn't have.
@@ -48,9 +49,9 @@ pub fn report(edit state: State, stamp: Stamp, job_id: Str, sent: [SentCut]) {
     }
   }
 
-  // Only the job's own parts move on, so none does once it has ended.
+  // No part moves on unless it's in the job, or is still waiting where the job's stop left it.
   claim if succeeds { moves_only_parts_of(old state, state, job_id) }
-  claim frames.only_adds_holds(old state, state)
+  claim frames.only_adds_holds(old state, state) and operations.sends_none_back(old state, state)
 
   job = jobs.stored(state, job_id)
   record_all(edit state, stamp, job_id, job, sent)
@@ -71,7 +72,7 @@ fn record_all(edit state: State, stamp: Stamp, job_id: Str, job: Job, sent: [Sen
   }
 
   claim if (old state).is_valid() {
-    succeeds == every cut in sent { job.plans_type(old state, cut.serial, cut.tool) }
+    succeeds == every cut in sent { job.accepts(old state, cut.serial, cut.tool) }
   }
 
   for at, cut in sent {
@@ -81,20 +82,24 @@ fn record_all(edit state: State, stamp: Stamp, job_id: Str, job: Job, sent: [Sen
       state.is_valid()
         and follows_cuts(old state, state)
         and are_recorded(state, job_id, sent[..at])
-        and every earlier in sent[..at] { job.plans_type(old state, earlier.serial, earlier.tool) }
+        and every earlier in sent[..at] { job.accepts(old state, earlier.serial, earlier.tool) }
     }
 
+    prove if (old state).is_valid() {
+      job.follows_operation(state) and minutes.are_distinct(job.serials)
+    }
+
+    prove job.accepts(state, cut.serial, cut.tool) == job.accepts(old state, cut.serial, cut.tool)
     run = job.run_for_type(state, cut.serial, cut.tool)
-    span = run?.minutes_per_part
-      else job.minutes_for(state, cut.serial, cut.tool)
-      else fail not_planned(at)
+    span = job.minutes_for(state, cut.serial, cut.tool, run) else fail not_planned(at)
     if is_repeat(state, job_id, job, cut) { continue }
 
     spec before = state
     made = CutMade { tool: cut.tool, job: job_id, minutes: span }
+    prove if (old state).is_valid() { is_new_cut(state, cut.serial, made, run) }
     record(edit state, stamp, cut.serial, made, run?.tool)
-    proof if (old state).is_valid() and run is some(planned) {
-      cut_extends_report(old state, before, state, cut.serial, made, planned)
+    proof if (old state).is_valid() {
+      cut_extends_report(old state, before, state, cut.serial, made, run)
     }
   }
 }
@@ -168,8 +173,7 @@ fn record(edit state: State, stamp: Stamp, serial: Str, made: CutMade, planned: 
 
   var part = parts.stored(state, serial)
   if planned is some(awaited) and part.awaits(made.job, awaited) {
-    part.progress = orders.progress_after_cut(state, part, tools.type_of(state, made.tool))
-    part.mark_cut(awaited, orders.operation_count(state, part.order))
+    part.mark_cut(state, awaited, tools.type_of(state, made.tool))
     tools.give_back(edit state, awaited, made.minutes)
   } else if part.is_returned_by(made.job) {
     part.mark_late_cut(state, tools.type_of(state, made.tool))

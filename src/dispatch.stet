@@ -9,6 +9,7 @@ import ./sizing { LoadedTool, Supply }
 import ./state { State }
 import ./tool_changes
 import ./tools
+import ./valid/operations { needs_at }
 import ./values { Stamp, Wear }
 
 pub const largest_job = 500
@@ -100,7 +101,7 @@ fn job_for(
   supplies: [Supply],
   size: Size,
 ) -> Job {
-  proved require needs == orders.needs_left(state, queue.order, queue.operation, queue.progress)
+  proved require queue.progress.leaves(needs_at(state, queue.order, queue.operation), needs)
   proved require supplies.size == needs.size
   proved require every at, supply in supplies {
     is_real(state, supply) and is_supply_for(state, machine, needs[at], supply)
@@ -120,17 +121,30 @@ fn job_for(
     has_cut_keys: true,
   }
 
-  prove job.meets(state, needs) by {
-    prove every at, need in needs {
-      every position in 0..size {
-        any run in job.runs {
-          run.includes(position) and is_share_of(supplies[at], run, size)
-        }
+  proof runs_meet_needs(state, job, queue.progress, needs, supplies)
+  job
+}
+
+proof fn runs_meet_needs(
+  state: State,
+  job: Job,
+  progress: Progress,
+  needs: [Need],
+  supplies: [Supply],
+) {
+  require progress.leaves(job.needs(state), needs) and supplies.size == needs.size
+  require every at, supply in supplies { is_supply_for(state, job.machine, needs[at], supply) }
+  require are_shares_of(supplies, job.runs, job.serials.size)
+  require state.orders.row(job.order) is not none and job.operation_position is not none
+  claim job.follows_operation(state) and job.meets(state, job.needs(state), progress)
+
+  prove every at in 0..needs.size { job.covers_type(state, needs[at].tool_type) } by {
+    prove every position in 0..job.serials.size {
+      any run in job.runs {
+        run.includes(position) and is_share_of(supplies[at], run, job.serials.size)
       }
     }
   }
-
-  job
 }
 
 // The parts of an order that are ready for one of its operations, and need the same cuts in it.
@@ -143,7 +157,10 @@ fn Queue.size(self, state: State) -> Size {
 fn Queue.first_serials(self, state: State, count: Size) -> List<Text> {
   claim result.size == min(count, @size(state))
   claim every serial in result {
-    state.parts.row(serial) is some(part) and part.order == @order and part.operation == @operation
+    state.parts.row(serial) is some(part)
+      and part.order == @order
+      and part.operation == @operation
+      and part.progress == @progress
   }
 
   state.parts
@@ -233,17 +250,20 @@ spec fn has_free(state: State, id: Text, units: Int) -> Bool {
 }
 
 fn plan_runs(supplies: [Supply], size: Size) -> List<Run> {
-  claim every run in result {
-    any supply in supplies { is_share_of(supply, run, size) }
-  }
-
-  claim every supply in supplies {
-    every position in 0..size {
-      any run in result { run.includes(position) and is_share_of(supply, run, size) }
-    }
-  }
+  claim are_shares_of(supplies, result, size)
 
   supplies.flat_map(supply => share_out(supply, size))
+}
+
+spec fn are_shares_of(supplies: [Supply], runs: [Run], size: Int) -> Bool {
+  every run in runs {
+    any supply in supplies { is_share_of(supply, run, size) }
+  }
+    and every supply in supplies {
+      every position in 0..size {
+        any run in runs { run.includes(position) and is_share_of(supply, run, size) }
+      }
+    }
 }
 
 fn share_out(supply: Supply, size: Size) -> List<Run> {

@@ -1,11 +1,16 @@
 // An inspector's verdicts.
+part proofs/rework
+
 import error
 import ./orders { Need }
-import ./parts { Release, Rework, Scrap, is_held_for }
+import ./parts { Part, Release, Rework, Scrap, is_held_for }
 import ./progress { Progress }
 import ./proofs/frames
 import ./state { State }
+import ./valid/counted_cuts
 import ./valid/holds
+import ./valid/minutes
+import ./valid/operations { needs_at, still_needs }
 import ./valid/records
 import ./values { Stamp }
 
@@ -56,6 +61,24 @@ pub fn scrap(edit state: State, stamp: Stamp, serial: Str, take verdict: Scrap) 
 
 // Has the part's cuts by these types made again, in a job that has yet to be claimed.
 pub fn send_back(edit state: State, stamp: Stamp, serial: Str, rework: Rework) {
+  claim succeeds
+    == ((old state).parts.row(serial) is some(was)
+      and was.stage is :waiting | :finished
+      and 1 <= rework.operation <= was.operation + 1
+      and are_some_of(rework.tool_types, needs_at(old state, was.order, rework.operation - 1)))
+  claim if succeeds {
+    has_sent_back(old state, state, serial, rework)
+  } else {
+    identical(state, old state)
+  }
+
+  claim if succeeds and (old state).is_valid() {
+    state.is_valid() and operations.advance_by_cuts(old state, state)
+  } by {
+    rework_keeps_valid(old state, state, serial, rework)
+    rework_advances_nothing(old state, state, serial, rework)
+  }
+
   var part = error.found(state.parts.get(serial))
   if not 1 <= rework.operation <= orders.operation_count(state, part.order) {
     fail error.with_field(error.bad_request("the order has no such operation"), "operation")
@@ -79,7 +102,49 @@ pub fn send_back(edit state: State, stamp: Stamp, serial: Str, rework: Rework) {
   parts.save(edit state, serial, part, stamp, :sent_back(rework))
 }
 
+// The part waits for the rework's types, and any that it already needed in that operation. Its
+// history says so, and nothing else has changed, so its holds and its earlier cuts stand.
+pub spec fn has_sent_back(before: State, after: State, serial: Text, rework: Rework) -> Bool {
+  identical(after, State { ..before, parts: after.parts, history: after.history })
+    and after.parts.differs_only_at(before.parts, serial)
+    and before.parts.row(serial) is some(was)
+    and after.parts.row(serial) is some(now)
+    and was.stage is :waiting | :finished
+    and now == Part {
+      ..was,
+      operation: now.operation,
+      progress: now.progress,
+      stage: :waiting,
+      returned_by: none,
+      event_count: now.event_count,
+    }
+    and now.operation == rework.operation - 1
+    and now.operation <= was.operation
+    and before.orders.row(was.order) is some(order)
+    and now.operation < order.operations.size
+    and now.event_count == was.event_count + 1
+    and after.history.differs_only_at(before.history, (serial, was.event_count))
+    and before.history.row((serial, was.event_count)) is none
+    and after.history.row((serial, was.event_count))?.event is some(:sent_back(logged))
+    and logged == rework
+    and every tool_type: Text {
+      still_needs(after, now, tool_type)
+        == (rework.tool_types.has(tool_type)
+          or (now.operation == was.operation
+            and was.stage is :waiting
+            and still_needs(before, was, tool_type)))
+    }
+}
+
+spec fn are_some_of(tool_types: [Text], needs: [Need]) -> Bool {
+  tool_types.size > 0 and minutes.are_distinct(tool_types) and every tool_type in tool_types {
+    any need in needs { need.tool_type == tool_type }
+  }
+}
+
 fn check_types(tool_types: [Text], needs: [Need]) {
+  claim succeeds == are_some_of(tool_types, needs)
+
   are_known = tool_types.all(tool_type => needs.any(need => need.tool_type == tool_type))
   if tool_types.is_empty() or not are_known or Set.of(tool_types).size < tool_types.size {
     wrong = error.bad_request("must list one or more of the operation's tool types, once each")

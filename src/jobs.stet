@@ -5,11 +5,14 @@ import error
 import server/store
 import ./orders { Need }
 import ./parts { Assignment, OfJob, Part, Work }
+import ./progress { Progress }
 import ./proofs/frames
 import ./state { State }
 import ./tools { Tool }
+import ./valid/counted_cuts
 import ./valid/minutes
-import ./valid/operations { are_copies, has_type, needs_of }
+import ./valid/operations { are_copies, has_type, needs_at, needs_of, still_needs }
+import ./valid/records { event_count }
 import ./valid/reports
 import ./values { Span, Stamp }
 
@@ -50,10 +53,28 @@ pub fn Job.run_for_type(self, state: State, serial: Str, tool: Str) -> Run? {
 }
 
 // The order's minutes for a cut by any type in the job's operation, even one that has no run.
-pub fn Job.minutes_for(self, state: State, serial: Str, tool: Str) -> Span? {
+pub fn Job.minutes_for(self, state: State, serial: Str, tool: Str, run: Run?) -> Span? {
+  proved require if run is some(planned) { @is_run_for(state, planned, serial, tool) }
+  claim if run is some(planned) { result == planned.minutes_per_part }
+  claim if @follows_operation(state) {
+    (result is not none) == @accepts(state, serial, tool)
+      and if result is some(span) { minutes.is_needed(state, tool, span.units, @needs(state)) }
+  }
+
+  if run is some(planned) { return planned.minutes_per_part }
   if not @serials.has(serial) { return none }
   tool_type = try state.tools.get(tool)?.tool_type
   orders.minutes_for(state, @order, try @operation_position, tool_type)
+}
+
+// Whether it's one of the job's parts, and a tool of a type in the job's operation.
+pub spec fn Job.accepts(self, state: State, serial: Text, tool: Text) -> Bool {
+  @serials.has(serial) and any need in @needs(state) { has_type(state, tool, need.tool_type) }
+}
+
+pub spec fn Job.needs(self, state: State) -> [Need] {
+  position = @operation_position else return []
+  needs_at(state, @order, position)
 }
 
 pub spec fn Job.plans(self, serial: Text, tool: Text) -> Bool {
@@ -90,26 +111,39 @@ pub spec fn is_idle(state: State, machine: Text) -> Bool {
   }
 }
 
-// The job's runs are what each of its parts needs next.
+// The job's runs are what each of its parts still needs.
 pub spec fn Job.follows_order(self, state: State) -> Bool {
-  every serial in @serials {
+  @follows_operation(state) and every serial in @serials {
     state.parts.row(serial) is some(part)
       and part.order == @order
-      and @meets(state, needs_of(state, part))
+      and @operation_position == part.operation
+      and @meets(state, needs_of(state, part), part.progress)
   }
 }
 
-pub spec fn Job.meets(self, state: State, needs: [Need]) -> Bool {
-  every run in @runs {
-    minutes.is_needed(state, run.tool, run.minutes_per_part.units, needs)
+// Each run has the minutes that the job's operation takes from its type of tool.
+pub spec fn Job.follows_operation(self, state: State) -> Bool {
+  state.orders.row(@order) is not none and @operation_position is not none and every run in @runs {
+    minutes.is_needed(state, run.tool, run.minutes_per_part.units, @needs(state))
   }
-    and every need in needs {
-      every position in 0..@serials.size {
-        any run in @runs {
-          run.includes(position) and has_type(state, run.tool, need.tool_type)
-        }
-      }
+}
+
+// Each part gets a tool of each type that it lacks, and of no other.
+pub spec fn Job.meets(self, state: State, needs: [Need], progress: Progress) -> Bool {
+  every run in @runs {
+    state.tools.row(run.tool) is some(tool) and progress.lacks(needs, tool.tool_type)
+  }
+    and every tool_type: Text {
+      if progress.lacks(needs, tool_type) { @covers_type(state, tool_type) }
     }
+}
+
+pub spec fn Job.covers_type(self, state: State, tool_type: Text) -> Bool {
+  every position in 0..@serials.size {
+    any run in @runs {
+      run.includes(position) and has_type(state, run.tool, tool_type)
+    }
+  }
 }
 
 pub data JobIndexes { running_on: store.Index<Text> }
@@ -123,6 +157,12 @@ pub JobIndexes is store.Indexes<Text, Job> {
 // Looks up an id that's known to be a job's.
 pub fn stored(state: State, id: Str) -> Job {
   state.jobs.get(id) else panic("a job is never removed")
+}
+
+pub spec fn all_keep_progress(state: State) -> Bool {
+  every id: Text {
+    if state.jobs.row(id) is some(job) { job.operation_position is not none }
+  }
 }
 
 pub fn keeps_progress(state: State, id: Str) -> Bool {
@@ -148,11 +188,13 @@ fn assign_parts(edit state: State, stamp: Stamp, id: Str, job: Job) {
   claim identical(state, State { ..old state, parts: state.parts, history: state.history })
   claim changes_only_stages(old state, state)
   claim has_assigned(old state, state, id, job, job.serials.size)
-  claim assigns_only_to(old state, state, id)
+  claim assigns_only_to(old state, state, id) and leaves_progress_alone(old state, state)
+  claim logs_assignments(old state, state, id) and frames.adds_no_rework(old state, state)
 
   for at, serial in job.serials {
     invariant changes_only_stages(old state, state)
     invariant has_assigned(old state, state, id, job, at)
+    invariant logs_assignments(old state, state, id)
 
     var part = parts.stored(state, serial)
     if not part.is_ready() { panic("a job's parts come from a queue, once each") }
@@ -213,6 +255,9 @@ pub fn stop_those_beyond_life(edit state: State, stamp: Stamp, tool_ids: [Text])
   claim if (old state).is_valid() { state.is_valid() }
   claim every id in tool_ids { can_finish_its_job(state, id) }
   claim stops_only_for(old state, state, tool_ids)
+  claim if (old state).is_valid() { operations.advance_by_cuts(old state, state) } by {
+    work_advances_nothing(old state, state)
+  }
 
   for at, id in tool_ids {
     invariant changes_only_work(old state, state) and only_stops_jobs(old state, state)
@@ -274,9 +319,10 @@ fn return_parts(edit state: State, stamp: Stamp, id: Str) {
   serials = state.parts.all_with_key(it => it.job, id).keys()
   prove every serial: Text { serials.has(serial) == is_in_job(state, serial, id) }
   for at, serial in serials {
+    invariant if all_keep_progress(old state) { leaves_progress_alone(old state, state) }
     invariant every other: Text {
       if serials[..at].has(other) {
-        state.parts.row(other)?.stage == :waiting
+        is_returned(state, other, id)
       } else {
         state.parts.row(other) == (old state).parts.row(other)
       }

@@ -6,6 +6,7 @@ import ./parts { OfOrder, Part, Status }
 import ./progress { Progress }
 import ./proofs/frames
 import ./state { State }
+import ./valid/operations { needs_at, needs_of, still_needs }
 import ./values { Code, Span, Stamp }
 
 // An order's parts are all saved in one change, which this keeps short.
@@ -43,17 +44,32 @@ pub fn operation(state: State, id: Str, position: Size) -> Operation {
 }
 
 pub fn needs_left(state: State, id: Str, position: Size, progress: Progress) -> List<Need> {
+  claim progress.leaves(needs_at(state, id, position), result)
+
   state.orders.read(id, order => progress.needs_left(order.operations[position].tools))
     else panic("an order is never removed")
 }
 
 pub fn progress_after_cut(state: State, part: Part, tool_type: Str) -> Progress {
+  claim every other: Text {
+    result.lacks(needs_of(state, part), other)
+      == (still_needs(state, part, other) and other != tool_type)
+  }
+
   state.orders.read(part.order, order => {
     part.progress.after_cut(order.operations[part.operation].tools, tool_type)
   }) else panic("an order is never removed")
 }
 
 pub fn minutes_for(state: State, id: Str, position: Size, tool_type: Str) -> Span? {
+  claim if result is some(minutes) {
+    any need in needs_at(state, id, position) {
+      need.tool_type == tool_type and need.minutes == minutes
+    }
+  } else {
+    every need in needs_at(state, id, position) { need.tool_type != tool_type }
+  }
+
   state.orders.read(id, order => {
     order.operations[position].tools.first_where(need => need.tool_type == tool_type)?.minutes
   }) else panic("an order is never removed")
@@ -166,7 +182,7 @@ fn move_parts(edit state: State, stamp: Stamp, serials: [Text], order: Str) {
 
   claim every serial in serials { state.parts.row(serial)?.order == order }
   claim frames.adds_no_cut_or_release(old state, state)
-  claim frames.adds_no_assignment(old state, state)
+  claim frames.adds_no_assignment(old state, state) and frames.adds_no_rework(old state, state)
   claim if is_rising(serials)
       and every serial in serials { (old state).parts.row(serial)?.order != order } {
     part_count(state, order) == part_count(old state, order) + serials.size

@@ -6,6 +6,7 @@ import ./orders
 import ./progress { Progress }
 import ./state { State }
 import ./tools
+import ./valid/operations { still_needs }
 import ./values { Span, Stamp }
 
 pub data Part {
@@ -44,22 +45,39 @@ pub fn Part.awaits(self, job: Str, tool: Str) -> Bool {
 // Whether this stopped job's late cuts still count for the part.
 pub fn Part.is_returned_by(self, job: Str) -> Bool { @stage is :waiting and @returned_by == job }
 
+// The one job whose cuts can move the part on.
+pub spec fn Part.counting_job(self) -> Text? {
+  match @stage {
+    :machining(work) => work.job
+    :waiting => @returned_by
+    :finished | :scrapped => none
+  }
+}
+
 // The last of an operation's cuts moves the part on, without waiting for the rest of its job.
-pub fn Part.mark_cut(edit self, tool: Str, operation_count: Size) {
-  claim @is_after_cut(old self, tool, operation_count)
+pub fn Part.mark_cut(edit self, state: State, tool: Str, tool_type: Str) {
+  claim @has_counted(state, old self, tool_type)
+  claim state.orders.row(@order) is some(order)
+    and @is_after_cut(old self, tool, order.operations.size)
   claim @is_held == old @is_held and @old_holds == old @old_holds
   claim @event_count == old @event_count
 
   :machining(work) = @stage else panic("only a part in a job is cut")
+  @progress = orders.progress_after_cut(state, self, tool_type)
   tools_left = work.tools_left.filter(other => other != tool)
   if tools_left.is_empty() {
-    @finish_operation(operation_count)
+    @finish_operation(orders.operation_count(state, @order))
   } else {
     @stage = :machining(Work { job: work.job, tools_left })
   }
 }
 
 pub fn Part.mark_late_cut(edit self, state: State, tool_type: Str) {
+  proved require @stage is :waiting
+  claim @has_counted(state, old self, tool_type) and @is_after_late_cut(state, old self, tool_type)
+  claim @is_held == old @is_held and @old_holds == old @old_holds
+  claim @event_count == old @event_count
+
   @progress = orders.progress_after_cut(state, self, tool_type)
   if orders.needs_left(state, @order, @operation, @progress).is_empty() {
     @finish_operation(orders.operation_count(state, @order))
@@ -85,6 +103,29 @@ pub spec fn Part.is_after_cut(self, was: Part, tool: Text, operation_count: Int)
       @operation == was.operation + 1
         and @stage == (if @operation == operation_count { Stage.finished } else { Stage.waiting })
         and every other in earlier.tools_left { other == tool }
+    }
+}
+
+// The part has moved on exactly if it needed no other type.
+pub spec fn Part.is_after_late_cut(self, state: State, was: Part, tool_type: Text) -> Bool {
+  order = state.orders.row(was.order) else return false
+  (@operation != was.operation) == was.needs_only(state, tool_type)
+    and @stage == if @operation == order.operations.size { Stage.finished } else { Stage.waiting }
+}
+
+pub spec fn Part.needs_only(self, state: State, tool_type: Text) -> Bool {
+  every other: Text { other == tool_type or not still_needs(state, self, other) }
+}
+
+// The part needs what it did but for this type, or has moved on and needs all its next operation.
+pub spec fn Part.has_counted(self, state: State, was: Part, tool_type: Text) -> Bool {
+  @order == was.order
+    and if @operation == was.operation {
+      @counting_job() == was.counting_job() and every other: Text {
+        still_needs(state, self, other) == (still_needs(state, was, other) and other != tool_type)
+      }
+    } else {
+      @operation == was.operation + 1 and @progress.bits == 0 and @counting_job() is none
     }
 }
 
@@ -155,6 +196,10 @@ pub fn stored(state: State, serial: Str) -> Part {
 
 // The types of tool that the part's operation still needs, in the order that it lists them.
 pub fn types_left(state: State, part: Part) -> List<Text> {
+  claim if part.stage is :waiting or (part.stage is :machining(_) and state.is_valid()) {
+    every tool_type: Text { result.has(tool_type) == still_needs(state, part, tool_type) }
+  }
+
   if part.stage is :finished | :scrapped { return [] }
   needs = orders.needs_left(state, part.order, part.operation, true_progress(state, part))
   needs.map(need => copy need.tool_type)
@@ -162,6 +207,10 @@ pub fn types_left(state: State, part: Part) -> List<Text> {
 
 // An earlier release kept no progress, so in its jobs only `tools_left` says what has been cut.
 pub fn true_progress(state: State, part: Part) -> Progress {
+  claim if part.stage is not :machining(_) or jobs.all_keep_progress(state) {
+    result == part.progress
+  }
+
   :machining(work) = part.stage else return part.progress
   if jobs.keeps_progress(state, work.job) { return part.progress }
   needs = orders.operation(state, part.order, part.operation).tools

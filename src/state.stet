@@ -11,6 +11,7 @@ import ./parts { Entry, Hold, Part, PartIndexes }
 import ./proofs/frames
 import ./tool_changes { ToolChange, ToolChangeIndexes }
 import ./tools { Tool, ToolIndexes, ToolType }
+import ./valid/counted_cuts
 import ./valid/holds
 import ./valid/minutes
 import ./valid/operations
@@ -119,6 +120,7 @@ pub spec fn State.is_valid(self) -> Bool {
     and reports.are_valid(self)
     and operations.are_valid(self)
     and minutes.are_valid(self)
+    and counted_cuts.are_valid(self)
 }
 
 pub proof fn new_state_is_valid() { claim State {}.is_valid() }

@@ -12,8 +12,11 @@ spec fn has_cut(before: State, after: State, serial: Text, made: CutMade, planne
     and after.parts.row(serial) is some(now)
     and before.orders.row(was.order) is some(order)
     and now.is_after_cut(was, planned, order.operations.size)
+    and before.tools.row(made.tool) is some(tool)
+    and now.has_counted(before, was, tool.tool_type)
 }
 
+// No job awaited the cut, so it counts only if its own job's stop left the part waiting for it.
 spec fn has_cut_extra(before: State, after: State, serial: Text, made: CutMade) -> Bool {
   adds_cut(before, after, serial, made)
     and every tool: Text {
@@ -21,7 +24,13 @@ spec fn has_cut_extra(before: State, after: State, serial: Text, made: CutMade) 
     }
     and before.parts.row(serial) is some(was)
     and after.parts.row(serial) is some(now)
-    and now == Part { ..was, is_held: now.is_held, event_count: now.event_count }
+    and if was.stage is :waiting and was.returned_by == made.job {
+      before.tools.row(made.tool) is some(tool)
+        and now.has_counted(before, was, tool.tool_type)
+        and now.is_after_late_cut(before, was, tool.tool_type)
+    } else {
+      now == Part { ..was, is_held: now.is_held, event_count: now.event_count }
+    }
 }
 
 // What any cut does, awaited or not.
@@ -67,6 +76,7 @@ spec fn logs_cut(before: State, after: State, serial: Text, made: CutMade) -> Bo
   frames.grows_history(before, after)
     and frames.adds_no_release(before, after)
     and frames.adds_no_assignment(before, after)
+    and frames.adds_no_rework(before, after)
     and event_count(before, serial) < event_count(after, serial)
     and every other: Text, entry: Int {
       if other == serial and entry == event_count(before, serial) {
@@ -99,22 +109,27 @@ spec fn holds_if_broken(before: State, after: State, serial: Text, tool: Text) -
 proof fn cut_keeps_valid(before: State, after: State, serial: Text, made: CutMade, run: Run) {
   require before.is_valid() and has_cut(before, after, serial, made, run.tool)
   require awaits(before, serial, made.job, run.tool) and is_new_cut(before, serial, made, run)
-  claim after.is_valid()
+  claim after.is_valid() and counts_if_due(before, after, serial, made)
 
   cut_keeps_records(before, after, serial, made)
   cut_keeps_holds(before, after, serial, made)
   cut_keeps_reports(before, after, serial, made, run.tool)
   cut_keeps_operations(before, after, serial, made, run.tool)
   cut_keeps_minutes(before, after, serial, made, run)
+  awaited_cut_counts(before, after, serial, made, run.tool)
+  cut_keeps_counted_cuts(before, after, serial, made)
 }
 
-// The cut isn't a repeat, and `run` is its tool's own for this part, or failing that a copy's.
-spec fn is_new_cut(state: State, serial: Text, made: CutMade, run: Run) -> Bool {
+// The cut isn't a repeat, and `planned` is its tool's own run for this part, or failing that a
+// copy's.
+spec fn is_new_cut(state: State, serial: Text, made: CutMade, planned: Run?) -> Bool {
   not is_recorded(state, serial, made.job, made.tool)
     and state.jobs.row(made.job) is some(job)
-    and job.is_run_for(state, run, serial, made.tool)
-    and run.minutes_per_part == made.minutes
-    and (run.tool == made.tool or not job.plans(serial, made.tool))
+    and minutes.follows_plan(state, serial, made)
+    and (planned?.tool == made.tool or not job.plans(serial, made.tool))
+    and if planned is some(run) {
+      job.is_run_for(state, run, serial, made.tool) and run.minutes_per_part == made.minutes
+    }
 }
 
 // The cut is recorded, and no other is.
@@ -244,6 +259,7 @@ spec fn has_only_cut(before: State, after: State) -> Bool {
     and identical(after.jobs, before.jobs)
     and identical(after.tool_types, before.tool_types)
     and frames.grows_history(before, after)
+    and operations.only_advance(before, after)
     and every id: Text {
       after.tools.row(id)?.tool_type == before.tools.row(id)?.tool_type
     }
@@ -264,8 +280,10 @@ spec fn has_only_cut(before: State, after: State) -> Bool {
 
 spec fn moves_only_parts_of(before: State, after: State, job: Text) -> Bool {
   every serial: Text {
-    after.parts.row(serial)?.operation == before.parts.row(serial)?.operation
-      or jobs.is_in_job(before, serial, job)
+    (after.parts.row(serial)?.operation == before.parts.row(serial)?.operation
+        and (after.parts.row(serial)?.progress == before.parts.row(serial)?.progress
+          or not jobs.all_keep_progress(before)))
+      or (before.parts.row(serial) is some(part) and part.counting_job() == job)
   }
 }
 
@@ -286,11 +304,11 @@ proof fn cut_extends_report(
   after: State,
   serial: Text,
   made: CutMade,
-  run: Run,
+  run: Run?,
 ) {
   require start.is_valid() and before.is_valid() and is_new_cut(before, serial, made, run)
-  require if awaits(before, serial, made.job, run.tool) {
-    has_cut(before, after, serial, made, run.tool)
+  require if run is some(planned) and awaits(before, serial, made.job, planned.tool) {
+    has_cut(before, after, serial, made, planned.tool)
   } else {
     has_cut_extra(before, after, serial, made)
   }
@@ -298,28 +316,21 @@ proof fn cut_extends_report(
   require has_only_cut(start, before) and follows_cuts(start, before)
   claim after.is_valid() and follows_cuts(start, after)
 
-  if awaits(before, serial, made.job, run.tool) {
-    cut_keeps_valid(before, after, serial, made, run)
-    cut_advances(start, before, after, serial, made, run.tool)
+  if run is some(planned) and awaits(before, serial, made.job, planned.tool) {
+    cut_keeps_valid(before, after, serial, made, planned)
   } else {
     extra_cut_keeps_valid(before, after, serial, made)
-    extra_cut_advances_nothing(start, before, after, serial, made)
   }
 
-  cut_follows_order(start, before, after, serial, made, run)
+  cut_advances(before, after, serial, made)
+  operations.advances_add_up(start, before, after)
+  cut_follows_order(start, before, after, serial, made)
   cut_adds_wear(start, before, after, serial, made)
 }
 
-proof fn cut_follows_order(
-  start: State,
-  before: State,
-  after: State,
-  serial: Text,
-  made: CutMade,
-  run: Run,
-) {
+proof fn cut_follows_order(start: State, before: State, after: State, serial: Text, made: CutMade) {
   require minutes.plans_the_orders_minutes(start) and adds_cut(before, after, serial, made)
-  require is_new_cut(before, serial, made, run)
+  require minutes.follows_plan(before, serial, made)
   require has_only_cut(start, before) and minutes.cuts_follow_orders(start, before)
   claim minutes.cuts_follow_orders(start, after)
 }
@@ -363,8 +374,19 @@ proof fn minutes_stay(before: State, after: State, tool: Text, from: Int, to: In
   claim minutes.cut_minutes(after, tool, from, to) == minutes.cut_minutes(before, tool, from, to)
 }
 
-proof fn cut_advances(
-  start: State,
+// The cut either moves nothing on, or takes its type off a part that its job's cuts count for.
+spec fn counts_if_due(before: State, after: State, serial: Text, made: CutMade) -> Bool {
+  before.parts.row(serial) is some(was)
+    and after.parts.row(serial) is some(now)
+    and before.tools.row(made.tool) is some(tool)
+    and ((was.counting_job() == made.job
+        and now.has_counted(before, was, tool.tool_type)
+        and (now.operation == was.operation or was.needs_only(before, tool.tool_type)))
+      or now == Part { ..was, is_held: now.is_held, event_count: now.event_count })
+}
+
+// A part awaits a tool for each type that it needs, so the last tool is of the last type.
+proof fn awaited_cut_counts(
   before: State,
   after: State,
   serial: Text,
@@ -373,22 +395,41 @@ proof fn cut_advances(
 ) {
   require operations.are_valid(before) and has_cut(before, after, serial, made, planned)
   require awaits(before, serial, made.job, planned) and are_copies(before, planned, made.tool)
-  require has_only_cut(start, before) and operations.advance_by_cuts(start, before)
-  claim operations.advance_by_cuts(start, after)
+  claim counts_if_due(before, after, serial, made)
+}
+
+proof fn cut_advances(before: State, after: State, serial: Text, made: CutMade) {
+  require adds_cut(before, after, serial, made) and counts_if_due(before, after, serial, made)
+  claim operations.advance_by_cuts(before, after) and operations.only_advance(before, after)
+  claim every part: Text, id: Text, tool_type: Text {
+    if operations.is_cut_by_type(before, part, id, tool_type) {
+      operations.is_cut_by_type(after, part, id, tool_type)
+    }
+  }
 
   cut_is_recorded(before, after, serial, made)
   prove every tool: Text, tool_type: Text {
     operations.has_type(after, tool, tool_type) == operations.has_type(before, tool, tool_type)
   }
 
-  if before.parts.row(serial) is some(was) and after.parts.row(serial)?.operation != was.operation {
-    prove operations.is_cut_by_each_type(after, serial, made.job, operations.needs_of(before, was))
+  if before.tools.row(made.tool) is some(tool) {
+    prove operations.is_cut_by_type(after, serial, made.job, tool.tool_type)
   }
+}
+
+proof fn cut_keeps_counted_cuts(before: State, after: State, serial: Text, made: CutMade) {
+  require counted_cuts.are_valid(before) and adds_cut(before, after, serial, made)
+  require counts_if_due(before, after, serial, made)
+  claim counted_cuts.are_valid(after)
+
+  cut_advances(before, after, serial, made)
+  counted_cuts.kept_by_advance(before, after)
 }
 
 // Ending jobs after the report's cuts adds no cut, and moves no part on.
 proof fn stop_extends_report(start: State, before: State, after: State) {
   require before.is_valid() and jobs.changes_only_work(before, after)
+  require jobs.leaves_progress_alone(before, after)
   require has_only_cut(start, before) and follows_cuts(start, before)
   claim follows_cuts(start, after)
   claim every part: Text, id: Text, tool: Text {

@@ -1,4 +1,4 @@
-// Why a cut that no part awaits keeps the state valid. It's late, or another copy came first.
+// Why a cut that no part awaits keeps the state valid. It's late, or its type was already done.
 part of cuts
 
 proof fn extra_cut_keeps_valid(before: State, after: State, serial: Text, made: CutMade) {
@@ -12,6 +12,7 @@ proof fn extra_cut_keeps_valid(before: State, after: State, serial: Text, made: 
   extra_cut_keeps_reports(before, after, serial, made)
   extra_cut_keeps_operations(before, after, serial, made)
   frames.keeps_reservations(before, after)
+  cut_keeps_counted_cuts(before, after, serial, made)
 }
 
 proof fn extra_cut_ends_no_wait(before: State, after: State, serial: Text, made: CutMade) {
@@ -37,15 +38,4 @@ proof fn extra_cut_keeps_operations(before: State, after: State, serial: Text, m
   claim operations.are_valid(after)
 
   cut_is_recorded(before, after, serial, made)
-}
-
-proof fn extra_cut_advances_nothing(
-  start: State,
-  before: State,
-  after: State,
-  serial: Text,
-  made: CutMade,
-) {
-  require has_cut_extra(before, after, serial, made) and operations.advance_by_cuts(start, before)
-  claim operations.advance_by_cuts(start, after)
 }

@@ -1,5 +1,6 @@
 // Kinds of change that can't affect some parts of `State.is_valid`, with the lemmas that say so.
 import /src/state { State }
+import /src/valid/counted_cuts
 import /src/valid/holds
 import /src/valid/minutes
 import /src/valid/operations
@@ -33,6 +34,14 @@ pub spec fn adds_no_cut(before: State, after: State) -> Bool {
 pub spec fn adds_no_assignment(before: State, after: State) -> Bool {
   every serial: Text, entry: Int {
     if after.history.row((serial, entry))?.event is some(:assigned(_)) {
+      before.history.row((serial, entry)) is not none
+    }
+  }
+}
+
+pub spec fn adds_no_rework(before: State, after: State) -> Bool {
+  every serial: Text, entry: Int {
+    if after.history.row((serial, entry))?.event is some(:sent_back(_)) {
       before.history.row((serial, entry)) is not none
     }
   }
@@ -88,8 +97,15 @@ pub spec fn leaves_holds_alone(before: State, after: State) -> Bool {
     }
 }
 
-// No job starts, cuts or ends.
+// No job changes, and no part moves on or goes back.
 pub spec fn leaves_work_alone(before: State, after: State) -> Bool {
+  leaves_jobs_alone(before, after)
+    and adds_no_rework(before, after)
+    and every serial: Text { keeps_progress(before, after, serial) }
+}
+
+// No job starts, cuts or ends.
+pub spec fn leaves_jobs_alone(before: State, after: State) -> Bool {
   grows_history(before, after)
     and adds_no_cut(before, after)
     and adds_no_assignment(before, after)
@@ -103,8 +119,19 @@ pub spec fn leaves_plans_alone(before: State, after: State) -> Bool {
     and every id: Text {
       before.orders.row(id) is none or after.orders.row(id) == before.orders.row(id)
     }
-    and every serial: Text { keeps_progress(before, after, serial) }
+    and every serial: Text { keeps_job(before, after, serial) }
     and every id: Text { keeps_minutes(before, after, id) }
+}
+
+spec fn keeps_job(before: State, after: State, serial: Text) -> Bool {
+  if before.parts.row(serial) is some(was) and was.stage is :machining(_) {
+    after.parts.row(serial) is some(now)
+      and now.stage == was.stage
+      and now.order == was.order
+      and now.operation == was.operation
+  } else {
+    after.parts.row(serial)?.stage is not some(:machining(_))
+  }
 }
 
 pub spec fn keeps_minutes(before: State, after: State, id: Text) -> Bool {
@@ -120,9 +147,14 @@ pub spec fn keeps_minutes(before: State, after: State, id: Text) -> Bool {
 pub spec fn keeps_progress(before: State, after: State, serial: Text) -> Bool {
   match (before.parts.row(serial), after.parts.row(serial)) {
     (was, none) => was is none
-    (none, some(now)) =>
-      now.operation == 0 and now.stage is :waiting and after.orders.row(now.order) is not none
+    (none, some(now)) => now.operation == 0
+      and now.progress.bits == 0
+      and now.returned_by is none
+      and now.stage is :waiting
+      and after.orders.row(now.order) is not none
     (some(was), some(now)) => now.operation == was.operation
+      and now.progress == was.progress
+      and now.returned_by == was.returned_by
       and (now.stage == was.stage or (now.stage is :scrapped and was.stage is not :machining(_)))
       and (now.order == was.order
         or (was.stage is :waiting
@@ -160,10 +192,18 @@ pub proof fn keeps_work(before: State, after: State) {
   keeps_reports(before, after)
   keeps_operations(before, after)
   keeps_reservations(before, after)
+  advances_nothing(before, after)
+  counted_cuts.kept_by_advance(before, after)
 }
 
-proof fn keeps_reports(before: State, after: State) {
-  require reports.are_valid(before) and leaves_work_alone(before, after)
+proof fn advances_nothing(before: State, after: State) {
+  require operations.are_valid(before) and leaves_work_alone(before, after)
+  claim operations.advance_by_cuts(before, after) and operations.only_advance(before, after)
+  claim counted_cuts.forgets_nothing(before, after)
+}
+
+pub proof fn keeps_reports(before: State, after: State) {
+  require reports.are_valid(before) and leaves_jobs_alone(before, after)
   claim reports.are_valid(after)
 }
 

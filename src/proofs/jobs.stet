@@ -11,6 +11,22 @@ spec fn has_started(before: State, after: State, id: Text, job: Job) -> Bool {
     and has_reserved(before, after, job.runs)
     and has_assigned(before, after, id, job, job.serials.size)
     and assigns_only_to(before, after, id)
+    and logs_assignments(before, after, id)
+    and frames.adds_no_rework(before, after)
+    and leaves_progress_alone(before, after)
+}
+
+pub spec fn leaves_progress_alone(before: State, after: State) -> Bool {
+  every serial: Text {
+    after.parts.row(serial)?.progress == before.parts.row(serial)?.progress
+  }
+}
+
+spec fn logs_assignments(before: State, after: State, id: Text) -> Bool {
+  every serial: Text {
+    after.parts.row(serial) == before.parts.row(serial)
+      or counted_cuts.joins_at(after, serial, event_count(before, serial), id)
+  }
 }
 
 spec fn assigns_only_to(before: State, after: State, id: Text) -> Bool {
@@ -70,13 +86,20 @@ spec fn has_stopped(before: State, after: State, id: Text) -> Bool {
 }
 
 spec fn has_returned(before: State, after: State, id: Text) -> Bool {
-  frames.adds_no_assignment(before, after) and every serial: Text {
-    if is_in_job(before, serial, id) {
-      after.parts.row(serial)?.stage == :waiting
-    } else {
-      after.parts.row(serial) == before.parts.row(serial)
+  frames.adds_no_assignment(before, after)
+    and frames.adds_no_rework(before, after)
+    and (leaves_progress_alone(before, after) or not all_keep_progress(before))
+    and every serial: Text {
+      if is_in_job(before, serial, id) {
+        is_returned(after, serial, id)
+      } else {
+        after.parts.row(serial) == before.parts.row(serial)
+      }
     }
-  }
+}
+
+spec fn is_returned(state: State, serial: Text, job: Text) -> Bool {
+  state.parts.row(serial) is some(part) and part.stage is :waiting and part.returned_by == job
 }
 
 // Jobs, the parts' stages and the tools' reserved minutes differ only as stops would leave them.
@@ -86,10 +109,11 @@ pub spec fn only_stops_jobs(before: State, after: State) -> Bool {
       or (before.jobs.row(id) is some(job)
         and after.jobs.row(id) == Job { ..job, status: :stopped })
   }
+    and (leaves_progress_alone(before, after) or not all_keep_progress(before))
     and every serial: Text {
-      after.parts.row(serial)?.stage == before.parts.row(serial)?.stage
-        or (before.parts.row(serial)?.stage is some(:machining(_))
-          and after.parts.row(serial)?.stage == :waiting)
+      after.parts.row(serial) == before.parts.row(serial)
+        or (before.parts.row(serial)?.stage is some(:machining(work))
+          and is_returned(after, serial, work.job))
     }
     and every tool: Text {
       minutes.reserved(after, tool) == minutes.reserved(before, tool)
@@ -101,7 +125,7 @@ pub spec fn is_in_job(state: State, serial: Text, job: Text) -> Bool {
   state.parts.row(serial)?.stage is some(:machining(work)) and work.job == job
 }
 
-// Only jobs, the parts' stages and the tools' reserved minutes differ.
+// Only jobs, the parts' stages and progress, and the tools' reserved minutes differ.
 pub spec fn changes_only_work(before: State, after: State) -> Bool {
   identical(after, State {
     ..before,
@@ -128,8 +152,13 @@ spec fn changes_only_stages(before: State, after: State) -> Bool {
   frames.adds_no_cut_or_release(before, after) and every serial: Text {
     match (before.parts.row(serial), after.parts.row(serial)) {
       (none, none) => true
-      (some(was), some(now)) => now
-        == Part { ..was, stage: now.stage, event_count: now.event_count }
+      (some(was), some(now)) => now == Part {
+        ..was,
+        stage: now.stage,
+        progress: now.progress,
+        returned_by: now.returned_by,
+        event_count: now.event_count,
+      }
       else => false
     }
   }
@@ -143,6 +172,7 @@ proof fn start_keeps_valid(before: State, after: State, id: Text, job: Job) {
   start_keeps_reports(before, after, id, job)
   start_keeps_operations(before, after, id, job)
   start_keeps_minutes(before, after, id, job)
+  start_keeps_counted_cuts(before, after, id, job)
 }
 
 proof fn stop_keeps_valid(before: State, after: State, id: Text) {
@@ -153,6 +183,29 @@ proof fn stop_keeps_valid(before: State, after: State, id: Text) {
   stop_keeps_reports(before, after, id)
   stop_keeps_operations(before, after, id)
   stop_keeps_minutes(before, after, id)
+  stop_keeps_counted_cuts(before, after, id)
+}
+
+pub proof fn work_advances_nothing(before: State, after: State) {
+  require changes_only_work(before, after) and leaves_progress_alone(before, after)
+  claim operations.advance_by_cuts(before, after)
+}
+
+proof fn start_keeps_counted_cuts(before: State, after: State, id: Text, job: Job) {
+  require counted_cuts.are_valid(before) and records.are_valid(before)
+  require has_started(before, after, id, job)
+  claim counted_cuts.are_valid(after)
+
+  work_advances_nothing(before, after)
+  counted_cuts.kept_by_start(before, after, id, job)
+}
+
+proof fn stop_keeps_counted_cuts(before: State, after: State, id: Text) {
+  require counted_cuts.are_valid(before) and has_stopped(before, after, id)
+  claim counted_cuts.are_valid(after)
+
+  work_advances_nothing(before, after)
+  counted_cuts.kept_by_advance(before, after)
 }
 
 proof fn start_keeps_reports(before: State, after: State, id: Text, job: Job) {
@@ -174,9 +227,9 @@ proof fn start_keeps_operations(before: State, after: State, id: Text, job: Job)
   }
 
   prove every serial in job.serials {
-    before.parts.row(serial) is some(part) and every need in needs_of(before, part) {
-      any tool: Text {
-        has_type(before, tool, need.tool_type) and reports.awaits(after, serial, id, tool)
+    before.parts.row(serial) is some(part) and every tool_type: Text {
+      not still_needs(before, part, tool_type) or any tool: Text {
+        has_type(before, tool, tool_type) and reports.awaits(after, serial, id, tool)
       }
     }
   }
@@ -184,6 +237,7 @@ proof fn start_keeps_operations(before: State, after: State, id: Text, job: Job)
 
 proof fn stop_keeps_operations(before: State, after: State, id: Text) {
   require operations.are_valid(before) and has_stopped(before, after, id)
+  require all_keep_progress(before)
   claim operations.are_valid(after)
 }
 
@@ -249,4 +303,6 @@ proof fn finish_keeps_valid(before: State, after: State, id: Text) {
   prove operations.are_valid(after)
   minutes.counts_follow_parts(before, after)
   prove minutes.are_valid(after)
+  work_advances_nothing(before, after)
+  counted_cuts.kept_by_advance(before, after)
 }

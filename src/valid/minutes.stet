@@ -38,7 +38,7 @@ pub spec fn wear_follows_cuts(before: State, after: State) -> Bool {
   }
 }
 
-// Each new cut is by a type of tool that its job planned for the part, with the planned minutes.
+// Each new cut is of one of its job's parts, with the order's minutes for that job's operation.
 // While the part is in that job, those are what its order gives for its next operation.
 pub spec fn cuts_follow_orders(before: State, after: State) -> Bool {
   every serial: Text, entry: Int {
@@ -50,9 +50,9 @@ pub spec fn cuts_follow_orders(before: State, after: State) -> Bool {
 }
 
 pub spec fn follows_plan(state: State, serial: Text, made: CutMade) -> Bool {
-  state.jobs.row(made.job) is some(job) and any run in job.runs {
-    job.is_run_for(state, run, serial, made.tool) and run.minutes_per_part == made.minutes
-  }
+  state.jobs.row(made.job) is some(job)
+    and job.serials.has(serial)
+    and is_needed(state, made.tool, made.minutes.units, job.needs(state))
 }
 
 pub spec fn follows_order(state: State, serial: Text, made: CutMade) -> Bool {
@@ -131,9 +131,12 @@ pub spec fn awaits_loaded_tools(state: State) -> Bool {
 pub spec fn plans_the_orders_minutes(state: State) -> Bool {
   every serial: Text {
     if state.parts.row(serial) is some(part) and part.stage is :machining(work) {
-      state.jobs.row(work.job) is some(job) and every run in job.runs {
-        is_needed(state, run.tool, run.minutes_per_part.units, needs_of(state, part))
-      }
+      state.jobs.row(work.job) is some(job)
+        and job.order == part.order
+        and job.operation_position == part.operation
+        and every run in job.runs {
+          is_needed(state, run.tool, run.minutes_per_part.units, needs_of(state, part))
+        }
     }
   }
 }
