@@ -22,18 +22,22 @@ fn set_up_shop(name: Str) -> Customer {
   _ = admin.post("/accounts/{name}-leaver/disable", "")
 
   (drill, tool) = ("{name}-drill", "{name}-D1")
-  _ = planner.put("/tool-types/{drill}", `{"allowed_minutes":3}`)
-  _ = setter.post("/tools", json.object().put("id", tool).put("tool_type", drill).finish())
+  (tap, tap_tool) = ("{name}-tap", "{name}-T1")
+  for (tool_type, id) in [(drill, tool), (tap, tap_tool)] {
+    _ = planner.put("/tool-types/{tool_type}", `{"allowed_minutes":3}`)
+    _ = setter.post("/tools", json.object().put("id", id).put("tool_type", tool_type).finish())
+  }
 
-  _ = planner.post("/orders", order_json(name, 5, [operation("holes", [(drill, 1)])]))
+  _ = planner.post("/orders", order_json(name, 5, [operation("holes", [(drill, 1), (tap, 1)])]))
 
   _ = setter.post("/tools/{tool}/checks", `{"cuts":0}`)
-  job = claim_with(machine, [tool])
+  job = claim_with(machine, [tool, tap_tool])
+  _ = cut(machine, job, tap_tool, ["{name}-00001", "{name}-00002"])
   _ = cut(machine, job, tool, ["{name}-00001", "{name}-00002"])
   _ = machine.post("/tools/{tool}/breakage", "")
   _ = stop_job(machine, job)
 
-  rework = `{"operation":1,"tool_types":[` + json.quote(drill) + "]}"
+  rework = `{"operation":1,"tool_types":[` + json.quote(drill) + "," + json.quote(tap) + "]}"
   _ = inspector.post("/parts/{name}-00001/rework", rework)
   _ = inspector.post("/parts/{name}-00001/release", json.object().put("tool", tool).finish())
   _ = inspector.post("/parts/{name}-00005/scrap", `{}`)
