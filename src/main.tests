@@ -21,10 +21,11 @@ fn set_up_shop(name: Str) -> Customer {
   gone = signed_in("{name}-leaver")
   _ = admin.post("/accounts/{name}-leaver/disable", "")
 
-  (drill, tool) = ("{name}-drill", "{name}-D1")
+  (drill, tool, spare) = ("{name}-drill", "{name}-D1", "{name}-D2")
   (tap, tap_tool) = ("{name}-tap", "{name}-T1")
-  for (tool_type, id) in [(drill, tool), (tap, tap_tool)] {
-    _ = planner.put("/tool-types/{tool_type}", `{"allowed_minutes":3}`)
+  _ = planner.put("/tool-types/{drill}", `{"allowed_minutes":3}`)
+  _ = planner.put("/tool-types/{tap}", `{"allowed_minutes":30}`)
+  for (tool_type, id) in [(drill, tool), (drill, spare), (tap, tap_tool)] {
     _ = setter.post("/tools", json.object().put("id", id).put("tool_type", tool_type).finish())
   }
 
@@ -39,10 +40,12 @@ fn set_up_shop(name: Str) -> Customer {
 
   rework = `{"operation":1,"tool_types":[` + json.quote(drill) + "," + json.quote(tap) + "]}"
   _ = inspector.post("/parts/{name}-00001/rework", rework)
-  _ = inspector.post("/parts/{name}-00001/release", json.object().put("tool", tool).finish())
+  release = json.object().put("tool", tool).put("note", "no marks").finish()
+  _ = inspector.post("/parts/{name}-00001/release", release)
   _ = inspector.post("/parts/{name}-00005/scrap", `{}`)
 
-  _ = setter.post("/tool-changes/{setter.get("/tool-changes").text_at("items.0.id")}/close", `{}`)
+  change = setter.get("/tool-changes").text_at("items.0.id")
+  _ = setter.post("/tool-changes/{change}/close", json.object().put("replacement", spare).finish())
 
   _ = split_order(planner, name, "{name}-rush", 1)
 

@@ -2,7 +2,9 @@
 import exec
 import json
 import web
-import ./shop { Need, Operation, Order, Shop, Tool, hire_staff, longest_id, start }
+import ./shop {
+  Cut, JobPart, Need, Operation, Order, Part, Shop, Tool, hire, hire_staff, longest_id, start,
+}
 
 // An order of 50 operations with 50 types of tool each, on a machine with 500 tools.
 fn run_widest_job(shop: Shop) {
@@ -52,6 +54,39 @@ fn run_latest_report(shop: Shop) {
   }
 }
 
+// A stop leaves each of 500 parts needing a different set of its operation's 50 types.
+fn run_most_scattered_stop(shop: Shop) {
+  (tools, operation) = shop.set_up_operation("broach", 50)
+  shop.enter(longest_id("scattered"), 500, [operation])
+  stopped = shop.claim_job(tools) else panic("there's no job")
+  var cuts = List<Cut>()
+  for number, part in stopped.parts {
+    for at, tool in tools {
+      if ((number >> (at % 9)) & 1) == 1 { cuts.push(Cut { serial: part.serial, tool }) }
+    }
+  }
+
+  shop.report(stopped.id, cuts[..cuts.size / 2])
+  _ = shop.cell.post("/jobs/{stopped.id}/stop", :json(`{}`))
+  shop.report(stopped.id, cuts[cuts.size / 2..])
+
+  // This is the first of the parts that lack only five types.
+  nearest = stopped.parts[255].serial
+  job = shop.claim_job(tools) else panic("there's no job")
+  planned: List<Text> = [8, 17, 26, 35, 44].map(at => copy tools[at])
+  if job.parts != [JobPart { serial: nearest, tools_left: planned }] {
+    panic("the job has the wrong cuts")
+  }
+
+  shop.finish_job(job)
+  types: List<Text> = operation.tools.map(need => copy need.tool_type)
+  rework = json.object().put("operation", 1).put("tool_types", types.reversed()).finish()
+  if hire("ida", "inspector").post_json<Part>("/parts/{nearest}/rework", rework).types_left
+      != types {
+    panic("the part doesn't need its whole operation again")
+  }
+}
+
 // A tool cuts as many parts as it may without a check, and then breaks.
 fn run_longest_breakage(shop: Shop, order: Str) {
   tools = shop.add_tools("engraver", allowed_minutes: 1_000_000, copies: 1)
@@ -74,6 +109,7 @@ fn main() {
   order = longest_id("long")
   run_widest_job(shop)
   run_latest_report(shop)
+  run_most_scattered_stop(shop)
   run_longest_breakage(shop, order)
 
   _ = exec.stop(server, :kill, 0s)

@@ -14,6 +14,7 @@ pub data JobPart { serial: Text, tools_left: List<Text> }
 pub data Job { id: Text, parts: List<JobPart> }
 data Claimed is Json { job: Job? }
 pub data Cut is Json { serial: Text, tool: Text }
+pub data Part is Json { types_left: List<Text> }
 pub data Tool is Json { cuts: Int }
 pub data Order is Json { parts: Map<Text, Int> }
 
@@ -57,7 +58,7 @@ fn log_in(name: Str) -> web.Client {
   client
 }
 
-fn hire(name: Str, role: Str) -> web.Client {
+pub fn hire(name: Str, role: Str) -> web.Client {
   account = json.object().put("name", name).put("password", password).put("role", role).finish()
   _ = log_in("admin").post("/accounts", :json(account))
   log_in(name)

@@ -3,14 +3,11 @@
 // There, order A needs a mill, a drill and a tap. A job for three parts was stopped after M1 had
 // cut A-00003. A job for the first two is running, in which M1 has cut A-00002.
 import exec
-import json { Json }
-import ./shop { Cut, Shop, log_in_staff, restore, start }
+import ./shop { Cut, Part, Shop, log_in_staff, restore, start }
 
 const earlier_data = embed "data_without_progress/"
 const stopped_job = "06648b8a2257103b160ecaab8d219cb9"
 const running_job = "06648b8a226a98969df466d96a28cb77"
-
-data Part is Json { types_left: List<Text> }
 
 fn expect_types(shop: Shop, serial: Str, types: Str) {
   part = shop.planner.get_json<Part>("/parts/{serial}")
