@@ -7,7 +7,7 @@ An HTTP service that gives machining cells only as many parts as their cutting t
     stet build
     ADMIN_NAME=admin ADMIN_PASSWORD='a long password' tmp/main
 
-It listens on `HOST` and `PORT` (127.0.0.1:8080), and keeps its data in the folder `DATA` (data/). On data from a release that kept holds in their parts' rows, its first start moves them to a table, at about 5 seconds a million, and that release then refuses the data. In another shell:
+It listens on `HOST` and `PORT` (127.0.0.1:8080), and keeps its data in the folder `DATA` (data/). On data from a release that kept holds in their parts' rows, its first start moves them to a table, at about 5 seconds a million. Take a backup before an upgrade, since an earlier release refuses data that this one has written. In another shell:
 
 ```sh
 call() { curl -s -X "$2" "127.0.0.1:8080$3" -H "Authorization: Bearer $1" ${4:+--json "$4"}; echo; }
@@ -61,6 +61,7 @@ call "$ida" GET /parts/A-00002/history
 | the tool's machine, setter, inspector | `POST /tools/:id/breakage` | |
 | inspector | `POST /parts/:serial/release` | `tool`, optional `note` |
 | inspector | `POST /parts/:serial/scrap` | optional `note` |
+| inspector | `POST /parts/:serial/rework` | `operation` (counted from 1), `tool_types`, optional `note` |
 
 Any account may `GET` these:
 
@@ -72,9 +73,13 @@ A list has `items` and `next`, and takes `?from=NEXT&limit=100`. A refusal has a
 
 **A machine** cuts each part of its job with the tools in that part's `tools_left`, and reports every cut that it began, in the order that it made them, including one in which a tool broke. The job finishes with its last cut. Each report's reply marks held parts (`is_held`) and broken tools (`is_broken`): the machine should skip those, stop the job and claim again. If the reply's `status` is `stopped`, it should report what it has already cut, and claim again.
 
-**A spare** may cut in place of the planned tool, so report the tool that really cut. Any registered tool of a type that the operation needs is accepted for any of the job's parts, wherever it's loaded and even if the job has ended. Any other tool or part gets the whole report refused with 409 `not_planned`. Each copy counts once for a part in a job, and is worn by the order's minutes, even past its limit. The first cut of each type takes the planned tool out of `tools_left`, and gives it back its reserved minutes. Once the whole report is in, any running job for which a reported tool has too few minutes is stopped.
+**A spare** may cut in place of the planned tool, so report the tool that really cut. Any registered tool of a type in the job's operation is accepted for any of the job's parts, wherever it's loaded, and even if the job has ended or the part no longer needs that type. Any other tool or part gets the whole report refused with 409 `not_planned`. Each copy counts once for a part in a job, and is worn by the order's minutes, even past its limit. The first cut of each type takes the planned tool out of `tools_left`, and gives it back its reserved minutes. Once the whole report is in, any running job for which a reported tool has too few minutes is stopped.
 
-**Limits.** Minutes have two decimal places. An order has up to 10,000 parts and 50 operations of 50 tool types each. A claim lists up to 500 tools and gets up to 500 parts, and a report has up to 1,000 cuts. A claim gets 409 `check_due` while one of its tools has 10,000 unchecked cuts.
+**A stopped part** keeps its cuts. Its `types_left` has the tool types that its current operation still needs, and its next job plans only those, for parts that all need the same. A cut that's reported after the stop still counts toward that job's operation, unless the part has had another job, a rework or a scrapping since. A part that an earlier release's stop returned needs its whole operation.
+
+**An inspector** can send a waiting, held or finished part back to have cuts made again. **Enter the rework before the release.** The cut in which a tool broke counts like any other, so a part that's released first may be finished, or join a job without that cut. For the current operation, the types join `types_left`. For a finished one, the part goes back there for just those types, and then needs every later operation in full. No hold is lifted, and the history gains a `sent_back` entry. A wrong `operation` or `tool_types` gets 400, and after that come 409 `scrapped`, `job_running` and `not_reached`.
+
+**Limits.** Minutes have two decimal places. An order has up to 10,000 parts and 50 operations of 50 tool types each. A claim lists up to 500 tools and gets up to 500 parts, and a report has up to 1,000 cuts. A claim gets 409 `check_due` while one of its tools has 10,000 unchecked cuts. It looks at each group of waiting parts, which took up to 0.2 seconds for 10,000 groups.
 
 The order of reports stands for the order of cuts, so a check of 3 `cuts` vouches for the first three that were reported for the tool. If they were reported out of order, a breakage can miss a part that was cut after the check, and hold one that was cut before it.
 
@@ -88,6 +93,7 @@ Proved for every route, and also checked before each change is saved:
 - No serial number is ever removed, and each is in exactly one order. Only a waiting part with no hold moves to another.
 - Only a waiting part with no hold joins a job, and scrapping is final.
 - A hold is lifted only by an inspector, with a release in that part's history that names the tool and the inspector. A part that gets a hold is marked as held until it has none.
+- Only an inspector takes a part back to an earlier operation, with a `sent_back` entry in their name.
 - Each change to a part or its holds adds to its history, except for moving an earlier release's holds, which loses none. No history entry, cut or check is ever edited or removed.
 
 Proved for every route, starting from an empty store. These are in src/valid/. Nothing checks them as the server runs, so they don't cover data that was changed by other means:
@@ -95,14 +101,17 @@ Proved for every route, starting from an empty store. These are in src/valid/. N
 - A part is held for a tool exactly when the tool has broken, made a cut in it that no recorded check saw, and no release for that tool has followed that cut.
 - A tool's list of cuts and the parts' histories have the same cuts, once each and in the same jobs, and the tool's `cuts` and `checked_cuts` agree with the records.
 - A tool's reserved minutes are the order's minutes for each part that it has yet to cut in its job, and nothing more.
-- A recorded cut has the minutes that the part's order gives for that operation and type of tool, or if the part has left the job, those that the job planned for that type. A registered tool's wear rises by those minutes, and by nothing else.
-- A part finishes an operation only once its history has a cut by each type of tool in that job, and is finished only after its last operation. A split doesn't change its operations.
+- A recorded cut has the minutes that the order gives for its job's operation and its type of tool. A registered tool's wear rises by those minutes, and by nothing else.
+- A part stops needing a type, and so finishes an operation, only once its history has a cut by that type in a job for that operation. It joined that job after every rework that called for the cut. It's finished only after its last operation, and a split doesn't change its operations.
 - No running job has more minutes reserved on a tool than the tool has left.
 - No job records the same tool's cut of a part twice.
 
 Proved for the function that does the work:
 
-- A report is accepted exactly when, for each of its cuts, the job planned a tool of that type for that part, even if the job has ended. Each cut is then in its part's history, and no reported tool has more minutes reserved than it has left. An empty report is always accepted. A report moves on no part but those still in its job.
+- A report is accepted exactly when, for each of its cuts, the part is one of the job's and the tool's type is in the job's operation, even if the job has ended. Each cut is then in its part's history, and no reported tool has more minutes reserved than it has left. An empty report is always accepted. A report moves on no part but those in its job, or waiting where its stop left them.
+- A new job gives each of its parts a tool of every type that it still needs, and of no other type.
+- A stop, a breakage or a split leaves what each part needs as it was.
+- A rework is accepted exactly when it names some types, once each, of an operation that the part has reached, and the part is neither scrapped nor in a job. The part then needs just what's described above, and no hold, cut or other part changes. A refusal changes nothing.
 - Setting a type's minutes is always accepted, and leaves no tool of that type with more reserved than it has left. It stops a job only if that job's machine has such a tool that was past the new limit.
 - A breakage of an unbroken tool is accepted, and so is a check of cuts that it has made. Only the tool's machine can vouch for cuts without giving their number. A breakage holds the parts of the unchecked cuts, and changes no other hold.
 - A release of a hold on a part that isn't scrapped is accepted, and lifts just that hold.
@@ -111,4 +120,4 @@ Proved for the function that does the work:
 
 The proofs trust the store's library, and are about calls that don't panic or run out of time, memory or room in a change. They also rest on a few checks that are made on every call: that a new serial number, job id or place in a history is unused, that a part is ready as it joins a job, that a tool isn't reserved twice, that reserved minutes belong to a running job, and that minutes stay in range.
 
-Only tested: that the routes pass on what was sent and reply with what's stored, which order and tools a claim picks, that a claim gets a job when it could, that a part gets no more than one tool of each type, that a job finishes with its last cut, that a spare's cut takes the planned tool's place, that a report stops no job that its tools could finish, how long a report takes and how much a breakage writes, that a start finds all of an earlier release's holds, tool changes, the other roles' rights, and surviving crashes and simultaneous requests. src/model.tests compares the jobs, holds, histories, tool changes and refusals of random shifts with a plain model, test/run.stet runs the built server at the largest orders, jobs and reports, test/upgrade.stet starts it on an earlier release's data, and slow/holds.stet gives 9,500 parts 110 holds each. Nothing can check that a machine's reports are true.
+Only tested: that the routes pass on what was sent and reply with what's stored, which group and tools a claim picks, that a claim gets a job when it could, that a part gets no more than one tool of each type, that a job finishes with its last cut, that a spare's cut takes the planned tool's place, that a late cut counts whenever it should, the order of `types_left`, which refusal a rework gets, that a report stops no job that its tools could finish, how long a report takes and how much a breakage writes, that a start finds all of an earlier release's holds, what the parts of its jobs need, tool changes, the other roles' rights, and surviving crashes and simultaneous requests. src/model.tests compares the jobs, holds, histories, tool changes and refusals of random shifts with a plain model, test/run.stet runs the built server at the largest orders, jobs and reports, test/upgrade.stet and test/upgrade_progress.stet start it on earlier releases' data, and slow/holds.stet gives 9,500 parts 110 holds each. Nothing can check that a machine's reports are true.
