@@ -110,7 +110,7 @@ Proved for the function that does the work:
 
 - A report is accepted exactly when, for each of its cuts, the part is one of the job's and the tool's type is in the job's operation, even if the job has ended. Each cut is then in its part's history, and no reported tool has more minutes reserved than it has left. An empty report is always accepted. A report moves on no part but those in its job, or waiting where its stop left them.
 - A new job gives each of its parts a tool of every type that it still needs, and of no other type.
-- A stop, a breakage or a split leaves what each part needs as it was.
+- A stop, a breakage, a release or a split leaves what each part needs as it was.
 - A rework is accepted exactly when it names some types, once each, of an operation that the part has reached, and the part is neither scrapped nor in a job. The part then needs just what's described above, and no hold, cut or other part changes. A refusal changes nothing.
 - Setting a type's minutes is always accepted, and leaves no tool of that type with more reserved than it has left. It stops a job only if that job's machine has such a tool that was past the new limit.
 - A breakage of an unbroken tool is accepted, and so is a check of cuts that it has made. Only the tool's machine can vouch for cuts without giving their number. A breakage holds the parts of the unchecked cuts, and changes no other hold.

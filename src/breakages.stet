@@ -62,7 +62,9 @@ pub fn record_breakage(edit state: State, stamp: Stamp, id: Str) {
   }
 
   claim frames.only_adds_holds(old state, state)
-  claim if succeeds and (old state).is_valid() { state.is_valid() } by {
+  claim if succeeds and (old state).is_valid() {
+    state.is_valid() and frames.leaves_work_alone(old state, state)
+  } by {
     prove records.are_valid(state)
     prove holds.marks_held_parts(state)
     prove holds.are_valid(state)

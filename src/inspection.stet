@@ -29,7 +29,9 @@ pub fn release(edit state: State, stamp: Stamp, serial: Str, take verdict: Relea
     }
   }
 
-  claim if succeeds and (old state).is_valid() { state.is_valid() } by {
+  claim if succeeds and (old state).is_valid() {
+    state.is_valid() and frames.leaves_work_alone(old state, state)
+  } by {
     holds.kept_by_release(old state, state, serial, old verdict.tool)
     frames.keeps_work(old state, state)
   }

@@ -14,9 +14,8 @@ pub data Part {
   operation: Size = 0,               // the position of the first operation that it hasn't finished
   progress: Progress = Progress {},  // in that operation
   stage: Stage = :waiting,
-  // the job whose stop last returned it, in this attempt at the operation
-  returned_by: Text? = none,
-  is_held: Bool = false,  // whether it has a row in `State.holds`
+  returned_by: Text? = none,  // its last stopped job, until it moves on or is sent back
+  is_held: Bool = false,      // whether it has a row in `State.holds`
   event_count: Size = 0,
   old_holds: List<Text> = [],  // from an earlier release, until src/old_holds.stet moves them
 }
