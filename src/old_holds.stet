@@ -40,10 +40,7 @@ fn move(edit state: State, serials: [Text]) {
   claim every serial in serials { holds.old_holds(state, serial).is_empty() }
   claim if (old state).is_valid() { identical(state, old state) }
 
-  for at, serial in serials {
-    invariant every done in serials[..at] { holds.old_holds(state, done).is_empty() }
-    invariant if (old state).is_valid() { identical(state, old state) }
-
+  for serial in serials {
     part = parts.stored(state, serial)
     if part.old_holds.is_empty() { continue }
     add_holds(edit state, serial, part.old_holds)

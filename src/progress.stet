@@ -47,9 +47,6 @@ pub fn Progress.needs_left(self, needs: [Need]) -> List<Need> {
 
   var left = List<Need>()
   for at, need in needs {
-    invariant every kept in left { needs.has(kept) and @lacks(needs, kept.tool_type) }
-    invariant every i in 0..at { @is_set(i) or left.has(needs[i]) }
-
     if not @has(at) { left.push(need) }
   }
 

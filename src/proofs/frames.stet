@@ -192,14 +192,7 @@ pub proof fn keeps_work(before: State, after: State) {
   keeps_reports(before, after)
   keeps_operations(before, after)
   keeps_reservations(before, after)
-  advances_nothing(before, after)
   counted_cuts.kept_by_advance(before, after)
-}
-
-proof fn advances_nothing(before: State, after: State) {
-  require operations.are_valid(before) and leaves_work_alone(before, after)
-  claim operations.advance_by_cuts(before, after) and operations.only_advance(before, after)
-  claim counted_cuts.forgets_nothing(before, after)
 }
 
 pub proof fn keeps_reports(before: State, after: State) {

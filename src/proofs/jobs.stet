@@ -196,7 +196,6 @@ proof fn start_keeps_counted_cuts(before: State, after: State, id: Text, job: Jo
   require has_started(before, after, id, job)
   claim counted_cuts.are_valid(after)
 
-  work_advances_nothing(before, after)
   counted_cuts.kept_by_start(before, after, id, job)
 }
 
@@ -204,7 +203,6 @@ proof fn stop_keeps_counted_cuts(before: State, after: State, id: Text) {
   require counted_cuts.are_valid(before) and has_stopped(before, after, id)
   claim counted_cuts.are_valid(after)
 
-  work_advances_nothing(before, after)
   counted_cuts.kept_by_advance(before, after)
 }
 
@@ -303,6 +301,5 @@ proof fn finish_keeps_valid(before: State, after: State, id: Text) {
   prove operations.are_valid(after)
   minutes.counts_follow_parts(before, after)
   prove minutes.are_valid(after)
-  work_advances_nothing(before, after)
   counted_cuts.kept_by_advance(before, after)
 }

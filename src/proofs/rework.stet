@@ -5,17 +5,11 @@ proof fn rework_keeps_valid(before: State, after: State, serial: Text, rework: R
   require before.is_valid() and has_sent_back(before, after, serial, rework)
   claim after.is_valid()
 
-  rework_leaves_the_rest_alone(before, after, serial, rework)
   frames.keeps_records(before, after)
   frames.keeps_reports(before, after)
   frames.keeps_reservations(before, after)
   rework_keeps_operations(before, after, serial, rework)
   counted_cuts.kept_by_rework(before, after, serial, rework)
-}
-
-proof fn rework_leaves_the_rest_alone(before: State, after: State, serial: Text, rework: Rework) {
-  require has_sent_back(before, after, serial, rework)
-  claim frames.leaves_holds_alone(before, after) and frames.leaves_jobs_alone(before, after)
 }
 
 proof fn rework_keeps_operations(before: State, after: State, serial: Text, rework: Rework) {

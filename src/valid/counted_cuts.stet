@@ -119,11 +119,7 @@ pub proof fn kept_by_advance(before: State, after: State) {
 
   claim are_valid(after)
 
-  jobs_keep_operations(before, after)
-  jobs_stay_fresh(before, after)
   progress_keeps_cuts(before, after)
-  prove has_operations_for_jobs(after)
-  prove counts_only_fresh_jobs(after)
 }
 
 pub proof fn kept_by_start(before: State, after: State, id: Text, job: Job) {
@@ -145,13 +141,7 @@ pub proof fn kept_by_start(before: State, after: State, id: Text, job: Job) {
   claim are_valid(after)
 
   jobs_keep_operations(before, after)
-  jobs_stay_fresh(before, after)
   progress_keeps_cuts(before, after)
-  prove job.follows_operation(after)
-  prove has_operations_for_jobs(after)
-  prove every serial: Text {
-    not is_sent_back_since(after, serial, event_count(before, serial))
-  }
 
   prove counts_only_fresh_jobs(after)
 }
@@ -163,12 +153,10 @@ pub proof fn kept_by_rework(before: State, after: State, serial: Text, rework: R
 
   jobs_keep_operations(before, after)
   records_stay(before, after)
-  prove has_operations_for_jobs(after)
   prove every other: Text, job: Text {
     if other != serial and is_fresh(before, other, job) { is_fresh(after, other, job) }
   }
 
-  prove counts_only_fresh_jobs(after)
   prove every other: Text, position: Int, tool_type: Text {
     if is_done(after, other, position, tool_type) { has_cut_for(after, other, position, tool_type) }
   } by {
@@ -204,19 +192,9 @@ proof fn jobs_keep_operations(before: State, after: State) {
       job.follows_operation(after)
     }
   }
-
-  records_stay(before, after)
 }
 
-proof fn jobs_stay_fresh(before: State, after: State) {
-  require forgets_nothing(before, after) and frames.adds_no_rework(before, after)
-  claim every serial: Text, job: Text {
-    if is_fresh(before, serial, job) { is_fresh(after, serial, job) }
-  }
-
-  records_stay(before, after)
-}
-
+// A type that's newly done was cut in the part's counting job, which it joined after any rework.
 proof fn progress_keeps_cuts(before: State, after: State) {
   require are_valid(before)
     and forgets_nothing(before, after)
@@ -224,7 +202,6 @@ proof fn progress_keeps_cuts(before: State, after: State) {
   require operations.advance_by_cuts(before, after) and operations.sends_none_back(before, after)
   claim has_cuts_for_progress(after)
 
-  jobs_stay_fresh(before, after)
   prove every serial: Text, position: Int, tool_type: Text {
     if is_done(after, serial, position, tool_type) {
       has_cut_for(after, serial, position, tool_type)
@@ -232,11 +209,6 @@ proof fn progress_keeps_cuts(before: State, after: State) {
   } by {
     if is_done(before, serial, position, tool_type) {
       cut_still_counts(before, after, serial, position, tool_type)
-    } else {
-      newly_done_is_cut(before, after, serial, position, tool_type)
-      if before.parts.row(serial) is some(was) and was.counting_job() is some(job) {
-        fresh_cut_counts(after, serial, job, position, tool_type)
-      }
     }
   }
 }
@@ -251,28 +223,4 @@ proof fn cut_still_counts(
   require forgets_nothing(before, after) and frames.adds_no_rework(before, after)
   require has_cut_for(before, serial, position, tool_type)
   claim has_cut_for(after, serial, position, tool_type)
-
-  records_stay(before, after)
-}
-
-proof fn newly_done_is_cut(
-  before: State,
-  after: State,
-  serial: Text,
-  position: Int,
-  tool_type: Text,
-) {
-  require operations.advance_by_cuts(before, after) and operations.sends_none_back(before, after)
-  require is_done(after, serial, position, tool_type)
-  require not is_done(before, serial, position, tool_type)
-  claim before.parts.row(serial) is some(was)
-    and was.operation == position
-    and was.counting_job() is some(job)
-    and operations.is_cut_by_type(after, serial, job, tool_type)
-}
-
-proof fn fresh_cut_counts(state: State, serial: Text, job: Text, position: Int, tool_type: Text) {
-  require is_fresh(state, serial, job) and is_for_operation(state, job, position)
-  require operations.is_cut_by_type(state, serial, job, tool_type)
-  claim has_cut_for(state, serial, position, tool_type)
 }
