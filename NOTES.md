@@ -2,7 +2,8 @@
 
 ## Open questions
 
-None.
+- How should added parts be numbered after a split? The number after an order's last part may then be in another order, and rule 3 forbids repeating it. For now, numbers in use are skipped. If A-00009 to A-00012 were split from A into B, the next part added to either order is A-00013.
+- Should serial numbers stop at five digits? An order and its splits can now pass 99,999 parts between them. For now, A-100000 follows A-99999, but lists, claims and splits compare serial numbers as text, and so take A-100000 to be the lower.
 
 ## Rules that must always hold
 
@@ -15,6 +16,8 @@ None.
 7. A job plans exactly the cuts that its parts still need.
 8. A part finishes an operation only once each of its types has cut it for that operation. Every cut that a rework calls for is made in a job claimed after that rework.
 9. Resuming and rework never lift a hold, or hide an earlier cut from a breakage.
+10. An order grows by exactly the number of parts asked for, or not at all, and never past 10,000, scrapped ones included.
+11. Adding parts changes no job, tool or hold.
 
 ## Other rules
 
@@ -35,7 +38,7 @@ None.
 - A tool that was never checked has all its parts held, including finished ones. A scrapped part gets the hold in its history, but isn't sent to inspectors.
 - A rework adds its types to those that the current operation needs, or takes the part back to a finished operation for just those types. Every later operation is then needed in full.
 - A part can't be scrapped or sent back while it's in a job. It leaves the job with its own last cut, even if the job runs on.
-- A scrapped part isn't replaced.
+- A scrapped part stays in its order, and isn't replaced unless a planner adds a part.
 - A split takes the highest serial numbers that are waiting, and has to leave a part in the order.
-- An order can't be edited or canceled. Ids are case-sensitive, but two accounts' names can't differ only in case.
+- An order can't be canceled, and its product, due date and operations can't be edited. Ids are case-sensitive, but two accounts' names can't differ only in case.
 - An account has one role for good, and disabling it is final.
