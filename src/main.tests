@@ -5,8 +5,8 @@ import server/access_test { Customer }
 import server/request_search
 import server/scenarios { Reply }
 import ./scene {
-  Shop, claim_with, column, cut, drilling, hire, operation, order_json, signed_in, split_order,
-  stop_job, with_server, with_shop,
+  Shop, add_parts, claim_with, column, cut, drilling, hire, operation, order_json, signed_in,
+  split_order, stop_job, with_server, with_shop,
 }
 
 // Hires one of each role, and sends a working request to each route that needs other records first.
@@ -48,6 +48,7 @@ fn set_up_shop(name: Str) -> Customer {
   _ = setter.post("/tool-changes/{change}/close", json.object().put("replacement", spare).finish())
 
   _ = split_order(planner, name, "{name}-rush", 1)
+  _ = add_parts(planner, name, 1)
 
   Customer {
     people: [planner, setter, inspector, machine],

@@ -10,7 +10,9 @@ import ./valid/operations { needs_at, needs_of, still_needs }
 import ./values { Code, Span, Stamp }
 
 // An order's parts are all saved in one change, which this keeps short.
-pub type Quantity = Int where 1 <= it <= 10_000
+pub const largest_order = 10_000
+
+pub type Quantity = Int where 1 <= it <= largest_order
 
 pub type Label = Text where not it.is_blank() and it.size <= 200, "must have 1 to 200 bytes"
 
@@ -81,15 +83,55 @@ pub fn enter(edit state: State, stamp: Stamp, id: Str, take order: Order, quanti
 
   check_needs(state, order.operations)
   add(edit state, id, order)
-  for number in 0..quantity {
+  enter_parts(edit state, stamp, id, serials_after(id, 0, quantity))
+}
+
+// Returns the new parts' serial numbers.
+pub fn add_parts(edit state: State, stamp: Stamp, id: Str, quantity: Quantity) -> List<Text> {
+  claim if succeeds { frames.is_quiet(old state, state) }
+
+  if not state.orders.has(id) { fail error.not_found() }
+  room = largest_order - state.parts.count_by(it => it.order, id)
+  if quantity > room {
+    fail error.conflict("the order has room for only {room} more", code: "too_many_parts")
+  }
+
+  series = series_of(state, id)
+  serials = serials_after(series, last_number(state, series), quantity)
+  enter_parts(edit state, stamp, id, serials)
+  serials
+}
+
+// A split keeps its parts' serial numbers, so an order shares one series of them with all that are
+// split from it. A series is named by the id of the order that began it.
+fn series_of(state: State, id: Str) -> Text {
+  [serial] = state.parts.all_with_key(it => it.order, id).limit(1).keys()
+    else panic("an order always has a part")
+  serial.cut_last('-').0
+}
+
+// A series has no gaps, since no part is ever removed, so a binary search finds its end.
+fn last_number(state: State, series: Str) -> Size {
+  state.parts.size().partition_point(last => state.parts.has(serial_in(series, last + 1)))
+}
+
+fn serials_after(series: Str, last: Size, quantity: Quantity) -> List<Text> {
+  List.filled_by(quantity, i => serial_in(series, last + 1 + i))
+}
+
+fn serial_in(series: Str, number: Int) -> Text { "{series}-{number.zero_pad(5)}" }
+
+fn enter_parts(edit state: State, stamp: Stamp, order: Str, serials: [Text]) {
+  claim frames.is_quiet(old state, state)
+
+  for serial in serials {
     invariant frames.is_quiet(old state, state)
 
-    serial = "{id}-{(number + 1).zero_pad(5)}"
     if state.parts.has(serial) {
-      panic("only this order's id can come before the last hyphen")
+      panic("no serial number is in use past the end of its series")
     }
 
-    parts.save(edit state, serial, Part { order: id }, stamp, :entered(OfOrder { order: id }))
+    parts.save(edit state, serial, Part { order }, stamp, :entered(OfOrder { order }))
   }
 }
 

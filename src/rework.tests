@@ -2,7 +2,7 @@
 import tasks
 import server/scenarios { Reply }
 import ./scene {
-  Shop, claim_with, column, cut, plan_of, refusal, serial_range, serials_of, stop_job,
+  Shop, claim_with, column, cut, cut_all, plan_of, refusal, serial_range, serials_of, stop_job,
   with_plate_shop,
 }
 
@@ -12,14 +12,6 @@ const drill_again = `{"operation":1,"tool_types":["drill"]}`
 
 fn send_back(shop: Shop, serial: Str, body: Str) -> Reply {
   shop.inspector.post("/parts/{serial}/rework", body)
-}
-
-// Reports that each of these tools has cut all the job's parts.
-fn cut_all(shop: Shop, job: Reply, tools: [Str]) {
-  serials = serials_of(job)
-  for tool in tools {
-    expect cut(shop.cell, job, tool, serials.words().list()).status() == 200
-  }
 }
 
 test "a rework of the current operation adds to the types left, and lifts no hold" {

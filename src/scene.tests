@@ -154,6 +154,14 @@ pub fn cut(machine: TestClient, claimed: Reply, tool: Str, serials: [Str]) -> Re
   report_cuts(machine, claimed, serials.map(serial => (serial, tool)))
 }
 
+// Reports that each of these tools has cut all the job's parts.
+pub fn cut_all(shop: Shop, job: Reply, tools: [Str]) {
+  serials = serials_of(job)
+  for tool in tools {
+    expect cut(shop.cell, job, tool, serials.words().list()).status() == 200
+  }
+}
+
 pub fn stop_job(machine: TestClient, claimed: Reply) -> Reply {
   machine.post("{job_path(claimed)}/stop", "")
 }
@@ -169,13 +177,21 @@ pub fn split_order(planner: TestClient, id: Str, new_id: Str, quantity: Int) -> 
   planner.post("/orders/{id}/split", body.finish())
 }
 
+pub fn add_parts(planner: TestClient, id: Str, quantity: Int) -> Reply {
+  planner.post("/orders/{id}/parts", json.object().put("quantity", quantity).finish())
+}
+
 pub fn serial_range(order: Str, first: Int, last: Int) -> Text {
   List.filled_by(last - first + 1, i => "{order}-{(first + i).zero_pad(5)}").join(" ")
 }
 
+pub fn Shop.enter_plates(self, id: Str, quantity: Int) {
+  @enter(id, quantity, [operation("plate", [("mill", 6), ("drill", 2), ("tap", 1)])])
+}
+
 // Order A has 12 parts to mill, drill and tap. Returns a job for all of them, which M1 has done.
 pub fn Shop.mill_all_of_a(self) -> Reply {
-  @enter("A", 12, [operation("plate", [("mill", 6), ("drill", 2), ("tap", 1)])])
+  @enter_plates("A", 12)
   job = claim_with(@cell, ["M1", "D1", "T1"])
   serials = serial_range("A", 1, 12)
   expect cut(@cell, job, "M1", serials.words().list()).status() == 200

@@ -1,5 +1,6 @@
-// Planners enter orders and split them.
+// Planners enter orders, add parts to them and split them.
 import error
+import format { Flat }
 import json { Json }
 import time
 import server/http { Request, Response, SignedIn }
@@ -15,6 +16,7 @@ pub fn add_routes(edit router: http.Router<Text>) {
   router.write("POST /orders", enter)
   router.read("GET /orders", list)
   router.read("GET /orders/:id", show)
+  router.write("POST /orders/:id/parts", add_parts)
   router.write("POST /orders/:id/split", split)
 }
 
@@ -74,6 +76,16 @@ fn list(_: SignedIn<Text>, request: Request, wanted: Wanted) -> Page<OrderView> 
 
 fn show(_: SignedIn<Text>, request: Request, id: Code) -> OrderView {
   database.read(request, state => find_view(state, id))
+}
+
+data Addition is Json { quantity: Quantity }
+data GrownOrder is Json { order: Flat<OrderView>, added: List<Text> }
+
+fn add_parts(caller: SignedIn<Text>, request: Request, id: Code, new: Addition) -> Response {
+  database.write(request, caller, (state, tx) => {
+    added = orders.add_parts(edit state, access.permit(state, tx, :plan), id, new.quantity)
+    http.json_of(201, GrownOrder { order: Flat(find_view(state, id)), added })
+  })
 }
 
 data Split is Json { id: Code, due: time.Date, quantity: Quantity }
