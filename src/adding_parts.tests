@@ -1,5 +1,6 @@
 // A planner adds parts to an order.
 import json
+import tasks
 import server/scenarios { Reply, kill, start }
 import ./scene {
   Shop, add_parts, claim_with, column, cut_all, hire, job_path, plan_of, refusal, serial_range,
@@ -152,5 +153,30 @@ test "an order whose id looks like a serial number has its own numbers for added
     shop.enter_plates("A-00013", 2)
     expect added(add_parts(shop.planner, "A", 2)) == "A-00013 A-00014"
     expect added(add_parts(shop.planner, "A-00013", 1)) == "A-00013-00003"
+  })
+}
+
+test "two additions and a split at once repeat no serial number" {
+  with_order_a(shop => {
+    replies = simulate(only: [], () => tasks.map_index(3, i => {
+      if i < 2 { add_parts(shop.planner, "A", 2) } else { split_order(shop.planner, "A", "B", 3) }
+    }))
+
+    expect replies[..2].map(added).sorted().join(" ") == serial_range("A", 13, 16)
+    expect shop.get("/orders/A").int_at("quantity") == 13
+    expect shop.get("/orders/B").int_at("quantity") == 3
+  })
+}
+
+test "whatever fails, an order grows by all the parts asked for or by none" {
+  set_time_limit(5m)
+  with_order_a(shop => {
+    retrying = shop.planner.with_header("idempotency-key", "three-more")
+    reply = simulate(() => add_parts(retrying, "A", 3))
+    quantity = shop.get("/orders/A").int_at("quantity")
+    expect quantity == 15 or (quantity == 12 and reply.end is not :status(201))
+
+    expect added(add_parts(retrying, "A", 3)) == serial_range("A", 13, 15)
+    expect column(shop.get("/orders/A/parts"), "serial") == serial_range("A", 1, 15)
   })
 }

@@ -238,6 +238,24 @@ fn Shift.enter_order(edit self) {
   }
 }
 
+// Counts on from the order's last part, past any numbers that other orders have.
+fn Shift.add_parts(edit self, id: Str) {
+  quantity = 1 + Sim.below(3)
+  last = copy @model.serials_where(part => part.order == id).last() else panic("it has no part")
+  var number = last.last_bytes(5).to_int() else panic("it has no number")
+  var expected = List<Text>(), added = List<Text>()
+  while expected.size < quantity {
+    number += 1
+    serial = "{last[..last.size - 5]}{number.zero_pad(5)}"
+    if @model.parts.has(serial) { continue }
+    @model.parts[serial] = ModelPart { order: id, history: ["entered {id}"] }
+    expected.push(serial)
+  }
+
+  expect @change((state, _) => added = orders.add_parts(edit state, stamp(), id, quantity))
+  expect added == expected
+}
+
 fn Shift.split_order(edit self, id: Str) {
   (new_id, due_day, quantity) = (@new_order_id(), Sim.below(3), 1 + Sim.below(4))
   waiting = @model.serials_where(part => part.order == id and @model.status(part) == "waiting")
@@ -593,7 +611,7 @@ fn Shift.take_step(edit self) {
   job = pick(all_jobs.filter(id => @model.is_running(id)), all_jobs)
   serial = pick(@model.serials_where(part => not part.held_for.is_empty()), @model.parts.keys())
     else return
-  match Sim.below(50) {
+  match Sim.below(51) {
     0 => @allow(sim.one_of(tool_types), sim.one_of(lives))
     1 => @enter_order()
     2 => @scrap(serial)
@@ -620,6 +638,7 @@ fn Shift.take_step(edit self) {
       begun = @model.serials_where(part => part.job is none and part.history.size > 2)
       @send_back(pick(begun, @model.parts.keys()) else serial)
     }
+    49 => @add_parts(sim.one_of(@model.orders.keys()))
     else => if pick(all_jobs.filter(id => not @model.is_running(id)), all_jobs) is some(id) {
       @report(id)
     }
