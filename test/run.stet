@@ -87,6 +87,23 @@ fn run_most_scattered_stop(shop: Shop) {
   }
 }
 
+// The widest order is filled and split until its serial numbers need six digits.
+fn run_largest_additions(shop: Shop) {
+  (_, operation) = shop.set_up_operation("burr", 50)
+  id = longest_id("growing")
+  shop.enter(id, 1, List.filled(50, operation))
+  for round in 0..11 {
+    expected = List.filled_by(9_999, i => "{id}-{(round * 9_999 + i + 2).zero_pad(5)}")
+    if shop.add_parts(id, 9_999) != expected { panic("the serial numbers don't run on") }
+    split = json.object().put("id", "lot{round}").put("due", "2027-04-01").put("quantity", 9_999)
+    _ = shop.planner.post("/orders/{id}/split", :json(split.finish()))
+  }
+
+  if shop.planner.get_json<Part>("/parts/{id}-100000").types_left.size != 50 {
+    panic("the part doesn't need its whole operation")
+  }
+}
+
 // A tool cuts as many parts as it may without a check, and then breaks.
 fn run_longest_breakage(shop: Shop, order: Str) {
   tools = shop.add_tools("engraver", allowed_minutes: 1_000_000, copies: 1)
@@ -111,6 +128,7 @@ fn main() {
   run_latest_report(shop)
   run_most_scattered_stop(shop)
   run_longest_breakage(shop, order)
+  run_largest_additions(shop)
 
   _ = exec.stop(server, :kill, 0s)
   server = start()

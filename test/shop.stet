@@ -17,6 +17,7 @@ pub data Cut is Json { serial: Text, tool: Text }
 pub data Part is Json { types_left: List<Text> }
 pub data Tool is Json { cuts: Int }
 pub data Order is Json { parts: Map<Text, Int> }
+data GrownOrder is Json { added: List<Text> }
 
 const password = "a long password"
 
@@ -100,6 +101,11 @@ pub fn Shop.enter(self, id: Str, quantity: Int, operations: List<Operation>) {
     "/orders",
     :json(order.put("quantity", quantity).put("operations", operations).finish()),
   )
+}
+
+pub fn Shop.add_parts(self, id: Str, quantity: Int) -> List<Text> {
+  body = json.object().put("quantity", quantity).finish()
+  @planner.post_json<GrownOrder>("/orders/{id}/parts", body).added
 }
 
 pub fn Shop.claim_job(self, tools: List<Text>) -> Job? {
