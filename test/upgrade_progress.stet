@@ -1,7 +1,7 @@
 // Starts the built server on data that was written by the release of saved/0003.
 //
-// There, order A needs a mill, a drill and a tap. A job for three parts was stopped after M1 had
-// cut A-00003. A job for the first two is running, in which M1 has cut A-00002.
+// There, order A's 12 parts need a mill, a drill and a tap. A job for three was stopped after M1
+// had cut A-00003. A job for the first two is running, in which M1 has cut A-00002.
 import exec
 import ./shop { Cut, Part, Shop, log_in_staff, restore, start }
 
@@ -32,5 +32,8 @@ fn main() {
   expect_types(shop, "A-00003", "mill drill tap")
   shop.report(stopped_job, [Cut { serial: "A-00003", tool: "D1" }])
   expect_types(shop, "A-00003", "mill drill tap")
+
+  if shop.add_parts("A", 1) != ["A-00013"] { panic("the serial numbers don't run on") }
+  expect_types(shop, "A-00013", "mill drill tap")
   if exec.stop(server, :term, 10s) is not :exited(0) { panic("the server didn't stop cleanly") }
 }
