@@ -2,7 +2,7 @@
 import error
 import json { Json }
 import time
-import ./parts { OfOrder, Part, Status }
+import ./parts { Entry, OfOrder, Part, Status }
 import ./progress { Progress }
 import ./proofs/frames
 import ./state { State }
@@ -88,6 +88,19 @@ pub fn enter(edit state: State, stamp: Stamp, id: Str, take order: Order, quanti
 
 // Returns the new parts' serial numbers.
 pub fn add_parts(edit state: State, stamp: Stamp, id: Str, quantity: Quantity) -> List<Text> {
+  claim succeeds
+    == ((old state).orders.row(id) is not none
+      and (old state).parts.rows_with(it => it.order, id).size() + quantity <= 10_000)
+
+  // The order grows by exactly the number asked for, or not at all.
+  claim if fails { identical(state, old state) }
+  claim if succeeds {
+    result.size == quantity and part_count(state, id) == part_count(old state, id) + quantity
+  }
+
+  // No job, tool or hold changes, and nor does any part that was there before.
+  claim identical(state, State { ..old state, parts: state.parts, history: state.history })
+  claim if succeeds { enters_only(old state, state, stamp, id, result) }
   claim if succeeds { frames.is_quiet(old state, state) }
 
   if not state.orders.has(id) { fail error.not_found() }
@@ -122,9 +135,15 @@ fn serials_after(series: Str, last: Size, quantity: Quantity) -> List<Text> {
 fn serial_in(series: Str, number: Int) -> Text { "{series}-{number.zero_pad(5)}" }
 
 fn enter_parts(edit state: State, stamp: Stamp, order: Str, serials: [Text]) {
+  proved require state.orders.row(order) is not none
+  claim enters_only(old state, state, stamp, order, serials)
+  claim part_count(state, order) == part_count(old state, order) + serials.size
+  claim state.parts.size() == (old state.parts).size() + serials.size
   claim frames.is_quiet(old state, state)
 
-  for serial in serials {
+  for at, serial in serials {
+    invariant enters_only(old state, state, stamp, order, serials[..at])
+    invariant part_count(state, order) == part_count(old state, order) + at
     invariant frames.is_quiet(old state, state)
 
     if state.parts.has(serial) {
@@ -132,6 +151,25 @@ fn enter_parts(edit state: State, stamp: Stamp, order: Str, serials: [Text]) {
     }
 
     parts.save(edit state, serial, Part { order }, stamp, :entered(OfOrder { order }))
+  }
+}
+
+// These serial numbers are new, and wait for the order's first operation. No other part changes.
+spec fn enters_only(
+  before: State,
+  after: State,
+  stamp: Stamp,
+  order: Text,
+  serials: [Text],
+) -> Bool {
+  every serial: Text {
+    if serials.has(serial) {
+      before.parts.row(serial) is none
+        and after.parts.row(serial) == Part { order, event_count: 1 }
+        and after.history.row((serial, 0)) == Entry { stamp, event: :entered(OfOrder { order }) }
+    } else {
+      after.parts.row(serial) == before.parts.row(serial)
+    }
   }
 }
 
