@@ -79,6 +79,7 @@ pub fn minutes_for(state: State, id: Str, position: Size, tool_type: Str) -> Spa
 
 pub fn enter(edit state: State, stamp: Stamp, id: Str, take order: Order, quantity: Quantity) {
   claim if succeeds { state.parts.size() == (old state.parts).size() + quantity }
+  claim if succeeds and (old state).is_valid() { quantity_of(state, id) <= quantity }
   claim if succeeds { frames.is_quiet(old state, state) }
 
   check_needs(state, order.operations)
@@ -89,8 +90,8 @@ pub fn enter(edit state: State, stamp: Stamp, id: Str, take order: Order, quanti
 // Returns the new parts' serial numbers.
 pub fn add_parts(edit state: State, stamp: Stamp, id: Str, quantity: Quantity) -> List<Text> {
   claim succeeds
-    == ((old state).orders.row(id) is not none
-      and (old state).parts.rows_with(it => it.order, id).size() + quantity <= 10_000)
+    == ((old state).orders.row(id) is not none and quantity_of(old state, id) + quantity <= 10_000)
+  claim if succeeds { quantity_of(state, id) <= 10_000 }
 
   // The order grows by exactly the number asked for, or not at all.
   claim if fails { identical(state, old state) }
@@ -138,12 +139,14 @@ fn enter_parts(edit state: State, stamp: Stamp, order: Str, serials: [Text]) {
   proved require state.orders.row(order) is not none
   claim enters_only(old state, state, stamp, order, serials)
   claim part_count(state, order) == part_count(old state, order) + serials.size
+  claim quantity_of(state, order) <= quantity_of(old state, order) + serials.size
   claim state.parts.size() == (old state.parts).size() + serials.size
   claim frames.is_quiet(old state, state)
 
   for at, serial in serials {
     invariant enters_only(old state, state, stamp, order, serials[..at])
     invariant part_count(state, order) == part_count(old state, order) + at
+    invariant quantity_of(state, order) <= quantity_of(old state, order) + at
     invariant frames.is_quiet(old state, state)
 
     if state.parts.has(serial) {
@@ -214,6 +217,8 @@ pub fn split(
     state.orders.row(new_id) == Order { ..was, due: new_due, split_from: id }
   }
 
+  claim if succeeds and (old state).is_valid() { quantity_of(state, new_id) <= quantity }
+
   // A split that the order has the parts for is never refused.
   claim if (old state).orders.row(id) is not none
       and (old state).orders.row(new_id) is none
@@ -261,6 +266,7 @@ fn move_parts(edit state: State, stamp: Stamp, serials: [Text], order: Str) {
   }
 
   claim every serial in serials { state.parts.row(serial)?.order == order }
+  claim quantity_of(state, order) <= quantity_of(old state, order) + serials.size
   claim frames.adds_no_cut_or_release(old state, state)
   claim frames.adds_no_assignment(old state, state) and frames.adds_no_rework(old state, state)
   claim if is_rising(serials)
@@ -269,6 +275,7 @@ fn move_parts(edit state: State, stamp: Stamp, serials: [Text], order: Str) {
   }
 
   for at, serial in serials {
+    invariant quantity_of(state, order) <= quantity_of(old state, order) + at
     invariant every other: Text {
       serials[..at].has(other) or state.parts.row(other) == (old state).parts.row(other)
     }
@@ -291,12 +298,28 @@ spec fn part_count(state: State, order: Text) -> Int {
   state.parts.sum(part => if part.order == order { 1 } else { 0 })
 }
 
+// The same count by the index, which is where replies and the limit take it from.
+spec fn quantity_of(state: State, order: Text) -> Int {
+  state.parts.rows_with(it => it.order, order).size()
+}
+
 fn add(edit state: State, id: Str, take order: Order) {
+  claim if succeeds and (old state).is_valid() { quantity_of(state, id) == 0 }
+
+  proof unknown_order_is_empty(state, id)
   if state.orders.has(id) {
     fail error.conflict("an order already has that id", code: "taken")
   }
 
   state.orders.insert(id, order)
+}
+
+proof fn unknown_order_is_empty(state: State, id: Text) {
+  claim if state.is_valid() and state.orders.row(id) is none { quantity_of(state, id) == 0 }
+
+  if state.parts.rows_with(it => it.order, id).keys().first() is some(serial) {
+    prove state.parts.row(serial)?.order == id
+  }
 }
 
 // Refuses work that no tool could ever do.

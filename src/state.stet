@@ -1,5 +1,5 @@
 // The stored data, and the rules that every change to it has to follow. Each rule is proved for
-// every route, and those that have a `keeps_rule` are also checked before a change is saved.
+// every route, and those that are given to `tx` are also checked before a change is saved.
 import server/saved_state { Tx }
 import server/store
 import ./access { Account }
@@ -99,6 +99,10 @@ pub State is saved_state.Stored {
     kept_final = tx.keeps_rule("scrapping and breaking are final", keeps_endings(before, after))
     proved require kept_final
 
+    // This one's proof, below, needs a valid state, in which a new order has no parts yet.
+    kept_sizes = limits_orders(before, after)
+    tx.guard_rule("an order has at most 10,000 parts", kept_sizes)
+
     // These are about every row, so they're only proved, and never run. Tests that break a rule on
     // purpose skip the proof, and package.stet keeps any route from doing so.
     if not tx.skips_proof {
@@ -107,6 +111,7 @@ pub State is saved_state.Stored {
       proved require if before.is_valid() { operations.advance_by_cuts(before, after) }
       proved require if before.is_valid() { minutes.cuts_follow_orders(before, after) }
       proved require if before.is_valid() { minutes.wear_follows_cuts(before, after) }
+      proved require if before.is_valid() { kept_sizes }
       proved require leaves_no_job_short(before, after)
     }
   }
@@ -142,6 +147,14 @@ fn keeps_serials(before: State, after: State) -> Bool {
   after.parts.all_changes(before.parts, (_, _, new_part) => new_part is not none)
     and after.parts.all_new_values(before.parts, part => part.order, id => after.orders.has(id))
     and after.orders.all_old_rows(before.orders, _ => false)
+}
+
+fn limits_orders(before: State, after: State) -> Bool {
+  after.parts.all_new_values(
+    before.parts,
+    part => part.order,
+    id => { after.parts.count_by(it => it.order, id) <= 10_000 },
+  )
 }
 
 fn moves_ready_parts(before: State, after: State) -> Bool {

@@ -60,6 +60,24 @@ test "no serial number is lost" {
     == rule
 }
 
+test "an order has at most 10,000 parts" {
+  var full = shop()
+  expect broken_rule(full, state => { _ = orders.add_parts(edit state, stamp(), "A", 9_997) }) == ""
+
+  _ = orders.add_parts(edit full, stamp(), "A", 9_997)
+  broken = broken_rule(full, state => {
+    parts.save(
+      edit state,
+      "A-10001",
+      Part { order: "A" },
+      stamp(),
+      :entered(parts.OfOrder { order: "A" }),
+    )
+  })
+
+  expect broken == "an order has at most 10,000 parts"
+}
+
 test "a part's history only grows" {
   rule = "a part's history only grows"
   expect broken_rule(shop(), state => state.history.remove(("A-00001", 0))) == rule
