@@ -51,6 +51,7 @@ call "$ida" GET /parts/A-00002/history
 | admin | `POST /accounts/:name/disable` | |
 | planner | `PUT /tool-types/:id` | `allowed_minutes`. This stops, in the planner's name, each job with minutes reserved on a tool of the type whose used and reserved minutes exceed the limit |
 | planner | `POST /orders` | as above. The minutes are for one part |
+| planner | `POST /orders/:id/parts` | `quantity`. The reply is the order, with the new serial numbers in `added` |
 | planner | `POST /orders/:id/split` | the new order's `id`, `due`, `quantity` |
 | setter | `POST /tools` | `id`, `tool_type`, optional `used_minutes` |
 | setter | `POST /tool-changes/:id/close` | optional `replacement` |
@@ -71,6 +72,8 @@ Any account may `GET` these:
 
 A list has `items` and `next`, and takes `?from=NEXT&limit=100`. A refusal has an `error` code and a `message`. To retry a write safely, send an `Idempotency-Key` header. The admin knows each first password, so its owner should change it.
 
+**A planner** can add parts to any order, to replace scrap or to make more. They wait for its first operation, and their serial numbers run on from its last part. An order shares one series of numbers with those split from it, and numbers in use are skipped: if A-00009 to A-00012 were split from A into B, the next part added to either is A-00013. A request that would take an order past 10,000 parts, scrapped ones included, gets 409 `too_many_parts`.
+
 **A machine** cuts each part of its job with the tools in that part's `tools_left`, and reports every cut that it began, in the order that it made them, including one in which a tool broke. The job finishes with its last cut. Each report's reply marks held parts (`is_held`) and broken tools (`is_broken`): the machine should skip those, stop the job and claim again. If the reply's `status` is `stopped`, it should report what it has already cut, and claim again.
 
 **A spare** may cut in place of the planned tool, so report the tool that really cut. Any registered tool of a type in the job's operation is accepted for any of the job's parts, wherever it's loaded, and even if the job has ended or the part no longer needs that type. Any other tool or part gets the whole report refused with 409 `not_planned`. Each copy counts once for a part in a job, and is worn by the order's minutes, even past its limit. The first cut of each type takes the planned tool out of `tools_left`, and gives it back its reserved minutes. Once the whole report is in, any running job for which a reported tool has too few minutes is stopped.
@@ -79,7 +82,7 @@ A list has `items` and `next`, and takes `?from=NEXT&limit=100`. A refusal has a
 
 **An inspector** can send a waiting, held or finished part back to have cuts made again. **Enter the rework before the release.** The cut in which a tool broke counts like any other, so a part that's released first may be finished, or join a job without that cut. For the current operation, the types join `types_left`. For a finished one, the part goes back there for just those types, and then needs every later operation in full. No hold is lifted, and the history gains a `sent_back` entry. A wrong `operation` or `tool_types` gets 400, and after that come 409 `scrapped`, `job_running` and `not_reached`.
 
-**Limits.** Minutes have two decimal places. An order has up to 10,000 parts and 50 operations of 50 tool types each. A claim lists up to 500 tools and gets up to 500 parts, and a report has up to 1,000 cuts. A claim gets 409 `check_due` while one of its tools has 10,000 unchecked cuts. It looks at each group of waiting parts, which took up to 0.2 seconds for 10,000 groups.
+**Limits.** Minutes have two decimal places. An order has up to 10,000 parts and 50 operations of 50 tool types each. A series can pass five digits, but serial numbers are compared as text, so lists, claims and splits take A-100000 to be lower than A-99999. A claim lists up to 500 tools and gets up to 500 parts, and a report has up to 1,000 cuts. A claim gets 409 `check_due` while one of its tools has 10,000 unchecked cuts. It looks at each group of waiting parts, which took up to 0.2 seconds for 10,000 groups.
 
 The order of reports stands for the order of cuts, so a check of 3 `cuts` vouches for the first three that were reported for the tool. If they were reported out of order, a breakage can miss a part that was cut after the check, and hold one that was cut before it.
 
@@ -106,6 +109,8 @@ Proved for every route, starting from an empty store. These are in src/valid/. N
 - No running job has more minutes reserved on a tool than the tool has left.
 - No job records the same tool's cut of a part twice.
 
+Proved in the same way, and checked before each change too: no order grows past 10,000 parts.
+
 Proved for the function that does the work:
 
 - A report is accepted exactly when, for each of its cuts, the part is one of the job's and the tool's type is in the job's operation, even if the job has ended. Each cut is then in its part's history, and no reported tool has more minutes reserved than it has left. An empty report is always accepted. A report moves on no part but those in its job, or waiting where its stop left them.
@@ -116,8 +121,9 @@ Proved for the function that does the work:
 - A breakage of an unbroken tool is accepted, and so is a check of cuts that it has made. Only the tool's machine can vouch for cuts without giving their number. A breakage holds the parts of the unchecked cuts, and changes no other hold.
 - A release of a hold on a part that isn't scrapped is accepted, and lifts just that hold.
 - A split moves as many parts as were asked for, which are the waiting ones with the highest serial numbers, and keeps their progress and holds. It's accepted if the new id is free and the order can spare them.
+- Adding parts is accepted exactly when the order exists and has room for them. It then grows by exactly the number asked for. Each new part has an unused serial number, waits for the whole first operation, and has one entry in its history, `entered`. No job, tool, hold or other part changes, and a refusal changes nothing.
 - A job's size is the largest that the given tools can finish, up to the number wanted, and the copies' shares add up to it.
 
-The proofs trust the store's library, and are about calls that don't panic or run out of time, memory or room in a change. They also rest on a few checks that are made on every call: that a new serial number, job id or place in a history is unused, that a part is ready as it joins a job, that a tool isn't reserved twice, that reserved minutes belong to a running job, and that minutes stay in range.
+The proofs trust the store's library, and are about calls that don't panic or run out of time, memory or room in a change. They also rest on a few checks that are made on every call: that a new serial number, job id or place in a history is unused, that an order has a part to number on from, that a part is ready as it joins a job, that a tool isn't reserved twice, that reserved minutes belong to a running job, and that minutes stay in range.
 
-Only tested: that the routes pass on what was sent and reply with what's stored, which group and tools a claim picks, that a claim gets a job when it could, that a part gets no more than one tool of each type, that a job finishes with its last cut, that a spare's cut takes the planned tool's place, that a late cut counts whenever it should, the order of `types_left`, which refusal a rework gets, that a report stops no job that its tools could finish, how long a report takes and how much a breakage writes, that a start finds all of an earlier release's holds, what the parts of its jobs need, tool changes, the other roles' rights, and surviving crashes and simultaneous requests. src/model.tests compares the jobs, holds, histories, tool changes and refusals of random shifts with a plain model, test/run.stet runs the built server at the largest orders, jobs and reports, test/upgrade.stet and test/upgrade_progress.stet start it on earlier releases' data, and slow/holds.stet gives 9,500 parts 110 holds each. Nothing can check that a machine's reports are true.
+Only tested: that the routes pass on what was sent and reply with what's stored, which serial numbers added parts get, which group and tools a claim picks, that a claim gets a job when it could, that a part gets no more than one tool of each type, that a job finishes with its last cut, that a spare's cut takes the planned tool's place, that a late cut counts whenever it should, the order of `types_left`, which refusal a rework gets, that a report stops no job that its tools could finish, how long a report takes and how much a breakage writes, that a start finds all of an earlier release's holds, what the parts of its jobs need, tool changes, the other roles' rights, and surviving crashes and simultaneous requests. src/model.tests compares the jobs, holds, histories, tool changes and refusals of random shifts with a plain model, test/run.stet runs the built server at the largest orders, additions, jobs and reports, test/upgrade.stet and test/upgrade_progress.stet start it on earlier releases' data, and slow/holds.stet gives 9,500 parts 110 holds each. Nothing can check that a machine's reports are true.
