@@ -90,40 +90,64 @@ A breakage is saved whole or not at all. Its size depends on how many parts it h
 
 ## What's proved, and what isn't
 
-Proved for every route, and also checked before each change is saved:
+The proofs are about what was reported, and nothing can check that it's true. A cut means a reported cut, in the order of the reports. A second report of the same tool, part and job is taken for a repeat. A tool's machine is the one that last listed it or was given it by a setter.
+
+"Accepted" assumes that the request fits in the server's time and memory. A huge breakage may not: see Limits, above.
+
+### Proved for every route, and checked before each change is saved
 
 - No job is planned with a broken tool, or beyond the minutes that a tool is allowed at that time. A tool's wear is never reduced. If a report takes a tool's used and reserved minutes past its limit, none stay reserved.
 - No serial number is ever removed, and each is in exactly one order. Only a waiting part with no hold moves to another.
+- No order grows past 10,000 parts. On an earlier release's data, this rests on the check.
 - Only a waiting part with no hold joins a job, and scrapping is final.
-- A hold is lifted only by an inspector, with a release in that part's history that names the tool and the inspector. A part that gets a hold is marked as held until it has none.
+- Only an inspector lifts a hold, and the part's history then names the tool and the inspector. A part stays marked as held until its last hold is lifted.
 - Only an inspector takes a part back to an earlier operation, with a `sent_back` entry in their name.
-- Each change to a part or its holds adds to its history, except for moving an earlier release's holds, which loses none. No history entry, cut or check is ever edited or removed.
+- Each change to a part or its holds adds to its history. The exception is the upgrade that moves an earlier release's holds, which loses none.
+- No history entry, cut or check is ever edited or removed.
 
-Proved for every route, starting from an empty store. These are in src/valid/. Nothing checks them as the server runs, so they don't cover data that was changed by other means:
+### Proved for every route, but not checked as the server runs
 
-- A part is held for a tool exactly when the tool has broken, made a cut in it that no recorded check saw, and no release for that tool has followed that cut.
-- A tool's list of cuts and the parts' histories have the same cuts, once each and in the same jobs, and the tool's `cuts` and `checked_cuts` agree with the records.
+These are in src/valid/, and are proved for a store that began empty under this release. **They aren't proved for data from an earlier release,** or data that was changed by other means. Nor is what the next list says of reports and stops.
+
+- A part is held for a tool exactly when the tool has broken, made a cut in it that no check vouched for, and no release for that tool has followed that cut.
+- A tool's list of cuts and the parts' histories have the same cuts, once each and in the same jobs. The tool's `cuts` and `checked_cuts` agree with them and with its checks.
 - A tool's reserved minutes are the order's minutes for each part that it has yet to cut in its job, and nothing more.
-- A recorded cut has the minutes that the order gives for its job's operation and its type of tool. A registered tool's wear rises by those minutes, and by nothing else.
-- A part stops needing a type, and so finishes an operation, only once its history has a cut by that type in a job for that operation. It joined that job after every rework that called for the cut. It's finished only after its last operation, and a split doesn't change its operations.
-- No running job has more minutes reserved on a tool than the tool has left.
+- Each cut wears its tool by the minutes that the order gives for that operation and type of tool. Nothing else adds wear once a tool is registered.
+- A part stops needing a type of tool only once that type has cut it, in a job for that operation. After a rework, the cut has to be in a later job. The cut in which a tool broke counts too.
+- A part is finished only after its last operation, and a split doesn't change its operations.
+- No running job's reserved minutes would take a tool past its limit. The job may still list a tool that has since broken.
 - No job records the same tool's cut of a part twice.
 
-Proved in the same way, and checked before each change too: no order grows past 10,000 parts.
+### Proved for the function that does the work
 
-Proved for the function that does the work:
-
-- A report is accepted exactly when, for each of its cuts, the part is one of the job's and the tool's type is in the job's operation, even if the job has ended. Each cut is then in its part's history, and no reported tool has more minutes reserved than it has left. An empty report is always accepted. A report moves on no part but those in its job, or waiting where its stop left them.
+- A report is accepted exactly when each of its cuts is of one of the job's parts, by a type in the job's operation, even if the job has ended. Each cut is then in its part's history.
+- A report moves on only the parts that are in its job, or waiting where its stop left them.
 - A new job gives each of its parts a tool of every type that it still needs, and of no other type.
+- From the free minutes that it's given, sizing finds the most parts that can be finished, up to the number wanted, and shares them all among the copies. That a claim gives it every spare's full minutes and `max_parts`, and makes a job of that size, is only tested.
 - A stop, a breakage, a release or a split leaves what each part needs as it was.
-- A rework is accepted exactly when it names some types, once each, of an operation that the part has reached, and the part is neither scrapped nor in a job. The part then needs just what's described above, and no hold, cut or other part changes. A refusal changes nothing.
-- Setting a type's minutes is always accepted, and leaves no tool of that type with more reserved than it has left. It stops a job only if that job's machine has such a tool that was past the new limit.
-- A breakage of an unbroken tool is accepted, and so is a check of cuts that it has made. Only the tool's machine can vouch for cuts without giving their number. A breakage holds the parts of the unchecked cuts, and changes no other hold.
+- Setting a type's minutes is always accepted. It stops the jobs that would take a tool of that type past the new limit, and no others.
+- A check of an unbroken tool is accepted, for any number of the cuts that it has made. Only the tool's machine can leave the number out.
+- A breakage of an unbroken tool is accepted. It holds the parts of the unchecked cuts, and changes no other hold.
 - A release of a hold on a part that isn't scrapped is accepted, and lifts just that hold.
-- A split moves as many parts as were asked for, which are the waiting ones with the highest serial numbers, and keeps their progress and holds. It's accepted if the new id is free and the order can spare them.
-- Adding parts is accepted exactly when the order exists and has room for them. It then grows by exactly the number asked for. Each new part has an unused serial number, waits for the whole first operation, and has one entry in its history, `entered`. No job, tool, hold or other part changes, and a refusal changes nothing.
-- A job's size is the largest that the given tools can finish, up to the number wanted, and the copies' shares add up to it.
+- A rework is accepted exactly when it names some types, once each, of an operation that the part has reached, and the part is neither scrapped nor in a job. The part then needs just what "An inspector" says above, and no hold, cut or other part changes. A refusal changes nothing.
+- A split is accepted if the new id is free, enough parts are waiting and the order would keep one. It moves just the number asked for: the waiting parts whose serial numbers come last as text. Those are the highest until a series passes 99,999.
+- Adding parts is accepted exactly when the order exists and has room for them. It then grows by exactly the number asked for. Each new part waits for the whole first operation, and has one entry in its history, `entered`. No job, tool, hold or other part changes, and a refusal changes nothing.
 
-The proofs trust the store's library, and are about calls that don't panic or run out of time, memory or room in a change. They also rest on a few checks that are made on every call: that a new serial number, job id or place in a history is unused, that an order has a part to number on from, that a part is ready as it joins a job, that a tool isn't reserved twice, that reserved minutes belong to a running job, and that minutes stay in range.
+### Checked on every call
 
-Only tested: that the routes pass on what was sent and reply with what's stored, which serial numbers added parts get, which group and tools a claim picks, that a claim gets a job when it could, that a part gets no more than one tool of each type, that a job finishes with its last cut, that a spare's cut takes the planned tool's place, that a late cut counts whenever it should, the order of `types_left`, which refusal a rework gets, that a report stops no job that its tools could finish, how long a report takes and how much a breakage writes, that a start finds all of an earlier release's holds, what the parts of its jobs need, tool changes, the other roles' rights, and surviving crashes and simultaneous requests. src/model.tests compares the jobs, holds, histories, tool changes and refusals of random shifts with a plain model, test/run.stet runs the built server at the largest orders, additions, jobs and reports, test/upgrade.stet and test/upgrade_progress.stet start it on earlier releases' data, and slow/holds.stet gives 9,500 parts 110 holds each. Nothing can check that a machine's reports are true.
+The proofs trust the store's library, and rest on these checks. If one fails, the request fails and saves nothing.
+
+- A new serial number, job id or place in a history is unused, and an order has a part to number on from.
+- A part is ready as it joins a job.
+- A tool isn't reserved twice, reserved minutes belong to a running job, and minutes stay in range.
+
+### Only tested
+
+- **Requests and replies:** that routes pass on what was sent and reply with what's stored, including that `/holds` lists every held part that isn't scrapped. Also the order of `types_left`, and which refusal a rework gets.
+- **Roles:** who may do what, apart from the rules above on inspectors and on a tool's machine.
+- **Claims:** which group and tools a claim picks, that it gets a job when it could, and that a part gets no more than one tool of each type.
+- **Reports:** that a job finishes with its last cut, that a spare's cut takes the planned tool's place, that a late cut counts whenever it should, and that a report stops no job that its tools could finish.
+- **Upgrades:** that a start finds all of an earlier release's holds, and what the parts of that release's jobs need.
+- **The rest:** which serial numbers added parts get, tool changes, how long a report takes, how much a breakage writes, and surviving crashes and simultaneous requests.
+
+src/model.tests compares the jobs, holds, histories, tool changes and refusals of random shifts with a plain model. test/run.stet runs the built server at the largest orders, additions, jobs and reports. test/upgrade.stet and test/upgrade_progress.stet start it on earlier releases' data, and slow/holds.stet gives 9,500 parts 110 holds each.
