@@ -113,7 +113,7 @@ These are in src/valid/, and are proved for a store that began empty under this 
 - A tool's list of cuts and the parts' histories have the same cuts, once each and in the same jobs. The tool's `cuts` and `checked_cuts` agree with them and with its checks.
 - A tool's reserved minutes are the order's minutes for each part that it has yet to cut in its job, and nothing more.
 - Each cut wears its tool by the minutes that the order gives for that operation and type of tool. Nothing else adds wear once a tool is registered.
-- A part stops needing a type of tool only once that type has cut it, in a job for that operation. After a rework, the cut has to be in a later job. The cut in which a tool broke counts too.
+- A part stops needing a type of tool only once that type has cut it, in a job for that operation. A cut that a rework calls for has to be in a job claimed after that rework. The cut in which a tool broke counts too.
 - A part is finished only after its last operation, and a split doesn't change its operations.
 - No running job's reserved minutes would take a tool past its limit. The job may still list a tool that has since broken.
 - No job records the same tool's cut of a part twice.
