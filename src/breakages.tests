@@ -60,6 +60,23 @@ test "only the tool's machine may leave out how many cuts a check saw" {
   })
 }
 
+test "a machine's check that arrives twice vouches only for the cuts that it saw" {
+  with_shop(shop => {
+    job = shop.claim_three_parts()
+    _ = cut(shop.cell, job, "D1", ["A-00001"])
+    path = "/tools/D1/checks"
+    refused = shop.cell.post(path, `{}`)
+    expect refused.status() == 400 and refused.text_at("field") == "cuts"
+    expect shop.get(path).int_at("items.size") == 0
+    expect shop.cell.post(path, `{"cuts":1}`).status() == 200
+
+    _ = cut(shop.cell, job, "D1", ["A-00002", "A-00003"])
+    expect shop.cell.post(path, `{"cuts":1}`).status() == 200
+    shop.break_tool("D1")
+    expect shop.held_serials() == "A-00002 A-00003"
+  })
+}
+
 test "a part is held whether its cut is reported before the breakage or after it" {
   with_shop(shop => {
     shop.enter("A", 2, [drilling()])

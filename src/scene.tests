@@ -96,6 +96,12 @@ pub fn Shop.enter(self, id: Str, quantity: Int, operations: [Text], due: Str = "
 // Order A has 10 parts, and a new drill can finish five of them.
 pub fn Shop.enter_ten_parts(self) { @enter("A", 10, [operation("holes", [("drill", 2)])]) }
 
+// Enters order A, whose parts each take 2 minutes of a drill, and claims three of them with D1.
+pub fn Shop.claim_three_parts(self, quantity: Int = 3) -> Reply {
+  @enter("A", quantity, [operation("holes", [("drill", 2)])])
+  claim_with(@cell, ["D1"], max_parts: 3)
+}
+
 // A tool's minutes, as in "2.00 used, 4.00 reserved".
 pub fn Shop.minutes_of(self, id: Str) -> Text {
   tool = @get("/tools/{id}")
