@@ -29,8 +29,8 @@ pub fn record_good_check(edit state: State, stamp: Stamp, id: Str, cuts_seen: Si
     state.tools.row(id)?.checked_cuts == max(was.checked_cuts, cuts_seen else was.cut_count)
   }
 
-  // Nobody but the tool's own machine vouches for a cut that they didn't say they saw.
-  claim if (old state).tools.row(id) is some(was) and was.machine != stamp.by {
+  // Nobody vouches for a cut that they didn't say they saw, however late their check arrives.
+  claim if (old state).tools.row(id) is some(was) {
     state.tools.row(id) is some(now) and now.checked_cuts <= max(was.checked_cuts, cuts_seen else 0)
   }
 
