@@ -31,7 +31,7 @@ call "$pat" POST /orders '{"id":"A","product":"Tibia plate","due":"2027-04-01","
 # The job has 6 of the 20 parts: 2 for D1, and 4 for its spare.
 job=$(call "$cell" POST /claims '{"tools":["D1","D2"]}' | cut -d '"' -f 6)
 call "$cell" POST "/jobs/$job/cuts" '{"cuts":[{"serial":"A-00001","tool":"D1"}]}'
-call "$cell" POST /tools/D1/checks '{}'
+call "$cell" POST /tools/D1/checks '{"cuts":1}'
 call "$cell" POST "/jobs/$job/cuts" '{"cuts":[{"serial":"A-00002","tool":"D1"}]}'
 call "$cell" POST /tools/D1/breakage
 
@@ -58,7 +58,7 @@ call "$ida" GET /parts/A-00002/history
 | machine | `POST /claims` | all its loaded `tools`, optional `max_parts`. The reply's `job` may be null |
 | the job's machine, setter | `POST /jobs/:id/cuts` | `cuts`, each a `serial` and a `tool` |
 | the job's machine, setter | `POST /jobs/:id/stop` | |
-| the tool's machine, setter, inspector | `POST /tools/:id/checks` | a good check, with the number of `cuts` that the tool had made by then. Only the tool's machine may leave that out, to vouch for all that have been reported |
+| the tool's machine, setter, inspector | `POST /tools/:id/checks` | a good check, with the number of `cuts` that the tool had made by then |
 | the tool's machine, setter, inspector | `POST /tools/:id/breakage` | |
 | inspector | `POST /parts/:serial/release` | `tool`, optional `note` |
 | inspector | `POST /parts/:serial/scrap` | optional `note` |
@@ -126,7 +126,7 @@ These are in src/valid/, and are proved for a store that began empty under this 
 - From the free minutes that it's given, sizing finds the most parts that can be finished, up to the number wanted, and shares them all among the copies. That a claim gives it every spare's full minutes and `max_parts`, and makes a job of that size, is only tested.
 - A stop, a breakage, a release or a split leaves what each part needs as it was.
 - Setting a type's minutes is always accepted. It stops the jobs that would take a tool of that type past the new limit, and no others.
-- A check of an unbroken tool is accepted, for any number of the cuts that it has made. Only the tool's machine can leave the number out.
+- A check of an unbroken tool is accepted, for any number of the cuts that it has made. One that leaves the number out is refused, and none vouches for more cuts than it gives.
 - A breakage of an unbroken tool is accepted. It holds the parts of the unchecked cuts, and changes no other hold.
 - A release of a hold on a part that isn't scrapped is accepted, and lifts just that hold.
 - A rework is accepted exactly when it names some types, once each, of an operation that the part has reached, and the part is neither scrapped nor in a job. The part then needs just what "An inspector" says above, and no hold, cut or other part changes. A refusal changes nothing.
@@ -144,7 +144,7 @@ The proofs trust the store's library, and rest on these checks. If one fails, th
 ### Only tested
 
 - **Requests and replies:** that routes pass on what was sent and reply with what's stored, including that `/holds` lists every held part that isn't scrapped. Also the order of `types_left`, and which refusal a rework gets.
-- **Roles:** who may do what, apart from the rules above on inspectors and on a tool's machine.
+- **Roles:** who may do what, apart from the rules above on inspectors.
 - **Claims:** which group and tools a claim picks, that it gets a job when it could, and that a part gets no more than one tool of each type.
 - **Reports:** that a job finishes with its last cut, that a spare's cut takes the planned tool's place, that a late cut counts whenever it should, and that a report stops no job that its tools could finish.
 - **Upgrades:** that a start finds all of an earlier release's holds, and what the parts of that release's jobs need.

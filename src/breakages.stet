@@ -18,15 +18,16 @@ pub fn is_check_due(tool: Tool) -> Bool {
   not tool.is_broken() and tool.cut_count - tool.checked_cuts >= most_unchecked_cuts
 }
 
-// A person may enter a check late, and it mustn't vouch for what was cut meanwhile. So only the
-// tool's own machine may leave out `cuts_seen`.
+// A check may arrive late or twice, and mustn't vouch for what was cut meanwhile. So one without
+// `cuts_seen` is refused.
 pub fn record_good_check(edit state: State, stamp: Stamp, id: Str, cuts_seen: Size?) {
   claim succeeds
     == ((old state).tools.row(id) is some(was)
       and was.broken is none
-      and if cuts_seen is some(seen) { seen <= was.cut_count } else { was.machine == stamp.by })
-  claim if succeeds and (old state).tools.row(id) is some(was) {
-    state.tools.row(id)?.checked_cuts == max(was.checked_cuts, cuts_seen else was.cut_count)
+      and cuts_seen is some(seen)
+      and seen <= was.cut_count)
+  claim if succeeds and (old state).tools.row(id) is some(was) and cuts_seen is some(seen) {
+    state.tools.row(id)?.checked_cuts == max(was.checked_cuts, seen)
   }
 
   // Nobody vouches for a cut that they didn't say they saw, however late their check arrives.
@@ -40,11 +41,8 @@ pub fn record_good_check(edit state: State, stamp: Stamp, id: Str, cuts_seen: Si
   }
 
   var tool = unbroken_tool(state, id)
-  if cuts_seen is none and tool.machine != stamp.by {
-    fail error.with_field(error.bad_request("say how many cuts the check saw"), "cuts")
-  }
-
-  cuts = cuts_seen else tool.cut_count
+  cuts = cuts_seen
+    else fail error.with_field(error.bad_request("say how many cuts the check saw"), "cuts")
   if cuts > tool.cut_count {
     fail error.with_field(error.bad_request("the tool has made {tool.cut_count} cuts"), "cuts")
   }

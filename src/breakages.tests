@@ -11,7 +11,7 @@ test "a breakage holds what the tool cut since its last good check, in any job o
     shop.enter("A", 2, [operation("holes", [("drill", 2)])])
     first = claim_with(shop.cell, ["D1"])
     _ = cut(shop.cell, first, "D1", ["A-00001"])
-    expect shop.cell.post("/tools/D1/checks", `{}`).status() == 200
+    expect shop.cell.post("/tools/D1/checks", `{"cuts":1}`).status() == 200
     _ = cut(shop.cell, first, "D1", ["A-00002"])
 
     // D1 is planned for B-00002 but never cuts it, and its spare cuts B-00003.
@@ -40,20 +40,22 @@ test "a check that's entered late vouches only for the cuts that it saw" {
   })
 }
 
-test "only the tool's machine may leave out how many cuts a check saw" {
+test "nobody may leave out how many cuts a check saw" {
   is_checked_by_machine = each(false, true)
   with_shop(shop => {
     shop.enter_ten_parts()
     job = claim_with(shop.cell, ["D1"])
     _ = cut(shop.cell, job, "D1", ["A-00001", "A-00002", "A-00003", "A-00004"])
     path = "/tools/D1/checks"
-    for reply in [shop.inspector.post(path, `{}`), shop.setter.post(path, `{"cuts":null}`)] {
-      expect reply.status() == 400 and reply.text_at("field") == "cuts"
+    for caller in [shop.inspector, shop.setter, shop.cell] {
+      for reply in [caller.post(path, `{}`), caller.post(path, `{"cuts":null}`)] {
+        expect reply.status() == 400 and reply.text_at("field") == "cuts"
+      }
     }
 
     expect shop.get(path).int_at("items.size") == 0
     expect shop.inspector.post(path, `{"cuts":1}`).status() == 200
-    if is_checked_by_machine { expect shop.cell.post(path, `{}`).status() == 200 }
+    if is_checked_by_machine { expect shop.cell.post(path, `{"cuts":4}`).status() == 200 }
 
     shop.break_tool("D1")
     expect shop.held_serials() == if is_checked_by_machine { "" } else { "A-00002 A-00003 A-00004" }

@@ -429,14 +429,17 @@ fn Shift.stop_job(edit self, job: Str) {
 // A late check may have seen fewer cuts than an earlier one, or claim one that wasn't made.
 fn Shift.check_tool(edit self, id: Str) {
   made = @model.tools[id].serials_cut.size
-  seen: Size? = if Sim.below(2) == 0 { none } else { Sim.below(made + 2) }
+  seen: Size? = match Sim.below(6) {
+    0 => none
+    1..=2 => made
+    else => Sim.below(made + 2)
+  }
+
   by = if Sim.below(3) == 0 { "ida" } else { copy @model.tools[id].machine else "sam" }
-  is_allowed = not @model.tools[id].is_broken
-    and (seen else made) <= made
-    and (seen is not none or machines.has(by))
+  is_allowed = not @model.tools[id].is_broken and seen is some(count) and count <= made
   expect is_allowed
     == @change((state, _) => breakages.record_good_check(edit state, stamp(by), id, seen))
-  if is_allowed { @model.tools[id].checks.push(seen else made) }
+  if is_allowed and seen is some(count) { @model.tools[id].checks.push(count) }
 }
 
 fn Shift.break_tool(edit self, id: Str) {
