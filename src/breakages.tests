@@ -1,7 +1,8 @@
 import tasks
 import server/scenarios
 import ./scene {
-  claim_with, column, cut, drilling, hire, operation, refusal, serials_of, stop_job, with_shop,
+  claim_with, column, cut, cut_all, drilling, hire, operation, plan_of, refusal, serial_range,
+  serials_of, stop_job, with_shop,
 }
 
 with scenarios
@@ -131,6 +132,36 @@ test "a tool breaks once, and a machine speaks only for the tools in it" {
     expect shop.cell.post("/tools/D1/breakage", "").text_at("broken.by") == "cell-1"
     expect refusal(shop.cell.post("/tools/D1/breakage", "")) == "409 tool_broken"
     expect refusal(shop.setter.post("/tools/D1/checks", `{}`)) == "409 tool_broken"
+  })
+}
+
+test "a machine may report the breakage of a spare that it used but didn't list" {
+  with_shop(shop => {
+    other = hire("cell-2", "machine")
+    job = shop.claim_three_parts(quantity: 6)
+    expect cut(shop.cell, job, "D2", ["A-00001"]).status() == 200
+    expect shop.cell.post("/tools/D2/checks", `{"cuts":1}`).status() == 403
+    expect other.post("/tools/D2/breakage", "").status() == 403
+
+    expect shop.cell.post("/tools/D2/breakage", "").status() == 200
+    expect shop.held_serials() == "A-00001"
+    expect plan_of(claim_with(other, ["D2"])) == "no job"
+  })
+}
+
+test "a machine may report the breakage of a tool that it used, after the tool has left it" {
+  is_listed_elsewhere = each(false, true)
+  with_shop(shop => {
+    shop.enter("A", 20, [operation("holes", [("drill", 2)])])
+    cut_all(shop, claim_with(shop.cell, ["D1"]), ["D1"])
+    change = shop.get("/tool-changes").text_at("items.0.id")
+    expect shop.setter.post("/tool-changes/{change}/close", `{"replacement":"D2"}`).status() == 200
+    if is_listed_elsewhere {
+      expect claim_with(hire("cell-2", "machine"), ["D1"]).status() == 200
+    }
+
+    expect shop.cell.post("/tools/D1/breakage", "").status() == 200
+    expect shop.held_serials() == serial_range("A", 1, 5)
   })
 }
 
