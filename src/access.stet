@@ -2,6 +2,7 @@
 import error
 import json { Json }
 import server/saved_state { Tx }
+import ./cuts
 import ./jobs { Job }
 import ./state { State }
 import ./values { Stamp }
@@ -42,6 +43,17 @@ pub fn permit_report(state: State, tx: Tx, job: Job) -> Stamp {
 // The same goes for saying that a tool is sound or broken, which a machine may for those in it.
 pub fn permit_check(state: State, tx: Tx, tool: Str) -> Stamp {
   permit_at(state, tx, state.tools.get(tool)?.machine, :check_any_tool)
+}
+
+pub fn permit_breakage(state: State, tx: Tx, tool: Str) -> Stamp {
+  // A machine is never forbidden the breakage of a tool that it has or has used, and gets no other.
+  claim if state.accounts.row(tx.user_id) is some(account) and account.role is :machine {
+    succeeds
+      == (state.tools.row(tool)?.machine == account.name
+        or cuts.has_cut_in_job_of(state, tool, account.name))
+  }
+
+  permit_check(state, tx, tool)
 }
 
 fn permit_at(state: State, tx: Tx, machine: Str?, for_others: Action) -> Stamp {

@@ -21,6 +21,12 @@ pub data Cut { serial: Text, entry: Size, job: Text, at: Moment }
 
 pub data SentCut { serial: Text, tool: Text }
 
+pub spec fn has_cut_in_job_of(state: State, tool: Text, machine: Text) -> Bool {
+  any position: Int {
+    state.cuts.row((tool, position)) is some(cut) and state.jobs.row(cut.job)?.machine == machine
+  }
+}
+
 // A report that's repeated changes nothing, so a machine can always send it again.
 pub fn report(edit state: State, stamp: Stamp, job_id: Str, sent: [SentCut]) {
   claim if succeeds and (old state).is_valid() {

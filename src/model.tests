@@ -588,6 +588,25 @@ fn Shift.compare(self) {
     == @model.tool_changes
 }
 
+// A machine may check the tools that it has, and report a breakage of those or any that it used.
+fn Shift.compare_access(self, id: Str) {
+  for machine in machines {
+    tx = saved_state.fake_tx(machine, Moment.epoch())
+    has_tool = @model.tools[id].machine == machine
+    has_used = @model.jobs.any((_, job) => {
+      job.machine == machine and job.reported.any(cut => cut.tool == id)
+    })
+
+    expect is_permitted(() => access.permit_check(@state, tx, id)) == has_tool
+    expect is_permitted(() => access.permit_breakage(@state, tx, id)) == (has_tool or has_used)
+  }
+}
+
+fn is_permitted(ask: fn() -> Stamp fails error.Error) -> Bool {
+  _ = ask() catch _ { return false }
+  true
+}
+
 // These are never rewritten, so one look at the end of a shift sees every mistake.
 fn Shift.compare_records(self) {
   for serial, expected in @model.parts {
@@ -614,6 +633,7 @@ fn Shift.take_step(edit self) {
   job = pick(all_jobs.filter(id => @model.is_running(id)), all_jobs)
   serial = pick(@model.serials_where(part => not part.held_for.is_empty()), @model.parts.keys())
     else return
+  @compare_access(tool)
   match Sim.below(51) {
     0 => @allow(sim.one_of(tool_types), sim.one_of(lives))
     1 => @enter_order()
@@ -651,6 +671,10 @@ fn Shift.take_step(edit self) {
 test "a random shift agrees with the model" (extra_steps: u8) {
   var shift = Shift { tx: saved_state.fake_tx("", Moment.epoch()) }
   shift.state.accounts.put("ida", Account { name: "ida", role: :inspector })
+  for name in machines {
+    shift.state.accounts.put(name, Account { name, role: :machine })
+  }
+
   for tool_type in tool_types {
     shift.allow(tool_type, 1000)
     for _ in 0..3 { shift.add_tool(tool_type) }

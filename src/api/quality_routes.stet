@@ -46,7 +46,7 @@ fn list_checks(_: SignedIn<Text>, request: Request, id: Code, wanted: Wanted) ->
 
 fn record_breakage(caller: SignedIn<Text>, request: Request, id: Code) -> Response {
   database.write(request, caller, (state, tx) => {
-    stamp = access.permit_check(state, tx, id)
+    stamp = access.permit_breakage(state, tx, id)
     tx.allow_when_full()
     breakages.record_breakage(edit state, stamp, id)
     tool_changes.request(edit state, edit tx, id)
