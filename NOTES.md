@@ -18,6 +18,7 @@
 9. Resuming and rework never lift a hold, or hide an earlier cut from a breakage.
 10. An order grows by exactly the number of parts asked for, or not at all, and never past 10,000, scrapped ones included.
 11. Adding parts changes no job, tool or hold.
+12. A machine is never forbidden to report the breakage of a tool that cut in its job.
 
 ## Other rules
 

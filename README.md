@@ -59,7 +59,7 @@ call "$ida" GET /parts/A-00002/history
 | the job's machine, setter | `POST /jobs/:id/cuts` | `cuts`, each a `serial` and a `tool` |
 | the job's machine, setter | `POST /jobs/:id/stop` | |
 | the tool's machine, setter, inspector | `POST /tools/:id/checks` | a good check, with the number of `cuts` that the tool had made by then |
-| the tool's machine, setter, inspector | `POST /tools/:id/breakage` | |
+| the tool's machine, any machine in whose job it has cut, setter, inspector | `POST /tools/:id/breakage` | |
 | inspector | `POST /parts/:serial/release` | `tool`, optional `note` |
 | inspector | `POST /parts/:serial/scrap` | optional `note` |
 | inspector | `POST /parts/:serial/rework` | `operation` (counted from 1), `tool_types`, optional `note` |

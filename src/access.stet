@@ -40,11 +40,12 @@ pub fn permit_report(state: State, tx: Tx, job: Job) -> Stamp {
   permit_at(state, tx, job.machine, :report_any_job)
 }
 
-// The same goes for saying that a tool is sound or broken, which a machine may for those in it.
+// The same goes for saying that a tool is sound, which a machine may for those in it.
 pub fn permit_check(state: State, tx: Tx, tool: Str) -> Stamp {
   permit_at(state, tx, state.tools.get(tool)?.machine, :check_any_tool)
 }
 
+// A spare may cut without being listed, and a tool may be found broken after it's taken out.
 pub fn permit_breakage(state: State, tx: Tx, tool: Str) -> Stamp {
   // A machine is never forbidden the breakage of a tool that it has or has used, and gets no other.
   claim if state.accounts.row(tx.user_id) is some(account) and account.role is :machine {
@@ -53,7 +54,11 @@ pub fn permit_breakage(state: State, tx: Tx, tool: Str) -> Stamp {
         or cuts.has_cut_in_job_of(state, tool, account.name))
   }
 
-  permit_check(state, tx, tool)
+  is_own = state.accounts.get(tx.user_id) is some(account)
+    and may(account.role, :run_machine)
+    and (state.tools.get(tool)?.machine == account.name
+      or cuts.was_used_by(state, tool, account.name))
+  permit(state, tx, if is_own { :run_machine } else { :check_any_tool })
 }
 
 fn permit_at(state: State, tx: Tx, machine: Str?, for_others: Action) -> Stamp {

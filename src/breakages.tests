@@ -125,7 +125,7 @@ test "a machine is shown that a part in its job has been held" {
   })
 }
 
-test "a tool breaks once, and a machine speaks only for the tools in it" {
+test "a tool breaks once, and a machine checks only the tools in it" {
   with_shop(shop => {
     _ = claim_with(shop.cell, ["D1"])
     expect hire("cell-2", "machine").post("/tools/D1/checks", `{}`).status() == 403

@@ -27,6 +27,21 @@ pub spec fn has_cut_in_job_of(state: State, tool: Text, machine: Text) -> Bool {
   }
 }
 
+// The latest cuts come first, since a breakage is usually reported soon after them.
+pub fn was_used_by(state: State, tool: Str, machine: Str) -> Bool {
+  claim result == has_cut_in_job_of(state, tool, machine)
+
+  var others_jobs = Set<Text>()
+  for row in state.cuts.all().under(tool).reversed() {
+    job = row.value().job
+    if others_jobs.has(job) { continue }
+    if jobs.stored(state, job).machine == machine { return true }
+    others_jobs.add(job)
+  }
+
+  false
+}
+
 // A report that's repeated changes nothing, so a machine can always send it again.
 pub fn report(edit state: State, stamp: Stamp, job_id: Str, sent: [SentCut]) {
   claim if succeeds and (old state).is_valid() {
