@@ -178,8 +178,14 @@ pub fn Shop.break_tool(self, id: Str) {
 
 pub fn Shop.held_serials(self) -> Text { column(@get("/holds"), "serial") }
 
-pub fn split_order(planner: TestClient, id: Str, new_id: Str, quantity: Int) -> Reply {
-  body = json.object().put("id", new_id).put("due", "2027-03-02").put("quantity", quantity)
+pub fn split_order(
+  planner: TestClient,
+  id: Str,
+  new_id: Str,
+  quantity: Int,
+  due: Str = "2027-03-02",
+) -> Reply {
+  body = json.object().put("id", new_id).put("due", due).put("quantity", quantity)
   planner.post("/orders/{id}/split", body.finish())
 }
 
