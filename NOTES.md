@@ -2,8 +2,7 @@
 
 ## Open questions
 
-- How should added parts be numbered after a split? The number after an order's last part may then be in another order, and rule 3 forbids repeating it. For now, numbers in use are skipped. If A-00009 to A-00012 were split from A into B, the next part added to either order is A-00013.
-- Should serial numbers stop at five digits? An order and its splits can now pass 99,999 parts between them. For now, A-100000 follows A-99999, but lists, claims and splits compare serial numbers as text, and so take A-100000 to be the lower.
+None.
 
 ## Rules that must always hold
 
@@ -41,5 +40,6 @@
 - A part can't be scrapped or sent back while it's in a job. It leaves the job with its own last cut, even if the job runs on.
 - A scrapped part stays in its order, and isn't replaced unless a planner adds a part.
 - A split takes the highest serial numbers that are waiting, and has to leave a part in the order.
+- Added parts skip the numbers that are in use, in the order or in any that shares its series through a split.
 - An order can't be canceled, and its product, due date and operations can't be edited. Ids are case-sensitive, but two accounts' names can't differ only in case.
 - An account has one role for good, and disabling it is final.

@@ -82,7 +82,7 @@ A list has `items` and `next`, and takes `?from=NEXT&limit=100`. A refusal has a
 
 **An inspector** can send a waiting, held or finished part back to have cuts made again. **Enter the rework before the release.** The cut in which a tool broke counts like any other, so a part that's released first may be finished, or join a job without that cut. For the current operation, the types join `types_left`. For a finished one, the part goes back there for just those types, and then needs every later operation in full. No hold is lifted, and the history gains a `sent_back` entry. A wrong `operation` or `tool_types` gets 400, and after that come 409 `scrapped`, `job_running` and `not_reached`.
 
-**Limits.** Minutes have two decimal places. An order has up to 10,000 parts and 50 operations of 50 tool types each. A series can pass five digits, but serial numbers are compared as text, so lists, claims and splits take A-100000 to be lower than A-99999. A claim lists up to 500 tools and gets up to 500 parts, and a report has up to 1,000 cuts. A claim gets 409 `check_due` while one of its tools has 10,000 unchecked cuts. It looks at each group of waiting parts, which took up to 0.2 seconds for 10,000 groups.
+**Limits.** Minutes have two decimal places. An order has up to 10,000 parts and 50 operations of 50 tool types each. A series can pass five digits. Claims and splits compare serial numbers by their number, but `/orders/:id/parts` and `/holds` are in text order, so they list A-100000 before A-99999. A claim lists up to 500 tools and gets up to 500 parts, and a report has up to 1,000 cuts. A claim gets 409 `check_due` while one of its tools has 10,000 unchecked cuts. It looks at each group of waiting parts, which took up to 0.2 seconds for 10,000 groups.
 
 The order of reports stands for the order of cuts, so a check of 3 `cuts` vouches for the first three that were reported for the tool. If they were reported out of order, a breakage can miss a part that was cut after the check, and hold one that was cut before it.
 
@@ -130,7 +130,7 @@ These are in src/valid/, and are proved for a store that began empty under this 
 - A breakage of an unbroken tool is accepted. It holds the parts of the unchecked cuts, and changes no other hold.
 - A release of a hold on a part that isn't scrapped is accepted, and lifts just that hold.
 - A rework is accepted exactly when it names some types, once each, of an operation that the part has reached, and the part is neither scrapped nor in a job. The part then needs just what "An inspector" says above, and no hold, cut or other part changes. A refusal changes nothing.
-- A split is accepted if the new id is free, enough parts are waiting and the order would keep one. It moves just the number asked for: the waiting parts whose serial numbers come last as text. Those are the highest until a series passes 99,999.
+- A split is accepted if the new id is free, enough parts are waiting and the order would keep one. It moves just the number asked for: the waiting parts with the highest numbers. Reading the number from a serial number is only tested.
 - Adding parts is accepted exactly when the order exists and has room for them. It then grows by exactly the number asked for. Each new part waits for the whole first operation, and has one entry in its history, `entered`. No job, tool, hold or other part changes, and a refusal changes nothing.
 
 ### Checked on every call
@@ -138,7 +138,7 @@ These are in src/valid/, and are proved for a store that began empty under this 
 The proofs trust the store's library, and rest on these checks. If one fails, the request fails and saves nothing.
 
 - A new serial number, job id or place in a history is unused, and an order has a part to number on from.
-- A part is ready as it joins a job.
+- A part is ready as it joins a job, and a group has as many parts as the job was sized for.
 - A tool isn't reserved twice, reserved minutes belong to a running job, and minutes stay in range.
 
 ### Only tested

@@ -4,6 +4,7 @@ import server/saved_state { Tx }
 import ./breakages
 import ./jobs { Job, Run }
 import ./orders { Need }
+import ./parts
 import ./progress { Progress }
 import ./sizing { LoadedTool, Supply }
 import ./state { State }
@@ -148,14 +149,16 @@ proof fn runs_meet_needs(
 }
 
 // The parts of an order that are ready for one of its operations, and need the same cuts in it.
-data Queue { order: Text, operation: Size, progress: Progress, first_serial: Text }
+data Queue { order: Text, operation: Size, progress: Progress, first_number: Int }
 
 fn Queue.size(self, state: State) -> Size {
-  state.parts.count_by(it => it.ready_for, (@order, @operation, @progress.bits))
+  state.parts.all_by(it => it.ready_for).under((@order, @operation, @progress.bits)).count()
 }
 
+// The index has a queue's parts in the order of their numbers.
 fn Queue.first_serials(self, state: State, count: Size) -> List<Text> {
-  claim result.size == min(count, @size(state))
+  proved require count <= @size(state)
+  claim result.size == count
   claim every serial in result {
     state.parts.row(serial) is some(part)
       and part.order == @order
@@ -163,10 +166,10 @@ fn Queue.first_serials(self, state: State, count: Size) -> List<Text> {
       and part.progress == @progress
   }
 
-  state.parts
-    .all_with_key(it => it.ready_for, (@order, @operation, @progress.bits))
-    .limit(count)
-    .keys()
+  rows = state.parts.all_by(it => it.ready_for).under((@order, @operation, @progress.bits))
+  serials = rows.limit(count).keys()
+  if serials.size < count { panic("a job is no larger than its queue") }
+  serials
 }
 
 // The earliest due date comes first. Within an order, the parts nearest to being finished do.
@@ -179,7 +182,7 @@ fn queues_by_urgency(state: State) -> List<Queue> {
       order: part.order,
       operation: part.operation,
       progress: part.progress,
-      first_serial: serial,
+      first_number: parts.number_of(serial),
     })
 
     last = (part.order, part.operation, part.progress.bits)
@@ -191,7 +194,7 @@ fn queues_by_urgency(state: State) -> List<Queue> {
       queue.order[..],
       -queue.operation,
       -queue.progress.types_done(),
-      queue.first_serial[..],
+      queue.first_number,
     )
   )
 }

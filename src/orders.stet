@@ -6,6 +6,7 @@ import ./parts { Entry, OfOrder, Part, Status }
 import ./progress { Progress }
 import ./proofs/frames
 import ./state { State }
+import ./valid/minutes { are_distinct }
 import ./valid/operations { needs_at, needs_of, still_needs }
 import ./values { Code, Span, Stamp }
 
@@ -208,7 +209,7 @@ pub fn split(
       if state.parts.row(moved) != (old state).parts.row(moved)
           and state.parts.row(left) is some(part)
           and is_waiting_in(part, id) {
-        left < moved
+        parts.number_of(left) <= parts.number_of(moved)
       }
     }
   }
@@ -249,14 +250,15 @@ fn waiting_serials(state: State, order: Str) -> List<Text> {
     result.has(serial) == (state.parts.row(serial) is some(part) and is_waiting_in(part, order))
   }
 
-  claim is_rising(result)
+  claim are_distinct(result) and is_rising(result)
 
-  state.parts.all_with_key(it => it.status, (Status.waiting.name, order)).keys()
+  serials = state.parts.all_with_key(it => it.status, (Status.waiting.name, order)).keys()
+  serials.sorted_by(serial => parts.number_of(serial))
 }
 
 spec fn is_rising(serials: [Text]) -> Bool {
   every j in 0..serials.size {
-    every i in 0..j { serials[i] < serials[j] }
+    every i in 0..j { parts.number_of(serials[i]) <= parts.number_of(serials[j]) }
   }
 }
 
@@ -269,7 +271,7 @@ fn move_parts(edit state: State, stamp: Stamp, serials: [Text], order: Str) {
   claim quantity_of(state, order) <= quantity_of(old state, order) + serials.size
   claim frames.adds_no_cut_or_release(old state, state)
   claim frames.adds_no_assignment(old state, state) and frames.adds_no_rework(old state, state)
-  claim if is_rising(serials)
+  claim if are_distinct(serials)
       and every serial in serials { (old state).parts.row(serial)?.order != order } {
     part_count(state, order) == part_count(old state, order) + serials.size
   }
@@ -280,7 +282,7 @@ fn move_parts(edit state: State, stamp: Stamp, serials: [Text], order: Str) {
       serials[..at].has(other) or state.parts.row(other) == (old state).parts.row(other)
     }
 
-    invariant if is_rising(serials)
+    invariant if are_distinct(serials)
         and every other in serials { (old state).parts.row(other)?.order != order } {
       part_count(state, order) == part_count(old state, order) + at
     }

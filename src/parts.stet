@@ -141,18 +141,23 @@ pub fn Part.status(self) -> Status {
   }
 }
 
+// A serial number's place in its series. Their texts are in another order past 99,999.
+pub fn number_of(serial: Str) -> Int {
+  serial.cut_last('-').1?.to_int() else panic("a serial number ends with a hyphen and a number")
+}
+
 pub data PartIndexes {
   order: store.Index<Text>,
-  ready_for: store.Index<(Text, Int, u64)>,  // by order, operation and progress
-  status: store.Index<(Text, Text)>,         // by status and order
+  ready_for: store.Index<(Text, Int, u64, Int)>,  // by order, operation, progress and number
+  status: store.Index<(Text, Text)>,              // by status and order
   job: store.Index<Text>,
 }
 
 pub PartIndexes is store.Indexes<Text, Part> {
-  fn add_keys(edit self, _serial: Text, part: Part) {
+  fn add_keys(edit self, serial: Text, part: Part) {
     @order.add(part.order)
     if part.is_ready() {
-      @ready_for.add((part.order, part.operation, part.progress.bits))
+      @ready_for.add((part.order, part.operation, part.progress.bits, number_of(serial)))
     }
 
     @status.add((part.status().name, part.order))
