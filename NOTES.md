@@ -7,7 +7,7 @@ None.
 ## Rules that must always hold
 
 1. No job is planned to take a tool beyond its allowed minutes, or to use a broken tool. A part's minutes are those that its order gives.
-2. A breakage holds exactly the parts that the tool cut since its last good check, whether or not it was the planned copy.
+2. A broken tool's parts are held for exactly the cuts that no standing check vouches for, until they're released, whether or not it was the planned copy. A withdrawal never lifts a hold.
 3. Splitting an order, among jobs or into a new order, never loses or repeats a serial number.
 4. A held part gets no new job until an inspector releases it, and a scrapped part never does.
 5. A serial number's history names every tool that cut it, once for each job, and is never rewritten. A cut of a job's part by any registered tool of a type in the job's operation is never refused, however late it's reported.
@@ -18,6 +18,7 @@ None.
 10. An order grows by exactly the number of parts asked for, or not at all, and never past 10,000, scrapped ones included.
 11. Adding parts changes no job, tool or hold.
 12. A machine is never forbidden to report the breakage of a tool that cut in its job.
+13. A paused order's parts never join a job.
 
 ## Other rules
 
@@ -35,9 +36,12 @@ None.
 - A job that an earlier release left running past a lowered limit is stopped when that limit is set again, or when a report names the tool, even as a repeat.
 - A breakage doesn't stop the job. A cut that's reported for the tool afterward holds its part at once.
 - A check of a broken tool gets 409 `tool_broken`, whether or not it gives `cuts`.
+- A lower check lowers nothing. After an inspector's withdrawal, the tool's earlier checks vouch for no more than its `cuts`, and later ones count as usual, even if one only repeats a withdrawn check.
+- A withdrawal that changes nothing is still listed, and one for a broken tool opens no tool change.
 - A tool that was never checked has all its parts held, including finished ones. A scrapped part gets the hold in its history, but isn't sent to inspectors.
 - A rework adds its types to those that the current operation needs, or takes the part back to a finished operation for just those types. Every later operation is then needed in full.
 - A part can't be scrapped or sent back while it's in a job. It leaves the job with its own last cut, even if the job runs on.
+- A claim opens no tool change for a paused order's sake. Pausing closes none that's already open, and adds nothing to a part's history.
 - A scrapped part stays in its order, and isn't replaced unless a planner adds a part.
 - A split takes the highest serial numbers that are waiting, and has to leave a part in the order.
 - Added parts skip the numbers that are in use, in the order or in any that shares its series through a split.
