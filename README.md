@@ -59,6 +59,7 @@ call "$ida" GET /parts/A-00002/history
 | the job's machine, setter | `POST /jobs/:id/cuts` | `cuts`, each a `serial` and a `tool` |
 | the job's machine, setter | `POST /jobs/:id/stop` | |
 | the tool's machine, setter, inspector | `POST /tools/:id/checks` | a good check, with the number of `cuts` that the tool had made by then |
+| inspector | `POST /tools/:id/checks/withdraw` | the number of `cuts` that were really seen, from 0 to the tool's `checked_cuts` |
 | the tool's machine, any machine in whose job it has cut, setter, inspector | `POST /tools/:id/breakage` | |
 | inspector | `POST /parts/:serial/release` | `tool`, optional `note` |
 | inspector | `POST /parts/:serial/scrap` | optional `note` |
@@ -81,6 +82,8 @@ A list has `items` and `next`, and takes `?from=NEXT&limit=100`. A refusal has a
 **A stopped part** keeps its cuts. Its `types_left` has the tool types that its current operation still needs, and its next job plans only those, for parts that all need the same. A cut that's reported after the stop still counts toward that job's operation, unless the part has had another job, a rework or a scrapping since. A part that an earlier release's stop returned needs its whole operation.
 
 **An inspector** can send a waiting, held or finished part back to have cuts made again. **Enter the rework before the release.** The cut in which a tool broke counts like any other, so a part that's released first may be finished, or join a job without that cut. For the current operation, the types join `types_left`. For a finished one, the part goes back there for just those types, and then needs every later operation in full. No hold is lifted, and the history gains a `sent_back` entry. A wrong `operation` or `tool_types` gets 400, and after that come 409 `scrapped`, `job_running` and `not_reached`.
+
+**A mistyped check** isn't put right by a lower one, which may just be late. An inspector withdraws it instead. The tool's earlier checks then vouch for no more than the withdrawal's `cuts`, and later ones count as usual. The withdrawal joins the tool's list of checks, with `is_withdrawal` true. If the tool has already broken, the parts of the withdrawn cuts are held at once, in the inspector's name, unless they're already held for that tool or have been released for it.
 
 **Limits.** Minutes have two decimal places. An order has up to 10,000 parts and 50 operations of 50 tool types each. A series can pass five digits. Claims and splits compare serial numbers by their number, but `/orders/:id/parts` and `/holds` are in text order, so they list A-100000 before A-99999. A claim lists up to 500 tools and gets up to 500 parts, and a report has up to 1,000 cuts. A claim gets 409 `check_due` while one of its tools has 10,000 unchecked cuts. It looks at each group of waiting parts, which took up to 0.2 seconds for 10,000 groups.
 

@@ -8,8 +8,9 @@ import ./valid/holds
 import ./valid/records
 import ./values { Stamp }
 
-// Someone saw that the tool was sound, when it had made this many cuts.
-pub data Check { stamp: Stamp, cuts: Size }
+// Someone saw that the tool was sound, when it had made this many cuts. A withdrawal says that the
+// checks before it saw no more than that.
+pub data Check { stamp: Stamp, cuts: Size, is_withdrawal: Bool = false }
 
 // A breakage holds all its parts in one change, which this keeps short. README.md has its limits.
 const most_unchecked_cuts = 10_000
@@ -41,8 +42,7 @@ pub fn record_good_check(edit state: State, stamp: Stamp, id: Str, cuts_seen: Si
   }
 
   var tool = unbroken_tool(state, id)
-  cuts = cuts_seen
-    else fail error.with_field(error.bad_request("say how many cuts the check saw"), "cuts")
+  cuts = required(cuts_seen)
   if cuts > tool.cut_count {
     fail error.with_field(error.bad_request("the tool has made {tool.cut_count} cuts"), "cuts")
   }
@@ -50,6 +50,31 @@ pub fn record_good_check(edit state: State, stamp: Stamp, id: Str, cuts_seen: Si
   state.checks.insert((id, state.checks.count_under(id)), Check { stamp, cuts })
   tool.checked_cuts = max(tool.checked_cuts, cuts)
   state.tools.put(id, tool)
+}
+
+pub fn withdraw_checks(edit state: State, stamp: Stamp, id: Str, cuts_seen: Size?) {
+  tool = error.found(state.tools.get(id))
+  cuts = required(cuts_seen)
+  if cuts > tool.checked_cuts {
+    too_many = error.bad_request("the tool's checks vouch for {tool.checked_cuts} cuts")
+    fail error.with_field(too_many, "cuts")
+  }
+
+  if tool.is_broken() {
+    // A part with an unchecked cut is held already or has been released, and no other part has
+    // been. That's quicker to find out than to search each one's history.
+    suspects = serials_cut(state, id, tool.checked_cuts, tool.cut_count)
+    withdrawn = serials_cut(state, id, cuts, tool.checked_cuts)
+    hold_all(edit state, stamp, id, withdrawn.difference(suspects).keys())
+  }
+
+  withdrawal = Check { stamp, cuts, is_withdrawal: true }
+  state.checks.insert((id, state.checks.count_under(id)), withdrawal)
+  state.tools.put(id, Tool { ..tool, checked_cuts: cuts })
+}
+
+fn required(cuts_seen: Size?) -> Size {
+  cuts_seen else fail error.with_field(error.bad_request("say how many cuts the check saw"), "cuts")
 }
 
 pub fn record_breakage(edit state: State, stamp: Stamp, id: Str) {
@@ -70,17 +95,44 @@ pub fn record_breakage(edit state: State, stamp: Stamp, id: Str) {
   }
 
   tool = unbroken_tool(state, id)
-  for position in tool.checked_cuts..tool.cut_count {
-    invariant holds_exactly(old state, state, id, tool.checked_cuts, position)
+  suspects = serials_cut(state, id, tool.checked_cuts, tool.cut_count)
+  hold_all(edit state, stamp, id, suspects.keys())
+  state.tools.put(id, Tool { ..tool, broken: stamp })
+}
+
+fn serials_cut(state: State, tool: Str, from: Size, to: Size) -> Set<Text> {
+  claim every serial: Text { result.has(serial) == was_cut(state, serial, tool, from, to) }
+
+  var serials = Set<Text>()
+  for position in from..to {
+    cut = state.cuts.get((tool, position)) else panic("a tool's cuts are numbered without gaps")
+    serials.add(cut.serial)
+  }
+
+  serials
+}
+
+fn hold_all(edit state: State, stamp: Stamp, tool: Str, serials: [Text]) {
+  claim adds_holds(old state, state, tool, serials)
+  claim changes_only_holds(old state, state) and frames.only_adds_holds(old state, state)
+  claim if records.are_valid(old state) { records.are_valid(state) }
+  claim if holds.marks_held_parts(old state) { holds.marks_held_parts(state) }
+
+  for at, serial in serials {
+    invariant adds_holds(old state, state, tool, serials[..at])
     invariant changes_only_holds(old state, state) and frames.only_adds_holds(old state, state)
     invariant if records.are_valid(old state) { records.are_valid(state) }
     invariant if holds.marks_held_parts(old state) { holds.marks_held_parts(state) }
 
-    cut = state.cuts.get((id, position)) else panic("a tool's cuts are numbered without gaps")
-    parts.hold(edit state, stamp, cut.serial, id)
+    parts.hold(edit state, stamp, serial, tool)
   }
+}
 
-  state.tools.put(id, Tool { ..tool, broken: stamp })
+spec fn adds_holds(before: State, after: State, tool: Text, serials: [Text]) -> Bool {
+  every serial: Text, cause: Text {
+    is_held_for(after, serial, cause)
+      == (is_held_for(before, serial, cause) or (cause == tool and serials.has(serial)))
+  }
 }
 
 // The parts in this range of the tool's cuts are now held for it, and no other hold has changed.

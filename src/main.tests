@@ -37,6 +37,7 @@ fn set_up_shop(name: Str) -> Customer {
   _ = cut(machine, job, tool, ["{name}-00001", "{name}-00002"])
   _ = machine.post("/tools/{tool}/breakage", "")
   _ = stop_job(machine, job)
+  _ = inspector.post("/tools/{tool}/checks/withdraw", `{"cuts":0}`)
 
   rework = `{"operation":1,"tool_types":[` + json.quote(drill) + "," + json.quote(tap) + "]}"
   _ = inspector.post("/parts/{name}-00001/rework", rework)
@@ -59,6 +60,8 @@ fn set_up_shop(name: Str) -> Customer {
       (admin, writes_except("/accounts/*")),
       (planner, writes_except("/tool-types/* /orders/*")),
       (setter, writes_except("/tools/* /tool-changes/* /jobs/*")),
+      (setter, "POST /tools/:id/checks/withdraw"),
+      (machine, "POST /tools/:id/checks/withdraw"),
       (inspector, writes_except("/tools/:id/* /parts/*")),
       (machine, writes_except("/claims /jobs/* /tools/:id/*")),
     ],

@@ -32,7 +32,22 @@ data ModelTool {
   machine: Text? = none,
   is_broken: Bool = false,
   serials_cut: List<Text> = [],
-  checks: List<Int> = [],  // how many cuts each one saw
+  checks: List<ModelCheck> = [],
+}
+
+data ModelCheck { cuts: Int, is_withdrawal: Bool = false }
+
+// Whether some check saw this cut, and no withdrawal since has said that it didn't.
+fn ModelTool.is_vouched_for(self, position: Int) -> Bool {
+  any at in 0..@checks.size {
+    not @checks[at].is_withdrawal
+      and position < @checks[at].cuts
+      and @checks[at..].all(later => not later.is_withdrawal or position < later.cuts)
+  }
+}
+
+fn ModelTool.checked_cuts(self) -> Size {
+  List.filled_by(@serials_cut.size, position => @is_vouched_for(position)).count(it => it)
 }
 
 // For each operation, `routing` has the minutes that it takes from each type of tool.
@@ -439,7 +454,23 @@ fn Shift.check_tool(edit self, id: Str) {
   is_allowed = not @model.tools[id].is_broken and seen is some(count) and count <= made
   expect is_allowed
     == @change((state, _) => breakages.record_good_check(edit state, stamp(by), id, seen))
-  if is_allowed and seen is some(count) { @model.tools[id].checks.push(count) }
+  if is_allowed and seen is some(count) { @model.tools[id].checks.push(ModelCheck { cuts: count }) }
+}
+
+fn Shift.withdraw_checks(edit self, id: Str) {
+  was = copy @model.tools[id]
+  seen: Size? = if Sim.below(10) == 0 { none } else { Sim.below(was.checked_cuts() + 2) }
+  is_allowed = seen is some(count) and count <= was.checked_cuts()
+  expect is_allowed
+    == @change((state, _) => breakages.withdraw_checks(edit state, stamp(), id, seen))
+  if not is_allowed { return }
+  cuts = seen else return
+
+  @model.tools[id].checks.push(ModelCheck { cuts, is_withdrawal: true })
+  if not was.is_broken { return }
+  for serial in was.serials_cut[cuts..was.checked_cuts()] {
+    if not @model.parts[serial].history.has("released {id}") { @model.hold(serial, id) }
+  }
 }
 
 fn Shift.break_tool(edit self, id: Str) {
@@ -453,7 +484,7 @@ fn Shift.break_tool(edit self, id: Str) {
   @model.tools[id].is_broken = true
   @model.ask_for_change(id)
   for position, serial in tool.serials_cut {
-    if not tool.checks.any(seen => seen > position) { @model.hold(serial, id) }
+    if not tool.is_vouched_for(position) { @model.hold(serial, id) }
   }
 }
 
@@ -573,6 +604,7 @@ fn Shift.compare(self) {
     expect tool.used_minutes.units == expected.used
     expect tool.reserved_minutes.units == @model.reserved(id)
     expect tool.machine == expected.machine
+    expect tool.checked_cuts == expected.checked_cuts()
     expect tool.reserved_minutes == 0
       or expected.used + tool.reserved_minutes.units <= @model.lives[expected.tool_type]
   }
@@ -616,7 +648,9 @@ fn Shift.compare_records(self) {
 
   for id, expected in @model.tools {
     expect @state.cuts.all().under(id).values().map(cut => copy cut.serial) == expected.serials_cut
-    expect @state.checks.all().under(id).values().map(check => Int(check.cuts)) == expected.checks
+    expect @state.checks.all().under(id).values().map(check => {
+      ModelCheck { cuts: check.cuts, is_withdrawal: check.is_withdrawal }
+    }) == expected.checks
   }
 }
 
@@ -634,7 +668,7 @@ fn Shift.take_step(edit self) {
   serial = pick(@model.serials_where(part => not part.held_for.is_empty()), @model.parts.keys())
     else return
   @compare_access(tool)
-  match Sim.below(51) {
+  match Sim.below(54) {
     0 => @allow(sim.one_of(tool_types), sim.one_of(lives))
     1 => @enter_order()
     2 => @scrap(serial)
@@ -662,6 +696,10 @@ fn Shift.take_step(edit self) {
       @send_back(pick(begun, @model.parts.keys()) else serial)
     }
     49 => @add_parts(sim.one_of(@model.orders.keys()))
+    50..=52 => {
+      checked = all_tools.filter(id => @model.tools[id].checked_cuts() > 0)
+      @withdraw_checks(pick(checked.filter(id => @model.tools[id].is_broken), checked) else tool)
+    }
     else => if pick(all_jobs.filter(id => not @model.is_running(id)), all_jobs) is some(id) {
       @report(id)
     }

@@ -14,7 +14,7 @@ pub data Tool {
   reserved_minutes: Wear = 0,  // what a running job has yet to take from it
   machine: Text? = none,
   cut_count: Size = 0,
-  checked_cuts: Size = 0,  // how many it had made at its last good check
+  checked_cuts: Size = 0,  // how many its standing checks vouch for
   broken: Stamp? = none,
 }
 

@@ -16,6 +16,7 @@ import /src/values { Code, Serial }
 
 pub fn add_routes(edit router: http.Router<Text>) {
   router.write("POST /tools/:id/checks", record_check)
+  router.write("POST /tools/:id/checks/withdraw", withdraw_checks)
   router.read("GET /tools/:id/checks", list_checks)
   router.write("POST /tools/:id/breakage", record_breakage)
   router.read("GET /holds", list_holds)
@@ -33,13 +34,27 @@ fn record_check(caller: SignedIn<Text>, request: Request, id: Code, new: NewChec
   })
 }
 
-data CheckView is Json { at: Moment, by: Text, cuts: Int }
+fn withdraw_checks(caller: SignedIn<Text>, request: Request, id: Code, new: NewCheck) -> Response {
+  database.write(request, caller, (state, tx) => {
+    stamp = access.permit(state, tx, :inspect)
+    tx.allow_when_full()
+    breakages.withdraw_checks(edit state, stamp, id, new.cuts)
+    http.json_of(200, tool_routes.find_view(state, id))
+  })
+}
+
+data CheckView is Json { at: Moment, by: Text, cuts: Int, is_withdrawal: Bool }
 
 fn list_checks(_: SignedIn<Text>, request: Request, id: Code, wanted: Wanted) -> Page<CheckView> {
   database.read(request, state => {
     if not state.tools.has(id) { fail error.not_found() }
     pages.of(state.checks.all().under(id).page(wanted.from, wanted.limit, (_, row) => {
-      CheckView { at: row.stamp.at, by: row.stamp.by, cuts: row.cuts }
+      CheckView {
+        at: row.stamp.at,
+        by: row.stamp.by,
+        cuts: row.cuts,
+        is_withdrawal: row.is_withdrawal,
+      }
     }))
   })
 }
