@@ -37,22 +37,42 @@ pub fn record_good_check(edit state: State, stamp: Stamp, id: Str, cuts_seen: Si
   }
 
   claim if succeeds and (old state).is_valid() { state.is_valid() } by {
-    prove records.are_valid(state)
+    prove holds.are_valid(state)
     frames.keeps_work(old state, state)
   }
 
-  var tool = unbroken_tool(state, id)
+  tool = unbroken_tool(state, id)
   cuts = required(cuts_seen)
   if cuts > tool.cut_count {
     fail error.with_field(error.bad_request("the tool has made {tool.cut_count} cuts"), "cuts")
   }
 
-  state.checks.insert((id, state.checks.count_under(id)), Check { stamp, cuts })
-  tool.checked_cuts = max(tool.checked_cuts, cuts)
-  state.tools.put(id, tool)
+  add_check(edit state, id, Check { stamp, cuts })
 }
 
 pub fn withdraw_checks(edit state: State, stamp: Stamp, id: Str, cuts_seen: Size?) {
+  claim succeeds
+    == ((old state).tools.row(id) is some(was)
+      and cuts_seen is some(seen)
+      and seen <= was.checked_cuts)
+  claim if succeeds { state.tools.row(id)?.checked_cuts == cuts_seen }
+
+  // No hold is lifted.
+  claim frames.only_adds_holds(old state, state)
+  claim if succeeds and (old state).is_valid() and cuts_seen is some(seen) {
+    holds_withdrawn_cuts(old state, state, id, seen)
+  } by {
+    holds.suspects_are_held_or_released(old state, id)
+    suspects_are_unchecked(old state, id)
+  }
+
+  claim if succeeds and (old state).is_valid() {
+    state.is_valid() and frames.leaves_work_alone(old state, state)
+  } by {
+    keeps_holds(old state, state, id)
+    frames.keeps_work(old state, state)
+  }
+
   tool = error.found(state.tools.get(id))
   cuts = required(cuts_seen)
   if cuts > tool.checked_cuts {
@@ -61,16 +81,103 @@ pub fn withdraw_checks(edit state: State, stamp: Stamp, id: Str, cuts_seen: Size
   }
 
   if tool.is_broken() {
-    // A part with an unchecked cut is held already or has been released, and no other part has
-    // been. That's quicker to find out than to search each one's history.
-    suspects = serials_cut(state, id, tool.checked_cuts, tool.cut_count)
-    withdrawn = serials_cut(state, id, cuts, tool.checked_cuts)
-    hold_all(edit state, stamp, id, withdrawn.difference(suspects).keys())
+    hold_all(edit state, stamp, id, new_suspects(state, id, tool, cuts))
   }
 
-  withdrawal = Check { stamp, cuts, is_withdrawal: true }
-  state.checks.insert((id, state.checks.count_under(id)), withdrawal)
-  state.tools.put(id, Tool { ..tool, checked_cuts: cuts })
+  add_check(edit state, id, Check { stamp, cuts, is_withdrawal: true })
+  prove holds_newly_unchecked(old state, state, id)
+}
+
+// The parts with an unchecked cut are just those that are held already or have been released. So
+// this needn't search any part's history, which can be long.
+fn new_suspects(state: State, id: Str, tool: Tool, cuts_seen: Size) -> List<Text> {
+  claim every serial: Text {
+    result.has(serial)
+      == (was_cut(state, serial, id, cuts_seen, tool.checked_cuts)
+        and not was_cut(state, serial, id, tool.checked_cuts, tool.cut_count))
+  }
+
+  withdrawn = serials_cut(state, id, cuts_seen, tool.checked_cuts)
+  withdrawn.difference(serials_cut(state, id, tool.checked_cuts, tool.cut_count)).keys()
+}
+
+// A broken tool's withdrawn cuts hold their parts, but for those that it was released for. No other
+// hold changes.
+spec fn holds_withdrawn_cuts(before: State, after: State, tool: Text, seen: Int) -> Bool {
+  every serial: Text, cause: Text {
+    is_held_for(after, serial, cause)
+      == (is_held_for(before, serial, cause)
+        or (cause == tool
+          and before.tools.row(tool)?.broken is not none
+          and was_cut(before, serial, tool, seen, records.checked_cuts(before, tool))
+          and not holds.was_released(before, serial, tool)))
+  }
+}
+
+// A broken tool's suspect cuts are those from its last checked one to its latest.
+proof fn suspects_are_unchecked(state: State, id: Text) {
+  require records.are_valid(state)
+  claim every serial: Text {
+    holds.has_suspect_cut(state, serial, id)
+      == (state.tools.row(id) is some(tool)
+        and tool.broken is not none
+        and was_cut(state, serial, id, tool.checked_cuts, tool.cut_count))
+  }
+}
+
+// The tool has broken or lost checks, and each part that it cut is held if it's newly suspect.
+spec fn holds_newly_unchecked(before: State, after: State, id: Text) -> Bool {
+  identical(after.cuts, before.cuts)
+    and after.tools.differs_only_at(before.tools, id)
+    and before.tools.row(id) is some(was)
+    and after.tools.row(id) is some(now)
+    and now.cut_count == was.cut_count
+    and now.checked_cuts <= was.checked_cuts
+    and (now.broken is not none or was.broken is none)
+    and every serial: Text, cause: Text {
+      is_held_for(after, serial, cause)
+        == (is_held_for(before, serial, cause)
+          or (cause == id
+            and now.broken is not none
+            and if was.broken is none {
+              was_cut(before, serial, id, now.checked_cuts, was.cut_count)
+            } else {
+              was_cut(before, serial, id, now.checked_cuts, was.checked_cuts)
+                and not was_cut(before, serial, id, was.checked_cuts, was.cut_count)
+            }))
+    }
+}
+
+proof fn keeps_holds(before: State, after: State, id: Text) {
+  require records.are_valid(before) and holds.are_valid(before)
+  require records.are_valid(after) and holds.marks_held_parts(after)
+  require frames.adds_no_cut_or_release(before, after) and frames.only_adds_holds(before, after)
+  require holds_newly_unchecked(before, after, id)
+  claim holds.are_valid(after)
+
+  suspects_are_unchecked(before, id)
+  suspects_are_unchecked(after, id)
+  prove holds.holds_new_suspects(before, after)
+  holds.kept_by_new_suspects(before, after)
+}
+
+fn add_check(edit state: State, id: Str, check: Check) {
+  proved require state.tools.row(id) is some(tool)
+    and check.cuts <= if check.is_withdrawal { tool.checked_cuts } else { tool.cut_count }
+  claim records.adds_check(old state, state, id, check)
+  claim if records.are_valid(old state) { records.are_valid(state) } by {
+    records.kept_by_check(old state, state, id, check)
+  }
+
+  var tool = tools.stored(state, id)
+  state.checks.insert((id, state.checks.count_under(id)), check)
+  tool.checked_cuts = if check.is_withdrawal {
+    check.cuts
+  } else {
+    max(tool.checked_cuts, check.cuts)
+  }
+
+  state.tools.put(id, tool)
 }
 
 fn required(cuts_seen: Size?) -> Size {
@@ -90,7 +197,7 @@ pub fn record_breakage(edit state: State, stamp: Stamp, id: Str) {
   } by {
     prove records.are_valid(state)
     prove holds.marks_held_parts(state)
-    prove holds.are_valid(state)
+    keeps_holds(old state, state, id)
     frames.keeps_work(old state, state)
   }
 

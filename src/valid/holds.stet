@@ -1,6 +1,7 @@
 // The holds are exactly those that the recorded cuts, checks, breakages and releases call for.
-import ./records
+import ./records { is_vouched_for }
 import /src/parts { is_held_for }
+import /src/proofs/frames
 import /src/state { State }
 
 // Rule 2, read from the records alone, with none of the counters that the code goes by.
@@ -15,16 +16,11 @@ pub proof fn holds_are_exact(state: State, serial: Text, tool: Text) {
     })
 }
 
-spec fn is_vouched_for(state: State, tool: Text, position: Int) -> Bool {
-  any number: Int {
-    state.checks.row((tool, number)) is some(check) and position < check.cuts
-  }
-}
-
 pub spec fn are_valid(state: State) -> Bool {
   holds_every_suspect(state)
     and holds_only_suspects(state)
     and releases_follow_breakages(state)
+    and releases_follow_checked_cuts(state)
     and marks_held_parts(state)
     and every serial: Text { old_holds(state, serial).is_empty() }
 }
@@ -72,12 +68,43 @@ spec fn holds_only_suspects(state: State) -> Bool {
   }
 }
 
-// No release can excuse a part ahead of the breakage.
+// No release can excuse a part ahead of the breakage, or one that was never suspect.
 spec fn releases_follow_breakages(state: State) -> Bool {
   every serial: Text, entry: Int {
     if state.history.row((serial, entry))?.event is some(:released(release)) {
-      is_broken(state, release.tool)
+      has_suspect_cut(state, serial, release.tool)
     }
+  }
+}
+
+// A broken tool gets no more checks, so a release comes after any cut that can be withdrawn.
+spec fn releases_follow_checked_cuts(state: State) -> Bool {
+  every serial: Text, entry: Int, position: Int {
+    if state.history.row((serial, entry))?.event is some(:released(release))
+        and state.cuts.row((release.tool, position)) is some(cut)
+        and cut.serial == serial
+        and position < records.checked_cuts(state, release.tool) {
+      cut.entry < entry
+    }
+  }
+}
+
+pub spec fn has_suspect_cut(state: State, serial: Text, tool: Text) -> Bool {
+  any position: Int {
+    state.cuts.row((tool, position))?.serial == serial and is_suspect(state, tool, position)
+  }
+}
+
+pub spec fn was_released(state: State, serial: Text, tool: Text) -> Bool {
+  is_released_since(state, serial, -1, tool)
+}
+
+// What lets a withdrawal go by a tool's cuts, without reading its parts' histories.
+pub proof fn suspects_are_held_or_released(state: State, tool: Text) {
+  require records.are_valid(state) and are_valid(state)
+  claim every serial: Text {
+    has_suspect_cut(state, serial, tool)
+      == (is_held_for(state, serial, tool) or was_released(state, serial, tool))
   }
 }
 
@@ -125,4 +152,38 @@ pub proof fn kept_by_release(before: State, after: State, serial: Text, tool: Te
       == (is_released_since(before, other, entry, cause)
         or (other == serial and cause == tool and entry < records.event_count(before, serial)))
   }
+}
+
+// A tool may break or lose some of its checks, and just the parts that this makes suspect are held.
+pub spec fn holds_new_suspects(before: State, after: State) -> Bool {
+  every serial: Text, tool: Text {
+    is_held_for(after, serial, tool)
+      == (is_held_for(before, serial, tool)
+        or (has_suspect_cut(after, serial, tool) and not has_suspect_cut(before, serial, tool)))
+  }
+}
+
+pub proof fn kept_by_new_suspects(before: State, after: State) {
+  require records.are_valid(before) and are_valid(before) and marks_held_parts(after)
+  require frames.adds_no_cut_or_release(before, after) and frames.only_adds_holds(before, after)
+  require identical(after.cuts, before.cuts) and holds_new_suspects(before, after)
+  require every tool: Text {
+    records.checked_cuts(after, tool) <= records.checked_cuts(before, tool)
+      and (is_broken(after, tool) or not is_broken(before, tool))
+  }
+
+  claim are_valid(after)
+
+  prove every serial: Text, entry: Int, tool: Text {
+    is_released_since(after, serial, entry, tool) == is_released_since(before, serial, entry, tool)
+  }
+
+  prove every tool: Text, position: Int {
+    if is_suspect(before, tool, position) { is_suspect(after, tool, position) }
+  }
+
+  prove releases_follow_breakages(after)
+  prove releases_follow_checked_cuts(after)
+  prove holds_every_suspect(after)
+  prove holds_only_suspects(after)
 }
