@@ -89,6 +89,12 @@ pub State is saved_state.Stored {
       tx.keeps_rule("only an inspector lifts a hold", keeps_holds(before, after, tx.user_id))
     proved require kept_holds
 
+    kept_checks = tx.keeps_rule(
+      "only an inspector withdraws a check",
+      signs_withdrawals(before, after, tx.user_id),
+    )
+    proved require kept_checks
+
     kept_operations =
       tx.keeps_rule("only an inspector sends a part back", signs_reworks(before, after, tx.user_id))
     proved require kept_operations
@@ -265,6 +271,16 @@ fn signs_release(before: State, after: State, serial: Str, tool: Str, inspector:
       and entry.event is :released(release)
       and release.tool == tool
   }
+}
+
+fn signs_withdrawals(before: State, after: State, user_id: Str) -> Bool {
+  after.checks.all_changes(before.checks, (_, _, new_check) => {
+    check = new_check else return true
+    not check.is_withdrawal
+      or (before.accounts.get(user_id) is some(user)
+        and user.role is :inspector
+        and check.stamp.by == user.name)
+  })
 }
 
 fn signs_reworks(before: State, after: State, user_id: Str) -> Bool {

@@ -258,6 +258,16 @@ test "only an inspector sends a part back, and says so in its history" {
   expect broken == if by == "ida" and user_id == "ida" { "" } else { rule }
 }
 
+test "only an inspector withdraws a check, and in their own name" {
+  (by, user_id) = (each("ida", "sam"), each("ida", "sam"))
+  broken = broken_rule(shop(), user_id: user_id, make_edit: state => {
+    breakages.withdraw_checks(edit state, Stamp { ..stamp(), by }, "D1", 0)
+  })
+
+  expect broken
+    == if by == "ida" and user_id == "ida" { "" } else { "only an inspector withdraws a check" }
+}
+
 test "a part with a hold is marked as held" {
   rule = "a part with a hold is marked as held"
   expect rule == broken_rule(
