@@ -45,5 +45,5 @@ None.
 - A scrapped part stays in its order, and isn't replaced unless a planner adds a part.
 - A split takes the highest serial numbers that are waiting, and has to leave a part in the order.
 - Added parts skip the numbers that are in use, in the order or in any that shares its series through a split.
-- An order can't be canceled, and its product, due date and operations can't be edited. Ids are case-sensitive, but two accounts' names can't differ only in case.
+- An order can be paused but not canceled, and its product, due date and operations can't be edited. Ids are case-sensitive, but two accounts' names can't differ only in case.
 - An account has one role for good, and disabling it is final.

@@ -53,6 +53,7 @@ call "$ida" GET /parts/A-00002/history
 | planner | `POST /orders` | as above. The minutes are for one part |
 | planner | `POST /orders/:id/parts` | `quantity`. The reply is the order, with the new serial numbers in `added` |
 | planner | `POST /orders/:id/split` | the new order's `id`, `due`, `quantity` |
+| planner | `POST /orders/:id/pause`, `POST /orders/:id/unpause` | none. The reply is the order, with `is_paused`, even if it was already so |
 | setter | `POST /tools` | `id`, `tool_type`, optional `used_minutes` |
 | setter | `POST /tool-changes/:id/close` | optional `replacement` |
 | machine | `POST /claims` | all its loaded `tools`, optional `max_parts`. The reply's `job` may be null |
@@ -74,6 +75,8 @@ Any account may `GET` these:
 A list has `items` and `next`, and takes `?from=NEXT&limit=100`. A refusal has an `error` code and a `message`. To retry a write safely, send an `Idempotency-Key` header. The admin knows each first password, so its owner should change it.
 
 **A planner** can add parts to any order, to replace scrap or to make more. They wait for its first operation, and their serial numbers run on from its last part. An order shares one series of numbers with those split from it, and numbers in use are skipped: if A-00009 to A-00012 were split from A into B, the next part added to either is A-00013. A request that would take an order past 10,000 parts, scrapped ones included, gets 409 `too_many_parts`.
+
+**A paused order** gets no new job, and no tool change opens for its sake. Its running jobs go on, and reports, holds, rework and adding parts work as usual. An order that's split from it starts paused, and is unpaused separately.
 
 **A machine** cuts each part of its job with the tools in that part's `tools_left`, and reports every cut that it began, in the order that it made them, including one in which a tool broke. The job finishes with its last cut. Each report's reply marks held parts (`is_held`) and broken tools (`is_broken`): the machine should skip those, stop the job and claim again. If the reply's `status` is `stopped`, it should report what it has already cut, and claim again.
 

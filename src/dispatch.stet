@@ -73,6 +73,7 @@ fn plan_job(state: State, machine: Str, max_parts: JobSize, edit spent: Set<Text
 
   longest = longest_cuts(state, machine)
   for queue in queues_by_urgency(state) {
+    if orders.is_paused(state, queue.order) { continue }
     needs = orders.needs_left(state, queue.order, queue.operation, queue.progress)
     if not is_set_up_for(state, longest, needs) { continue }
 

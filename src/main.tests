@@ -50,6 +50,8 @@ fn set_up_shop(name: Str) -> Customer {
 
   _ = split_order(planner, name, "{name}-rush", 1)
   _ = add_parts(planner, name, 1)
+  _ = planner.post("/orders/{name}-rush/pause", "")
+  _ = planner.post("/orders/{name}-rush/unpause", "")
 
   Customer {
     people: [planner, setter, inspector, machine],

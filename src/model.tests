@@ -51,7 +51,7 @@ fn ModelTool.checked_cuts(self) -> Size {
 }
 
 // For each operation, `routing` has the minutes that it takes from each type of tool.
-data ModelOrder { due_day: Int, routing: List<List<(Text, Int)>> }
+data ModelOrder { due_day: Int, routing: List<List<(Text, Int)>>, is_paused: Bool = false }
 
 data ModelPart {
   order: Text,
@@ -128,7 +128,8 @@ data Plan { parts: Map<Text, Map<Text, Int>> = Map(), spent_types: Set<Text> = S
 // the next.
 fn Model.plan(self, loaded: [Text], most: Int) -> Plan {
   var plan = Plan {}
-  waiting = @serials_where(part => @status(part) == "waiting").sorted_by(serial => {
+  offered = @serials_where(part => @status(part) == "waiting" and not @orders[part.order].is_paused)
+  waiting = offered.sorted_by(serial => {
     part = @parts[serial]
     (@orders[part.order].due_day, copy part.order, -part.operations_done, @needs_left(part).size)
   })
@@ -286,6 +287,11 @@ fn Shift.split_order(edit self, id: Str) {
     @model.parts[serial].order = new_id
     @model.parts[serial].history.push("moved {new_id}")
   }
+}
+
+fn Shift.set_paused(edit self, id: Str, paused: Bool) {
+  expect @change((state, _) => orders.set_paused(edit state, id, paused))
+  @model.orders[id].is_paused = paused
 }
 
 fn Shift.claim_job(edit self, machine: Str) {
@@ -609,6 +615,8 @@ fn Shift.compare(self) {
       or expected.used + tool.reserved_minutes.units <= @model.lives[expected.tool_type]
   }
 
+  for id, expected in @model.orders { expect orders.is_paused(@state, id) == expected.is_paused }
+
   for id, expected in @model.jobs {
     ending = if expected.is_stopped { "stopped" } else { "finished" }
     expect jobs.stored(@state, id).status.name
@@ -668,7 +676,7 @@ fn Shift.take_step(edit self) {
   serial = pick(@model.serials_where(part => not part.held_for.is_empty()), @model.parts.keys())
     else return
   @compare_access(tool)
-  match Sim.below(54) {
+  match Sim.below(56) {
     0 => @allow(sim.one_of(tool_types), sim.one_of(lives))
     1 => @enter_order()
     2 => @scrap(serial)
@@ -700,6 +708,7 @@ fn Shift.take_step(edit self) {
       checked = all_tools.filter(id => @model.tools[id].checked_cuts() > 0)
       @withdraw_checks(pick(checked.filter(id => @model.tools[id].is_broken), checked) else tool)
     }
+    53..=54 => @set_paused(sim.one_of(@model.orders.keys()), Sim.below(3) == 0)
     else => if pick(all_jobs.filter(id => not @model.is_running(id)), all_jobs) is some(id) {
       @report(id)
     }

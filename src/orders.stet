@@ -29,11 +29,21 @@ pub data Operation is Json { name: Label, tools: Needs }
 pub type Operations = List<Operation> where 1 <= it.size <= 50, "must list 1 to 50 operations"
 
 // An order has no quantity of its own to keep in step. Its parts are those that name it.
-pub data Order { product: Label, due: time.Date, operations: Operations, split_from: Text? = none }
+pub data Order {
+  product: Label,
+  due: time.Date,
+  operations: Operations,
+  split_from: Text? = none,
+  is_paused: Bool = false,  // Claims pass over it. This is all of an order that can change.
+}
 
 // These look up an id that came from a part or a job, without copying the whole order.
 pub fn due(state: State, id: Str) -> time.Date {
   state.orders.read(id, order => order.due) else panic("an order is never removed")
+}
+
+pub fn is_paused(state: State, id: Str) -> Bool {
+  state.orders.read(id, order => order.is_paused) else panic("an order is never removed")
 }
 
 pub fn operation_count(state: State, id: Str) -> Size {
@@ -86,6 +96,20 @@ pub fn enter(edit state: State, stamp: Stamp, id: Str, take order: Order, quanti
   check_needs(state, order.operations)
   add(edit state, id, order)
   enter_parts(edit state, stamp, id, serials_after(id, 0, quantity))
+}
+
+pub fn set_paused(edit state: State, id: Str, paused: Bool) {
+  claim succeeds == ((old state).orders.row(id) is not none)
+  claim if (old state).orders.row(id) is some(was) {
+    state.orders.row(id) == Order { ..was, is_paused: paused }
+  }
+
+  // No job, tool, part or other order changes.
+  claim identical(state, State { ..old state, orders: state.orders })
+  claim state.orders.differs_only_at((old state).orders, id)
+
+  order = error.found(state.orders.get(id))
+  if order.is_paused != paused { state.orders.put(id, Order { ..order, is_paused: paused }) }
 }
 
 // Returns the new parts' serial numbers.
@@ -178,7 +202,7 @@ spec fn enters_only(
 }
 
 // Moves the last `quantity` of an order's waiting parts to a new order, with its own due date. They
-// keep their serial numbers and their progress.
+// keep their serial numbers and their progress, and the new order is paused if this one is.
 pub fn split(
   edit state: State,
   stamp: Stamp,

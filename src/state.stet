@@ -85,6 +85,10 @@ pub State is saved_state.Stored {
     )
     proved require kept_queue
 
+    kept_pauses =
+      tx.keeps_rule("a paused order's parts join no job", passes_over_paused(before, after))
+    proved require kept_pauses
+
     kept_holds =
       tx.keeps_rule("only an inspector lifts a hold", keeps_holds(before, after, tx.user_id))
     proved require kept_holds
@@ -152,7 +156,10 @@ fn keeps_wear(before: State, after: State) -> Bool {
 fn keeps_serials(before: State, after: State) -> Bool {
   after.parts.all_changes(before.parts, (_, _, new_part) => new_part is not none)
     and after.parts.all_new_values(before.parts, part => part.order, id => after.orders.has(id))
-    and after.orders.all_old_rows(before.orders, _ => false)
+    and after.orders.all_changes(before.orders, (_, old_order, new_order) => {
+      was = old_order else return true
+      new_order is some(now) and now == Order { ..was, is_paused: now.is_paused }
+    })
 }
 
 fn limits_orders(before: State, after: State) -> Bool {
@@ -245,6 +252,15 @@ fn assigns_ready_parts(before: State, after: State) -> Bool {
       :machining(earlier) => earlier.job == work.job and new_part?.operation == was.operation
       :finished | :scrapped => false
     }
+  })
+}
+
+fn passes_over_paused(before: State, after: State) -> Bool {
+  after.parts.all_changes(before.parts, (_, old_part, new_part) => {
+    (some(was), some(now)) = (old_part, new_part) else return true
+    was.stage is :machining(_)
+      or now.stage is not :machining(_)
+      or before.orders.read(was.order, order => order.is_paused) == false
   })
 }
 

@@ -174,6 +174,23 @@ test "a part is in a job once, for one operation" {
     == rule
 }
 
+test "a paused order's parts join no job, but may stay in one" {
+  var paused = shop(), in_job = shop()
+  assign(edit in_job, "first")
+  orders.set_paused(edit paused, "A", true)
+  orders.set_paused(edit in_job, "A", true)
+  expect broken_rule(paused, state => assign(edit state, "first"))
+    == "a paused order's parts join no job"
+  expect broken_rule(in_job, state => assign(edit state, "first")) == ""
+}
+
+test "nothing of an order changes but whether it's paused" {
+  expect broken_rule(shop(), state => orders.set_paused(edit state, "A", true)) == ""
+  expect broken_rule(shop(), state => {
+    _ = state.orders.update("A", order => { order.product = "screw" })
+  }) == "no serial number is lost"
+}
+
 fn move_to_new_order(edit state: State, operations_done: Size = 0) {
   state.orders.put("B", state.orders.get("A") else panic("the shop has order A"))
   edit_part(edit state, "A-00001", part => part = Part {

@@ -1,4 +1,4 @@
-// Planners enter orders, add parts to them and split them.
+// Planners enter orders, add parts to them, split them and pause them.
 import error
 import format { Flat }
 import json { Json }
@@ -18,6 +18,8 @@ pub fn add_routes(edit router: http.Router<Text>) {
   router.read("GET /orders/:id", show)
   router.write("POST /orders/:id/parts", add_parts)
   router.write("POST /orders/:id/split", split)
+  router.write("POST /orders/:id/pause", pause)
+  router.write("POST /orders/:id/unpause", unpause)
 }
 
 data OrderView {
@@ -25,6 +27,7 @@ data OrderView {
   product: Text,
   due: time.Date,
   split_from: Text?,
+  is_paused: Bool,
   quantity: Int,
   parts: Map<Text, Int>,  // how many have each status
   operations: List<Operation>,
@@ -38,6 +41,7 @@ fn view(state: State, id: Str, order: Order) -> OrderView {
     product: order.product,
     due: order.due,
     split_from: order.split_from,
+    is_paused: order.is_paused,
     quantity: state.parts.count_by(it => it.order, id),
     parts: Map.of(Status.all, status => {
       (copy status.name, state.parts.count_by(it => it.status, (status.name, id)))
@@ -94,5 +98,21 @@ fn split(caller: SignedIn<Text>, request: Request, id: Code, new: Split) -> Resp
   database.write(request, caller, (state, tx) => {
     orders.split(edit state, access.permit(state, tx, :plan), id, new.id, new.due, new.quantity)
     http.json_of(201, find_view(state, new.id))
+  })
+}
+
+fn pause(caller: SignedIn<Text>, request: Request, id: Code) -> Response {
+  set_paused(caller, request, id, true)
+}
+
+fn unpause(caller: SignedIn<Text>, request: Request, id: Code) -> Response {
+  set_paused(caller, request, id, false)
+}
+
+fn set_paused(caller: SignedIn<Text>, request: Request, id: Code, paused: Bool) -> Response {
+  database.write(request, caller, (state, tx) => {
+    _ = access.permit(state, tx, :plan)
+    orders.set_paused(edit state, id, paused)
+    http.json_of(200, find_view(state, id))
   })
 }
