@@ -68,6 +68,7 @@ fn plan_job(state: State, machine: Str, max_parts: JobSize, edit spent: Set<Text
   claim if result is some(job) {
     job.can_start(state)
       and job.follows_order(state)
+      and state.orders.row(job.order)?.is_paused == false
       and every run in job.runs { state.has_life_for(run) }
   }
 
@@ -111,7 +112,7 @@ fn job_for(
 
   proved require jobs.is_idle(state, machine) and size <= queue.size(state)
   claim result.can_start(state) and every run in result.runs { state.has_life_for(run) }
-  claim result.follows_order(state)
+  claim result.follows_order(state) and result.order == queue.order
 
   job = Job {
     machine,

@@ -107,6 +107,7 @@ pub fn set_paused(edit state: State, id: Str, paused: Bool) {
   // No job, tool, part or other order changes.
   claim identical(state, State { ..old state, orders: state.orders })
   claim state.orders.differs_only_at((old state).orders, id)
+  claim if succeeds { frames.is_quiet(old state, state) }
 
   order = error.found(state.orders.get(id))
   if order.is_paused != paused { state.orders.put(id, Order { ..order, is_paused: paused }) }

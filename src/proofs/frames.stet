@@ -1,4 +1,5 @@
 // Kinds of change that can't affect some parts of `State.is_valid`, with the lemmas that say so.
+import /src/orders { Order }
 import /src/state { State }
 import /src/valid/counted_cuts
 import /src/valid/holds
@@ -116,11 +117,18 @@ pub spec fn leaves_jobs_alone(before: State, after: State) -> Bool {
 // Each job and part awaits the same cuts, with the same minutes reserved for them.
 pub spec fn leaves_plans_alone(before: State, after: State) -> Bool {
   identical(after.jobs, before.jobs)
-    and every id: Text {
-      before.orders.row(id) is none or after.orders.row(id) == before.orders.row(id)
-    }
+    and keeps_orders(before, after)
     and every serial: Text { keeps_job(before, after, serial) }
     and every id: Text { keeps_minutes(before, after, id) }
+}
+
+// An order may be added, paused or unpaused, but isn't otherwise changed.
+pub spec fn keeps_orders(before: State, after: State) -> Bool {
+  every id: Text {
+    if before.orders.row(id) is some(was) {
+      after.orders.row(id) is some(now) and now == Order { ..was, is_paused: now.is_paused }
+    }
+  }
 }
 
 spec fn keeps_job(before: State, after: State, serial: Text) -> Bool {

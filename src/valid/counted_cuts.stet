@@ -94,9 +94,7 @@ spec fn is_sent_back_since(state: State, serial: Text, entry: Int) -> Bool {
 // No history entry, order, tool's type or job's plan is lost.
 pub spec fn forgets_nothing(before: State, after: State) -> Bool {
   frames.grows_history(before, after)
-    and every id: Text {
-      before.orders.row(id) is none or after.orders.row(id) == before.orders.row(id)
-    }
+    and frames.keeps_orders(before, after)
     and every id: Text {
       before.tools.row(id) is none
         or after.tools.row(id)?.tool_type == before.tools.row(id)?.tool_type
