@@ -1,0 +1,2 @@
+
+3612067703 20097 36 2 10618

@@ -1,0 +1,2 @@
+êÉƒ§P?…#«·
+?ËNü/3N=Y°VêozßnëvZ„é(
