@@ -148,7 +148,7 @@ pub fn number_of(serial: Str) -> Int {
 
 pub data PartIndexes {
   order: store.Index<Text>,
-  ready_for: store.Index<(Text, Int, u64, Int)>,  // by order, operation, progress and number
+  ready_for: store.Index<(Text, Int, u64, Int)>,  // by order, operation, progress and length
   status: store.Index<(Text, Text)>,              // by status and order
   job: store.Index<Text>,
 }
@@ -156,8 +156,11 @@ pub data PartIndexes {
 pub PartIndexes is store.Indexes<Text, Part> {
   fn add_keys(edit self, serial: Text, part: Part) {
     @order.add(part.order)
+
+    // An order has one series, so length and then text put its serial numbers in order of number.
+    // The number itself would make each key different, which takes more memory.
     if part.is_ready() {
-      @ready_for.add((part.order, part.operation, part.progress.bits, number_of(serial)))
+      @ready_for.add((part.order, part.operation, part.progress.bits, serial.size))
     }
 
     @status.add((part.status().name, part.order))
