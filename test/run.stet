@@ -3,7 +3,8 @@ import exec
 import json
 import web
 import ./shop {
-  Cut, JobPart, Need, Operation, Order, Part, Shop, Tool, hire, hire_staff, longest_id, start,
+  Cut, JobPart, Need, Operation, Order, Part, Shop, Tool, hire, hire_staff, log_in, longest_id,
+  start,
 }
 
 // An order of 50 operations with 50 types of tool each, on a machine with 500 tools.
@@ -21,11 +22,16 @@ fn run_widest_job(shop: Shop) {
     :json(`{"id":"rush","due":"2027-03-01","quantity":9999}`),
   )
 
+  for order in [id, "rush"] { _ = shop.planner.post("/orders/{order}/pause", :json(`{}`)) }
+  if shop.claim_job(tools) is not none { panic("a paused order got a job") }
+  _ = shop.planner.post("/orders/rush/unpause", :json(`{}`))
+
   stopped = shop.claim_job(tools) else panic("there's no job")
   _ = shop.cell.post("/jobs/{stopped.id}/stop", :json(`{}`))
   job = shop.claim_job(tools) else panic("the stopped job kept its minutes")
   if job.parts.size != 500 { panic("the job has the wrong size") }
   shop.finish_job(job)
+  _ = shop.planner.post("/orders/{id}/unpause", :json(`{}`))
   if shop.claim_job(tools) is not none { panic("spent tools got a job") }
 
   // The stopped job's cuts are reported only now, and then once more.
@@ -89,7 +95,7 @@ fn run_most_scattered_stop(shop: Shop) {
 
 // The widest order is filled and split until its serial numbers need six digits.
 fn run_largest_additions(shop: Shop) {
-  (_, operation) = shop.set_up_operation("burr", 50)
+  (tools, operation) = shop.set_up_operation("burr", 50)
   id = longest_id("growing")
   shop.enter(id, 1, List.filled(50, operation))
   for round in 0..11 {
@@ -101,6 +107,17 @@ fn run_largest_additions(shop: Shop) {
 
   if shop.planner.get_json<Part>("/parts/{id}-100000").types_left.size != 50 {
     panic("the part doesn't need its whole operation")
+  }
+
+  // The last lot has the numbers from 99,992 on.
+  for round in 0..10 {
+    _ = shop.planner.post("/orders/lot{round}/pause", :json(`{}`))
+  }
+
+  _ = shop.planner.post("/orders/{id}/pause", :json(`{}`))
+  job = shop.claim_job(tools) else panic("there's no job")
+  if job.parts.map(part => copy part.serial) != List.filled_by(500, i => "{id}-{99_992 + i}") {
+    panic("the job doesn't have the lowest numbers")
   }
 }
 
@@ -119,21 +136,40 @@ fn run_longest_breakage(shop: Shop, order: Str) {
   _ = shop.cell.post("/tools/{tools[0]}/breakage", :json(`{}`))
 }
 
+// A tool cuts a whole order, which one check vouches for. It leaves its machine and breaks, and
+// then the check is withdrawn.
+fn run_longest_withdrawal(shop: Shop, order: Str) {
+  tools = shop.add_tools("etcher", allowed_minutes: 1_000_000, copies: 1)
+  need = Need { tool_type: longest_id("etcher"), minutes: 1 }
+  shop.enter(order, 10_000, [Operation { name: "etch", tools: [need] }])
+  for _ in 0..20 {
+    shop.finish_job(shop.claim_job(tools) else panic("there's no job"))
+  }
+
+  _ = shop.cell.post("/tools/{tools[0]}/checks", :json(`{"cuts":10000}`))
+  if shop.claim_job([]) is not none { panic("an empty machine got a job") }
+  _ = shop.cell.post("/tools/{tools[0]}/breakage", :json(`{}`))
+  _ = log_in("ida").post("/tools/{tools[0]}/checks/withdraw", :json(`{"cuts":0}`))
+}
+
 fn main() {
   var server = start()
   shop = hire_staff()
 
-  order = longest_id("long")
+  (order, withdrawn) = (longest_id("long"), longest_id("withdrawn"))
   run_widest_job(shop)
   run_latest_report(shop)
   run_most_scattered_stop(shop)
   run_longest_breakage(shop, order)
+  run_longest_withdrawal(shop, withdrawn)
   run_largest_additions(shop)
 
   _ = exec.stop(server, :kill, 0s)
   server = start()
-  if shop.planner.get_json<Order>("/orders/{order}").parts.get("held") != 10_000 {
-    panic("holds were lost")
+  for id in [order, withdrawn] {
+    if shop.planner.get_json<Order>("/orders/{id}").parts.get("held") != 10_000 {
+      panic("holds were lost")
+    }
   }
 
   if exec.stop(server, :term, 10s) is not :exited(0) { panic("the server didn't stop cleanly") }
