@@ -92,7 +92,7 @@ A list has `items` and `next`, and takes `?from=NEXT&limit=100`. A refusal has a
 
 The order of reports stands for the order of cuts, so a check of 3 `cuts` vouches for the first three that were reported for the tool. If they were reported out of order, a breakage can miss a part that was cut after the check, and hold one that was cut before it.
 
-A breakage is saved whole or not at all. Its size depends on how many parts it holds, and not on the holds that they already have. Only a claim asks for a check, so a spare that no claim lists can pass 10,000 unchecked cuts. With the longest ids, its breakage is saved at 50,000 of them, but gets 413 at 100,000. A change of limit is saved whole too, and took 2.5 seconds to stop 200 jobs of 500 parts. If a job is from an earlier release, and its parts have had thousands of history entries since, a full report on it can get 422, and then has to be sent in smaller pieces. Parts and jobs stay in memory for good, at about 10 million parts to a GB, and most writes get 507 once it's full. Give the server 1 GB or more (`STET_MEMORY`), so that the largest breakage still fits then.
+A breakage is saved whole or not at all. Its size depends on how many parts it holds, and not on the holds that they already have. Only a claim asks for a check, so a spare that no claim lists can pass 10,000 unchecked cuts. With the longest ids, its breakage is saved at 50,000 of them, but gets 413 at 100,000. A withdrawal can leave a tool with that many too. For a broken tool it's saved whole, and one that's too large (413 or 422) can be sent in steps of up to 50,000 cuts. Refusing a machine the breakage of a tool that it never used reads all the tool's cuts, which took 0.3 seconds for 400,000. A change of limit is saved whole too, and took 2.5 seconds to stop 200 jobs of 500 parts. If a job is from an earlier release, and its parts have had thousands of history entries since, a full report on it can get 422, and then has to be sent in smaller pieces. Parts and jobs stay in memory for good, at about 10 million parts to a GB, and most writes get 507 once it's full. Give the server 1 GB or more (`STET_MEMORY`), so that the largest breakage still fits then.
 
 ## What's proved, and what isn't
 
@@ -105,7 +105,9 @@ The proofs are about what was reported, and nothing can check that it's true. A 
 - No job is planned with a broken tool, or beyond the minutes that a tool is allowed at that time. A tool's wear is never reduced. If a report takes a tool's used and reserved minutes past its limit, none stay reserved.
 - No serial number is ever removed, and each is in exactly one order. Only a waiting part with no hold moves to another.
 - No order grows past 10,000 parts. On an earlier release's data, this rests on the check.
-- Only a waiting part with no hold joins a job, and scrapping is final.
+- Only a waiting part with no hold joins a job, and never one of a paused order. Scrapping is final.
+- Nothing of an order is edited but whether it's paused.
+- Only an inspector enters a withdrawal, and it's in their name.
 - Only an inspector lifts a hold, and the part's history then names the tool and the inspector. A part stays marked as held until its last hold is lifted.
 - Only an inspector takes a part back to an earlier operation, with a `sent_back` entry in their name.
 - Each change to a part or its holds adds to its history. The exception is the upgrade that moves an earlier release's holds, which loses none.
@@ -113,10 +115,10 @@ The proofs are about what was reported, and nothing can check that it's true. A 
 
 ### Proved for every route, but not checked as the server runs
 
-These are in src/valid/, and are proved for a store that began empty under this release. **They aren't proved for data from an earlier release,** or data that was changed by other means. Nor is what the next list says of reports and stops.
+These are in src/valid/, and are proved for a store that began empty under this release. **They aren't proved for data from an earlier release,** or data that was changed by other means. Nor is what the next list says of reports, stops and the parts that a withdrawal holds.
 
-- A part is held for a tool exactly when the tool has broken, made a cut in it that no check vouched for, and no release for that tool has followed that cut.
-- A tool's list of cuts and the parts' histories have the same cuts, once each and in the same jobs. The tool's `cuts` and `checked_cuts` agree with them and with its checks.
+- A part is held for a tool exactly when the tool has broken, made a cut in it that no standing check vouches for, and no release for that tool has followed that cut. A check stands for the cuts that it saw, up to the lowest `cuts` of any later withdrawal.
+- A tool's list of cuts and the parts' histories have the same cuts, once each and in the same jobs. The tool's `cuts` and `checked_cuts` agree with them and with its checks and withdrawals.
 - A tool's reserved minutes are the order's minutes for each part that it has yet to cut in its job, and nothing more.
 - Each cut wears its tool by the minutes that the order gives for that operation and type of tool. Nothing else adds wear once a tool is registered.
 - A part stops needing a type of tool only once that type has cut it, in a job for that operation. A cut that a rework calls for has to be in a job claimed after that rework. The cut in which a tool broke counts too.
@@ -134,6 +136,9 @@ These are in src/valid/, and are proved for a store that began empty under this 
 - Setting a type's minutes is always accepted. It stops the jobs that would take a tool of that type past the new limit, and no others.
 - A check of an unbroken tool is accepted, for any number of the cuts that it has made. One that leaves the number out is refused, and none vouches for more cuts than it gives.
 - A breakage of an unbroken tool is accepted. It holds the parts of the unchecked cuts, and changes no other hold.
+- A withdrawal is accepted exactly when its tool exists and its `cuts` is at most `checked_cuts`, which becomes that number. It lifts no hold. If the tool has broken, it holds the parts of the withdrawn cuts, but for those that have been released for that tool, and it holds no others.
+- A machine is permitted a breakage exactly when the tool is in it, or has cut in one of its jobs. That the route asks for this permission is only tested.
+- Pausing or unpausing an order that exists is accepted, and changes nothing else. An order that's split from a paused one starts paused.
 - A release of a hold on a part that isn't scrapped is accepted, and lifts just that hold.
 - A rework is accepted exactly when it names some types, once each, of an operation that the part has reached, and the part is neither scrapped nor in a job. The part then needs just what "An inspector" says above, and no hold, cut or other part changes. A refusal changes nothing.
 - A split is accepted if the new id is free, enough parts are waiting and the order would keep one. It moves just the number asked for: the waiting parts with the highest numbers. Reading the number from a serial number is only tested.
@@ -150,10 +155,10 @@ The proofs trust the store's library, and rest on these checks. If one fails, th
 ### Only tested
 
 - **Requests and replies:** that routes pass on what was sent and reply with what's stored, including that `/holds` lists every held part that isn't scrapped. Also the order of `types_left`, and which refusal a rework gets.
-- **Roles:** who may do what, apart from the rules above on inspectors.
-- **Claims:** which group and tools a claim picks, that it gets a job when it could, and that a part gets no more than one tool of each type.
+- **Roles:** who may do what, apart from the rules above on inspectors and on a machine's breakages.
+- **Claims:** which group and tools a claim picks, that it takes the lowest numbers, that it gets a job when it could, that it opens no tool change for a paused order, and that a part gets no more than one tool of each type.
 - **Reports:** that a job finishes with its last cut, that a spare's cut takes the planned tool's place, that a late cut counts whenever it should, and that a report stops no job that its tools could finish.
 - **Upgrades:** that a start finds all of an earlier release's holds, and what the parts of that release's jobs need.
 - **The rest:** which serial numbers added parts get, tool changes, how long a report takes, how much a breakage writes, and surviving crashes and simultaneous requests.
 
-src/model.tests compares the jobs, holds, histories, tool changes and refusals of random shifts with a plain model. test/run.stet runs the built server at the largest orders, additions, jobs and reports. test/upgrade.stet and test/upgrade_progress.stet start it on earlier releases' data, and slow/holds.stet gives 9,500 parts 110 holds each.
+src/model.tests compares the jobs, holds, histories, tool changes and refusals of random shifts with a plain model. src/serials.tests draws serial numbers of up to seven digits for claims and splits. test/run.stet runs the built server at the largest orders, additions, jobs and reports, and withdraws a check of 10,000 cuts. test/upgrade.stet, test/upgrade_progress.stet and test/upgrade_checks.stet start it on earlier releases' data, and slow/holds.stet gives 9,500 parts 110 holds each.
