@@ -355,23 +355,7 @@ proof fn earlier_minutes_stay(start: State, before: State, after: State) {
       minutes.cut_minutes(after, id, first.cut_count, was.cut_count)
         == minutes.cut_minutes(before, id, first.cut_count, was.cut_count)
     }
-  } by {
-    minutes_stay(
-      before,
-      after,
-      id,
-      start.tools.row(id)?.cut_count else 0,
-      before.tools.row(id)?.cut_count else 0,
-    )
   }
-}
-
-proof fn minutes_stay(before: State, after: State, tool: Text, from: Int, to: Int) {
-  require every position in from..to {
-    minutes.minutes_of_cut(after, tool, position) == minutes.minutes_of_cut(before, tool, position)
-  }
-
-  claim minutes.cut_minutes(after, tool, from, to) == minutes.cut_minutes(before, tool, from, to)
 }
 
 // The cut either moves nothing on, or takes its type off a part that its job's cuts count for.

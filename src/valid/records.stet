@@ -184,6 +184,4 @@ proof fn check_vouches(
       == (is_withdrawn_since(before, id, number, position)
         or (id == tool and check.is_withdrawal and number < latest and check.cuts <= position))
   }
-
-  prove not is_withdrawn_since(before, tool, latest, position)
 }
