@@ -7,7 +7,7 @@ An HTTP service that gives machining cells only as many parts as their cutting t
     stet build
     ADMIN_NAME=admin ADMIN_PASSWORD='a long password' tmp/main
 
-It listens on `HOST` and `PORT` (127.0.0.1:8080), and keeps its data in the folder `DATA` (data/). On data from a release that kept holds in their parts' rows, its first start moves them to a table, at about 5 seconds a million. Take a backup before an upgrade, since an earlier release refuses data that this one has written. In another shell:
+It listens on `HOST` and `PORT` (127.0.0.1:8080), and keeps its data in the folder `DATA` (data/). On data from a release that kept holds in their parts' rows, its first start moves them to a table, at about 5 seconds a million. Take a backup before an upgrade, since an earlier release may refuse data that this one has written. The last one does once there's a paused order or a withdrawal. In another shell:
 
 ```sh
 call() { curl -s -X "$2" "127.0.0.1:8080$3" -H "Authorization: Bearer $1" ${4:+--json "$4"}; echo; }
