@@ -6,19 +6,15 @@ None.
 
 ## Rules that must always hold
 
-1. No job is planned to take a tool beyond its allowed minutes, or to use a broken tool. A part's minutes are those that its order gives.
-2. A broken tool's parts are held for exactly the cuts that no standing check vouches for, until they're released, whether or not it was the planned copy. A withdrawal never lifts a hold.
+1. No job is planned to take a tool beyond its allowed minutes, or to use a broken tool. After any report or change of limit, no running job counts on more minutes than the tools concerned have left. A part's minutes are those that its order gives.
+2. A broken tool's parts are held for exactly the cuts that no standing check vouches for, whether or not it was the planned copy. Nothing hides an earlier cut from a breakage, and only an inspector's release lifts a hold.
 3. Splitting an order, among jobs or into a new order, never loses or repeats a serial number.
-4. A held part gets no new job until an inspector releases it, and a scrapped part never does.
+4. A part never joins a job while it's held or its order is paused, or once it's scrapped.
 5. A serial number's history names every tool that cut it, once for each job, and is never rewritten. A cut of a job's part by any registered tool of a type in the job's operation is never refused, however late it's reported.
-6. After any report or change of limit, no running job counts on more minutes than the tools concerned have left.
-7. A job plans exactly the cuts that its parts still need.
-8. A part finishes an operation only once each of its types has cut it for that operation. Every cut that a rework calls for is made in a job claimed after that rework.
-9. Resuming and rework never lift a hold, or hide an earlier cut from a breakage.
-10. An order grows by exactly the number of parts asked for, or not at all, and never past 10,000, scrapped ones included.
-11. Adding parts changes no job, tool or hold.
-12. A machine is never forbidden to report the breakage of a tool that cut in its job.
-13. A paused order's parts never join a job.
+6. A job plans exactly the cuts that its parts still need.
+7. A part finishes an operation only once each of its types has cut it for that operation. Every cut that a rework calls for is made in a job claimed after that rework.
+8. An order grows by exactly the number of parts asked for, or not at all, and never past 10,000, scrapped ones included. That changes no job, tool or hold.
+9. A machine is never forbidden to report the breakage of a tool that cut in its job.
 
 ## Other rules
 

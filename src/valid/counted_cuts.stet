@@ -13,7 +13,7 @@ pub spec fn are_valid(state: State) -> Bool {
   has_cuts_for_progress(state) and has_operations_for_jobs(state) and counts_only_fresh_jobs(state)
 }
 
-// Rule 8.
+// Rule 7 of NOTES.md.
 spec fn has_cuts_for_progress(state: State) -> Bool {
   every serial: Text, position: Int, tool_type: Text {
     if is_done(state, serial, position, tool_type) {

@@ -4,7 +4,7 @@ import /src/parts { is_held_for }
 import /src/proofs/frames
 import /src/state { State }
 
-// Rule 2, read from the records alone, with none of the counters that the code goes by.
+// Rule 2 of NOTES.md, read from the records alone, with none of the counters that the code goes by.
 pub proof fn holds_are_exact(state: State, serial: Text, tool: Text) {
   require state.is_valid()
   claim is_held_for(state, serial, tool)
