@@ -1,5 +1,6 @@
 import tasks
 import server/scenarios
+import ./fixtures { stamp }
 import ./scene {
   claim_with, column, cut, cut_all, drilling, hire, operation, plan_of, refusal, serial_range,
   serials_of, stop_job, with_shop,
@@ -169,5 +170,5 @@ test "a check is due after 10,000 cuts without one, unless the tool has broken" 
   tool = Tool { tool_type: "drill", cut_count: 10_005, checked_cuts: 5 }
   expect is_check_due(tool)
   expect not is_check_due(Tool { ..tool, checked_cuts: 6 })
-  expect not is_check_due(Tool { ..tool, broken: Stamp { by: "sam", at: Moment.epoch() } })
+  expect not is_check_due(Tool { ..tool, broken: stamp() })
 }

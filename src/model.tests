@@ -2,13 +2,13 @@
 // NOTES.md. The model's minutes are in hundredths.
 import error
 import sim
-import time
 import server/saved_state { Tx }
 import server/store
 import ./access { Account }
 import ./breakages
 import ./cuts { SentCut }
 import ./dispatch
+import ./fixtures { date_of, stamp }
 import ./inspection
 import ./jobs
 import ./orders { Need, Operation, Order }
@@ -175,11 +175,6 @@ fn Model.plan(self, loaded: [Text], most: Int) -> Plan {
 // The real state and the model, which take each step together. Steps are tried whether or not
 // they're allowed, and the two have to refuse the same ones.
 type Shift { state: State = State {}, model: Model = Model {}, tx: Tx }
-
-// An inspector does all but claim jobs and check tools, since `State.rules` looks at no other role.
-fn stamp(by: Str = "ida") -> Stamp { Stamp { by, at: Moment.epoch() } }
-
-fn date_of(day: Int) -> time.Date { time.date(Moment.epoch() + 24h * day) }
 
 // Makes a change as the store would. Returns false if it's refused.
 fn Shift.change(edit self, make_edit: fn(edit State, edit Tx) fails error.Error) -> Bool {

@@ -1,25 +1,13 @@
 import system { FakeDisk }
-import time
 import server/rules
 import server/saved_state
 import server/saved_state_disk
 import ./breakages
 import ./cuts { SentCut }
 import ./dispatch
-import ./orders { Need, Operation, Order }
+import ./fixtures { set_up_small_shop, stamp }
 import ./state { database }
 import ./tools
-
-fn stamp() -> Stamp { Stamp { by: "cell", at: Moment.epoch() } }
-
-// Adds the drill D1, and an order whose one part needs it.
-fn set_up(edit state: State) {
-  tools.set_allowed_minutes(edit state, stamp(), "drill", 10)
-  tools.register(edit state, "D1", "drill", 0)
-  holes = Operation { name: "holes", tools: [Need { tool_type: "drill", minutes: 1 }] }
-  order = Order { product: "plate", due: time.date(Moment.epoch()), operations: [holes] }
-  orders.enter(edit state, stamp(), "A", order, 1)
-}
 
 // The store has room for a few rows in each change, and not for a list of the holds.
 test "a cut or a breakage takes no more room, however many holds its part has"
@@ -27,9 +15,9 @@ test "a cut or a breakage takes no more room, however many holds its part has"
   is_cut_first = each(true, false)
   options = saved_state.Options { max_change_bytes: 2_048 }
   with saved_state.Store = saved_state_disk.open_in(database, "data", options) {
-    database.change(rules.no_caller(), (state, _) => set_up(edit state))
+    database.change(rules.no_caller(), (state, _) => set_up_small_shop(edit state))
     job = database.change(rules.no_caller(), (state, tx) => {
-      dispatch.claim_job(edit state, edit tx, stamp(), ["D1"], 1) else panic("there's no job")
+      dispatch.claim_job(edit state, edit tx, stamp("cell"), ["D1"], 1) else panic("there's no job")
     })
 
     for number in 0..200 {

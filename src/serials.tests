@@ -1,16 +1,14 @@
 // Serial numbers that pass five digits.
 import sim
-import time
 import server/saved_state
 import server/scenarios
 import ./dispatch
+import ./fixtures { add_tool, date_of, order_needing, stamp }
 import ./jobs
-import ./orders { Need, Operation, Order }
+import ./orders { Need }
 import ./parts { Part }
 import ./progress { Progress }
 import ./state { State }
-import ./tools { ToolType }
-import ./values { Stamp }
 import ./scene { add_parts, claim_with, column, operation, serials_of, split_order, with_shop }
 
 const later = "2027-05-01"
@@ -30,8 +28,6 @@ test "past 99,999, a split takes the highest numbers and a claim the lowest" wit
   })
 }
 
-fn stamp() -> Stamp { Stamp { by: "cell", at: Moment.epoch() } }
-
 // A series is named by an order's id, which may itself look like a serial number. The result is in
 // the order of the numbers, which lie around those that first need five, six and seven digits.
 fn random_serials() -> List<Text> {
@@ -48,13 +44,10 @@ fn shop_with(serials: [Text]) -> State {
   var state = State {}
   needs = ["drill", "mill"].map(tool_type => Need { tool_type, minutes: 1 })
   for need in needs {
-    state.tool_types.put(need.tool_type, ToolType { allowed_minutes: 100 })
-    tools.register(edit state, need.tool_type, need.tool_type, 0)
+    add_tool(edit state, need.tool_type, need.tool_type, allowed_minutes: 100)
   }
 
-  operation = Operation { name: "face", tools: copy needs }
-  due = time.date(Moment.epoch())
-  state.orders.put("A", Order { product: "plate", due, operations: [operation] })
+  state.orders.put("A", order_needing(needs))
   for serial in serials {
     progress = Progress.leaving(needs, [sim.one_of(needs).tool_type])
     state.parts.put(serial, Part { order: "A", progress })
@@ -69,7 +62,7 @@ test "a claim takes the group with the lowest number, and that group's lowest" (
   first = parts.stored(state, serials[0])
   group = serials.filter(serial => parts.stored(state, serial).progress == first.progress)
 
-  job = dispatch.claim_job(edit state, edit tx, stamp(), ["drill", "mill"], most)
+  job = dispatch.claim_job(edit state, edit tx, stamp("cell"), ["drill", "mill"], most)
   expect jobs.stored(state, job else panic("there's no job")).serials == group.first_items(most)
 }
 
@@ -79,7 +72,7 @@ test "a split takes the highest numbers" (extra: u8) {
   quantity = 1 + Int(extra) % (serials.size - 1)
   var state = shop_with(serials)
 
-  orders.split(edit state, stamp(), "A", "B", time.date(Moment.epoch()), quantity)
+  orders.split(edit state, stamp(), "A", "B", date_of(0), quantity)
   expect serials.filter(serial => parts.stored(state, serial).order == "B")
     == serials.last_items(quantity)
 }

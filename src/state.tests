@@ -1,12 +1,8 @@
 // These tests break each rule in `State.rules` on purpose. The routes never do, so nothing else
 // would notice if a rule were weakened or removed.
 import error
-import time
+import ./fixtures { set_up_small_shop, stamp }
 import ./inspection
-import ./orders { Need, Operation }
-import ./values { Stamp }
-
-fn stamp() -> Stamp { Stamp { by: "cell", at: Moment.epoch() } }
 
 // Returns the name of the rule that this edit breaks, or "" if it breaks none.
 fn broken_rule(
@@ -20,17 +16,9 @@ fn broken_rule(
   tx.broken_rule?.text() else ""
 }
 
-// Has an inspector, a setter, and the drill D1, which has cut 4 of its 10 minutes. Each of the
-// three parts of order A takes 3 minutes.
 fn shop() -> State {
   var state = State {}
-  state.accounts.put("ida", Account { name: "ida", role: :inspector })
-  state.accounts.put("sam", Account { name: "sam", role: :setter })
-  state.tool_types.put("drill", ToolType { allowed_minutes: 10 })
-  tools.register(edit state, "D1", "drill", 4)
-  holes = Operation { name: "holes", tools: [Need { tool_type: "drill", minutes: 3 }] }
-  order = Order { product: "plate", due: time.date(Moment.epoch()), operations: [holes] }
-  orders.enter(edit state, stamp(), "A", order, 3)
+  set_up_small_shop(edit state)
   state
 }
 
@@ -212,7 +200,7 @@ test "only a waiting part with no hold changes order, and it keeps its progress"
 }
 
 fn release(edit state: State, by: Str, tool: Str = "D1") {
-  inspection.release(edit state, Stamp { ..stamp(), by }, "A-00001", parts.Release { tool })
+  inspection.release(edit state, stamp(by), "A-00001", parts.Release { tool })
 }
 
 test "only an inspector lifts a hold" {
@@ -269,7 +257,7 @@ test "only an inspector sends a part back, and says so in its history" {
   (by, user_id) = (each("ida", "sam"), each("ida", "sam"))
   rework = parts.Rework { operation: 1, tool_types: ["drill"] }
   broken = broken_rule(done, user_id: user_id, make_edit: state => {
-    inspection.send_back(edit state, Stamp { ..stamp(), by }, "A-00001", rework)
+    inspection.send_back(edit state, stamp(by), "A-00001", rework)
   })
 
   expect broken == if by == "ida" and user_id == "ida" { "" } else { rule }
@@ -278,7 +266,7 @@ test "only an inspector sends a part back, and says so in its history" {
 test "only an inspector withdraws a check, and in their own name" {
   (by, user_id) = (each("ida", "sam"), each("ida", "sam"))
   broken = broken_rule(shop(), user_id: user_id, make_edit: state => {
-    breakages.withdraw_checks(edit state, Stamp { ..stamp(), by }, "D1", 0)
+    breakages.withdraw_checks(edit state, stamp(by), "D1", 0)
   })
 
   expect broken
