@@ -3,8 +3,8 @@ import json
 import tasks
 import server/scenarios { Reply, kill, start }
 import ./scene {
-  Shop, add_parts, claim_with, column, cut_all, hire, job_path, plan_of, refusal, serial_range,
-  serials_of, split_order, with_plate_shop,
+  Shop, add_parts, claim_with, column, cut_all, hire, job_path, plan_of, refusal, scrap_part,
+  serial_range, serials_of, split_order, with_plate_shop,
 }
 
 with scenarios
@@ -27,10 +27,6 @@ fn claim_plates(shop: Shop) -> Reply { claim_with(shop.cell, ["M1", "D1", "T1"])
 
 fn finish(shop: Shop, job: Reply) { cut_all(shop, job, ["M1", "D1", "T1"]) }
 
-fn scrap(shop: Shop, serial: Str) {
-  expect shop.inspector.post("/parts/{serial}/scrap", `{}`).status() == 200
-}
-
 test "added parts run on from the order's last, and are entered in that planner's name" {
   with_order_a(shop => {
     reply = add_parts(hire("paula", "planner"), "A", 2)
@@ -52,7 +48,7 @@ test "added parts run on from the order's last, and are entered in that planner'
 test "an added part replaces scrap in an order that had nothing left to do" {
   with_order_a(shop => {
     finish(shop, claim_plates(shop))
-    scrap(shop, "A-00003")
+    expect scrap_part(shop.inspector, "A-00003").status() == 200
     reply = add_parts(shop.planner, "A", 1)
     expect reply.int_at("quantity") == 13
     expect reply.json_at("parts")
@@ -73,7 +69,7 @@ test "added parts don't join a job that's running" {
     running = shop.get(job_path(job))
     expect running.text_at("status") == "running" and running.int_at("parts.size") == 12
     expect shop.minutes_of("M1") == "0.00 used, 72.00 reserved"
-    expect column(shop.get("/tool-changes"), "tool") == ""
+    expect shop.open_changes("tool") == ""
 
     finish(shop, job)
     expect serials_of(claim_plates(shop)) == serial_range("A", 13, 15)
@@ -108,7 +104,7 @@ test "adding can't take an order past 10,000 parts, scrapped ones included" {
   set_time_limit(120s)
   with_plate_shop(shop => {
     shop.enter_plates("C", 9_998)
-    scrap(shop, "C-00003")
+    expect scrap_part(shop.inspector, "C-00003").status() == 200
     expect refusal(add_parts(shop.planner, "C", 3)) == "409 too_many_parts"
     expect added(add_parts(shop.planner, "C", 2)) == "C-09999 C-10000"
     expect refusal(add_parts(shop.planner, "C", 1)) == "409 too_many_parts"

@@ -2,8 +2,8 @@ import tasks
 import server/scenarios
 import ./fixtures { stamp }
 import ./scene {
-  claim_with, column, cut, cut_all, drilling, hire, operation, plan_of, refusal, serial_range,
-  serials_of, stop_job, with_shop,
+  check_tool, claim_with, close_change, column, cut, cut_all, drilling, hire, operation, plan_of,
+  refusal, report_breakage, serial_range, serials_of, stop_job, with_shop,
 }
 
 with scenarios
@@ -13,7 +13,7 @@ test "a breakage holds what the tool cut since its last good check, in any job o
     shop.enter("A", 2, [operation("holes", [("drill", 2)])])
     first = claim_with(shop.cell, ["D1"])
     _ = cut(shop.cell, first, "D1", ["A-00001"])
-    expect shop.cell.post("/tools/D1/checks", `{"cuts":1}`).status() == 200
+    expect check_tool(shop.cell, "D1", 1).status() == 200
     _ = cut(shop.cell, first, "D1", ["A-00002"])
 
     // D1 is planned for B-00002 but never cuts it, and its spare cuts B-00003.
@@ -32,9 +32,9 @@ test "a check that's entered late vouches only for the cuts that it saw" {
   with_shop(shop => {
     shop.enter("A", 3, [drilling()])
     _ = cut(shop.cell, claim_with(shop.cell, ["D1"]), "D1", ["A-00001", "A-00002", "A-00003"])
-    expect shop.setter.post("/tools/D1/checks", `{"cuts":4}`).status() == 400
-    expect shop.setter.post("/tools/D1/checks", `{"cuts":2}`).status() == 200
-    expect shop.inspector.post("/tools/D1/checks", `{"cuts":1}`).status() == 200
+    expect check_tool(shop.setter, "D1", 4).status() == 400
+    expect check_tool(shop.setter, "D1", 2).status() == 200
+    expect check_tool(shop.inspector, "D1", 1).status() == 200
     expect column(shop.get("/tools/D1/checks"), "by") == "sam ida"
 
     shop.break_tool("D1")
@@ -50,14 +50,14 @@ test "nobody may leave out how many cuts a check saw" {
     _ = cut(shop.cell, job, "D1", ["A-00001", "A-00002", "A-00003", "A-00004"])
     path = "/tools/D1/checks"
     for caller in [shop.inspector, shop.setter, shop.cell] {
-      for reply in [caller.post(path, `{}`), caller.post(path, `{"cuts":null}`)] {
+      for reply in [check_tool(caller, "D1", none), caller.post(path, `{"cuts":null}`)] {
         expect reply.status() == 400 and reply.text_at("field") == "cuts"
       }
     }
 
     expect shop.get(path).int_at("items.size") == 0
-    expect shop.inspector.post(path, `{"cuts":1}`).status() == 200
-    if is_checked_by_machine { expect shop.cell.post(path, `{"cuts":4}`).status() == 200 }
+    expect check_tool(shop.inspector, "D1", 1).status() == 200
+    if is_checked_by_machine { expect check_tool(shop.cell, "D1", 4).status() == 200 }
 
     shop.break_tool("D1")
     expect shop.held_serials() == if is_checked_by_machine { "" } else { "A-00002 A-00003 A-00004" }
@@ -68,14 +68,13 @@ test "a machine's check that arrives twice vouches only for the cuts that it saw
   with_shop(shop => {
     job = shop.claim_three_parts()
     _ = cut(shop.cell, job, "D1", ["A-00001"])
-    path = "/tools/D1/checks"
-    refused = shop.cell.post(path, `{}`)
+    refused = check_tool(shop.cell, "D1", none)
     expect refused.status() == 400 and refused.text_at("field") == "cuts"
-    expect shop.get(path).int_at("items.size") == 0
-    expect shop.cell.post(path, `{"cuts":1}`).status() == 200
+    expect shop.get("/tools/D1/checks").int_at("items.size") == 0
+    expect check_tool(shop.cell, "D1", 1).status() == 200
 
     _ = cut(shop.cell, job, "D1", ["A-00002", "A-00003"])
-    expect shop.cell.post(path, `{"cuts":1}`).status() == 200
+    expect check_tool(shop.cell, "D1", 1).status() == 200
     shop.break_tool("D1")
     expect shop.held_serials() == "A-00002 A-00003"
   })
@@ -87,7 +86,7 @@ test "a part is held whether its cut is reported before the breakage or after it
     job = claim_with(shop.cell, ["D1"])
     _ = simulate(only: [], () => tasks.map_index(2, i => {
       if i == 0 {
-        shop.setter.post("/tools/D1/breakage", "")
+        report_breakage(shop.setter, "D1")
       } else {
         cut(shop.cell, job, "D1", ["A-00001"])
       }
@@ -129,10 +128,10 @@ test "a machine is shown that a part in its job has been held" {
 test "a tool breaks once, and a machine checks only the tools in it" {
   with_shop(shop => {
     _ = claim_with(shop.cell, ["D1"])
-    expect hire("cell-2", "machine").post("/tools/D1/checks", `{}`).status() == 403
-    expect shop.cell.post("/tools/D1/breakage", "").text_at("broken.by") == "cell-1"
-    expect refusal(shop.cell.post("/tools/D1/breakage", "")) == "409 tool_broken"
-    expect refusal(shop.setter.post("/tools/D1/checks", `{}`)) == "409 tool_broken"
+    expect check_tool(hire("cell-2", "machine"), "D1", none).status() == 403
+    expect report_breakage(shop.cell, "D1").text_at("broken.by") == "cell-1"
+    expect refusal(report_breakage(shop.cell, "D1")) == "409 tool_broken"
+    expect refusal(check_tool(shop.setter, "D1", none)) == "409 tool_broken"
   })
 }
 
@@ -141,10 +140,10 @@ test "a machine may report the breakage of a spare that it used but didn't list"
     other = hire("cell-2", "machine")
     job = shop.claim_three_parts(quantity: 6)
     expect cut(shop.cell, job, "D2", ["A-00001"]).status() == 200
-    expect shop.cell.post("/tools/D2/checks", `{"cuts":1}`).status() == 403
-    expect other.post("/tools/D2/breakage", "").status() == 403
+    expect check_tool(shop.cell, "D2", 1).status() == 403
+    expect report_breakage(other, "D2").status() == 403
 
-    expect shop.cell.post("/tools/D2/breakage", "").status() == 200
+    expect report_breakage(shop.cell, "D2").status() == 200
     expect shop.held_serials() == "A-00001"
     expect plan_of(claim_with(other, ["D2"])) == "no job"
   })
@@ -155,13 +154,12 @@ test "a machine may report the breakage of a tool that it used, after the tool h
   with_shop(shop => {
     shop.enter("A", 20, [operation("holes", [("drill", 2)])])
     cut_all(shop, claim_with(shop.cell, ["D1"]), ["D1"])
-    change = shop.get("/tool-changes").text_at("items.0.id")
-    expect shop.setter.post("/tool-changes/{change}/close", `{"replacement":"D2"}`).status() == 200
+    expect close_change(shop.setter, shop.open_changes("id"), "D2").status() == 200
     if is_listed_elsewhere {
       expect claim_with(hire("cell-2", "machine"), ["D1"]).status() == 200
     }
 
-    expect shop.cell.post("/tools/D1/breakage", "").status() == 200
+    expect report_breakage(shop.cell, "D1").status() == 200
     expect shop.held_serials() == serial_range("A", 1, 5)
   })
 }

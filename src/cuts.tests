@@ -2,7 +2,7 @@ import tasks
 import server/scenarios
 import ./scene {
   claim_with, column, cut, drilling, hire, job_path, operation, plan_of, refusal, report_cuts,
-  serials_of, stop_job, with_shop,
+  scrap_part, serials_of, set_limit, stop_job, with_shop,
 }
 
 with scenarios
@@ -30,7 +30,7 @@ test "a part goes through its operations in order, and its history names each to
 test "a part shows the types that its operation still needs, in that operation's order" {
   with_shop(shop => {
     shop.enter("A", 4, [operation("face", [("mill", 5), ("drill", 1)]), drilling()])
-    expect shop.inspector.post("/parts/A-00004/scrap", `{}`).json_at("types_left") == "[]"
+    expect scrap_part(shop.inspector, "A-00004").json_at("types_left") == "[]"
     job = claim_with(shop.cell, ["D1", "M1"], max_parts: 2)
     _ = cut(shop.cell, job, "D2", ["A-00001"])
     expect shop.types_left("A") == "mill mill+drill mill+drill -"
@@ -246,7 +246,7 @@ test "a spare's cut, the planned tool's and a lower limit at once leave no job s
     replies = simulate(only: [], () => tasks.map_index(3, i => match i {
       0 => cut(shop.cell, job, "D2", ["A-00001"])
       1 => cut(shop.setter, job, "D1", ["A-00001"])
-      else => shop.planner.put("/tool-types/drill", `{"allowed_minutes":5}`)
+      else => set_limit(shop.planner, "drill", 5)
     }))
 
     // In any order, D1 would need 6 minutes.

@@ -1,6 +1,7 @@
 import server/scenarios
 import ./scene {
-  Shop, claim_with, column, cut, drilling, operation, plan_of, refusal, serials_of, with_shop,
+  Shop, claim_with, column, cut, drilling, operation, plan_of, refusal, release_part, scrap_part,
+  serials_of, with_shop,
 }
 
 with scenarios
@@ -18,15 +19,14 @@ fn hold_two_parts(shop: Shop) {
 test "a part goes on once each of its holds is released" {
   with_shop(shop => {
     hold_two_parts(shop)
-    path = "/parts/A-00001/release"
-    expect shop.setter.post(path, `{"tool":"D1"}`).status() == 403
-    expect shop.inspector.post(path, `{"tool":"D1"}`).json_at("held_for") == `["M1"]`
-    expect refusal(shop.inspector.post(path, `{"tool":"D1"}`)) == "409 not_held"
+    expect release_part(shop.setter, "A-00001", "D1").status() == 403
+    expect release_part(shop.inspector, "A-00001", "D1").json_at("held_for") == `["M1"]`
+    expect refusal(release_part(shop.inspector, "A-00001", "D1")) == "409 not_held"
     expect plan_of(claim_with(shop.cell, ["D2"])) == "no job"
 
-    expect shop.inspector.post(path, `{"tool":"M1","note":"no marks"}`).status() == 200
+    expect release_part(shop.inspector, "A-00001", "M1", note: "no marks").status() == 200
     expect serials_of(claim_with(shop.cell, ["D2"])) == "A-00001"
-    expect refusal(shop.inspector.post("/parts/A-00001/scrap", `{}`)) == "409 job_running"
+    expect refusal(scrap_part(shop.inspector, "A-00001")) == "409 job_running"
 
     history = shop.get("/parts/A-00001/history")
     expect column(history, "by") == "pat cell-1 cell-1 sam cell-1 sam ida ida cell-1"
@@ -37,8 +37,8 @@ test "a part goes on once each of its holds is released" {
 test "a scrapped part leaves the inspectors' list, and stays in its order" {
   with_shop(shop => {
     hold_two_parts(shop)
-    expect shop.inspector.post("/parts/A-00002/scrap", `{"note":"burr"}`).status() == 200
-    expect refusal(shop.inspector.post("/parts/A-00002/release", `{"tool":"D1"}`)) == "409 scrapped"
+    expect scrap_part(shop.inspector, "A-00002", note: "burr").status() == 200
+    expect refusal(release_part(shop.inspector, "A-00002", "D1")) == "409 scrapped"
     expect shop.held_serials() == "A-00001"
     expect column(shop.get("/orders/A/parts"), "status") == "held scrapped"
   })

@@ -5,8 +5,9 @@ import server/access_test { Customer }
 import server/request_search
 import server/scenarios { Reply }
 import ./scene {
-  Shop, add_parts, claim_with, column, cut, drilling, hire, operation, order_json, signed_in,
-  split_order, stop_job, with_server, with_shop,
+  Shop, add_parts, check_tool, claim_with, close_change, column, cut, drilling, hire, operation,
+  order_json, pause_order, release_part, report_breakage, rework_part, scrap_part, set_limit,
+  signed_in, split_order, stop_job, unpause_order, with_server, with_shop, withdraw,
 }
 
 // Hires one of each role, and sends a working request to each route that needs other records first.
@@ -23,35 +24,33 @@ fn set_up_shop(name: Str) -> Customer {
 
   (drill, tool, spare) = ("{name}-drill", "{name}-D1", "{name}-D2")
   (tap, tap_tool) = ("{name}-tap", "{name}-T1")
-  _ = planner.put("/tool-types/{drill}", `{"allowed_minutes":3}`)
-  _ = planner.put("/tool-types/{tap}", `{"allowed_minutes":30}`)
+  _ = set_limit(planner, drill, 3)
+  _ = set_limit(planner, tap, 30)
   for (tool_type, id) in [(drill, tool), (drill, spare), (tap, tap_tool)] {
     _ = setter.post("/tools", json.object().put("id", id).put("tool_type", tool_type).finish())
   }
 
   _ = planner.post("/orders", order_json(name, 5, [operation("holes", [(drill, 1), (tap, 1)])]))
 
-  _ = setter.post("/tools/{tool}/checks", `{"cuts":0}`)
+  _ = check_tool(setter, tool, 0)
   job = claim_with(machine, [tool, tap_tool])
   _ = cut(machine, job, tap_tool, ["{name}-00001", "{name}-00002"])
   _ = cut(machine, job, tool, ["{name}-00001", "{name}-00002"])
-  _ = machine.post("/tools/{tool}/breakage", "")
+  _ = report_breakage(machine, tool)
   _ = stop_job(machine, job)
-  _ = inspector.post("/tools/{tool}/checks/withdraw", `{"cuts":0}`)
+  _ = withdraw(inspector, tool, 0)
 
-  rework = `{"operation":1,"tool_types":[` + json.quote(drill) + "," + json.quote(tap) + "]}"
-  _ = inspector.post("/parts/{name}-00001/rework", rework)
-  release = json.object().put("tool", tool).put("note", "no marks").finish()
-  _ = inspector.post("/parts/{name}-00001/release", release)
-  _ = inspector.post("/parts/{name}-00005/scrap", `{}`)
+  _ = rework_part(inspector, "{name}-00001", 1, [drill, tap])
+  _ = release_part(inspector, "{name}-00001", tool, note: "no marks")
+  _ = scrap_part(inspector, "{name}-00005")
 
   change = setter.get("/tool-changes").text_at("items.0.id")
-  _ = setter.post("/tool-changes/{change}/close", json.object().put("replacement", spare).finish())
+  _ = close_change(setter, change, spare)
 
   _ = split_order(planner, name, "{name}-rush", 1)
   _ = add_parts(planner, name, 1)
-  _ = planner.post("/orders/{name}-rush/pause", "")
-  _ = planner.post("/orders/{name}-rush/unpause", "")
+  _ = pause_order(planner, "{name}-rush")
+  _ = unpause_order(planner, "{name}-rush")
 
   Customer {
     people: [planner, setter, inspector, machine],
@@ -89,7 +88,7 @@ fn work_until_breakage(shop: Shop) -> Reply {
   if job.end is not :status(200) { return job }
   report = cut(shop.cell, job, "D1", ["A-00001", "A-00002"])
   if report.end is not :status(200) { return report }
-  shop.cell.with_header("idempotency-key", "breakage").post("/tools/D1/breakage", "")
+  report_breakage(shop.cell.with_header("idempotency-key", "breakage"), "D1")
 }
 
 test "whatever fails, holds that were acknowledged are kept, and a retry repeats nothing"
@@ -104,6 +103,6 @@ test "whatever fails, holds that were acknowledged are kept, and a retry repeats
     expect shop.held_serials() == "A-00001 A-00002"
     expect shop.get("/tools/D1").json_at("used_minutes") == "6.00"
     expect column(shop.get("/orders/A/parts"), "status") == "held held machining waiting waiting"
-    expect column(shop.get("/tool-changes"), "reason") == "broken"
+    expect shop.open_changes("reason") == "broken"
   })
 }

@@ -2,8 +2,8 @@
 import tasks
 import server/scenarios { kill, start }
 import ./scene {
-  claim_with, column, cut, plan_of, refusal, report_cuts, serial_range, serials_of, stop_job,
-  with_plate_shop,
+  claim_with, column, cut, plan_of, refusal, release_part, report_cuts, serial_range, serials_of,
+  split_order, stop_job, with_plate_shop,
 }
 
 with scenarios
@@ -24,7 +24,7 @@ test "after a breakage, the next job plans only the cuts that its parts still ne
     expect shop.minutes_of("D2") == "0.00 used, 18.00 reserved"
     expect shop.minutes_of("T1") == "0.00 used, 9.00 reserved"
     expect shop.minutes_of("M1") == "72.00 used, 0.00 reserved"
-    expect column(shop.get("/tool-changes"), "tool") == "D1"
+    expect shop.open_changes("tool") == "D1"
   })
 }
 
@@ -68,8 +68,7 @@ test "a late cut counts toward its own job's operation, even after a split" {
     shop.enter_b()
     job = claim_with(shop.cell, ["D1", "T1"])
     _ = stop_job(shop.setter, job)
-    split = `{"id":"C","due":"2027-05-01","quantity":1}`
-    expect shop.planner.post("/orders/B/split", split).status() == 201
+    expect split_order(shop.planner, "B", "C", 1, due: "2027-05-01").status() == 201
 
     late = report_cuts(shop.cell, job, [
       ("B-00001", "D1"),
@@ -101,7 +100,7 @@ test "a late cut by a broken tool counts, and holds its part" {
     _ = stop_job(shop.cell, job)
     _ = report_cuts(shop.cell, job, [("A-00001", "D1"), ("A-00001", "T1")])
     expect shop.held_serials() == "A-00001"
-    released = shop.inspector.post("/parts/A-00001/release", `{"tool":"D1"}`)
+    released = release_part(shop.inspector, "A-00001", "D1")
     expect released.text_at("status") == "finished"
   })
 }

@@ -1,30 +1,24 @@
 // An inspector has a bad cut made again.
 import tasks
-import server/scenarios { Reply }
+import server/scenarios
 import ./scene {
-  Shop, claim_with, column, cut, cut_all, plan_of, refusal, serial_range, serials_of, stop_job,
-  with_plate_shop,
+  claim_with, column, cut, cut_all, plan_of, refusal, release_part, rework_part, scrap_part,
+  serial_range, serials_of, stop_job, with_plate_shop,
 }
 
 with scenarios
-
-const drill_again = `{"operation":1,"tool_types":["drill"]}`
-
-fn send_back(shop: Shop, serial: Str, body: Str) -> Reply {
-  shop.inspector.post("/parts/{serial}/rework", body)
-}
 
 test "a rework of the current operation adds to the types left, and lifts no hold" {
   with_plate_shop(shop => {
     shop.break_drill_in_a()
     for _ in 0..2 {
-      part = send_back(shop, "A-00003", drill_again)
+      part = rework_part(shop.inspector, "A-00003", 1, ["drill"])
       expect part.status() == 200 and part.text_at("status") == "held"
       expect part.json_at("types_left") == `["drill","tap"]`
     }
 
     for i in 1..=3 {
-      expect shop.inspector.post("/parts/A-0000{i}/release", `{"tool":"D1"}`).status() == 200
+      expect release_part(shop.inspector, "A-0000{i}", "D1").status() == 200
     }
 
     expect plan_of(claim_with(shop.cell, ["D2"])) == "no job"
@@ -43,7 +37,7 @@ test "a late cut doesn't count once its part has had another job or a rework" {
     _ = stop_job(shop.cell, first)
     second = claim_with(shop.cell, ["D1", "T1"], max_parts: 1)
     expect serials_of(second) == "B-00001"
-    expect send_back(shop, "B-00002", drill_again).status() == 200
+    expect rework_part(shop.inspector, "B-00002", 1, ["drill"]).status() == 200
 
     _ = cut(shop.cell, first, "T1", ["B-00001", "B-00002", "B-00003"])
     for i in 1..=3 {
@@ -66,8 +60,7 @@ test "a finished part goes back for just the types named, and then needs every l
     cut_all(shop, first, ["D1", "T1"])
     cut_all(shop, claim_with(shop.cell, ["D1", "T1"]), ["D1"])
 
-    fields = `"operation":1,"tool_types":["tap"],"note":"torn thread"}`
-    part = send_back(shop, "B-00001", `{` + fields)
+    part = rework_part(shop.inspector, "B-00001", 1, ["tap"], note: "torn thread")
     expect part.text_at("status") == "waiting" and part.int_at("operations_done") == 0
     expect part.json_at("types_left") == `["tap"]`
     order = shop.get("/orders/B")
@@ -88,7 +81,8 @@ test "a finished part goes back for just the types named, and then needs every l
     expect column(history, "event.type")
       == "entered assigned cut cut assigned cut sent_back assigned cut assigned cut"
     expect history.text_at("items.6.by") == "ida"
-    expect history.json_at("items.6.event") == `{"type":"sent_back",` + fields
+    expect history.json_at("items.6.event")
+      == `{"type":"sent_back","operation":1,"tool_types":["tap"],"note":"torn thread"}`
   })
 }
 
@@ -97,7 +91,7 @@ test "a job that's still running can't make a rework's cut, and its own cut stay
     shop.enter_ten_parts()
     first = claim_with(shop.cell, ["D1"])
     _ = cut(shop.cell, first, "D1", ["A-00001"])
-    expect send_back(shop, "A-00001", drill_again).status() == 200
+    expect rework_part(shop.inspector, "A-00001", 1, ["drill"]).status() == 200
     expect cut(shop.cell, first, "D2", ["A-00001"]).text_at("status") == "running"
     _ = stop_job(shop.cell, first)
     expect cut(shop.cell, first, "D3", ["A-00001"]).status() == 200
@@ -112,29 +106,30 @@ test "a job that's still running can't make a rework's cut, and its own cut stay
 test "a rework that's refused changes nothing, and a bad field is named before any conflict" {
   with_plate_shop(shop => {
     shop.enter_b()
-    too_early = `{"operation":2,"tool_types":["drill"]}`
-    expect refusal(send_back(shop, "B-00001", too_early)) == "409 not_reached"
-    expect shop.setter.post("/parts/B-00001/rework", drill_again).status() == 403
-    expect send_back(shop, "B-00009", drill_again).status() == 404
+    expect refusal(rework_part(shop.inspector, "B-00001", 2, ["drill"])) == "409 not_reached"
+    expect rework_part(shop.setter, "B-00001", 1, ["drill"]).status() == 403
+    expect rework_part(shop.inspector, "B-00009", 1, ["drill"]).status() == 404
 
-    _ = shop.inspector.post("/parts/B-00001/scrap", `{}`)
+    _ = scrap_part(shop.inspector, "B-00001")
     expect serials_of(claim_with(shop.cell, ["D1", "T1"], max_parts: 1)) == "B-00002"
-    for body in [drill_again, too_early] {
-      expect refusal(send_back(shop, "B-00001", body)) == "409 scrapped"
-      expect refusal(send_back(shop, "B-00002", body)) == "409 job_running"
+    for number in [1, 2] {
+      expect refusal(rework_part(shop.inspector, "B-00001", number, ["drill"])) == "409 scrapped"
+      expect refusal(rework_part(shop.inspector, "B-00002", number, ["drill"])) == "409 job_running"
     }
 
+    wrong: List<(Int, List<Text>, Text)> = [
+      (0, ["drill"], "operation"),
+      (3, ["drill"], "operation"),
+      (Int.min_value(), [], "operation"),
+      (1, [], "tool_types"),
+      (1, ["mill"], "tool_types"),
+      (1, ["tap", "tap"], "tool_types"),
+      (2, ["drill", "tap"], "tool_types"),
+    ]
+
     for serial in ["B-00001", "B-00002", "B-00003"] {
-      for (body, field) in [
-        (`{"operation":0,"tool_types":["drill"]}`, "operation"),
-        (`{"operation":3,"tool_types":["drill"]}`, "operation"),
-        (`{"operation":-9223372036854775808,"tool_types":[]}`, "operation"),
-        (`{"operation":1,"tool_types":[]}`, "tool_types"),
-        (`{"operation":1,"tool_types":["mill"]}`, "tool_types"),
-        (`{"operation":1,"tool_types":["tap","tap"]}`, "tool_types"),
-        (`{"operation":2,"tool_types":["drill","tap"]}`, "tool_types"),
-      ] {
-        reply = send_back(shop, serial, body)
+      for (number, tool_types, field) in wrong {
+        reply = rework_part(shop.inspector, serial, number, tool_types)
         expect reply.status() == 400 and reply.text_at("field") == field
       }
 
@@ -151,7 +146,7 @@ test "a rework and a late report at once leave the part needing the rework's cut
     job = claim_with(shop.cell, ["D1"])
     _ = stop_job(shop.setter, job)
     replies = simulate(only: [], () => tasks.map_index(2, i => match i {
-      0 => send_back(shop, "A-00001", drill_again)
+      0 => rework_part(shop.inspector, "A-00001", 1, ["drill"])
       else => cut(shop.cell, job, "D1", ["A-00001"])
     }))
 

@@ -2,6 +2,7 @@
 import json
 import server/scenarios { Reply, TestClient, anonymous, as_user }
 import ./main
+import ./values { Minutes }
 
 pub fn with_server(scene: fn()) {
   scenarios.run(
@@ -47,18 +48,20 @@ pub fn with_shop(scene: fn(Shop)) {
 // The same shop, where a mill may cut for 90 minutes, a drill for 60, and the new tap T1 for 40.
 pub fn with_plate_shop(scene: fn(Shop)) {
   with_shop(shop => {
-    for (tool_type, minutes) in [("mill", 90), ("drill", 60), ("tap", 40)] {
-      shop.allow(tool_type, minutes)
-    }
-
+    shop.allow("mill", 90)
+    shop.allow("drill", 60)
+    shop.allow("tap", 40)
     shop.add_tool("T1", "tap")
     scene(shop)
   })
 }
 
-pub fn Shop.allow(self, tool_type: Str, minutes: Int) {
-  body = json.object().put("allowed_minutes", minutes).finish()
-  expect @planner.put("/tool-types/{tool_type}", body).status() == 200
+pub fn set_limit(planner: TestClient, tool_type: Str, minutes: Minutes) -> Reply {
+  planner.put("/tool-types/{tool_type}", json.object().put("allowed_minutes", minutes).finish())
+}
+
+pub fn Shop.allow(self, tool_type: Str, minutes: Minutes) {
+  expect set_limit(@planner, tool_type, minutes).status() == 200
 }
 
 pub fn Shop.add_tool(self, id: Str, tool_type: Str, used_minutes: Int = 0) {
@@ -72,7 +75,7 @@ pub fn Shop.get(self, path: Str) -> Reply { @planner.get(path) }
 pub fn refusal(reply: Reply) -> Text { "{reply.status()} {reply.text_at("error")}" }
 
 // An operation, with the minutes that it takes from each type of tool.
-pub fn operation(name: Str, needs: [(Str, Int)]) -> Text {
+pub fn operation(name: Str, needs: [(Str, Minutes)]) -> Text {
   tools = needs.map(((tool_type, minutes)) => {
     json.object().put("tool_type", tool_type).put("minutes", minutes).finish()
   })
@@ -172,11 +175,64 @@ pub fn stop_job(machine: TestClient, claimed: Reply) -> Reply {
   machine.post("{job_path(claimed)}/stop", "")
 }
 
-pub fn Shop.break_tool(self, id: Str) {
-  expect @setter.post("/tools/{id}/breakage", "").status() == 200
+// In these bodies, a none is left out.
+data SentCheck is json.Json { cuts: Int? }
+data SentRelease is json.Json { tool: Text, note: Text? }
+data SentScrap is json.Json { note: Text? }
+data SentRework is json.Json { operation: Int, tool_types: List<Text>, note: Text? }
+data SentClosing is json.Json { replacement: Text? }
+
+pub fn check_tool(caller: TestClient, tool: Str, cuts: Int?) -> Reply {
+  caller.post("/tools/{tool}/checks", json.encode(SentCheck { cuts }))
 }
 
+pub fn withdraw(caller: TestClient, tool: Str, cuts: Int?) -> Reply {
+  caller.post("/tools/{tool}/checks/withdraw", json.encode(SentCheck { cuts }))
+}
+
+pub fn report_breakage(caller: TestClient, tool: Str) -> Reply {
+  caller.post("/tools/{tool}/breakage", "")
+}
+
+pub fn Shop.break_tool(self, id: Str) { expect report_breakage(@setter, id).status() == 200 }
+
 pub fn Shop.held_serials(self) -> Text { column(@get("/holds"), "serial") }
+
+pub fn release_part(caller: TestClient, serial: Str, tool: Str, note: Text? = none) -> Reply {
+  caller.post("/parts/{serial}/release", json.encode(SentRelease { tool, note }))
+}
+
+pub fn scrap_part(caller: TestClient, serial: Str, note: Text? = none) -> Reply {
+  caller.post("/parts/{serial}/scrap", json.encode(SentScrap { note }))
+}
+
+// `number` is the operation's, counted from 1.
+pub fn rework_part(
+  caller: TestClient,
+  serial: Str,
+  number: Int,
+  tool_types: List<Text>,
+  note: Text? = none,
+) -> Reply {
+  caller.post("/parts/{serial}/rework", json.encode(SentRework {
+    operation: number,
+    tool_types,
+    note,
+  }))
+}
+
+// One field of each open tool change, with spaces between them.
+pub fn Shop.open_changes(self, field: Str) -> Text { column(@get("/tool-changes"), field) }
+
+pub fn close_change(caller: TestClient, id: Str, replacement: Text? = none) -> Reply {
+  caller.post("/tool-changes/{id}/close", json.encode(SentClosing { replacement }))
+}
+
+pub fn pause_order(caller: TestClient, id: Str) -> Reply { caller.post("/orders/{id}/pause", "") }
+
+pub fn unpause_order(caller: TestClient, id: Str) -> Reply {
+  caller.post("/orders/{id}/unpause", "")
+}
 
 pub fn split_order(
   planner: TestClient,

@@ -1,30 +1,20 @@
 // An inspector withdraws checks that vouched for more cuts than were seen.
-import json
 import tasks
-import server/scenarios { Reply, TestClient, kill, start }
-import ./scene { Shop, claim_with, column, cut, cut_all, operation, refusal, with_shop }
+import server/scenarios { kill, start }
+import ./scene {
+  Shop, check_tool, claim_with, column, cut, cut_all, operation, refusal, release_part,
+  report_breakage, with_shop, withdraw,
+}
 
 with scenarios
-
-fn cuts_json(cuts: Int) -> Text { json.object().put("cuts", cuts).finish() }
-
-fn Shop.check(self, cuts: Int) -> Reply { @inspector.post("/tools/D1/checks", cuts_json(cuts)) }
-
-fn withdraw(caller: TestClient, cuts: Int, tool: Str = "D1") -> Reply {
-  caller.post("/tools/{tool}/checks/withdraw", cuts_json(cuts))
-}
-
-fn Shop.release(self, serial: Str) {
-  expect @inspector.post("/parts/{serial}/release", `{"tool":"D1"}`).status() == 200
-}
 
 test "a withdrawal lowers the earlier checks, and later ones count as usual" {
   is_checked_again = each(false, true)
   with_shop(shop => {
     cut_all(shop, shop.claim_three_parts(), ["D1"])
-    _ = shop.check(3)
-    expect shop.check(1).int_at("checked_cuts") == 3
-    withdrawn = withdraw(shop.inspector, 1)
+    _ = check_tool(shop.inspector, "D1", 3)
+    expect check_tool(shop.inspector, "D1", 1).int_at("checked_cuts") == 3
+    withdrawn = withdraw(shop.inspector, "D1", 1)
     expect withdrawn.status() == 200 and withdrawn.int_at("checked_cuts") == 1
     expect shop.held_serials() == ""
 
@@ -35,7 +25,10 @@ test "a withdrawal lowers the earlier checks, and later ones count as usual" {
 
     kill()
     start([])
-    if is_checked_again { expect shop.check(2).int_at("checked_cuts") == 2 }
+    if is_checked_again {
+      expect check_tool(shop.inspector, "D1", 2).int_at("checked_cuts") == 2
+    }
+
     shop.break_tool("D1")
     expect shop.held_serials() == if is_checked_again { "A-00003" } else { "A-00002 A-00003" }
   })
@@ -45,10 +38,10 @@ test "a withdrawal lowers the earlier checks, and later ones count as usual" {
 fn with_released_part(scene: fn(Shop)) {
   with_shop(shop => {
     cut_all(shop, shop.claim_three_parts(), ["D1"])
-    _ = shop.check(2)
+    _ = check_tool(shop.inspector, "D1", 2)
     shop.break_tool("D1")
     expect shop.held_serials() == "A-00003"
-    shop.release("A-00003")
+    expect release_part(shop.inspector, "A-00003", "D1").status() == 200
     scene(shop)
   })
 }
@@ -61,17 +54,17 @@ test "a withdrawal needs an inspector, a tool and a number of its checked cuts" 
     }
 
     for caller in [shop.setter, shop.planner, shop.cell] {
-      expect refusal(withdraw(caller, 0)) == "403 wrong_role"
+      expect refusal(withdraw(caller, "D1", 0)) == "403 wrong_role"
     }
 
-    expect withdraw(shop.inspector, 0, "Z").status() == 404
+    expect withdraw(shop.inspector, "Z", 0).status() == 404
     expect shop.held_serials() == "" and shop.get("/tools/D1/checks").int_at("items.size") == 1
   })
 }
 
 test "a withdrawal after a breakage holds the parts at once, and only once" {
   with_released_part(shop => {
-    expect withdraw(shop.inspector, 0).status() == 200
+    expect withdraw(shop.inspector, "D1", 0).status() == 200
     expect shop.held_serials() == "A-00001 A-00002"
     for serial in ["A-00001", "A-00002"] {
       history = shop.get("/parts/{serial}/history")
@@ -80,8 +73,8 @@ test "a withdrawal after a breakage holds the parts at once, and only once" {
     }
 
     expect shop.get("/parts/A-00003").text_at("status") == "finished"
-    shop.release("A-00001")
-    expect withdraw(shop.inspector, 0).status() == 200
+    expect release_part(shop.inspector, "A-00001", "D1").status() == 200
+    expect withdraw(shop.inspector, "D1", 0).status() == 200
     expect shop.held_serials() == "A-00002"
   })
 }
@@ -91,12 +84,12 @@ test "a withdrawal leaves a part that was held or released for a later cut by th
     holes = operation("holes", [("drill", 1)])
     shop.enter("A", 3, [holes, holes])
     cut_all(shop, claim_with(shop.cell, ["D1"]), ["D1"])
-    _ = shop.check(3)
+    _ = check_tool(shop.inspector, "D1", 3)
     _ = cut(shop.cell, claim_with(shop.cell, ["D1"]), "D1", ["A-00001", "A-00002"])
     shop.break_tool("D1")
-    shop.release("A-00001")
+    expect release_part(shop.inspector, "A-00001", "D1").status() == 200
 
-    expect withdraw(shop.inspector, 0).status() == 200
+    expect withdraw(shop.inspector, "D1", 0).status() == 200
     expect shop.held_serials() == "A-00002 A-00003"
     expect column(shop.get("/parts/A-00002/history"), "event.type")
       == "entered assigned cut assigned cut held"
@@ -106,9 +99,9 @@ test "a withdrawal leaves a part that was held or released for a later cut by th
 test "a withdrawal and a breakage at once hold the same parts, whichever comes first" {
   with_shop(shop => {
     cut_all(shop, shop.claim_three_parts(), ["D1"])
-    _ = shop.check(3)
+    _ = check_tool(shop.inspector, "D1", 3)
     replies = simulate(only: [], () => tasks.map_index(2, i => {
-      if i == 0 { withdraw(shop.inspector, 1) } else { shop.cell.post("/tools/D1/breakage", "") }
+      if i == 0 { withdraw(shop.inspector, "D1", 1) } else { report_breakage(shop.cell, "D1") }
     }))
 
     expect replies.all(reply => reply.status() == 200)
