@@ -10,7 +10,7 @@ with scenarios
 
 test "after a breakage, the next job plans only the cuts that its parts still need" {
   with_plate_shop(shop => {
-    shop.break_drill_in_a()
+    shop.stop_after_drill_breaks()
     expect shop.statuses("A") == "hhhwwwwwwwww"
     expect shop.types_left("A") == "tap tap tap" + " drill+tap".repeat(9)
     expect shop.get("/holds").json_at("items.0.types_left") == `["tap"]`
@@ -30,7 +30,7 @@ test "after a breakage, the next job plans only the cuts that its parts still ne
 
 test "a cut that the part no longer needs is traced and wears its tool, but moves nothing on" {
   with_plate_shop(shop => {
-    shop.break_drill_in_a()
+    shop.stop_after_drill_breaks()
     next = claim_with(shop.cell, ["M1", "D2", "T1"])
     for _ in 0..2 {
       expect cut(shop.cell, next, "M1", ["A-00004"]).status() == 200
@@ -50,7 +50,7 @@ test "a cut that the part no longer needs is traced and wears its tool, but move
 
 test "cuts outlast a lowered limit and a restart, and a tool that isn't needed isn't changed" {
   with_plate_shop(shop => {
-    _ = shop.mill_all_of_a()
+    _ = shop.mill_twelve_plates()
     shop.allow("drill", 10)
     kill()
     start([])
@@ -65,7 +65,7 @@ test "cuts outlast a lowered limit and a restart, and a tool that isn't needed i
 
 test "a late cut counts toward its own job's operation, even after a split" {
   with_plate_shop(shop => {
-    shop.enter_b()
+    shop.enter_two_operations("B")
     job = claim_with(shop.cell, ["D1", "T1"])
     _ = stop_job(shop.setter, job)
     expect split_order(shop.planner, "B", "C", 1, due: "2027-05-01").status() == 201
@@ -95,7 +95,7 @@ test "a late cut counts toward its own job's operation, even after a split" {
 
 test "a late cut by a broken tool counts, and holds its part" {
   with_plate_shop(shop => {
-    job = shop.mill_all_of_a()
+    job = shop.mill_twelve_plates()
     shop.break_tool("D1")
     _ = stop_job(shop.cell, job)
     _ = report_cuts(shop.cell, job, [("A-00001", "D1"), ("A-00001", "T1")])
@@ -107,7 +107,7 @@ test "a late cut by a broken tool counts, and holds its part" {
 
 test "a job that's claimed during a late report plans just what its part then needs" {
   with_plate_shop(shop => {
-    shop.enter_b()
+    shop.enter_two_operations("B")
     job = claim_with(shop.cell, ["D1", "T1"])
     _ = stop_job(shop.cell, job)
     replies = simulate(only: [], () => tasks.map_index(2, i => match i {

@@ -10,7 +10,7 @@ with scenarios
 
 test "a rework of the current operation adds to the types left, and lifts no hold" {
   with_plate_shop(shop => {
-    shop.break_drill_in_a()
+    shop.stop_after_drill_breaks()
     for _ in 0..2 {
       part = rework_part(shop.inspector, "A-00003", 1, ["drill"])
       expect part.status() == 200 and part.text_at("status") == "held"
@@ -32,7 +32,7 @@ test "a rework of the current operation adds to the types left, and lifts no hol
 
 test "a late cut doesn't count once its part has had another job or a rework" {
   with_plate_shop(shop => {
-    shop.enter_b()
+    shop.enter_two_operations("B")
     first = claim_with(shop.cell, ["D1", "T1"])
     _ = stop_job(shop.cell, first)
     second = claim_with(shop.cell, ["D1", "T1"], max_parts: 1)
@@ -55,7 +55,7 @@ test "a late cut doesn't count once its part has had another job or a rework" {
 
 test "a finished part goes back for just the types named, and then needs every later operation" {
   with_plate_shop(shop => {
-    shop.enter_b()
+    shop.enter_two_operations("B")
     first = claim_with(shop.cell, ["D1", "T1"])
     cut_all(shop, first, ["D1", "T1"])
     cut_all(shop, claim_with(shop.cell, ["D1", "T1"]), ["D1"])
@@ -105,7 +105,7 @@ test "a job that's still running can't make a rework's cut, and its own cut stay
 
 test "a rework that's refused changes nothing, and a bad field is named before any conflict" {
   with_plate_shop(shop => {
-    shop.enter_b()
+    shop.enter_two_operations("B")
     expect refusal(rework_part(shop.inspector, "B-00001", 2, ["drill"])) == "409 not_reached"
     expect rework_part(shop.setter, "B-00001", 1, ["drill"]).status() == 403
     expect rework_part(shop.inspector, "B-00009", 1, ["drill"]).status() == 404

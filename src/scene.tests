@@ -258,7 +258,7 @@ pub fn Shop.enter_plates(self, id: Str, quantity: Int) {
 }
 
 // Order A has 12 parts to mill, drill and tap. Returns a job for all of them, which M1 has done.
-pub fn Shop.mill_all_of_a(self) -> Reply {
+pub fn Shop.mill_twelve_plates(self) -> Reply {
   @enter_plates("A", 12)
   job = claim_with(@cell, ["M1", "D1", "T1"])
   serials = serial_range("A", 1, 12)
@@ -267,14 +267,14 @@ pub fn Shop.mill_all_of_a(self) -> Reply {
 }
 
 // In that job, D1 breaks after three parts, and the machine stops.
-pub fn Shop.break_drill_in_a(self) {
-  job = @mill_all_of_a()
+pub fn Shop.stop_after_drill_breaks(self) {
+  job = @mill_twelve_plates()
   expect cut(@cell, job, "D1", ["A-00001", "A-00002", "A-00003"]).status() == 200
   @break_tool("D1")
   expect stop_job(@cell, job).status() == 200
 }
 
-// Order B has 4 parts to drill and tap, and then to drill again.
-pub fn Shop.enter_b(self) {
-  @enter("B", 4, [operation("holes", [("drill", 2), ("tap", 1)]), drilling()])
+// The order has 4 parts to drill and tap, and then to drill again.
+pub fn Shop.enter_two_operations(self, id: Str) {
+  @enter(id, 4, [operation("holes", [("drill", 2), ("tap", 1)]), drilling()])
 }
