@@ -161,4 +161,4 @@ The proofs trust the store's library, and rest on these checks. If one fails, th
 - **Upgrades:** that a start finds all of an earlier release's holds, and what the parts of that release's jobs need.
 - **The rest:** which serial numbers added parts get, tool changes, how long a report takes, how much a breakage writes, and surviving crashes and simultaneous requests.
 
-src/model.tests compares the jobs, holds, histories, tool changes and refusals of random shifts with a plain model. src/serials.tests draws serial numbers of up to seven digits for claims and splits. test/run.stet runs the built server at the largest orders, additions, jobs and reports, and withdraws a check of 10,000 cuts. test/upgrade.stet, test/upgrade_progress.stet and test/upgrade_checks.stet start it on earlier releases' data, and slow/holds.stet gives 9,500 parts 110 holds each.
+src/model.tests compares the jobs, holds, histories, tool changes and refusals of random shifts with a plain model. src/serials.tests draws serial numbers of up to seven digits for claims and splits. test/run.stet runs the built server at the largest orders, additions, jobs and reports, and withdraws a check of 10,000 cuts. The scripts test/upgrade_from_*.stet start it on earlier releases' data, and slow/holds.stet gives 9,500 parts 110 holds each.

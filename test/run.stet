@@ -3,8 +3,7 @@ import exec
 import json
 import web
 import ./shop {
-  Cut, JobPart, Need, Operation, Order, Part, Shop, Tool, hire, hire_staff, log_in, longest_id,
-  start,
+  Cut, JobPart, Need, Operation, Order, Part, Shop, Tool, hire, hire_staff, longest_id, start,
 }
 
 // An order of 50 operations with 50 types of tool each, on a machine with 500 tools.
@@ -61,7 +60,7 @@ fn run_latest_report(shop: Shop) {
 }
 
 // A stop leaves each of 500 parts needing a different set of its operation's 50 types.
-fn run_most_scattered_stop(shop: Shop) {
+fn run_most_scattered_stop(shop: Shop, inspector: web.Client) {
   (tools, operation) = shop.set_up_operation("broach", 50)
   shop.enter(longest_id("scattered"), 500, [operation])
   stopped = shop.claim_job(tools) else panic("there's no job")
@@ -87,8 +86,7 @@ fn run_most_scattered_stop(shop: Shop) {
   shop.finish_job(job)
   types: List<Text> = operation.tools.map(need => copy need.tool_type)
   rework = json.object().put("operation", 1).put("tool_types", types.reversed()).finish()
-  if hire("ida", "inspector").post_json<Part>("/parts/{nearest}/rework", rework).types_left
-      != types {
+  if inspector.post_json<Part>("/parts/{nearest}/rework", rework).types_left != types {
     panic("the part doesn't need its whole operation again")
   }
 }
@@ -121,47 +119,49 @@ fn run_largest_additions(shop: Shop) {
   }
 }
 
-// A tool cuts as many parts as it may without a check, and then breaks.
-fn run_longest_breakage(shop: Shop, order: Str) {
-  tools = shop.add_tools("engraver", allowed_minutes: 1_000_000, copies: 1)
-  need = Need { tool_type: longest_id("engraver"), minutes: 1 }
+// Has a new tool cut all of a new order's 10,000 parts, which is as many as it may without a check.
+fn cut_largest_order(shop: Shop, order: Str, tool_type: Str) -> Text {
+  tools = shop.add_tools(tool_type, allowed_minutes: 1_000_000, copies: 1)
+  need = Need { tool_type: longest_id(tool_type), minutes: 1 }
   shop.enter(order, 10_000, [Operation { name: "mark", tools: [need] }])
   for _ in 0..20 {
     shop.finish_job(shop.claim_job(tools) else panic("there's no job"))
   }
 
+  tools[0]
+}
+
+// A tool that's due for a check breaks.
+fn run_longest_breakage(shop: Shop, order: Str) {
+  tool = cut_largest_order(shop, order, "engraver")
+  tools: List<Text> = [tool]
   request = web.Request { method: "POST", body: :json(json.object().put("tools", tools).finish()) }
   :response(refusal) = shop.cell.send("/claims", request) else panic("the claim got no answer")
   if refusal.status != 409 { panic("the tool wasn't due for a check") }
-  _ = shop.cell.post("/tools/{tools[0]}/breakage", :json(`{}`))
+  _ = shop.cell.post("/tools/{tool}/breakage", :json(`{}`))
 }
 
 // A tool cuts a whole order, which one check vouches for. It leaves its machine and breaks, and
 // then the check is withdrawn.
-fn run_longest_withdrawal(shop: Shop, order: Str) {
-  tools = shop.add_tools("etcher", allowed_minutes: 1_000_000, copies: 1)
-  need = Need { tool_type: longest_id("etcher"), minutes: 1 }
-  shop.enter(order, 10_000, [Operation { name: "etch", tools: [need] }])
-  for _ in 0..20 {
-    shop.finish_job(shop.claim_job(tools) else panic("there's no job"))
-  }
-
-  _ = shop.cell.post("/tools/{tools[0]}/checks", :json(`{"cuts":10000}`))
+fn run_longest_withdrawal(shop: Shop, inspector: web.Client, order: Str) {
+  tool = cut_largest_order(shop, order, "etcher")
+  _ = shop.cell.post("/tools/{tool}/checks", :json(`{"cuts":10000}`))
   if shop.claim_job([]) is not none { panic("an empty machine got a job") }
-  _ = shop.cell.post("/tools/{tools[0]}/breakage", :json(`{}`))
-  _ = log_in("ida").post("/tools/{tools[0]}/checks/withdraw", :json(`{"cuts":0}`))
+  _ = shop.cell.post("/tools/{tool}/breakage", :json(`{}`))
+  _ = inspector.post("/tools/{tool}/checks/withdraw", :json(`{"cuts":0}`))
 }
 
 fn main() {
   var server = start()
   shop = hire_staff()
+  inspector = hire("ida", "inspector")
 
   (order, withdrawn) = (longest_id("long"), longest_id("withdrawn"))
   run_widest_job(shop)
   run_latest_report(shop)
-  run_most_scattered_stop(shop)
+  run_most_scattered_stop(shop, inspector)
   run_longest_breakage(shop, order)
-  run_longest_withdrawal(shop, withdrawn)
+  run_longest_withdrawal(shop, inspector, withdrawn)
   run_largest_additions(shop)
 
   _ = exec.stop(server, :kill, 0s)

@@ -5,7 +5,7 @@
 import exec
 import ./shop { Cut, Part, Shop, log_in_staff, restore, start }
 
-const earlier_data = embed "data_without_progress/"
+const old_data = embed "data_0003/"
 const stopped_job = "06648b8a2257103b160ecaab8d219cb9"
 const running_job = "06648b8a226a98969df466d96a28cb77"
 
@@ -15,7 +15,7 @@ fn expect_types(shop: Shop, serial: Str, types: Str) {
 }
 
 fn main() {
-  restore(earlier_data)
+  restore(old_data)
   var server = start()
   shop = log_in_staff()
   expect_types(shop, "A-00002", "drill tap")

@@ -6,7 +6,7 @@ import exec
 import json { Json }
 import ./shop { Cut, Shop, Tool, log_in_staff, restore, start }
 
-const earlier_data = embed "earlier_data/"
+const old_data = embed "data_0002/"
 const stopped_job = "06648a892c6360c45fcdea545acf14d7"
 const running_job = "06648a892c7ad0a647fce063b20e86c9"
 
@@ -25,12 +25,12 @@ fn report(shop: Shop, job: Str, serial: Str, tool: Str) -> Text {
 }
 
 fn main() {
-  restore(earlier_data)
+  restore(old_data)
   var server = start()
   shop = log_in_staff()
   expect_holds(shop, "M1 D1")
 
-  // The first of these is a repeat of the earlier release's cut.
+  // The first of these is a repeat of a cut in the old data.
   for tool in ["D1", "M2"] {
     _ = report(shop, stopped_job, "A-00001", tool)
     if shop.planner.get_json<Tool>("/tools/{tool}").cuts != 1 { panic("{tool} hasn't one cut") }

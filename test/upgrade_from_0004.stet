@@ -7,7 +7,7 @@ import json { Json }
 import web
 import ./shop { Shop, log_in, log_in_staff, restore, start }
 
-const earlier_data = embed "data_without_withdrawals/"
+const old_data = embed "data_0004/"
 
 data Page<T> { items: List<T> }
 Page<T: Json> is Json
@@ -51,7 +51,7 @@ fn break_spare(shop: Shop) {
 }
 
 fn main() {
-  restore(earlier_data)
+  restore(old_data)
   server = start()
   shop = log_in_staff()
   orders = shop.planner.get_json<Page<Order>>("/orders").items
