@@ -3,7 +3,7 @@ import server/scenarios
 import ./fixtures { stamp }
 import ./scene {
   check_tool, claim_with, close_change, column, cut, cut_all, drilling, hire, operation, plan_of,
-  refusal, report_breakage, serial_range, serials_of, stop_job, with_shop,
+  refusal, report_breakage, serial_range, serials_of, stop_job, with_shop, withdraw,
 }
 
 with scenarios
@@ -161,6 +161,38 @@ test "a machine may report the breakage of a tool that it used, after the tool h
 
     expect report_breakage(shop.cell, "D1").status() == 200
     expect shop.held_serials() == serial_range("A", 1, 5)
+  })
+}
+
+test "a refusal for the role comes first, then for the tool, and then for a missing number" {
+  with_shop(shop => {
+    _ = shop.claim_three_parts()
+    for (caller, status) in [(shop.cell, 403), (shop.setter, 404)] {
+      expect report_breakage(caller, "Z").status() == status
+      expect check_tool(caller, "Z", none).status() == status
+    }
+
+    expect withdraw(shop.inspector, "Z", none).status() == 404
+    callers = [shop.planner, shop.cell, hire("cell-2", "machine"), shop.cell]
+    expect callers.map(caller => report_breakage(caller, "D1").status()) == [403, 200, 403, 409]
+
+    refused = withdraw(shop.inspector, "D1", none)
+    expect refused.status() == 400 and refused.text_at("field") == "cuts"
+  })
+}
+
+test "a machine that lists an idle tool may check it, and the one that used it may break it" {
+  with_shop(shop => {
+    other = hire("cell-2", "machine")
+    cut_all(shop, shop.claim_three_parts(), ["D1"])
+    expect plan_of(claim_with(other, ["D1"])) == "no job"
+    expect check_tool(shop.cell, "D1", 1).status() == 403
+    expect check_tool(other, "D1", 1).status() == 200
+
+    expect report_breakage(shop.cell, "D1").status() == 200
+    expect shop.held_serials() == "A-00002 A-00003"
+    expect ["reason", "tool", "machine"].map(field => shop.open_changes(field))
+      == ["broken", "D1", "cell-2"]
   })
 }
 

@@ -152,6 +152,23 @@ test "a late cut stops a job that was sized without it, once its tool can't fini
   })
 }
 
+test "a stopped job's part may go to a second machine before the first reports its cut" {
+  with_shop(shop => {
+    first = shop.claim_three_parts()
+    shop.allow("drill", 5)
+    second = claim_with(hire("cell-2", "machine"), ["D2"])
+    expect serials_of(second) == "A-00001 A-00002"
+
+    late = cut(shop.cell, first, "D1", ["A-00001"])
+    expect late.status() == 200 and late.text_at("status") == "stopped"
+    expect shop.get(job_path(second)).json_at("parts.0.tools_left") == `["D2"]`
+
+    shop.break_tool("D1")
+    job = shop.get(job_path(second))
+    expect job.text_at("status") == "running" and column(job, "is_held", "parts") == "true false"
+  })
+}
+
 test "a late cut is recorded even if it takes its tool past the highest limit" {
   with_shop(shop => {
     shop.allow("drill", 1_000_000)

@@ -1,8 +1,8 @@
 import tasks
 import server/scenarios
 import ./scene {
-  claim_with, column, cut, drilling, hire, operation, plan_of, refusal, serials_of, stop_job,
-  with_shop,
+  claim_with, column, cut, cut_all, drilling, hire, operation, plan_of, refusal, serial_range,
+  serials_of, signed_in, stop_job, with_shop,
 }
 
 with scenarios
@@ -48,6 +48,24 @@ test "within an operation, the fewest types left come first, and then the lowest
     }
 
     expect plan_of(claim_with(shop.cell, ["M1", "D1"])) == "M1:1 D1:1"
+  })
+}
+
+test "ids that differ only in case are different orders and tools, but not accounts" {
+  with_shop(shop => {
+    account = `{"name":"Pat","password":"a long password","role":"planner"}`
+    expect signed_in("admin").post("/accounts", account).status() == 409
+
+    holes = operation("holes", [("drill", 2)])
+    shop.enter("A", 3, [holes])
+    shop.enter("a", 1, [holes])
+    shop.add_tool("d1", "drill")
+    job = claim_with(shop.cell, ["d1"])
+    expect serials_of(job) == serial_range("A", 1, 3)
+
+    cut_all(shop, job, ["d1"])
+    expect shop.get("/tools/D1").int_at("cuts") == 0
+    expect serials_of(claim_with(shop.cell, ["d1"])) == "a-00001"
   })
 }
 

@@ -1,5 +1,8 @@
 import server/scenarios
-import ./scene { claim_with, close_change, cut, drilling, operation, plan_of, refusal, with_shop }
+import ./scene {
+  claim_with, close_change, column, cut, drilling, operation, pause_order, plan_of, refusal,
+  serial_range, serials_of, stop_job, unpause_order, with_shop,
+}
 
 with scenarios
 
@@ -61,5 +64,37 @@ test "no change is asked for if a new tool couldn't finish a part either" {
     shop.allow("drill", 2)
     expect plan_of(claim_with(shop.cell, ["D1"])) == "no job"
     expect shop.open_changes("tool") == ""
+  })
+}
+
+test "a worn change outlasts a pause and its job's stop, and needs no replacement" {
+  with_shop(shop => {
+    shop.enter("A", 20, [operation("holes", [("drill", 2)])])
+    job = claim_with(shop.cell, ["D1"])
+    expect plan_of(job) == "D1:5" and pause_order(shop.planner, "A").status() == 200
+    _ = stop_job(shop.cell, job)
+    expect ["tool", "reason", "is_in_use"].map(field => shop.open_changes(field))
+      == ["D1", "worn", "false"]
+    expect column(shop.get("/parts/A-00006/history"), "event.type") == "entered"
+
+    expect close_change(shop.setter, shop.open_changes("id")).status() == 200
+    tool = shop.get("/tools/D1")
+    expect tool.json_at("machine") == "null" and tool.json_at("free_minutes") == "10.00"
+
+    _ = unpause_order(shop.planner, "A")
+    expect serials_of(claim_with(shop.cell, ["D1"])) == serial_range("A", 1, 5)
+  })
+}
+
+test "a limit just below one part's minutes opens no change, and one just at them does" {
+  with_shop(shop => {
+    shop.enter("A", 3, [operation("holes", [("drill", 2)])])
+    shop.allow("drill", 1.99)
+    expect plan_of(claim_with(shop.cell, ["D1"])) == "no job"
+    expect shop.open_changes("tool") == ""
+
+    shop.allow("drill", 2)
+    expect serials_of(claim_with(shop.cell, ["D1"])) == "A-00001"
+    expect shop.open_changes("tool") == "D1" and shop.open_changes("reason") == "worn"
   })
 }

@@ -3,7 +3,7 @@ import tasks
 import server/scenarios { kill, start }
 import ./scene {
   Shop, check_tool, claim_with, column, cut, cut_all, operation, refusal, release_part,
-  report_breakage, with_shop, withdraw,
+  report_breakage, scrap_part, with_shop, withdraw,
 }
 
 with scenarios
@@ -31,6 +31,34 @@ test "a withdrawal lowers the earlier checks, and later ones count as usual" {
 
     shop.break_tool("D1")
     expect shop.held_serials() == if is_checked_again { "A-00003" } else { "A-00002 A-00003" }
+  })
+}
+
+test "a withdrawn check that's entered again stands" {
+  with_shop(shop => {
+    cut_all(shop, shop.claim_three_parts(), ["D1"])
+    expect check_tool(shop.inspector, "D1", 3).int_at("checked_cuts") == 3
+    expect withdraw(shop.inspector, "D1", 3).int_at("checked_cuts") == 3
+    expect withdraw(shop.inspector, "D1", 1).int_at("checked_cuts") == 1
+    expect check_tool(shop.inspector, "D1", 3).int_at("checked_cuts") == 3
+    expect column(shop.get("/tools/D1/checks"), "is_withdrawal") == "false true true false"
+
+    shop.break_tool("D1")
+    expect shop.held_serials() == ""
+  })
+}
+
+test "a withdrawal puts a hold in a scrapped part's history, and it stays scrapped" {
+  with_shop(shop => {
+    cut_all(shop, shop.claim_three_parts(), ["D1"])
+    _ = check_tool(shop.inspector, "D1", 3)
+    _ = scrap_part(shop.inspector, "A-00002")
+    shop.break_tool("D1")
+    expect withdraw(shop.inspector, "D1", 0).status() == 200
+
+    expect shop.held_serials() == "A-00001 A-00003"
+    expect shop.get("/parts/A-00002").text_at("status") == "scrapped"
+    expect column(shop.get("/parts/A-00002/history"), "event.type").ends_with(" scrapped held")
   })
 }
 
