@@ -37,12 +37,12 @@ pub fn permit(state: State, tx: Tx, action: Action) -> Stamp {
 
 // A machine reports on the jobs that it claimed. A setter can stand in for one that's down.
 pub fn permit_report(state: State, tx: Tx, job: Job) -> Stamp {
-  permit_at(state, tx, job.machine, :report_any_job)
+  permit_own(state, tx, :report_any_job, machine => job.machine == machine)
 }
 
 // The same goes for saying that a tool is sound, which a machine may for those in it.
 pub fn permit_check(state: State, tx: Tx, tool: Str) -> Stamp {
-  permit_at(state, tx, state.tools.get(tool)?.machine, :check_any_tool)
+  permit_own(state, tx, :check_any_tool, machine => is_loaded_in(state, tool, machine))
 }
 
 // A spare may cut without being listed, and a tool may be found broken after it's taken out.
@@ -54,14 +54,19 @@ pub fn permit_breakage(state: State, tx: Tx, tool: Str) -> Stamp {
         or cuts.has_cut_in_job_of(state, tool, account.name))
   }
 
-  is_own = state.accounts.get(tx.user_id) is some(account)
-    and may(account.role, :run_machine)
-    and (state.tools.get(tool)?.machine == account.name
-      or cuts.was_used_by(state, tool, account.name))
-  permit(state, tx, if is_own { :run_machine } else { :check_any_tool })
+  permit_own(state, tx, :check_any_tool, machine => {
+    is_loaded_in(state, tool, machine) or cuts.was_used_by(state, tool, machine)
+  })
 }
 
-fn permit_at(state: State, tx: Tx, machine: Str?, for_others: Action) -> Stamp {
-  is_own = machine is some(name) and state.accounts.get(tx.user_id)?.name == name
-  permit(state, tx, if is_own { :run_machine } else { for_others })
+// Permits a machine if `is_own` accepts its name. Anyone else needs the action `for_others`.
+fn permit_own(state: State, tx: Tx, for_others: Action, is_own: fn(Str) -> Bool) -> Stamp {
+  is_owner = state.accounts.get(tx.user_id) is some(account)
+    and may(account.role, :run_machine)
+    and is_own(account.name)
+  permit(state, tx, if is_owner { :run_machine } else { for_others })
+}
+
+fn is_loaded_in(state: State, tool: Str, machine: Str) -> Bool {
+  state.tools.get(tool)?.machine == machine
 }

@@ -1,4 +1,6 @@
-// A good check vouches for the cuts before it, and a breakage holds the parts of those after it.
+// Checks of tools, withdrawals of checks, and breakages. One rule says which parts get held: a
+// broken tool's cuts are suspect unless a check vouches for them, and a part is held when it gets
+// its first suspect cut by a tool. `holds.holds_new_suspects` states that for the claims.
 part proofs/breakages
 
 import error
@@ -7,7 +9,7 @@ import ./proofs/frames
 import ./state { State }
 import ./tools { Tool }
 import ./valid/holds
-import ./valid/records
+import ./valid/records { was_cut }
 import ./values { Stamp }
 
 // Someone saw that the tool was sound, when it had made this many cuts. A withdrawal says that the
@@ -33,18 +35,14 @@ pub fn record_good_check(edit state: State, stamp: Stamp, id: Str, cuts_seen: Si
     state.tools.row(id)?.checked_cuts == max(was.checked_cuts, seen)
   }
 
-  // Nobody vouches for a cut that they didn't say they saw, however late their check arrives.
-  claim if (old state).tools.row(id) is some(was) {
-    state.tools.row(id) is some(now) and now.checked_cuts <= max(was.checked_cuts, cuts_seen else 0)
-  }
-
+  claim if fails { identical(state, old state) }
   claim if succeeds and (old state).is_valid() { state.is_valid() } by {
     prove holds.are_valid(state)
     frames.keeps_work(old state, state)
   }
 
   tool = unbroken_tool(state, id)
-  cuts = required(cuts_seen)
+  cuts = require_cuts_seen(cuts_seen)
   if cuts > tool.cut_count {
     fail error.with_field(error.bad_request("the tool has made {tool.cut_count} cuts"), "cuts")
   }
@@ -58,63 +56,79 @@ pub fn withdraw_checks(edit state: State, stamp: Stamp, id: Str, cuts_seen: Size
     == ((old state).tools.row(id) is some(was)
       and cuts_seen is some(seen)
       and seen <= was.checked_cuts)
-  claim if succeeds { state.tools.row(id)?.checked_cuts == cuts_seen }
+  claim if succeeds and (old state).tools.row(id) is some(was) and cuts_seen is some(seen) {
+    changes_tool(old state, state, id, Tool { ..was, checked_cuts: seen })
+  }
 
-  // No hold is lifted.
+  claim if succeeds and (old state).is_valid() { holds.holds_new_suspects(old state, state) }
+
+  // No hold is lifted, and no part that was released for the tool is held again.
   claim frames.only_adds_holds(old state, state)
-  claim if succeeds and (old state).is_valid() and cuts_seen is some(seen) {
-    holds_withdrawn_cuts(old state, state, id, seen)
+  claim if succeeds and (old state).is_valid() {
+    every serial: Text {
+      if holds.was_released(old state, serial, id) {
+        is_held_for(state, serial, id) == is_held_for(old state, serial, id)
+      }
+    }
   } by {
     holds.suspects_are_held_or_released(old state, id)
-    suspects_are_unchecked(old state, id)
   }
 
   claim if succeeds and (old state).is_valid() {
     state.is_valid() and frames.leaves_work_alone(old state, state)
   } by {
-    keeps_holds(old state, state, id)
+    holds.kept_by_new_suspects(old state, state)
     frames.keeps_work(old state, state)
   }
 
   tool = error.found(state.tools.get(id))
-  cuts = required(cuts_seen)
+  cuts = require_cuts_seen(cuts_seen)
   if cuts > tool.checked_cuts {
     too_many = error.bad_request("the tool's checks vouch for {tool.checked_cuts} cuts")
     fail error.with_field(too_many, "cuts")
   }
 
-  if tool.is_broken() {
-    hold_all(edit state, stamp, id, new_suspects(state, id, tool, cuts))
-  }
-
+  lowered = Tool { ..tool, checked_cuts: cuts }
+  hold_all(edit state, stamp, id, new_suspects(state, id, tool, lowered))
   add_check(edit state, id, Check { stamp, cuts, is_withdrawal: true })
-  prove holds_newly_unchecked(old state, state, id)
 }
 
-// The parts with an unchecked cut are just those that are held already or have been released. So
-// this needn't search any part's history, which can be long.
-fn new_suspects(state: State, id: Str, tool: Tool, cuts_seen: Size) -> List<Text> {
-  claim every serial: Text {
-    result.has(serial)
-      == (was_cut(state, serial, id, cuts_seen, tool.checked_cuts)
-        and not was_cut(state, serial, id, tool.checked_cuts, tool.cut_count))
+pub fn record_breakage(edit state: State, stamp: Stamp, id: Str) {
+  claim succeeds == ((old state).tools.row(id) is some(was) and was.broken is none)
+  claim if succeeds and (old state).tools.row(id) is some(was) {
+    changes_tool(old state, state, id, Tool { ..was, broken: stamp })
   }
 
-  withdrawn = serials_cut(state, id, cuts_seen, tool.checked_cuts)
-  withdrawn.difference(serials_cut(state, id, tool.checked_cuts, tool.cut_count)).keys()
+  claim if succeeds { holds.holds_new_suspects(old state, state) }
+  claim frames.only_adds_holds(old state, state)
+  claim if succeeds and (old state).is_valid() {
+    state.is_valid() and frames.leaves_work_alone(old state, state)
+  } by {
+    prove records.are_valid(state)
+    prove holds.marks_held_parts(state)
+    holds.kept_by_new_suspects(old state, state)
+    frames.keeps_work(old state, state)
+  }
+
+  tool = unbroken_tool(state, id)
+  broken = Tool { ..tool, broken: stamp }
+  hold_all(edit state, stamp, id, new_suspects(state, id, tool, broken))
+  state.tools.put(id, broken)
 }
 
-// A broken tool's withdrawn cuts hold their parts, but for those that it was released for. No other
-// hold changes.
-spec fn holds_withdrawn_cuts(before: State, after: State, tool: Text, seen: Int) -> Bool {
-  every serial: Text, cause: Text {
-    is_held_for(after, serial, cause)
-      == (is_held_for(before, serial, cause)
-        or (cause == tool
-          and before.tools.row(tool)?.broken is not none
-          and was_cut(before, serial, tool, seen, records.checked_cuts(before, tool))
-          and not holds.was_released(before, serial, tool)))
+fn unbroken_tool(state: State, id: Str) -> Tool {
+  tool = error.found(state.tools.get(id))
+  if tool.is_broken() {
+    fail error.conflict("the tool has already broken", code: "tool_broken")
   }
+
+  tool
+}
+
+// Refuses a check or a withdrawal that doesn't say how many cuts were seen. The request's type
+// can't, since its 400 would then come ahead of the 403, 404 or 409 for the caller or the tool.
+fn require_cuts_seen(cuts_seen: Size?) -> Size {
+  cuts_seen else fail error.with_field(error.bad_request("say how many cuts the check saw"), "cuts")
 }
 
 fn add_check(edit state: State, id: Str, check: Check) {
@@ -136,31 +150,24 @@ fn add_check(edit state: State, id: Str, check: Check) {
   state.tools.put(id, tool)
 }
 
-fn required(cuts_seen: Size?) -> Size {
-  cuts_seen else fail error.with_field(error.bad_request("say how many cuts the check saw"), "cuts")
+// The parts that get their first suspect cut as the tool goes from `was` to `now`. Those that had
+// one are held or released already, so this needn't search any part's history, which can be long.
+fn new_suspects(state: State, id: Str, was: Tool, now: Tool) -> List<Text> {
+  claim every serial: Text {
+    result.has(serial)
+      == (was_cut(state, serial, id, first_suspect_cut(now), first_suspect_cut(was))
+        and not was_cut(state, serial, id, first_suspect_cut(was), was.cut_count))
+  }
+
+  known = serials_cut(state, id, first_suspect_cut(was), was.cut_count)
+  var suspects = serials_cut(state, id, first_suspect_cut(now), first_suspect_cut(was)).keys()
+  suspects.retain(serial => not known.has(serial))
+  suspects
 }
 
-pub fn record_breakage(edit state: State, stamp: Stamp, id: Str) {
-  claim succeeds == ((old state).tools.row(id) is some(was) and was.broken is none)
-  claim if succeeds and (old state).tools.row(id) is some(was) {
-    state.tools.row(id)?.broken == stamp
-      and holds_exactly(old state, state, id, was.checked_cuts, was.cut_count)
-  }
-
-  claim frames.only_adds_holds(old state, state)
-  claim if succeeds and (old state).is_valid() {
-    state.is_valid() and frames.leaves_work_alone(old state, state)
-  } by {
-    prove records.are_valid(state)
-    prove holds.marks_held_parts(state)
-    keeps_holds(old state, state, id)
-    frames.keeps_work(old state, state)
-  }
-
-  tool = unbroken_tool(state, id)
-  suspects = serials_cut(state, id, tool.checked_cuts, tool.cut_count)
-  hold_all(edit state, stamp, id, suspects.keys())
-  state.tools.put(id, Tool { ..tool, broken: stamp })
+// A tool's cuts are suspect from this position on, so an unbroken tool has none that are.
+fn first_suspect_cut(tool: Tool) -> Size {
+  if tool.is_broken() { tool.checked_cuts } else { tool.cut_count }
 }
 
 fn serials_cut(state: State, tool: Str, from: Size, to: Size) -> Set<Text> {
@@ -189,53 +196,4 @@ fn hold_all(edit state: State, stamp: Stamp, tool: Str, serials: [Text]) {
 
     parts.hold(edit state, stamp, serial, tool)
   }
-}
-
-spec fn adds_holds(before: State, after: State, tool: Text, serials: [Text]) -> Bool {
-  every serial: Text, cause: Text {
-    is_held_for(after, serial, cause)
-      == (is_held_for(before, serial, cause) or (cause == tool and serials.has(serial)))
-  }
-}
-
-// The parts in this range of the tool's cuts are now held for it, and no other hold has changed.
-spec fn holds_exactly(before: State, after: State, tool: Text, from: Int, to: Int) -> Bool {
-  every serial: Text, cause: Text {
-    is_held_for(after, serial, cause)
-      == (is_held_for(before, serial, cause)
-        or (cause == tool and was_cut(before, serial, tool, from, to)))
-  }
-}
-
-spec fn changes_only_holds(before: State, after: State) -> Bool {
-  identical(after, State {
-    ..before,
-    parts: after.parts,
-    history: after.history,
-    holds: after.holds,
-  })
-    and frames.adds_no_cut_or_release(before, after)
-    and frames.adds_no_assignment(before, after)
-    and frames.adds_no_rework(before, after)
-    and every serial: Text {
-      match (before.parts.row(serial), after.parts.row(serial)) {
-        (none, none) => true
-        (some(was), some(now)) => now
-          == Part { ..was, is_held: now.is_held, event_count: now.event_count }
-        else => false
-      }
-    }
-}
-
-spec fn was_cut(state: State, serial: Text, tool: Text, from: Int, to: Int) -> Bool {
-  any position in from..to { state.cuts.row((tool, position))?.serial == serial }
-}
-
-fn unbroken_tool(state: State, id: Str) -> Tool {
-  tool = error.found(state.tools.get(id))
-  if tool.is_broken() {
-    fail error.conflict("the tool has already broken", code: "tool_broken")
-  }
-
-  tool
 }

@@ -16,6 +16,22 @@ pub proof fn holds_are_exact(state: State, serial: Text, tool: Text) {
     })
 }
 
+// What a breakage or a withdrawal does: it holds just the parts that it makes suspect.
+pub spec fn holds_new_suspects(before: State, after: State) -> Bool {
+  every serial: Text, tool: Text {
+    is_held_for(after, serial, tool)
+      == (is_held_for(before, serial, tool)
+        or (has_suspect_cut(after, serial, tool) and not has_suspect_cut(before, serial, tool)))
+  }
+}
+
+// The tool has broken, and the part is among its unchecked cuts.
+pub spec fn has_suspect_cut(state: State, serial: Text, id: Text) -> Bool {
+  state.tools.row(id) is some(tool)
+    and tool.broken is not none
+    and records.was_cut(state, serial, id, tool.checked_cuts, tool.cut_count)
+}
+
 pub spec fn are_valid(state: State) -> Bool {
   holds_every_suspect(state)
     and holds_only_suspects(state)
@@ -89,12 +105,6 @@ spec fn releases_follow_checked_cuts(state: State) -> Bool {
   }
 }
 
-pub spec fn has_suspect_cut(state: State, serial: Text, tool: Text) -> Bool {
-  any position: Int {
-    state.cuts.row((tool, position))?.serial == serial and is_suspect(state, tool, position)
-  }
-}
-
 pub spec fn was_released(state: State, serial: Text, tool: Text) -> Bool {
   is_released_since(state, serial, -1, tool)
 }
@@ -154,17 +164,9 @@ pub proof fn kept_by_release(before: State, after: State, serial: Text, tool: Te
   }
 }
 
-// A tool may break or lose some of its checks, and just the parts that this makes suspect are held.
-pub spec fn holds_new_suspects(before: State, after: State) -> Bool {
-  every serial: Text, tool: Text {
-    is_held_for(after, serial, tool)
-      == (is_held_for(before, serial, tool)
-        or (has_suspect_cut(after, serial, tool) and not has_suspect_cut(before, serial, tool)))
-  }
-}
-
 pub proof fn kept_by_new_suspects(before: State, after: State) {
-  require records.are_valid(before) and are_valid(before) and marks_held_parts(after)
+  require records.are_valid(before) and are_valid(before)
+  require records.are_valid(after) and marks_held_parts(after)
   require frames.adds_no_cut_or_release(before, after) and frames.only_adds_holds(before, after)
   require identical(after.cuts, before.cuts) and holds_new_suspects(before, after)
   require every tool: Text {

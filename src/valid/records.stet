@@ -106,6 +106,11 @@ spec fn is_withdrawn_since(state: State, tool: Text, number: Int, position: Int)
   }
 }
 
+// Whether the part is in this range of the tool's cuts.
+pub spec fn was_cut(state: State, serial: Text, tool: Text, from: Int, to: Int) -> Bool {
+  any position in from..to { state.cuts.row((tool, position))?.serial == serial }
+}
+
 pub spec fn checked_cuts(state: State, tool: Text) -> Int {
   state.tools.row(tool)?.checked_cuts else 0
 }
