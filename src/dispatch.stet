@@ -4,8 +4,8 @@ import server/saved_state { Tx }
 import ./breakages
 import ./jobs { Job, Run }
 import ./orders { Need }
-import ./parts
 import ./progress { Progress }
+import ./serial_numbers
 import ./sizing { LoadedTool, Supply }
 import ./state { State }
 import ./tool_changes
@@ -184,7 +184,7 @@ fn queues_by_urgency(state: State) -> List<Queue> {
       order: part.order,
       operation: part.operation,
       progress: part.progress,
-      first_number: parts.number_of(serial),
+      first_number: serial_numbers.number_of(serial),
     })
 
     last = (part.order, part.operation, part.progress.bits)

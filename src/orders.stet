@@ -5,6 +5,7 @@ import time
 import ./parts { Entry, OfOrder, Part, Status }
 import ./progress { Progress }
 import ./proofs/frames
+import ./serial_numbers { in_series, number_of, series_of }
 import ./state { State }
 import ./valid/minutes { are_distinct }
 import ./valid/operations { needs_at, needs_of, still_needs }
@@ -136,30 +137,28 @@ pub fn add_parts(edit state: State, stamp: Stamp, id: Str, quantity: Quantity) -
     fail error.conflict("the order has room for only {room} more", code: "too_many_parts")
   }
 
-  series = series_of(state, id)
+  series = series_of_order(state, id)
   serials = serials_after(series, last_number(state, series), quantity)
   enter_parts(edit state, stamp, id, serials)
   serials
 }
 
 // A split keeps its parts' serial numbers, so an order shares one series of them with all that are
-// split from it. A series is named by the id of the order that began it.
-fn series_of(state: State, id: Str) -> Text {
+// split from it.
+fn series_of_order(state: State, id: Str) -> Text {
   [serial] = state.parts.all_with_key(it => it.order, id).limit(1).keys()
     else panic("an order always has a part")
-  serial.cut_last('-').0
+  series_of(serial)
 }
 
 // A series has no gaps, since no part is ever removed, so a binary search finds its end.
 fn last_number(state: State, series: Str) -> Size {
-  state.parts.size().partition_point(last => state.parts.has(serial_in(series, last + 1)))
+  state.parts.size().partition_point(last => state.parts.has(in_series(series, last + 1)))
 }
 
 fn serials_after(series: Str, last: Size, quantity: Quantity) -> List<Text> {
-  List.filled_by(quantity, i => serial_in(series, last + 1 + i))
+  List.filled_by(quantity, i => in_series(series, last + 1 + i))
 }
-
-fn serial_in(series: Str, number: Int) -> Text { "{series}-{number.zero_pad(5)}" }
 
 fn enter_parts(edit state: State, stamp: Stamp, order: Str, serials: [Text]) {
   proved require state.orders.row(order) is not none
@@ -234,7 +233,7 @@ pub fn split(
       if state.parts.row(moved) != (old state).parts.row(moved)
           and state.parts.row(left) is some(part)
           and is_waiting_in(part, id) {
-        parts.number_of(left) <= parts.number_of(moved)
+        number_of(left) <= number_of(moved)
       }
     }
   }
@@ -278,12 +277,12 @@ fn waiting_serials(state: State, order: Str) -> List<Text> {
   claim are_distinct(result) and is_rising(result)
 
   serials = state.parts.all_with_key(it => it.status, (Status.waiting.name, order)).keys()
-  serials.sorted_by(serial => parts.number_of(serial))
+  serials.sorted_by(serial => number_of(serial))
 }
 
 spec fn is_rising(serials: [Text]) -> Bool {
   every j in 0..serials.size {
-    every i in 0..j { parts.number_of(serials[i]) <= parts.number_of(serials[j]) }
+    every i in 0..j { number_of(serials[i]) <= number_of(serials[j]) }
   }
 }
 

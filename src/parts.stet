@@ -4,6 +4,7 @@ import server/store
 import ./jobs
 import ./orders
 import ./progress { Progress }
+import ./serial_numbers { rank_of }
 import ./state { State }
 import ./tools
 import ./valid/operations { still_needs }
@@ -141,14 +142,9 @@ pub fn Part.status(self) -> Status {
   }
 }
 
-// A serial number's place in its series. Their texts are in another order past 99,999.
-pub fn number_of(serial: Str) -> Int {
-  serial.cut_last('-').1?.to_int() else panic("a serial number ends with a hyphen and a number")
-}
-
 pub data PartIndexes {
   order: store.Index<Text>,
-  ready_for: store.Index<(Text, Int, u64, Int)>,  // by order, operation, progress and length
+  ready_for: store.Index<(Text, Int, u64, Int)>,  // by order, operation, progress and rank
   status: store.Index<(Text, Text)>,              // by status and order
   job: store.Index<Text>,
 }
@@ -157,10 +153,9 @@ pub PartIndexes is store.Indexes<Text, Part> {
   fn add_keys(edit self, serial: Text, part: Part) {
     @order.add(part.order)
 
-    // An order has one series, so length and then text put its serial numbers in order of number.
-    // The number itself would make each key different, which takes more memory.
+    // An order has one series, so each group's parts are in order of number.
     if part.is_ready() {
-      @ready_for.add((part.order, part.operation, part.progress.bits, serial.size))
+      @ready_for.add((part.order, part.operation, part.progress.bits, rank_of(serial)))
     }
 
     @status.add((part.status().name, part.order))

@@ -8,9 +8,6 @@ pub type Code = Text
   where 1 <= it.size <= 64 and it.skip(0, code_characters) == it.size and not it.starts_with("."),
     "must be 1 to 64 letters, digits, hyphens, underscores or dots, and can't begin with a dot"
 
-// An order's id, a hyphen and an Int, which added parts can take past five digits.
-pub type Serial = Text where 1 <= it.size <= 64 + 1 + 19, "must be a serial number"
-
 // Cutting time is exact, to a hundredth of a minute.
 pub type Minutes = Decimal(2)
 

@@ -5,8 +5,9 @@ import server/http { Request, SignedIn }
 import server/verbs { Verbs }
 import ./pages { Page, Wanted }
 import /src/parts { Event, Part, Status }
+import /src/serial_numbers { Serial }
 import /src/state { database, State }
-import /src/values { Code, Serial }
+import /src/values { Code }
 
 pub fn add_routes(edit router: http.Router<Text>) {
   router.read("GET /orders/:id/parts", list_of_order)

@@ -10,9 +10,10 @@ import /src/access
 import /src/breakages
 import /src/inspection
 import /src/parts { Release, Rework, Scrap, Status }
+import /src/serial_numbers { Serial }
 import /src/state { database }
 import /src/tool_changes
-import /src/values { Code, Serial }
+import /src/values { Code }
 
 pub fn add_routes(edit router: http.Router<Text>) {
   router.write("POST /tools/:id/checks", record_check)

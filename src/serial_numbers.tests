@@ -13,6 +13,13 @@ import ./scene { add_parts, claim_with, column, operation, serials_of, split_ord
 
 const later = "2027-05-01"
 
+test "a serial number gives back its series and its number, and ranks by that number" {
+  (series, number) = (each("A", "A-", "9", "A-100000"), each(1, 9_999, 99_999, 999_999))
+  (serial, next) = (in_series(series, number), in_series(series, number + 1))
+  expect series_of(serial) == series and number_of(serial) == number
+  expect (rank_of(serial), serial) < (rank_of(next), next)
+}
+
 test "past 99,999, a split takes the highest numbers and a claim the lowest" with scenarios {
   set_time_limit(5m)
   with_shop(shop => {
