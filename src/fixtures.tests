@@ -5,6 +5,7 @@ import ./orders { Need, Operation, Order }
 import ./state { State }
 import ./tools { ToolType }
 import ./values { Span, Stamp, Wear }
+import ./entering
 
 // This is the inspector's by default, since `State.rules` looks at no other role.
 pub fn stamp(by: Str = "ida") -> Stamp { Stamp { by, at: Moment.epoch() } }
@@ -35,7 +36,7 @@ pub fn set_up_small_shop(edit state: State) {
   state.accounts.put("ida", Account { name: "ida", role: :inspector })
   state.accounts.put("sam", Account { name: "sam", role: :setter })
   add_tool(edit state, "D1", "drill", allowed_minutes: 10, used_minutes: 4)
-  orders.enter(
+  entering.enter(
     edit state,
     stamp(),
     "A",

@@ -18,6 +18,9 @@ import ./state { State }
 import ./tool_changes { Reason }
 import ./tools
 import ./values { Minutes, Stamp }
+import ./entering
+import ./splitting
+import ./pausing
 
 const machines: List<Text> = ["cell-1", "cell-2"]
 const tool_types: List<Text> = ["drill", "mill", "tap"]
@@ -240,7 +243,7 @@ fn Shift.enter_order(edit self) {
     needs.all(((tool_type, minutes)) => minutes <= @model.lives[tool_type])
   })
 
-  expect @change((state, _) => orders.enter(edit state, stamp(), id, order, quantity))
+  expect @change((state, _) => entering.enter(edit state, stamp(), id, order, quantity))
     == is_possible
   if not is_possible { return }
   @model.orders[id] = expected
@@ -263,7 +266,7 @@ fn Shift.add_parts(edit self, id: Str) {
     expected.push(serial)
   }
 
-  expect @change((state, _) => added = orders.add_parts(edit state, stamp(), id, quantity))
+  expect @change((state, _) => added = entering.add_parts(edit state, stamp(), id, quantity))
   expect added == expected
 }
 
@@ -273,7 +276,7 @@ fn Shift.split_order(edit self, id: Str) {
   is_allowed =
     quantity <= waiting.size and quantity < @model.parts.count((_, part) => part.order == id)
   expect is_allowed == @change(
-    (state, _) => orders.split(edit state, stamp(), id, new_id, date_of(due_day), quantity)
+    (state, _) => splitting.split(edit state, stamp(), id, new_id, date_of(due_day), quantity)
   )
   if not is_allowed { return }
 
@@ -285,7 +288,7 @@ fn Shift.split_order(edit self, id: Str) {
 }
 
 fn Shift.set_paused(edit self, id: Str, paused: Bool) {
-  expect @change((state, _) => orders.set_paused(edit state, id, paused))
+  expect @change((state, _) => pausing.set_paused(edit state, id, paused))
   @model.orders[id].is_paused = paused
 }
 

@@ -1,4 +1,4 @@
-// A planner takes an order out of the queue, and puts it back.
+// A planner pauses an order, and unpauses it.
 import tasks
 import server/scenarios { Reply, kill, start }
 import ./scene {

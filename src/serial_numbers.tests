@@ -10,6 +10,7 @@ import ./parts { Part }
 import ./progress { Progress }
 import ./state { State }
 import ./scene { add_parts, claim_with, column, operation, serials_of, split_order, with_shop }
+import ./splitting
 
 const later = "2027-05-01"
 
@@ -79,7 +80,7 @@ test "a split takes the highest numbers" (extra: u8) {
   quantity = 1 + Int(extra) % (serials.size - 1)
   var state = shop_with(serials)
 
-  orders.split(edit state, stamp(), "A", "B", date_of(0), quantity)
+  splitting.split(edit state, stamp(), "A", "B", date_of(0), quantity)
   expect serials.filter(serial => parts.stored(state, serial).order == "B")
     == serials.last_items(quantity)
 }

@@ -3,6 +3,8 @@
 import error
 import ./fixtures { set_up_small_shop, stamp }
 import ./inspection
+import ./entering
+import ./pausing
 
 // Returns the name of the rule that this edit breaks, or "" if it breaks none.
 fn broken_rule(
@@ -50,9 +52,10 @@ test "no serial number is lost" {
 
 test "an order has at most 10,000 parts" {
   var full = shop()
-  expect broken_rule(full, state => { _ = orders.add_parts(edit state, stamp(), "A", 9_997) }) == ""
+  expect broken_rule(full, state => { _ = entering.add_parts(edit state, stamp(), "A", 9_997) })
+    == ""
 
-  _ = orders.add_parts(edit full, stamp(), "A", 9_997)
+  _ = entering.add_parts(edit full, stamp(), "A", 9_997)
   broken = broken_rule(full, state => {
     parts.save(
       edit state,
@@ -165,15 +168,15 @@ test "a part is in a job once, for one operation" {
 test "a paused order's parts join no job, but may stay in one" {
   var paused = shop(), in_job = shop()
   assign(edit in_job, "first")
-  orders.set_paused(edit paused, "A", true)
-  orders.set_paused(edit in_job, "A", true)
+  pausing.set_paused(edit paused, "A", true)
+  pausing.set_paused(edit in_job, "A", true)
   expect broken_rule(paused, state => assign(edit state, "first"))
     == "a paused order's parts join no job"
   expect broken_rule(in_job, state => assign(edit state, "first")) == ""
 }
 
 test "nothing of an order changes but whether it's paused" {
-  expect broken_rule(shop(), state => orders.set_paused(edit state, "A", true)) == ""
+  expect broken_rule(shop(), state => pausing.set_paused(edit state, "A", true)) == ""
   expect broken_rule(shop(), state => {
     _ = state.orders.update("A", order => { order.product = "screw" })
   }) == "no serial number is lost"

@@ -11,6 +11,9 @@ import /src/orders { Label, Operation, Operations, Order, Quantity }
 import /src/parts { Status }
 import /src/state { database, State }
 import /src/values { Code }
+import ../entering
+import ../splitting
+import ../pausing
 
 pub fn add_routes(edit router: http.Router<Text>) {
   router.write("POST /orders", enter)
@@ -66,7 +69,7 @@ fn enter(caller: SignedIn<Text>, request: Request, new: NewOrder) -> Response {
   database.write(request, caller, (state, tx) => {
     stamp = access.permit(state, tx, :plan)
     order = Order { product: new.product, due: new.due, operations: new.operations }
-    orders.enter(edit state, stamp, new.id, order, new.quantity)
+    entering.enter(edit state, stamp, new.id, order, new.quantity)
     http.json_of(201, find_view(state, new.id))
   })
 }
@@ -87,7 +90,7 @@ data GrownOrder is Json { order: Flat<OrderView>, added: List<Text> }
 
 fn add_parts(caller: SignedIn<Text>, request: Request, id: Code, new: Addition) -> Response {
   database.write(request, caller, (state, tx) => {
-    added = orders.add_parts(edit state, access.permit(state, tx, :plan), id, new.quantity)
+    added = entering.add_parts(edit state, access.permit(state, tx, :plan), id, new.quantity)
     http.json_of(201, GrownOrder { order: Flat(find_view(state, id)), added })
   })
 }
@@ -96,7 +99,7 @@ data Split is Json { id: Code, due: time.Date, quantity: Quantity }
 
 fn split(caller: SignedIn<Text>, request: Request, id: Code, new: Split) -> Response {
   database.write(request, caller, (state, tx) => {
-    orders.split(edit state, access.permit(state, tx, :plan), id, new.id, new.due, new.quantity)
+    splitting.split(edit state, access.permit(state, tx, :plan), id, new.id, new.due, new.quantity)
     http.json_of(201, find_view(state, new.id))
   })
 }
@@ -112,7 +115,7 @@ fn unpause(caller: SignedIn<Text>, request: Request, id: Code) -> Response {
 fn set_paused(caller: SignedIn<Text>, request: Request, id: Code, paused: Bool) -> Response {
   database.write(request, caller, (state, tx) => {
     _ = access.permit(state, tx, :plan)
-    orders.set_paused(edit state, id, paused)
+    pausing.set_paused(edit state, id, paused)
     http.json_of(200, find_view(state, id))
   })
 }
