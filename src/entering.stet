@@ -1,6 +1,6 @@
 // Entering an order, and adding parts to one. These are the only ways that a part comes to exist.
 import error
-import ./orders { Operation, Order, Quantity, largest_order, part_count, quantity_of }
+import ./orders { Operation, Order, Quantity, count_in_index, gains_parts, largest_order }
 import ./parts { Entry, OfOrder, Part }
 import ./proofs/frames
 import ./serial_numbers { in_series, series_of }
@@ -9,7 +9,7 @@ import ./values { Stamp }
 
 pub fn enter(edit state: State, stamp: Stamp, id: Str, take order: Order, quantity: Quantity) {
   claim if succeeds { state.parts.size() == (old state.parts).size() + quantity }
-  claim if succeeds and (old state).is_valid() { quantity_of(state, id) <= quantity }
+  claim if succeeds and (old state).is_valid() { count_in_index(state, id) <= quantity }
   claim if succeeds { frames.is_quiet(old state, state) }
 
   check_needs(state, order.operations)
@@ -35,13 +35,14 @@ fn check_needs(state: State, operations: [Operation]) {
 // Returns the new parts' serial numbers.
 pub fn add_parts(edit state: State, stamp: Stamp, id: Str, quantity: Quantity) -> List<Text> {
   claim succeeds
-    == ((old state).orders.row(id) is not none and quantity_of(old state, id) + quantity <= 10_000)
-  claim if succeeds { quantity_of(state, id) <= 10_000 }
+    == ((old state).orders.row(id) is not none
+      and count_in_index(old state, id) + quantity <= 10_000)
+  claim if succeeds { count_in_index(state, id) <= 10_000 }
 
   // The order grows by exactly the number asked for, or not at all.
   claim if fails { identical(state, old state) }
   claim if succeeds {
-    result.size == quantity and part_count(state, id) == part_count(old state, id) + quantity
+    result.size == quantity and gains_parts(old state, state, id, quantity)
   }
 
   // No job, tool or hold changes, and nor does any part that was there before.
@@ -81,15 +82,13 @@ fn serials_after(series: Str, last: Size, quantity: Quantity) -> List<Text> {
 fn enter_parts(edit state: State, stamp: Stamp, order: Str, serials: [Text]) {
   proved require state.orders.row(order) is not none
   claim enters_only(old state, state, stamp, order, serials)
-  claim part_count(state, order) == part_count(old state, order) + serials.size
-  claim quantity_of(state, order) <= quantity_of(old state, order) + serials.size
+  claim gains_parts(old state, state, order, serials.size)
   claim state.parts.size() == (old state.parts).size() + serials.size
   claim frames.is_quiet(old state, state)
 
   for at, serial in serials {
     invariant enters_only(old state, state, stamp, order, serials[..at])
-    invariant part_count(state, order) == part_count(old state, order) + at
-    invariant quantity_of(state, order) <= quantity_of(old state, order) + at
+    invariant gains_parts(old state, state, order, at)
     invariant frames.is_quiet(old state, state)
 
     if state.parts.has(serial) {

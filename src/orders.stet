@@ -87,17 +87,24 @@ pub fn minutes_for(state: State, id: Str, position: Size, tool_type: Str) -> Spa
   }) else panic("an order is never removed")
 }
 
-pub spec fn part_count(state: State, order: Text) -> Int {
+// The order has exactly this many more parts. Its index has at most that many more, which is all
+// that the limit needs. The prover can't show more, since it doesn't know that `add_keys` returns.
+pub spec fn gains_parts(before: State, after: State, order: Text, count: Int) -> Bool {
+  count_in_rows(after, order) == count_in_rows(before, order) + count
+    and count_in_index(after, order) <= count_in_index(before, order) + count
+}
+
+spec fn count_in_rows(state: State, order: Text) -> Int {
   state.parts.sum(part => if part.order == order { 1 } else { 0 })
 }
 
-// The same count by the index, which is where replies and the limit take it from.
-pub spec fn quantity_of(state: State, order: Text) -> Int {
+// Replies and the limit of 10,000 parts go by this count.
+pub spec fn count_in_index(state: State, order: Text) -> Int {
   state.parts.rows_with(it => it.order, order).size()
 }
 
 pub fn add(edit state: State, id: Str, take order: Order) {
-  claim if succeeds and (old state).is_valid() { quantity_of(state, id) == 0 }
+  claim if succeeds and (old state).is_valid() { count_in_index(state, id) == 0 }
 
   proof unknown_order_is_empty(state, id)
   if state.orders.has(id) {
@@ -108,7 +115,7 @@ pub fn add(edit state: State, id: Str, take order: Order) {
 }
 
 proof fn unknown_order_is_empty(state: State, id: Text) {
-  claim if state.is_valid() and state.orders.row(id) is none { quantity_of(state, id) == 0 }
+  claim if state.is_valid() and state.orders.row(id) is none { count_in_index(state, id) == 0 }
 
   if state.parts.rows_with(it => it.order, id).keys().first() is some(serial) {
     prove state.parts.row(serial)?.order == id

@@ -1,7 +1,7 @@
 // Splitting an order in two, which keeps every serial number.
 import error
 import time
-import ./orders { Order, Quantity, part_count, quantity_of }
+import ./orders { Order, Quantity, count_in_index, gains_parts }
 import ./parts { OfOrder, Part, Status }
 import ./proofs/frames
 import ./serial_numbers { number_of }
@@ -32,9 +32,7 @@ pub fn split(
   }
 
   // It moves as many parts as were asked for: the waiting ones with the highest serial numbers.
-  claim if succeeds {
-    part_count(state, new_id) == part_count(old state, new_id) + quantity
-  }
+  claim if succeeds { gains_parts(old state, state, new_id, quantity) }
 
   claim if succeeds {
     every moved: Text, left: Text {
@@ -50,13 +48,13 @@ pub fn split(
     state.orders.row(new_id) == Order { ..was, due: new_due, split_from: id }
   }
 
-  claim if succeeds and (old state).is_valid() { quantity_of(state, new_id) <= quantity }
+  claim if succeeds and (old state).is_valid() { count_in_index(state, new_id) <= quantity }
 
   // A split that the order has the parts for is never refused.
   claim if (old state).orders.row(id) is not none
       and (old state).orders.row(new_id) is none
       and quantity <= (old state).parts.rows_with(it => it.status, (Status.waiting.name, id)).size()
-      and quantity < (old state).parts.rows_with(it => it.order, id).size() {
+      and quantity < count_in_index(old state, id) {
     succeeds
   }
 
@@ -100,23 +98,21 @@ fn move_parts(edit state: State, stamp: Stamp, serials: [Text], order: Str) {
   }
 
   claim every serial in serials { state.parts.row(serial)?.order == order }
-  claim quantity_of(state, order) <= quantity_of(old state, order) + serials.size
   claim frames.adds_no_cut_or_release(old state, state)
   claim frames.adds_no_assignment(old state, state) and frames.adds_no_rework(old state, state)
   claim if are_distinct(serials)
       and every serial in serials { (old state).parts.row(serial)?.order != order } {
-    part_count(state, order) == part_count(old state, order) + serials.size
+    gains_parts(old state, state, order, serials.size)
   }
 
   for at, serial in serials {
-    invariant quantity_of(state, order) <= quantity_of(old state, order) + at
     invariant every other: Text {
       serials[..at].has(other) or state.parts.row(other) == (old state).parts.row(other)
     }
 
     invariant if are_distinct(serials)
         and every other in serials { (old state).parts.row(other)?.order != order } {
-      part_count(state, order) == part_count(old state, order) + at
+      gains_parts(old state, state, order, at)
     }
 
     part = Part { ..parts.stored(state, serial), order }
