@@ -17,6 +17,7 @@ import ./valid/minutes
 import ./valid/operations
 import ./valid/records
 import ./valid/reports
+import ./values { Stamp }
 
 pub type State {
   pub accounts: store.Table<Text, Account> = store.Table(),  // by member id
@@ -52,56 +53,72 @@ pub State is saved_state.Stored {
       tx.keeps_rule("an account keeps its name and role", keeps_accounts(before, after))
     proved require kept_accounts
 
-    kept_wear = tx.keeps_rule("a tool's wear is never forgotten", keeps_wear(before, after))
+    kept_wear = tx.keeps_rule("a tool keeps its type and its wear", keeps_wear(before, after))
     proved require kept_wear
 
     kept_serials = tx.keeps_rule("no serial number is lost", keeps_serials(before, after))
     proved require kept_serials
 
-    kept_orders = tx.keeps_rule(
+    kept_orders =
+      tx.keeps_rule("an order is only ever paused or unpaused", only_pauses_orders(before, after))
+    proved require kept_orders
+
+    kept_moves = tx.keeps_rule(
       "only a waiting part with no hold changes order",
       moves_ready_parts(before, after),
     )
-    proved require kept_orders
+    proved require kept_moves
 
     kept_history = tx.keeps_rule("a part's history only grows", keeps_history(before, after))
     proved require kept_history
+
+    kept_tool_records =
+      tx.keeps_rule("a tool's cuts and checks only grow", keeps_cuts_and_checks(before, after))
+    proved require kept_tool_records
 
     kept_explained =
       tx.keeps_rule("each change to a part is in its history", explains_changes(before, after))
     proved require kept_explained
 
-    kept_life =
-      tx.keeps_rule("no job is planned beyond a tool's life", respects_tool_life(before, after))
+    kept_life = tx.keeps_rule(
+      "a job's plan is within its tools' life, and is final",
+      respects_tool_life(before, after),
+    )
     proved require kept_life
 
     kept_limit =
       tx.keeps_rule("no tool is taken past its allowed minutes", stays_within_limits(before, after))
     proved require kept_limit
 
-    kept_queue = tx.keeps_rule(
-      "only a waiting part with no hold joins a job",
+    kept_assignments = tx.keeps_rule(
+      "a part joins only a new job, from waiting with no hold, and for one operation",
       assigns_ready_parts(before, after),
     )
-    proved require kept_queue
+    proved require kept_assignments
 
     kept_pauses =
       tx.keeps_rule("a paused order's parts join no job", passes_over_paused(before, after))
     proved require kept_pauses
 
-    kept_holds =
-      tx.keeps_rule("only an inspector lifts a hold", keeps_holds(before, after, tx.user_id))
-    proved require kept_holds
+    kept_old_holds = tx.keeps_rule(
+      "an old hold leaves its part's row only for the table",
+      keeps_old_holds(before, after),
+    )
+    proved require kept_old_holds
 
-    kept_checks = tx.keeps_rule(
+    kept_releases =
+      tx.keeps_rule("only an inspector lifts a hold", signs_releases(before, after, tx.user_id))
+    proved require kept_releases
+
+    kept_withdrawals = tx.keeps_rule(
       "only an inspector withdraws a check",
       signs_withdrawals(before, after, tx.user_id),
     )
-    proved require kept_checks
+    proved require kept_withdrawals
 
-    kept_operations =
+    kept_reworks =
       tx.keeps_rule("only an inspector sends a part back", signs_reworks(before, after, tx.user_id))
-    proved require kept_operations
+    proved require kept_reworks
 
     kept_marks = tx.keeps_rule("a part with a hold is marked as held", marks_holds(before, after))
     proved require kept_marks
@@ -156,10 +173,13 @@ fn keeps_wear(before: State, after: State) -> Bool {
 fn keeps_serials(before: State, after: State) -> Bool {
   after.parts.all_changes(before.parts, (_, _, new_part) => new_part is not none)
     and after.parts.all_new_values(before.parts, part => part.order, id => after.orders.has(id))
-    and after.orders.all_changes(before.orders, (_, old_order, new_order) => {
-      was = old_order else return true
-      new_order is some(now) and now == Order { ..was, is_paused: now.is_paused }
-    })
+}
+
+fn only_pauses_orders(before: State, after: State) -> Bool {
+  after.orders.all_changes(before.orders, (_, old_order, new_order) => {
+    was = old_order else return true
+    new_order is some(now) and now == Order { ..was, is_paused: now.is_paused }
+  })
 }
 
 fn limits_orders(before: State, after: State) -> Bool {
@@ -180,7 +200,10 @@ fn moves_ready_parts(before: State, after: State) -> Bool {
 
 fn keeps_history(before: State, after: State) -> Bool {
   after.history.all_old_rows(before.history, _ => false)
-    and after.cuts.all_old_rows(before.cuts, _ => false)
+}
+
+fn keeps_cuts_and_checks(before: State, after: State) -> Bool {
+  after.cuts.all_old_rows(before.cuts, _ => false)
     and after.checks.all_old_rows(before.checks, _ => false)
 }
 
@@ -264,38 +287,37 @@ fn passes_over_paused(before: State, after: State) -> Bool {
   })
 }
 
-fn keeps_holds(before: State, after: State, user_id: Str) -> Bool {
-  keeps_old_holds = after.parts.all_changes(before.parts, (serial, old_part, new_part) => {
+fn keeps_old_holds(before: State, after: State) -> Bool {
+  after.parts.all_changes(before.parts, (serial, old_part, new_part) => {
     (some(was), some(now)) = (old_part, new_part) else return true
     now.old_holds == was.old_holds or was.old_holds.all(tool => after.holds.has((serial, tool)))
   })
+}
 
-  keeps_old_holds and after.holds.all_changes(before.holds, ((serial, tool), _, new_hold) => {
-    new_hold is not none
-      or (before.accounts.get(user_id) is some(user)
-        and user.role is :inspector
-        and signs_release(before, after, serial, tool, user.name))
-  })
+// Whether the change's user is an inspector, and the stamp has their name. This doesn't ask
+// src/access.stet, so that a slip there can't get past the rules.
+fn is_signed_by_inspector(state: State, user_id: Str, stamp: Stamp) -> Bool {
+  state.accounts.get(user_id) is some(user) and user.role is :inspector and stamp.by == user.name
 }
 
 // Each hold that's lifted has its own new entry in that part's history, which names the tool.
-fn signs_release(before: State, after: State, serial: Str, tool: Str, inspector: Str) -> Bool {
-  (some(was), some(now)) = (before.parts.get(serial), after.parts.get(serial)) else return false
-  any position in was.event_count..now.event_count {
-    after.history.get((serial, position)) is some(entry)
-      and entry.stamp.by == inspector
-      and entry.event is :released(release)
-      and release.tool == tool
-  }
+fn signs_releases(before: State, after: State, user_id: Str) -> Bool {
+  after.holds.all_changes(before.holds, ((serial, tool), _, new_hold) => {
+    if new_hold is not none { return true }
+    (some(was), some(now)) = (before.parts.get(serial), after.parts.get(serial)) else return false
+    any position in was.event_count..now.event_count {
+      after.history.get((serial, position)) is some(entry)
+        and entry.event is :released(release)
+        and release.tool == tool
+        and is_signed_by_inspector(before, user_id, entry.stamp)
+    }
+  })
 }
 
 fn signs_withdrawals(before: State, after: State, user_id: Str) -> Bool {
   after.checks.all_changes(before.checks, (_, _, new_check) => {
     check = new_check else return true
-    not check.is_withdrawal
-      or (before.accounts.get(user_id) is some(user)
-        and user.role is :inspector
-        and check.stamp.by == user.name)
+    not check.is_withdrawal or is_signed_by_inspector(before, user_id, check.stamp)
   })
 }
 
@@ -303,12 +325,10 @@ fn signs_reworks(before: State, after: State, user_id: Str) -> Bool {
   after.parts.all_changes(before.parts, (serial, old_part, new_part) => {
     (some(was), some(now)) = (old_part, new_part) else return true
     now.operation >= was.operation
-      or (before.accounts.get(user_id) is some(user)
-        and user.role is :inspector
-        and after.history.get((serial, was.event_count)) is some(entry)
-        and entry.stamp.by == user.name
+      or (after.history.get((serial, was.event_count)) is some(entry)
         and entry.event is :sent_back(rework)
-        and rework.operation == now.operation + 1)
+        and rework.operation == now.operation + 1
+        and is_signed_by_inspector(before, user_id, entry.stamp))
   })
 }
 

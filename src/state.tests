@@ -36,8 +36,8 @@ test "an account keeps its name and role" {
     == "an account keeps its name and role"
 }
 
-test "a tool's wear is never forgotten" {
-  rule = "a tool's wear is never forgotten"
+test "a tool keeps its type and its wear" {
+  rule = "a tool keeps its type and its wear"
   expect broken_rule(shop(), state => state.tools.remove("D1")) == rule
   expect broken_rule(shop(), state => state.tools.put("D1", Tool { tool_type: "drill" })) == rule
 }
@@ -45,7 +45,6 @@ test "a tool's wear is never forgotten" {
 test "no serial number is lost" {
   rule = "no serial number is lost"
   expect broken_rule(shop(), state => state.parts.remove("A-00001")) == rule
-  expect broken_rule(shop(), state => state.orders.remove("A")) == rule
   expect broken_rule(shop(), state => edit_part(edit state, "A-00001", part => part.order = "B"))
     == rule
 }
@@ -78,7 +77,7 @@ test "a part's history only grows" {
 }
 
 test "a tool's cuts and checks are never edited or removed" {
-  rule = "a part's history only grows"
+  rule = "a tool's cuts and checks only grow"
   cut = Cut { serial: "A-00001", entry: 1, job: "job", at: Moment.epoch() }
   check = Check { stamp: stamp(), cuts: 0 }
   var used = shop()
@@ -109,7 +108,7 @@ fn add_job(edit state: State, count: Size) {
 }
 
 test "no job is planned beyond a tool's life" {
-  rule = "no job is planned beyond a tool's life"
+  rule = "a job's plan is within its tools' life, and is final"
   expect broken_rule(shop(), state => add_job(edit state, 2)) == ""
   expect broken_rule(shop(), state => add_job(edit state, 3)) == rule
 
@@ -145,7 +144,7 @@ fn assign(edit state: State, job: Str) {
 }
 
 test "only a waiting part with no hold joins a job" {
-  rule = "only a waiting part with no hold joins a job"
+  rule = "a part joins only a new job, from waiting with no hold, and for one operation"
   expect broken_rule(shop(), state => assign(edit state, "first")) == ""
   expect broken_rule(with_hold(), state => assign(edit state, "first")) == rule
 
@@ -155,7 +154,7 @@ test "only a waiting part with no hold joins a job" {
 }
 
 test "a part is in a job once, for one operation" {
-  rule = "only a waiting part with no hold joins a job"
+  rule = "a part joins only a new job, from waiting with no hold, and for one operation"
   var started = shop()
   add_job(edit started, 1)
   expect broken_rule(started, state => assign(edit state, "job")) == rule
@@ -175,11 +174,13 @@ test "a paused order's parts join no job, but may stay in one" {
   expect broken_rule(in_job, state => assign(edit state, "first")) == ""
 }
 
-test "nothing of an order changes but whether it's paused" {
+test "an order is only ever paused or unpaused" {
+  rule = "an order is only ever paused or unpaused"
   expect broken_rule(shop(), state => pausing.set_paused(edit state, "A", true)) == ""
-  expect broken_rule(shop(), state => {
+  expect broken_rule(shop(), state => state.orders.remove("A")) == rule
+  expect rule == broken_rule(shop(), state => {
     _ = state.orders.update("A", order => { order.product = "screw" })
-  }) == "no serial number is lost"
+  })
 }
 
 fn move_to_new_order(edit state: State, operations_done: Size = 0) {
@@ -232,12 +233,12 @@ test "an inspector lifts a hold only by a new release that names its part and it
   expect broken == rule
 }
 
-test "a hold from an earlier release leaves its part's row only for the table" {
+test "an old hold leaves its part's row only for the table" {
   var before = shop()
   edit_part(edit before, "A-00001", part => part.old_holds = ["D2"])
   moved = Part { ..parts.stored(before, "A-00001"), is_held: true, old_holds: [] }
   expect broken_rule(before, state => state.parts.put("A-00001", moved))
-    == "only an inspector lifts a hold"
+    == "an old hold leaves its part's row only for the table"
 
   (part, rule) = each(
     (moved, ""),
