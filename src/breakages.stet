@@ -38,7 +38,7 @@ pub fn record_good_check(edit state: State, stamp: Stamp, id: Str, cuts_seen: Si
   claim if fails { identical(state, old state) }
   claim if succeeds and (old state).is_valid() { state.is_valid() } by {
     prove holds.are_valid(state)
-    frames.keeps_work(old state, state)
+    frames.valid_after_hold_change(old state, state)
   }
 
   tool = unbroken_tool(state, id)
@@ -78,7 +78,7 @@ pub fn withdraw_checks(edit state: State, stamp: Stamp, id: Str, cuts_seen: Size
     state.is_valid() and frames.leaves_work_alone(old state, state)
   } by {
     holds.kept_by_new_suspects(old state, state)
-    frames.keeps_work(old state, state)
+    frames.valid_after_hold_change(old state, state)
   }
 
   tool = error.found(state.tools.get(id))
@@ -107,7 +107,7 @@ pub fn record_breakage(edit state: State, stamp: Stamp, id: Str) {
     prove records.are_valid(state)
     prove holds.marks_held_parts(state)
     holds.kept_by_new_suspects(old state, state)
-    frames.keeps_work(old state, state)
+    frames.valid_after_hold_change(old state, state)
   }
 
   tool = unbroken_tool(state, id)

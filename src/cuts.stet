@@ -14,7 +14,7 @@ import ./valid/minutes
 import ./valid/operations { are_copies }
 import ./valid/records { event_count }
 import ./valid/reports { awaits, is_recorded }
-import ./values { Stamp }
+import ./values { Stamp, are_distinct }
 
 // `entry` is the position of this cut in the part's history.
 pub data Cut { serial: Text, entry: Size, job: Text, at: Moment }
@@ -106,9 +106,7 @@ fn record_all(edit state: State, stamp: Stamp, job_id: Str, job: Job, sent: [Sen
         and every earlier in sent[..at] { job.accepts(old state, earlier.serial, earlier.tool) }
     }
 
-    prove if (old state).is_valid() {
-      job.follows_operation(state) and minutes.are_distinct(job.serials)
-    }
+    prove if (old state).is_valid() { job.follows_operation(state) and are_distinct(job.serials) }
 
     prove job.accepts(state, cut.serial, cut.tool) == job.accepts(old state, cut.serial, cut.tool)
     run = job.run_for_type(state, cut.serial, cut.tool)

@@ -9,10 +9,9 @@ import ./proofs/frames
 import ./state { State }
 import ./valid/counted_cuts
 import ./valid/holds
-import ./valid/minutes
 import ./valid/operations { needs_at, still_needs }
 import ./valid/records
-import ./values { Stamp }
+import ./values { Stamp, are_distinct }
 
 // A release names the tool whose work was inspected, so it can't lift a hold that the inspector
 // hasn't seen.
@@ -33,7 +32,7 @@ pub fn release(edit state: State, stamp: Stamp, serial: Str, take verdict: Relea
     state.is_valid() and frames.leaves_work_alone(old state, state)
   } by {
     holds.kept_by_release(old state, state, serial, old verdict.tool)
-    frames.keeps_work(old state, state)
+    frames.valid_after_hold_change(old state, state)
   }
 
   var part = error.found(state.parts.get(serial))
@@ -139,7 +138,7 @@ pub spec fn has_sent_back(before: State, after: State, serial: Text, rework: Rew
 }
 
 spec fn are_some_of(tool_types: [Text], needs: [Need]) -> Bool {
-  tool_types.size > 0 and minutes.are_distinct(tool_types) and every tool_type in tool_types {
+  tool_types.size > 0 and are_distinct(tool_types) and every tool_type in tool_types {
     any need in needs { need.tool_type == tool_type }
   }
 }

@@ -14,7 +14,7 @@ import ./valid/minutes
 import ./valid/operations { are_copies, has_type, needs_at, needs_of, still_needs }
 import ./valid/records { event_count }
 import ./valid/reports
-import ./values { Span, Stamp }
+import ./values { Span, Stamp, are_distinct }
 
 pub data Job {
   machine: Text,
@@ -40,7 +40,7 @@ pub spec fn Run.includes(self, position: Int) -> Bool { @first <= position < @fi
 // for each of its parts and each type that they still needed, with the order's minutes.
 pub fn Job.run_for_type(self, state: State, serial: Str, tool: Str) -> Run? {
   claim if result is some(run) { @is_run_for(state, run, serial, tool) }
-  claim if minutes.are_distinct(@serials) {
+  claim if are_distinct(@serials) {
     (result is not none) == @plans_type(state, serial, tool)
       and if @plans(serial, tool) { result?.tool == tool }
   }
@@ -159,13 +159,13 @@ pub fn stored(state: State, id: Str) -> Job {
   state.jobs.get(id) else panic("a job is never removed")
 }
 
-pub spec fn all_keep_progress(state: State) -> Bool {
+pub spec fn all_track_progress(state: State) -> Bool {
   every id: Text {
     if state.jobs.row(id) is some(job) { job.operation_position is not none }
   }
 }
 
-pub fn keeps_progress(state: State, id: Str) -> Bool {
+pub fn tracks_progress(state: State, id: Str) -> Bool {
   state.jobs.read(id, job => job.operation_position is not none)
     else panic("a job is never removed")
 }
@@ -319,7 +319,7 @@ fn return_parts(edit state: State, stamp: Stamp, id: Str) {
   serials = state.parts.all_with_key(it => it.job, id).keys()
   prove every serial: Text { serials.has(serial) == is_in_job(state, serial, id) }
   for at, serial in serials {
-    invariant if all_keep_progress(old state) { leaves_progress_alone(old state, state) }
+    invariant if all_track_progress(old state) { leaves_progress_alone(old state, state) }
     invariant every other: Text {
       if serials[..at].has(other) {
         is_returned(state, other, id)

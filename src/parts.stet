@@ -209,12 +209,12 @@ pub fn types_left(state: State, part: Part) -> List<Text> {
 
 // An earlier release kept no progress, so in its jobs only `tools_left` says what has been cut.
 pub fn true_progress(state: State, part: Part) -> Progress {
-  claim if part.stage is not :machining(_) or jobs.all_keep_progress(state) {
+  claim if part.stage is not :machining(_) or jobs.all_track_progress(state) {
     result == part.progress
   }
 
   :machining(work) = part.stage else return part.progress
-  if jobs.keeps_progress(state, work.job) { return part.progress }
+  if jobs.tracks_progress(state, work.job) { return part.progress }
   needs = orders.operation(state, part.order, part.operation).tools
   Progress.leaving(needs, work.tools_left.map(id => tools.type_of(state, id)))
 }

@@ -6,8 +6,7 @@ import ./parts { OfOrder, Part, Status }
 import ./proofs/frames
 import ./serial_numbers { number_of }
 import ./state { State }
-import ./valid/minutes { are_distinct }
-import ./values { Stamp }
+import ./values { Stamp, are_distinct }
 
 // Moves the last `quantity` of an order's waiting parts to a new order, with its own due date. They
 // keep their serial numbers and their progress, and the new order is paused if this one is.

@@ -133,7 +133,7 @@ pub State is saved_state.Stored {
     // These are about every row, so they're only proved, and never run. Tests that break a rule on
     // purpose skip the proof, and package.stet keeps any route from doing so.
     if not tx.skips_proof {
-      proof frames.quiet_change_keeps_valid(before, after)
+      proof frames.valid_after_quiet_change(before, after)
       proved require if before.is_valid() { after.is_valid() }
       proved require if before.is_valid() { operations.advance_by_cuts(before, after) }
       proved require if before.is_valid() { minutes.cuts_follow_orders(before, after) }

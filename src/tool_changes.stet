@@ -30,7 +30,7 @@ pub ToolChangeIndexes is store.Indexes<Text, ToolChange> {
 pub fn request(edit state: State, edit tx: Tx, tool_id: Str) {
   claim identical(state, State { ..old state, tool_changes: state.tool_changes })
   claim if (old state).is_valid() { state.is_valid() } by {
-    frames.quiet_change_keeps_valid(old state, state)
+    frames.valid_after_quiet_change(old state, state)
   }
 
   tool = tools.stored(state, tool_id)

@@ -75,7 +75,7 @@ pub fn set_allowed_minutes(edit state: State, stamp: Stamp, tool_type: Str, minu
   claim if (old state).is_valid() { state.is_valid() }
 
   state.tool_types.put(tool_type, ToolType { allowed_minutes: minutes })
-  proof frames.quiet_change_keeps_valid(old state, state)
+  proof frames.valid_after_quiet_change(old state, state)
   busy = state.tools.all_with_key(it => it.reserved, tool_type).keys()
   jobs.stop_those_beyond_life(edit state, stamp, busy)
 }
@@ -105,7 +105,7 @@ pub fn set_loaded(edit state: State, machine: Str, ids: [Text]) {
   }
 
   claim if succeeds and (old state).is_valid() { state.is_valid() } by {
-    frames.quiet_change_keeps_valid(old state, state)
+    frames.valid_after_quiet_change(old state, state)
   }
 
   claim every id: Text { frames.keeps_minutes(old state, state, id) }

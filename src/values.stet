@@ -22,3 +22,9 @@ pub type TotalWear = Minutes where 0 <= it
 
 // Who did something, and when.
 pub data Stamp is Json { by: Text, at: Moment }
+
+pub spec fn are_distinct(ids: [Text]) -> Bool {
+  every j in 0..ids.size {
+    every i in 0..j { ids[i] != ids[j] }
+  }
+}

@@ -240,7 +240,7 @@ proof fn one_less_is_left(
   serial: Text,
   tool: Text,
 ) {
-  require minutes.are_distinct(serials) and awaits(before, serial, job, tool)
+  require are_distinct(serials) and awaits(before, serial, job, tool)
   require every other in serials {
     awaits(after, other, job, tool) == (other != serial and awaits(before, other, job, tool))
   }
@@ -282,7 +282,7 @@ spec fn moves_only_parts_of(before: State, after: State, job: Text) -> Bool {
   every serial: Text {
     (after.parts.row(serial)?.operation == before.parts.row(serial)?.operation
         and (after.parts.row(serial)?.progress == before.parts.row(serial)?.progress
-          or not jobs.all_keep_progress(before)))
+          or not jobs.all_track_progress(before)))
       or (before.parts.row(serial) is some(part) and part.counting_job() == job)
   }
 }

@@ -11,7 +11,7 @@ proof fn extra_cut_keeps_valid(before: State, after: State, serial: Text, made: 
   cut_keeps_holds(before, after, serial, made)
   extra_cut_keeps_reports(before, after, serial, made)
   extra_cut_keeps_operations(before, after, serial, made)
-  frames.keeps_reservations(before, after)
+  frames.minutes_stay_valid(before, after)
   cut_keeps_counted_cuts(before, after, serial, made)
 }
 

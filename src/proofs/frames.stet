@@ -1,4 +1,5 @@
 // Kinds of change that can't affect some parts of `State.is_valid`, with the lemmas that say so.
+// Here a `keeps_` name is a condition on a change, and a lemma has `valid` in its name.
 import /src/orders { Order }
 import /src/state { State }
 import /src/valid/counted_cuts
@@ -174,16 +175,16 @@ pub spec fn is_quiet(before: State, after: State) -> Bool {
   leaves_holds_alone(before, after) and leaves_work_alone(before, after)
 }
 
-pub proof fn quiet_change_keeps_valid(before: State, after: State) {
+pub proof fn valid_after_quiet_change(before: State, after: State) {
   claim if before.is_valid() and is_quiet(before, after) { after.is_valid() }
 
   if before.is_valid() and is_quiet(before, after) {
-    keeps_records(before, after)
-    keeps_work(before, after)
+    records_stay_valid(before, after)
+    valid_after_hold_change(before, after)
   }
 }
 
-pub proof fn keeps_records(before: State, after: State) {
+pub proof fn records_stay_valid(before: State, after: State) {
   require records.are_valid(before)
     and holds.are_valid(before)
     and leaves_holds_alone(before, after)
@@ -192,28 +193,28 @@ pub proof fn keeps_records(before: State, after: State) {
 }
 
 // A change that's only about holds has just their own rules left to prove.
-pub proof fn keeps_work(before: State, after: State) {
+pub proof fn valid_after_hold_change(before: State, after: State) {
   require before.is_valid() and leaves_work_alone(before, after)
   require records.are_valid(after) and holds.are_valid(after)
   claim after.is_valid()
 
-  keeps_reports(before, after)
-  keeps_operations(before, after)
-  keeps_reservations(before, after)
+  reports_stay_valid(before, after)
+  operations_stay_valid(before, after)
+  minutes_stay_valid(before, after)
   counted_cuts.kept_by_advance(before, after)
 }
 
-pub proof fn keeps_reports(before: State, after: State) {
+pub proof fn reports_stay_valid(before: State, after: State) {
   require reports.are_valid(before) and leaves_jobs_alone(before, after)
   claim reports.are_valid(after)
 }
 
-proof fn keeps_operations(before: State, after: State) {
+proof fn operations_stay_valid(before: State, after: State) {
   require operations.are_valid(before) and leaves_work_alone(before, after)
   claim operations.are_valid(after)
 }
 
-pub proof fn keeps_reservations(before: State, after: State) {
+pub proof fn minutes_stay_valid(before: State, after: State) {
   require minutes.are_valid(before) and leaves_plans_alone(before, after)
   claim minutes.are_valid(after)
 

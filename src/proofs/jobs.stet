@@ -55,7 +55,7 @@ spec fn has_reserved(before: State, after: State, runs: [Run]) -> Bool {
 // The job's first `count` parts were ready, and now await the tools that it plans for them.
 spec fn has_assigned(before: State, after: State, id: Text, job: Job, count: Int) -> Bool {
   0 <= count <= job.serials.size
-    and minutes.are_distinct(job.serials[..count])
+    and are_distinct(job.serials[..count])
     and every serial: Text {
       job.serials[..count].has(serial) or after.parts.row(serial) == before.parts.row(serial)
     }
@@ -88,7 +88,7 @@ spec fn has_stopped(before: State, after: State, id: Text) -> Bool {
 spec fn has_returned(before: State, after: State, id: Text) -> Bool {
   frames.adds_no_assignment(before, after)
     and frames.adds_no_rework(before, after)
-    and (leaves_progress_alone(before, after) or not all_keep_progress(before))
+    and (leaves_progress_alone(before, after) or not all_track_progress(before))
     and every serial: Text {
       if is_in_job(before, serial, id) {
         is_returned(after, serial, id)
@@ -109,7 +109,7 @@ pub spec fn only_stops_jobs(before: State, after: State) -> Bool {
       or (before.jobs.row(id) is some(job)
         and after.jobs.row(id) == Job { ..job, status: :stopped })
   }
-    and (leaves_progress_alone(before, after) or not all_keep_progress(before))
+    and (leaves_progress_alone(before, after) or not all_track_progress(before))
     and every serial: Text {
       after.parts.row(serial) == before.parts.row(serial)
         or (before.parts.row(serial)?.stage is some(:machining(work))
@@ -168,7 +168,7 @@ proof fn start_keeps_valid(before: State, after: State, id: Text, job: Job) {
   require before.is_valid() and has_started(before, after, id, job)
   claim after.is_valid()
 
-  frames.keeps_records(before, after)
+  frames.records_stay_valid(before, after)
   start_keeps_reports(before, after, id, job)
   start_keeps_operations(before, after, id, job)
   start_keeps_minutes(before, after, id, job)
@@ -179,7 +179,7 @@ proof fn stop_keeps_valid(before: State, after: State, id: Text) {
   require before.is_valid() and has_stopped(before, after, id)
   claim after.is_valid()
 
-  frames.keeps_records(before, after)
+  frames.records_stay_valid(before, after)
   stop_keeps_reports(before, after, id)
   stop_keeps_operations(before, after, id)
   stop_keeps_minutes(before, after, id)
@@ -235,7 +235,7 @@ proof fn start_keeps_operations(before: State, after: State, id: Text, job: Job)
 
 proof fn stop_keeps_operations(before: State, after: State, id: Text) {
   require operations.are_valid(before) and has_stopped(before, after, id)
-  require all_keep_progress(before)
+  require all_track_progress(before)
   claim operations.are_valid(after)
 }
 
@@ -296,7 +296,7 @@ proof fn finish_keeps_valid(before: State, after: State, id: Text) {
   require every serial: Text { not is_in_job(before, serial, id) }
   claim after.is_valid()
 
-  frames.keeps_records(before, after)
+  frames.records_stay_valid(before, after)
   prove reports.are_valid(after)
   prove operations.are_valid(after)
   minutes.counts_follow_parts(before, after)

@@ -5,9 +5,9 @@ proof fn rework_keeps_valid(before: State, after: State, serial: Text, rework: R
   require before.is_valid() and has_sent_back(before, after, serial, rework)
   claim after.is_valid()
 
-  frames.keeps_records(before, after)
-  frames.keeps_reports(before, after)
-  frames.keeps_reservations(before, after)
+  frames.records_stay_valid(before, after)
+  frames.reports_stay_valid(before, after)
+  frames.minutes_stay_valid(before, after)
   rework_keeps_operations(before, after, serial, rework)
   counted_cuts.kept_by_rework(before, after, serial, rework)
 }

@@ -4,6 +4,7 @@ import ./reports { awaits }
 import /src/orders { Need }
 import /src/parts { CutMade }
 import /src/state { State }
+import /src/values { are_distinct }
 
 // A tool has the order's minutes reserved for each part that awaits it, and nothing more.
 pub proof fn reservations_are_exact(state: State, tool: Text, serial: Text, id: Text) {
@@ -95,12 +96,6 @@ pub spec fn repeats_nothing_in_jobs(state: State) -> Bool {
         every other in job.runs { other.tool != run.tool or other == run }
       }
     }
-  }
-}
-
-pub spec fn are_distinct(serials: [Text]) -> Bool {
-  every j in 0..serials.size {
-    every i in 0..j { serials[i] != serials[j] }
   }
 }
 
