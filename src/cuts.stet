@@ -3,6 +3,7 @@ part proofs/cuts, proofs/extra_cuts
 
 import error
 import ./jobs { Job, Run }
+import ./old_data
 import ./orders
 import ./parts { CutMade, Part, is_held_for }
 import ./proofs/frames
@@ -145,30 +146,8 @@ fn is_repeat(state: State, job_id: Str, job: Job, cut: SentCut) -> Bool {
   claim if state.is_valid() { result == is_recorded(state, cut.serial, job_id, cut.tool) }
 
   if parts.stored(state, cut.serial).awaits(job_id, cut.tool) { return false }
-  if job.has_cut_keys { return state.cut_keys.has((job_id, cut.serial, cut.tool)) }
-  is_in_history(state, job_id, cut)
-}
-
-// This reads back to where the part joined the job, which is slow if much has happened since.
-fn is_in_history(state: State, job: Str, cut: SentCut) -> Bool {
-  claim if state.is_valid() { result == is_recorded(state, cut.serial, job, cut.tool) }
-
-  for position in reverse 0..parts.stored(state, cut.serial).event_count {
-    invariant every later in position..event_count(state, cut.serial) {
-      not (state.history.row((cut.serial, later))?.event is some(:cut(made))
-        and made.job == job
-        and made.tool == cut.tool)
-    }
-
-    entry = state.history.get((cut.serial, position)) else panic("a history has no gaps")
-    match entry.event {
-      :cut(made) if made.job == job and made.tool == cut.tool => return true
-      :assigned(assignment) if assignment.job == job => return false
-      else => {}
-    }
-  }
-
-  false
+  if not job.has_cut_keys { return old_data.is_in_history(state, job_id, cut) }
+  state.cut_keys.has((job_id, cut.serial, cut.tool))
 }
 
 // `planned` is the copy that the job planned for this cut, if any. Every cut is traced, but one

@@ -3,6 +3,7 @@ part proofs/jobs
 
 import error
 import server/store
+import ./old_data { all_track_progress }
 import ./orders { Need }
 import ./parts { Assignment, OfJob, Part, Work }
 import ./progress { Progress }
@@ -20,11 +21,11 @@ pub data Job {
   machine: Text,
   order: Text,
   operation: Text,
-  operation_position: Size? = none,  // Jobs from before `Part.progress` have none.
+  operation_position: Size? = none,  // set in every new job: see src/old_data.stet
   serials: List<Text>,
   runs: List<Run>,
   status: Status = :running,
-  has_cut_keys: Bool = false,  // Jobs from before `State.cut_keys` may have cuts that it lacks.
+  has_cut_keys: Bool = false,  // true of every new job: see src/old_data.stet
 }
 
 pub type Status = running | finished | stopped
@@ -157,17 +158,6 @@ pub JobIndexes is store.Indexes<Text, Job> {
 // Looks up an id that's known to be a job's.
 pub fn stored(state: State, id: Str) -> Job {
   state.jobs.get(id) else panic("a job is never removed")
-}
-
-pub spec fn all_track_progress(state: State) -> Bool {
-  every id: Text {
-    if state.jobs.row(id) is some(job) { job.operation_position is not none }
-  }
-}
-
-pub fn tracks_progress(state: State, id: Str) -> Bool {
-  state.jobs.read(id, job => job.operation_position is not none)
-    else panic("a job is never removed")
 }
 
 // Reserves the job's minutes on its tools, and takes its parts out of their queue.
@@ -329,7 +319,7 @@ fn return_parts(edit state: State, stamp: Stamp, id: Str) {
     }
 
     var part = parts.stored(state, serial)
-    part.progress = parts.true_progress(state, part)
+    part.progress = old_data.true_progress(state, part)
     part.stage = :waiting
     part.returned_by = id
     parts.save(edit state, serial, part, stamp, :returned(OfJob { job: id }))

@@ -17,7 +17,7 @@ import ./api/part_routes
 import ./api/quality_routes
 import ./api/tool_change_routes
 import ./api/tool_routes
-import ./old_holds
+import ./old_data
 import ./state { database }
 
 const admin_role = 1
@@ -51,7 +51,7 @@ pub fn main() {
   // Check the settings first, since opening the data may upgrade it, and that can't be undone.
   http_config.validate(host)
   with saved_state.Store = saved_state_disk.open(database) {
-    old_holds.move_all()
+    old_data.move_holds()
     members.add_admin_from_env("ADMIN_NAME", "ADMIN_PASSWORD", database, admin_role)
     cores.each(config.core_count(port), _ => {
       http.serve(

@@ -74,7 +74,7 @@ data ModelJob {
   needs: Map<Text, Int>,  // the order's minutes, by type of tool
   reported: List<SentCut> = [],
   is_stopped: Bool = false,
-  is_from_earlier_release: Bool = false,
+  lacks_cut_keys: Bool = false,
 }
 
 data Model {
@@ -361,7 +361,7 @@ fn Shift.report(edit self, job: Str) {
   if not is_allowed { return }
 
   // A history can be of any length, so a report has to find its repeats without reading one.
-  if not @model.jobs[job].is_from_earlier_release {
+  if not @model.jobs[job].lacks_cut_keys {
     cuts.report(edit without_history, stamp(), job, sent)
     expect without_history.cuts.size() == @state.cuts.size()
   }
@@ -420,14 +420,14 @@ fn Model.stop(edit self, job: Str) {
   }
 }
 
-// Leaves a job as an earlier release would have saved it.
+// Leaves a job as saved/0002 has it.
 fn Shift.drop_cut_keys(edit self, id: Str) {
   expect @state.jobs.update(id, job => { job.has_cut_keys = false })
   for key in @state.cut_keys.all().under(id).keys() { @state.cut_keys.remove(key) }
-  @model.jobs[id].is_from_earlier_release = true
+  @model.jobs[id].lacks_cut_keys = true
 }
 
-// Leaves a running job as a release that kept no progress would have, which planned every type.
+// Leaves a running job as saved/0003 has it, which kept no progress and planned every type.
 fn Shift.drop_progress(edit self, id: Str) {
   (planned, needs) = (@model.jobs[id].planned, @model.jobs[id].needs)
   is_whole = planned.count(cut => cut.serial == planned[0].serial) == needs.size

@@ -1,12 +1,11 @@
 // Where each serial number is, and all that has happened to it.
 import json { Json }
 import server/store
-import ./jobs
+import ./old_data
 import ./orders
 import ./progress { Progress }
 import ./serial_numbers { rank_of }
 import ./state { State }
-import ./tools
 import ./valid/operations { still_needs }
 import ./values { Span, Stamp }
 
@@ -18,7 +17,7 @@ pub data Part {
   returned_by: Text? = none,  // its last stopped job, until it moves on or is sent back
   is_held: Bool = false,      // whether it has a row in `State.holds`
   event_count: Size = 0,
-  old_holds: List<Text> = [],  // from an earlier release, until src/old_holds.stet moves them
+  old_holds: List<Text> = [],  // empty once the server has started: see src/old_data.stet
 }
 
 pub Part is store.Row { old_holds as "held_for" }
@@ -203,20 +202,9 @@ pub fn types_left(state: State, part: Part) -> List<Text> {
   }
 
   if part.stage is :finished | :scrapped { return [] }
-  needs = orders.needs_left(state, part.order, part.operation, true_progress(state, part))
+  progress = old_data.true_progress(state, part)
+  needs = orders.needs_left(state, part.order, part.operation, progress)
   needs.map(need => copy need.tool_type)
-}
-
-// An earlier release kept no progress, so in its jobs only `tools_left` says what has been cut.
-pub fn true_progress(state: State, part: Part) -> Progress {
-  claim if part.stage is not :machining(_) or jobs.all_track_progress(state) {
-    result == part.progress
-  }
-
-  :machining(work) = part.stage else return part.progress
-  if jobs.tracks_progress(state, work.job) { return part.progress }
-  needs = orders.operation(state, part.order, part.operation).tools
-  Progress.leaving(needs, work.tools_left.map(id => tools.type_of(state, id)))
 }
 
 // Saves a new or changed part, along with the event that explains the change.

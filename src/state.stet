@@ -258,7 +258,7 @@ fn stays_within_limits(before: State, after: State) -> Bool {
 }
 
 // Whether it edits a tool, a job or a limit, no change makes a job count on minutes that a tool
-// doesn't have. An earlier release may have left one that already does.
+// doesn't have. Old data may have one that already does.
 spec fn leaves_no_job_short(before: State, after: State) -> Bool {
   every id: Text {
     if jobs.is_short(after, id) { jobs.is_short(before, id) }

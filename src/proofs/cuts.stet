@@ -282,7 +282,7 @@ spec fn moves_only_parts_of(before: State, after: State, job: Text) -> Bool {
   every serial: Text {
     (after.parts.row(serial)?.operation == before.parts.row(serial)?.operation
         and (after.parts.row(serial)?.progress == before.parts.row(serial)?.progress
-          or not jobs.all_track_progress(before)))
+          or not old_data.all_track_progress(before)))
       or (before.parts.row(serial) is some(part) and part.counting_job() == job)
   }
 }

@@ -57,7 +57,7 @@ pub spec fn is_marked(state: State, serial: Text) -> Bool {
   state.parts.row(serial) is some(part) and part.is_held
 }
 
-// Only an earlier release's data has these, and only until the server has started.
+// Only old data has these, and only until the server has started (src/old_data.stet).
 pub spec fn old_holds(state: State, serial: Text) -> [Text] {
   part = state.parts.row(serial) else return []
   part.old_holds
