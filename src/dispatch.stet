@@ -1,11 +1,13 @@
 // Chooses a machine's next job.
+part proofs/dispatch
+
 import error
 import server/saved_state { Tx }
 import ./breakages
+import ./groups { Group }
 import ./jobs { Job, Run }
 import ./orders { Need }
 import ./progress { Progress }
-import ./serial_numbers
 import ./sizing { LoadedTool, Supply }
 import ./state { State }
 import ./tool_changes
@@ -61,7 +63,7 @@ fn request_tool_changes(edit state: State, edit tx: Tx, loaded: [Text], spent_ty
   }
 }
 
-// Also adds to `spent` the types of tool that keep parts waiting, in this job's queue or a more
+// Also adds to `spent` the types of tool that keep parts waiting, in this job's group or a more
 // urgent one.
 fn plan_job(state: State, machine: Str, max_parts: JobSize, edit spent: Set<Text>) -> Job? {
   proved require jobs.is_idle(state, machine)
@@ -73,24 +75,24 @@ fn plan_job(state: State, machine: Str, max_parts: JobSize, edit spent: Set<Text
   }
 
   longest = longest_cuts(state, machine)
-  for queue in queues_by_urgency(state) {
-    if orders.is_paused(state, queue.order) { continue }
-    needs = orders.needs_left(state, queue.order, queue.operation, queue.progress)
+  for group in groups.by_urgency(state) {
+    if orders.is_paused(state, group.order) { continue }
+    needs = orders.needs_left(state, group.order, group.operation, group.progress)
     if not is_set_up_for(state, longest, needs) { continue }
 
-    // One spent tool can block thousands of queues, so rule those out before sizing anything.
+    // One spent tool can block thousands of groups, so rule those out before sizing anything.
     unmet = needs.filter(need => need.minutes > longest[need.tool_type])
     for need in unmet { spent.add(need.tool_type) }
     if not unmet.is_empty() { continue }
 
     supplies = needs.map(need => supply_for(state, machine, need))
-    waiting = queue.size(state)
+    waiting = group.size(state)
     size = sizing.job_size(supplies, min(waiting, max_parts))
     for at, need in needs {
       if size < waiting and supplies[at].capacity() == size { spent.add(need.tool_type) }
     }
 
-    return job_for(state, machine, queue, needs, supplies, size)
+    return job_for(state, machine, group, needs, supplies, size)
   }
 
   none
@@ -99,106 +101,33 @@ fn plan_job(state: State, machine: Str, max_parts: JobSize, edit spent: Set<Text
 fn job_for(
   state: State,
   machine: Str,
-  queue: Queue,
+  group: Group,
   needs: [Need],
   supplies: [Supply],
   size: Size,
 ) -> Job {
-  proved require queue.progress.leaves(needs_at(state, queue.order, queue.operation), needs)
+  proved require group.progress.leaves(needs_at(state, group.order, group.operation), needs)
   proved require supplies.size == needs.size
   proved require every at, supply in supplies {
     is_real(state, supply) and is_supply_for(state, machine, needs[at], supply)
   }
 
-  proved require jobs.is_idle(state, machine) and size <= queue.size(state)
+  proved require jobs.is_idle(state, machine) and size <= group.size(state)
   claim result.can_start(state) and every run in result.runs { state.has_life_for(run) }
-  claim result.follows_order(state) and result.order == queue.order
+  claim result.follows_order(state) and result.order == group.order
 
   job = Job {
     machine,
-    order: queue.order,
-    operation: orders.operation(state, queue.order, queue.operation).name,
-    operation_position: queue.operation,
-    serials: queue.first_serials(state, size),
+    order: group.order,
+    operation: orders.operation(state, group.order, group.operation).name,
+    operation_position: group.operation,
+    serials: group.first_serials(state, size),
     runs: plan_runs(supplies, size),
     has_cut_keys: true,
   }
 
-  proof runs_meet_needs(state, job, queue.progress, needs, supplies)
+  proof runs_meet_needs(state, job, group.progress, needs, supplies)
   job
-}
-
-proof fn runs_meet_needs(
-  state: State,
-  job: Job,
-  progress: Progress,
-  needs: [Need],
-  supplies: [Supply],
-) {
-  require progress.leaves(job.needs(state), needs) and supplies.size == needs.size
-  require every at, supply in supplies { is_supply_for(state, job.machine, needs[at], supply) }
-  require are_shares_of(supplies, job.runs, job.serials.size)
-  require state.orders.row(job.order) is not none and job.operation_position is not none
-  claim job.follows_operation(state) and job.meets(state, job.needs(state), progress)
-
-  prove every at in 0..needs.size { job.covers_type(state, needs[at].tool_type) } by {
-    prove every position in 0..job.serials.size {
-      any run in job.runs {
-        run.includes(position) and is_share_of(supplies[at], run, job.serials.size)
-      }
-    }
-  }
-}
-
-// The parts of an order that are ready for one of its operations, and need the same cuts in it.
-data Queue { order: Text, operation: Size, progress: Progress, first_number: Int }
-
-fn Queue.size(self, state: State) -> Size {
-  state.parts.all_by(it => it.ready_for).under((@order, @operation, @progress.bits)).count()
-}
-
-// The index has a queue's parts in the order of their numbers.
-fn Queue.first_serials(self, state: State, count: Size) -> List<Text> {
-  proved require count <= @size(state)
-  claim result.size == count
-  claim every serial in result {
-    state.parts.row(serial) is some(part)
-      and part.order == @order
-      and part.operation == @operation
-      and part.progress == @progress
-  }
-
-  rows = state.parts.all_by(it => it.ready_for).under((@order, @operation, @progress.bits))
-  serials = rows.limit(count).keys()
-  if serials.size < count { panic("a job is no larger than its queue") }
-  serials
-}
-
-// The earliest due date comes first. Within an order, the parts nearest to being finished do.
-fn queues_by_urgency(state: State) -> List<Queue> {
-  var queues = List<Queue>(), last: (Text, Int, u64) = ("", -1, 0)
-
-  // This jumps from each queue to the next, so its cost doesn't grow with their sizes.
-  while state.parts.all_by(it => it.ready_for).after(last).limit(1).to_list() is [(serial, part)] {
-    queues.push(Queue {
-      order: part.order,
-      operation: part.operation,
-      progress: part.progress,
-      first_number: serial_numbers.number_of(serial),
-    })
-
-    last = (part.order, part.operation, part.progress.bits)
-  }
-
-  queues.sorted_by(
-    queue => (
-      orders.due(state, queue.order),
-      queue.order[..],
-      -queue.operation,
-      -queue.progress.types_done(),
-      queue.first_number,
-    )
-  )
 }
 
 // For each type of tool in the machine, the most minutes that any one copy has free.
@@ -233,42 +162,10 @@ fn supply_for(state: State, machine: Str, need: Need) -> Supply {
   Supply { minutes: need.minutes, copies: copies.sorted_by(tool => tool.free_minutes) }
 }
 
-spec fn is_supply_for(state: State, machine: Text, need: Need, supply: Supply) -> Bool {
-  supply.minutes == need.minutes and every loaded in supply.copies {
-    state.tools.row(loaded.id) is some(tool)
-      and tool.tool_type == need.tool_type
-      and tool.machine == machine
-  }
-}
-
-spec fn is_real(state: State, supply: Supply) -> Bool {
-  every loaded in supply.copies { has_free(state, loaded.id, loaded.free_minutes.units) }
-}
-
-spec fn has_free(state: State, id: Text, units: Int) -> Bool {
-  units == 0
-    or (state.tools.row(id) is some(tool)
-      and state.tool_types.row(tool.tool_type) is some(limit)
-      and tool.broken is none
-      and units + tool.used_minutes.units + tool.reserved_minutes.units
-        <= limit.allowed_minutes.units)
-}
-
 fn plan_runs(supplies: [Supply], size: Size) -> List<Run> {
   claim are_shares_of(supplies, result, size)
 
   supplies.flat_map(supply => share_out(supply, size))
-}
-
-spec fn are_shares_of(supplies: [Supply], runs: [Run], size: Int) -> Bool {
-  every run in runs {
-    any supply in supplies { is_share_of(supply, run, size) }
-  }
-    and every supply in supplies {
-      every position in 0..size {
-        any run in runs { run.includes(position) and is_share_of(supply, run, size) }
-      }
-    }
 }
 
 fn share_out(supply: Supply, size: Size) -> List<Run> {
@@ -291,13 +188,4 @@ fn share_out(supply: Supply, size: Size) -> List<Run> {
   }
 
   runs
-}
-
-spec fn is_share_of(supply: Supply, run: Run, size: Int) -> Bool {
-  run.count > 0
-    and run.first + run.count <= size
-    and run.minutes_per_part == supply.minutes
-    and any tool in supply.copies {
-      tool.id == run.tool and run.count * run.minutes_per_part.units <= tool.free_minutes.units
-    }
 }

@@ -160,7 +160,7 @@ pub fn stored(state: State, id: Str) -> Job {
   state.jobs.get(id) else panic("a job is never removed")
 }
 
-// Reserves the job's minutes on its tools, and takes its parts out of their queue.
+// Reserves the job's minutes on its tools, and takes its parts out of their group.
 pub fn start(edit state: State, stamp: Stamp, id: Str, take job: Job) {
   proved require every run in job.runs { state.has_life_for(run) }
   proved require job.can_start(state) and job.follows_order(state)
@@ -187,7 +187,7 @@ fn assign_parts(edit state: State, stamp: Stamp, id: Str, job: Job) {
     invariant logs_assignments(old state, state, id)
 
     var part = parts.stored(state, serial)
-    if not part.is_ready() { panic("a job's parts come from a queue, once each") }
+    if not part.is_ready() { panic("a job's parts come from a group, once each") }
     part.stage = :machining(Work { job: id, tools_left: job.tools_at(at) })
     assignment = Assignment { job: id, machine: job.machine, operation: job.operation }
     parts.save(edit state, serial, part, stamp, :assigned(assignment))

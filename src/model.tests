@@ -142,14 +142,14 @@ fn Model.plan(self, loaded: [Text], most: Int) -> Plan {
     (copy part.order, part.operations_done, @needs_left(part))
   })
 
-  for (_, _, needs), queue in groups {
+  for (_, _, needs), group in groups {
     is_set_up = needs.all(((tool_type, minutes)) => {
       minutes <= @lives[tool_type] and loaded.any(id => @tools[id].tool_type == tool_type)
     })
 
     if not is_set_up { continue }
     var trial = copy @tools
-    for serial in queue {
+    for serial in group {
       var chosen = Map<Text, Int>()
       for (tool_type, minutes) in needs {
         able = loaded.filter(id => {

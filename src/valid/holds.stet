@@ -41,7 +41,7 @@ pub spec fn are_valid(state: State) -> Bool {
     and every serial: Text { old_holds(state, serial).is_empty() }
 }
 
-// The queues and the inspectors' list go by the mark.
+// The groups and the inspectors' list go by the mark.
 pub spec fn marks_held_parts(state: State) -> Bool {
   every serial: Text, tool: Text {
     if is_held_for(state, serial, tool) { is_marked(state, serial) }
