@@ -149,7 +149,7 @@ These are in src/valid/, and are proved for a store that began empty under this 
 The proofs trust the store's library, and rest on these checks. If one fails, the request fails and saves nothing.
 
 - A new serial number, job id or place in a history is unused, and an order has a part to number on from.
-- A part is ready as it joins a job, and a group has as many parts as the job was sized for.
+- A part is ready as it joins a job.
 - A tool isn't reserved twice, reserved minutes belong to a running job, and minutes stay in range.
 
 ### Only tested

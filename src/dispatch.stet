@@ -41,11 +41,10 @@ pub fn claim_job(
     fail error.with_field(overdue, "tools[{at}]")
   }
 
-  var spent_types = Set<Text>()
-  planned = plan_job(state, machine, max_parts, edit spent_types)
-  request_tool_changes(edit state, edit tx, loaded, spent_types)
+  plan = plan_job(state, machine, max_parts)
+  request_tool_changes(edit state, edit tx, loaded, plan.spent_types)
 
-  job = try planned
+  job = try plan.job
   id = tx.new_id()
   jobs.start(edit state, stamp, id, job)
   id
@@ -63,71 +62,53 @@ fn request_tool_changes(edit state: State, edit tx: Tx, loaded: [Text], spent_ty
   }
 }
 
-// Also adds to `spent` the types of tool that keep parts waiting, in this job's group or a more
-// urgent one.
-fn plan_job(state: State, machine: Str, max_parts: JobSize, edit spent: Set<Text>) -> Job? {
+// `spent_types` are the types of tool that keep parts waiting, in the job's group or a more urgent
+// one.
+data Plan { job: Job?, spent_types: Set<Text> }
+
+fn plan_job(state: State, machine: Str, max_parts: JobSize) -> Plan {
   proved require jobs.is_idle(state, machine)
-  claim if result is some(job) {
+  claim if result.job is some(job) {
     job.can_start(state)
       and job.follows_order(state)
       and state.orders.row(job.order)?.is_paused == false
       and every run in job.runs { state.has_life_for(run) }
   }
 
-  longest = longest_cuts(state, machine)
-  for group in groups.by_urgency(state) {
-    if orders.is_paused(state, group.order) { continue }
-    needs = orders.needs_left(state, group.order, group.operation, group.progress)
-    if not is_set_up_for(state, longest, needs) { continue }
+  choice = choose_group(state, machine)
+  group = choice.group else return Plan { job: none, spent_types: choice.blocking_types }
 
-    // One spent tool can block thousands of groups, so rule those out before sizing anything.
-    unmet = needs.filter(need => need.minutes > longest[need.tool_type])
-    for need in unmet { spent.add(need.tool_type) }
-    if not unmet.is_empty() { continue }
-
-    supplies = needs.map(need => supply_for(state, machine, need))
-    waiting = group.size(state)
-    size = sizing.job_size(supplies, min(waiting, max_parts))
-    for at, need in needs {
-      if size < waiting and supplies[at].capacity() == size { spent.add(need.tool_type) }
-    }
-
-    return job_for(state, machine, group, needs, supplies, size)
+  needs = group.needs_left(state)
+  supplies = needs.map(need => supply_for(state, machine, need))
+  serials = group.first_serials(state, sizing.job_size(supplies, max_parts))
+  limiting = limiting_types(needs, supplies, serials.size, waiting: group.size(state))
+  Plan {
+    job: job_for(state, machine, group, needs, supplies, serials),
+    spent_types: choice.blocking_types.union(limiting),
   }
-
-  none
 }
 
-fn job_for(
-  state: State,
-  machine: Str,
-  group: Group,
-  needs: [Need],
-  supplies: [Supply],
-  size: Size,
-) -> Job {
-  proved require group.progress.leaves(needs_at(state, group.order, group.operation), needs)
-  proved require supplies.size == needs.size
-  proved require every at, supply in supplies {
-    is_real(state, supply) and is_supply_for(state, machine, needs[at], supply)
+// `blocking_types` are too worn to cut one part of some group that was passed over.
+data Choice { group: Group?, blocking_types: Set<Text> }
+
+// Finds the most urgent group of which the machine can finish a part.
+fn choose_group(state: State, machine: Str) -> Choice {
+  claim if result.group is some(group) { state.orders.row(group.order)?.is_paused == false }
+
+  longest = longest_cuts(state, machine)
+  var blocking_types = Set<Text>()
+  for group in groups.by_urgency(state) {
+    if orders.is_paused(state, group.order) { continue }
+    needs = group.needs_left(state)
+    if not is_set_up_for(state, longest, needs) { continue }
+
+    // One spent tool can block thousands of groups, so this rules them out without sizing a job.
+    unmet = needs.filter(need => need.minutes > longest[need.tool_type])
+    if unmet.is_empty() { return Choice { group, blocking_types } }
+    for need in unmet { blocking_types.add(need.tool_type) }
   }
 
-  proved require jobs.is_idle(state, machine) and size <= group.size(state)
-  claim result.can_start(state) and every run in result.runs { state.has_life_for(run) }
-  claim result.follows_order(state) and result.order == group.order
-
-  job = Job {
-    machine,
-    order: group.order,
-    operation: orders.operation(state, group.order, group.operation).name,
-    operation_position: group.operation,
-    serials: group.first_serials(state, size),
-    runs: plan_runs(supplies, size),
-    has_cut_keys: true,
-  }
-
-  proof runs_meet_needs(state, job, group.progress, needs, supplies)
-  job
+  Choice { group: none, blocking_types }
 }
 
 // For each type of tool in the machine, the most minutes that any one copy has free.
@@ -160,6 +141,50 @@ fn supply_for(state: State, machine: Str, need: Need) -> Supply {
   })
 
   Supply { minutes: need.minutes, copies: copies.sorted_by(tool => tool.free_minutes) }
+}
+
+// The types that couldn't finish another part, if a job of this size leaves any waiting.
+fn limiting_types(needs: [Need], supplies: [Supply], size: Size, waiting: Size) -> Set<Text> {
+  var types = Set<Text>()
+  for at, need in needs {
+    if size < waiting and supplies[at].capacity() == size { types.add(need.tool_type) }
+  }
+
+  types
+}
+
+fn job_for(
+  state: State,
+  machine: Str,
+  group: Group,
+  needs: [Need],
+  supplies: [Supply],
+  take serials: List<Text>,
+) -> Job {
+  proved require group.progress.leaves(needs_at(state, group.order, group.operation), needs)
+  proved require supplies.size == needs.size
+  proved require every at, supply in supplies {
+    is_real(state, supply) and is_supply_for(state, machine, needs[at], supply)
+  }
+
+  proved require jobs.is_idle(state, machine)
+  proved require every serial in serials { group.has(state, serial) }
+  claim result.can_start(state) and every run in result.runs { state.has_life_for(run) }
+  claim result.follows_order(state) and result.order == group.order
+
+  runs = plan_runs(supplies, serials.size)
+  job = Job {
+    machine,
+    order: group.order,
+    operation: orders.operation(state, group.order, group.operation).name,
+    operation_position: group.operation,
+    serials,
+    runs,
+    has_cut_keys: true,
+  }
+
+  proof runs_meet_needs(state, job, group.progress, needs, supplies)
+  job
 }
 
 fn plan_runs(supplies: [Supply], size: Size) -> List<Run> {

@@ -1,31 +1,38 @@
 // A job takes its parts from one group: the parts of an order that are ready for one of its
 // operations, and need the same cuts in it.
-import ./orders
+import ./orders { Need }
 import ./progress { Progress }
 import ./serial_numbers
 import ./state { State }
 
 pub data Group { order: Text, operation: Size, progress: Progress, first_number: Int }
 
+pub spec fn Group.has(self, state: State, serial: Text) -> Bool {
+  state.parts.row(serial) is some(part)
+    and part.is_ready()
+    and part.order == @order
+    and part.operation == @operation
+    and part.progress == @progress
+}
+
+pub fn Group.needs_left(self, state: State) -> List<Need> {
+  orders.needs_left(state, @order, @operation, @progress)
+}
+
 pub fn Group.size(self, state: State) -> Size {
   state.parts.all_by(it => it.ready_for).under((@order, @operation, @progress.bits)).count()
 }
 
-// The index has a group's parts in the order of their numbers.
-pub fn Group.first_serials(self, state: State, count: Size) -> List<Text> {
-  proved require count <= @size(state)
-  claim result.size == count
-  claim every serial in result {
-    state.parts.row(serial) is some(part)
-      and part.order == @order
-      and part.operation == @operation
-      and part.progress == @progress
+// Returns `most` of the group's parts, or all of them if it has fewer. The index has them in the
+// order of their numbers.
+pub fn Group.first_serials(self, state: State, most: Size) -> List<Text> {
+  claim result.size <= most and every serial in result { @has(state, serial) }
+  claim result.size == most or every serial: Text {
+    if @has(state, serial) { result.has(serial) }
   }
 
   rows = state.parts.all_by(it => it.ready_for).under((@order, @operation, @progress.bits))
-  serials = rows.limit(count).keys()
-  if serials.size < count { panic("a job is no larger than its group") }
-  serials
+  rows.limit(most).keys()
 }
 
 // The earliest due date comes first. Within an order, the parts nearest to being finished do.
