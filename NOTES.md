@@ -1,9 +1,5 @@
 # Notes
 
-## Open questions
-
-None.
-
 ## Rules that must always hold
 
 1. No job is planned to take a tool beyond its allowed minutes, or to use a broken tool. After any report or change of limit, no running job counts on more minutes than the tools concerned have left. A part's minutes are those that its order gives.
@@ -18,28 +14,44 @@ None.
 
 ## Other rules
 
-- One part's cut is never planned across two copies of a tool. The most worn copy is used first.
+### Claims
+
 - A job takes its parts from one group: the waiting parts with the same order, operation and `types_left`, lowest serial numbers first. Of the groups that a machine can do, it gets the earliest due date, then the lowest order id, the latest operation, the fewest types left and the lowest serial number.
-- A machine that has no copy of a type that a group needs isn't offered that group, and gets no tool change for it.
-- A tool change opens when a loaded tool is broken, or for each loaded copy of a type that couldn't cut one more part of the claimed job's group, or of a more urgent one. It stays open until a setter closes it, which they can't while the job still needs the tool.
-- A worn tool isn't changed while its spare can do the work.
-- A machine is trusted about which tools it has, so it can take any unreserved tool by listing it.
+- One part's cut is never planned across two copies of a tool. The most worn copy is used first.
+- A machine that has no copy of a type that a group needs isn't offered that group. It gets no tool change for that group, or for a paused order.
+- A tool is in the machine that last listed it or was given it by a setter. A machine can take any tool that has no minutes reserved.
+
+### Tool changes
+
+- A tool change opens when a loaded tool is broken, or for each loaded copy of a type that couldn't cut one more part of the claimed job's group, or of a more urgent one. So a worn tool isn't changed while its spare can do the work.
+- Only a setter's closing ends a change, and it's refused while the job still needs the tool.
 - A tool that's taken out keeps its wear, and may be loaded again. A reground tool needs a new id.
-- Only a cut or a rework changes the types that a part needs. A part that an earlier release's stop returned needs its whole operation, whatever that job reports later.
-- A cut by a type that the part no longer needs is traced, wears its tool and can hold the part, but moves nothing on.
-- A cut that's reported after its job was stopped counts toward that job's operation, if that stop returned the part and it has had no other job, rework or scrapping since. Any other late cut is traced and wears its tool, but moves nothing on.
-- A job that a report leaves short of minutes is stopped in the name of whoever sent the report.
-- A job that an earlier release left running past a lowered limit is stopped when that limit is set again, or when a report names the tool, even as a repeat.
+
+### Reports
+
+- A report that names a part outside the job, or a tool that isn't of a type in its operation, is refused whole with 409 `not_planned`.
+- Each copy that cuts a part is worn by the order's minutes, wherever it's loaded, and even past its limit. The first cut of each type takes the planned tool out of `tools_left`, and gives it back its reserved minutes.
+- Only a cut or a rework changes the types that a part needs. A cut that's reported after its job was stopped counts toward that job's operation, if that stop returned the part and it has had no other job, rework or scrapping since. Any other late cut, or one by a type that the part no longer needs, is traced, wears its tool and can hold the part, but moves nothing on.
+- A job that's left short of minutes is stopped once the whole report is in. A stop by a report or a new limit is in the name of whoever sent that.
+
+### Checks and breakages
+
+- A check or a withdrawal without `cuts` gets 400. Any check of a broken tool gets 409 `tool_broken`, whether or not it gives `cuts`.
+- Checks after a withdrawal count as usual, even if one only repeats a withdrawn check.
+- Every withdrawal is listed among the tool's checks, with `is_withdrawal` true, even if it changes nothing. Its holds are in the inspector's name, and it opens no tool change.
 - A breakage doesn't stop the job. A cut that's reported for the tool afterward holds its part at once.
-- A check of a broken tool gets 409 `tool_broken`, whether or not it gives `cuts`.
-- A lower check lowers nothing. After an inspector's withdrawal, the tool's earlier checks vouch for no more than its `cuts`, and later ones count as usual, even if one only repeats a withdrawn check.
-- A withdrawal that changes nothing is still listed, and one for a broken tool opens no tool change.
-- A tool that was never checked has all its parts held, including finished ones. A scrapped part gets the hold in its history, but isn't sent to inspectors.
-- A rework adds its types to those that the current operation needs, or takes the part back to a finished operation for just those types. Every later operation is then needed in full.
+- A tool that was never checked has all its parts held, including finished ones. A part has one hold for each such tool, and is held until the last is lifted. A scrapped part gets the hold in its history, but isn't sent to inspectors.
+
+### Rework and scrap
+
+- A waiting, held or finished part can be sent back, and its history gains a `sent_back` entry. A rework adds its types to those that the current operation needs, or takes the part back to a finished operation for just those types. Every later operation is then needed in full.
+- A rework with a wrong `operation` or `tool_types` gets 400, and after that come 409 `scrapped`, `job_running` and `not_reached`.
 - A part can't be scrapped or sent back while it's in a job. It leaves the job with its own last cut, even if the job runs on.
-- A claim opens no tool change for a paused order's sake. Pausing closes none that's already open, and adds nothing to a part's history.
 - A scrapped part stays in its order, and isn't replaced unless a planner adds a part.
-- A split takes the highest serial numbers that are waiting, and has to leave a part in the order.
-- Added parts skip the numbers that are in use, in the order or in any that shares its series through a split.
-- An order can be paused but not canceled, and its product, due date and operations can't be edited. Ids are case-sensitive, but two accounts' names can't differ only in case.
-- An account has one role for good, and disabling it is final.
+
+### Orders
+
+- A split has to leave a part in the order. The parts that it moves keep their operations and their progress.
+- Parts can be added to any order, and wait for its first operation. An order shares one series of serial numbers with those split from it, and added parts run on from its end: if A-00009 to A-00012 were split from A into B, the next part added to either is A-00013.
+- A pause affects only claims, so the order's running jobs go on, and it isn't in any part's history. Pausing or unpausing twice is accepted. An order that's split from a paused one starts paused, and is unpaused separately.
+- Ids are case-sensitive, but two accounts' names can't differ only in case.
