@@ -104,8 +104,6 @@ pub fn record_breakage(edit state: State, stamp: Stamp, id: Str) {
   claim if succeeds and (old state).is_valid() {
     state.is_valid() and frames.leaves_work_alone(old state, state)
   } by {
-    prove records.are_valid(state)
-    prove holds.marks_held_parts(state)
     holds.kept_by_new_suspects(old state, state)
     frames.valid_after_hold_change(old state, state)
   }
